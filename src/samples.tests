@@ -1,0 +1,52 @@
+// A small association that the other tests share. Its total weight is 20.
+import time
+import ./plan { Plan }
+import ./roll { Roll }
+
+pub const roll_file = """
+  home,weight,owner,name,email
+  1 Elm,2,ann,Ann Lee,ann@x.test
+  1 Elm,2,bo,Bo Lee,bo@x.test
+  2 Elm,3,cy,Cy Park,cy@old.test cy@x.test
+  3 Elm,4,di,Di Ross,di@x.test
+  4 Elm,5,ed,Ed Wu,ed@x.test
+  5 Elm,6,flo,Flo Gray,
+  """
+
+pub const ann: Size = 0
+pub const bo: Size = 1
+pub const cy: Size = 2
+pub const di: Size = 3
+pub const ed: Size = 4
+pub const flo: Size = 5
+
+pub const budget: Size = 0
+pub const roof: Size = 1
+
+pub fn plan_file(opened: Moment, length: Duration) -> Text {
+  """
+    \{
+      "title": "Spring vote",
+      "from": "vote@elm.test",
+      "closes": "{opened + length}",
+      "motions": [
+        \{"id": "budget", "text": "Adopt the budget.", "quorum": "25%"},
+        \{"id": "roof", "text": "Replace the roof.", "quorum": "3/5", "approval": "2/3"}
+      ],
+      "reminders": \{
+        "total": 4,
+        "per_owner": 2,
+        "rounds": ["{opened + length / 3}", "{opened + length * 2 / 3}"]
+      }
+    }
+    """
+}
+
+pub fn hour(count: Int) -> Moment {
+  (time.parse("2027-03-01T00:00:00Z") else panic("that's a time")) + 1h * count
+}
+
+// Opens at hour 0, reminds at hours 100 and 200, and closes at hour 300.
+pub fn sample_plan() -> Plan {
+  Plan.parse(plan_file(hour(0), 300h), Roll.parse(roll_file), hour(0))
+}
