@@ -1,0 +1,111 @@
+// What an owner can say, in a reply or on paper: lines such as "roof: yes" and "proxy: ann".
+import json { Json }
+import unicode
+import ./count { Choice }
+import ./plan { Plan }
+import ./roll { Invalid }
+
+// A none withdraws the ballot, or ends the proxy.
+pub type Instruction = ballot(motion: Size, choice: Choice?) | proxy(holder: Size?)
+pub Instruction is Json
+
+// What an instruction is about. A later one on the same subject replaces it.
+pub type Subject = motion(Size) | proxy
+
+pub fn Instruction.subject(self) -> Subject {
+  match self {
+    :ballot(motion, _) => :motion(motion)
+    :proxy(_) => :proxy
+  }
+}
+
+pub fn Instruction.describe(self, plan: Plan) -> Text {
+  match self {
+    :ballot(motion, choice) => "{plan.motions[motion].id}: {choice?.name else "withdraw"}"
+    :proxy(some(holder)) => "proxy: {plan.roll.owners[holder].id}"
+    :proxy(none) => "proxy: none"
+  }
+}
+
+// Reads the lines that `owner` wrote, and skips their prose. If any line looks like an instruction
+// and isn't one, none of them counts, since we'd be guessing at what the owner meant.
+pub fn parse(plan: Plan, owner: Size, lines: [Text]) -> List<Instruction> {
+  var found = List<Instruction>()
+  for line in lines {
+    instruction = parse_line(plan, owner, line) else continue
+    if found.has(instruction) { continue }
+    if found.first_where(other => other.subject() == instruction.subject()) is some(other) {
+      fail Invalid { message: "it says both \"{other.describe(plan)}\" and {quote(line)}" }
+    }
+
+    found.push(instruction)
+  }
+
+  if found.is_empty() {
+    fail Invalid { message: "it has no line such as \"{plan.motions[0].id}: abstain\"" }
+  }
+
+  found
+}
+
+fn parse_line(plan: Plan, owner: Size, line: Str) -> Instruction? {
+  words = line.replace("\u{a0}", " ").lower_ascii()
+  (before, after) = words.cut(':')
+  if after is some(rest) {
+    return parse_pair(plan, owner, before.trim(), rest.trim(), line)
+  }
+
+  // Without a colon, only a line such as "roof yes" is plain enough.
+  [key, value] = words.words().list() else return none
+  if key != "proxy" and not plan.motions.any(motion => motion.id == key) { return none }
+  parse_pair(plan, owner, key, value, line)
+}
+
+fn parse_pair(plan: Plan, owner: Size, key: Str, value: Str, line: Str) -> Instruction? {
+  if key == "proxy" { return :proxy(parse_holder(plan, owner, value, line)) }
+
+  word = without_period(value)
+  choice = Choice.from_name(word)
+  is_answer = choice is not none or word == "withdraw"
+  motion = plan.motions.find_where(each => each.id == key) else {
+    if is_answer {
+      fail Invalid { message: "{quote(line)} doesn't name a motion" }
+    }
+
+    return none
+  }
+
+  if not is_answer {
+    fail Invalid { message: "{quote(line)} isn't just yes, no, abstain or withdraw" }
+  }
+
+  :ballot(motion, choice)
+}
+
+fn parse_holder(plan: Plan, owner: Size, value: Str, line: Str) -> Size? {
+  if without_period(value) == "none" { return none }
+
+  // The period may be part of the name, as in "Al Day Jr.".
+  var holders = plan.roll.find_owners(value)
+  if holders.is_empty() { holders = plan.roll.find_owners(without_period(value)) }
+  match holders {
+    [] => fail Invalid { message: "{quote(line)} doesn't name an owner" }
+    [holder] if holder == owner => fail Invalid { message: "a proxy has to name another owner" }
+    [holder] => holder
+    else => fail Invalid { message: "{quote(line)} could be more than one owner" }
+  }
+}
+
+fn without_period(text: Str) -> Str { text.trim_suffix(".").trim_suffix("!") }
+
+// The line is repeated in letters and reports, so it's kept short and printable.
+fn quote(line: Str) -> Text { "\"{printable(unicode.trim(line).first_bytes(80))}\"" }
+
+pub fn printable(text: Str) -> Text {
+  var shown = ""
+  for c in text.chars {
+    shown.push_char(if c is '\n' | '\t' or c.is_unsafe_to_print() { ' ' } else { c })
+  }
+
+  shown
+}

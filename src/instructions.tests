@@ -1,0 +1,41 @@
+import ./samples { ann, budget, cy, roof, sample_plan }
+
+fn from_ann(text: Str) -> List<Instruction> {
+  parse(sample_plan(), ann, text.lines().map(line => copy line))
+}
+
+fn refusal(text: Str) -> Text {
+  _ = from_ann(text) catch e { return e.message }
+  "accepted"
+}
+
+test "instructions are found among prose" {
+  expect from_ann(
+    "Hi Pat,\n\n Budget : YES.\nroof\u{a0}withdraw\nroof looks bad\nPhone: 555\nOh no"
+  ) == [:ballot(budget, :yes), :ballot(roof, none)]
+}
+
+test "a proxy's holder is named by id, name or address" {
+  expect from_ann("proxy: {each("cy", "Cy Park.", "CY@x.test")}") == [:proxy(cy)]
+  expect from_ann("proxy: None") == [:proxy(none)]
+}
+
+test "saying the same thing twice is harmless" {
+  expect from_ann("roof: no\nroof: no") == [:ballot(roof, :no)]
+}
+
+test "one doubtful line refuses the whole answer" {
+  expect refusal("roof: no\nbudget: yes if cheaper")
+    == `"budget: yes if cheaper" isn't just yes, no, abstain or withdraw`
+  expect refusal("roof: no\nbugdet: yes") == `"bugdet: yes" doesn't name a motion`
+  expect refusal("roof: no\nroof: yes") == `it says both "roof: no" and "roof: yes"`
+  expect refusal("proxy: Zed\u{1b}") == `"proxy: Zed " doesn't name an owner`
+  expect refusal("proxy: ann") == "a proxy has to name another owner"
+  expect refusal("I vote yes") == `it has no line such as "budget: abstain"`
+}
+
+test "a name that two owners share isn't guessed at" {
+  var twins = sample_plan()
+  twins.roll.owners[samples.bo].name = "Cy Park"
+  expect parse(twins, ann, ["proxy: Cy Park"]) fails Invalid { .. }
+}
