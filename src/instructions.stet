@@ -48,6 +48,17 @@ pub fn parse(plan: Plan, owner: Size, lines: [Text]) -> List<Instruction> {
   found
 }
 
+// Like `parse`, for what the secretary types, which has no prose to skip.
+pub fn parse_paper(plan: Plan, owner: Size, lines: [Text]) -> List<Instruction> {
+  for line in lines {
+    if parse_line(plan, owner, line) is none {
+      fail Invalid { message: "{quote(line)} isn't a ballot or a proxy" }
+    }
+  }
+
+  parse(plan, owner, lines)
+}
+
 fn parse_line(plan: Plan, owner: Size, line: Str) -> Instruction? {
   words = line.replace("\u{a0}", " ").lower_ascii()
   (before, after) = words.cut(':')
