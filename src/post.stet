@@ -1,0 +1,156 @@
+// What has happened to each letter and each owner's addresses, and so when to try next.
+import json { Json }
+import ./roll { Owner }
+
+// The numbers tell one letter from another on the same topic.
+pub type Topic =
+  | ballot(issue: Size)
+  | receipt(answer: Size)
+  | query(dispute: Size)
+  | reminder(round: Size)
+
+pub data Letter { owner: Size, topic: Topic }
+
+// An attempt is saved before it's made. Its id goes in the mail, so that a bounce can be traced.
+pub data Attempt { id: Text, letter: Letter, address: Text, at: Moment }
+pub Attempt is Json
+
+pub type Outcome =
+  | accepted                // the relay has it
+  | unknown                 // the relay may have it
+  | not_sent                // the relay couldn't be used
+  | deferred(reason: Text)  // the relay put off this letter
+  | bounced(reason: Text)
+
+pub Outcome is Json
+
+// A letter's latest attempt. `setbacks` counts the deferrals and unknown outcomes before it.
+pub data Delivery { attempt: Attempt, outcome: Outcome, setbacks: Size }
+
+// `code` is the secret that marks this owner's replies, and `issue` counts the codes before it.
+// Each bounce moves `turn` on to the next address. `generation` counts the changes of address, so
+// that several letters bouncing together move it only once.
+pub data Mailbox {
+  addresses: List<Text>,
+  code: Text,
+  issue: Size = 0,
+  turn: Size = 0,
+  generation: Size = 0,
+  resting_until: Moment? = none,
+}
+
+// The pause before each further pass through an owner's addresses.
+const rests: [Duration; 3] = [1h, 12h, 72h]
+
+const first_retry = 5m
+const deferrals_per_bounce = 6
+
+// Returns none if there's no address left to try.
+pub fn Mailbox.address(self) -> Str? {
+  if @turn >= @addresses.size * (rests.size + 1) { return none }
+  @addresses[@turn % @addresses.size]
+}
+
+fn Mailbox.move_on(edit self, now: Moment) {
+  @turn += 1
+  @generation += 1
+  is_new_pass = @turn % @addresses.size == 0 and @address() is not none
+  @resting_until = if is_new_pass { now + rests[@turn / @addresses.size - 1] } else { none }
+}
+
+data Sending { letter: Letter, generation: Size }
+
+pub type Post {
+  pub readonly mailboxes: List<Mailbox>,
+  pub readonly deliveries: Map<Letter, Delivery> = Map(),
+  pub readonly owner_by_code: Map<Text, Size> = Map(),
+  attempts: Map<Text, Sending> = Map(),
+}
+
+pub fn Post.new(owners: [Owner], codes: [Text]) -> Post {
+  var post = Post { mailboxes: [] }
+  for index, owner in owners {
+    post.mailboxes.push(Mailbox { addresses: owner.addresses, code: codes[index] })
+    post.owner_by_code[codes[index]] = index
+  }
+
+  post
+}
+
+// The old code stops working, since it may have gone to the wrong person.
+pub fn Post.readdress(edit self, owner: Size, take addresses: List<Text>, take code: Text) {
+  was = @mailboxes[owner]
+  @owner_by_code[code] = owner
+  @mailboxes[owner] = Mailbox {
+    addresses,
+    code,
+    issue: was.issue + 1,
+    generation: was.generation + 1,
+  }
+}
+
+// An address that the owner writes from works, so it's the one to use from now on.
+pub fn Post.heard_from(edit self, owner: Size, address: Str) {
+  edit mailbox = @mailboxes[owner]
+  turn = roll.find_address(mailbox.addresses, address) else return
+  if mailbox.address() != mailbox.addresses[turn] { mailbox.generation += 1 }
+  mailbox.turn = turn
+  mailbox.resting_until = none
+}
+
+pub fn Post.ballot(self, owner: Size) -> Letter {
+  Letter { owner, topic: :ballot(@mailboxes[owner].issue) }
+}
+
+pub fn Post.has_attempt(self, id: Str) -> Bool { @attempts.has(id) }
+
+pub fn Post.may_have_arrived(self, letter: Letter) -> Bool {
+  @deliveries.get(letter)?.outcome is some(:accepted | :unknown)
+}
+
+// Returns whether to try a letter now, supposing that it's still wanted.
+pub fn Post.is_due(self, letter: Letter, now: Moment) -> Bool {
+  // Reminders are limited, so one that may have arrived is never repeated. For the other letters, a
+  // second copy is better than none.
+  claim if letter.topic is :reminder(_) and @may_have_arrived(letter) { not result }
+
+  mailbox = @mailboxes[letter.owner]
+  if mailbox.address() is none { return false }
+  if mailbox.resting_until is some(end) and now < end { return false }
+  delivery = @deliveries.get(letter) else return true
+  match delivery.outcome {
+    :accepted => false
+    :unknown if letter.topic is :reminder(_) => false
+    :unknown | :deferred(_) => now >= delivery.attempt.at + first_retry * (1 << delivery.setbacks)
+    :not_sent | :bounced(_) => true
+  }
+}
+
+pub fn Post.start(edit self, take attempt: Attempt) {
+  letter = attempt.letter
+  setbacks = match @deliveries.get(letter) {
+    none | some(Delivery { outcome: :accepted | :bounced(_), .. }) => 0
+    some(Delivery { outcome: :not_sent, setbacks: before, .. }) => before
+    some(Delivery { outcome: :unknown | :deferred(_), setbacks: before, .. }) => before + 1
+  }
+
+  @attempts[attempt.id] = Sending { letter, generation: @mailboxes[letter.owner].generation }
+  @deliveries[letter] = Delivery { attempt, outcome: :unknown, setbacks }
+}
+
+// Notes the relay's reply to an attempt, or a bounce that came back by mail.
+pub fn Post.finish(edit self, id: Str, take outcome: Outcome, now: Moment) {
+  sending = @attempts.get(id) else panic("an attempt is saved before its outcome")
+  edit delivery = @deliveries.get(sending.letter) else panic("an attempt has a delivery")
+  if outcome is :deferred(reason) and delivery.setbacks + 1 >= deferrals_per_bounce {
+    outcome = :bounced(copy reason)
+  }
+
+  edit mailbox = @mailboxes[sending.letter.owner]
+  if outcome is :bounced(_) and sending.generation == mailbox.generation { mailbox.move_on(now) }
+
+  // A bounce can come back before the relay's own reply has been saved.
+  if delivery.attempt.id == id and delivery.outcome is not :bounced(_) {
+    delivery.outcome = outcome
+  }
+}
