@@ -9,6 +9,8 @@ import ./journal { Journal }
 import ./plan { Plan }
 import ./report
 import ./roll { Invalid, Roll }
+import ./runner
+import ./sender { RelayDown }
 import ./vote { Answer, Opening }
 
 // Runs a homeowners' written vote.
@@ -16,7 +18,9 @@ data Options { command: Command }
 
 type Command =
   | open(folder: cli.File, Open)                                 // start a vote in a new folder
+  | run(folder: cli.File)                                        // send the letters that are due
   | record(folder: cli.File, owner: Text, lines: Lines, Record)  // enter a paper ballot or proxy
+  | address(folder: cli.File, owner: Text, emails: List<Text>)   // replace an owner's addresses
   | status(folder: cli.File)                                     // show who has taken part
 
 data Open {
@@ -43,7 +47,7 @@ fn open(folder: Path, files: Open) -> Text {
     fail Invalid { message: "{files.plan}: {e.message}" }
   }
 
-  journal.create(folder, Opening { plan })
+  journal.create(folder, Opening { plan, codes: homes.owners.map(_ => sender.new_token()) })
   "Opened {plan.title}, for {homes.homes.size.with_noun("home", "homes")}.\n"
 }
 
@@ -73,11 +77,26 @@ fn record(folder: Path, name: Str, lines: [Text], signed: Moment?) -> Text {
   "Recorded for {saved.vote.plan.roll.owners[owner].name}.\n"
 }
 
+fn readdress(folder: Path, name: Str, emails: [Text]) -> Text {
+  var saved = Journal.open(folder)
+  owner = find_owner(saved.vote.plan.roll, name)
+  addresses = emails.map(email => roll.parse_address(email))
+  saved.change(state => {
+    if not state.is_open_at(Clock.now()) { fail Invalid { message: "the vote has closed" } }
+    [:readdressed(owner, addresses, sender.new_token())]
+  })
+
+  future = if addresses.is_empty() { "vote on paper" } else { "get a new ballot" }
+  "{saved.vote.plan.roll.owners[owner].name} will {future}. Earlier emails no longer work.\n"
+}
+
 // Returns what to print.
 fn perform(command: Command) -> Text {
   match command {
     :open(folder, files) => open(folder.path(), files)
     :record(folder, owner, lines, paper) => record(folder.path(), owner, lines, paper.signed)
+    :run(folder) => runner.run(folder.path())
+    :address(folder, owner, emails) => readdress(folder.path(), owner, emails)
     :status(folder) => report.status(Journal.open(folder.path()).vote)
   }
 }
@@ -87,6 +106,7 @@ fn main() -> u8 {
   io.write_stdout(perform(options.command)) catch e {
     return match e {
       Invalid(problem) => io.report(1, "quorum: {system.unquoted_line(problem.message)}")
+      RelayDown(down) => io.report(3, "quorum: {system.unquoted_line(down.reason)}")
       else => io.report(2, "quorum: {e}")
     }
   }

@@ -1,6 +1,7 @@
 // These tests run the real main on a simulated machine.
 import server/scenarios {
-  CommandResult, check_all_or_nothing, check_concurrent, read_file, run_command, wait, write_file,
+  Checkpoint, CommandResult, OutgoingCall, set_peer, check_all_or_nothing, check_concurrent,
+  read_file, run_command, wait, write_file,
 }
 import ./samples
 
@@ -21,10 +22,17 @@ fn refusal(command: Str) -> Text {
 const open_command = "open v --plan plan.json --roll roll.csv"
 
 fn with_files(scene: fn()) {
-  scenarios.run(main, autostart: false, files: [("roll.csv", samples.roll_file)], () => {
-    write_file("plan.json", samples.plan_file(now(), 30h))
-    scene()
-  })
+  settings: [Str] = ["SMTP={scenarios.mail_relay_address("smtp")}"]
+  scenarios.run(
+    main,
+    autostart: false,
+    settings: settings,
+    files: [("roll.csv", samples.roll_file)],
+    () => {
+      write_file("plan.json", samples.plan_file(now(), 30h))
+      scene()
+    },
+  )
 }
 
 // The sample vote is open in the folder v. It reminds after 10 and 20 hours, and closes after 30.
@@ -101,5 +109,44 @@ test "a paper ballot is saved whole or not at all" with scenarios {
 test "two people can enter ballots at once" with scenarios {
   with_vote(() => {
     check_concurrent("record v flo roof:yes", "record v ed roof:no", reads: ["status v"])
+  })
+}
+
+// Returns the letters to an address whose subject has these words.
+fn letters_to(address: Str, heading: Str) -> List<OutgoingCall> {
+  Checkpoint {}.outgoing_calls("MAIL {address}")
+    .filter(mail => mail.header("subject").contains(heading))
+}
+
+test "each owner with an address gets one ballot" with scenarios {
+  with_vote(() => {
+    _ = succeed("run v")
+    _ = succeed("run v")
+    for address in ["ann@x.test", "bo@x.test", "cy@old.test", "di@x.test", "ed@x.test"] {
+      expect letters_to(address, "ballot").size == 1
+    }
+
+    expect letters_to("", "").size == 5
+    expect letters_to("ed@x.test", "")[0].contains("4 Elm (voting weight 5)")
+  })
+}
+
+test "ballots wait for a relay that's down" with scenarios {
+  with_vote(() => {
+    set_peer("smtp", :down)
+    expect run_command("run v").exit_code == 3
+    set_peer("smtp", :ok)
+    _ = succeed("run v")
+    expect letters_to("", "ballot").size == 5 and letters_to("cy@old.test", "").size == 1
+  })
+}
+
+test "a corrected address gets a ballot" with scenarios {
+  with_vote(() => {
+    _ = succeed("run v")
+    expect refusal("address v flo flo") == `"flo" isn't an email address`
+    _ = succeed("address v flo flo@x.test")
+    _ = succeed("run v")
+    expect letters_to("flo@x.test", "ballot").size == 1
   })
 }

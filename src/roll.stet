@@ -39,6 +39,16 @@ pub fn Roll.parse(text: Str) -> Roll {
 
 pub fn Roll.total_weight(self) -> Int { @homes.sum(home => home.weight) }
 
+// Returns each owner's homes.
+pub fn Roll.homes_by_owner(self) -> List<List<Size>> {
+  var owned = List.filled(@owners.size, List<Size>())
+  for index, home in @homes {
+    for owner in home.owners { owned[owner].push(index) }
+  }
+
+  owned
+}
+
 // Returns the owner with this id. Failing that, returns those with this full name or address.
 pub fn Roll.find_owners(self, words: Str) -> List<Size> {
   if @owners.find_where(owner => owner.id.equals_no_case_ascii(words)) is some(found) {

@@ -4,6 +4,7 @@ import ./ballot_box { BallotBox }
 import ./count { Count }
 import ./instructions { Instruction }
 import ./plan { Plan }
+import ./post { Attempt, Outcome, Post }
 
 pub type Source = paper
 pub type Content = accepted(List<Instruction>) | refused(reason: Text)
@@ -11,22 +12,38 @@ pub type Content = accepted(List<Instruction>) | refused(reason: Text)
 // An answer that's known to come from this owner. `dated` is when they wrote it.
 pub data Answer { owner: Size, source: Source, arrived: Moment, dated: Moment, content: Content }
 
-pub type Event = answered(Answer) | closed
+pub type Event =
+  | answered(Answer)
+  | readdressed(owner: Size, addresses: List<Text>, code: Text)
+  | attempted(Attempt)
+  | delivery(attempt: Text, outcome: Outcome, at: Moment)
+  | closed
+
 pub Event is Json { is_saved = true }
 
-pub data Opening { plan: Plan }
+// `codes` has a secret for each owner.
+pub data Opening { plan: Plan, codes: List<Text> }
 pub Opening is Json { is_saved = true }
 
+// `revision` counts the events that may change which letters are wanted.
 pub type Vote {
   pub readonly plan: Plan,
+  pub readonly homes_by_owner: List<List<Size>>,
   pub readonly box: BallotBox,
+  pub readonly post: Post,
+  pub readonly revision: Size = 0,
   pub readonly answers: List<Answer> = [],
   pub readonly is_closed: Bool = false,
 }
 
 pub fn Vote.new(take opening: Opening) -> Vote {
   box = BallotBox.new(opening.plan.motions.size, opening.plan.roll.owners.size)
-  Vote { plan: opening.plan, box }
+  Vote {
+    homes_by_owner: opening.plan.roll.homes_by_owner(),
+    box,
+    post: Post.new(opening.plan.roll.owners, opening.codes),
+    plan: opening.plan,
+  }
 }
 
 pub fn Vote.is_open_at(self, moment: Moment) -> Bool { not @is_closed and moment < @plan.closes }
@@ -38,8 +55,12 @@ pub fn Vote.apply(edit self, take event: Event) {
   claim if old @is_closed { @is_closed }
   claim identical(@plan, old @plan)
 
+  if event is not :attempted(_) | :delivery(_, _, _) { @revision += 1 }
   match take event {
     :answered(answer) => @add_answer(answer)
+    :readdressed(owner, addresses, code) => @post.readdress(owner, addresses, code)
+    :attempted(attempt) => @post.start(attempt)
+    :delivery(attempt, outcome, at) => @post.finish(attempt, outcome, at)
     :closed => @is_closed = true
   }
 }

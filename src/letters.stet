@@ -1,0 +1,73 @@
+// The wording of the letters to owners.
+import smtp
+import ./plan { Plan }
+import ./post { Attempt }
+import ./vote { Vote }
+
+// Every letter starts with this, so that one that's quoted in a reply isn't read as the owner's.
+pub const marker = "== Please write your answer above this line =="
+
+// These come before an owner's code in a subject, and before an attempt's id in the headers.
+pub const code_prefix = "[vote-"
+pub const attempt_prefix = "quorum-letter-"
+
+data Wording { heading: Text, body: Text }
+
+pub fn compose(vote: Vote, attempt: Attempt) -> smtp.Mail {
+  plan = vote.plan
+  owner = attempt.letter.owner
+  name = plan.roll.owners[owner].name
+  wording = ballot(vote, owner)
+  (_, some(domain)) = plan.sender.cut_last('@') else panic("an address has a domain")
+  smtp.Mail {
+    sender: mailbox(plan.title, plan.sender),
+    to: [mailbox(name, attempt.address)],
+    subject: "{plan.title}: {wording.heading} for {name} {code_prefix}{vote.post.mailboxes[owner].code}]",
+    text: "{marker}\n\nDear {name},\n\n{wording.body}\n{how_to_answer(plan)}",
+    message_id: "{attempt_prefix}{attempt.id}@{domain}",
+    headers: [
+      // Some relays replace the Message-ID, so the id is here too.
+      smtp.Header { name: "X-Quorum-Letter", value: "{attempt_prefix}{attempt.id}" },
+      smtp.Header { name: "Auto-Submitted", value: "auto-generated" },
+    ],
+  }
+}
+
+fn mailbox(name: Str, address: Str) -> smtp.Mailbox {
+  parsed = smtp.Address.parse(address) else panic("addresses are checked as they come in")
+  smtp.Mailbox { name, address: parsed }
+}
+
+fn ballot(vote: Vote, owner: Size) -> Wording {
+  plan = vote.plan
+  var body = "This is your ballot, as an owner of:\n"
+  for index in vote.homes_by_owner[owner] {
+    home = plan.roll.homes[index]
+    body.add("  {home.name} (voting weight {home.weight})\n")
+  }
+
+  body.add("\nThe motions are:\n")
+  for motion in plan.motions { body.add("  {motion.id} - {motion.text}\n") }
+  body.add(
+    "\nAnother owner can name you as their proxy by your id, {plan.roll.owners[owner].id}.\n"
+  )
+  Wording { heading: "ballot", body }
+}
+
+// No line here is itself an answer, so copying them unedited casts no vote.
+fn how_to_answer(plan: Plan) -> Text {
+  var text = "To vote, reply from this address and keep the subject. Write a line\n"
+  text.add("for each motion, with one of the three words:\n")
+  for motion in plan.motions { text.add("  {motion.id}: yes, no or abstain\n") }
+  text + """
+
+    To let another owner vote wherever you haven't, write:
+      proxy: their full name, id or email address
+
+    Your latest answer counts, and your own ballot overrides your proxy.
+    To take back a ballot write "withdraw" as the word, and to end a proxy
+    write "none" as the name. Your reply has to arrive before
+    {plan.show_time(plan.closes)}. Please don't forward this email.
+
+    """
+}

@@ -1,0 +1,92 @@
+// Sends the letters that are due, several at a time.
+import codec
+import settings
+import smtp
+import tasks
+import server/mail
+import ./agenda
+import ./instructions { printable }
+import ./journal { Journal }
+import ./letters
+import ./post { Attempt, Letter, Outcome }
+import ./vote { Event, Vote }
+
+const connections = 8
+
+pub data RelayDown { reason: Text }
+
+// TLS is required, unless the relay is on this machine and there's no password to protect.
+pub fn relay_from_settings() -> mail.Relay {
+  if settings.has("SMTP_LOGIN") { return mail.relay("SMTP").with_login_from_env("SMTP_LOGIN") }
+  mail.relay_plain("SMTP") catch _ { mail.relay("SMTP") }
+}
+
+// Returns a value that nobody can guess, for an owner's code or an attempt's id.
+pub fn new_token() -> Text { codec.hex(Random.bytes(10)) }
+
+// Goes on until nothing is due, or the task is canceled.
+pub fn send_due(edit saved: Journal, relay: mail.Relay) {
+  while not tasks.is_canceled() {
+    saved.record([])
+    now = Clock.now()
+    due = agenda.due_letters(saved.vote, now)
+    if due.is_empty() { return }
+
+    basis = basis_of(saved.vote, now)
+    for batch in due.chunks(connections) {
+      attempts = start_attempts(edit saved, batch, basis)
+      if attempts.is_empty() { break }
+      send_batch(edit saved, relay, attempts)
+      if tasks.is_canceled() { return }
+    }
+  }
+}
+
+// A list of letters is out of date once this changes.
+fn basis_of(vote: Vote, now: Moment) -> (Size, Bool) { (vote.revision, vote.is_open_at(now)) }
+
+fn start_attempts(edit saved: Journal, batch: [Letter], basis: (Size, Bool)) -> List<Attempt> {
+  var attempts = List<Attempt>()
+  saved.change(vote => {
+    now = Clock.now()
+    if basis_of(vote, now) != basis { return [] }
+    for letter in batch {
+      if not vote.post.is_due(letter, now) { continue }
+      address = vote.post.mailboxes[letter.owner].address() else panic("a due letter has one")
+      attempts.push(Attempt { id: new_token(), letter, address, at: now })
+    }
+
+    attempts.map(attempt => Event.attempted(attempt))
+  })
+
+  attempts
+}
+
+fn send_batch(edit saved: Journal, relay: mail.Relay, attempts: [Attempt]) {
+  mails = attempts.map(attempt => letters.compose(saved.vote, attempt))
+  replies = tasks.map(mails, message => send_one(relay, message))
+
+  var events = List<Event>()
+  for index, (outcome, _) in replies {
+    events.push(:delivery(attempts[index].id, outcome, Clock.now()))
+    if outcome is :bounced(reason) | :deferred(reason) {
+      Log.line("a letter to {attempts[index].address} didn't go through: {reason}")
+    }
+  }
+
+  as_cleanup(() => saved.record(events))
+  for (_, trouble) in replies {
+    if trouble is some(down) { fail down }
+  }
+}
+
+fn send_one(relay: mail.Relay, message: smtp.Mail) -> (Outcome, RelayDown?) {
+  match mail.try_send_smtp(relay, "", copy message) {
+    :done(_) => (:accepted, none)
+    :outcome_unknown(_) => (:unknown, none)
+    :give_up(e, _) => (:bounced(printable("{e}")), none)
+    :retry(_) | :busy(_) if tasks.is_canceled() => (:not_sent, none)
+    :retry(e) => (:deferred(printable("{e}")), none)
+    :busy(e) => (:not_sent, RelayDown { reason: printable("{e}") })
+  }
+}
