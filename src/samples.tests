@@ -2,6 +2,7 @@
 import time
 import ./plan { Plan }
 import ./roll { Roll }
+import ./vote { Opening, Vote }
 
 pub const roll_file = """
   home,weight,owner,name,email
@@ -49,4 +50,30 @@ pub fn hour(count: Int) -> Moment {
 // Opens at hour 0, reminds at hours 100 and 200, and closes at hour 300.
 pub fn sample_plan() -> Plan {
   Plan.parse(plan_file(hour(0), 300h), Roll.parse(roll_file), hour(0))
+}
+
+// The owners' codes are c0 to c5.
+pub fn sample_vote() -> Vote {
+  Vote.new(Opening { plan: sample_plan(), codes: List.filled_by(6, owner => "c{owner}") })
+}
+
+pub fn bounce_of(message_id: Str) -> Text {
+  """
+    From: postmaster@x.test
+    Subject: Undeliverable
+    Content-Type: multipart/report; report-type=delivery-status; boundary=b
+
+    --b
+    Content-Type: message/delivery-status
+
+    Reporting-MTA: dns; x.test
+
+    Action: failed
+    Diagnostic-Code: smtp; 550 no such user
+    --b
+    Content-Type: text/rfc822-headers
+
+    Message-ID: {message_id}
+    --b--
+    """
 }

@@ -6,7 +6,7 @@ import ./instructions { Instruction }
 import ./plan { Plan }
 import ./post { Attempt, Outcome, Post }
 
-pub type Source = paper
+pub type Source = paper | email(file: Text, from: Text)
 pub type Content = accepted(List<Instruction>) | refused(reason: Text)
 
 // An answer that's known to come from this owner. `dated` is when they wrote it.
@@ -14,6 +14,7 @@ pub data Answer { owner: Size, source: Source, arrived: Moment, dated: Moment, c
 
 pub type Event =
   | answered(Answer)
+  | set_aside(file: Text, reason: Text)
   | readdressed(owner: Size, addresses: List<Text>, code: Text)
   | attempted(Attempt)
   | delivery(attempt: Text, outcome: Outcome, at: Moment)
@@ -33,6 +34,7 @@ pub type Vote {
   pub readonly post: Post,
   pub readonly revision: Size = 0,
   pub readonly answers: List<Answer> = [],
+  pub readonly set_aside: List<(Text, Text)> = [],
   pub readonly is_closed: Bool = false,
 }
 
@@ -58,6 +60,7 @@ pub fn Vote.apply(edit self, take event: Event) {
   if event is not :attempted(_) | :delivery(_, _, _) { @revision += 1 }
   match take event {
     :answered(answer) => @add_answer(answer)
+    :set_aside(file, reason) => @set_aside.push((file, reason))
     :readdressed(owner, addresses, code) => @post.readdress(owner, addresses, code)
     :attempted(attempt) => @post.start(attempt)
     :delivery(attempt, outcome, at) => @post.finish(attempt, outcome, at)
@@ -70,6 +73,7 @@ fn Vote.add_answer(edit self, take answer: Answer) {
     answer.content = :refused("it arrived after closing")
   } else if answer.content is :accepted(said) {
     for instruction in said { @box.put(answer.owner, instruction, answer.dated) }
+    if answer.source is :email(_, from) { @post.heard_from(answer.owner, from) }
   }
 
   @answers.push(answer)

@@ -1,0 +1,113 @@
+// Works out what one incoming email means: an owner's answer, a bounce, or neither.
+import zone
+import extra/mime
+import ./instructions { printable }
+import ./letters
+import ./reply_text
+import ./roll { Invalid }
+import ./vote { Answer, Content, Event, Vote }
+
+// Returns none for mail that needs nobody's attention, such as an out-of-office reply. `file` is
+// the name that the mail is filed under.
+pub fn interpret(vote: Vote, raw: [u8], file: Str, arrived: Moment) -> Event? {
+  (message, problems) = mime.parse(raw, mime.Limits {})
+  if is_delivery_report(message) { return read_report(vote, message, raw, file, arrived) }
+  if is_automatic(message.headers) { return none }
+
+  code = token_after(letters.code_prefix, message.headers.get_text("subject") else "") else ""
+  owner = vote.post.owner_by_code.get(code)
+    else return :set_aside(file, "its subject has no owner's code")
+  from = sender_of(message.headers) else ""
+  content: Content = if impostor_reason(vote, owner, code, from) is some(reason) {
+    :refused(reason)
+  } else if not problems.is_empty() {
+    :refused("the email was damaged on its way")
+  } else {
+    :accepted(
+      instructions.parse(vote.plan, owner, reply_text.own_lines(message))
+    ) catch Invalid(e) {
+      :refused(e.message)
+    }
+  }
+
+  dated = date_written(message.headers, vote.plan.opened, arrived)
+  :answered(Answer { owner, source: :email(file, from), arrived, dated, content })
+}
+
+// A From line can be forged, and a code can be forwarded by mistake, so an answer needs both.
+fn impostor_reason(vote: Vote, owner: Size, code: Str, from: Str) -> Text? {
+  mailbox = vote.post.mailboxes[owner]
+  if code != mailbox.code { return "it replies to a ballot that has been replaced" }
+  if roll.find_address(mailbox.addresses, from) is not none { return none }
+  "it came from \"{from}\", which isn't on the roll for this owner"
+}
+
+fn sender_of(headers: mime.Headers) -> Text? {
+  [field] = headers.get_all("from") else return none
+  [mailbox] = (mime.parse_mailboxes_strict(field) catch _ { return none }) else return none
+  printable(mailbox.address.first_bytes(254))
+}
+
+// A date that can't be right comes from a wrong clock, and would put answers out of order.
+fn date_written(headers: mime.Headers, opened: Moment, arrived: Moment) -> Moment {
+  written = zone.parse_email_date(headers.get_text("date") else "")?.moment() else return arrived
+  if opened <= written <= arrived { written } else { arrived }
+}
+
+// Returns the hexadecimal digits that follow `prefix`.
+fn token_after(prefix: Str, text: [u8]) -> Text? {
+  rest = try text.cut_bytes(prefix).1
+  copy try rest[..rest.skip(0, hex_digits)].utf8()
+}
+
+const hex_digits = ascii_set("0123456789abcdef")
+
+fn lower_header(headers: mime.Headers, name: Str) -> Text {
+  (headers.get_text(name) else "").trim().lower_ascii()
+}
+
+fn is_automatic(headers: mime.Headers) -> Bool {
+  lower_header(headers, "auto-submitted").starts_with("auto-")
+    or lower_header(headers, "precedence") == "auto_reply"
+    or headers.get("x-autoreply") is not none
+    or headers.content_type() == "multipart/report"
+}
+
+fn status_part(message: mime.Part) -> read mime.Part? {
+  message.parts.first_where(part => part.headers.content_type().ends_with("delivery-status"))
+}
+
+fn is_delivery_report(message: mime.Part) -> Bool {
+  status_part(message) is not none
+    or lower_header(message.headers, "from").contains("mailer-daemon")
+}
+
+fn read_report(vote: Vote, message: mime.Part, raw: [u8], file: Str, arrived: Moment) -> Event? {
+  reason = try failure_reason(message)
+  id = token_after(letters.attempt_prefix, raw) else ""
+  if not vote.post.has_attempt(id) {
+    return :set_aside(file, "it's a bounce of an unknown letter")
+  }
+
+  :delivery(id, :bounced(printable(reason.first_bytes(200))), arrived)
+}
+
+// Returns none if the report says only that the mail is delayed, or was delivered.
+fn failure_reason(message: mime.Part) -> Text? {
+  status = status_part(message) else {
+    // Older servers don't use the standard form (RFC 3464).
+    subject = lower_header(message.headers, "subject")
+    return if subject.contains("delay") or subject.contains("warning") { none } else { subject }
+  }
+
+  var has_failed = false, reason = "the mail came back"
+  for line in status.text_lossy().lines() {
+    (name, some(value)) = line.cut(':') else continue
+    if name.equals_no_case_ascii("diagnostic-code") { reason = value.trim() }
+    if name.equals_no_case_ascii("action") and value.trim().lower_ascii().starts_with("failed") {
+      has_failed = true
+    }
+  }
+
+  if has_failed { reason } else { none }
+}

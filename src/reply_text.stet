@@ -1,0 +1,59 @@
+// Separates what an owner wrote from the letters that their reply quotes.
+import html
+import unicode
+import extra/mime
+import ./letters
+
+// Returns the lines that the sender wrote.
+pub fn own_lines(message: mime.Part) -> List<Text> {
+  var lines = List<Text>()
+  for part in message.body_parts("text/plain") {
+    text = part.text_lossy()
+    plain = if part.headers.content_type() == "text/html" { html_to_lines(text) } else { text }
+    for line in plain.lines() {
+      trimmed = unicode.trim(line)
+      if trimmed.starts_with(">") { continue }
+      if starts_unmarked_quote(trimmed) { return lines }
+      lines.push(trimmed)
+    }
+  }
+
+  lines
+}
+
+// Some mail programs put the earlier message below the reply, with no ">" before its lines.
+fn starts_unmarked_quote(line: Str) -> Bool {
+  lower = line.lower_ascii()
+  line.starts_with(letters.marker)
+    or lower.starts_with("from:")
+    or (lower.starts_with("--") and lower.contains(" message"))
+}
+
+// Leaves out block quotes, and text that's struck out or isn't shown.
+fn html_to_lines(source: Str) -> Text {
+  var text = "", hidden_depth = 0
+  for token in html.tokenizer(source) {
+    match token {
+      :start(tag) => {
+        if is_hidden(tag.name) { hidden_depth += 1 }
+        if breaks_line(tag.name) { text.push('\n') }
+      }
+      :end(name) => {
+        if is_hidden(name) and hidden_depth > 0 { hidden_depth -= 1 }
+        if breaks_line(name) { text.push('\n') }
+      }
+      :text(words) => if hidden_depth == 0 { text.add(words.replace("\r", "").replace("\n", " ")) }
+      :comment(_) => {}
+    }
+  }
+
+  text
+}
+
+fn is_hidden(tag: Str) -> Bool {
+  tag is "blockquote" | "style" | "script" | "title" | "s" | "strike" | "del"
+}
+
+fn breaks_line(tag: Str) -> Bool {
+  tag is "br" | "p" | "div" | "li" | "tr" | "hr" | "blockquote"
+}

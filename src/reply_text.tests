@@ -1,0 +1,34 @@
+fn lines_of(media_type: Str, body: Str) -> List<Text> {
+  raw = "Content-Type: {media_type}\n\n{body}"
+  own_lines(mime.parse(raw, mime.Limits {}).0).filter(line => not line.is_empty())
+}
+
+test "an answer may be above, below or between quoted lines" {
+  expect lines_of("text/plain", "a\n> {letters.marker}\nb\n >> roof: no\nc") == ["a", "b", "c"]
+}
+
+test "a quote with no marks runs to the end" {
+  start = each("-----Original Message-----", "From: Ann", letters.marker)
+  expect lines_of("text/plain", "roof: yes\n{start}\nroof: no") == ["roof: yes"]
+}
+
+test "a reply that has only HTML is read" {
+  body = "<style>p \{}</style><div>roof:\n<s>no</s><b>yes</b></div>a<br>b<blockquote>c</blockquote>"
+  expect lines_of("text/html", body) == ["roof: yes", "a", "b"]
+}
+
+test "the plain version is preferred, and decoded" {
+  body = """
+    --b
+    Content-Transfer-Encoding: quoted-printable
+
+    roof: y=
+    es
+    --b
+    Content-Type: text/html
+
+    other
+    --b--
+    """
+  expect lines_of("multipart/alternative; boundary=b", body) == ["roof: yes"]
+}
