@@ -1,8 +1,9 @@
 // The wording of the letters to owners.
 import smtp
+import ./count { Count }
 import ./plan { Plan }
 import ./post { Attempt }
-import ./vote { Vote }
+import ./vote { Answer, Vote }
 
 // Every letter starts with this, so that one that's quoted in a reply isn't read as the owner's.
 pub const marker = "== Please write your answer above this line =="
@@ -13,17 +14,22 @@ pub const attempt_prefix = "quorum-letter-"
 
 data Wording { heading: Text, body: Text }
 
-pub fn compose(vote: Vote, attempt: Attempt) -> smtp.Mail {
+pub fn compose(vote: Vote, counts: [Count], attempt: Attempt) -> smtp.Mail {
   plan = vote.plan
   owner = attempt.letter.owner
   name = plan.roll.owners[owner].name
-  wording = ballot(vote, owner)
+  wording = match attempt.letter.topic {
+    :receipt(answer) => receipt(vote, counts, vote.answers[answer])
+    else => ballot(vote, owner)
+  }
+
+  ending = if vote.is_open_at(attempt.at) { how_to_answer(plan) } else { "Voting has closed.\n" }
   (_, some(domain)) = plan.sender.cut_last('@') else panic("an address has a domain")
   smtp.Mail {
     sender: mailbox(plan.title, plan.sender),
     to: [mailbox(name, attempt.address)],
     subject: "{plan.title}: {wording.heading} for {name} {code_prefix}{vote.post.mailboxes[owner].code}]",
-    text: "{marker}\n\nDear {name},\n\n{wording.body}\n{how_to_answer(plan)}",
+    text: "{marker}\n\nDear {name},\n\n{wording.body}\n{ending}",
     message_id: "{attempt_prefix}{attempt.id}@{domain}",
     headers: [
       // Some relays replace the Message-ID, so the id is here too.
@@ -52,6 +58,46 @@ fn ballot(vote: Vote, owner: Size) -> Wording {
     "\nAnother owner can name you as their proxy by your id, {plan.roll.owners[owner].id}.\n"
   )
   Wording { heading: "ballot", body }
+}
+
+fn receipt(vote: Vote, counts: [Count], answer: Answer) -> Wording {
+  what = if answer.source is :paper { "paper form" } else { "email" }
+  when = vote.plan.show_time(answer.arrived)
+  stands = "\nThis is where you stand:\n{standing(vote, counts, answer.owner)}"
+  match answer.content {
+    :accepted(_) => Wording {
+      heading: "receipt",
+      body: "We recorded your {what} at {when}.\n{stands}",
+    }
+    :refused(reason) => Wording {
+      heading: "reply NOT counted",
+      body: "Nothing in your {what} of {when} was counted,\nbecause {reason}.\n{stands}",
+    }
+  }
+}
+
+// Shows an owner their own ballots, and who votes for them, but never anyone else's choice.
+fn standing(vote: Vote, counts: [Count], owner: Size) -> Text {
+  owners = vote.plan.roll.owners
+  var text = ""
+  for index, motion in vote.plan.motions {
+    state = match counts[index].ends[owner] {
+      :ballot(_, 0) =>
+        "you voted {counts[index].voices[owner]?.name else panic("there's a ballot")}"
+      :ballot(caster, _) => "{owners[caster].name} has voted for you by proxy"
+      :silence(_, 0) => "you haven't voted"
+      :silence(holder, _) => "your proxy is with {owners[holder].name}, who hasn't voted"
+      :circle => "your proxy leads into a circle of proxies, so it casts no vote"
+    }
+
+    text.add("  {motion.id} - {state}\n")
+  }
+
+  if vote.box.holders[owner] is some(holder) {
+    text.add("You've given your proxy to {owners[holder].name}.\n")
+  }
+
+  text
 }
 
 // No line here is itself an answer, so copying them unedited casts no vote.

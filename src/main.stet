@@ -4,6 +4,7 @@
 import cli
 import io
 import system
+import ./inbox
 import ./instructions
 import ./journal { Journal }
 import ./plan { Plan }
@@ -18,7 +19,7 @@ data Options { command: Command }
 
 type Command =
   | open(folder: cli.File, Open)                                 // start a vote in a new folder
-  | run(folder: cli.File)                                        // send the letters that are due
+  | run(folder: cli.File)                                        // send and read the mail
   | record(folder: cli.File, owner: Text, lines: Lines, Record)  // enter a paper ballot or proxy
   | address(folder: cli.File, owner: Text, emails: List<Text>)   // replace an owner's addresses
   | status(folder: cli.File)                                     // show who has taken part
@@ -48,6 +49,7 @@ fn open(folder: Path, files: Open) -> Text {
   }
 
   journal.create(folder, Opening { plan, codes: homes.owners.map(_ => sender.new_token()) })
+  inbox.make_folders(folder)
   "Opened {plan.title}, for {homes.homes.size.with_noun("home", "homes")}.\n"
 }
 

@@ -150,3 +150,88 @@ test "a corrected address gets a ballot" with scenarios {
     expect letters_to("flo@x.test", "ballot").size == 1
   })
 }
+
+fn last_letter(address: Str) -> OutgoingCall {
+  copy (letters_to(address, "").last() else panic("no letter went to {address}"))
+}
+
+// Returns a reply to the last letter that went to `address`, which quotes it.
+fn reply_from(address: Str, text: Str) -> Text {
+  letter = last_letter(address)
+  quoted = letter.body.lines().map(line => "> {line}\n").join("")
+  "From: {address}\nSubject: Re: {letter.header("subject")}\nMessage-ID: <{now().ms()}.{address}>\n\n{text}\n\n{quoted}"
+}
+
+fn deliver(email: Str) {
+  wait(1s)
+  write_file("v/inbox/new/{now().ms()}", email)
+}
+
+fn reply(address: Str, text: Str) { deliver(reply_from(address, text)) }
+
+fn bounce(address: Str) {
+  deliver(samples.bounce_of(last_letter(address).header("message-id")))
+}
+
+fn run_once() { _ = succeed("run v") }
+
+test "replies are counted, and each owner is told where they stand" with scenarios {
+  with_vote(() => {
+    run_once()
+    reply("di@x.test", "budget: no\nproxy: Ed Wu")
+    reply("ed@x.test", "roof: yes")
+    reply("ann@x.test", "roof: maybe")
+    run_once()
+    expect turnout() == ["4", "9"]
+    expect last_letter("di@x.test").contains("budget - you voted no")
+    expect last_letter("di@x.test").contains("roof - Ed Wu has voted for you by proxy")
+    expect letters_to("ann@x.test", "NOT counted").size == 1
+  })
+}
+
+test "a second delivery of an old reply doesn't undo a change" with scenarios {
+  with_vote(() => {
+    run_once()
+    first = reply_from("ed@x.test", "roof: yes")
+    deliver(first)
+    run_once()
+    reply("ed@x.test", "roof: withdraw")
+    deliver("Received: again\n{first}")
+    run_once()
+    expect turnout() == ["0", "0"]
+  })
+}
+
+test "a ballot that bounces goes to the next address, or is retried later" with scenarios {
+  with_vote(() => {
+    run_once()
+    bounce("cy@old.test")
+    bounce("di@x.test")
+    run_once()
+    expect letters_to("cy@x.test", "ballot").size == 1 and letters_to("di@x.test", "").size == 1
+    wait(1h)
+    run_once()
+    expect letters_to("di@x.test", "ballot").size == 2
+  })
+}
+
+test "a responder that echoes our letters casts no vote, and stops getting them" with scenarios {
+  with_vote(() => {
+    for _ in 0..6 {
+      run_once()
+      reply("ed@x.test", last_letter("ed@x.test").body.replace("==", ""))
+    }
+
+    expect letters_to("ed@x.test", "").size == 4 and turnout() == ["0", "0"]
+  })
+}
+
+test "a reply to a ballot that went to the wrong address stops working" with scenarios {
+  with_vote(() => {
+    run_once()
+    _ = succeed("address v ed ed@new.test")
+    deliver(reply_from("ed@x.test", "roof: yes").replace("From: ed@x", "From: ed@new"))
+    run_once()
+    expect turnout() == ["0", "0"]
+  })
+}

@@ -1,5 +1,6 @@
 // Keeps a vote going.
 import io
+import ./inbox
 import ./journal { Journal }
 import ./report
 import ./roll { Invalid }
@@ -13,6 +14,8 @@ pub fn run(folder: Path) -> Text {
     fail Invalid { message: "this vote is already being run" }
   }
 
+  inbox.make_folders(folder)
+  inbox.take_in(edit saved, folder)
   sender.send_due(edit saved, relay)
   report.status(saved.vote)
 }

@@ -5,6 +5,7 @@ import smtp
 import tasks
 import server/mail
 import ./agenda
+import ./count { Count }
 import ./instructions { printable }
 import ./journal { Journal }
 import ./letters
@@ -32,11 +33,12 @@ pub fn send_due(edit saved: Journal, relay: mail.Relay) {
     due = agenda.due_letters(saved.vote, now)
     if due.is_empty() { return }
 
+    counts = saved.vote.counts()
     basis = basis_of(saved.vote, now)
     for batch in due.chunks(connections) {
       attempts = start_attempts(edit saved, batch, basis)
       if attempts.is_empty() { break }
-      send_batch(edit saved, relay, attempts)
+      send_batch(edit saved, relay, counts, attempts)
       if tasks.is_canceled() { return }
     }
   }
@@ -62,8 +64,8 @@ fn start_attempts(edit saved: Journal, batch: [Letter], basis: (Size, Bool)) -> 
   attempts
 }
 
-fn send_batch(edit saved: Journal, relay: mail.Relay, attempts: [Attempt]) {
-  mails = attempts.map(attempt => letters.compose(saved.vote, attempt))
+fn send_batch(edit saved: Journal, relay: mail.Relay, counts: [Count], attempts: [Attempt]) {
+  mails = attempts.map(attempt => letters.compose(saved.vote, counts, attempt))
   replies = tasks.map(mails, message => send_one(relay, message))
 
   var events = List<Event>()

@@ -26,7 +26,8 @@ pub Event is Json { is_saved = true }
 pub data Opening { plan: Plan, codes: List<Text> }
 pub Opening is Json { is_saved = true }
 
-// `revision` counts the events that may change which letters are wanted.
+// `revision` counts the events that may change which letters are wanted. `filed` names the emails
+// that are in `answers` or `set_aside`.
 pub type Vote {
   pub readonly plan: Plan,
   pub readonly homes_by_owner: List<List<Size>>,
@@ -35,6 +36,7 @@ pub type Vote {
   pub readonly revision: Size = 0,
   pub readonly answers: List<Answer> = [],
   pub readonly set_aside: List<(Text, Text)> = [],
+  pub readonly filed: Set<Text> = Set(),
   pub readonly is_closed: Bool = false,
 }
 
@@ -60,7 +62,10 @@ pub fn Vote.apply(edit self, take event: Event) {
   if event is not :attempted(_) | :delivery(_, _, _) { @revision += 1 }
   match take event {
     :answered(answer) => @add_answer(answer)
-    :set_aside(file, reason) => @set_aside.push((file, reason))
+    :set_aside(file, reason) => {
+      @filed.add(file)
+      @set_aside.push((file, reason))
+    }
     :readdressed(owner, addresses, code) => @post.readdress(owner, addresses, code)
     :attempted(attempt) => @post.start(attempt)
     :delivery(attempt, outcome, at) => @post.finish(attempt, outcome, at)
@@ -76,6 +81,7 @@ fn Vote.add_answer(edit self, take answer: Answer) {
     if answer.source is :email(_, from) { @post.heard_from(answer.owner, from) }
   }
 
+  if answer.source is :email(file, _) { @filed.add(file) }
   @answers.push(answer)
 }
 

@@ -1,0 +1,90 @@
+// Takes in the mail that has been delivered to FOLDER/inbox, a Maildir, and files it in
+// FOLDER/filed. Mail is moved only after what it says is in the journal, so a crash loses none.
+import codec
+import io
+import sha256
+import extra/mime
+import ./incoming
+import ./journal { Journal }
+
+// How many emails share one write to the disk.
+const batch_size = 32
+
+data Waiting { path: Path, name: Text, delivered: Moment }
+data Email { path: Path, file: Text, arrived: Moment, raw: List<u8> }
+
+pub fn make_folders(folder: Path) {
+  for name in ["new", "cur", "tmp"] { io.make_folders("{folder}/inbox/{name}") }
+  io.make_folders("{folder}/filed")
+}
+
+// Takes in all that's waiting, oldest first.
+pub fn take_in(edit saved: Journal, folder: Path) {
+  loop {
+    var is_complete = true
+    for batch in list_waiting(folder).chunks(batch_size) {
+      emails = batch.filter_map(waiting => load(waiting))
+      if emails.size < batch.size { is_complete = false }
+      record(edit saved, emails)
+      for email in emails { file_away(folder, email) }
+    }
+
+    if is_complete { return }
+  }
+}
+
+// A mail reader moves what it has shown from new to cur, so both are read.
+fn list_waiting(folder: Path) -> List<Waiting> {
+  var waiting = List<Waiting>()
+  for part in ["new", "cur"] {
+    for entry in io.list("{folder}/inbox/{part}") {
+      if entry.stat.kind is not :file or entry.name.starts_with(".") { continue }
+      path: Path = "{folder}/inbox/{part}/{entry.name}"
+      waiting.push(Waiting { path, name: entry.name, delivered: entry.stat.modified.moment() })
+    }
+  }
+
+  waiting.sort_by(each => each.delivered)
+  waiting
+}
+
+// Returns none if the file has been moved since it was listed.
+fn load(waiting: Waiting) -> Email? {
+  raw = io.read(waiting.path) catch io.Error { reason: :missing, .. } { return none }
+  arrived = min(waiting.delivered, Clock.now())
+  Email { path: waiting.path, file: filed_name(waiting, raw), arrived, raw }
+}
+
+// Two deliveries of one message get the same name, though their Received headers differ.
+fn filed_name(waiting: Waiting, raw: [u8]) -> Text {
+  headers = mime.Headers.parse(raw)
+  var hash = sha256.Sha256.new()
+  if headers.get("message-id") is none { hash.add("{waiting.name} {waiting.delivered}\n") }
+  for name in ["message-id", "date", "from", "subject"] {
+    hash.add(concat([headers.get(name) else [], "\n"]))
+  }
+
+  hash.add(raw[headers.raw.size..])
+  "{codec.hex(hash.digest()[..10])}.eml"
+}
+
+fn record(edit saved: Journal, emails: [Email]) {
+  saved.change(vote => {
+    var in_batch = Set<Text>()
+    emails.filter_map(email => {
+      if vote.filed.has(email.file) or not in_batch.add(email.file) { return none }
+      incoming.interpret(vote, email.raw, email.file, email.arrived)
+    })
+  })
+}
+
+// If a power cut undoes the move, the mail is recognized when it's read again.
+fn file_away(folder: Path, email: Email) {
+  io.rename_new(email.path, "{folder}/filed/{email.file}", durable: false) catch e {
+    match e.reason {
+      :exists => io.remove(email.path, durable: false)
+      :missing if not io.exists(email.path) => {}
+      else => fail e
+    }
+  }
+}
