@@ -1,16 +1,36 @@
 // Decides which letters should go out. There's no queue: it's worked out afresh from the vote, so a
 // letter that has lost its point is never sent.
+import ./count { Count }
 import ./post { Letter }
-import ./vote { Vote }
+import ./vote { Dispute, Event, Vote }
 
 // An automatic responder that doesn't say that it is one would answer our receipts forever.
 const max_refusals_in_a_row = 3
+
+// Returns the events to save before asking which letters are due.
+pub fn updates(vote: Vote, counts: [Count], now: Moment) -> List<Event> {
+  var events = List<Event>()
+  if not vote.is_open_at(now) { return events }
+  for home in 0..vote.plan.roll.homes.size {
+    motions = count.disputed_motions(counts, home)
+    has_changed = if vote.latest_dispute_by_home.get(home) is some(index) {
+      motions != vote.disputes[index].motions
+    } else {
+      not motions.is_empty()
+    }
+
+    if has_changed { events.push(:disputed(Dispute { home, motions })) }
+  }
+
+  events
+}
 
 // Returns the letters to try now, the most urgent first.
 pub fn due_letters(vote: Vote, now: Moment) -> List<Letter> {
   var letters = receipts(vote)
   if vote.is_open_at(now) {
     for owner in 0..vote.plan.roll.owners.size { letters.push(vote.post.ballot(owner)) }
+    letters.append(queries(vote))
   }
 
   letters.filter(letter => vote.post.is_due(letter, now))
@@ -32,4 +52,17 @@ fn receipts(vote: Vote) -> List<Letter> {
   }
 
   latest.map((owner, index) => Letter { owner, topic: :receipt(index) })
+}
+
+// Every owner of a disputed home is asked, including one who hasn't answered.
+fn queries(vote: Vote) -> List<Letter> {
+  var letters = List<Letter>()
+  for home, index in vote.latest_dispute_by_home {
+    if vote.disputes[index].motions.is_empty() { continue }
+    for owner in vote.plan.roll.homes[home].owners {
+      letters.push(Letter { owner, topic: :query(index) })
+    }
+  }
+
+  letters
 }

@@ -50,6 +50,16 @@ pub fn count(homes: [Home], ballots: [Choice?], holders: [Size?]) -> Count {
   Count { ends, voices, standings, tally: add_up(homes, standings) }
 }
 
+// Given a count for each motion, returns the motions on which a home is disputed.
+pub fn disputed_motions(counts: [Count], home: Size) -> List<Size> {
+  var motions = List<Size>()
+  for motion, each in counts {
+    if each.standings[home] is :disputed { motions.push(motion) }
+  }
+
+  motions
+}
+
 pub fn has_voted(ballots: [Choice?]) -> List<Bool> {
   claim result.size == ballots.size
   claim every owner in 0..ballots.size { result[owner] == (ballots[owner] is not none) }

@@ -3,7 +3,7 @@ import smtp
 import ./count { Count }
 import ./plan { Plan }
 import ./post { Attempt }
-import ./vote { Answer, Vote }
+import ./vote { Answer, Dispute, Vote }
 
 // Every letter starts with this, so that one that's quoted in a reply isn't read as the owner's.
 pub const marker = "== Please write your answer above this line =="
@@ -20,6 +20,7 @@ pub fn compose(vote: Vote, counts: [Count], attempt: Attempt) -> smtp.Mail {
   name = plan.roll.owners[owner].name
   wording = match attempt.letter.topic {
     :receipt(answer) => receipt(vote, counts, vote.answers[answer])
+    :query(dispute) => query(vote, counts, owner, vote.disputes[dispute])
     else => ballot(vote, owner)
   }
 
@@ -74,6 +75,27 @@ fn receipt(vote: Vote, counts: [Count], answer: Answer) -> Wording {
       body: "Nothing in your {what} of {when} was counted,\nbecause {reason}.\n{stands}",
     }
   }
+}
+
+fn query(vote: Vote, counts: [Count], owner: Size, dispute: Dispute) -> Wording {
+  home = vote.plan.roll.homes[dispute.home]
+  names = home.owners.map(each => vote.plan.roll.owners[each].name).join(", ")
+  body = """
+    The owners of {home.name} ({names})
+    have voted in different ways, in person or by proxy, on:
+    {list_motions(vote.plan, dispute.motions)}
+    A home has one vote. Please agree on it, and have whoever is changing
+    their mind reply. If you still disagree at closing, the home counts as
+    taking part, but its weight goes to neither side.
+
+    This is where you stand:
+    {standing(vote, counts, owner)}
+    """
+  Wording { heading: "question about {home.name}", body }
+}
+
+fn list_motions(plan: Plan, motions: [Size]) -> Text {
+  motions.map(index => "  {plan.motions[index].id} - {plan.motions[index].text}\n").join("")
 }
 
 // Shows an owner their own ballots, and who votes for them, but never anyone else's choice.

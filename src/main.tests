@@ -235,3 +235,45 @@ test "a reply to a ballot that went to the wrong address stops working" with sce
     expect turnout() == ["0", "0"]
   })
 }
+
+test "co-owners are asked once about each disagreement" with scenarios {
+  with_vote(() => {
+    run_once()
+    reply("ann@x.test", "roof: yes\nbudget: no")
+    reply("bo@x.test", "roof: no\nbudget: no")
+    run_once()
+    reply("bo@x.test", "roof: no")
+    run_once()
+    expect letters_to("", "question").size == 2
+    expect letters_to("ann@x.test", "question")[0].body.contains("on:\n  roof - Replace the roof.")
+    expect succeed("status v").contains("Homes whose owners disagree:\n  1 Elm, on roof\n")
+
+    reply("bo@x.test", "roof: yes")
+    run_once()
+    expect letters_to("", "question").size == 2 and not succeed("status v").contains("disagree")
+
+    reply("ann@x.test", "roof: no")
+    run_once()
+    expect letters_to("bo@x.test", "question about 1 Elm").size == 2
+  })
+}
+
+test "the status lists what needs the secretary" with scenarios {
+  with_vote(() => {
+    run_once()
+    reply("ann@x.test", "proxy: bo")
+    reply("bo@x.test", "proxy: ann")
+    reply("ed@x.test", "what's this?")
+    bounce("di@x.test")
+    deliver("Subject: hello\n\nroof: yes")
+    run_once()
+    status = succeed("status v")
+    expect status.contains("circle:\n  Ann Lee (ann)\n  Bo Lee (bo)\n")
+    expect status.contains(
+      "(di): will be tried again, after di@x.test gave: smtp; 550 no such user"
+    )
+    expect status.contains("(flo): has no address, and needs paper")
+    expect status.contains("wasn't counted:\n  Ed Wu (ed): filed/")
+    expect status.contains(".eml: its subject has no owner's code")
+  })
+}

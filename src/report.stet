@@ -1,13 +1,84 @@
 // What the secretary reads.
 import unicode
 import ./count { Count }
-import ./vote { Vote }
+import ./vote { Answer, Vote }
 
 // Shows who has taken part, and not which way they've voted.
 pub fn status(vote: Vote) -> Text {
   plan = vote.plan
   state = if vote.is_closed { "closed" } else { "closes" }
-  "{plan.title}: {state} at {plan.show_time(plan.closes)}\n\n{participation(vote, vote.counts())}"
+  counts = vote.counts()
+  "{plan.title}: {state} at {plan.show_time(plan.closes)}\n\n"
+    + participation(vote, counts)
+    + section("Homes whose owners disagree", disputes(vote, counts))
+    + section("Owners whose proxies lead into a circle", circles(vote, counts))
+    + section("Owners that email isn't reaching", unreached(vote))
+    + section("Owners whose last reply wasn't counted", refusals(vote))
+    + section("Mail that was set aside", set_aside(vote))
+}
+
+fn section(heading: Str, lines: [Text]) -> Text {
+  if lines.is_empty() { "" } else { "\n{heading}:\n" + lines.map(line => "  {line}\n").join("") }
+}
+
+fn name_of(vote: Vote, owner: Size) -> Text {
+  "{vote.plan.roll.owners[owner].name} ({vote.plan.roll.owners[owner].id})"
+}
+
+fn disputes(vote: Vote, counts: [Count]) -> List<Text> {
+  var lines = List<Text>()
+  for index, home in vote.plan.roll.homes {
+    ids = count.disputed_motions(counts, index).map(motion => vote.plan.motions[motion].id)
+    if not ids.is_empty() { lines.push("{home.name}, on {ids.join(", ")}") }
+  }
+
+  lines
+}
+
+fn circles(vote: Vote, counts: [Count]) -> List<Text> {
+  var lines = List<Text>()
+  for owner in 0..vote.plan.roll.owners.size {
+    if counts.any(each => each.ends[owner] is :circle) { lines.push(name_of(vote, owner)) }
+  }
+
+  lines
+}
+
+fn unreached(vote: Vote) -> List<Text> {
+  var lines = List<Text>()
+  for owner, mailbox in vote.post.mailboxes {
+    trouble = if mailbox.addresses.is_empty() {
+      "has no address, and needs paper"
+    } else if mailbox.address() is none {
+      "every address has kept bouncing"
+    } else {
+      delivery = vote.post.deliveries.get(vote.post.ballot(owner)) else continue
+      (:bounced(reason) | :deferred(reason)) = delivery.outcome else continue
+      "will be tried again, after {delivery.attempt.address} gave: {reason}"
+    }
+
+    lines.push("{name_of(vote, owner)}: {trouble}")
+  }
+
+  lines
+}
+
+// The reason may quote a ballot, so it's left for the owner's receipt and the results.
+fn refusals(vote: Vote) -> List<Text> {
+  Map.of(vote.answers, answer => (answer.owner, answer)).filter_map((owner, answer) => {
+    if answer.content is :refused(_) { "{name_of(vote, owner)}: {source_of(answer)}" } else { none }
+  })
+}
+
+fn source_of(answer: Answer) -> Text {
+  match answer.source {
+    :paper => "on paper"
+    :email(file, _) => "filed/{file}"
+  }
+}
+
+fn set_aside(vote: Vote) -> List<Text> {
+  vote.set_aside.map(((file, reason)) => "filed/{file}: {reason}")
 }
 
 fn participation(vote: Vote, counts: [Count]) -> Text {

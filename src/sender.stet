@@ -28,12 +28,16 @@ pub fn new_token() -> Text { codec.hex(Random.bytes(10)) }
 // Goes on until nothing is due, or the task is canceled.
 pub fn send_due(edit saved: Journal, relay: mail.Relay) {
   while not tasks.is_canceled() {
-    saved.record([])
     now = Clock.now()
+    var counts = List<Count>()
+    saved.change(vote => {
+      counts = vote.counts()
+      agenda.updates(vote, counts, now)
+    })
+
     due = agenda.due_letters(saved.vote, now)
     if due.is_empty() { return }
 
-    counts = saved.vote.counts()
     basis = basis_of(saved.vote, now)
     for batch in due.chunks(connections) {
       attempts = start_attempts(edit saved, batch, basis)

@@ -12,9 +12,13 @@ pub type Content = accepted(List<Instruction>) | refused(reason: Text)
 // An answer that's known to come from this owner. `dated` is when they wrote it.
 pub data Answer { owner: Size, source: Source, arrived: Moment, dated: Moment, content: Content }
 
+// The motions on which a home's owners disagree. With none, it says that they've settled it.
+pub data Dispute { home: Size, motions: List<Size> }
+
 pub type Event =
   | answered(Answer)
   | set_aside(file: Text, reason: Text)
+  | disputed(Dispute)
   | readdressed(owner: Size, addresses: List<Text>, code: Text)
   | attempted(Attempt)
   | delivery(attempt: Text, outcome: Outcome, at: Moment)
@@ -37,6 +41,8 @@ pub type Vote {
   pub readonly answers: List<Answer> = [],
   pub readonly set_aside: List<(Text, Text)> = [],
   pub readonly filed: Set<Text> = Set(),
+  pub readonly disputes: List<Dispute> = [],
+  pub readonly latest_dispute_by_home: Map<Size, Size> = Map(),
   pub readonly is_closed: Bool = false,
 }
 
@@ -65,6 +71,10 @@ pub fn Vote.apply(edit self, take event: Event) {
     :set_aside(file, reason) => {
       @filed.add(file)
       @set_aside.push((file, reason))
+    }
+    :disputed(dispute) => {
+      @latest_dispute_by_home[dispute.home] = @disputes.size
+      @disputes.push(dispute)
     }
     :readdressed(owner, addresses, code) => @post.readdress(owner, addresses, code)
     :attempted(attempt) => @post.start(attempt)
