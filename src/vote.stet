@@ -15,10 +15,14 @@ pub data Answer { owner: Size, source: Source, arrived: Moment, dated: Moment, c
 // The motions on which a home's owners disagree. With none, it says that they've settled it.
 pub data Dispute { home: Size, motions: List<Size> }
 
+// The owners who were picked for one of the plan's rounds of reminders.
+pub data Round { number: Size, owners: List<Size> }
+
 pub type Event =
   | answered(Answer)
   | set_aside(file: Text, reason: Text)
   | disputed(Dispute)
+  | round(Round)
   | readdressed(owner: Size, addresses: List<Text>, code: Text)
   | attempted(Attempt)
   | delivery(attempt: Text, outcome: Outcome, at: Moment)
@@ -43,6 +47,7 @@ pub type Vote {
   pub readonly filed: Set<Text> = Set(),
   pub readonly disputes: List<Dispute> = [],
   pub readonly latest_dispute_by_home: Map<Size, Size> = Map(),
+  pub readonly rounds: List<Round> = [],
   pub readonly is_closed: Bool = false,
 }
 
@@ -76,6 +81,7 @@ pub fn Vote.apply(edit self, take event: Event) {
       @latest_dispute_by_home[dispute.home] = @disputes.size
       @disputes.push(dispute)
     }
+    :round(round) => @rounds.push(round)
     :readdressed(owner, addresses, code) => @post.readdress(owner, addresses, code)
     :attempted(attempt) => @post.start(attempt)
     :delivery(attempt, outcome, at) => @post.finish(attempt, outcome, at)

@@ -1,0 +1,84 @@
+import ./instructions { Instruction }
+import ./post { Attempt, Outcome }
+import ./samples { ann, bo, budget, cy, di, ed, flo, hour, roof, sample_vote }
+import ./vote { Answer }
+
+fn Vote.say(edit self, owner: Size, instruction: Instruction) {
+  content = vote.Content.accepted([instruction])
+  @apply(:answered(Answer { owner, source: :paper, arrived: hour(1), dated: hour(1), content }))
+}
+
+fn Vote.send(edit self, letter: Letter, outcome: Outcome, at: Moment) {
+  id = "{letter}"
+  @apply(:attempted(Attempt { id, letter, address: "", at }))
+  @apply(:delivery(id, outcome, at))
+}
+
+// Flo has no address, so she gets no ballot.
+fn with_ballots_sent(at: Moment = hour(0)) -> Vote {
+  var state = sample_vote()
+  for owner in 0..5 { state.send(state.post.ballot(owner), :accepted, at) }
+  state
+}
+
+// Begins the round that's due, sends its reminders, and returns who they went to.
+fn Vote.remind(edit self, at: Moment, outcome: Outcome = :accepted) -> List<Size> {
+  @apply(:round(next_round(self, at) else return []))
+  letters = wanted(self)
+  for letter in letters { @send(letter, outcome, at) }
+  letters.map(letter => letter.owner)
+}
+
+test "each round spends its share on the owners who can help most" {
+  var state = with_ballots_sent()
+  expect state.remind(hour(99)) == []
+  expect state.remind(hour(100)) == [ed, di]
+  expect next_round(state, hour(199)) is none
+  state.say(ed, :ballot(roof, :no))
+  state.say(ed, :ballot(budget, :no))
+  expect state.remind(hour(200)) == [di, cy]
+}
+
+test "a missed round's share goes to the next, and a home gets one reminder in a round" {
+  var state = with_ballots_sent()
+  expect state.remind(hour(250)) == [ed, di, cy, ann]
+}
+
+test "a reminder that bounced is given back" {
+  var state = with_ballots_sent()
+  expect state.remind(hour(100), :bounced("no")).size == 2
+  expect state.remind(hour(200)).size == 4
+}
+
+test "co-owners take turns" {
+  var state = with_ballots_sent()
+  state.say(flo, :ballot(budget, :yes))
+  for owner in [cy, di, ed] { state.say(owner, :proxy(ann)) }
+  expect state.remind(hour(100)) == [ann]
+  for owner in [cy, di, ed] { state.say(owner, :proxy(none)) }
+  for owner in [cy, di] { state.say(owner, :ballot(roof, :yes)) }
+  expect state.remind(hour(200)) == [ed, bo]
+}
+
+test "an owner is chased when their proxy's holder can't be, or it's in a circle" {
+  var state = with_ballots_sent()
+  state.say(ed, :proxy(flo))
+  state.say(di, :proxy(cy))
+  state.say(cy, :proxy(di))
+  expect state.remind(hour(100)) == [ed, di]
+}
+
+test "a reminder is dropped if the quorums are reached before it's sent" {
+  var state = with_ballots_sent()
+  state.apply(:round(next_round(state, hour(100)) else panic("it's due")))
+  for owner in [flo, cy, ann, di] {
+    for motion in [budget, roof] { state.say(owner, :ballot(motion, :no)) }
+  }
+
+  expect wanted(state) == []
+}
+
+test "nobody is reminded of a ballot that has only just gone out" {
+  var state = with_ballots_sent(hour(150))
+  expect state.remind(hour(150)) == []
+}
