@@ -2,6 +2,7 @@
 // letter that has lost its point is never sent.
 import ./count { Count }
 import ./post { Letter }
+import ./reminders
 import ./vote { Dispute, Event, Vote }
 
 // An automatic responder that doesn't say that it is one would answer our receipts forever.
@@ -22,6 +23,7 @@ pub fn updates(vote: Vote, counts: [Count], now: Moment) -> List<Event> {
     if has_changed { events.push(:disputed(Dispute { home, motions })) }
   }
 
+  if reminders.next_round(vote, now) is some(round) { events.push(:round(round)) }
   events
 }
 
@@ -31,6 +33,7 @@ pub fn due_letters(vote: Vote, now: Moment) -> List<Letter> {
   if vote.is_open_at(now) {
     for owner in 0..vote.plan.roll.owners.size { letters.push(vote.post.ballot(owner)) }
     letters.append(queries(vote))
+    letters.append(reminders.wanted(vote))
   }
 
   letters.filter(letter => vote.post.is_due(letter, now))

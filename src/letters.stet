@@ -3,6 +3,7 @@ import smtp
 import ./count { Count }
 import ./plan { Plan }
 import ./post { Attempt }
+import ./stakes { Prospect }
 import ./vote { Answer, Dispute, Vote }
 
 // Every letter starts with this, so that one that's quoted in a reply isn't read as the owner's.
@@ -12,16 +13,20 @@ pub const marker = "== Please write your answer above this line =="
 pub const code_prefix = "[vote-"
 pub const attempt_prefix = "quorum-letter-"
 
+// What letters say about the vote as a whole, worked out once for many of them.
+pub data Survey { counts: List<Count>, prospects: List<Prospect> }
+
 data Wording { heading: Text, body: Text }
 
-pub fn compose(vote: Vote, counts: [Count], attempt: Attempt) -> smtp.Mail {
+pub fn compose(vote: Vote, survey: Survey, attempt: Attempt) -> smtp.Mail {
   plan = vote.plan
   owner = attempt.letter.owner
   name = plan.roll.owners[owner].name
   wording = match attempt.letter.topic {
-    :receipt(answer) => receipt(vote, counts, vote.answers[answer])
-    :query(dispute) => query(vote, counts, owner, vote.disputes[dispute])
-    else => ballot(vote, owner)
+    :receipt(answer) => receipt(vote, survey.counts, vote.answers[answer])
+    :query(dispute) => query(vote, survey.counts, owner, vote.disputes[dispute])
+    :reminder(_) => reminder(plan, survey.prospects[owner])
+    :ballot(_) => ballot(vote, owner)
   }
 
   ending = if vote.is_open_at(attempt.at) { how_to_answer(plan) } else { "Voting has closed.\n" }
@@ -92,6 +97,19 @@ fn query(vote: Vote, counts: [Count], owner: Size, dispute: Dispute) -> Wording 
     {standing(vote, counts, owner)}
     """
   Wording { heading: "question about {home.name}", body }
+}
+
+fn reminder(plan: Plan, prospect: Prospect) -> Wording {
+  motions = Set.of(prospect.stakes.map(stake => stake.motion)).keys()
+  homes = Set.of(prospect.stakes.map(stake => stake.home)).keys()
+  body = """
+    Too few homes have taken part so far in:
+    {list_motions(plan, motions)}
+    Any answer from you helps, even an abstention. As an owner or a proxy's
+    holder, you can answer for these homes, which aren't counted yet:
+    {homes.map(home => "  {plan.roll.homes[home].name}\n").join("")}
+    """
+  Wording { heading: "reminder", body }
 }
 
 fn list_motions(plan: Plan, motions: [Size]) -> Text {

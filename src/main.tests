@@ -277,3 +277,26 @@ test "the status lists what needs the secretary" with scenarios {
     expect status.contains(".eml: its subject has no owner's code")
   })
 }
+
+fn reminded(address: Str) -> Int { letters_to(address, "reminder").size }
+
+test "reminders name only the motions that are short, whichever way people voted" with scenarios {
+  with_vote(() => {
+    run_once()
+    choice = each("yes", "no", "abstain")
+    reply("ed@x.test", "budget: {choice}\nroof: {choice}")
+    reply("ann@x.test", "proxy: cy")
+    wait(10h)
+    run_once()
+    run_once()
+    expect reminded("cy@old.test") == 1 and reminded("di@x.test") == 1 and reminded("") == 2
+    expect last_letter("cy@old.test").body.contains("so far in:\n  roof - Replace the roof.\n\n")
+    expect last_letter("cy@old.test").body.contains("counted yet:\n  1 Elm\n  2 Elm\n")
+
+    reply("cy@old.test", "roof: {choice}")
+    reply("di@x.test", "roof: no")
+    wait(10h)
+    run_once()
+    expect reminded("") == 2 and succeed("status v").contains("Reminders sent: 2 of 4")
+  })
+}

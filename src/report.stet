@@ -1,6 +1,7 @@
 // What the secretary reads.
 import unicode
 import ./count { Count }
+import ./reminders
 import ./vote { Answer, Vote }
 
 // Shows who has taken part, and not which way they've voted.
@@ -8,8 +9,10 @@ pub fn status(vote: Vote) -> Text {
   plan = vote.plan
   state = if vote.is_closed { "closed" } else { "closes" }
   counts = vote.counts()
+  reminders_sent = reminders.times_reminded(plan, vote.post, vote.rounds).sum()
   "{plan.title}: {state} at {plan.show_time(plan.closes)}\n\n"
     + participation(vote, counts)
+    + "\nReminders sent: {reminders_sent} of {plan.reminders.total}\n"
     + section("Homes whose owners disagree", disputes(vote, counts))
     + section("Owners whose proxies lead into a circle", circles(vote, counts))
     + section("Owners that email isn't reaching", unreached(vote))

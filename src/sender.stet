@@ -10,6 +10,7 @@ import ./instructions { printable }
 import ./journal { Journal }
 import ./letters
 import ./post { Attempt, Letter, Outcome }
+import ./reminders
 import ./vote { Event, Vote }
 
 const connections = 8
@@ -38,11 +39,12 @@ pub fn send_due(edit saved: Journal, relay: mail.Relay) {
     due = agenda.due_letters(saved.vote, now)
     if due.is_empty() { return }
 
+    survey = letters.Survey { counts, prospects: reminders.prospects(saved.vote) }
     basis = basis_of(saved.vote, now)
     for batch in due.chunks(connections) {
       attempts = start_attempts(edit saved, batch, basis)
       if attempts.is_empty() { break }
-      send_batch(edit saved, relay, counts, attempts)
+      send_batch(edit saved, relay, survey, attempts)
       if tasks.is_canceled() { return }
     }
   }
@@ -68,8 +70,8 @@ fn start_attempts(edit saved: Journal, batch: [Letter], basis: (Size, Bool)) -> 
   attempts
 }
 
-fn send_batch(edit saved: Journal, relay: mail.Relay, counts: [Count], attempts: [Attempt]) {
-  mails = attempts.map(attempt => letters.compose(saved.vote, counts, attempt))
+fn send_batch(edit saved: Journal, relay: mail.Relay, survey: letters.Survey, attempts: [Attempt]) {
+  mails = attempts.map(attempt => letters.compose(saved.vote, survey, attempt))
   replies = tasks.map(mails, message => send_one(relay, message))
 
   var events = List<Event>()
