@@ -9,6 +9,7 @@ import ./instructions
 import ./journal { Journal }
 import ./plan { Plan }
 import ./report
+import ./results
 import ./roll { Invalid, Roll }
 import ./runner
 import ./sender { RelayDown }
@@ -18,11 +19,12 @@ import ./vote { Answer, Opening }
 data Options { command: Command }
 
 type Command =
-  | open(folder: cli.File, Open)                                 // start a vote in a new folder
-  | run(folder: cli.File)                                        // send and read the mail
+  | open(folder: cli.File, Open)  // start a vote in a new folder
+  | run(folder: cli.File)  // send and read the mail
   | record(folder: cli.File, owner: Text, lines: Lines, Record)  // enter a paper ballot or proxy
-  | address(folder: cli.File, owner: Text, emails: List<Text>)   // replace an owner's addresses
-  | status(folder: cli.File)                                     // show who has taken part
+  | address(folder: cli.File, owner: Text, emails: List<Text>)  // replace an owner's addresses
+  | status(folder: cli.File)  // show who has taken part
+  | results(folder: cli.File)  // show the results, with a trace for every home
 
 data Open {
   plan: cli.File,  // the motions and the closing time, in JSON
@@ -92,6 +94,16 @@ fn readdress(folder: Path, name: Str, emails: [Text]) -> Text {
   "{saved.vote.plan.roll.owners[owner].name} will {future}. Earlier emails no longer work.\n"
 }
 
+fn show_results(folder: Path) -> Text {
+  saved = Journal.open(folder)
+  if not saved.vote.is_closed {
+    closes = saved.vote.plan.show_time(saved.vote.plan.closes)
+    fail Invalid { message: "there are no results until `run` closes the vote, after {closes}" }
+  }
+
+  results.with_traces(saved.vote)
+}
+
 // Returns what to print.
 fn perform(command: Command) -> Text {
   match command {
@@ -99,6 +111,7 @@ fn perform(command: Command) -> Text {
     :record(folder, owner, lines, paper) => record(folder.path(), owner, lines, paper.signed)
     :run(folder) => runner.run(folder.path())
     :address(folder, owner, emails) => readdress(folder.path(), owner, emails)
+    :results(folder) => show_results(folder.path())
     :status(folder) => report.status(Journal.open(folder.path()).vote)
   }
 }

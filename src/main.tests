@@ -300,3 +300,25 @@ test "reminders name only the motions that are short, whichever way people voted
     expect reminded("") == 2 and succeed("status v").contains("Reminders sent: 2 of 4")
   })
 }
+
+test "mail counts by when it was delivered, and nothing changes after closing" with scenarios {
+  with_vote(() => {
+    run_once()
+    wait(29h)
+    reply("ed@x.test", "budget: yes")
+    expect refusal("results v").starts_with("there are no results until")
+    wait(2h)
+    reply("ed@x.test", "budget: no")
+    expect succeed("run v").contains("budget  PASSED")
+    expect last_letter("ed@x.test").body.contains("because it arrived after closing")
+    final = succeed("results v")
+    expect read_file("v/results.txt") == final
+
+    scenarios.move_clock(-10h)
+    reply("di@x.test", "budget: no")
+    expect refusal("record v flo budget:no") == "the vote has closed"
+    expect refusal("address v flo flo@x.test") == "the vote has closed"
+    run_once()
+    expect succeed("results v") == final
+  })
+}

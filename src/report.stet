@@ -1,4 +1,4 @@
-// What the secretary reads.
+// What the secretary reads while the vote is going on.
 import unicode
 import ./count { Count }
 import ./reminders
@@ -20,11 +20,11 @@ pub fn status(vote: Vote) -> Text {
     + section("Mail that was set aside", set_aside(vote))
 }
 
-fn section(heading: Str, lines: [Text]) -> Text {
+pub fn section(heading: Str, lines: [Text]) -> Text {
   if lines.is_empty() { "" } else { "\n{heading}:\n" + lines.map(line => "  {line}\n").join("") }
 }
 
-fn name_of(vote: Vote, owner: Size) -> Text {
+pub fn name_of(vote: Vote, owner: Size) -> Text {
   "{vote.plan.roll.owners[owner].name} ({vote.plan.roll.owners[owner].id})"
 }
 
@@ -73,14 +73,14 @@ fn refusals(vote: Vote) -> List<Text> {
   })
 }
 
-fn source_of(answer: Answer) -> Text {
+pub fn source_of(answer: Answer) -> Text {
   match answer.source {
     :paper => "on paper"
     :email(file, _) => "filed/{file}"
   }
 }
 
-fn set_aside(vote: Vote) -> List<Text> {
+pub fn set_aside(vote: Vote) -> List<Text> {
   vote.set_aside.map(((file, reason)) => "filed/{file}: {reason}")
 }
 

@@ -1,0 +1,146 @@
+// The results of a vote that has closed, and a trace of how each home came to count as it did.
+import unicode
+import ./count { Count, Standing }
+import ./reminders
+import ./report { name_of }
+import ./vote { Answer, Vote }
+
+// A longer chain of proxies is cut short. The rest of it is in the traces of its owners' homes.
+const max_links_shown = 6
+
+pub fn summary(vote: Vote) -> Text {
+  plan = vote.plan
+  total = plan.roll.total_weight()
+  var rows: List<List<Text>> = [
+    ["Motion", "Outcome", "Taking part", "Needed", "Yes", "No", "Abstain", "Disputed", "Absent"],
+  ]
+  var notes = ""
+  for index, counted in vote.counts() {
+    motion = plan.motions[index]
+    tally = counted.tally
+    needed = motion.quorum.needed(total)
+    weights = [
+      tally.taking_part(),
+      needed,
+      tally.yes,
+      tally.no,
+      tally.abstain,
+      tally.disputed,
+      tally.absent,
+    ]
+    var row: List<Text> = [motion.id, motion.outcome(tally).text]
+    rows.push(row + weights.map(weight => "{weight}"))
+
+    notes.add("{motion.id} - {motion.text}\n")
+    if tally.taking_part() - tally.disputed < needed <= tally.taking_part() {
+      notes.add("  Its quorum rests on homes whose owners disagreed.\n")
+    }
+  }
+
+  alignments: [unicode.Align] = [
+    :left,
+    :left,
+    :right,
+    :right,
+    :right,
+    :right,
+    :right,
+    :right,
+    :right,
+  ]
+  "{plan.title}: closed at {plan.show_time(plan.closes)}, total weight {total}\n\n"
+    + "{unicode.format_table(rows, alignments)}\n{notes}"
+}
+
+pub fn with_traces(vote: Vote) -> Text {
+  counts = vote.counts()
+  histories = histories_by_owner(vote)
+  var text = summary(vote)
+  for index, home in vote.plan.roll.homes {
+    text.add("\n{home.name} (weight {home.weight})\n")
+    for motion, counted in counts {
+      text.add("  {vote.plan.motions[motion].id}: {show_standing(counted.standings[index])}\n")
+      for owner in home.owners {
+        text.add("    {name_of(vote, owner)}: {show_voice(vote, counted, owner)}\n")
+      }
+    }
+
+    for owner in home.owners { text.add(histories[owner]) }
+  }
+
+  text + report.section("Mail that was set aside", report.set_aside(vote))
+}
+
+fn show_standing(standing: Standing) -> Text {
+  match standing {
+    :voted(choice) => choice.name.upper_ascii()
+    :disputed => "DISPUTED"
+    :absent => "ABSENT"
+  }
+}
+
+fn show_voice(vote: Vote, counted: Count, owner: Size) -> Text {
+  owners = vote.plan.roll.owners
+  voice = counted.voices[owner]?.name else "no vote"
+  match (counted.ends[owner], vote.box.holders[owner]) {
+    (:ballot(_, 0), none) => "{voice}, by own ballot"
+    (:ballot(_, 0), some(holder)) =>
+      "{voice}, by own ballot, overriding a proxy to {owners[holder].id}"
+    (:ballot(caster, _), _) => "{voice}, by proxy {show_chain(vote, owner, caster)}"
+    (:silence(_, 0), _) => voice
+    (:silence(holder, _), _) => "{voice}, as proxy {show_chain(vote, owner, holder)} wasn't used"
+    (:circle, _) => "{voice}, as proxy {show_chain(vote, owner, none)} runs in a circle"
+  }
+}
+
+// Follows the proxies from `owner` to `end`, or with no end, until an owner comes up again.
+fn show_chain(vote: Vote, owner: Size, end: Size?) -> Text {
+  owners = vote.plan.roll.owners
+  var text = copy owners[owner].id, visited = List<Size>(), at = owner
+  while end != at and not visited.has(at) {
+    if visited.size == max_links_shown {
+      return if end is some(last) { "{text} > ... > {owners[last].id}" } else { "{text} > ..." }
+    }
+
+    visited.push(at)
+    at = vote.box.holders[at] else panic("a chain goes on until its end")
+    text.add(" > {owners[at].id}")
+  }
+
+  text
+}
+
+// Says how each owner was reached, and lists all that they sent, including what was replaced.
+fn histories_by_owner(vote: Vote) -> List<Text> {
+  times = reminders.times_reminded(vote.plan, vote.post, vote.rounds)
+  var histories = List.filled_by(times.size, owner => {
+    "  {name_of(vote, owner)}: {show_delivery(vote, owner)}, {times[owner].with_noun("reminder", "reminders")}\n"
+  })
+
+  for answer in vote.answers {
+    histories[answer.owner].add("    {show_answer(vote, answer)}\n")
+  }
+
+  histories
+}
+
+fn show_delivery(vote: Vote, owner: Size) -> Text {
+  delivery = vote.post.deliveries.get(vote.post.ballot(owner)) else return "no ballot emailed"
+  address = delivery.attempt.address
+  match delivery.outcome {
+    :accepted => "ballot sent to {address}"
+    :unknown => "ballot may have been sent to {address}"
+    :not_sent | :deferred(_) => "ballot couldn't be sent to {address}"
+    :bounced(_) => "ballot bounced from {address}"
+  }
+}
+
+fn show_answer(vote: Vote, answer: Answer) -> Text {
+  plan = vote.plan
+  said = match answer.content {
+    :accepted(instructions) => instructions.map(each => each.describe(plan)).join("; ")
+    :refused(reason) => "not counted, because {reason}"
+  }
+
+  "{said} [dated {plan.show_time(answer.dated)}, arrived {plan.show_time(answer.arrived)}, {report.source_of(answer)}]"
+}
