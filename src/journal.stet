@@ -1,5 +1,5 @@
 // Keeps a vote in one file that only grows. The first line is the opening, and each later one is a
-// list of events that happened together. A line is a checksum, a space and JSON.
+// list of events that happened together. A line has a checksum, its position in the file, and JSON.
 //
 // Each task and each process has a Journal of its own, and they take turns by the file's lock.
 import crc
@@ -8,15 +8,21 @@ import json
 import ./roll { Invalid }
 import ./vote { Event, Opening, Vote }
 
-// `end` is where the last whole line ends.
-pub type Journal { path: Path, pub readonly vote: Vote, end: Size, bookmark: io.Bookmark? }
+// `end` is where the last whole line ends, and `checksum` covers all that's before it.
+pub type Journal {
+  path: Path,
+  pub readonly vote: Vote,
+  end: Size,
+  checksum: u32,
+  bookmark: io.Bookmark?,
+}
 
 // The folder is private, since the journal shows how everyone has voted.
 pub fn create(folder: Path, opening: Opening) {
   io.make_private_folders(folder)
   io.save_new(
     "{folder}/journal",
-    line_of(json.encode(opening)),
+    line_of(0, json.encode(opening)),
   ) catch io.Error { reason: :exists, .. } {
     fail Invalid { message: "{folder.display()} already has a vote" }
   }
@@ -39,35 +45,50 @@ pub fn Journal.change<E>(edit self, decide: fn(Vote) -> List<Event> fails E) {
   match log.change {
     :same => {}
     :grown(_) => @replay(read_from(log.file, @end))
-    :other => self = read_whole(@path, log.file)
+    :other => {
+      // Going on from a journal that has lost records could drop a ballot or repeat a reminder.
+      bytes = read_from(log.file, 0)
+      if bytes.size < @end or crc.crc32(0, bytes[..@end]) != @checksum {
+        fail Invalid { message: "the journal was damaged or replaced while it was in use" }
+      }
+
+      @replay(bytes[@end..])
+    }
   }
 
   events = decide(@vote)
+  line = if events.is_empty() { "" } else { line_of(@end, json.encode(events)) }
   if not events.is_empty() {
     if log.size > @end {
       Log.line("dropping an unfinished record from the end of the journal")
     }
 
     log.cut_to(@end)
-    log.add(line_of(json.encode(events)))
+    log.add(line)
   }
 
   // A writer that was killed may have left a whole line unsynced, and we're about to act on it.
   if not events.is_empty() or log.change is not :same { log.sync() }
-  if not events.is_empty() { @end = log.size }
+  @pass(line)
   for event in take events { @vote.apply(event) }
   @bookmark = log.into_bookmark()
 }
 
 pub fn Journal.record(edit self, events: [Event]) { @change(_ => copy events) }
 
-fn line_of(text: Str) -> Text { "{crc.crc32(0, text).hex(8)} {text}\n" }
+fn line_of(at: Size, record: Str) -> Text {
+  text = "{at} {record}"
+  "{crc.crc32(0, text).hex(8)} {text}\n"
+}
 
-// Returns a line's JSON, if its checksum is right.
+// Returns the rest of a line, if its checksum is right.
 fn verified(line: [u8]) -> [u8]? {
   (checksum, some(text)) = line.cut(' ') else return none
   if checksum == crc.crc32(0, text).hex(8).bytes { text } else { none }
 }
+
+// A line that isn't where it was written shows that another has been lost or repeated.
+fn record_at(at: Size, text: [u8]) -> [u8] { text.strip_prefix("{at} ") else fail damaged(at) }
 
 fn damaged(at: Size) -> Invalid { Invalid { message: "the journal is damaged at byte {at}" } }
 
@@ -80,10 +101,16 @@ fn read_from(file: io.File, at: Size) -> List<u8> {
 fn read_whole(path: Path, file: io.File) -> Journal {
   bytes = read_from(file, 0)
   (first, some(rest)) = bytes.cut('\n') else fail damaged(0)
-  opening = json.decode_saved<Opening>(verified(first) else fail damaged(0))
-  var journal = Journal { path, vote: Vote.new(opening), end: first.size + 1, bookmark: none }
+  opening = json.decode_saved<Opening>(record_at(0, verified(first) else fail damaged(0)))
+  var journal = Journal { path, vote: Vote.new(opening), end: 0, checksum: 0, bookmark: none }
+  journal.pass(bytes[..first.size + 1])
   journal.replay(rest)
   journal
+}
+
+fn Journal.pass(edit self, line: [u8]) {
+  @end += line.size
+  @checksum = crc.crc32(@checksum, line)
 }
 
 fn Journal.replay(edit self, bytes: [u8]) {
@@ -95,8 +122,8 @@ fn Journal.replay(edit self, bytes: [u8]) {
       return
     }
 
-    for event in take json.decode_saved<List<Event>>(text) { @vote.apply(event) }
-    @end += line.size + 1
+    for event in take json.decode_saved<List<Event>>(record_at(@end, text)) { @vote.apply(event) }
+    @pass(rest[..line.size + 1])
     rest = after
   }
 }

@@ -20,7 +20,7 @@ data Options { command: Command }
 
 type Command =
   | open(folder: cli.File, Open)  // start a vote in a new folder
-  | run(folder: cli.File)  // send and read the mail
+  | run(folder: cli.File, Run)  // send and read mail until closing
   | record(folder: cli.File, owner: Text, lines: Lines, Record)  // enter a paper ballot or proxy
   | address(folder: cli.File, owner: Text, emails: List<Text>)  // replace an owner's addresses
   | status(folder: cli.File)  // show who has taken part
@@ -31,6 +31,10 @@ data Open {
   roll: cli.File,  // the homes and their owners, in CSV
 }
 
+data Run {
+  once: Bool,  // do what's due now, and stop
+}
+
 data Record {
   signed: Moment?,  // when the owner signed it, if an email of theirs may be newer
 }
@@ -39,6 +43,7 @@ type Lines = List<Text> where it.size > 0
 
 Options is cli.Cli { command as "COMMAND" }
 Open is cli.Cli
+Run is cli.Cli
 Record is cli.Cli { signed as "--signed TIME" }
 
 fn open(folder: Path, files: Open) -> Text {
@@ -109,7 +114,7 @@ fn perform(command: Command) -> Text {
   match command {
     :open(folder, files) => open(folder.path(), files)
     :record(folder, owner, lines, paper) => record(folder.path(), owner, lines, paper.signed)
-    :run(folder) => runner.run(folder.path())
+    :run(folder, how) => runner.run(folder.path(), how.once)
     :address(folder, owner, emails) => readdress(folder.path(), owner, emails)
     :results(folder) => show_results(folder.path())
     :status(folder) => report.status(Journal.open(folder.path()).vote)

@@ -1,8 +1,9 @@
 // These tests run the real main on a simulated machine.
 import server/scenarios {
-  Checkpoint, CommandResult, OutgoingCall, set_peer, check_all_or_nothing, check_concurrent,
-  read_file, run_command, wait, write_file,
+  Checkpoint, CommandResult, OutgoingCall, becomes_true, start_command, set_peer,
+  check_all_or_nothing, check_concurrent, read_file, run_command, wait, write_file,
 }
+import tasks
 import ./samples
 
 fn now() -> Moment { Moment.from_ms(scenarios.checkpoint().at) }
@@ -97,7 +98,11 @@ test "a torn last record is dropped, and earlier damage is refused" with scenari
     expect run_command("record v ed roof:no").exit_code == 0
     expect turnout() == ["0", "11"]
 
-    write_file("v/journal", (read_file("v/journal") else "").replace(`"yes"`, `"no"`))
+    good = read_file("v/journal") else ""
+    write_file(
+      "v/journal",
+      each(good.replace(`"yes"`, `"no"`), good.replace("{good.lines()[1]}\n", "")),
+    )
     expect refusal("status v").starts_with("the journal is damaged at byte")
   })
 }
@@ -120,8 +125,8 @@ fn letters_to(address: Str, heading: Str) -> List<OutgoingCall> {
 
 test "each owner with an address gets one ballot" with scenarios {
   with_vote(() => {
-    _ = succeed("run v")
-    _ = succeed("run v")
+    _ = succeed("run v --once")
+    _ = succeed("run v --once")
     for address in ["ann@x.test", "bo@x.test", "cy@old.test", "di@x.test", "ed@x.test"] {
       expect letters_to(address, "ballot").size == 1
     }
@@ -134,19 +139,19 @@ test "each owner with an address gets one ballot" with scenarios {
 test "ballots wait for a relay that's down" with scenarios {
   with_vote(() => {
     set_peer("smtp", :down)
-    expect run_command("run v").exit_code == 3
+    expect run_command("run v --once").exit_code == 3
     set_peer("smtp", :ok)
-    _ = succeed("run v")
+    _ = succeed("run v --once")
     expect letters_to("", "ballot").size == 5 and letters_to("cy@old.test", "").size == 1
   })
 }
 
 test "a corrected address gets a ballot" with scenarios {
   with_vote(() => {
-    _ = succeed("run v")
+    _ = succeed("run v --once")
     expect refusal("address v flo flo") == `"flo" isn't an email address`
     _ = succeed("address v flo flo@x.test")
-    _ = succeed("run v")
+    _ = succeed("run v --once")
     expect letters_to("flo@x.test", "ballot").size == 1
   })
 }
@@ -173,7 +178,7 @@ fn bounce(address: Str) {
   deliver(samples.bounce_of(last_letter(address).header("message-id")))
 }
 
-fn run_once() { _ = succeed("run v") }
+fn run_once() { _ = succeed("run v --once") }
 
 test "replies are counted, and each owner is told where they stand" with scenarios {
   with_vote(() => {
@@ -309,7 +314,7 @@ test "mail counts by when it was delivered, and nothing changes after closing" w
     expect refusal("results v").starts_with("there are no results until")
     wait(2h)
     reply("ed@x.test", "budget: no")
-    expect succeed("run v").contains("budget  PASSED")
+    expect succeed("run v --once").contains("budget  PASSED")
     expect last_letter("ed@x.test").body.contains("because it arrived after closing")
     final = succeed("results v")
     expect read_file("v/results.txt") == final
@@ -320,5 +325,109 @@ test "mail counts by when it was delivered, and nothing changes after closing" w
     expect refusal("address v flo flo@x.test") == "the vote has closed"
     run_once()
     expect succeed("results v") == final
+  })
+}
+
+test "one run takes the vote to its close, beside the secretary's commands" with scenarios {
+  with_vote(() => {
+    process = start_command("run v")
+    expect becomes_true(10s, () => letters_to("", "ballot").size == 5)
+    expect refusal("run v") == "this vote is already being run"
+
+    _ = tasks.all(() => succeed("record v flo budget:no"), () => reply("ann@x.test", "proxy: ed"))
+    bounce("cy@old.test")
+    expect becomes_true(10s, () => letters_to("cy@x.test", "ballot").size == 1)
+
+    wait(11h)
+    expect reminded("ed@x.test") == 1 and reminded("di@x.test") == 1 and reminded("") == 2
+    reply("ed@x.test", "roof: yes")
+    wait(10h)
+    expect reminded("di@x.test") == 2 and reminded("cy@x.test") == 1 and reminded("") == 4
+    reply("di@x.test", "roof: no")
+    reply("cy@x.test", "roof: yes")
+    wait(10h)
+    expect process.wait_for_exit(1m) == 0
+    expect process.stdout().contains("""
+      budget  FAILED             6       5    0   6        0         0      14
+      roof    PASSED            14      12   10   4        0         0       6
+      """)
+  })
+}
+
+test "a broken relay holds up neither ballots nor the results" with scenarios {
+  with_vote(() => {
+    run_once()
+    wait(30h - 20s)
+    set_peer("smtp", each(scenarios.PeerResponse.stall, scenarios.PeerResponse.down))
+    process = start_command("run v")
+    wait(3s)
+    reply("ed@x.test", "budget: yes")
+    expect becomes_true(
+      25s,
+      () => read_file("v/results.txt") is some(text) and text.contains("budget  PASSED"),
+    )
+    expect process.wait_for_exit(20m) == 0
+  })
+}
+
+test "a run that's stopped by a signal can be started again" with scenarios {
+  with_vote(() => {
+    set_peer("smtp", :stall)
+    process = start_command("run v")
+    wait(5s)
+    process.signal(:term)
+    expect process.wait_for_exit(9s) == 143
+
+    set_peer("smtp", :ok)
+    wait(5m)
+    run_once()
+    expect letters_to("ed@x.test", "ballot").size == 2  // The stalled one might not have arrived.
+  })
+}
+
+test "whatever fails, no reply is lost or recorded twice" with scenarios {
+  with_vote(() => {
+    run_once()
+    reply("ed@x.test", "roof: yes")
+    reply("di@x.test", "roof: no")
+    wait(31h)
+    _ = simulate(() => run_command("run v --once"))
+    expect run_command("run v --once").exit_code == 0
+    text = succeed("results v")
+    expect text.count("roof: yes [") == 1
+      and text.count("roof: no [") == 1
+      and turnout() == ["0", "9"]
+  })
+}
+
+test "whatever fails, each owner gets a ballot, and no reminder is repeated" with scenarios {
+  with_vote(() => {
+    _ = simulate(() => run_command("run v --once"))
+    wait(1h)
+    expect run_command("run v --once").exit_code == 0
+    expect ["ann@x.test", "bo@x.test", "cy@old.test", "di@x.test", "ed@x.test"].all(
+      address => letters_to(address, "ballot").size > 0
+    )
+
+    wait(9h)
+    _ = simulate(() => run_command("run v --once"))
+    wait(1h)
+    expect run_command("run v --once").exit_code == 0
+    expect reminded("ed@x.test") <= 1 and reminded("di@x.test") <= 1 and reminded("") <= 2
+
+    wait(10h)
+    expect run_command("run v --once").exit_code == 0
+    expect 2 <= reminded("") <= 4
+  })
+}
+
+test "a run stops if its journal is replaced by an older copy" with scenarios {
+  with_vote(() => {
+    backup = read_file("v/journal") else ""
+    process = start_command("run v")
+    wait(10s)
+    write_file("v/journal", backup)
+    expect process.wait_for_exit(10s) == 1
+    expect process.stderr().contains("the journal was damaged or replaced while it was in use")
   })
 }

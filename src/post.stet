@@ -24,8 +24,9 @@ pub type Outcome =
 
 pub Outcome is Json
 
-// A letter's latest attempt. `setbacks` counts the deferrals and unknown outcomes before it.
-pub data Delivery { attempt: Attempt, outcome: Outcome, setbacks: Size }
+// A letter's latest attempt. `setbacks` counts the deferrals and unknown outcomes before it. The
+// wait for a retry runs from `ended`, since a stalled attempt can itself take ten minutes.
+pub data Delivery { attempt: Attempt, outcome: Outcome, ended: Moment, setbacks: Size }
 
 // `code` is the secret that marks this owner's replies, and `issue` counts the codes before it.
 // Each bounce moves `turn` on to the next address. `generation` counts the changes of address, so
@@ -121,7 +122,7 @@ pub fn Post.is_due(self, letter: Letter, now: Moment) -> Bool {
   match delivery.outcome {
     :accepted => false
     :unknown if letter.topic is :reminder(_) => false
-    :unknown | :deferred(_) => now >= delivery.attempt.at + first_retry * (1 << delivery.setbacks)
+    :unknown | :deferred(_) => now >= delivery.ended + first_retry * (1 << delivery.setbacks)
     :not_sent | :bounced(_) => true
   }
 }
@@ -135,7 +136,7 @@ pub fn Post.start(edit self, take attempt: Attempt) {
   }
 
   @attempts[attempt.id] = Sending { letter, generation: @mailboxes[letter.owner].generation }
-  @deliveries[letter] = Delivery { attempt, outcome: :unknown, setbacks }
+  @deliveries[letter] = Delivery { ended: attempt.at, attempt, outcome: :unknown, setbacks }
 }
 
 // Notes the relay's reply to an attempt, or a bounce that came back by mail.
@@ -152,5 +153,6 @@ pub fn Post.finish(edit self, id: Str, take outcome: Outcome, now: Moment) {
   // A bounce can come back before the relay's own reply has been saved.
   if delivery.attempt.id == id and delivery.outcome is not :bounced(_) {
     delivery.outcome = outcome
+    delivery.ended = now
   }
 }

@@ -1,17 +1,24 @@
-// Keeps a vote going.
+// Keeps a vote going. One task reads the inbox and closes the vote, while another sends letters, so
+// a slow or broken relay never holds up a ballot or the results.
 import io
+import sockets
+import tasks
+import server/mail
 import ./inbox
 import ./journal { Journal }
 import ./report
 import ./results
 import ./roll { Invalid }
-import ./sender
+import ./sender { RelayDown }
+
+const poll_interval = 2s
+const longest_pause = 5m
 
 // Mail that arrived just before closing gets this long to appear in the inbox.
 const settling_time = 3s
 
-// Does what's due, and returns what to print.
-pub fn run(folder: Path) -> Text {
+// Runs until the vote has closed, or with `is_once` until nothing is due. Returns what to print.
+pub fn run(folder: Path, is_once: Bool) -> Text {
   var saved = Journal.open(folder)
   relay = sender.relay_from_settings()
   _lock = io.lock("{folder}/run.lock", 0s) catch io.Error { reason: :busy, .. } {
@@ -19,9 +26,44 @@ pub fn run(folder: Path) -> Text {
   }
 
   inbox.make_folders(folder)
-  catch_up(edit saved, folder)
-  sender.send_due(edit saved, relay)
+  (_, received) = sockets.until_signal([:int, :term, :hup], 10s, () => {
+    work(edit saved, folder, relay, is_once) catch e {
+      // A signal also makes file calls fail, which isn't worth reporting.
+      if not tasks.is_canceled() { fail e }
+    }
+  })
+
+  if received is some(signal) { Signals.exit_with_signal(signal) }
   if saved.vote.is_closed { results.summary(saved.vote) } else { report.status(saved.vote) }
+}
+
+fn work(edit saved: Journal, folder: Path, relay: mail.Relay, is_once: Bool) {
+  // The mail that's waiting comes first, or someone who has answered might be reminded.
+  catch_up(edit saved, folder)
+  if is_once { return sender.send_due(edit saved, relay) }
+  _ = tasks.all(() => keep_reading(edit saved, folder), () => keep_sending(folder, relay))
+}
+
+fn keep_reading(edit saved: Journal, folder: Path) {
+  while not saved.vote.is_closed and tasks.sleep(poll_interval) is :woke {
+    catch_up(edit saved, folder)
+  }
+}
+
+// Ends once the last receipts have had a try.
+fn keep_sending(folder: Path, relay: mail.Relay) {
+  var saved = Journal.open(folder), pause = poll_interval
+  loop {
+    pause = {
+      sender.send_due(edit saved, relay)
+      poll_interval
+    } catch RelayDown(down) {
+      Log.line("letters are waiting for the relay: {down.reason}")
+      min(pause * 2, longest_pause)
+    }
+
+    if saved.vote.is_closed or tasks.sleep(pause) is not :woke { return }
+  }
 }
 
 // Takes in the mail, and closes the vote if it's time.
