@@ -25,7 +25,7 @@ pub fn compose(vote: Vote, survey: Survey, attempt: Attempt) -> smtp.Mail {
   wording = match attempt.letter.topic {
     :receipt(answer) => receipt(vote, survey.counts, vote.answers[answer])
     :query(dispute) => query(vote, survey.counts, owner, vote.disputes[dispute])
-    :reminder(_) => reminder(plan, survey.prospects[owner])
+    :reminder(_) => reminder(plan, survey.prospects[owner], vote.box.holders[owner])
     :ballot(_) => ballot(vote, owner)
   }
 
@@ -99,16 +99,22 @@ fn query(vote: Vote, counts: [Count], owner: Size, dispute: Dispute) -> Wording 
   Wording { heading: "question about {home.name}", body }
 }
 
-fn reminder(plan: Plan, prospect: Prospect) -> Wording {
+fn reminder(plan: Plan, prospect: Prospect, holder: Size?) -> Wording {
   motions = Set.of(prospect.stakes.map(stake => stake.motion)).keys()
   homes = Set.of(prospect.stakes.map(stake => stake.home)).keys()
-  body = """
+  var body = """
     Too few homes have taken part so far in:
     {list_motions(plan, motions)}
     Any answer from you helps, even an abstention. As an owner or a proxy's
     holder, you can answer for these homes, which aren't counted yet:
     {homes.map(home => "  {plan.roll.homes[home].name}\n").join("")}
     """
+  if holder is some(named) {
+    body.add(
+      "Your proxy to {plan.roll.owners[named].name} hasn't led to a vote on those motions.\n"
+    )
+  }
+
   Wording { heading: "reminder", body }
 }
 

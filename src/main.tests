@@ -274,9 +274,7 @@ test "the status lists what needs the secretary" with scenarios {
     run_once()
     status = succeed("status v")
     expect status.contains("circle:\n  Ann Lee (ann)\n  Bo Lee (bo)\n")
-    expect status.contains(
-      "(di): will be tried again, after di@x.test gave: smtp; 550 no such user"
-    )
+    expect status.contains("(di): the last try was to di@x.test: smtp; 550 no such user")
     expect status.contains("(flo): has no address, and needs paper")
     expect status.contains("wasn't counted:\n  Ed Wu (ed): filed/")
     expect status.contains(".eml: its subject has no owner's code")
@@ -429,5 +427,15 @@ test "a run stops if its journal is replaced by an older copy" with scenarios {
     write_file("v/journal", backup)
     expect process.wait_for_exit(10s) == 1
     expect process.stderr().contains("the journal was damaged or replaced while it was in use")
+  })
+}
+
+test "an owner whose proxy isn't being used is told so in their reminder" with scenarios {
+  with_vote(() => {
+    run_once()
+    reply("ed@x.test", "proxy: flo")
+    wait(10h)
+    run_once()
+    expect letters_to("ed@x.test", "reminder")[0].body.contains("Your proxy to Flo Gray hasn't led")
   })
 }

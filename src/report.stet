@@ -57,7 +57,7 @@ fn unreached(vote: Vote) -> List<Text> {
     } else {
       delivery = vote.post.deliveries.get(vote.post.ballot(owner)) else continue
       (:bounced(reason) | :deferred(reason)) = delivery.outcome else continue
-      "will be tried again, after {delivery.attempt.address} gave: {reason}"
+      "the last try was to {delivery.attempt.address}: {reason}"
     }
 
     lines.push("{name_of(vote, owner)}: {trouble}")

@@ -32,6 +32,13 @@ pub fn summary(vote: Vote) -> Text {
     rows.push(row + weights.map(weight => "{weight}"))
 
     notes.add("{motion.id} - {motion.text}\n")
+    if tally.taking_part() >= needed {
+      cast = tally.yes + tally.no
+      notes.add(
+        "  To pass it needed {max(motion.approval.needed(cast), 1)} yes, of the {cast} cast yes or no.\n"
+      )
+    }
+
     if tally.taking_part() - tally.disputed < needed <= tally.taking_part() {
       notes.add("  Its quorum rests on homes whose owners disagreed.\n")
     }

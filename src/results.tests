@@ -26,6 +26,7 @@ test "the summary points out a quorum that rests on a disputed home" {
     roof    NO QUORUM            0      12    0   0        0         0      20
 
     budget - Adopt the budget.
+      To pass it needed 2 yes, of the 3 cast yes or no.
       Its quorum rests on homes whose owners disagreed.
     roof - Replace the roof.
 
