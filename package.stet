@@ -5,3 +5,4 @@ limits src/main.stet
   may read $--plan, $--roll
   may edit $1
   may connect to $SMTP
+  only src/sender may use network
