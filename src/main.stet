@@ -122,6 +122,8 @@ fn perform(command: Command) -> Text {
 }
 
 fn main() -> u8 {
+  // The journal has the owners' codes and ballots, and the folder may be one that others can read.
+  system.private_file_modes()
   options = cli.read<Options>("quorum") catch e { return cli.report(e) }
   io.write_stdout(perform(options.command)) catch e {
     return match e {
