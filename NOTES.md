@@ -19,3 +19,44 @@
 6. My latest answer that arrived before closing is the one that counts, even if the program crashed,
    and nothing changes the count after closing.
 7. Only I can answer for me, apart from the secretary entering my paper ballot.
+
+## Other rules
+
+**Answers**
+- An owner's answer applies to all of their homes. A proxy covers every motion on which they have no
+  ballot, and its holder has to be another owner.
+- Each motion, and the proxy, is changed separately. "Latest" goes by the email's Date, or a paper's
+  `--signed`. A Date from before the opening or after the arrival is replaced by the arrival. In a
+  tie, the one that's taken in later stands.
+- If any line of a reply looks like an answer and isn't one, or two lines conflict, none of it
+  counts, and the owner is told. After three such replies in a row they aren't told again until one
+  is accepted, so that an automatic responder can't start a loop.
+- A reply needs both the code in its subject and a From address that's on the roll for that owner.
+  Mail with no known code is set aside for the secretary. Automatic replies are filed and ignored.
+- A message that's delivered twice counts once.
+- The vote is closed three seconds after its closing time, or at the next `run`. Late mail that's
+  waiting then is refused with a notice. After that the inbox isn't read.
+- A motion with no yes at all fails. A home may have a weight of 0, and is then never chased.
+
+**Letters**
+- A bounce moves to the owner's next address at once. When all have bounced, they're all tried again
+  after 1, 12 and 72 hours, and then it's left to the secretary. A reply makes its address the one
+  to use.
+- A letter that the relay puts off is retried after 5 minutes, and then at doubling intervals. The
+  sixth deferral counts as a bounce. A relay that's down counts against nobody.
+- After a crash or a lost confirmation, a ballot, receipt or query may be sent twice. A reminder may
+  be lost instead, and still counts against the limits.
+- All of a home's owners are queried whenever the set of motions that they disagree on changes,
+  unless it's now empty. Nobody is told which way another owner voted.
+
+**Reminders**
+- Each round may use an equal share of the reminders that are left. Missed rounds are merged into
+  the latest. A reminder that bounced or was never sent isn't counted.
+- They go to the owners of absent homes, and to whoever is at the silent end of those owners'
+  proxies. Those who could add the most of the missing weight come first, then those reminded least,
+  then the roll's order. An owner is skipped if the round already chases all that they could help with.
+- Nobody is reminded in a round unless their ballot went out before its time.
+
+**The journal**
+- A broken last record is taken for a crash's unfinished write. It's ignored, and dropped with a
+  warning at the next write. Any earlier damage stops every command.
