@@ -49,7 +49,6 @@ pub fn follow(has_voted: [Bool], proxies: [Size?]) -> List<End> {
   var is_seen = ends.map(end => end is not :circle)
 
   for start in 0..proxies.size {
-    invariant ends.size == proxies.size and is_seen.size == proxies.size
     invariant every owner in 0..start { is_seen[owner] }
     invariant every owner in 0..proxies.size {
       if is_seen[owner] {
