@@ -37,7 +37,8 @@ optionally an `approval`, out of the weight cast yes or no. Write `50%`, `2/3`, 
 plain weight. `reminders` limits them in all and for each owner, and lists when they go out.
 
 **Outgoing mail** goes to the relay at `SMTP=HOST:PORT`, with TLS unless it's on this machine. If it
-needs a login, set `SMTP_LOGIN=user:password@HOST`.
+needs a login, set `SMTP_LOGIN=user:password@HOST`. If you move the program, keep the TLS helper
+that's built beside it.
 
 **Incoming mail** for the plan's `from` address has to be delivered to the Maildir FOLDER/inbox, by
 your mail server or a fetcher running as the same user. A reply arrives when its file is written
