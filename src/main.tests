@@ -439,3 +439,54 @@ test "an owner whose proxy isn't being used is told so in their reminder" with s
     expect letters_to("ed@x.test", "reminder")[0].body.contains("Your proxy to Flo Gray hasn't led")
   })
 }
+
+// Cy votes yes on the roof, and then replies with "budget: yes" and `rest`. Returns what Cy is
+// told.
+fn second_reply(rest: Str) -> OutgoingCall {
+  run_once()
+  reply("cy@old.test", "roof: yes")
+  run_once()
+  reply("cy@old.test", "budget: yes\n{rest}")
+  run_once()
+  last_letter("cy@old.test")
+}
+
+test "a line that only looks like an answer refuses the reply, and is quoted" with scenarios {
+  with_vote(() => {
+    line = each(
+      "roof - no",
+      "roof = no",
+      "*roof: no*",
+      "2. Roof - No",
+      "Roof no, too expensive",
+      "proxy Ann Lee",
+    )
+    letter = second_reply(line)
+    expect letter.header("subject").contains("reply NOT counted")
+    expect letter.body.contains("because \"{line}\"")
+    expect letter.body.contains("budget - you haven't voted\n  roof - you voted yes\n")
+    expect not letter.body.contains("You've given your proxy")
+    expect turnout() == ["0", "3"]
+    expect succeed("status v").contains("Owners whose last reply wasn't counted:\n  Cy Park (cy)")
+  })
+}
+
+test "other prose and quoted lines are skipped" with scenarios {
+  with_vote(() => {
+    prose = "Roof repairs can wait.\nRoofers said no.\nBudget notes are attached.\n> roof - yes"
+    (rest, on_roof) = each(("roof: no\n{prose}", "no"), ("I vote no on the roof", "yes"))
+    letter = second_reply(rest)
+    expect letter.header("subject").contains("receipt")
+    expect letter.body.contains("budget - you voted yes\n  roof - you voted {on_roof}\n")
+    expect not succeed("status v").contains("wasn't counted")
+  })
+}
+
+test "a paper entry is recorded only if every line is an answer" with scenarios {
+  with_vote(() => {
+    expect succeed(`record v cy "roof yes"`) == "Recorded for Cy Park.\n"
+    expect refusal(`record v cy "budget: yes" "roof - no"`)
+      == `nothing was recorded, because "roof - no" isn't a ballot or a proxy`
+    expect turnout() == ["0", "3"]
+  })
+}
