@@ -1,6 +1,7 @@
 import time
 import ./post { Attempt }
 import ./samples { ann, hour, roof, sample_vote }
+import ./count
 
 fn reply(headers: Str, body: Str) -> Text {
   "From: Ann <ANN@x.test>\r\nSubject: Re: ballot\r\n [vote-c0]\r\n{headers}\r\n{body}\r\n"
@@ -65,4 +66,152 @@ test "damaged mail never stops the program" (is_bounce: Bool, position: u16, jun
   raw = if is_bounce { samples.bounce_of("") } else { reply("", "roof: no\r\nproxy: bo") }
   at = Int(position) % raw.size
   _ = interpret(sample_vote(), concat([raw.bytes[..at], junk, raw.bytes[at..]]), "f", hour(5))
+}
+
+// The tests below build replies from parts, so they know what each line is without reading it.
+
+table Front    | text: Str {
+  nothing      | ""
+  indent       | " \t\u{a0}"
+  dash         | "- "
+  bullet       | "•\u{a0}"
+  ring         | "o\t"
+  arrow        | "-> "
+  tick         | "✔\u{fe0f}"
+  stars        | "**"
+  underscore   | "_"
+  quotes       | "“"
+  number       | "2. "
+  bare_number  | "12 "
+  tight_number | "1)"
+  long_number  | "(101) "
+  outline      | "* 2.1 *"
+  letter       | "b) "
+  roman        | "IV. "
+  checkbox     | "- [x] "
+}
+
+table Gap    | text: Str {
+  space      | " "
+  colon      | ": "
+  dash       | " - "
+  hyphen     | "-"
+  long_dash  | "—"
+  equals     | "="
+  underscore | "_ _"
+  words      | " repairs: I say "
+}
+
+table Ending | text: Str {
+  nothing    | ""
+  period     | "."
+  star       | "*"
+  underscore | "_"
+  reason     | ", on balance"
+  colon      | " (note: see me)"
+}
+
+// The id that the second motion has. An id can look like a bullet, a list number or an answer.
+table Id   | text: Str {
+  word     | "roof"
+  number   | "2"
+  letter   | "b"
+  dated    | "2027-roof"
+  marked   | "_roof_"
+  negative | "no-pets"
+}
+
+type Meant = ballot(count.Choice?) | proxy
+data Attempted { front: Front, meant: Meant, gap: Gap, ending: Ending, is_upper: Bool }
+
+fn Attempted.line(self, id: Str) -> Text {
+  (key, value) = match @meant {
+    :ballot(choice) => (id, choice?.name else "withdraw")
+    :proxy => ("proxy", "Cy Park")
+  }
+
+  line = "{@front.text}{key}{@gap.text}{value}{@ending.text}"
+  if @is_upper { line.upper_ascii() } else { line }
+}
+
+fn Attempted.instruction(self) -> instructions.Instruction {
+  match @meant {
+    :ballot(choice) => :ballot(roof, choice)
+    :proxy => :proxy(samples.cy)
+  }
+}
+
+table Prose         | text: Str {
+  no_answer_word    | "Roof repairs can wait."
+  longer_than_id    | "Roofers said no."
+  id_and_digit      | "Roof2 has no leak"
+  id_and_accent     | "Roofé said no"
+  starts_of_words   | "Budget notes came yesterday, on withdrawals."
+  ends_of_words     | "Roof of the casino hurts my eyes"
+  accent            | "Budget for Noël"
+  combining_accent  | "Budget for No\u{301}ra"
+  id_comes_later    | "I vote no on the roof"
+  answer_then_id    | "No roof for me"
+  after_article     | "A roof is no small thing"
+  after_postscript  | "P.S. Roof work is no fun"
+  after_year        | "2027 budget has no slack"
+  longer_than_proxy | "Proxying is too hard"
+  proxy_comes_later | "My proxy can wait"
+}
+
+type Aside = prose(Front, Prose) | quoted(Attempted)
+
+fn text_of(asides: [Aside]) -> Text {
+  asides
+    .map(aside => match aside {
+      :prose(front, prose) => "{front.text}{prose.text}\n"
+      :quoted(attempted) => "> {attempted.line("roof")}\n"
+    })
+    .join("")
+}
+
+fn vote_with_id(id: Str) -> Vote {
+  var plan = samples.sample_plan()
+  plan.motions[roof].id = id
+  Vote.new(vote.Opening { plan, codes: List.filled_by(6, owner => "c{owner}") })
+}
+
+fn content_of(vote: Vote, body: Str) -> Content {
+  answer_in(vote, reply("Content-Type: text/plain; charset=utf-8\r\n", body)).content
+}
+
+test "an answer, however it's written, is counted or refuses the whole reply" (
+  id: Id,
+  attempted: Attempted,
+  is_first: Bool,
+) {
+  line = attempted.line(id.text)
+  body = if is_first { "{line}\nbudget: yes" } else { "budget: yes\n{line}" }
+  match content_of(vote_with_id(id.text), body) {
+    :accepted(said) => {
+      expect said.has(attempted.instruction()) and said.has(:ballot(samples.budget, :yes))
+    }
+    :refused(reason) => expect reason.contains(line.trim_start().trim_prefix("\u{a0}"))
+  }
+}
+
+test "prose and quoted lines never cost a vote" (above: List<Aside>, below: List<Aside>) {
+  expect content_of(sample_vote(), "{text_of(above)}roof: no\n{text_of(below)}")
+    == :accepted([:ballot(roof, :no)])
+}
+
+// Returns our letter to Ann, who has voted yes on the roof, with `mark` before each line.
+fn quoted_letter(topic: post.Topic, mark: Str) -> Text {
+  var vote = sample_vote()
+  vote.apply(:answered(answer_in(vote, reply("", "roof: yes"))))
+  letter = post.Letter { owner: ann, topic }
+  attempt = Attempt { id: "a1", letter, address: "ann@x.test", at: hour(5) }
+  mail = letters.compose(vote, letters.Survey { counts: vote.counts(), prospects: [] }, attempt)
+  mail.text.lines().map(line => "{mark}{line}\n").join("")
+}
+
+test "the letter that an owner quotes never costs their vote" {
+  topic = each(post.Topic.ballot(0), post.Topic.receipt(0))
+  quoted = quoted_letter(topic, each("", "> ", " >> ", "| ", "|", ": ", "# ", "» ", "Elm> "))
+  expect content_of(sample_vote(), "roof: no\n\n{quoted}") == :accepted([:ballot(roof, :no)])
 }
