@@ -23,8 +23,9 @@ pub fn interpret(vote: Vote, raw: [u8], file: Str, arrived: Moment) -> Event? {
   } else if not problems.is_empty() {
     :refused("the email was damaged on its way")
   } else {
+    lines = reply_text.own_lines(message)
     :accepted(
-      instructions.parse(vote.plan, owner, reply_text.own_lines(message))
+      instructions.parse(vote.plan, owner, lines, reply_text.find_quoted_letter(lines))
     ) catch Invalid(e) {
       :refused(e.message)
     }

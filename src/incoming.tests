@@ -1,4 +1,5 @@
 import time
+import unicode
 import ./post { Attempt }
 import ./samples { ann, hour, roof, sample_vote }
 import ./count
@@ -87,6 +88,7 @@ table Front    | text: Str {
   long_number  | "(101) "
   outline      | "* 2.1 *"
   letter       | "b) "
+  subitem      | "1a. "
   roman        | "IV. "
   checkbox     | "- [x] "
 }
@@ -191,7 +193,7 @@ test "an answer, however it's written, is counted or refuses the whole reply" (
     :accepted(said) => {
       expect said.has(attempted.instruction()) and said.has(:ballot(samples.budget, :yes))
     }
-    :refused(reason) => expect reason.contains(line.trim_start().trim_prefix("\u{a0}"))
+    :refused(reason) => expect reason.contains(unicode.trim(line).replace("\t", " "))
   }
 }
 
@@ -214,4 +216,12 @@ test "the letter that an owner quotes never costs their vote" {
   topic = each(post.Topic.ballot(0), post.Topic.receipt(0))
   quoted = quoted_letter(topic, each("", "> ", " >> ", "| ", "|", ": ", "# ", "» ", "Elm> "))
   expect content_of(sample_vote(), "roof: no\n\n{quoted}") == :accepted([:ballot(roof, :no)])
+}
+
+test "a quoted letter doesn't hide a doubtful line beside it" {
+  quoted = quoted_letter(:receipt(0), "| ")
+  (above, below) = each(("| roof | no |", ""), ("", "roof - no"), ("", "| roof: no"))
+  :refused(reason) =
+    content_of(sample_vote(), "budget: yes\n{above}\n{quoted}{below}") else panic("it was accepted")
+  expect reason.starts_with("\"{above}{below}\"")
 }

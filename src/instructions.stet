@@ -2,6 +2,7 @@
 import json { Json }
 import unicode
 import ./count { Choice }
+import ./lookalike { looks_like_answer }
 import ./plan { Plan }
 import ./roll { Invalid }
 
@@ -28,11 +29,21 @@ pub fn Instruction.describe(self, plan: Plan) -> Text {
 }
 
 // Reads the lines that `owner` wrote, and skips their prose. If any line looks like an instruction
-// and isn't one, none of them counts, since we'd be guessing at what the owner meant.
-pub fn parse(plan: Plan, owner: Size, lines: [Text]) -> List<Instruction> {
+// and isn't one, none of them counts, since we'd be guessing at what the owner meant. `quoted`
+// has the positions of lines from our own letter, many of which look like instructions.
+pub fn parse(
+  plan: Plan,
+  owner: Size,
+  lines: [Text],
+  quoted: Set<Size> = Set(),
+) -> List<Instruction> {
   var found = List<Instruction>()
-  for line in lines {
-    instruction = parse_line(plan, owner, line) else continue
+  for index, line in lines {
+    instruction = parse_line(plan, owner, line) else {
+      if quoted.has(index) or not looks_like_answer(plan.motions, line) { continue }
+      fail Invalid { message: "{quote(line)} looks like an answer, but isn't written as one" }
+    }
+
     if found.has(instruction) { continue }
     if found.first_where(other => other.subject() == instruction.subject()) is some(other) {
       fail Invalid { message: "it says both \"{other.describe(plan)}\" and {quote(line)}" }

@@ -31,6 +31,8 @@ test "one doubtful line refuses the whole answer" {
   expect refusal("roof: no\nroof: yes") == `it says both "roof: no" and "roof: yes"`
   expect refusal("proxy: Zed\u{1b}") == `"proxy: Zed " doesn't name an owner`
   expect refusal("proxy: ann") == "a proxy has to name another owner"
+  expect refusal("roof: no\n“proxy=Cy Park.")
+    == `"“proxy=Cy Park." looks like an answer, but isn't written as one`
   expect refusal("I vote yes") == `it has no line such as "budget: abstain"`
 }
 

@@ -21,6 +21,19 @@ pub fn own_lines(message: mime.Part) -> List<Text> {
   lines
 }
 
+// Some mail programs quote with a mark other than ">", such as "|", which `own_lines` leaves in.
+// Returns the positions of the lines that come after our marker, and have the same mark as it has.
+pub fn find_quoted_letter(lines: [Text]) -> Set<Size> {
+  var quoted = Set<Size>()
+  first = lines.find_where(line => line.ends_with(letters.marker)) else return quoted
+  mark = unicode.trim(lines[first].trim_suffix(letters.marker))
+  for index in first..lines.size {
+    if lines[index].starts_with(mark) { quoted.add(index) }
+  }
+
+  quoted
+}
+
 // Some mail programs put the earlier message below the reply, with no ">" before its lines.
 fn starts_unmarked_quote(line: Str) -> Bool {
   lower = line.lower_ascii()
