@@ -9,6 +9,10 @@
 3. **What carries a motion that has its quorum?** The spec gives only the threshold for taking part.
    Here it's more yes than no by weight, unless the motion names another `approval`. An abstention
    takes part, and is on neither side.
+4. **Should an owner be told of every refused reply?** Here the letters stop after three refusals in
+   a row, until a reply is accepted, so that an automatic responder can't start a loop. The status
+   still lists the owner. A refusal also gets no letter of its own if a newer answer from that owner
+   is taken in before it's sent. These are the exceptions to "I'm told" in rule 8.
 
 ## Rules that must always hold
 1. My home's weight counts at most once on each motion, however many of us own it.
@@ -19,6 +23,9 @@
 6. My latest answer that arrived before closing is the one that counts, even if the program crashed,
    and nothing changes the count after closing.
 7. Only I can answer for me, apart from the secretary entering my paper ballot.
+8. If a line of my reply looks like an answer, either it's counted, or none of my reply is and I'm
+   told.
+9. Other prose, and the letter that I quote, never cost me my vote.
 
 ## Other rules
 
@@ -28,9 +35,14 @@
 - Each motion, and the proxy, is changed separately. "Latest" goes by the email's Date, or a paper's
   `--signed`. A Date from before the opening or after the arrival is replaced by the arrival. In a
   tie, the one that's taken in later stands.
-- If any line of a reply looks like an answer and isn't one, or two lines conflict, none of it
-  counts, and the owner is told. After three such replies in a row they aren't told again until one
-  is accepted, so that an automatic responder can't start a loop.
+- A reply is also refused if two lines conflict, or for a line such as `bugdet: yes`, `roof: maybe`
+  or `roof maybe`. The letter quotes the first line at fault, up to 80 bytes of it.
+- In judging what looks like an answer, a word is a run of letters and digits, so `roof-no` and
+  `no-brainer` both have the word no. A list number is like `2`, `12`, `101.`, `b)`, `1a.`, `iv.` or
+  `[x]`, but not the year in "2027 budget". If a motion's id is `2`, then "2. No" begins with it.
+- A line is quoted if it starts with `>`, or comes after a forwarded header or our letter's unmarked
+  first line. If that first line has another mark, such as `|`, the later lines with that mark aren't
+  refused just for looking like answers.
 - A reply needs both the code in its subject and a From address that's on the roll for that owner.
   Mail with no known code is set aside for the secretary. Automatic replies are filed and ignored.
 - A message that's delivered twice counts once.

@@ -50,8 +50,18 @@ there, so keep delivery going up to the deadline. Mail that has been read moves 
     roof: abstain
     proxy: Ed Wu
 
-`budget: withdraw` takes a ballot back, and `proxy: none` ends a proxy. [NOTES.md](NOTES.md) has the
-finer rules, and the questions to check against your bylaws.
+`budget: withdraw` takes a ballot back, and `proxy: none` ends a proxy.
+
+If a line only looks like an answer, such as `roof - no` or `proxy Ann Lee`, nothing in the reply
+counts. Earlier answers stand, the owner's letter quotes the line, and `status` lists them. A line
+looks like an answer if, ignoring case and any bullet, list number or marks in front of it, either:
+- it begins with a motion's id, and later has yes, no, abstain or withdraw, each as a whole word; or
+- it begins with the whole word proxy.
+
+Quoted lines and other prose are skipped, **even "I vote no on the roof"**. The rest of such a reply
+still counts, so owners should check their receipt.
+
+[NOTES.md](NOTES.md) has the finer rules, and the questions to check against your bylaws.
 
 ## What's proved
 
@@ -75,6 +85,8 @@ And as the vote goes on:
 ## What's only tested
 
 Reading the roll, the plan, replies and bounces; checking who a reply is from; retries, queries and
-receipts; the wording of letters and results; and the journal. Simulated crashes, power cuts and
-network faults check that no reply is lost and no reminder is repeated. The scripts in test/ use
-real SMTP on the loopback address, one of them with 4,000 homes. TLS and logins haven't been tried.
+receipts; the wording of letters and results; and the journal. Generated replies check that a line
+which looks like an answer is never passed over, and that other prose costs no vote. Simulated
+crashes, power cuts and network faults check that no reply is lost and no reminder is repeated. The
+scripts in test/ use real SMTP on the loopback address, one of them with 4,000 homes. TLS and logins
+haven't been tried.
