@@ -53,7 +53,9 @@
 **Letters**
 - A bounce moves to the owner's next address at once. When all have bounced, they're all tried again
   after 1, 12 and 72 hours, and then it's left to the secretary. A reply makes its address the one
-  to use.
+  to use. A query's bounce moves only queries on, or it could change who is reminded. Queries do
+  skip the addresses that other letters have bounced from.
+- Receipts go out first, then ballots, reminders and queries.
 - A letter that the relay puts off is retried after 5 minutes, and then at doubling intervals. The
   sixth deferral counts as a bounce. A relay that's down counts against nobody.
 - After a crash or a lost confirmation, a ballot, receipt or query may be sent twice. A reminder may

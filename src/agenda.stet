@@ -27,16 +27,17 @@ pub fn updates(vote: Vote, counts: [Count], now: Moment) -> List<Event> {
   events
 }
 
-// Returns the letters to try now, the most urgent first.
+// Returns the letters to try now, the most urgent first. Queries come last, so that one that stalls
+// doesn't hold up a reminder.
 pub fn due_letters(vote: Vote, now: Moment) -> List<Letter> {
   var letters = receipts(vote)
   if vote.is_open_at(now) {
     for owner in 0..vote.plan.roll.owners.size { letters.push(vote.post.ballot(owner)) }
-    letters.append(queries(vote))
     letters.append(reminders.wanted(vote))
+    letters.append(queries(vote))
   }
 
-  letters.filter(letter => vote.post.is_due(letter, now))
+  letters.filter(letter => vote.post_for(letter).is_due(letter, now))
 }
 
 // A receipt shows all that stands for its owner, so only their latest answer needs one.

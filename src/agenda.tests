@@ -1,7 +1,7 @@
 import ./count { Choice }
 import ./instructions { Instruction }
 import ./post { Attempt, Outcome }
-import ./samples { hour }
+import ./samples { ann, bo, budget, hour, roof }
 import ./vote { Answer, Opening }
 import ./plan
 
@@ -9,15 +9,22 @@ type Person = Size where it < 6
 type Limit = Size where it < 8
 type Fate = accepted | unknown | not_sent | deferred | bounced
 
-// In a ballot, the two choices are for the two votes that the test compares.
+// What happens to each kind of letter that's tried in a step.
+data Fates { reminder: Fate = :accepted, query: Fate = :accepted, other: Fate = :accepted }
+
+// In a ballot, the two choices are for the two votes that the test compares. In `co_owners`, Ann
+// and Bo agree on the budget in the first vote, and disagree in the second.
 type Step =
   | ballot(owner: Person, is_roof: Bool, first: Choice, second: Choice)
+  | co_owners
   | withdraw(owner: Person, is_roof: Bool)
   | proxy(owner: Person, holder: Person?)
-  | send(hours_later: u8, fate: Fate)
+  | send(hours_later: u8, fates: Fates)
 
-// Returns the owner of each reminder that may have arrived. Other letters always get through.
-fn play(steps: [Step], total: Size, per_owner: Size, uses_first: Bool) -> List<Size> {
+data Tried { attempt: Attempt, fate: Fate }
+
+// Returns every attempt to send a letter.
+fn play(steps: [Step], total: Size, per_owner: Size, uses_first: Bool) -> List<Tried> {
   var rules = samples.sample_plan()
   rules.reminders = plan.Reminders {
     total,
@@ -26,57 +33,80 @@ fn play(steps: [Step], total: Size, per_owner: Size, uses_first: Bool) -> List<S
   }
 
   var state = Vote.new(Opening { plan: rules, codes: List.filled_by(6, owner => "{owner}") })
-  var now = hour(0), reminded = send(edit state, hour(0), :accepted)
+  var now = hour(0), tried = send(edit state, hour(0), Fates {})
   for step in steps {
-    (who, said): (Size, Instruction) = match step {
-      :ballot(owner, is_roof, first, second) =>
-        (owner, :ballot(if is_roof { 1 } else { 0 }, if uses_first { first } else { second }))
-      :withdraw(owner, is_roof) => (owner, :ballot(if is_roof { 1 } else { 0 }, none))
-      :proxy(owner, holder) => (owner, :proxy(holder.map(each => Size(each))))
-      :send(hours_later, fate) => {
+    match step {
+      :ballot(owner, is_roof, first, second) => {
+        choice = if uses_first { first } else { second }
+        say(edit state, owner, :ballot(if is_roof { roof } else { budget }, choice), now)
+      }
+      :co_owners => {
+        say(edit state, ann, :ballot(budget, :yes), now)
+        say(edit state, bo, :ballot(budget, if uses_first { :yes } else { :no }), now)
+      }
+      :withdraw(owner, is_roof) => {
+        say(edit state, owner, :ballot(if is_roof { roof } else { budget }, none), now)
+      }
+      :proxy(owner, holder) => say(edit state, owner, :proxy(holder.map(each => Size(each))), now)
+      :send(hours_later, fates) => {
         now += 1h * Int(hours_later)
-        reminded.append(send(edit state, now, fate))
-        continue
+        tried.append(send(edit state, now, fates))
       }
     }
-
-    state.apply(:answered(Answer {
-      owner: who,
-      source: :paper,
-      arrived: now,
-      dated: now,
-      content: :accepted([said]),
-    }))
   }
 
-  reminded
+  tried
 }
 
-fn send(edit state: Vote, now: Moment, fate: Fate) -> List<Size> {
+fn say(edit state: Vote, owner: Size, said: Instruction, now: Moment) {
+  content = vote.Content.accepted([said])
+  state.apply(:answered(Answer { owner, source: :paper, arrived: now, dated: now, content }))
+}
+
+fn send(edit state: Vote, now: Moment, fates: Fates) -> List<Tried> {
   for event in updates(state, state.counts(), now) { state.apply(event) }
-  var reminded = List<Size>()
-  for letter in due_letters(state, now) {
-    var outcome = Outcome.accepted
-    if letter.topic is :reminder(_) {
+  due = due_letters(state, now).map(letter => {
+    address = state.post_for(letter).mailboxes[letter.owner].address() else panic("it's due")
+    fate = match letter.topic {
+      :reminder(_) => fates.reminder
+      :query(_) => fates.query
+      :ballot(_) | :receipt(_) => fates.other
+    }
+
+    Tried { attempt: Attempt { id: "{letter} {now} {address}", letter, address, at: now }, fate }
+  })
+
+  for each in due {
+    if each.attempt.letter.topic is :reminder(_) {
       counts = state.counts()
       expect now < hour(300)
         and (counts[0].tally.taking_part() < 5 or counts[1].tally.taking_part() < 12)
-      if fate is :accepted | :unknown { reminded.push(letter.owner) }
-      outcome = match fate {
-        :accepted => :accepted
-        :unknown => :unknown
-        :not_sent => :not_sent
-        :deferred => :deferred("")
-        :bounced => :bounced("")
-      }
     }
 
-    id = "{letter} {now}"
-    state.apply(:attempted(Attempt { id, letter, address: "", at: now }))
-    state.apply(:delivery(id, outcome, now))
+    outcome: Outcome = match each.fate {
+      :accepted => :accepted
+      :unknown => :unknown
+      :not_sent => :not_sent
+      :deferred => :deferred("")
+      :bounced => :bounced("")
+    }
+
+    state.apply(:attempted(each.attempt))
+    state.apply(:delivery(each.attempt.id, outcome, now))
   }
 
-  reminded
+  due
+}
+
+// Returns the owner of each reminder that may have arrived.
+fn reminded(tried: [Tried]) -> List<Size> {
+  tried
+    .filter(each => each.attempt.letter.topic is :reminder(_) and each.fate is :accepted | :unknown)
+    .map(each => each.attempt.letter.owner)
+}
+
+fn without_queries(tried: [Tried]) -> List<Tried> {
+  tried.filter(each => each.attempt.letter.topic is not :query(_))
 }
 
 test "over a whole vote, reminders keep their limits and ignore what ballots say" (
@@ -84,14 +114,25 @@ test "over a whole vote, reminders keep their limits and ignore what ballots say
   total: Limit,
   per_owner: Limit,
 ) {
-  reminded = play(steps, total, per_owner, true)
-  expect reminded == play(steps, total, per_owner, false)
-  expect reminded.size <= total
-  for owner in 0..6 { expect reminded.count(each => each == owner) <= per_owner }
+  tried = play(steps, total, per_owner, true)
+  expect without_queries(tried) == without_queries(play(steps, total, per_owner, false))
+  expect reminded(tried).size <= total
+  for owner in 0..6 {
+    expect reminded(tried).count(each => each == owner) <= per_owner
+  }
 }
 
 test "owners who never answer are reminded until a limit is reached" {
-  steps = [1, 2, 6, 90].map(hours => Step.send(u8(hours), :accepted))
-  expect play(steps, 3, 9, true).size == 3
-  expect play(steps, 99, 1, true).sorted() == [0, 1, 2, 3, 4]
+  steps = [1, 2, 6, 90].map(hours => Step.send(u8(hours), Fates {}))
+  expect reminded(play(steps, 3, 9, true)).size == 3
+  expect reminded(play(steps, 99, 1, true)).sorted() == [0, 1, 2, 3, 4]
+}
+
+test "co-owners are still reminded after their queries have used up every address" {
+  var steps: List<Step> = [:co_owners]
+  for hours in [0, 1, 12, 72, 14] { steps.push(:send(u8(hours), Fates { query: :bounced })) }
+  tried = play(steps, 99, 9, false)
+  expect tried.count(each => each.attempt.letter == Letter { owner: ann, topic: :query(0) }) == 4
+  expect reminded(tried) == reminded(play(steps, 99, 9, true))
+  expect reminded(tried).count(owner => owner == ann or owner == bo) == 3
 }

@@ -86,7 +86,7 @@ fn is_delivery_report(message: mime.Part) -> Bool {
 fn read_report(vote: Vote, message: mime.Part, raw: [u8], file: Str, arrived: Moment) -> Event? {
   reason = try failure_reason(message)
   id = token_after(letters.attempt_prefix, raw) else ""
-  if not vote.post.has_attempt(id) {
+  if not vote.has_attempt(id) {
     return :set_aside(file, "it's a bounce of an unknown letter")
   }
 

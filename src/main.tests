@@ -263,6 +263,37 @@ test "co-owners are asked once about each disagreement" with scenarios {
   })
 }
 
+// Ann has three addresses, and disagrees with Bo.
+fn start_dispute() {
+  _ = succeed("address v ann ann@a.test ann@b.test ann@c.test")
+  run_once()
+  bounce("ann@a.test")
+  run_once()
+  _ = succeed("record v ann roof:yes")
+  _ = succeed("record v bo roof:no")
+  run_once()
+}
+
+fn bounce_query(address: Str) {
+  query = letters_to(address, "question").last() else panic("no query went to {address}")
+  deliver(samples.bounce_of(query.header("message-id")))
+  run_once()
+}
+
+test "a query skips an address that has bounced, and moves on if it bounces itself" with scenarios {
+  with_vote(() => {
+    start_dispute()
+    bounce_query("ann@b.test")
+    expect ["a", "b", "c"].map(host => letters_to("ann@{host}.test", "question").size) == [0, 1, 1]
+
+    // Other letters keep to their address, and a reply brings queries back to it.
+    reply("ann@b.test", "budget: yes")
+    _ = succeed("record v bo budget:no")
+    run_once()
+    expect letters_to("ann@b.test", "question").size == 2 and letters_to("ann@c.test", "").size == 1
+  })
+}
+
 test "the status lists what needs the secretary" with scenarios {
   with_vote(() => {
     run_once()
@@ -301,6 +332,29 @@ test "reminders name only the motions that are short, whichever way people voted
     wait(10h)
     run_once()
     expect reminded("") == 2 and succeed("status v").contains("Reminders sent: 2 of 4")
+  })
+}
+
+test "a query that bounces costs nobody their reminder" with scenarios {
+  with_vote(() => {
+    run_once()
+    _ = succeed("record v ann budget:yes")
+    _ = succeed("record v bo budget:{each("yes", "no")}")
+    for owner in ["cy", "di", "ed"] { _ = succeed("record v {owner} budget:yes") }
+    for owner in ["cy", "di"] { _ = succeed("record v {owner} roof:yes") }
+    for pause in [0h, 1h] {
+      wait(pause)
+      run_once()
+      if letters_to("ann@x.test", "question").last() is some(query) {
+        deliver(samples.bounce_of(query.header("message-id")))
+      }
+
+      run_once()
+    }
+
+    wait(9h)
+    run_once()
+    expect reminded("ann@x.test") == 1 and reminded("ed@x.test") == 1 and reminded("") == 2
   })
 }
 

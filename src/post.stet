@@ -99,11 +99,21 @@ pub fn Post.heard_from(edit self, owner: Size, address: Str) {
   mailbox.resting_until = none
 }
 
+// Skips the addresses that `ahead` has already given up on.
+pub fn Post.keep_up_with(edit self, owner: Size, ahead: Mailbox) {
+  edit mailbox = @mailboxes[owner]
+  if mailbox.turn >= ahead.turn { return }
+  mailbox.turn = ahead.turn
+  mailbox.generation += 1
+  mailbox.resting_until = ahead.resting_until
+}
+
 pub fn Post.ballot(self, owner: Size) -> Letter {
   Letter { owner, topic: :ballot(@mailboxes[owner].issue) }
 }
 
-pub fn Post.has_attempt(self, id: Str) -> Bool { @attempts.has(id) }
+// Returns the letter that an attempt was for.
+pub fn Post.letter_of(self, id: Str) -> Letter? { @attempts.get(id)?.letter }
 
 pub fn Post.may_have_arrived(self, letter: Letter) -> Bool {
   @deliveries.get(letter)?.outcome is some(:accepted | :unknown)

@@ -52,7 +52,7 @@ fn unreached(vote: Vote) -> List<Text> {
   for owner, mailbox in vote.post.mailboxes {
     trouble = if mailbox.addresses.is_empty() {
       "has no address, and needs paper"
-    } else if mailbox.address() is none {
+    } else if mailbox.address() is none or vote.query_post.mailboxes[owner].address() is none {
       "every address has kept bouncing"
     } else {
       delivery = vote.post.deliveries.get(vote.post.ballot(owner)) else continue

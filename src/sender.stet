@@ -59,8 +59,9 @@ fn start_attempts(edit saved: Journal, batch: [Letter], basis: (Size, Bool)) -> 
     now = Clock.now()
     if basis_of(vote, now) != basis { return [] }
     for letter in batch {
-      if not vote.post.is_due(letter, now) { continue }
-      address = vote.post.mailboxes[letter.owner].address() else panic("a due letter has one")
+      tracked = vote.post_for(letter)
+      if not tracked.is_due(letter, now) { continue }
+      address = tracked.mailboxes[letter.owner].address() else panic("a due letter has one")
       attempts.push(Attempt { id: new_token(), letter, address, at: now })
     }
 

@@ -4,7 +4,7 @@ import ./ballot_box { BallotBox }
 import ./count { Count }
 import ./instructions { Instruction }
 import ./plan { Plan }
-import ./post { Attempt, Outcome, Post }
+import ./post { Attempt, Letter, Outcome, Post }
 
 pub type Source = paper | email(file: Text, from: Text)
 pub type Content = accepted(List<Instruction>) | refused(reason: Text)
@@ -36,11 +36,15 @@ pub Opening is Json { is_saved = true }
 
 // `revision` counts the events that may change which letters are wanted. `filed` names the emails
 // that are in `answers` or `set_aside`.
+//
+// Whether owners are queried depends on which way they vote. So queries are tracked in
+// `query_post`, where their bounces can't affect a reminder, and every other letter in `post`.
 pub type Vote {
   pub readonly plan: Plan,
   pub readonly homes_by_owner: List<List<Size>>,
   pub readonly box: BallotBox,
   pub readonly post: Post,
+  pub readonly query_post: Post,
   pub readonly revision: Size = 0,
   pub readonly answers: List<Answer> = [],
   pub readonly set_aside: List<(Text, Text)> = [],
@@ -53,15 +57,27 @@ pub type Vote {
 
 pub fn Vote.new(take opening: Opening) -> Vote {
   box = BallotBox.new(opening.plan.motions.size, opening.plan.roll.owners.size)
+  mail = Post.new(opening.plan.roll.owners, opening.codes)
   Vote {
     homes_by_owner: opening.plan.roll.homes_by_owner(),
     box,
-    post: Post.new(opening.plan.roll.owners, opening.codes),
+    post: mail,
+    query_post: mail,
     plan: opening.plan,
   }
 }
 
 pub fn Vote.is_open_at(self, moment: Moment) -> Bool { not @is_closed and moment < @plan.closes }
+
+pub fn Vote.post_for(self, letter: Letter) -> read Post {
+  from self
+
+  if letter.topic is :query(_) { @query_post } else { @post }
+}
+
+pub fn Vote.has_attempt(self, id: Str) -> Bool {
+  @post.letter_of(id) is not none or @query_post.letter_of(id) is not none
+}
 
 pub fn Vote.apply(edit self, take event: Event) {
   // Only an answer that arrives in time changes a ballot or a proxy, and closing is final.
@@ -82,9 +98,13 @@ pub fn Vote.apply(edit self, take event: Event) {
       @disputes.push(dispute)
     }
     :round(round) => @rounds.push(round)
-    :readdressed(owner, addresses, code) => @post.readdress(owner, addresses, code)
+    :readdressed(owner, addresses, code) => {
+      @post.readdress(owner, addresses, code)
+      @query_post.readdress(owner, addresses, code)
+    }
+    :attempted(attempt) if attempt.letter.topic is :query(_) => @query_post.start(attempt)
     :attempted(attempt) => @post.start(attempt)
-    :delivery(attempt, outcome, at) => @post.finish(attempt, outcome, at)
+    :delivery(attempt, outcome, at) => @add_delivery(attempt, outcome, at)
     :closed => @is_closed = true
   }
 }
@@ -94,11 +114,20 @@ fn Vote.add_answer(edit self, take answer: Answer) {
     answer.content = :refused("it arrived after closing")
   } else if answer.content is :accepted(said) {
     for instruction in said { @box.put(answer.owner, instruction, answer.dated) }
-    if answer.source is :email(_, from) { @post.heard_from(answer.owner, from) }
+    if answer.source is :email(_, from) {
+      @post.heard_from(answer.owner, from)
+      @query_post.heard_from(answer.owner, from)
+    }
   }
 
   if answer.source is :email(file, _) { @filed.add(file) }
   @answers.push(answer)
+}
+
+fn Vote.add_delivery(edit self, attempt: Str, take outcome: Outcome, at: Moment) {
+  letter = @post.letter_of(attempt) else return @query_post.finish(attempt, outcome, at)
+  @post.finish(attempt, outcome, at)
+  @query_post.keep_up_with(letter.owner, @post.mailboxes[letter.owner])
 }
 
 // Returns a count for each motion.
