@@ -8,12 +8,77 @@ pub type BallotBox {
   pub readonly holders: List<Size?>,
   dates: Map<(Size, Subject), Moment>,
 }
+  claim every ballots in @ballots { ballots.size == @holders.size }
+
+  // No ballot or proxy is here unless it was put in.
+  claim every motion, ballots in @ballots {
+    every owner, ballot in ballots { ballot is none or @dates.has((owner, :motion(motion))) }
+  }
+
+  claim every owner, holder in @holders { holder is none or @dates.has((owner, :proxy)) }
+
+// An instruction, and when it was written.
+pub data Word { instruction: Instruction, dated: Moment }
+
+// Returns the word of an owner's that stands on a subject, which may be a withdrawal.
+pub spec fn BallotBox.word(self, owner: Size, subject: Subject) -> Word? {
+  dated = try @dates.get((owner, subject))
+  instruction: Instruction = match subject {
+    :motion(motion) => :ballot(motion, @ballots.get(motion)?.get(owner) else none)
+    :proxy => :proxy(@holders.get(owner) else none)
+  }
+
+  Word { instruction, dated }
+}
+
+// Returns the word that stands once an answer with the instructions `said` has been put in.
+pub spec fn word_after(was: Word?, subject: Subject, said: [Instruction], dated: Moment) -> Word? {
+  instruction = last_on(subject, said) else return was
+  if was is some(word) and word.dated > dated { was } else { Word { instruction, dated } }
+}
+
+pub spec fn last_on(subject: Subject, said: [Instruction]) -> Instruction? {
+  claim (result is none) == every each in said { each.subject() != subject }
+  claim if result is some(found) { found.subject() == subject and said.has(found) }
+
+  last = try said.last()
+  if last.subject() == subject { last } else { last_on(subject, said[..said.size - 1]) }
+}
 
 pub fn BallotBox.new(motions: Size, owners: Size) -> BallotBox {
+  claim result.ballots.size == motions and result.holders.size == owners
+  claim every owner: Size {
+    every subject: Subject { result.word(owner, subject) is none }
+  }
+
   BallotBox {
     ballots: List.filled(motions, List<Choice?>.filled(owners, none)),
     holders: List<Size?>.filled(owners, none),
     dates: Map(),
+  }
+}
+
+pub fn BallotBox.put_all(edit self, owner: Size, said: [Instruction], dated: Moment) {
+  claim @ballots.size == old @ballots.size and @holders.size == old @holders.size
+  claim every other: Size {
+    every subject: Subject {
+      was = (old self).word(other, subject)
+      @word(other, subject)
+        == if other == owner { word_after(was, subject, said, dated) } else { was }
+    }
+  }
+
+  for at, instruction in said {
+    invariant @ballots.size == old @ballots.size and @holders.size == old @holders.size
+    invariant every other: Size {
+      every subject: Subject {
+        was = (old self).word(other, subject)
+        @word(other, subject)
+          == if other == owner { word_after(was, subject, said[..at], dated) } else { was }
+      }
+    }
+
+    @put(owner, instruction, dated)
   }
 }
 
@@ -44,6 +109,18 @@ pub fn BallotBox.put(edit self, owner: Size, instruction: Instruction, dated: Mo
 
   claim every other: (Size, Subject) {
     if other != key { @dates.get(other) == (old @dates).get(other) }
+  }
+
+  claim @ballots.size == old @ballots.size and @holders.size == old @holders.size
+  claim every other: Size {
+    every subject: Subject {
+      @word(other, subject)
+        == if (other, subject) == key and is_newest {
+          Word { instruction, dated }
+        } else {
+          (old self).word(other, subject)
+        }
+    }
   }
 
   if @dates.get((owner, instruction.subject())) is some(latest) and latest > dated { return }

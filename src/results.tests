@@ -1,4 +1,5 @@
-import ./instructions
+import ./count { Choice }
+import ./instructions { Instruction }
 import ./samples { ann, bo, cy, di, ed, hour, sample_vote }
 
 fn vote_with(answers: [(Size, Str)]) -> Vote {
@@ -71,4 +72,113 @@ test "a home that never answered has a trace too" {
       Flo Gray (flo): no ballot emailed, 0 reminders
 
     """)
+}
+
+// The rest of this file checks the printed results against a plain model of a whole vote.
+
+type Person = Size where it < 6
+type Saying = ballot(is_roof: Bool, choice: Choice?) | proxy(holder: Person?)
+
+// The vote closes at hour 300.
+table Arrival | hours: Int {
+  early       | 10
+  midway      | 150
+  last_hour   | 299
+  at_closing  | 300
+}
+
+table Writing | hours: Int {
+  long_ago    | -90_000
+  first       | 1
+  second      | 2
+}
+
+data Reply { owner: Person, saying: Saying, written: Writing, arrival: Arrival }
+
+fn Reply.answer(self, is_refused: Bool = false) -> Answer {
+  instruction: Instruction = match @saying {
+    :ballot(is_roof, choice) => :ballot(if is_roof { 1 } else { 0 }, choice)
+    :proxy(holder) => :proxy(holder.map(each => Size(each)))
+  }
+
+  Answer {
+    owner: @owner,
+    source: :paper,
+    arrived: hour(@arrival.hours),
+    dated: hour(@written.hours),
+    content: if is_refused { :refused("no") } else { :accepted([instruction]) },
+  }
+}
+
+// `replies` has those that arrived in time, oldest first.
+fn model_voice(replies: [Reply], owner: Size, is_roof: Bool) -> Choice? {
+  var at = owner
+  for _ in 0..6 {
+    var ballot: Choice? = none, holder: Person? = none
+    for reply in replies.filter(reply => reply.owner == at) {
+      match reply.saying {
+        :ballot(on_roof, choice) => if on_roof == is_roof { ballot = choice }
+        :proxy(named) => holder = named
+      }
+    }
+
+    if ballot is not none { return ballot }
+    at = try holder
+  }
+
+  none
+}
+
+const model_homes: List<(Int, List<Size>)> = [(2, [0, 1]), (3, [2]), (4, [3]), (5, [4]), (6, [5])]
+
+// Returns each home's standing, in the words of its trace.
+fn model_standings(replies: [Reply], is_roof: Bool) -> List<Text> {
+  model_homes.map(((_, owners)) => {
+    match Set.of(owners.filter_map(owner => model_voice(replies, owner, is_roof))).keys() {
+      [] => "ABSENT"
+      [choice] => choice.name.upper_ascii()
+      else => "DISPUTED"
+    }
+  })
+}
+
+fn model_row(standings: [Text], is_roof: Bool) -> Text {
+  var weights = Map<Text, Int>()
+  for at, standing in standings { weights.get_or_insert(standing, 0) += model_homes[at].0 }
+  totals = ["YES", "NO", "ABSTAIN", "DISPUTED", "ABSENT"].map(name => weights.get(name) else 0)
+  (yes, no, taking_part) = (totals[0], totals[1], 20 - totals[4])
+  (needed, is_approved) = if is_roof { (12, yes > 0 and yes >= 2 * no) } else { (5, yes > no) }
+  outcome = if taking_part < needed {
+    "NO QUORUM"
+  } else if is_approved {
+    "PASSED"
+  } else {
+    "FAILED"
+  }
+
+  "{outcome} {taking_part} {needed} {totals.map(total => "{total}").join(" ")}"
+}
+
+test "the printed results are those of each owner's latest answer that arrived in time" (
+  replies: List<Reply>,
+  refused: List<Reply>,
+  after_closing: List<Reply>,
+) {
+  var state = sample_vote()
+  for reply in replies { state.apply(:answered(reply.answer())) }
+  for reply in refused { state.apply(:answered(reply.answer(true))) }
+  state.apply(:closed)
+  for reply in after_closing { state.apply(:answered(reply.answer())) }
+
+  printed = with_traces(state).lines()
+  timely =
+    replies.filter(reply => reply.arrival.hours < 300).sorted_by(reply => reply.written.hours)
+  for (id, is_roof) in [("budget", false), ("roof", true)] {
+    standings = model_standings(timely, is_roof)
+    expect printed.filter_map(line => line.strip_prefix("  {id}: ")).join(" ")
+      == standings.join(" ")
+    expect printed.any(
+      line => line.words().list().join(" ") == "{id} {model_row(standings, is_roof)}"
+    )
+  }
 }

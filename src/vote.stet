@@ -2,7 +2,8 @@
 import json { Json }
 import ./ballot_box { BallotBox }
 import ./count { Count }
-import ./instructions { Instruction }
+import ./instructions { Instruction, Subject }
+import ./last_word { last_word }
 import ./plan { Plan }
 import ./post { Attempt, Letter, Outcome, Post }
 
@@ -54,8 +55,25 @@ pub type Vote {
   pub readonly rounds: List<Round> = [],
   pub readonly is_closed: Bool = false,
 }
+  claim @box.ballots.size == @plan.motions.size and @box.holders.size == @plan.roll.owners.size
+
+  // Every answer that was accepted arrived before the closing time.
+  claim every answer in @answers {
+    answer.content is :refused(_) or answer.arrived < @plan.closes
+  }
+
+  // What stands for an owner is the latest that they said in an accepted answer, and nothing else.
+  claim every owner: Size {
+    every subject: Subject {
+      @box.word(owner, subject) == last_word(@answers, owner, subject)
+    }
+  }
 
 pub fn Vote.new(take opening: Opening) -> Vote {
+  claim result.answers.size == 0
+    and not result.is_closed
+    and identical(result.plan, old opening.plan)
+
   box = BallotBox.new(opening.plan.motions.size, opening.plan.roll.owners.size)
   mail = Post.new(opening.plan.roll.owners, opening.codes)
   Vote {
@@ -83,8 +101,35 @@ pub fn Vote.apply(edit self, take event: Event) {
   // Only an answer that arrives in time changes a ballot or a proxy, and closing is final.
   claim identical(@box, old @box)
     or (old event is :answered(answer) and answer.arrived < @plan.closes and not old @is_closed)
-  claim if old @is_closed { @is_closed }
+  claim @is_closed == (old @is_closed or old event is :closed)
   claim identical(@plan, old @plan)
+
+  // An answer that arrives in time is kept as it is. No answer is ever made up, altered or lost.
+  claim if old event is :answered(answer) {
+    @answers.size == old @answers.size + 1
+      and (old @answers).is_prefix_of(@answers)
+      and if answer.arrived < @plan.closes and not old @is_closed {
+        @answers.last() == answer
+      } else {
+        @answers.last()?.content is some(:refused(_))
+      }
+  } else {
+    @answers == old @answers
+  }
+
+  // A refused answer changes no ballot or proxy, and no answer changes another owner's.
+  claim if old event is :answered(answer) and answer.content is :refused(_) {
+    identical(@box, old @box)
+  }
+
+  claim if old event is :answered(answer) {
+    every other, holder in old @box.holders {
+      other == answer.owner
+        or (@box.holders[other] == holder and every motion, ballots in old @box.ballots {
+          @box.ballots[motion][other] == ballots[other]
+        })
+    }
+  }
 
   if event is not :attempted(_) | :delivery(_, _, _) { @revision += 1 }
   match take event {
@@ -113,7 +158,7 @@ fn Vote.add_answer(edit self, take answer: Answer) {
   if not @is_open_at(answer.arrived) {
     answer.content = :refused("it arrived after closing")
   } else if answer.content is :accepted(said) {
-    for instruction in said { @box.put(answer.owner, instruction, answer.dated) }
+    @box.put_all(answer.owner, said, answer.dated)
     if answer.source is :email(_, from) {
       @post.heard_from(answer.owner, from)
       @query_post.heard_from(answer.owner, from)
@@ -132,5 +177,10 @@ fn Vote.add_delivery(edit self, attempt: Str, take outcome: Outcome, at: Moment)
 
 // Returns a count for each motion.
 pub fn Vote.counts(self) -> List<Count> {
+  claim result.size == @plan.motions.size
+  claim every motion, counted in result {
+    counted == count.count(@plan.roll.homes, @box.ballots[motion], @box.holders)
+  }
+
   @box.ballots.map(ballots => count.count(@plan.roll.homes, ballots, @box.holders))
 }
