@@ -3,13 +3,18 @@
 import ./count { Count }
 import ./post { Letter }
 import ./reminders
-import ./vote { Dispute, Event, Vote }
+import ./vote { Dispute, Event, Round, Vote }
 
 // An automatic responder that doesn't say that it is one would answer our receipts forever.
 const max_refusals_in_a_row = 3
 
 // Returns the events to save before asking which letters are due.
 pub fn updates(vote: Vote, counts: [Count], now: Moment) -> List<Event> {
+  claim every event in result { event is :disputed(_) | :round(_) }
+  claim every round: Round {
+    result.has(:round(round)) == (vote.is_open_at(now) and reminders.next_round(vote, now) == round)
+  }
+
   var events = List<Event>()
   if not vote.is_open_at(now) { return events }
   for home in 0..vote.plan.roll.homes.size {
@@ -30,25 +35,43 @@ pub fn updates(vote: Vote, counts: [Count], now: Moment) -> List<Event> {
 // Returns the letters to try now, the most urgent first. Queries come last, so that one that stalls
 // doesn't hold up a reminder.
 pub fn due_letters(vote: Vote, now: Moment) -> List<Letter> {
-  var letters = receipts(vote)
+  claim result.filter(letter => letter.topic is not :query(_)) == due_before_queries(vote, now)
+
+  var letters = due_before_queries(vote, now)
   if vote.is_open_at(now) {
-    for owner in 0..vote.plan.roll.owners.size { letters.push(vote.post.ballot(owner)) }
-    letters.append(reminders.wanted(vote))
-    letters.append(queries(vote))
+    letters.append(queries(vote).filter(letter => vote.query_post.is_due(letter, now)))
   }
 
-  letters.filter(letter => vote.post_for(letter).is_due(letter, now))
+  letters
+}
+
+pub fn due_before_queries(vote: Vote, now: Moment) -> List<Letter> {
+  claim every letter in result { letter.topic is not :query(_) }
+
+  var letters = receipts(verdicts(vote))
+  if vote.is_open_at(now) {
+    letters.append(List.filled_by(vote.plan.roll.owners.size, owner => vote.post.ballot(owner)))
+    letters.append(reminders.wanted(vote))
+  }
+
+  letters.filter(letter => vote.post.is_due(letter, now))
+}
+
+// A receipt can bounce and so move an address. That's why receipts go by this alone, and not by
+// what the answers say.
+pub data Verdict { owner: Size, is_accepted: Bool }
+
+pub fn verdicts(vote: Vote) -> List<Verdict> {
+  vote.answers.map(each => Verdict { owner: each.owner, is_accepted: each.content is :accepted(_) })
 }
 
 // A receipt shows all that stands for its owner, so only their latest answer needs one.
-fn receipts(vote: Vote) -> List<Letter> {
+fn receipts(answers: [Verdict]) -> List<Letter> {
+  claim every letter in result { letter.topic is :receipt(_) }
+
   var latest = Map<Size, Size>(), refusals = Map<Size, Int>()
-  for index, answer in vote.answers {
-    if answer.content is :accepted(_) {
-      refusals[answer.owner] = 0
-    } else {
-      refusals.increment(answer.owner)
-    }
+  for index, answer in answers {
+    if answer.is_accepted { refusals[answer.owner] = 0 } else { refusals.increment(answer.owner) }
 
     if refusals.get(answer.owner) is some(run) and run <= max_refusals_in_a_row {
       latest[answer.owner] = index
@@ -60,6 +83,8 @@ fn receipts(vote: Vote) -> List<Letter> {
 
 // Every owner of a disputed home is asked, including one who hasn't answered.
 fn queries(vote: Vote) -> List<Letter> {
+  claim every letter in result { letter.topic is :query(_) }
+
   var letters = List<Letter>()
   for home, index in vote.latest_dispute_by_home {
     if vote.disputes[index].motions.is_empty() { continue }

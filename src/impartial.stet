@@ -1,0 +1,119 @@
+// Proves that reminders never depend on which way anyone votes. Nothing here is run.
+//
+// Take two votes with the same opening, in which the same things happen, except that the ballots
+// have other choices, and so other homes are queried. They begin alike, and each event leaves them
+// alike. Votes that are alike begin the same rounds, and send the same letters, apart from queries.
+import ./agenda
+import ./ballot_box { Word, last_on }
+import ./instructions { Instruction, Subject }
+import ./reminders
+import ./vote { Answer, Content, Event, Vote }
+
+// Turns every choice into the same one.
+spec fn blinded(instruction: Instruction) -> Instruction {
+  if instruction is :ballot(motion, some(_)) { :ballot(motion, :abstain) } else { instruction }
+}
+
+spec fn is_alike_word(a: Word?, b: Word?) -> Bool {
+  match (a, b) {
+    (some(x), some(y)) => x.dated == y.dated and blinded(x.instruction) == blinded(y.instruction)
+    else => a is none and b is none
+  }
+}
+
+spec fn is_alike_list(a: [Instruction], b: [Instruction]) -> Bool {
+  a.size == b.size and every at in 0..a.size { blinded(a[at]) == blinded(b[at]) }
+}
+
+spec fn is_alike_answer(a: Answer, b: Answer) -> Bool {
+  a.owner == b.owner
+    and a.arrived == b.arrived
+    and a.dated == b.dated
+    and match (a.source, b.source) {
+      (:email(_, x), :email(_, y)) => x == y
+      else => a.source == b.source
+    }
+    and match (a.content, b.content) {
+      (:accepted(x), :accepted(y)) => is_alike_list(x, y)
+      else => a.content is :refused(_) and b.content is :refused(_)
+    }
+}
+
+spec fn is_alike_event(a: Event, b: Event) -> Bool {
+  if a is :answered(x) and b is :answered(y) { is_alike_answer(x, y) } else { a == b }
+}
+
+// This leaves out the choices, the disputes and all that has happened to queries.
+spec fn is_alike(a: Vote, b: Vote) -> Bool {
+  identical(a.plan, b.plan)
+    and identical(a.post, b.post)
+    and a.rounds == b.rounds
+    and a.is_closed == b.is_closed
+    and a.answers.size == b.answers.size
+    and (every at, answer in a.answers {
+      answer.owner == b.answers[at].owner
+        and (answer.content is :accepted(_)) == (b.answers[at].content is :accepted(_))
+    })
+    and every owner: Size {
+      every subject: Subject {
+        is_alike_word(a.box.word(owner, subject), b.box.word(owner, subject))
+      }
+    }
+}
+
+// These are the events that may happen in just one of the votes.
+spec fn is_about_queries(vote: Vote, event: Event) -> Bool {
+  match event {
+    :disputed(_) => true
+    :attempted(attempt) => attempt.letter.topic is :query(_)
+    :delivery(attempt, _, _) => vote.post.letter_of(attempt) is none
+    else => false
+  }
+}
+
+pub proof fn begin_alike(vote: Vote) { claim is_alike(vote, vote) }
+
+pub fn choices_leave_votes_alike(edit a: Vote, edit b: Vote, in_a: Event, in_b: Event) {
+  claim if is_alike(old a, old b) and is_alike_event(in_a, in_b) { is_alike(a, b) }
+
+  a.apply(in_a)
+  b.apply(in_b)
+}
+
+pub fn queries_leave_votes_alike(edit a: Vote, b: Vote, event: Event) {
+  claim if is_alike(old a, b) and is_about_queries(old a, event) { is_alike(a, b) }
+  claim if is_alike(b, old a) and is_about_queries(old a, event) { is_alike(b, a) }
+
+  a.apply(event)
+}
+
+pub proof fn alike_votes_remind_alike(a: Vote, b: Vote, now: Moment) {
+  require is_alike(a, b)
+  claim reminders.next_round(a, now) == reminders.next_round(b, now)
+  claim agenda.due_before_queries(a, now) == agenda.due_before_queries(b, now)
+
+  prove every owner, holder in a.box.holders { holder == b.box.holders[owner] } by {
+    prove is_alike_word(a.box.word(owner, :proxy), b.box.word(owner, :proxy))
+  }
+
+  prove every motion, ballots in a.box.ballots {
+    every owner, ballot in ballots { (ballot is none) == (b.box.ballots[motion][owner] is none) }
+  } by {
+    prove is_alike_word(a.box.word(owner, :motion(motion)), b.box.word(owner, :motion(motion)))
+  }
+
+  reminders.choices_are_ignored(a, b, now)
+  prove agenda.verdicts(a) == agenda.verdicts(b)
+}
+
+proof fn last_is_alike(subject: Subject, a: [Instruction], b: [Instruction]) {
+  require is_alike_list(a, b)
+
+  about is_alike_list(a, b), last_on(subject, a)
+  claim match (last_on(subject, a), last_on(subject, b)) {
+    (some(x), some(y)) => blinded(x) == blinded(y)
+    (x, y) => x is none and y is none
+  }
+
+  if a.size > 0 { last_is_alike(subject, a[..a.size - 1], b[..b.size - 1]) }
+}
