@@ -2,6 +2,7 @@
 // letter that has lost its point is never sent.
 import ./count { Count }
 import ./post { Letter }
+import ./reminder_limits
 import ./reminders
 import ./vote { Dispute, Event, Round, Vote }
 
@@ -10,7 +11,11 @@ const max_refusals_in_a_row = 3
 
 // Returns the events to save before asking which letters are due.
 pub fn updates(vote: Vote, counts: [Count], now: Moment) -> List<Event> {
-  claim every event in result { event is :disputed(_) | :round(_) }
+  claim every at, event in result {
+    event is :disputed(_) or (event is :round(_) and at == result.size - 1)
+  }
+
+  claim reminder_limits.may_follow(vote, result)
   claim every round: Round {
     result.has(:round(round)) == (vote.is_open_at(now) and reminders.next_round(vote, now) == round)
   }

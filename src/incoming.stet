@@ -10,6 +10,8 @@ import ./vote { Answer, Content, Event, Vote }
 // Returns none for mail that needs nobody's attention, such as an out-of-office reply. `file` is
 // the name that the mail is filed under.
 pub fn interpret(vote: Vote, raw: [u8], file: Str, arrived: Moment) -> Event? {
+  claim result is none | some(:answered(_) | :set_aside(_, _) | :delivery(_, :bounced(_), _))
+
   (message, problems) = mime.parse(raw, mime.Limits {})
   if is_delivery_report(message) { return read_report(vote, message, raw, file, arrived) }
   if is_automatic(message.headers) { return none }

@@ -5,6 +5,7 @@
 import crc
 import io
 import json
+import ./reminder_limits
 import ./roll { Invalid }
 import ./vote { Event, Opening, Vote }
 
@@ -57,7 +58,7 @@ pub fn Journal.change<E>(edit self, decide: fn(Vote) -> List<Event> fails E) {
   }
 
   events = decide(@vote)
-  line = if events.is_empty() { "" } else { line_of(@end, json.encode(events)) }
+  line = if events.is_empty() { "" } else { @line_for(events) }
   if not events.is_empty() {
     if log.size > @end {
       Log.line("dropping an unfinished record from the end of the journal")
@@ -70,11 +71,23 @@ pub fn Journal.change<E>(edit self, decide: fn(Vote) -> List<Event> fails E) {
   // A writer that was killed may have left a whole line unsynced, and we're about to act on it.
   if not events.is_empty() or log.change is not :same { log.sync() }
   @pass(line)
-  for event in take events { @vote.apply(event) }
+  @vote.apply_all(events)
   @bookmark = log.into_bookmark()
 }
 
-pub fn Journal.record(edit self, events: [Event]) { @change(_ => copy events) }
+// Saves events that don't depend on the state of the vote.
+pub fn Journal.record(edit self, events: [Event]) {
+  proved require every event in events { event is :delivery(_, _, _) | :closed }
+
+  @change(_ => copy events)
+}
+
+// Every event is saved through this, so each caller of `change` has to prove the rules here.
+fn Journal.line_for(self, events: [Event]) -> Text {
+  proved require reminder_limits.may_follow(@vote, events)
+
+  line_of(@end, json.encode(events))
+}
 
 fn line_of(at: Size, record: Str) -> Text {
   text = "{at} {record}"
@@ -122,7 +135,7 @@ fn Journal.replay(edit self, bytes: [u8]) {
       return
     }
 
-    for event in take json.decode_saved<List<Event>>(record_at(@end, text)) { @vote.apply(event) }
+    @vote.apply_all(json.decode_saved<List<Event>>(record_at(@end, text)))
     @pass(rest[..line.size + 1])
     rest = after
   }

@@ -335,6 +335,26 @@ test "reminders name only the motions that are short, whichever way people voted
   })
 }
 
+test "a round that's being sent stops once the quorums are reached, or time is up" with scenarios {
+  with_files(() => {
+    rows = List<Text>.filled_by(20, at => "{at} Elm,1,o{at},Owner {at},o{at}@x.test\n")
+    write_file("roll.csv", "home,weight,owner,name,email\nHall,80,flo,Flo,\n{rows.join("")}")
+    write_file("plan.json", samples.plan_file(now(), 30h).replace(`"total": 4`, `"total": 20`))
+    _ = succeed(open_command)
+    run_once()
+    wait(30h - 1m)
+
+    // The first eight reminders stall, and the other twelve wait for them.
+    set_peer("smtp", :stall)
+    process = start_command("run v --once")
+    wait(5s)
+    set_peer("smtp", :ok)
+    if each(true, false) { _ = succeed("record v flo budget:no roof:no") } else { wait(1m) }
+    expect process.wait_for_exit(20m) == 0
+    expect reminded("") == 8
+  })
+}
+
 test "a query that bounces costs nobody their reminder" with scenarios {
   with_vote(() => {
     run_once()

@@ -69,6 +69,8 @@ pub type Post {
 }
 
 pub fn Post.new(owners: [Owner], codes: [Text]) -> Post {
+  claim result.deliveries.size == 0
+
   var post = Post { mailboxes: [] }
   for index, owner in owners {
     post.mailboxes.push(Mailbox { addresses: owner.addresses, code: codes[index] })
@@ -151,6 +153,11 @@ pub fn Post.start(edit self, take attempt: Attempt) {
 
 // Notes the relay's reply to an attempt, or a bounce that came back by mail.
 pub fn Post.finish(edit self, id: Str, take outcome: Outcome, now: Moment) {
+  // Only a new attempt can make a letter count as sent.
+  claim every letter: Letter {
+    if @may_have_arrived(letter) { (old self).may_have_arrived(letter) }
+  }
+
   sending = @attempts.get(id) else panic("an attempt is saved before its outcome")
   edit delivery = @deliveries.get(sending.letter) else panic("an attempt has a delivery")
   if outcome is :deferred(reason) and delivery.setbacks + 1 >= deferrals_per_bounce {
@@ -161,7 +168,9 @@ pub fn Post.finish(edit self, id: Str, take outcome: Outcome, now: Moment) {
   if outcome is :bounced(_) and sending.generation == mailbox.generation { mailbox.move_on(now) }
 
   // A bounce can come back before the relay's own reply has been saved.
-  if delivery.attempt.id == id and delivery.outcome is not :bounced(_) {
+  is_news =
+    delivery.outcome is :unknown or (outcome is :bounced(_) and delivery.outcome is not :bounced(_))
+  if delivery.attempt.id == id and is_news {
     delivery.outcome = outcome
     delivery.ended = now
   }

@@ -74,3 +74,10 @@ test "letters go to the address that the owner last wrote from" {
   post.heard_from(0, "B")
   expect post.mailboxes[0].address() == "b"
 }
+
+test "only a new attempt can make a failed letter count as sent" {
+  var post = post_to(["a"])
+  id = post.attempt(reminder, each(Outcome.not_sent, Outcome.deferred("later")), hour(0))
+  post.finish(id, :accepted, hour(1))
+  expect not post.may_have_arrived(reminder)
+}

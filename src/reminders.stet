@@ -4,6 +4,7 @@ import ./ballot_box { BallotBox }
 import ./count
 import ./plan { Plan, Reminders }
 import ./post { Letter, Post }
+import ./reminder_limits
 import ./stakes { Prospect, Stake, Turnout }
 import ./vote { Round, Vote }
 
@@ -15,18 +16,31 @@ fn turnout(box: BallotBox) -> Turnout {
 pub fn prospects(vote: Vote) -> List<Prospect> { stakes.prospects(vote.plan, turnout(vote.box)) }
 
 // Returns how many reminders each owner may have had. One that bounced doesn't count.
-pub fn times_reminded(plan: Plan, mail: Post, rounds: [Round]) -> List<Size> {
+pub fn times_reminded(plan: Plan, mail: Post) -> List<Size> {
+  claim result.size == plan.roll.owners.size
+  claim every owner, times in result { times == reminder_limits.received_by(plan, mail, owner) }
+
   List.filled_by(plan.roll.owners.size, owner => {
-    rounds.count(round => mail.may_have_arrived(Letter { owner, topic: :reminder(round.number) }))
+    var times: Size = 0
+    for round in 0..plan.reminders.rounds.size {
+      invariant times
+        == range_list(0, round).count(each => reminder_limits.has_gone(mail, owner, each))
+
+      if mail.may_have_arrived(Letter { owner, topic: :reminder(round) }) { times += 1 }
+    }
+
+    times
   })
 }
 
 // Returns the round to begin now, if there is one. Rounds that were missed are skipped.
 pub fn next_round(vote: Vote, now: Moment) -> Round? {
+  claim if result is some(round) { reminder_limits.is_affordable(vote.plan, vote.post, round) }
+
   number = try vote.plan.reminders.rounds.find_last_where(start => start <= now)
   if vote.rounds.last() is some(latest) and latest.number >= number { return none }
 
-  times = times_reminded(vote.plan, vote.post, vote.rounds)
+  times = times_reminded(vote.plan, vote.post)
   Round { number, owners: choose(vote.plan.reminders, number, vote.post, times, prospects(vote)) }
 }
 
@@ -91,6 +105,13 @@ pub fn wanted(vote: Vote) -> List<Letter> {
   round.owners
     .filter(owner => not found[owner].stakes.is_empty())
     .map(owner => Letter { owner, topic: :reminder(round.number) })
+}
+
+// Returns whether a letter is a reminder that the latest round didn't pick.
+pub fn is_unplanned(vote: Vote, letter: Letter) -> Bool {
+  :reminder(number) = letter.topic else return false
+  latest = vote.rounds.last() else return true
+  latest.number != number or not latest.owners.has(letter.owner)
 }
 
 // Two votes in which the same people have voted get the same reminders, whatever the ballots say.

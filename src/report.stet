@@ -9,7 +9,7 @@ pub fn status(vote: Vote) -> Text {
   plan = vote.plan
   state = if vote.is_closed { "closed" } else { "closes" }
   counts = vote.counts()
-  reminders_sent = reminders.times_reminded(plan, vote.post, vote.rounds).sum()
+  reminders_sent = reminders.times_reminded(plan, vote.post).sum()
   "{plan.title}: {state} at {plan.show_time(plan.closes)}\n\n"
     + participation(vote, counts)
     + "\nReminders sent: {reminders_sent} of {plan.reminders.total}\n"

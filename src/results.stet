@@ -119,7 +119,7 @@ fn show_chain(vote: Vote, owner: Size, end: Size?) -> Text {
 
 // Says how each owner was reached, and lists all that they sent, including what was replaced.
 fn histories_by_owner(vote: Vote) -> List<Text> {
-  times = reminders.times_reminded(vote.plan, vote.post, vote.rounds)
+  times = reminders.times_reminded(vote.plan, vote.post)
   var histories = List.filled_by(times.size, owner => {
     "  {name_of(vote, owner)}: {show_delivery(vote, owner)}, {times[owner].with_noun("reminder", "reminders")}\n"
   })

@@ -10,6 +10,7 @@ import ./instructions { printable }
 import ./journal { Journal }
 import ./letters
 import ./post { Attempt, Letter, Outcome }
+import ./reminder_limits
 import ./reminders
 import ./vote { Event, Vote }
 
@@ -58,15 +59,27 @@ fn start_attempts(edit saved: Journal, batch: [Letter], basis: (Size, Bool)) -> 
   saved.change(vote => {
     now = Clock.now()
     if basis_of(vote, now) != basis { return [] }
-    for letter in batch {
-      tracked = vote.post_for(letter)
-      if not tracked.is_due(letter, now) { continue }
-      address = tracked.mailboxes[letter.owner].address() else panic("a due letter has one")
-      attempts.push(Attempt { id: new_token(), letter, address, at: now })
-    }
-
+    attempts = attempts_for(vote, batch, now)
     attempts.map(attempt => Event.attempted(attempt))
   })
+
+  attempts
+}
+
+fn attempts_for(vote: Vote, batch: [Letter], now: Moment) -> List<Attempt> {
+  claim every at, attempt in result {
+    reminder_limits.is_allowed(vote, :attempted(attempt))
+      and every earlier in 0..at { result[earlier].letter != attempt.letter }
+  }
+
+  var attempts = List<Attempt>()
+  for letter in batch {
+    tracked = vote.post_for(letter)
+    if not tracked.is_due(letter, now) or reminders.is_unplanned(vote, letter) { continue }
+    if attempts.any(attempt => attempt.letter == letter) { continue }
+    address = tracked.mailboxes[letter.owner].address() else panic("a due letter has one")
+    attempts.push(Attempt { id: new_token(), letter, address, at: now })
+  }
 
   attempts
 }

@@ -5,6 +5,7 @@ import ./count { Count }
 import ./instructions { Instruction, Subject }
 import ./last_word { last_word }
 import ./plan { Plan }
+import ./reminder_limits
 import ./post { Attempt, Letter, Outcome, Post }
 
 pub type Source = paper | email(file: Text, from: Text)
@@ -74,6 +75,8 @@ pub fn Vote.new(take opening: Opening) -> Vote {
     and not result.is_closed
     and identical(result.plan, old opening.plan)
 
+  claim reminder_limits.is_on_track(result) by { reminder_limits.starts_on_track(result) }
+
   box = BallotBox.new(opening.plan.motions.size, opening.plan.roll.owners.size)
   mail = Post.new(opening.plan.roll.owners, opening.codes)
   Vote {
@@ -131,6 +134,19 @@ pub fn Vote.apply(edit self, take event: Event) {
     }
   }
 
+  claim @rounds == if old event is :round(round) { old @rounds + [round] } else { old @rounds }
+  claim every owner: Size {
+    every round: Size {
+      if reminder_limits.has_gone(@post, owner, round) {
+        reminder_limits.has_gone(old @post, owner, round)
+          or (old event is :attempted(attempt)
+            and attempt.letter == Letter { owner, topic: :reminder(round) })
+      }
+    }
+  }
+
+  claim if old event is :disputed(_) { identical(@post, old @post) }
+
   if event is not :attempted(_) | :delivery(_, _, _) { @revision += 1 }
   match take event {
     :answered(answer) => @add_answer(answer)
@@ -151,6 +167,28 @@ pub fn Vote.apply(edit self, take event: Event) {
     :attempted(attempt) => @post.start(attempt)
     :delivery(attempt, outcome, at) => @add_delivery(attempt, outcome, at)
     :closed => @is_closed = true
+  }
+}
+
+pub fn Vote.apply_all(edit self, take events: List<Event>) {
+  claim if reminder_limits.is_on_track(old self)
+      and reminder_limits.may_follow(old self, old events) {
+    reminder_limits.is_on_track(self)
+  }
+
+  spec all = events
+  spec is_fair = reminder_limits.is_on_track(self) and reminder_limits.may_follow(self, events)
+  for at, event in take events {
+    invariant if is_fair {
+      reminder_limits.is_on_track(self)
+        and every later in at..all.size { reminder_limits.is_allowed(self, all[later]) }
+    }
+
+    spec before = self
+    @apply(event)
+    prove if is_fair { reminder_limits.is_on_track(self) } by {
+      reminder_limits.stays_on_track(before, self, all[at])
+    }
   }
 }
 
