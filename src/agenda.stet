@@ -52,6 +52,9 @@ pub fn due_letters(vote: Vote, now: Moment) -> List<Letter> {
 
 pub fn due_before_queries(vote: Vote, now: Moment) -> List<Letter> {
   claim every letter in result { letter.topic is not :query(_) }
+  claim every letter in result {
+    if letter.topic is :reminder(_) { vote.is_open_at(now) and reminders.wanted(vote).has(letter) }
+  }
 
   var letters = receipts(verdicts(vote))
   if vote.is_open_at(now) {

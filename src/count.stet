@@ -44,10 +44,34 @@ pub fn count(homes: [Home], ballots: [Choice?], holders: [Size?]) -> Count {
   claim is_right_tally(homes, result.standings, result.tally)
   claim result.tally.taking_part() + result.tally.absent == homes.sum(home => home.weight)
 
+  // Who takes part can be told without knowing the choices.
+  claim result.ends == proxies.follow(has_voted(ballots), holders)
+  claim every at, home in homes {
+    (result.standings[at] is not :absent) == is_present(home, result.ends)
+  }
+
+  claim result.tally.taking_part() == weight_present(homes, result.ends)
+
   ends = proxies.follow(has_voted(ballots), holders)
+  prove every owner in 0..ends.size {
+    if ends[owner] is :ballot(caster, _) { caster < ballots.size and ballots[caster] is not none }
+  } by {
+    proxies.caster_has_voted(has_voted(ballots), holders, ends, owner)
+  }
+
   voices = ends.map(end => if end is :ballot(owner, _) { ballots[owner] } else { none })
   standings = homes.map(home => standing_of(home, voices))
+  prove every at, home in homes { (standings[at] is not :absent) == is_present(home, ends) }
+  proof present_weight_adds_up(homes, standings, ends)
   Count { ends, voices, standings, tally: add_up(homes, standings) }
+}
+
+pub spec fn is_present(home: Home, ends: [End]) -> Bool {
+  any owner in home.owners { ends.get(owner) is some(:ballot(_, _)) }
+}
+
+pub spec fn weight_present(homes: [Home], ends: [End]) -> Int {
+  homes.sum(home => if is_present(home, ends) { home.weight } else { 0 })
 }
 
 // Given a count for each motion, returns the motions on which a home is disputed.
@@ -114,4 +138,15 @@ fn add_up(homes: [Home], standings: [Standing]) -> Tally {
   }
 
   tally
+}
+
+proof fn present_weight_adds_up(homes: [Home], standings: [Standing], ends: [End]) {
+  require homes.size <= standings.size
+  require every at, home in homes { (standings[at] is not :absent) == is_present(home, ends) }
+  claim weight_present(homes, ends) + weight_with(homes, standings, :absent)
+    == homes.sum(home => home.weight)
+
+  if homes.size > 0 {
+    present_weight_adds_up(homes[..homes.size - 1], standings, ends)
+  }
 }

@@ -148,3 +148,14 @@ pub proof fn circle_casts_no_vote(
     circle_casts_no_vote(has_voted, proxies, ends, group, holder)
   }
 }
+
+pub proof fn caster_has_voted(has_voted: [Bool], proxies: [Size?], ends: [End], start: Size) {
+  require has_voted.size == proxies.size and ends.size == proxies.size and start < ends.size
+  require every owner in 0..proxies.size { is_right_end(has_voted, proxies, ends, owner) }
+  claim if ends[start] is :ballot(caster, _) { caster < has_voted.size and has_voted[caster] }
+  decreases if ends[start] is :ballot(_, steps) { steps } else { 0 }
+
+  if ends[start] is :ballot(_, _) and not has_voted[start] and proxies[start] is some(holder) {
+    caster_has_voted(has_voted, proxies, ends, holder)
+  }
+}

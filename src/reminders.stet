@@ -1,7 +1,7 @@
 // Spends the limited reminders. At each round it picks the owners who can help most, and each is
 // then sent one reminder, unless their answer stops mattering first.
 import ./ballot_box { BallotBox }
-import ./count
+import ./count { Count }
 import ./plan { Plan, Reminders }
 import ./post { Letter, Post }
 import ./reminder_limits
@@ -13,7 +13,32 @@ fn turnout(box: BallotBox) -> Turnout {
   Turnout { has_voted: box.ballots.map(ballots => count.has_voted(ballots)), holders: box.holders }
 }
 
-pub fn prospects(vote: Vote) -> List<Prospect> { stakes.prospects(vote.plan, turnout(vote.box)) }
+pub fn prospects(vote: Vote) -> List<Prospect> {
+  claim every owner, prospect in result {
+    every stake in prospect.stakes {
+      if vote.counts() returns counts {
+        stake.motion < counts.size and could_help(vote.plan, counts[stake.motion], owner, stake)
+      }
+    }
+  }
+
+  stakes.prospects(vote.plan, turnout(vote.box))
+}
+
+// By the motion's count as it stands, it has no quorum, and the home has weight and is absent. The
+// owner either owns the home, or is at the silent end of a proxy from one who does.
+spec fn could_help(plan: Plan, counted: Count, owner: Size, stake: Stake) -> Bool {
+  motion = plan.motions.get(stake.motion) else return false
+  home = plan.roll.homes.get(stake.home) else return false
+  tally = counted.tally
+  taking_part = tally.yes + tally.no + tally.abstain + tally.disputed
+  not motion.quorum.is_met(taking_part, taking_part + tally.absent)
+    and home.weight > 0
+    and counted.standings.get(stake.home) is some(:absent)
+    and any member in home.owners {
+      member == owner or (counted.ends.get(member) is some(:silence(holder, _)) and holder == owner)
+    }
+}
 
 // Returns how many reminders each owner may have had. One that bounced doesn't count.
 pub fn times_reminded(plan: Plan, mail: Post) -> List<Size> {

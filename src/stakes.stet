@@ -1,6 +1,7 @@
 // Works out whose answers can still matter. All that it sees is who has voted, and not how.
+import ./count
 import ./plan { Plan }
-import ./proxies
+import ./proxies { End }
 import ./roll { Home }
 
 // `has_voted` has a list for each motion. Those lists and `holders` have an item for each owner.
@@ -15,36 +16,82 @@ pub data Prospect { stakes: List<Stake> = [], help: i128 = 0 }
 
 // Returns a Prospect for each owner.
 pub fn prospects(plan: Plan, turnout: Turnout) -> List<Prospect> {
-  homes = plan.roll.homes
-  total = plan.roll.total_weight()
+  claim result.size == turnout.holders.size
+  claim every owner, prospect in result {
+    every stake in prospect.stakes {
+      stake.motion < turnout.has_voted.size
+        and is_stake(
+          plan,
+          proxies.follow(turnout.has_voted[stake.motion], turnout.holders),
+          owner,
+          stake,
+        )
+    }
+  }
+
   var found = List.filled(turnout.holders.size, Prospect {})
   for motion, has_voted in turnout.has_voted {
-    ends = proxies.follow(has_voted, turnout.holders)
-    taking_part = homes.sum(home => if takes_part(home, ends) { home.weight } else { 0 })
-    shortfall = plan.motions[motion].quorum.needed(total) - taking_part
-    if shortfall <= 0 { continue }
-
-    var weights = Map<Size, Int>()
-    for index, home in homes {
-      if home.weight == 0 or takes_part(home, ends) { continue }
-      for owner in could_answer_for(home, ends) {
-        found[owner].stakes.push(Stake { motion, home: index })
-        weights.get_or_insert(owner, 0) += home.weight
-      }
-    }
-
-    for owner, weight in weights { found[owner].help += min(weight, shortfall) }
+    add_stakes(edit found, plan, motion, proxies.follow(has_voted, turnout.holders))
   }
 
   found
 }
 
-fn takes_part(home: Home, ends: [proxies.End]) -> Bool {
+// `ends` are those of the stake's motion.
+pub spec fn is_stake(plan: Plan, ends: [End], owner: Size, stake: Stake) -> Bool {
+  homes = plan.roll.homes
+  motion = plan.motions.get(stake.motion) else return false
+  home = homes.get(stake.home) else return false
+  not motion.quorum.is_met(count.weight_present(homes, ends), homes.sum(each => each.weight))
+    and home.weight > 0
+    and not count.is_present(home, ends)
+    and any member in home.owners {
+      member == owner or (ends.get(member) is some(:silence(holder, _)) and holder == owner)
+    }
+}
+
+fn add_stakes(edit found: List<Prospect>, plan: Plan, motion: Size, ends: [End]) {
+  claim found.size == old found.size
+  claim every owner, prospect in found {
+    every stake in prospect.stakes {
+      (old found)[owner].stakes.has(stake)
+        or (stake.motion == motion and is_stake(plan, ends, owner, stake))
+    }
+  }
+
+  homes = plan.roll.homes
+  taking_part = homes.sum(home => if takes_part(home, ends) { home.weight } else { 0 })
+  prove taking_part == count.weight_present(homes, ends)
+  shortfall = plan.motions[motion].quorum.needed(plan.roll.total_weight()) - taking_part
+  if shortfall <= 0 { return }
+
+  var weights = Map<Size, Int>()
+  for index, home in homes {
+    if home.weight == 0 or takes_part(home, ends) { continue }
+    for owner in could_answer_for(home, ends) {
+      prove is_stake(plan, ends, owner, Stake { motion, home: index })
+      found[owner].stakes.push(Stake { motion, home: index })
+      weights.get_or_insert(owner, 0) += home.weight
+    }
+  }
+
+  for owner, weight in weights { found[owner].help += min(weight, shortfall) }
+}
+
+fn takes_part(home: Home, ends: [End]) -> Bool {
+  claim result == count.is_present(home, ends)
+
   home.owners.any(owner => ends[owner] is :ballot(_, _))
 }
 
 // Returns a home's owners, and whoever is sitting on their proxies.
-fn could_answer_for(home: Home, ends: [proxies.End]) -> Set<Size> {
+fn could_answer_for(home: Home, ends: [End]) -> Set<Size> {
+  claim every owner in result {
+    any member in home.owners {
+      member == owner or (ends.get(member) is some(:silence(holder, _)) and holder == owner)
+    }
+  }
+
   var owners = Set.of(home.owners)
   for owner in home.owners {
     if ends[owner] is :silence(holder, _) { owners.add(holder) }
