@@ -6,6 +6,7 @@ import sha256
 import extra/mime
 import ./incoming
 import ./journal { Journal }
+import ./vote { Event, Vote }
 
 // How many emails share one write to the disk.
 const batch_size = 32
@@ -68,14 +69,21 @@ fn filed_name(waiting: Waiting, raw: [u8]) -> Text {
   "{codec.hex(hash.digest()[..10])}.eml"
 }
 
-fn record(edit saved: Journal, emails: [Email]) {
-  saved.change(vote => {
-    var in_batch = Set<Text>()
-    emails.filter_map(email => {
-      if vote.filed.has(email.file) or not in_batch.add(email.file) { return none }
-      incoming.interpret(vote, email.raw, email.file, email.arrived)
-    })
-  })
+fn record(edit saved: Journal, emails: [Email]) { saved.change(vote => events_in(vote, emails)) }
+
+// Leaves out mail that has been taken in before.
+fn events_in(vote: Vote, emails: [Email]) -> List<Event> {
+  claim every event in result {
+    event is :answered(_) | :set_aside(_, _) | :delivery(_, _, _) and vote.has_right_address(event)
+  }
+
+  var in_batch = Set<Text>(), events = List<Event>()
+  for email in emails {
+    if vote.filed.has(email.file) or not in_batch.add(email.file) { continue }
+    events.push(incoming.interpret(vote, email.raw, email.file, email.arrived) else continue)
+  }
+
+  events
 }
 
 // If a power cut undoes the move, the mail is recognized when it's read again.

@@ -3,6 +3,7 @@ import zone
 import extra/mime
 import ./instructions { printable }
 import ./letters
+import ./plan { Plan }
 import ./reply_text
 import ./roll { Invalid }
 import ./vote { Answer, Content, Event, Vote }
@@ -10,45 +11,104 @@ import ./vote { Answer, Content, Event, Vote }
 // Returns none for mail that needs nobody's attention, such as an out-of-office reply. `file` is
 // the name that the mail is filed under.
 pub fn interpret(vote: Vote, raw: [u8], file: Str, arrived: Moment) -> Event? {
+  spec parsed = mime.parse(raw, mime.Limits {})
+  spec headers = parsed.0.headers
+
+  // Mail can't enter a paper ballot, change an address, or claim to have arrived at another time.
   claim result is none | some(:answered(_) | :set_aside(_, _) | :delivery(_, :bounced(_), _))
+  claim if result is some(:answered(answer)) {
+    answer.source is :email(_, _) and answer.arrived == arrived and answer.dated <= arrived
+  }
+
+  // An answer is accepted only with its owner's current code, and from one of their addresses.
+  claim if result is some(:answered(answer)) and answer.content is :accepted(_) {
+    mailbox = vote.post.mailboxes[answer.owner]
+    subject_of(headers).contains(letters.code_prefix + mailbox.code)
+      and answer.source is :email(_, from)
+      and is_from(headers, from)
+      and mailbox.has_address(from)
+  }
+
+  claim if result is some(event) { vote.has_right_address(event) }
+
+  // With both, an undamaged reply that can be read is accepted, for just what it says.
+  claim if not is_delivery_report(parsed.0)
+      and not is_automatic(headers)
+      and parsed.1.is_empty()
+      and token_after(letters.code_prefix, subject_of(headers)) is some(code)
+      and vote.post.owner_by_code.get(code) is some(owner)
+      and vote.post.mailboxes[owner].code == code
+      and sender_of(headers) is some(from)
+      and vote.post.mailboxes[owner].has_address(from) {
+    result is some(:answered(answer))
+      and answer.owner == owner
+      and answer.content == read_answer(vote.plan, owner, parsed.0)
+  }
 
   (message, problems) = mime.parse(raw, mime.Limits {})
   if is_delivery_report(message) { return read_report(vote, message, raw, file, arrived) }
   if is_automatic(message.headers) { return none }
 
-  code = token_after(letters.code_prefix, message.headers.get_text("subject") else "") else ""
-  owner = vote.post.owner_by_code.get(code)
-    else return :set_aside(file, "its subject has no owner's code")
-  from = sender_of(message.headers) else ""
+  (code, owner) =
+    find_code(vote, message.headers) else return :set_aside(file, "its subject has no owner's code")
+  from = sender_of(message.headers)
   content: Content = if impostor_reason(vote, owner, code, from) is some(reason) {
     :refused(reason)
   } else if not problems.is_empty() {
     :refused("the email was damaged on its way")
   } else {
-    lines = reply_text.own_lines(message)
-    :accepted(
-      instructions.parse(vote.plan, owner, lines, reply_text.find_quoted_letter(lines))
-    ) catch Invalid(e) {
-      :refused(e.message)
-    }
+    read_answer(vote.plan, owner, message)
   }
 
   dated = date_written(message.headers, vote.plan.opened, arrived)
-  :answered(Answer { owner, source: :email(file, from), arrived, dated, content })
+  :answered(Answer { owner, source: :email(file, from else ""), arrived, dated, content })
+}
+
+fn read_answer(plan: Plan, owner: Size, message: mime.Part) -> Content {
+  lines = reply_text.own_lines(message)
+  :accepted(
+    instructions.parse(plan, owner, lines, reply_text.find_quoted_letter(lines))
+  ) catch Invalid(e) {
+    :refused(e.message)
+  }
+}
+
+fn subject_of(headers: mime.Headers) -> Text { headers.get_text("subject") else "" }
+
+// Returns the code in the subject, and the owner whose code it is or was.
+fn find_code(vote: Vote, headers: mime.Headers) -> (Text, Size)? {
+  code = try token_after(letters.code_prefix, subject_of(headers))
+  owner = try vote.post.owner_by_code.get(code)
+  (code, owner)
 }
 
 // A From line can be forged, and a code can be forwarded by mistake, so an answer needs both.
-fn impostor_reason(vote: Vote, owner: Size, code: Str, from: Str) -> Text? {
+fn impostor_reason(vote: Vote, owner: Size, code: Str, from: Text?) -> Text? {
   mailbox = vote.post.mailboxes[owner]
   if code != mailbox.code { return "it replies to a ballot that has been replaced" }
-  if roll.find_address(mailbox.addresses, from) is not none { return none }
-  "it came from \"{from}\", which isn't on the roll for this owner"
+  if from is some(address) and roll.find_address(mailbox.addresses, address) is not none {
+    return none
+  }
+
+  "it came from \"{from else ""}\", which isn't on the roll for this owner"
 }
 
+// The email has one From line, which has this address and no other.
+spec fn is_from(headers: mime.Headers, address: Str) -> Bool {
+  headers.get_all("from") is [field]
+    and mime.parse_mailboxes_strict(field) returns [mailbox]
+    and mailbox.address == address
+}
+
+// The address is repeated in letters, so it has to be short and printable. It isn't tidied up,
+// since that could turn it into an owner's.
 fn sender_of(headers: mime.Headers) -> Text? {
+  claim if result is some(address) { is_from(headers, address) }
+
   [field] = headers.get_all("from") else return none
   [mailbox] = (mime.parse_mailboxes_strict(field) catch _ { return none }) else return none
-  printable(mailbox.address.first_bytes(254))
+  if mailbox.address.size > 254 or printable(mailbox.address) != mailbox.address { return none }
+  mailbox.address
 }
 
 // A date that can't be right comes from a wrong clock, and would put answers out of order.
@@ -59,6 +119,8 @@ fn date_written(headers: mime.Headers, opened: Moment, arrived: Moment) -> Momen
 
 // Returns the hexadecimal digits that follow `prefix`.
 fn token_after(prefix: Str, text: [u8]) -> Text? {
+  claim if result is some(token) { text.contains(prefix + token) }
+
   rest = try text.cut_bytes(prefix).1
   copy try rest[..rest.skip(0, hex_digits)].utf8()
 }

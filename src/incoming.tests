@@ -33,6 +33,28 @@ test "nobody else can answer for an owner" {
   expect answer_in(vote, raw).content == :refused("it replies to a ballot that has been replaced")
 }
 
+test "an address that only resembles the owner's isn't theirs" {
+  label = "d".repeat(62)
+  longest = "{"a".repeat(60)}@{label}.{label}.{label}.test"
+  var vote = sample_vote()
+  vote.apply(:readdressed(ann, ["ann@x.test", roll.parse_address(longest)], "c0"))
+  raw = reply("", "roof: no")
+  expect answer_in(vote, raw.replace("ANN@x.test", longest)).content is :accepted(_)
+
+  from = each(
+    "<{longest}.evil.test>",
+    "<ann@x.test.evil.test>",
+    "<joann@x.test>",
+    `"ann@x.test" <eve@x.test>`,
+    "<eve@x.test> (ann@x.test)",
+    "<eve@x.test>, <ann@x.test>",
+    "<ann@x.test>, <eve@x.test>",
+    "<eve@x.test>\r\nReply-To: ann@x.test\r\nSender: ann@x.test",
+    "<>",
+  )
+  expect answer_in(vote, raw.replace("Ann <ANN@x.test>", from)).content is :refused(_)
+}
+
 test "a date is believed only if it's between the opening and the arrival" {
   (written, dated) = each((3, 3), (-1, 5), (9000, 5))
   raw = reply("Date: {time.format_http(hour(written))}\r\n", "roof: no")

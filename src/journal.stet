@@ -85,6 +85,7 @@ pub fn Journal.record(edit self, events: [Event]) {
 // Every event is saved through this, so each caller of `change` has to prove the rules here.
 fn Journal.line_for(self, events: [Event]) -> Text {
   proved require reminder_limits.may_follow(@vote, events)
+  proved require every event in events { @vote.has_right_address(event) }
 
   line_of(@end, json.encode(events))
 }

@@ -241,6 +241,33 @@ test "a reply to a ballot that went to the wrong address stops working" with sce
   })
 }
 
+fn code_of(address: Str) -> Text {
+  (last_letter(address).header("subject").cut_text("[vote-").1 else "").trim_suffix("]")
+}
+
+test "each owner's code is long, is sent to nobody else, and works for nobody else" with scenarios {
+  with_vote(() => {
+    run_once()
+    reply("ann@x.test", "roof: yes\nproxy: cy")
+    reply("bo@x.test", "roof: no")
+    wait(10h)
+    run_once()
+    addresses: List<Text> = ["ann@x.test", "bo@x.test", "cy@old.test", "di@x.test", "ed@x.test"]
+    for owner in addresses {
+      code = code_of(owner)
+      expect code.size == 20
+      expect letters_to("", code).size == letters_to(owner, "").size
+      expect not letters_to("", "").any(letter => letter.body.contains(code))
+      for other in addresses.filter(each => each != owner) {
+        deliver(reply_from(owner, "budget: yes").replace("From: {owner}", "From: {other}"))
+      }
+    }
+
+    run_once()
+    expect turnout() == ["0", "2"]
+  })
+}
+
 test "co-owners are asked once about each disagreement" with scenarios {
   with_vote(() => {
     run_once()

@@ -46,6 +46,10 @@ const rests: [Duration; 3] = [1h, 12h, 72h]
 const first_retry = 5m
 const deferrals_per_bounce = 6
 
+pub spec fn Mailbox.has_address(self, address: Str) -> Bool {
+  any own in @addresses { own.equals_no_case_ascii(address) }
+}
+
 // Returns none if there's no address left to try.
 pub fn Mailbox.address(self) -> Str? {
   if @turn >= @addresses.size * (rests.size + 1) { return none }
@@ -69,7 +73,10 @@ pub type Post {
 }
 
 pub fn Post.new(owners: [Owner], codes: [Text]) -> Post {
-  claim result.deliveries.size == 0
+  claim result.deliveries.size == 0 and result.mailboxes.size == owners.size
+  claim every index, mailbox in result.mailboxes {
+    mailbox.addresses == owners[index].addresses and mailbox.code == codes[index]
+  }
 
   var post = Post { mailboxes: [] }
   for index, owner in owners {

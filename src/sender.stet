@@ -72,6 +72,8 @@ fn attempts_for(vote: Vote, batch: [Letter], now: Moment) -> List<Attempt> {
       and every earlier in 0..at { result[earlier].letter != attempt.letter }
   }
 
+  claim every attempt in result { vote.has_right_address(:attempted(attempt)) }
+
   var attempts = List<Attempt>()
   for letter in batch {
     tracked = vote.post_for(letter)

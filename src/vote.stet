@@ -70,10 +70,20 @@ pub type Vote {
     }
   }
 
+  claim @query_post.mailboxes.size == @post.mailboxes.size
+    and every owner, mailbox in @post.mailboxes {
+      mailbox.addresses == @query_post.mailboxes[owner].addresses
+    }
+
 pub fn Vote.new(take opening: Opening) -> Vote {
   claim result.answers.size == 0
     and not result.is_closed
     and identical(result.plan, old opening.plan)
+
+  claim every owner, mailbox in result.post.mailboxes {
+    mailbox.addresses == result.plan.roll.owners[owner].addresses
+      and mailbox.code == (old opening).codes[owner]
+  }
 
   claim reminder_limits.is_on_track(result) by { reminder_limits.starts_on_track(result) }
 
@@ -89,6 +99,18 @@ pub fn Vote.new(take opening: Opening) -> Vote {
 }
 
 pub fn Vote.is_open_at(self, moment: Moment) -> Bool { not @is_closed and moment < @plan.closes }
+
+// An email counts only if it's from one of its owner's addresses, and their letters, which have
+// their code, go to no other.
+pub spec fn Vote.has_right_address(self, event: Event) -> Bool {
+  match event {
+    :answered(Answer { owner, source: :email(_, from), content: :accepted(_), .. }) =>
+      @post.mailboxes.get(owner) is some(mailbox) and mailbox.has_address(from)
+    :attempted(attempt) => @post.mailboxes.get(attempt.letter.owner) is some(mailbox)
+      and mailbox.addresses.has(attempt.address)
+    else => true
+  }
+}
 
 pub fn Vote.post_for(self, letter: Letter) -> read Post {
   from self
@@ -133,6 +155,17 @@ pub fn Vote.apply(edit self, take event: Event) {
         })
     }
   }
+
+  // Only the secretary changes an owner's addresses or code, and the old ones are then gone.
+  claim @post.mailboxes.size == old @post.mailboxes.size
+    and every owner, mailbox in @post.mailboxes {
+      was = (old @post.mailboxes)[owner]
+      if old event is :readdressed(changed, addresses, code) and changed == owner {
+        mailbox.addresses == addresses and mailbox.code == code
+      } else {
+        mailbox.addresses == was.addresses and mailbox.code == was.code
+      }
+    }
 
   claim @rounds == if old event is :round(round) { old @rounds + [round] } else { old @rounds }
   claim every owner: Size {
