@@ -43,6 +43,8 @@
 - A line is quoted if it starts with `>`, or comes after a forwarded header or our letter's unmarked
   first line. If that first line has another mark, such as `|`, the later lines with that mark aren't
   refused just for looking like answers.
+- Mail that has only HTML is read in lines as it's shown. A table's row is one line, with a space
+  between its cells.
 - A reply needs both the code in its subject and a From address that's on the roll for that owner.
   Mail with no known code is set aside for the secretary. Automatic replies are filed and ignored.
 - A message that's delivered twice counts once.

@@ -224,6 +224,26 @@ test "prose and quoted lines never cost a vote" (above: List<Aside>, below: List
     == :accepted([:ballot(roof, :no)])
 }
 
+fn content_of_html(body: Str) -> Content {
+  answer_in(sample_vote(), reply("Content-Type: text/html\r\n", "<p>budget: yes</p>{body}")).content
+}
+
+test "an answer on a line of its own in HTML is counted or refuses the reply" {
+  (before, after) = each(
+    ("<table><tr><td>roof</td><td>", "</td></tr></table>"),
+    ("<table><tr><th>roof<td>", "</table>Ann"),
+    ("<h2>My vote</h2>roof ", "<h6>Ann</h6>"),
+    ("<pre>Hello\r\nroof ", "\r\n&gt; roof: yes, no or abstain</pre>"),
+    ("<pre>Hello</pre>roof\n", ""),
+    ("<dl><dt>Hello<dd>roof ", "</dl>"),
+    ("<ul><li>Hello</ul>roof ", ""),
+    ("Hello<section>roof ", "</section>Ann"),
+  )
+  expect content_of_html("{before}no{after}")
+    == :accepted([:ballot(samples.budget, :yes), :ballot(roof, :no)])
+  expect content_of_html("{before}- no{after}") is :refused(_)
+}
+
 // Returns our letter to Ann, who has voted yes on the roof, with `mark` before each line.
 fn quoted_letter(topic: post.Topic, mark: Str) -> Text {
   var vote = sample_vote()

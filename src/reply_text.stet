@@ -44,18 +44,23 @@ fn starts_unmarked_quote(line: Str) -> Bool {
 
 // Leaves out block quotes, and text that's struck out or isn't shown.
 fn html_to_lines(source: Str) -> Text {
-  var text = "", hidden_depth = 0
+  var text = "", hidden_depth = 0, is_preformatted = false
   for token in html.tokenizer(source) {
     match token {
       :start(tag) => {
         if is_hidden(tag.name) { hidden_depth += 1 }
         if breaks_line(tag.name) { text.push('\n') }
+        if tag.name is "td" | "th" { text.push(' ') }
+        if tag.name == "pre" { is_preformatted = true }
       }
       :end(name) => {
         if is_hidden(name) and hidden_depth > 0 { hidden_depth -= 1 }
         if breaks_line(name) { text.push('\n') }
+        if name == "pre" { is_preformatted = false }
       }
-      :text(words) => if hidden_depth == 0 { text.add(words.replace("\r", "").replace("\n", " ")) }
+      :text(words) => if hidden_depth == 0 {
+        text.add(words.replace("\r", "").replace("\n", if is_preformatted { "\n" } else { " " }))
+      }
       :comment(_) => {}
     }
   }
@@ -68,5 +73,8 @@ fn is_hidden(tag: Str) -> Bool {
 }
 
 fn breaks_line(tag: Str) -> Bool {
-  tag is "br" | "p" | "div" | "li" | "tr" | "hr" | "blockquote"
+  tag is "br" | "p" | "div" | "li" | "tr" | "hr" | "blockquote" | "pre"
+    or tag is "h1" | "h2" | "h3" | "h4" | "h5" | "h6"
+    or tag is "table" | "caption" | "ul" | "ol" | "dl" | "dt" | "dd"
+    or tag is "section" | "article" | "header" | "footer" | "address" | "center"
 }
