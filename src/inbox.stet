@@ -21,6 +21,8 @@ pub fn make_folders(folder: Path) {
 
 // Takes in all that's waiting, oldest first.
 pub fn take_in(edit saved: Journal, folder: Path) {
+  claim before file_away(_, email) { last record(_, emails) returned _ and emails.has(email) }
+
   loop {
     var is_complete = true
     for batch in list_waiting(folder).chunks(batch_size) {

@@ -37,6 +37,24 @@ pub fn parse(
   lines: [Text],
   quoted: Set<Size> = Set(),
 ) -> List<Instruction> {
+  // No line that is an answer, or looks like one, is passed over, and no answer is made up.
+  claim if succeeds {
+    every index, line in lines {
+      parse_line(plan, owner, line) returns said and match said {
+        some(instruction) => result.has(instruction)
+        none => quoted.has(index) or not looks_like_answer(plan.motions, line)
+      }
+    }
+  }
+
+  claim if succeeds {
+    every at, instruction in result {
+      (any line in lines {
+        parse_line(plan, owner, line) returns some(said) and said == instruction
+      }) and every earlier in 0..at { result[earlier].subject() != instruction.subject() }
+    }
+  }
+
   var found = List<Instruction>()
   for index, line in lines {
     instruction = parse_line(plan, owner, line) else {

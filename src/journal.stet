@@ -42,6 +42,11 @@ pub fn Journal.open(folder: Path) -> Journal {
 
 // Catches up with the other writers, and saves the events that `decide` returns, all or none.
 pub fn Journal.change<E>(edit self, decide: fn(Vote) -> List<Event> fails E) {
+  // What's saved is on the disk before anyone acts on it.
+  claim after io.Appender.add(_, _) returned _ {
+    if succeeds { io.Appender.sync returned _ }
+  }
+
   var log = io.open_appender(@path, @bookmark.take())
   match log.change {
     :same => {}

@@ -68,13 +68,24 @@ fn keep_sending(folder: Path, relay: mail.Relay) {
 
 // Takes in the mail, and closes the vote if it's time.
 fn catch_up(edit saved: Journal, folder: Path) {
+  // The vote is closed only once the closing time has passed, and the inbox has been read since.
+  claim before inbox.take_in(_, _) { is_time_to_close called }
+  claim before Journal.record(_, _) { is_time_to_close returned true and inbox.take_in returned _ }
+  claim is_time_to_close.calls.size <= 1
+
   if not saved.vote.is_closed {
     // The time is read first, so that all the mail from before closing is in what's taken in.
-    is_over = Clock.now() >= saved.vote.plan.closes + settling_time
+    is_over = is_time_to_close(saved.vote.plan.closes)
     inbox.take_in(edit saved, folder)
     if not is_over { return }
     saved.record([:closed])
   }
 
   io.save("{folder}/results.txt", results.with_traces(saved.vote))
+}
+
+fn is_time_to_close(closes: Moment) -> Bool {
+  claim if result { last Clock.now() returned now and now >= closes }
+
+  Clock.now() >= closes + settling_time
 }
