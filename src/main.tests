@@ -4,6 +4,7 @@ import server/scenarios {
   check_all_or_nothing, check_concurrent, read_file, run_command, wait, write_file,
 }
 import tasks
+import time
 import ./samples
 
 fn now() -> Moment { Moment.from_ms(scenarios.checkpoint().at) }
@@ -207,6 +208,98 @@ test "a second delivery of an old reply doesn't undo a change" with scenarios {
   })
 }
 
+// Returns a reply from Ed, with these headers besides From and Subject.
+fn from_ed(headers: Str, text: Str) -> Text {
+  subject = letters_to("ed@x.test", "ballot")[0].header("subject")
+  "From: ed@x.test\nSubject: Re: {subject}\n{headers}\n{text}\n"
+}
+
+// Closes the vote, and returns the answers in its traces.
+fn answers_at_closing() -> List<Text> {
+  wait(31h)
+  run_once()
+  succeed("results v")
+    .lines()
+    .filter(line => line.contains(" [dated "))
+    .map(line => copy line.cut_text(" [dated ").0.trim())
+}
+
+test "of two replies with one date, the later delivery stands, wherever it's kept" with scenarios {
+  with_vote(() => {
+    run_once()
+    wait(1m)
+    date = "Date: {time.format_http(now())}\n"
+    (first, second) = each(("new/z", "new/a"), ("cur/z", "new/a"), ("new/z", "cur/a:2,S"))
+    write_file("v/inbox/{first}", from_ed(date, "roof: withdraw"))
+    wait(1s)
+    write_file("v/inbox/{second}", from_ed(date, "roof: no"))
+    expect answers_at_closing() == ["roof: withdraw", "roof: no"] and turnout() == ["0", "5"]
+  })
+}
+
+test "a reply that was held up doesn't undo one that was written later" with scenarios {
+  with_vote(() => {
+    run_once()
+    wait(5h)
+    held_up = from_ed("Date: {time.format_http(now())}\n", "roof: withdraw\nbudget: no")
+    wait(1m)
+    deliver(from_ed("Date: {time.format_http(now())}\n", "roof: no"))
+    deliver(held_up)
+    run_once()
+    expect turnout() == ["5", "5"]
+  })
+}
+
+test "a change of mind is never taken for a second delivery" with scenarios {
+  with_vote(() => {
+    run_once()
+    for text in ["roof: yes", "roof: no", "roof: yes"] { deliver(from_ed("", text)) }
+
+    // These share a Message-ID, and only the last is a repeat.
+    first = from_ed("Message-ID: <1@x.test>\n", "budget: yes")
+    second = first.replace("budget: yes", "budget: no")
+    for email in [first.replace("From: ed@", "From: eve@"), first, second, first] { deliver(email) }
+    expect answers_at_closing() == [
+      "roof: yes",
+      "roof: no",
+      "roof: yes",
+      `not counted, because it came from "eve@x.test", which isn't on the roll for this owner`,
+      "budget: yes",
+      "budget: no",
+    ]
+  })
+}
+
+test "all the mail that's waiting is taken in before the vote is closed" with scenarios {
+  with_vote(() => {
+    run_once()
+    for _ in 0..64 { deliver(from_ed("", "roof: withdraw")) }
+    deliver(from_ed("", "roof: yes"))
+    expect answers_at_closing().size == 65 and turnout() == ["0", "5"]
+  })
+}
+
+// Delivers an email whose file was written that much later than now, or earlier.
+fn deliver_stamped(email: Str, offset: Duration) {
+  scenarios.move_clock(offset)
+  write_file("v/inbox/new/stamped", email)
+  scenarios.move_clock(0s - offset)
+}
+
+test "a reply counts even if it's slow to appear, or its file's time is ahead" with scenarios {
+  with_files(() => {
+    closes = now() + 30h
+    _ = succeed(open_command)
+    run_once()
+    (since_closing, offset) = each((1s, 0s - 2s), (0s - 1h, 100h))
+    wait(closes + since_closing - now())
+    run_once()
+    deliver_stamped(from_ed("", "roof: yes"), offset)
+    run_once()
+    expect answers_at_closing() == ["roof: yes"]
+  })
+}
+
 test "a ballot that bounces goes to the next address, or is retried later" with scenarios {
   with_vote(() => {
     run_once()
@@ -265,6 +358,31 @@ test "each owner's code is long, is sent to nobody else, and works for nobody el
 
     run_once()
     expect turnout() == ["0", "2"]
+  })
+}
+
+test "each corrected address gets a new code" with scenarios {
+  with_vote(() => {
+    run_once()
+    var codes = Set.of([code_of("ed@x.test")])
+    for address in ["ed@wrong.test", "ed@x.test"] {
+      _ = succeed("address v ed {address}")
+      run_once()
+      expect code_of(address).size == 20 and codes.add(code_of(address))
+    }
+  })
+}
+
+test "refusals are explained again once a reply has been accepted" with scenarios {
+  with_vote(() => {
+    run_once()
+    for text in ["eh?", "eh?", "eh?", "eh?", "roof: yes", "roof - no"] {
+      reply("ed@x.test", text)
+      run_once()
+    }
+
+    expect letters_to("ed@x.test", "NOT counted").size == 4
+    expect last_letter("ed@x.test").body.contains(`"roof - no"`)
   })
 }
 
@@ -369,14 +487,15 @@ test "a round that's being sent stops once the quorums are reached, or time is u
     write_file("plan.json", samples.plan_file(now(), 30h).replace(`"total": 4`, `"total": 20`))
     _ = succeed(open_command)
     run_once()
-    wait(30h - 1m)
+    is_overtaken = each(true, false)
+    wait(if is_overtaken { 21h } else { 30h - 1m })
 
     // The first eight reminders stall, and the other twelve wait for them.
     set_peer("smtp", :stall)
     process = start_command("run v --once")
     wait(5s)
     set_peer("smtp", :ok)
-    if each(true, false) { _ = succeed("record v flo budget:no roof:no") } else { wait(1m) }
+    if is_overtaken { _ = succeed("record v flo budget:no roof:no") }
     expect process.wait_for_exit(20m) == 0
     expect reminded("") == 8
   })

@@ -81,3 +81,11 @@ test "only a new attempt can make a failed letter count as sent" {
   post.finish(id, :accepted, hour(1))
   expect not post.may_have_arrived(reminder)
 }
+
+test "a post that keeps up with another takes its pauses too, and never goes back" {
+  var ahead = post_to(["a"]), behind = post_to(["a"])
+  _ = ahead.attempt(ballot, :bounced("no"), hour(0))
+  behind.keep_up_with(0, ahead.mailboxes[0])
+  behind.keep_up_with(0, post_to(["a"]).mailboxes[0])
+  expect not behind.is_due(ballot, hour(0)) and behind.is_due(ballot, hour(1))
+}
