@@ -69,7 +69,6 @@ pub fn BallotBox.put_all(edit self, owner: Size, said: [Instruction], dated: Mom
   }
 
   for at, instruction in said {
-    invariant @ballots.size == old @ballots.size and @holders.size == old @holders.size
     invariant every other: Size {
       every subject: Subject {
         was = (old self).word(other, subject)

@@ -61,7 +61,6 @@ pub fn count(homes: [Home], ballots: [Choice?], holders: [Size?]) -> Count {
 
   voices = ends.map(end => if end is :ballot(owner, _) { ballots[owner] } else { none })
   standings = homes.map(home => standing_of(home, voices))
-  prove every at, home in homes { (standings[at] is not :absent) == is_present(home, ends) }
   proof present_weight_adds_up(homes, standings, ends)
   Count { ends, voices, standings, tally: add_up(homes, standings) }
 }

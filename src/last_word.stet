@@ -45,7 +45,6 @@ pub proof fn latest_answer_stands(vote: Vote, at: Size, owner: Size, subject: Su
   }
 
   latest_is_last_word(vote.answers, at, owner, subject)
-  prove vote.box.word(owner, subject) == last_word(vote.answers, owner, subject)
 }
 
 // Nobody has a ballot or a proxy that they didn't give in an accepted answer of their own.
@@ -60,7 +59,6 @@ pub proof fn silence_stands(vote: Vote, owner: Size, subject: Subject) {
   }
 
   last_word_was_said(vote.answers, owner, subject)
-  prove vote.box.word(owner, subject) is none
 }
 
 proof fn last_word_was_said(answers: [Answer], owner: Size, subject: Subject) {

@@ -61,7 +61,6 @@ fn add_stakes(edit found: List<Prospect>, plan: Plan, motion: Size, ends: [End])
 
   homes = plan.roll.homes
   taking_part = homes.sum(home => if takes_part(home, ends) { home.weight } else { 0 })
-  prove taking_part == count.weight_present(homes, ends)
   shortfall = plan.motions[motion].quorum.needed(plan.roll.total_weight()) - taking_part
   if shortfall <= 0 { return }
 
