@@ -66,6 +66,7 @@ fn start_attempts(edit saved: Journal, batch: [Letter], basis: (Size, Bool)) -> 
   attempts
 }
 
+// The batch was listed earlier, so each letter is checked against the vote as it is now.
 fn attempts_for(vote: Vote, batch: [Letter], now: Moment) -> List<Attempt> {
   claim every at, attempt in result {
     reminder_limits.is_allowed(vote, :attempted(attempt))

@@ -70,6 +70,7 @@ pub type Vote {
     }
   }
 
+  // Queries go to the same addresses as other letters, though they may be further through them.
   claim @query_post.mailboxes.size == @post.mailboxes.size
     and every owner, mailbox in @post.mailboxes {
       mailbox.addresses == @query_post.mailboxes[owner].addresses
@@ -168,17 +169,23 @@ pub fn Vote.apply(edit self, take event: Event) {
     }
 
   claim @rounds == if old event is :round(round) { old @rounds + [round] } else { old @rounds }
+  claim if old event is :disputed(_) { identical(@post, old @post) }
+
+  // A reminder counts as sent from when it's tried, and until that very try is known to have
+  // failed.
   claim every owner: Size {
     every round: Size {
-      if reminder_limits.has_gone(@post, owner, round) {
-        reminder_limits.has_gone(old @post, owner, round)
-          or (old event is :attempted(attempt)
-            and attempt.letter == Letter { owner, topic: :reminder(round) })
+      letter = Letter { owner, topic: :reminder(round) }
+      had_gone = reminder_limits.has_gone(old @post, owner, round)
+      has_gone = reminder_limits.has_gone(@post, owner, round)
+      match old event {
+        :attempted(attempt) if attempt.letter == letter => has_gone
+        :delivery(id, :not_sent | :deferred(_) | :bounced(_), _)
+          if (old @post.deliveries).get(letter)?.attempt.id == id => had_gone or not has_gone
+        else => has_gone == had_gone
       }
     }
   }
-
-  claim if old event is :disputed(_) { identical(@post, old @post) }
 
   if event is not :attempted(_) | :delivery(_, _, _) { @revision += 1 }
   match take event {
@@ -204,6 +211,7 @@ pub fn Vote.apply(edit self, take event: Event) {
 }
 
 pub fn Vote.apply_all(edit self, take events: List<Event>) {
+  claim Vote.apply.calls.size == (old events).size
   claim if reminder_limits.is_on_track(old self)
       and reminder_limits.may_follow(old self, old events) {
     reminder_limits.is_on_track(self)
