@@ -13,6 +13,11 @@
    a row, until a reply is accepted, so that an automatic responder can't start a loop. The status
    still lists the owner. A refusal also gets no letter of its own if a newer answer from that owner
    is taken in before it's sent. These are the exceptions to "I'm told" in rule 8.
+   A reply that has the owner's code, or an old one, but is refused as someone else's, counts among
+   the three.
+5. **May two owners share an email address?** Here they may. Each then sees the other's code, and
+   could answer for them, which is an exception to rule 7. To rule that out, give one of them
+   another address, or none.
 
 ## Rules that must always hold
 1. My home's weight counts at most once on each motion, however many of us own it.

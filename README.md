@@ -65,28 +65,66 @@ still counts, so owners should check their receipt.
 
 ## What's proved
 
-Given the roll, and the ballots and proxies that stand:
+The numbers are those of the rules in NOTES.md. The proofs take it that the journal gives back what
+was saved in it, and say nothing of a call that stops the program with a panic.
+
+**The count (1 to 3),** given the roll as it was read:
 - On each motion, each home's weight is in exactly one of yes, no, abstain, disputed and absent, and
   it's the one that its owners' votes call for.
 - An owner's own ballot overrides their proxy. Without one they vote as their proxy's holder does,
   through a chain of any length. A circle of proxies casts no vote.
 - A motion has its quorum, and passes, exactly when its thresholds are met, with no rounding.
+- Printing those figures is only tested.
 
-And as the vote goes on:
-- Putting in a ballot or proxy replaces that owner's earlier one, unless that has a later date, and
-  changes nothing else. No ballot or proxy changes by an answer that arrived at or after the closing
-  time, or once the vote has been closed.
-- Two votes in which the same people have voted, with the same proxies and the same history of
-  deliveries and rounds, pick the same owners for reminders, whatever the ballots say.
-- A round picks no more owners than the reminders that are left, and nobody who's at their own
-  limit. A reminder that may have arrived is never due again. Counting the reminders so far, and
-  judging whose answer could help, are only tested.
+**Reminders ignore how people vote (4).** Take two votes in which the same things happen, except
+that the ballots have other choices, and so other owners are queried. Whatever becomes of those
+queries, both votes pick the same owners in every round, and at any moment have the same reminders,
+ballots and receipts due. The proof stops at what's due: a relay that stalls on a query can still
+delay a reminder that falls due meanwhile.
+
+**Reminders keep their limits (5).**
+- Over a whole vote, no more go out than the plan allows, in all or to one owner. A reminder counts
+  from when it's tried, unless that try is known to have failed. One that may have arrived is never
+  tried again. That each try is saved first, and sent just once, is only tested.
+- A reminder is due only before closing, and only to an owner of an absent home that has weight, on
+  a motion that's short of its quorum, or to whoever is at the silent end of such an owner's proxy.
+- That anyone is reminded at all, who comes first, and that sending stops when a new answer makes it
+  needless, are only tested.
+
+**The latest timely answer counts (6).**
+- What's counted for an owner, on each motion and for their proxy, is their accepted answer with the
+  latest date. In a tie it's the one that was taken in later. Without one, they have no ballot or
+  proxy.
+- An answer that arrived before the closing time is kept as it is, unless the vote has been closed.
+  No other answer changes a ballot or a proxy, nor does a refused one, and closing is final.
+- Mail is filed only after the step that records it has succeeded. `run` closes the vote only after
+  a reading of the inbox that began at or after the closing time.
+- Finding all the mail, dating it, spotting a second delivery, and surviving a crash are only
+  tested.
+
+**Only an owner answers for themselves (7).**
+- An email is accepted only if its subject has the owner's current code, and its one From address is
+  one of theirs. An undamaged reply with both isn't refused, except for what it says or for being
+  late. Telling a reply from a bounce or an automatic answer is only tested.
+- No answer changes another owner's ballot or proxy. No email can pass for paper, or change the
+  addresses or the code that an owner has.
+- A letter is only ever tried at one of its owner's own addresses. That codes are long, and appear
+  in nobody else's mail, is only tested.
+- The From line is believed. So whoever can read an owner's mail can answer for them, and so can
+  whoever can write to FOLDER.
+
+**No answer is passed over (8).** If a reply is accepted, each of the owner's lines that reads as an
+answer is in it, nothing else is, and none of their other lines looks like one. Which lines are the
+owner's, how one reads, what looks like an answer, and telling the owner of a refusal are only
+tested.
 
 ## What's only tested
 
-Reading the roll, the plan, replies and bounces; checking who a reply is from; retries, queries and
-receipts; the wording of letters and results; and the journal. Generated replies check that a line
-which looks like an answer is never passed over, and that other prose costs no vote. Simulated
-crashes, power cuts and network faults check that no reply is lost and no reminder is repeated. The
-scripts in test/ use real SMTP on the loopback address, one of them with 4,000 homes. TLS and logins
-haven't been tried.
+Besides the above: rule 9; reading the roll, the plan and bounces; retries, queries and receipts;
+the wording of letters and results; and the journal. A plain model checks the printed results of
+generated votes. Generated replies check that a line which looks like an answer is never passed
+over, and that other prose costs no vote. Simulated crashes, power cuts and network faults check
+that no reply is lost and no reminder is repeated. The scripts in test/ use real SMTP on the
+loopback address, one of them with 4,000 homes. TLS and logins haven't been tried.
+
+The journal's checksums are checked at run time, whenever it's read.
