@@ -267,3 +267,13 @@ test "a quoted letter doesn't hide a doubtful line beside it" {
     content_of(sample_vote(), "budget: yes\n{above}\n{quoted}{below}") else panic("it was accepted")
   expect reason.starts_with("\"{above}{below}\"")
 }
+
+test "an owner's own lines aren't taken for a quotation" {
+  both = Content.accepted([:ballot(samples.budget, :yes), :ballot(roof, :no)])
+  between = each("\nFrom: Ann at 1 Elm\n", "\n-- a message for the board\n", "\nAnd\u{2028}")
+  expect content_of(sample_vote(), "budget: yes{between}roof: no") == both
+
+  // This is what the indent button of a phone or a browser writes.
+  indent = `<blockquote style="margin: 0 0 0 40px; border: none; padding: 0px;">`
+  expect content_of_html("{indent}roof: no</blockquote>") == both
+}
