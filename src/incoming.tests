@@ -277,3 +277,67 @@ test "an owner's own lines aren't taken for a quotation" {
   indent = `<blockquote style="margin: 0 0 0 40px; border: none; padding: 0px;">`
   expect content_of_html("{indent}roof: no</blockquote>") == both
 }
+
+// Prose that resembles the start of a quotation.
+table Remark | text: Str {
+  signature  | "From: Ann Lee, ann@x.test"
+  memo       | "To: the board\nFrom: Ann Lee"
+  dated      | "FROM: 1 Elm\nDate: Monday"
+  heading    | "--- A message for the board ---"
+  aside      | "-- my original message got lost"
+  footer     | "-- \nThis message is private"
+  subject    | "Subject: my vote"
+}
+
+// A way to set out each of the owner's lines.
+table Layout | is_html: Bool | before: Str                        | after: Str {
+  plain      | false         | ""                                 | "\r\n"
+  spaced     | false         | "  "                               | "\n\n"
+  returns    | false         | ""                                 | "\r"
+  soft_break | false         | ""                                 | "\u{b}"
+  separator  | false         | ""                                 | "\u{2028}"
+  paragraphs | false         | ""                                 | "\u{2029}"
+  blocks     | true          | "<div>"                            | "</div>"
+  indented   | true          | `<blockquote style="border:none">` | "</blockquote>"
+}
+
+// How mail programs begin an earlier message when they don't mark its lines.
+table Heading | text: Str {
+  none_at_all | ""
+  outlook     | "From: Ann\nSent: Monday\nTo: Vote\nSubject: Re: ballot"
+  wrapped     | "From: Ann [mailto:ann@x.test] On Behalf\nOf Ann\nSent: Monday\nTo: Vote"
+  apple       | "Begin forwarded message:\n\nFrom: Bo\nSubject: Roof\nDate: Monday"
+  original    | "-----Original Message-----"
+  gmail       | "---------- Forwarded message ---------"
+  samsung     | "-------- Original message --------From: Ann Date: Monday"
+  french      | "-------- Message transféré --------"
+}
+
+test "all that an owner wrote counts, and nothing that they quoted" (
+  remarks: [Remark?; 3],
+  layout: Layout,
+  heading: Heading,
+) {
+  var body = ""
+  for at, answer in ["budget: yes", "roof: no", ""] {
+    for line in "{remarks[at]?.text else ""}\n{answer}".lines() {
+      body.add("{layout.before}{line}{layout.after}")
+    }
+  }
+
+  earlier = if heading is :none_at_all { "" } else { "{heading.text}\n\nroof: yes\nproxy: bo" }
+  body.add(
+    if layout.is_html {
+      cited = `<blockquote type="cite" style="border: none">`
+      "{cited}{layout.before}proxy: cy{layout.after}proxy: di</blockquote>"
+        + earlier.replace("\n", "<br>")
+    } else {
+      "\n> Hello{layout.after.trim_chars(ascii_set("\r\n"))}proxy: cy\n{earlier}"
+    }
+  )
+
+  media_type = if layout.is_html { "text/html" } else { "text/plain" }
+  raw = reply("Content-Type: {media_type}; charset=utf-8\r\n", body)
+  expect answer_in(sample_vote(), raw).content
+    == :accepted([:ballot(samples.budget, :yes), :ballot(roof, :no)])
+}
