@@ -48,8 +48,11 @@
 - A line is quoted if it starts with `>`, or comes after a forwarded header or our letter's unmarked
   first line. If that first line has another mark, such as `|`, the later lines with that mark aren't
   refused just for looking like answers.
+- A forwarded header is a line such as `--- Original Message ---` or `--- Forwarded message ---`, or
+  a From line that's followed by two of Sent, Date, To, Cc and Subject. Any other From line is prose.
 - Mail that has only HTML is read in lines as it's shown. A table's row is one line, with a space
-  between its cells.
+  between its cells. An indented block is the owner's, and any other block quote is quoted. Text
+  that's struck out by a tag is skipped, but text that's struck out or hidden by a style is read.
 - A reply needs both the code in its subject and a From address that's on the roll for that owner.
   Mail with no known code is set aside for the secretary. Automatic replies are filed and ignored.
 - A message that's delivered twice counts once.

@@ -4,22 +4,33 @@ import unicode
 import extra/mime
 import ./letters
 
-// Returns the lines that the sender wrote.
+// Returns the lines that the sender wrote, apart from blank ones.
 pub fn own_lines(message: mime.Part) -> List<Text> {
   var lines = List<Text>()
   for part in message.body_parts("text/plain") {
     text = part.text_lossy()
     plain = if part.headers.content_type() == "text/html" { html_to_lines(text) } else { text }
     for line in plain.lines() {
-      trimmed = unicode.trim(line)
-      if trimmed.starts_with(">") { continue }
-      if starts_unmarked_quote(trimmed) { return lines }
-      lines.push(trimmed)
+      // A mail program puts just one mark before a line that has other breaks in it.
+      if is_marked(line) { continue }
+      for piece in unicode.split_where(line, is_line_break) {
+        trimmed = unicode.trim(piece)
+        if not trimmed.is_empty() and not is_marked(trimmed) { lines.push(trimmed) }
+      }
     }
+  }
+
+  for at in 0..lines.size {
+    if starts_unmarked_quote(lines[at], lines[at + 1..]) { return copy lines[..at] }
   }
 
   lines
 }
+
+fn is_marked(line: Str) -> Bool { unicode.trim(line).starts_with(">") }
+
+// Text that's pasted from a word processor may have these in place of a line feed.
+fn is_line_break(c: Char) -> Bool { c is '\r' | '\u{b}' | '\u{2028}' | '\u{2029}' }
 
 // Some mail programs quote with a mark other than ">", such as "|", which `own_lines` leaves in.
 // Returns the positions of the lines that come after our marker, and have the same mark as it has.
@@ -34,12 +45,35 @@ pub fn find_quoted_letter(lines: [Text]) -> Set<Size> {
   quoted
 }
 
-// Some mail programs put the earlier message below the reply, with no ">" before its lines.
-fn starts_unmarked_quote(line: Str) -> Bool {
+// Some mail programs put the earlier message below the reply, with no ">" before its lines. All
+// that follows is skipped, so this mustn't be anything that an owner is likely to write.
+fn starts_unmarked_quote(line: Str, following: [Text]) -> Bool {
   lower = line.lower_ascii()
+  if lower.starts_with("from:") {
+    // The From line may have been wrapped.
+    return following.first_items(3).map(each => is_header_field(each)) is [true, true, ..]
+      | [false, true, true]
+  }
+
+  if lower.starts_with("--") {
+    return quote_titles.has(lower.trim_chars("-").cut_text("--").0.trim())
+  }
+
   line.starts_with(letters.marker)
-    or lower.starts_with("from:")
-    or (lower.starts_with("--") and lower.contains(" message"))
+}
+
+// These stand between dashes.
+const quote_titles: List<Text> = [
+  "original message",
+  "forwarded message",
+  "reply message",
+  "message original",
+  "message transféré",
+]
+
+fn is_header_field(line: Str) -> Bool {
+  (name, some(_)) = line.cut(':') else return false
+  name.lower_ascii() is "sent" | "date" | "to" | "cc" | "subject"
 }
 
 // Leaves out block quotes, and text that's struck out or isn't shown.
@@ -48,7 +82,8 @@ fn html_to_lines(source: Str) -> Text {
   for token in html.tokenizer(source) {
     match token {
       :start(tag) => {
-        if is_hidden(tag.name) { hidden_depth += 1 }
+        // Inside what's hidden, an indent is counted too, since its end tag is like a quote's.
+        if is_hidden(tag.name) and (hidden_depth > 0 or not is_indent(tag)) { hidden_depth += 1 }
         if breaks_line(tag.name) { text.push('\n') }
         if tag.name is "td" | "th" { text.push(' ') }
         if tag.name == "pre" { is_preformatted = true }
@@ -70,6 +105,15 @@ fn html_to_lines(source: Str) -> Text {
 
 fn is_hidden(tag: Str) -> Bool {
   tag is "blockquote" | "style" | "script" | "title" | "s" | "strike" | "del"
+}
+
+// An editor's indent button makes a block quote with no bar beside it.
+fn is_indent(tag: html.Tag) -> Bool {
+  style = (tag.get("style") else "").replace(" ", "").lower_ascii()
+  tag.name == "blockquote"
+    and tag.get("type") is none
+    and style.contains("border:none")
+    and not style.contains("border-left")
 }
 
 fn breaks_line(tag: Str) -> Bool {

@@ -1,6 +1,6 @@
 fn lines_of(media_type: Str, body: Str) -> List<Text> {
   raw = "Content-Type: {media_type}\n\n{body}"
-  own_lines(mime.parse(raw, mime.Limits {}).0).filter(line => not line.is_empty())
+  own_lines(mime.parse(raw, mime.Limits {}).0)
 }
 
 test "an answer may be above, below or between quoted lines" {
@@ -8,13 +8,18 @@ test "an answer may be above, below or between quoted lines" {
 }
 
 test "a quote with no marks runs to the end" {
-  start = each("-----Original Message-----", "From: Ann", letters.marker)
+  start = each("-----Original Message-----", "From: Ann\nSent: Monday\nTo: Vote", letters.marker)
   expect lines_of("text/plain", "roof: yes\n{start}\nroof: no") == ["roof: yes"]
 }
 
 test "a reply that has only HTML is read" {
   body = "<style>p \{}</style><div>roof:\n<s>no</s><b>yes</b></div>a<br>b<blockquote>c</blockquote>"
   expect lines_of("text/html", body) == ["roof: yes", "a", "b"]
+}
+
+test "a block quote with a bar beside it isn't an indent" {
+  outlook = `<blockquote style="border:none;border-left:solid #ccc 1pt">`
+  expect lines_of("text/html", "a{outlook}b</blockquote>c") == ["a", "c"]
 }
 
 test "the plain version is preferred, and decoded" {
