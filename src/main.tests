@@ -710,3 +710,16 @@ test "a paper entry is recorded only if every line is an answer" with scenarios 
     expect turnout() == ["0", "3"]
   })
 }
+
+test "an address names the owner who has it now" with scenarios {
+  with_vote(() => {
+    // The roll had these two the wrong way round.
+    _ = succeed("address v di ed@x.test")
+    _ = succeed("address v ed di@x.test")
+    run_once()
+    reply("ann@x.test", "proxy: di@x.test")
+    run_once()
+    expect last_letter("ann@x.test").body.contains("You've given your proxy to Ed Wu.")
+    expect succeed("record v ed@x.test roof:no") == "Recorded for Di Ross.\n"
+  })
+}
