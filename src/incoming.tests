@@ -341,3 +341,27 @@ test "all that an owner wrote counts, and nothing that they quoted" (
   expect answer_in(sample_vote(), raw).content
     == :accepted([:ballot(samples.budget, :yes), :ballot(roof, :no)])
 }
+
+type Person = Size where it < 6
+type Known = ann | bo | cy | di | ed | flo | spare
+
+test "after any changes of address, a proxy goes to the one owner who has the address" (
+  changes: List<(Person, List<Known>)>,
+  named: Known,
+) {
+  var vote = sample_vote()
+  var current = vote.plan.roll.owners.map(owner => owner.addresses)
+  for (owner, known) in changes {
+    // Ann is replying, so she keeps her own address and code as well.
+    current[owner] = known.map(each => "{each.name}@x.test")
+    if owner == ann { current[ann].push("ann@x.test") }
+    vote.apply(:readdressed(owner, current[owner], "c{owner}"))
+  }
+
+  address = "{named.name}@x.test"
+  content = content_of(vote, "proxy: {address}")
+  match [0, 1, 2, 3, 4, 5].filter(owner => current[owner].has(address)) {
+    [holder] if holder != ann => expect content == :accepted([:proxy(Size(holder))])
+    else => expect content is :refused(_)
+  }
+}
