@@ -36,7 +36,7 @@
 
 **Answers**
 - An owner's answer applies to all of their homes. A proxy covers every motion on which they have no
-  ballot, and its holder has to be another owner.
+  ballot, and its holder has to be another owner. An address names whoever has it now.
 - Each motion, and the proxy, is changed separately. "Latest" goes by the email's Date, or a paper's
   `--signed`. A Date from before the opening or after the arrival is replaced by the arrival. In a
   tie, the one that's taken in later stands.

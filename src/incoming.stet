@@ -3,7 +3,6 @@ import zone
 import extra/mime
 import ./instructions { printable }
 import ./letters
-import ./plan { Plan }
 import ./reply_text
 import ./roll { Invalid }
 import ./vote { Answer, Content, Event, Vote }
@@ -42,7 +41,7 @@ pub fn interpret(vote: Vote, raw: [u8], file: Str, arrived: Moment) -> Event? {
       and vote.post.mailboxes[owner].has_address(from) {
     result is some(:answered(answer))
       and answer.owner == owner
-      and answer.content == read_answer(vote.plan, owner, parsed.0)
+      and answer.content == read_answer(vote, owner, parsed.0)
   }
 
   (message, problems) = mime.parse(raw, mime.Limits {})
@@ -57,17 +56,17 @@ pub fn interpret(vote: Vote, raw: [u8], file: Str, arrived: Moment) -> Event? {
   } else if not problems.is_empty() {
     :refused("the email was damaged on its way")
   } else {
-    read_answer(vote.plan, owner, message)
+    read_answer(vote, owner, message)
   }
 
   dated = date_written(message.headers, vote.plan.opened, arrived)
   :answered(Answer { owner, source: :email(file, from else ""), arrived, dated, content })
 }
 
-fn read_answer(plan: Plan, owner: Size, message: mime.Part) -> Content {
+fn read_answer(vote: Vote, owner: Size, message: mime.Part) -> Content {
   lines = reply_text.own_lines(message)
   :accepted(
-    instructions.parse(plan, owner, lines, reply_text.find_quoted_letter(lines))
+    instructions.parse(vote, owner, lines, reply_text.find_quoted_letter(lines))
   ) catch Invalid(e) {
     :refused(e.message)
   }

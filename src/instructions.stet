@@ -5,6 +5,7 @@ import ./count { Choice }
 import ./lookalike { looks_like_answer }
 import ./plan { Plan }
 import ./roll { Invalid }
+import ./vote { Vote }
 
 // A none withdraws the ballot, or ends the proxy.
 pub type Instruction = ballot(motion: Size, choice: Choice?) | proxy(holder: Size?)
@@ -32,7 +33,7 @@ pub fn Instruction.describe(self, plan: Plan) -> Text {
 // and isn't one, none of them counts, since we'd be guessing at what the owner meant. `quoted`
 // has the positions of lines from our own letter, many of which look like instructions.
 pub fn parse(
-  plan: Plan,
+  vote: Vote,
   owner: Size,
   lines: [Text],
   quoted: Set<Size> = Set(),
@@ -40,9 +41,9 @@ pub fn parse(
   // No line that is an answer, or looks like one, is passed over, and no answer is made up.
   claim if succeeds {
     every index, line in lines {
-      parse_line(plan, owner, line) returns said and match said {
+      parse_line(vote, owner, line) returns said and match said {
         some(instruction) => result.has(instruction)
-        none => quoted.has(index) or not looks_like_answer(plan.motions, line)
+        none => quoted.has(index) or not looks_like_answer(vote.plan.motions, line)
       }
     }
   }
@@ -50,64 +51,64 @@ pub fn parse(
   claim if succeeds {
     every at, instruction in result {
       (any line in lines {
-        parse_line(plan, owner, line) returns some(said) and said == instruction
+        parse_line(vote, owner, line) returns some(said) and said == instruction
       }) and every earlier in 0..at { result[earlier].subject() != instruction.subject() }
     }
   }
 
   var found = List<Instruction>()
   for index, line in lines {
-    instruction = parse_line(plan, owner, line) else {
-      if quoted.has(index) or not looks_like_answer(plan.motions, line) { continue }
+    instruction = parse_line(vote, owner, line) else {
+      if quoted.has(index) or not looks_like_answer(vote.plan.motions, line) { continue }
       fail Invalid { message: "{quote(line)} looks like an answer, but isn't written as one" }
     }
 
     if found.has(instruction) { continue }
     if found.first_where(other => other.subject() == instruction.subject()) is some(other) {
-      fail Invalid { message: "it says both \"{other.describe(plan)}\" and {quote(line)}" }
+      fail Invalid { message: "it says both \"{other.describe(vote.plan)}\" and {quote(line)}" }
     }
 
     found.push(instruction)
   }
 
   if found.is_empty() {
-    fail Invalid { message: "it has no line such as \"{plan.motions[0].id}: abstain\"" }
+    fail Invalid { message: "it has no line such as \"{vote.plan.motions[0].id}: abstain\"" }
   }
 
   found
 }
 
 // Like `parse`, for what the secretary types, which has no prose to skip.
-pub fn parse_paper(plan: Plan, owner: Size, lines: [Text]) -> List<Instruction> {
+pub fn parse_paper(vote: Vote, owner: Size, lines: [Text]) -> List<Instruction> {
   for line in lines {
-    if parse_line(plan, owner, line) is none {
+    if parse_line(vote, owner, line) is none {
       fail Invalid { message: "{quote(line)} isn't a ballot or a proxy" }
     }
   }
 
-  parse(plan, owner, lines)
+  parse(vote, owner, lines)
 }
 
-fn parse_line(plan: Plan, owner: Size, line: Str) -> Instruction? {
+fn parse_line(vote: Vote, owner: Size, line: Str) -> Instruction? {
   words = line.replace("\u{a0}", " ").lower_ascii()
   (before, after) = words.cut(':')
   if after is some(rest) {
-    return parse_pair(plan, owner, before.trim(), rest.trim(), line)
+    return parse_pair(vote, owner, before.trim(), rest.trim(), line)
   }
 
   // Without a colon, only a line such as "roof yes" is plain enough.
   [key, value] = words.words().list() else return none
-  if key != "proxy" and not plan.motions.any(motion => motion.id == key) { return none }
-  parse_pair(plan, owner, key, value, line)
+  if key != "proxy" and not vote.plan.motions.any(motion => motion.id == key) { return none }
+  parse_pair(vote, owner, key, value, line)
 }
 
-fn parse_pair(plan: Plan, owner: Size, key: Str, value: Str, line: Str) -> Instruction? {
-  if key == "proxy" { return :proxy(parse_holder(plan, owner, value, line)) }
+fn parse_pair(vote: Vote, owner: Size, key: Str, value: Str, line: Str) -> Instruction? {
+  if key == "proxy" { return :proxy(parse_holder(vote, owner, value, line)) }
 
   word = without_period(value)
   choice = Choice.from_name(word)
   is_answer = choice is not none or word == "withdraw"
-  motion = plan.motions.find_where(each => each.id == key) else {
+  motion = vote.plan.motions.find_where(each => each.id == key) else {
     if is_answer {
       fail Invalid { message: "{quote(line)} doesn't name a motion" }
     }
@@ -122,12 +123,12 @@ fn parse_pair(plan: Plan, owner: Size, key: Str, value: Str, line: Str) -> Instr
   :ballot(motion, choice)
 }
 
-fn parse_holder(plan: Plan, owner: Size, value: Str, line: Str) -> Size? {
+fn parse_holder(vote: Vote, owner: Size, value: Str, line: Str) -> Size? {
   if without_period(value) == "none" { return none }
 
   // The period may be part of the name, as in "Al Day Jr.".
-  var holders = plan.roll.find_owners(value)
-  if holders.is_empty() { holders = plan.roll.find_owners(without_period(value)) }
+  var holders = vote.find_owners(value)
+  if holders.is_empty() { holders = vote.find_owners(without_period(value)) }
   match holders {
     [] => fail Invalid { message: "{quote(line)} doesn't name an owner" }
     [holder] if holder == owner => fail Invalid { message: "a proxy has to name another owner" }

@@ -1,7 +1,8 @@
-import ./samples { ann, budget, cy, roof, sample_plan }
+import ./samples { ann, budget, cy, roof, sample_plan, sample_vote }
+import ./vote { Opening }
 
 fn from_ann(text: Str) -> List<Instruction> {
-  parse(sample_plan(), ann, text.lines().map(line => copy line))
+  parse(sample_vote(), ann, text.lines().map(line => copy line))
 }
 
 fn refusal(text: Str) -> Text {
@@ -39,5 +40,6 @@ test "one doubtful line refuses the whole answer" {
 test "a name that two owners share isn't guessed at" {
   var twins = sample_plan()
   twins.roll.owners[samples.bo].name = "Cy Park"
-  expect parse(twins, ann, ["proxy: Cy Park"]) fails Invalid { .. }
+  state = Vote.new(Opening { plan: twins, codes: List.filled_by(6, owner => "c{owner}") })
+  expect parse(state, ann, ["proxy: Cy Park"]) fails Invalid { .. }
 }

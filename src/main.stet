@@ -13,7 +13,7 @@ import ./results
 import ./roll { Invalid, Roll }
 import ./runner
 import ./sender { RelayDown }
-import ./vote { Answer, Opening }
+import ./vote { Answer, Opening, Vote }
 
 // Runs a homeowners' written vote.
 data Options { command: Command }
@@ -60,8 +60,8 @@ fn open(folder: Path, files: Open) -> Text {
   "Opened {plan.title}, for {homes.homes.size.with_noun("home", "homes")}.\n"
 }
 
-fn find_owner(homes: Roll, words: Str) -> Size {
-  match homes.find_owners(words) {
+fn find_owner(state: Vote, words: Str) -> Size {
+  match state.find_owners(words) {
     [] => fail Invalid { message: "no owner is called \"{words}\"" }
     [owner] => owner
     else => fail Invalid { message: "\"{words}\" could be more than one owner" }
@@ -70,8 +70,8 @@ fn find_owner(homes: Roll, words: Str) -> Size {
 
 fn record(folder: Path, name: Str, lines: [Text], signed: Moment?) -> Text {
   var saved = Journal.open(folder)
-  owner = find_owner(saved.vote.plan.roll, name)
-  said = instructions.parse_paper(saved.vote.plan, owner, lines) catch e {
+  owner = find_owner(saved.vote, name)
+  said = instructions.parse_paper(saved.vote, owner, lines) catch e {
     fail Invalid { message: "nothing was recorded, because {e.message}" }
   }
 
@@ -88,7 +88,7 @@ fn record(folder: Path, name: Str, lines: [Text], signed: Moment?) -> Text {
 
 fn readdress(folder: Path, name: Str, emails: [Text]) -> Text {
   var saved = Journal.open(folder)
-  owner = find_owner(saved.vote.plan.roll, name)
+  owner = find_owner(saved.vote, name)
   addresses = emails.map(email => roll.parse_address(email))
   saved.change(state => {
     if not state.is_open_at(Clock.now()) { fail Invalid { message: "the vote has closed" } }

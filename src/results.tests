@@ -5,7 +5,7 @@ import ./samples { ann, bo, cy, di, ed, hour, sample_vote }
 fn vote_with(answers: [(Size, Str)]) -> Vote {
   var state = sample_vote()
   for (owner, line) in answers {
-    content = vote.Content.accepted(instructions.parse(state.plan, owner, [line]))
+    content = vote.Content.accepted(instructions.parse(state, owner, [line]))
     state.apply(:answered(Answer {
       owner,
       source: :paper,

@@ -3,12 +3,14 @@ import csv
 import json { Json }
 import smtp
 import unicode
+import ./post { Mailbox }
 
 pub type Weight = Int where it >= 0
 
 pub data Home { name: Text, weight: Weight, owners: List<Size> }
 
-// `addresses` is in the order to try them, and is empty for an owner who votes on paper.
+// `addresses` is in the order to try them, and is empty for an owner who votes on paper. They're
+// those of the opening, and the owner's Mailbox has the current ones.
 pub data Owner { id: Text, name: Text, addresses: List<Text> }
 
 pub data Roll { homes: List<Home>, owners: List<Owner> }
@@ -50,7 +52,7 @@ pub fn Roll.homes_by_owner(self) -> List<List<Size>> {
 }
 
 // Returns the owner with this id. Failing that, returns those with this full name or address.
-pub fn Roll.find_owners(self, words: Str) -> List<Size> {
+pub fn Roll.find_owners(self, mailboxes: [Mailbox], words: Str) -> List<Size> {
   if @owners.find_where(owner => owner.id.equals_no_case_ascii(words)) is some(found) {
     return [found]
   }
@@ -58,7 +60,8 @@ pub fn Roll.find_owners(self, words: Str) -> List<Size> {
   name = spelling_key(words)
   var matches = List<Size>()
   for index, owner in @owners {
-    if spelling_key(owner.name) == name or find_address(owner.addresses, words) is not none {
+    addresses = mailboxes[index].addresses
+    if spelling_key(owner.name) == name or find_address(addresses, words) is not none {
       matches.push(index)
     }
   }

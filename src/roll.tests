@@ -17,10 +17,11 @@ test "a home may have several owners, and an owner several homes" {
 
 test "an owner is found by id, full name or address" {
   roll = parse_rows("A,1,ann,Ann Lee,a@x.test; b@x.test\nA,1,bo,Bo Lee,b@x.test\nB,1,cy,Bo,\n")
-  expect roll.find_owners(each("Ann", "ann  lee", "A@x.test")) == [0]
-  expect roll.find_owners("bo") == [1]
-  expect roll.find_owners("b@x.test") == [0, 1]
-  expect roll.find_owners("Lee") == []
+  mailboxes = roll.owners.map(owner => Mailbox { addresses: owner.addresses, code: "" })
+  expect roll.find_owners(mailboxes, each("Ann", "ann  lee", "A@x.test")) == [0]
+  expect roll.find_owners(mailboxes, "bo") == [1]
+  expect roll.find_owners(mailboxes, "b@x.test") == [0, 1]
+  expect roll.find_owners(mailboxes, "Lee") == []
 }
 
 test "a roll that contradicts itself is refused, with the line" {

@@ -119,6 +119,10 @@ pub fn Vote.post_for(self, letter: Letter) -> read Post {
   if letter.topic is :query(_) { @query_post } else { @post }
 }
 
+pub fn Vote.find_owners(self, words: Str) -> List<Size> {
+  @plan.roll.find_owners(@post.mailboxes, words)
+}
+
 pub fn Vote.has_attempt(self, id: Str) -> Bool {
   @post.letter_of(id) is not none or @query_post.letter_of(id) is not none
 }
