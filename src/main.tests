@@ -723,3 +723,16 @@ test "an address names the owner who has it now" with scenarios {
     expect succeed("record v ed@x.test roof:no") == "Recorded for Di Ross.\n"
   })
 }
+
+test "damage to several records isn't taken for one unfinished write" with scenarios {
+  with_vote(() => {
+    for owner in ["di", "ed"] { _ = succeed("record v {owner} roof:no") }
+    good = read_file("v/journal") else ""
+    first = good.lines()[1]
+    write_file(
+      "v/journal",
+      each(good.replace(`"no"`, `"na"`), good.replace("{first}\n", "{first} ")),
+    )
+    expect refusal("status v").starts_with("the journal is damaged at byte")
+  })
+}
