@@ -83,4 +83,5 @@
 
 **The journal**
 - A broken last record is taken for a crash's unfinished write. It's ignored, and dropped with a
-  warning at the next write. Any earlier damage stops every command.
+  warning at the next write. Any earlier damage stops every command, unless it also wipes out the
+  start of every later record, when it looks like one long unfinished write.

@@ -9,6 +9,8 @@ import ./reminder_limits
 import ./roll { Invalid }
 import ./vote { Event, Opening, Vote }
 
+const checksum_digits = 8
+
 // `end` is where the last whole line ends, and `checksum` covers all that's before it.
 pub type Journal {
   path: Path,
@@ -62,6 +64,10 @@ pub fn Journal.change<E>(edit self, decide: fn(Vote) -> List<Event> fails E) {
     }
   }
 
+  // A writer that was killed may have left a whole line unsynced. We're about to act on it, and a
+  // power cut mustn't be able to tear both that line and ours.
+  if log.change is not :same { log.sync() }
+
   events = decide(@vote)
   line = if events.is_empty() { "" } else { @line_for(events) }
   if not events.is_empty() {
@@ -71,10 +77,9 @@ pub fn Journal.change<E>(edit self, decide: fn(Vote) -> List<Event> fails E) {
 
     log.cut_to(@end)
     log.add(line)
+    log.sync()
   }
 
-  // A writer that was killed may have left a whole line unsynced, and we're about to act on it.
-  if not events.is_empty() or log.change is not :same { log.sync() }
   @pass(line)
   @vote.apply_all(events)
   @bookmark = log.into_bookmark()
@@ -97,13 +102,13 @@ fn Journal.line_for(self, events: [Event]) -> Text {
 
 fn line_of(at: Size, record: Str) -> Text {
   text = "{at} {record}"
-  "{crc.crc32(0, text).hex(8)} {text}\n"
+  "{crc.crc32(0, text).hex(checksum_digits)} {text}\n"
 }
 
 // Returns the rest of a line, if its checksum is right.
 fn verified(line: [u8]) -> [u8]? {
   (checksum, some(text)) = line.cut(' ') else return none
-  if checksum == crc.crc32(0, text).hex(8).bytes { text } else { none }
+  if checksum == crc.crc32(0, text).hex(checksum_digits).bytes { text } else { none }
 }
 
 // A line that isn't where it was written shows that another has been lost or repeated.
@@ -135,14 +140,23 @@ fn Journal.pass(edit self, line: [u8]) {
 fn Journal.replay(edit self, bytes: [u8]) {
   var rest = bytes
   while rest.cut('\n') is (line, some(after)) {
-    text = verified(line) else {
-      // A crash can tear only the last record.
-      if after.split('\n').any(later => verified(later) is not none) { fail damaged(@end) }
-      return
-    }
-
+    text = verified(line) else break
     @vote.apply_all(json.decode_saved<List<Event>>(record_at(@end, text)))
     @pass(rest[..line.size + 1])
     rest = after
   }
+
+  // A crash can tear only the last record.
+  if has_later_record(@end, rest) { fail damaged(@end) }
+}
+
+// `tail` starts at `start` in the file, with a broken record. A later one shows by its checksum, or
+// if it's broken too, by having its own position.
+fn has_later_record(start: Size, tail: [u8]) -> Bool {
+  if tail.split('\n').list()[1..].any(line => verified(line) is not none) { return true }
+  for at in 1..tail.size - checksum_digits {
+    if tail[at + checksum_digits..].starts_with(" {start + at} [") { return true }
+  }
+
+  false
 }
