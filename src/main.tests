@@ -736,3 +736,12 @@ test "damage to several records isn't taken for one unfinished write" with scena
     expect refusal("status v").starts_with("the journal is damaged at byte")
   })
 }
+
+test "a reply that's waiting still counts when its owner's addresses change" with scenarios {
+  with_vote(() => {
+    run_once()
+    reply("ed@x.test", "roof: no")
+    _ = succeed("address v ed ed@x.test ed@home.test")
+    expect answers_at_closing() == ["roof: no"]
+  })
+}
