@@ -5,6 +5,7 @@ import server/scenarios {
 }
 import tasks
 import time
+import ./count
 import ./samples
 
 fn now() -> Moment { Moment.from_ms(scenarios.checkpoint().at) }
@@ -743,5 +744,37 @@ test "a reply that's waiting still counts when its owner's addresses change" wit
     reply("ed@x.test", "roof: no")
     _ = succeed("address v ed ed@x.test ed@home.test")
     expect answers_at_closing() == ["roof: no"]
+  })
+}
+
+// Ed replies to the first ballot, which stops working once his addresses have been replaced.
+type Happening = email(count.Choice) | paper(count.Choice) | new_address | run
+type Happenings = List<Happening> where it.size <= 5
+
+test "what counts doesn't depend on when the inbox is read" (steps: Happenings) with scenarios {
+  with_vote(() => {
+    run_once()
+    var is_replaced = false, standing = "ABSENT"
+    for step in steps {
+      wait(1s)
+      match step {
+        :email(choice) => {
+          deliver(from_ed("", "roof: {choice.name}"))
+          if not is_replaced { standing = choice.name.upper_ascii() }
+        }
+        :paper(choice) => {
+          _ = succeed("record v ed roof:{choice.name}")
+          standing = choice.name.upper_ascii()
+        }
+        :new_address => {
+          _ = succeed("address v ed ed@x.test ed@home.test")
+          is_replaced = true
+        }
+        :run => run_once()
+      }
+    }
+
+    _ = answers_at_closing()
+    expect succeed("results v").contains("  roof: {standing}\n    Ed Wu (ed)")
   })
 }
