@@ -90,13 +90,20 @@ fn readdress(folder: Path, name: Str, emails: [Text]) -> Text {
   var saved = Journal.open(folder)
   owner = find_owner(saved.vote, name)
   addresses = emails.map(email => roll.parse_address(email))
+
+  // A reply that has already arrived goes by the code and the addresses that held when it did.
+  if saved.vote.is_open_at(Clock.now()) {
+    inbox.make_folders(folder)
+    inbox.take_in(edit saved, folder)
+  }
+
   saved.change(state => {
     if not state.is_open_at(Clock.now()) { fail Invalid { message: "the vote has closed" } }
     [:readdressed(owner, addresses, sender.new_token())]
   })
 
   future = if addresses.is_empty() { "vote on paper" } else { "get a new ballot" }
-  "{saved.vote.plan.roll.owners[owner].name} will {future}. Earlier emails no longer work.\n"
+  "{saved.vote.plan.roll.owners[owner].name} will {future}. Earlier letters can no longer be answered.\n"
 }
 
 fn show_results(folder: Path) -> Text {

@@ -747,6 +747,23 @@ test "a reply that's waiting still counts when its owner's addresses change" wit
   })
 }
 
+test "a change of address and a run can read the inbox at once" with scenarios {
+  with_vote(() => {
+    run_once()
+    for text in ["roof: yes", "roof: no"] { deliver(from_ed("", text)) }
+    head_start = 2ms * each(0..20)
+    _ = tasks.all(
+      () => succeed("run v --once"),
+      () => {
+        _ = tasks.sleep(head_start)
+        succeed("address v ed ed@home.test")
+      },
+    )
+
+    expect answers_at_closing() == ["roof: yes", "roof: no"]
+  })
+}
+
 // Ed replies to the first ballot, which stops working once his addresses have been replaced.
 type Happening = email(count.Choice) | paper(count.Choice) | new_address | run
 type Happenings = List<Happening> where it.size <= 5
