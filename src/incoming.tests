@@ -365,3 +365,32 @@ test "after any changes of address, a proxy goes to the one owner who has the ad
     else => expect content is :refused(_)
   }
 }
+
+// Returns a vote with this title, in which Ann has been sent her ballot, and that ballot's subject.
+fn with_ballot_sent(title: Str, name: Str = "Ann Lee") -> (Vote, Text) {
+  var plan = samples.sample_plan()
+  plan.title = title
+  plan.roll.owners[ann].name = name
+  var state = Vote.new(vote.Opening { plan, codes: List.filled_by(6, owner => "c{owner}") })
+  attempt = Attempt { id: "a1", letter: state.post.ballot(ann), address: "ann@x.test", at: hour(0) }
+  state.apply(:attempted(attempt))
+  survey = letters.Survey { counts: state.counts(), prospects: [] }
+  subject = copy letters.compose(state, survey, attempt).subject
+  (state, subject)
+}
+
+fn old_bounce(from: Str, subject: Str) -> Text {
+  "From: {from}\nSubject: {subject}\n\nMessage-ID: <quorum-letter-a1@elm.test>"
+}
+
+test "a title that resembles a code doesn't hide the code" {
+  (state, subject) = with_ballot_sent("[vote-2027] Elm")
+  expect meaning(state, "From: ann@x.test\nSubject: Re: {subject}\n\nroof: no")
+    is some(:answered(_))
+}
+
+test "a title doesn't turn a bounce into a notice of delay" {
+  (state, subject) = with_ballot_sent("Flood warning system")
+  expect meaning(state, old_bounce("MAILER-DAEMON@x.test", "Undeliverable: {subject}"))
+    is some(:delivery("a1", :bounced(_), _))
+}
