@@ -394,3 +394,29 @@ test "a title doesn't turn a bounce into a notice of delay" {
   expect meaning(state, old_bounce("MAILER-DAEMON@x.test", "Undeliverable: {subject}"))
     is some(:delivery("a1", :bounced(_), _))
 }
+
+// Words that mean something to the reader of mail, and that a title or a name might have.
+table Bait | text: Str {
+  plain    | "Elm"
+  prefix   | "[vote-"
+  year     | "[vote-2027]"
+  letter   | "quorum-letter-1"
+  delay    | "Delaney"
+  delayed  | "Delayed"
+  warning  | "warning"
+}
+
+test "no title or name changes what a reply, a bounce or a delay means" (
+  title: [Bait; 2],
+  name: [Bait; 2],
+) {
+  (state, subject) =
+    with_ballot_sent(title.map(each => each.text).join(" "), name.map(each => each.text).join(" "))
+  expect answer_in(state, "From: ann@x.test\nSubject: Re: {subject}\n\nroof: no").content
+    == :accepted([:ballot(roof, :no)])
+
+  daemon = "MAILER-DAEMON@x.test"
+  expect meaning(state, old_bounce(daemon, "Undeliverable: {subject}"))
+    is some(:delivery("a1", :bounced(_), _))
+  expect meaning(state, old_bounce(daemon, "Delivery delayed: {subject}")) is none
+}
