@@ -34,8 +34,7 @@ pub fn interpret(vote: Vote, raw: [u8], file: Str, arrived: Moment) -> Event? {
   claim if not is_delivery_report(parsed.0)
       and not is_automatic(headers)
       and parsed.1.is_empty()
-      and token_after(letters.code_prefix, subject_of(headers)) is some(code)
-      and vote.post.owner_by_code.get(code) is some(owner)
+      and find_code(vote, headers) is some((code, owner))
       and vote.post.mailboxes[owner].code == code
       and sender_of(headers) is some(from)
       and vote.post.mailboxes[owner].has_address(from) {
@@ -76,7 +75,8 @@ fn subject_of(headers: mime.Headers) -> Text { headers.get_text("subject") else 
 
 // Returns the code in the subject, and the owner whose code it is or was.
 fn find_code(vote: Vote, headers: mime.Headers) -> (Text, Size)? {
-  code = try token_after(letters.code_prefix, subject_of(headers))
+  tokens = tokens_after(letters.code_prefix, subject_of(headers))
+  code = try tokens.first_where(token => vote.post.owner_by_code.has(token))
   owner = try vote.post.owner_by_code.get(code)
   (code, owner)
 }
@@ -116,12 +116,20 @@ fn date_written(headers: mime.Headers, opened: Moment, arrived: Moment) -> Momen
   if opened <= written <= arrived { written } else { arrived }
 }
 
-// Returns the hexadecimal digits that follow `prefix`.
-fn token_after(prefix: Str, text: [u8]) -> Text? {
-  claim if result is some(token) { text.contains(prefix + token) }
+// Returns the hexadecimal digits that follow each `prefix`. A title or a name may have one too.
+fn tokens_after(prefix: Str, text: [u8]) -> List<Text> {
+  claim every token in result { text.contains(prefix + token) }
 
-  rest = try text.cut_bytes(prefix).1
-  copy try rest[..rest.skip(0, hex_digits)].utf8()
+  var tokens = List<Text>(), rest = text
+  while rest.cut_bytes(prefix).1 is some(after) {
+    invariant rest.size <= text.size and rest == text[text.size - rest.size..]
+    invariant every token in tokens { text.contains(prefix + token) }
+
+    if after[..after.skip(0, hex_digits)].utf8() is some(token) { tokens.push(token) }
+    rest = after
+  }
+
+  tokens
 }
 
 const hex_digits = ascii_set("0123456789abcdef")
@@ -147,21 +155,22 @@ fn is_delivery_report(message: mime.Part) -> Bool {
 }
 
 fn read_report(vote: Vote, message: mime.Part, raw: [u8], file: Str, arrived: Moment) -> Event? {
-  reason = try failure_reason(message)
-  id = token_after(letters.attempt_prefix, raw) else ""
-  if not vote.has_attempt(id) {
-    return :set_aside(file, "it's a bounce of an unknown letter")
-  }
+  reason = try failure_reason(message, vote.plan.title)
+  ids = tokens_after(letters.attempt_prefix, raw)
+  id = ids.first_where(each => vote.has_attempt(each))
+    else return :set_aside(file, "it's a bounce of an unknown letter")
 
   :delivery(id, :bounced(printable(reason.first_bytes(200))), arrived)
 }
 
 // Returns none if the report says only that the mail is delayed, or was delivered.
-fn failure_reason(message: mime.Part) -> Text? {
+fn failure_reason(message: mime.Part, title: Str) -> Text? {
   status = status_part(message) else {
-    // Older servers don't use the standard form (RFC 3464).
+    // Older servers don't use the standard form (RFC 3464). Their subject may go on to repeat ours,
+    // which starts with the title.
     subject = lower_header(message.headers, "subject")
-    return if subject.contains("delay") or subject.contains("warning") { none } else { subject }
+    words = subject.cut_text("{title.trim().lower_ascii()}:").0.trim()
+    return if words.contains("delay") or words.contains("warning") { none } else { words }
   }
 
   var has_failed = false, reason = "the mail came back"
