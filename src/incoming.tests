@@ -420,3 +420,10 @@ test "no title or name changes what a reply, a bounce or a delay means" (
     is some(:delivery("a1", :bounced(_), _))
   expect meaning(state, old_bounce(daemon, "Delivery delayed: {subject}")) is none
 }
+
+test "a postmaster's bounce in the older form is a bounce" {
+  (state, subject) = with_ballot_sent("Elm")
+  mark = each("", "Auto-Submitted: auto-replied\n")
+  expect meaning(state, mark + old_bounce("postmaster@x.test", "Undeliverable: {subject}"))
+    is some(:delivery("a1", :bounced(_), _))
+}
