@@ -427,3 +427,16 @@ test "a postmaster's bounce in the older form is a bounce" {
   expect meaning(state, mark + old_bounce("postmaster@x.test", "Undeliverable: {subject}"))
     is some(:delivery("a1", :bounced(_), _))
 }
+
+test "mail from a server's address is a bounce, unless an owner has that address" {
+  address = "{each("postmaster", "POSTMASTER", "mailer-daemon", "MAILER-DAEMON")}@x.test"
+  from = each(address, "Mail System <{address}>")
+  var (state, subject) = with_ballot_sent("Elm")
+  heading = each("Delivery failure", "Undeliverable: {subject}")
+  mark = each("", "Auto-Submitted: auto-generated\n", "Precedence: auto_reply\n")
+  expect meaning(state, mark + old_bounce(from, heading)) is some(:delivery("a1", :bounced(_), _))
+
+  state.apply(:readdressed(ann, [address], "c0"))
+  raw = "From: {from}\nSubject: Re: {subject}\nIn-Reply-To: <quorum-letter-a1@elm.test>\n\nroof: no"
+  expect answer_in(state, raw).content == :accepted([:ballot(roof, :no)])
+}
