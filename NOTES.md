@@ -61,6 +61,8 @@
 - A motion with no yes at all fails. A home may have a weight of 0, and is then never chased.
 
 **Letters**
+- A bounce is a standard report of failure, or other mail from a mailer-daemon or a postmaster who
+  isn't an owner, unless its subject speaks of a delay or a warning.
 - A bounce moves to the owner's next address at once. When all have bounced, they're all tried again
   after 1, 12 and 72 hours, and then it's left to the secretary. A reply makes its address the one
   to use. A query's bounce moves only queries on, or it could change who is reminded. Queries do

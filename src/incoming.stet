@@ -31,7 +31,7 @@ pub fn interpret(vote: Vote, raw: [u8], file: Str, arrived: Moment) -> Event? {
   claim if result is some(event) { vote.has_right_address(event) }
 
   // With both, an undamaged reply that can be read is accepted, for just what it says.
-  claim if not is_delivery_report(parsed.0)
+  claim if not is_delivery_report(vote, parsed.0)
       and not is_automatic(headers)
       and parsed.1.is_empty()
       and find_code(vote, headers) is some((code, owner))
@@ -44,7 +44,7 @@ pub fn interpret(vote: Vote, raw: [u8], file: Str, arrived: Moment) -> Event? {
   }
 
   (message, problems) = mime.parse(raw, mime.Limits {})
-  if is_delivery_report(message) { return read_report(vote, message, raw, file, arrived) }
+  if is_delivery_report(vote, message) { return read_report(vote, message, raw, file, arrived) }
   if is_automatic(message.headers) { return none }
 
   (code, owner) =
@@ -149,9 +149,16 @@ fn status_part(message: mime.Part) -> read mime.Part? {
   message.parts.first_where(part => part.headers.content_type().ends_with("delivery-status"))
 }
 
-fn is_delivery_report(message: mime.Part) -> Bool {
-  status_part(message) is not none
-    or lower_header(message.headers, "from").contains("mailer-daemon")
+fn is_delivery_report(vote: Vote, message: mime.Part) -> Bool {
+  status_part(message) is not none or is_from_server(vote, message.headers)
+}
+
+// An owner who runs their own mail may really be its postmaster.
+fn is_from_server(vote: Vote, headers: mime.Headers) -> Bool {
+  from = lower_header(headers, "from")
+  if not from.contains("mailer-daemon") and not from.contains("postmaster@") { return false }
+  address = sender_of(headers) else return true
+  vote.find_owners(address).is_empty()
 }
 
 fn read_report(vote: Vote, message: mime.Part, raw: [u8], file: Str, arrived: Moment) -> Event? {
