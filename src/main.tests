@@ -795,3 +795,16 @@ test "what counts doesn't depend on when the inbox is read" (steps: Happenings) 
     expect succeed("results v").contains("  roof: {standing}\n    Ed Wu (ed)")
   })
 }
+
+test "a corrected address is told of a vote and a dispute that went elsewhere" with scenarios {
+  with_vote(() => {
+    run_once()
+    reply("ann@x.test", "roof: yes")  // This address turns out to be someone else's.
+    _ = succeed("record v bo roof:no")
+    run_once()
+    _ = succeed("address v ann ann@right.test")
+    run_once()
+    expect letters_to("ann@right.test", "question").size == 1
+    expect letters_to("ann@right.test", "receipt")[0].body.contains("roof - you voted yes")
+  })
+}
