@@ -89,6 +89,16 @@ pub fn Post.new(owners: [Owner], codes: [Text]) -> Post {
 
 // The old code stops working, since it may have gone to the wrong person.
 pub fn Post.readdress(edit self, owner: Size, take addresses: List<Text>, take code: Text) {
+  // Whatever became of a letter at the old addresses, it can go to the new ones at once. Only a
+  // reminder is never repeated.
+  claim every topic: Topic {
+    every now: Moment {
+      if (old addresses).size > 0 and topic is not :reminder(_) {
+        @is_due(Letter { owner, topic }, now)
+      }
+    }
+  }
+
   was = @mailboxes[owner]
   @owner_by_code[code] = owner
   @mailboxes[owner] = Mailbox {
