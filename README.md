@@ -22,7 +22,7 @@ on the motions that are still short. At closing it writes the results, with a tr
 | `open FOLDER --plan FILE --roll FILE` | Starts a vote. The motions, homes and weights are fixed from here on. |
 | `run FOLDER` | Sends and reads mail until closing, then writes FOLDER/results.txt. It can be stopped and started again. With `--once`, as from cron, it does what's due and stops. |
 | `record FOLDER OWNER LINES...` | Enters a paper ballot or proxy, before closing. Add `--signed TIME` if the owner may have emailed since. |
-| `address FOLDER OWNER [EMAILS...]` | Replaces an owner's addresses. They get a new ballot, and the old one stops working. Replies that have already arrived still count. |
+| `address FOLDER OWNER [EMAILS...]` | Replaces an owner's addresses. They get a new ballot, and their latest receipt and any open query again. The old ballot stops working, but replies that have already arrived still count. |
 | `status FOLDER` | Shows participation and what needs the secretary, but not which way anyone voted. |
 | `results FOLDER` | Prints the results and traces, once `run` has closed the vote. |
 

@@ -25,8 +25,9 @@ pub type Outcome =
 pub Outcome is Json
 
 // A letter's latest attempt. `setbacks` counts the deferrals and unknown outcomes before it. The
-// wait for a retry runs from `ended`, since a stalled attempt can itself take ten minutes.
-pub data Delivery { attempt: Attempt, outcome: Outcome, ended: Moment, setbacks: Size }
+// wait for a retry runs from `ended`, since a stalled attempt can itself take ten minutes. `issue`
+// is the mailbox's at the time.
+pub data Delivery { attempt: Attempt, outcome: Outcome, ended: Moment, setbacks: Size, issue: Size }
 
 // `code` is the secret that marks this owner's replies, and `issue` counts the codes before it.
 // Each bounce moves `turn` on to the next address. `generation` counts the changes of address, so
@@ -71,6 +72,9 @@ pub type Post {
   pub readonly owner_by_code: Map<Text, Size> = Map(),
   attempts: Map<Text, Sending> = Map(),
 }
+  claim every letter, delivery in @deliveries {
+    if @mailboxes.get(letter.owner) is some(mailbox) { delivery.issue <= mailbox.issue }
+  }
 
 pub fn Post.new(owners: [Owner], codes: [Text]) -> Post {
   claim result.deliveries.size == 0 and result.mailboxes.size == owners.size
@@ -148,6 +152,7 @@ pub fn Post.is_due(self, letter: Letter, now: Moment) -> Bool {
   if mailbox.address() is none { return false }
   if mailbox.resting_until is some(end) and now < end { return false }
   delivery = @deliveries.get(letter) else return true
+  if delivery.issue != mailbox.issue and letter.topic is not :reminder(_) { return true }
   match delivery.outcome {
     :accepted => false
     :unknown if letter.topic is :reminder(_) => false
@@ -158,14 +163,22 @@ pub fn Post.is_due(self, letter: Letter, now: Moment) -> Bool {
 
 pub fn Post.start(edit self, take attempt: Attempt) {
   letter = attempt.letter
+  mailbox = @mailboxes[letter.owner]
   setbacks = match @deliveries.get(letter) {
+    some(earlier) if earlier.issue != mailbox.issue => 0
     none | some(Delivery { outcome: :accepted | :bounced(_), .. }) => 0
     some(Delivery { outcome: :not_sent, setbacks: before, .. }) => before
     some(Delivery { outcome: :unknown | :deferred(_), setbacks: before, .. }) => before + 1
   }
 
-  @attempts[attempt.id] = Sending { letter, generation: @mailboxes[letter.owner].generation }
-  @deliveries[letter] = Delivery { ended: attempt.at, attempt, outcome: :unknown, setbacks }
+  @attempts[attempt.id] = Sending { letter, generation: mailbox.generation }
+  @deliveries[letter] = Delivery {
+    ended: attempt.at,
+    attempt,
+    outcome: :unknown,
+    setbacks,
+    issue: mailbox.issue,
+  }
 }
 
 // Notes the relay's reply to an attempt, or a bounce that came back by mail.
