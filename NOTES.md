@@ -18,6 +18,24 @@
 5. **May two owners share an email address?** Here they may. Each then sees the other's code, and
    could answer for them, which is an exception to rule 7. To rule that out, give one of them
    another address, or none.
+6. **Should correcting an address cancel the votes that came from the old one?** Here it doesn't,
+   since most changes aren't of that kind. So a stranger who got the ballot keeps their vote until
+   the owner, who is sent the receipt, changes it. `address` could take an option to cancel them.
+7. **Should a relay's sending limit count against an owner's addresses?** Here it does, as any
+   deferral does. If the limit holds a ballot back for about four days, every address is given up
+   on, and the secretary has to enter it again. The other choice is to keep trying until closing.
+8. **Should queries be sent apart from other letters?** Here they share one line of sending. If the
+   relay stalls on a query until closing, a round that falls due meanwhile is lost, which is an
+   exception to rule 4. Leave a few hours between the last round and closing.
+9. **Should a journal that has lost its end stop the vote?** Here it can't be told from a crash's
+   unfinished write. The ballots in the lost part stop counting, `status` doesn't say so, and their
+   mail isn't read again from filed/. The same goes for restoring an older copy between runs. The
+   other choice is to stop whenever the end is broken, and so after some crashes too.
+10. **Should more of what's skipped be refused, or listed for the secretary?** Here nobody is told of
+    a reply that's marked as automatic, even if it has a vote, or of a link in the inbox. In a reply
+    that otherwise counts, only the receipt shows that `roof - against`, `Motion roof - no`, or an
+    answer below an unmarked quotation was skipped. Refusing more would refuse more prose too, as
+    already happens to `Roof leaks` and `Attending: yes`, which are exceptions to rule 9.
 
 ## Rules that must always hold
 1. My home's weight counts at most once on each motion, however many of us own it.
@@ -55,7 +73,7 @@
   that's struck out by a tag is skipped, but text that's struck out or hidden by a style is read.
 - A reply needs both the code in its subject and a From address that's on the roll for that owner.
   Mail with no known code is set aside for the secretary. Automatic replies are filed and ignored.
-- A message that's delivered twice counts once.
+- A message that's delivered twice counts once, if it has a Message-ID.
 - The vote is closed three seconds after its closing time, or at the next `run`. Late mail that's
   waiting then is refused with a notice. After that the inbox isn't read.
 - A motion with no yes at all fails. A home may have a weight of 0, and is then never chased.

@@ -43,6 +43,7 @@ that's built beside it.
 **Incoming mail** for the plan's `from` address has to be delivered to the Maildir FOLDER/inbox, by
 your mail server or a fetcher running as the same user. A reply arrives when its file is written
 there, so keep delivery going up to the deadline. Mail that has been read moves to FOLDER/filed.
+Links in the inbox are ignored.
 
 **An owner** replies to any letter, from an address on the roll, and gets a receipt:
 
@@ -68,7 +69,7 @@ still counts, so owners should check their receipt.
 The numbers are those of the rules in NOTES.md. The proofs take it that the journal gives back what
 was saved in it, and say nothing of a call that stops the program with a panic.
 
-**The count (1 to 3),** given the roll as it was read:
+**The count (1 to 3),** given the roll and the plan as they were read:
 - On each motion, each home's weight is in exactly one of yes, no, abstain, disputed and absent, and
   it's the one that its owners' votes call for.
 - An owner's own ballot overrides their proxy. Without one they vote as their proxy's holder does,
@@ -99,13 +100,14 @@ delay a reminder that falls due meanwhile, even until it's too late to send.
   No other answer changes a ballot or a proxy, nor does a refused one, and closing is final.
 - Mail is filed only after the step that records it has succeeded. `run` closes the vote only after
   a reading of the inbox that began at or after the closing time.
-- Finding all the mail, dating it, spotting a second delivery, and surviving a crash are only
-  tested.
+- Finding all the mail, dating it, spotting a second delivery, reading it before an address is
+  changed, and surviving a crash are only tested.
 
 **Only an owner answers for themselves (7).**
 - An email is accepted only if its subject has the owner's current code, and its one From address is
-  one of theirs. An undamaged reply with both isn't refused, except for what it says or for being
-  late. Telling a reply from a bounce or an automatic answer is only tested.
+  one of theirs. Once both have been found, an undamaged reply isn't refused, except for what it
+  says or for being late. Finding them, and telling a reply from a bounce or an automatic answer,
+  are only tested.
 - No answer changes another owner's ballot or proxy. No email can pass for paper, or change the
   addresses or the code that an owner has.
 - A letter is only ever tried at one of its owner's own addresses. That codes are long, and appear
@@ -115,8 +117,11 @@ delay a reminder that falls due meanwhile, even until it's too late to send.
 
 **No answer is passed over (8).** If a reply is accepted, each of the owner's lines that reads as an
 answer is in it, nothing else is, and none of their other lines looks like one. Which lines are the
-owner's, how one reads, what looks like an answer, and telling the owner of a refusal are only
-tested.
+owner's, how one reads, whom a proxy names, what looks like an answer, and telling the owner of a
+refusal are only tested.
+
+**A corrected address starts afresh.** Nothing that happened at an owner's old addresses holds back
+a ballot, receipt or query from their new ones. That those letters then go out is only tested.
 
 ## What's only tested
 
