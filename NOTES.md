@@ -31,11 +31,11 @@
    unfinished write. The ballots in the lost part stop counting, `status` doesn't say so, and their
    mail isn't read again from filed/. The same goes for restoring an older copy between runs. The
    other choice is to stop whenever the end is broken, and so after some crashes too.
-10. **Should more of what's skipped be refused, or listed for the secretary?** Here nobody is told of
-    a reply that's marked as automatic, even if it has a vote, or of a link in the inbox. In a reply
-    that otherwise counts, only the receipt shows that `roof - against`, `Motion roof - no`, or an
-    answer below an unmarked quotation was skipped. Refusing more would refuse more prose too, as
-    already happens to `Roof leaks` and `Attending: yes`, which are exceptions to rule 9.
+10. **Should more of what's skipped be refused, or listed for the secretary?** Here nobody is told
+    of a reply that's marked as automatic, even if it has a vote, or of a link in the inbox. In a
+    reply that otherwise counts, only the receipt shows that `roof - against`, `Motion roof - no`,
+    or an answer below an unmarked quotation was skipped. Refusing more would refuse more prose too,
+    as already happens to `Roof leaks` and `Attending: yes`, which are exceptions to rule 9.
 
 ## Rules that must always hold
 1. My home's weight counts at most once on each motion, however many of us own it.
@@ -67,7 +67,8 @@
   first line. If that first line has another mark, such as `|`, the later lines with that mark aren't
   refused just for looking like answers.
 - A forwarded header is a line such as `--- Original Message ---` or `--- Forwarded message ---`, or
-  a From line that's followed by two of Sent, Date, To, Cc and Subject. Any other From line is prose.
+  a From line that's followed by two of Sent, Date, To, Cc and Subject. Any other From line is
+  prose.
 - Mail that has only HTML is read in lines as it's shown. A table's row is one line, with a space
   between its cells. An indented block is the owner's, and any other block quote is quoted. Text
   that's struck out by a tag is skipped, but text that's struck out or hidden by a style is read.

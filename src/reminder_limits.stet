@@ -151,6 +151,8 @@ pub proof fn stays_on_track(before: Vote, after: Vote, event: Event) {
         .sum(owner => received_by(before.plan, before.post, owner) + round.owners.count_of(owner))
       == received_by_all(before.plan, before.post)
         + range_list(0, owners).sum(owner => round.owners.count_of(owner))
+
+    // So the round adds no more than the owners that it picked, which the plan can afford.
     prove committed_to_all(after) <= received_by_all(before.plan, before.post) + round.owners.size
   } else {
     prove every owner in 0..owners { committed_to(after, owner) <= committed_to(before, owner) }

@@ -50,9 +50,9 @@ pub fn find_quoted_letter(lines: [Text]) -> Set<Size> {
 fn starts_unmarked_quote(line: Str, following: [Text]) -> Bool {
   lower = line.lower_ascii()
   if lower.starts_with("from:") {
-    // The From line may have been wrapped.
-    return following.first_items(3).map(each => is_header_field(each)) is [true, true, ..]
-      | [false, true, true]
+    // Two more fields have to come next, though the From line may have been wrapped.
+    are_fields = following.first_items(3).map(each => is_header_field(each))
+    return are_fields is [true, true, ..] | [false, true, true]
   }
 
   if lower.starts_with("--") {
