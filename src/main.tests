@@ -6,6 +6,7 @@ import server/scenarios {
 import tasks
 import time
 import ./count
+import ./front_relay { FrontRelay, Habits }
 import ./samples
 
 fn now() -> Moment { Moment.from_ms(scenarios.checkpoint().at) }
@@ -806,5 +807,49 @@ test "a corrected address is told of a vote and a dispute that went elsewhere" w
     run_once()
     expect letters_to("ann@right.test", "question").size == 1
     expect letters_to("ann@right.test", "receipt")[0].body.contains("roof - you voted yes")
+  })
+}
+
+with FrontRelay = Habits {}
+
+// The sample vote, without Ed and Flo, and with `front_relay` as its relay. Both motions need every
+// home, and there's one round, of a reminder each.
+fn with_elm_vote(round: Duration, length: Duration, scene: fn(Moment)) {
+  _ = scenarios.mail_relay_address("smtp")
+  settings: [Str] = ["SMTP={front_relay.address}"]
+  scenarios.run(main, autostart: false, settings: settings, beside: front_relay.serve, () => {
+    opened = now()
+    write_file("roll.csv", samples.roll_file.lines()[..5].join("\n"))
+    write_file(
+      "plan.json",
+      """
+        \{
+          "title": "Elm vote",
+          "from": "vote@elm.test",
+          "closes": "{opened + length}",
+          "motions": [
+            \{"id": "budget", "text": "Adopt the budget.", "quorum": "100%"},
+            \{"id": "roof", "text": "Replace the roof.", "quorum": "100%"}
+          ],
+          "reminders": \{"total": 4, "per_owner": 1, "rounds": ["{opened + round}"]}
+        }
+        """,
+    )
+    _ = succeed(open_command)
+    scene(opened)
+  })
+}
+
+test "a query that stalls until closing costs nobody their reminder" with scenarios {
+  with_elm_vote(4s, 9s, opened => {
+    run_once()
+    FrontRelay.change(Habits { query_hold: 12s })
+    reply("ann@x.test", "roof: yes")
+    (choice, command) = each(("yes", "run v"), ("no", "run v"), ("no", "run v --once"))
+    reply("bo@x.test", "roof: {choice}")
+    process = start_command(command)
+    wait(opened + 9s - now())
+    expect ["ann@x.test", "cy@old.test", "di@x.test"].all(address => reminded(address) == 1)
+    expect process.wait_for_exit(1m) == 0
   })
 }

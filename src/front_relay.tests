@@ -1,0 +1,61 @@
+// A relay that misbehaves in ways that the scenes' own can't. It stands in front of that one, and
+// passes on what it accepts.
+import net
+import streams
+import tasks
+import server/scenarios
+
+pub const address = "127.0.0.1:2525"
+
+pub type Ending = accept | defer | refuse | hang_up
+
+// A query is held for that long once it has been written, and then meets its ending.
+pub data Habits { query_hold: Duration = 0s, query_ending: Ending = :accept }
+
+pub shared port FrontRelay = Habits { current, change }
+
+pub fn Habits.current(self) -> Habits { self }
+pub fn Habits.change(edit self, take habits: Habits) { self = habits }
+
+// The relay behind has to be the first peer that the scene creates.
+pub fn serve() {
+  listener = net.listen("127.0.0.1", 2525) catch e { panic("{e}") }
+  tasks.workers(() => listener.next_client(), client => converse(client) catch _ {})
+}
+
+type Peer { connection: net.Conn, lines: streams.LineReader = streams.LineReader.new(4096) }
+type HungUp {}
+
+// Returns the lines up to the first that's the last of a command, a reply or a message.
+fn Peer.read(edit self, is_last: fn(Str) -> Bool) -> Text {
+  var text = ""
+  while @connection.next_line(edit @lines) {
+    line = @lines.line().utf8_lossy()
+    text.add("{line}\r\n")
+    if is_last(line) { return text }
+  }
+
+  fail HungUp {}
+}
+
+fn converse(take connection: net.Conn) {
+  var client = Peer { connection }
+  var behind = Peer { connection: net.connect("127.0.0.1", scenarios.peer_port(1)) }
+  loop {
+    reply = behind.read(line => line.get(3) != '-')
+    client.connection.add(reply)
+    request = client.read(line => not reply.starts_with("354") or line == ".")
+    habits = FrontRelay.current()
+    if request.contains("question about") {
+      _ = tasks.sleep(habits.query_hold)
+      match habits.query_ending {
+        :accept => {}
+        :defer => return client.connection.add("451 4.3.0 try later\r\n")
+        :refuse => return client.connection.add("550 5.1.1 no such user\r\n")
+        :hang_up => return
+      }
+    }
+
+    behind.connection.add(request)
+  }
+}
