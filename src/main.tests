@@ -853,3 +853,52 @@ test "a query that stalls until closing costs nobody their reminder" with scenar
     expect process.wait_for_exit(1m) == 0
   })
 }
+
+table Hold | length: Duration {
+  no_time  | 0s
+  a_while  | 25s
+  too_long | 11m
+}
+
+// Each of these makes another letter due.
+type Cause = reply_from_cy | paper_from_bo | new_address_for_bo
+type Causes = List<Cause> where it.size <= 3
+
+test "whatever the relay does with a query, other letters go out on time" (
+  hold: Hold,
+  ending: front_relay.Ending,
+  is_cron: Bool,
+  causes: Causes,
+) with scenarios {
+  with_elm_vote(20s, 1h, opened => {
+    run_once()
+    FrontRelay.change(Habits { query_hold: hold.length, query_ending: ending })
+    _ = succeed("record v ann roof:yes")
+    _ = succeed("record v bo roof:no")
+    if not is_cron { _ = start_command("run v") }
+
+    // A turn takes ten seconds. Before any cause, there are four ballots and two receipts.
+    var sent = 4 + 2
+    for turn in 0..5 {
+      if turn > 0 and causes.get(turn - 1) is some(cause) {
+        match cause {
+          :reply_from_cy => reply("cy@old.test", "roof: yes")
+          :paper_from_bo => _ = succeed("record v bo roof:abstain")
+          :new_address_for_bo => {
+            _ = succeed("address v bo bo@x.test")
+            sent += 1  // He gets a ballot, as well as his receipt again.
+          }
+        }
+
+        sent += 1
+      }
+
+      if turn == 2 { sent += 3 }  // The round has begun.
+      wait(opened + 10s * turn + 3s - now())
+      if is_cron { _ = start_command("run v --once") }
+      wait(6s)
+      expect letters_to("", "").size - letters_to("", "question").size == sent
+      wait(1s)
+    }
+  })
+}
