@@ -24,9 +24,6 @@
 7. **Should a relay's sending limit count against an owner's addresses?** Here it does, as any
    deferral does. If the limit holds a ballot back for about four days, every address is given up
    on, and the secretary has to enter it again. The other choice is to keep trying until closing.
-8. **Should queries be sent apart from other letters?** Here they share one line of sending. If the
-   relay stalls on a query until closing, a round that falls due meanwhile is lost, which is an
-   exception to rule 4. Leave a few hours between the last round and closing.
 9. **Should a journal that has lost its end stop the vote?** Here it can't be told from a crash's
    unfinished write. The ballots in the lost part stop counting, `status` doesn't say so, and their
    mail isn't read again from filed/. The same goes for restoring an older copy between runs. The
@@ -41,7 +38,7 @@
 1. My home's weight counts at most once on each motion, however many of us own it.
 2. My own ballot overrides my proxy, whichever came first.
 3. A circle of proxies casts no vote.
-4. Whether I'm reminded never depends on which way anyone votes.
+4. Whether I'm reminded never depends on which way anyone votes, even if the relay stalls.
 5. Reminders stay within their limits, and go only where an answer would help a motion that's short.
 6. My latest answer that arrived before closing is the one that counts, even if the program crashed,
    and nothing changes the count after closing.
@@ -86,7 +83,10 @@
   after 1, 12 and 72 hours, and then it's left to the secretary. A reply makes its address the one
   to use. A query's bounce moves only queries on, or it could change who is reminded. Queries do
   skip the addresses that other letters have bounced from.
-- Receipts go out first, then ballots, reminders and queries.
+- Receipts go out first, then ballots, reminders and queries. Queries have connections of their own,
+  so a letter that falls due later doesn't wait for them. Up to eight of each kind are open at once.
+- While `run --once` waits on a query it works as `run` does: it reads the inbox, sends what falls
+  due, and closes the vote if it's time.
 - A letter that the relay puts off is retried after 5 minutes, and then at doubling intervals. The
   sixth deferral counts as a bounce. A relay that's down counts against nobody.
 - After a crash or a lost confirmation, a ballot, receipt or query may be sent twice. A reminder may

@@ -80,8 +80,8 @@ was saved in it, and say nothing of a call that stops the program with a panic.
 **Reminders ignore how people vote (4).** Take two votes in which the same things happen, except
 that the ballots have other choices, and so other owners are queried. Whatever becomes of those
 queries, both votes pick the same owners in every round, and at any moment have the same reminders,
-ballots and receipts due. The proof stops at what's due: a relay that stalls on a query can still
-delay a reminder that falls due meanwhile, even until it's too late to send.
+ballots and receipts due. The proof stops at what's due. That those letters go out on time,
+whatever the relay does with a query, is only tested.
 
 **Reminders keep their limits (5).**
 - Over a whole vote, no more go out than the plan allows, in all or to one owner. A reminder counts

@@ -1,6 +1,6 @@
 // Decides which letters should go out. There's no queue: it's worked out afresh from the vote, so a
 // letter that has lost its point is never sent.
-import ./count { Count }
+import ./count
 import ./post { Letter }
 import ./reminder_limits
 import ./reminders
@@ -9,19 +9,32 @@ import ./vote { Dispute, Event, Round, Vote }
 // An automatic responder that doesn't say that it is one would answer our receipts forever.
 const max_refusals_in_a_row = 3
 
-// Returns the events to save before asking which letters are due.
-pub fn updates(vote: Vote, counts: [Count], now: Moment) -> List<Event> {
-  claim every at, event in result {
-    event is :disputed(_) or (event is :round(_) and at == result.size - 1)
+// Whether there are queries depends on how people vote. So they're sent by a task of their own,
+// and no other letter ever waits for one.
+pub type Lane = queries | others
+
+// Returns the events to save before asking which of a lane's letters are due.
+pub fn updates(vote: Vote, lane: Lane, now: Moment) -> List<Event> {
+  claim every event in result {
+    if lane is :queries { event is :disputed(_) } else { event is :round(_) and result.size == 1 }
   }
 
   claim reminder_limits.may_follow(vote, result)
   claim every round: Round {
-    result.has(:round(round)) == (vote.is_open_at(now) and reminders.next_round(vote, now) == round)
+    result.has(:round(round))
+      == (lane is :others and vote.is_open_at(now) and reminders.next_round(vote, now) == round)
   }
 
-  var events = List<Event>()
-  if not vote.is_open_at(now) { return events }
+  if not vote.is_open_at(now) { return [] }
+  match lane {
+    :queries => changed_disputes(vote).map(dispute => Event.disputed(dispute))
+    :others => [:round(reminders.next_round(vote, now) else return [])]
+  }
+}
+
+fn changed_disputes(vote: Vote) -> List<Dispute> {
+  counts = vote.counts()
+  var disputes = List<Dispute>()
   for home in 0..vote.plan.roll.homes.size {
     motions = count.disputed_motions(counts, home)
     has_changed = if vote.latest_dispute_by_home.get(home) is some(index) {
@@ -30,24 +43,26 @@ pub fn updates(vote: Vote, counts: [Count], now: Moment) -> List<Event> {
       not motions.is_empty()
     }
 
-    if has_changed { events.push(:disputed(Dispute { home, motions })) }
+    if has_changed { disputes.push(Dispute { home, motions }) }
   }
 
-  if reminders.next_round(vote, now) is some(round) { events.push(:round(round)) }
-  events
+  disputes
 }
 
-// Returns the letters to try now, the most urgent first. Queries come last, so that one that stalls
-// doesn't hold up a reminder.
-pub fn due_letters(vote: Vote, now: Moment) -> List<Letter> {
-  claim result.filter(letter => letter.topic is not :query(_)) == due_before_queries(vote, now)
-
-  var letters = due_before_queries(vote, now)
-  if vote.is_open_at(now) {
-    letters.append(queries(vote).filter(letter => vote.query_post.is_due(letter, now)))
+// Returns a lane's letters to try now, the most urgent first.
+pub fn due_letters(vote: Vote, lane: Lane, now: Moment) -> List<Letter> {
+  claim if lane is :others {
+    result == due_before_queries(vote, now)
+  } else {
+    every letter in result { letter.topic is :query(_) }
   }
 
-  letters
+  if lane is :others { return due_before_queries(vote, now) }
+  if not vote.is_open_at(now) { return [] }
+
+  // Queries come last, in case the relay will take only so many letters.
+  due = queries(vote).filter(letter => vote.query_post.is_due(letter, now))
+  if due.is_empty() or due_before_queries(vote, now).is_empty() { due } else { [] }
 }
 
 pub fn due_before_queries(vote: Vote, now: Moment) -> List<Letter> {

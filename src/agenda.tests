@@ -64,8 +64,13 @@ fn say(edit state: Vote, owner: Size, said: Instruction, now: Moment) {
 }
 
 fn send(edit state: Vote, now: Moment, fates: Fates) -> List<Tried> {
-  for event in updates(state, state.counts(), now) { state.apply(event) }
-  due = due_letters(state, now).map(letter => {
+  others = send_lane(edit state, :others, now, fates)
+  others + send_lane(edit state, :queries, now, fates)
+}
+
+fn send_lane(edit state: Vote, lane: Lane, now: Moment, fates: Fates) -> List<Tried> {
+  for event in updates(state, lane, now) { state.apply(event) }
+  due = due_letters(state, lane, now).map(letter => {
     address = state.post_for(letter).mailboxes[letter.owner].address() else panic("it's due")
     fate = match letter.topic {
       :reminder(_) => fates.reminder
@@ -135,4 +140,10 @@ test "co-owners are still reminded after their queries have used up every addres
   expect tried.count(each => each.attempt.letter == Letter { owner: ann, topic: :query(0) }) == 4
   expect reminded(tried) == reminded(play(steps, 99, 9, true))
   expect reminded(tried).count(owner => owner == ann or owner == bo) == 3
+}
+
+test "a query waits until the other letters have had their try" {
+  tried = play([:co_owners, :send(0, Fates { other: :not_sent }), :send(0, Fates {})], 0, 0, false)
+  expect tried.last_items(6).map(each => each.attempt.letter.topic)
+    == [:receipt(0), :receipt(1), :receipt(0), :receipt(1), :query(0), :query(0)]
 }

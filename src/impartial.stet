@@ -47,6 +47,7 @@ spec fn is_alike_event(a: Event, b: Event) -> Bool {
 spec fn is_alike(a: Vote, b: Vote) -> Bool {
   identical(a.plan, b.plan)
     and identical(a.post, b.post)
+    and a.revision == b.revision
     and a.rounds == b.rounds
     and a.is_closed == b.is_closed
     and a.answers.size == b.answers.size

@@ -902,3 +902,35 @@ test "whatever the relay does with a query, other letters go out on time" (
     }
   })
 }
+
+test "a run that's waiting on a query lets a slow reminder finish, and obeys a signal"
+    with scenarios {
+  with_elm_vote(10s, 1h, _ => {
+    run_once()
+    FrontRelay.change(Habits { query_hold: 20s, query_ending: :defer })
+    for words in ["ann roof:yes", "bo roof:no"] { _ = succeed("record v {words}") }
+    process = start_command("run v --once")
+    wait(5s)
+    if each(true, false) {
+      process.signal(:term)
+      expect process.wait_for_exit(9s) == 143
+    } else {
+      set_peer("smtp", :slow(18s))
+      expect process.wait_for_exit(2m) == 0 and reminded("") == 3
+      expect read_file("v/journal") is some(text) and not text.contains(`"unknown"`)
+    }
+  })
+}
+
+test "whatever fails, co-owners are queried, and no reminder is repeated" with scenarios {
+  with_vote(() => {
+    run_once()
+    for words in ["ann roof:yes", "bo roof:no"] { _ = succeed("record v {words}") }
+    wait(10h)
+    _ = simulate(() => run_command("run v --once"))
+    wait(1h)
+    expect run_command("run v --once").exit_code == 0
+    expect ["ann@x.test", "bo@x.test"].all(address => letters_to(address, "question").size > 0)
+    expect reminded("ed@x.test") <= 1 and reminded("di@x.test") <= 1 and reminded("") <= 2
+  })
+}

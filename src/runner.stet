@@ -1,9 +1,11 @@
-// Keeps a vote going. One task reads the inbox and closes the vote, while another sends letters, so
-// a slow or broken relay never holds up a ballot or the results.
+// Keeps a vote going. One task reads the inbox and closes the vote, one sends queries, and one
+// sends the other letters. So a slow or broken relay never holds up a ballot or the results, and a
+// query holds up nothing.
 import io
 import sockets
 import tasks
 import server/mail
+import ./agenda { Lane }
 import ./inbox
 import ./journal { Journal }
 import ./report
@@ -16,6 +18,20 @@ const longest_pause = 5m
 
 // Mail that arrived just before closing gets this long to appear in the inbox.
 const settling_time = 3s
+
+// Tells tasks to stop at their next pause. To cancel them could lose a reminder that's on its way.
+shared port Shift = Progress { end, has_ended }
+
+type Progress { is_over: Bool = false }
+
+const shift_ended = tasks.Notify.new()
+
+fn Progress.has_ended(self) -> Bool { @is_over }
+
+fn Progress.end(edit self) {
+  @is_over = true
+  shift_ended.wake_all()
+}
 
 // Runs until the vote has closed, or with `is_once` until nothing is due. Returns what to print.
 pub fn run(folder: Path, is_once: Bool) -> Text {
@@ -40,30 +56,72 @@ pub fn run(folder: Path, is_once: Bool) -> Text {
 fn work(edit saved: Journal, folder: Path, relay: mail.Relay, is_once: Bool) {
   // The mail that's waiting comes first, or someone who has answered might be reminded.
   catch_up(edit saved, folder)
-  if is_once { return sender.send_due(edit saved, relay) }
-  _ = tasks.all(() => keep_reading(edit saved, folder), () => keep_sending(folder, relay))
+  if is_once { return work_once(edit saved, folder, relay) }
+  with Shift = Progress {} {
+    _ = tasks.all(
+      () => keep_reading(edit saved, folder),
+      () => keep_sending(folder, relay, :queries),
+      () => keep_sending(folder, relay, :others),
+    )
+  }
 }
 
-fn keep_reading(edit saved: Journal, folder: Path) {
-  while not saved.vote.is_closed and tasks.sleep(poll_interval) is :woke {
+fn work_once(edit saved: Journal, folder: Path, relay: mail.Relay) {
+  var trouble: RelayDown? = none
+  while not tasks.is_canceled() {
+    sender.send_due(edit saved, relay, :others)
+    if trouble is some(down) { fail down }
+    if sender.find_due(edit saved, :queries, Clock.now()).is_empty() { return }
+    trouble = send_queries_once(edit saved, folder, relay)
     catch_up(edit saved, folder)
   }
 }
 
-// Ends once the last receipts have had a try.
-fn keep_sending(folder: Path, relay: mail.Relay) {
+// No other run can start while this one waits on a query, so the rest of the work goes on here.
+fn send_queries_once(edit saved: Journal, folder: Path, relay: mail.Relay) -> RelayDown? {
+  with Shift = Progress {} {
+    (_, trouble, _) = tasks.all(
+      () => keep_reading(edit saved, folder),
+      () => {
+        var own = Journal.open(folder)
+        down = try_sending(edit own, relay, :queries)
+        Shift.end()
+        down
+      },
+      () => keep_sending(folder, relay, :others),
+    )
+
+    trouble
+  }
+}
+
+// Returns whether to go on after the pause.
+fn rest(pause: Duration) -> Bool {
+  not shift_ended.wait_until(pause, () => Shift.has_ended()) and not tasks.is_canceled()
+}
+
+fn keep_reading(edit saved: Journal, folder: Path) {
+  while not saved.vote.is_closed and rest(poll_interval) { catch_up(edit saved, folder) }
+}
+
+// Ends once the last receipts have had a try, or with the shift.
+fn keep_sending(folder: Path, relay: mail.Relay, lane: Lane) {
   var saved = Journal.open(folder), pause = poll_interval
   loop {
-    pause = {
-      sender.send_due(edit saved, relay)
-      poll_interval
-    } catch RelayDown(down) {
+    if try_sending(edit saved, relay, lane) is some(down) {
       Log.line("letters are waiting for the relay: {down.reason}")
-      min(pause * 2, longest_pause)
+      pause = min(pause * 2, longest_pause)
+    } else {
+      pause = poll_interval
     }
 
-    if saved.vote.is_closed or tasks.sleep(pause) is not :woke { return }
+    if saved.vote.is_closed or not rest(pause) { return }
   }
+}
+
+fn try_sending(edit saved: Journal, relay: mail.Relay, lane: Lane) -> RelayDown? {
+  sender.send_due(edit saved, relay, lane) catch RelayDown(down) { return down }
+  none
 }
 
 // Takes in the mail, and closes the vote if it's time.

@@ -4,8 +4,7 @@ import settings
 import smtp
 import tasks
 import server/mail
-import ./agenda
-import ./count { Count }
+import ./agenda { Lane }
 import ./instructions { printable }
 import ./journal { Journal }
 import ./letters
@@ -27,20 +26,24 @@ pub fn relay_from_settings() -> mail.Relay {
 // Returns a value that nobody can guess, for an owner's code or an attempt's id.
 pub fn new_token() -> Text { codec.hex(Random.bytes(10)) }
 
-// Goes on until nothing is due, or the task is canceled.
-pub fn send_due(edit saved: Journal, relay: mail.Relay) {
+// Brings the vote up to date, and returns the letters of a lane to try now.
+pub fn find_due(edit saved: Journal, lane: Lane, now: Moment) -> List<Letter> {
+  saved.change(vote => agenda.updates(vote, lane, now))
+  agenda.due_letters(saved.vote, lane, now)
+}
+
+// Goes on until nothing in the lane is due, or the task is canceled.
+pub fn send_due(edit saved: Journal, relay: mail.Relay, lane: Lane) {
   while not tasks.is_canceled() {
     now = Clock.now()
-    var counts = List<Count>()
-    saved.change(vote => {
-      counts = vote.counts()
-      agenda.updates(vote, counts, now)
-    })
-
-    due = agenda.due_letters(saved.vote, now)
+    due = find_due(edit saved, lane, now)
     if due.is_empty() { return }
 
-    survey = letters.Survey { counts, prospects: reminders.prospects(saved.vote) }
+    survey = letters.Survey {
+      counts: saved.vote.counts(),
+      prospects: reminders.prospects(saved.vote),
+    }
+
     basis = basis_of(saved.vote, now)
     for batch in due.chunks(connections) {
       attempts = start_attempts(edit saved, batch, basis)

@@ -36,8 +36,9 @@ pub Event is Json { is_saved = true }
 pub data Opening { plan: Plan, codes: List<Text> }
 pub Opening is Json { is_saved = true }
 
-// `revision` counts the events that may change which letters are wanted. `filed` names the emails
-// that are in `answers` or `set_aside`.
+// `revision` counts the events that may put a list of letters out of date. It leaves out disputes,
+// which are saved by the task that sends queries, and mustn't disturb any other. `filed` names the
+// emails that are in `answers` or `set_aside`.
 //
 // Whether owners are queried depends on which way they vote. So queries are tracked in
 // `query_post`, where their bounces can't affect a reminder, and every other letter in `post`.
@@ -191,7 +192,7 @@ pub fn Vote.apply(edit self, take event: Event) {
     }
   }
 
-  if event is not :attempted(_) | :delivery(_, _, _) { @revision += 1 }
+  if event is not :attempted(_) | :delivery(_, _, _) | :disputed(_) { @revision += 1 }
   match take event {
     :answered(answer) => @add_answer(answer)
     :set_aside(file, reason) => {
