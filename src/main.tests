@@ -934,3 +934,73 @@ test "whatever fails, co-owners are queried, and no reminder is repeated" with s
     expect reminded("ed@x.test") <= 1 and reminded("di@x.test") <= 1 and reminded("") <= 2
   })
 }
+
+fn with_old_vote(scene: fn()) {
+  with_files(() => {
+    write_file("v/journal", "{samples.old_journal.join("\n")}\n")
+    scene()
+  })
+}
+
+const new_ballot = "Cy Park will get a new ballot. Earlier letters can no longer be answered.\n"
+
+// The old vote's status, with the rest of the budget's row, and what follows the reminders.
+fn old_status(budget: Str, rest: Str) -> Text {
+  """
+    Elm vote: closes at 2040-03-01T17:00:00-05:00
+
+    Motion  Taking part  Needed
+    budget       {budget}
+    roof         3 of 5       3  has its quorum
+
+    Reminders sent: 0 of 0
+    {rest}
+    """
+}
+
+const cy_was_refused = "\nOwners whose last reply wasn't counted:\n  Cy Park (cy): filed/"
+
+test "the secretary is warned of a stranger's vote, and can cancel it" with scenarios {
+  with_old_vote(() => {
+    expect succeed("address v cy cy@example.com")
+      == "{new_ballot}Replies from removed addresses: 1. Add --cancel if they weren't the owner's.\n"
+    expect succeed("status v") == old_status("3 of 5       3  has its quorum", "")
+    expect succeed("address v cy cy@example.com --cancel") == "{new_ballot}Replies cancelled: 1.\n"
+    expect succeed("status v")
+      == old_status("0 of 5       3  short by 3", "{cy_was_refused}a95462fde0d8f6f617ef.eml\n")
+    expect succeed("address v cy cy@example.com --cancel") == "{new_ballot}Replies cancelled: 0.\n"
+
+    run_once()
+    letter = letters_to("cy@example.com", "reply NOT counted")[0]
+    expect letter.body.contains("because the secretary cancelled it.")
+    expect letter.body.contains("budget - you haven't voted\n  roof - you voted no\n")
+
+    scenarios.move_clock(24h * 365 * 14)
+    expect refusal("address v cy --cancel") == "the vote has closed"
+    expect answers_at_closing() == ["roof: no", "not counted, because the secretary cancelled it"]
+    expect succeed("results v").contains("""
+      2 Elm (weight 3)
+        budget: ABSENT
+          Cy Park (cy): no vote
+        roof: NO
+      """)
+  })
+}
+
+test "a reply from an address that's kept isn't cancelled, whatever its case" with scenarios {
+  with_old_vote(() => {
+    expect succeed("address v cy cy@example.com CY@typo.example.com --cancel")
+      == "{new_ballot}Replies cancelled: 0.\n"
+  })
+}
+
+test "a stranger's reply that's waiting in the inbox is cancelled too" with scenarios {
+  with_old_vote(() => {
+    write_file(
+      "v/inbox/new/2",
+      "From: cy@typo.example.com\nSubject: Re: Elm vote: ballot for Cy Park [vote-8b7a9c1ec1e24bdd9e02]\nMessage-ID: <2@example.com>\n\nproxy: ann\n",
+    )
+    expect succeed("address v cy cy@example.com --cancel") == "{new_ballot}Replies cancelled: 2.\n"
+    expect succeed("status v").contains("budget       0 of 5")
+  })
+}

@@ -77,3 +77,13 @@ pub fn bounce_of(message_id: Str) -> Text {
     --b--
     """
 }
+
+// A journal from before replies could be cancelled. Cy voted no on the roof on paper, and then
+// cy@typo.example.com voted yes on both motions.
+pub const old_journal: List<Text> = [
+  `5d6b5b37 0 {"plan":{"title":"Elm vote","sender":"vote@example.com","opened":"2027-01-09T10:50:39.719451Z","closes":"2040-03-01T22:00:00.000Z","utc_offset":-300,"motions":[{"id":"budget","text":"Adopt the budget.","quorum":{"at_least":{"numerator":500000,"denominator":1000000}},"approval":{"more_than":{"numerator":1,"denominator":2}}},{"id":"roof","text":"Replace the roof.","quorum":{"at_least":{"numerator":500000,"denominator":1000000}},"approval":{"more_than":{"numerator":1,"denominator":2}}}],"reminders":{"total":0,"per_owner":0,"rounds":[]},"roll":{"homes":[{"name":"1 Elm","weight":2,"owners":[0]},{"name":"2 Elm","weight":3,"owners":[1]}],"owners":[{"id":"ann","name":"Ann Lee","addresses":["ann@example.com"]},{"id":"cy","name":"Cy Park","addresses":["cy@typo.example.com"]}]}},"codes":["d02066154e5f40ed05d0","8b7a9c1ec1e24bdd9e02"]}`,
+  `fe8bffdd 847 [{"answered":{"owner":1,"source":"paper","arrived":"2027-01-09T10:50:39.721933Z","dated":"2027-01-09T10:50:39.721933Z","content":{"accepted":[{"ballot":[1,"no"]}]}}}]`,
+  `ffc6bfbf 1027 [{"answered":{"owner":1,"source":{"email":["a95462fde0d8f6f617ef.eml","cy@typo.example.com"]},"arrived":"2027-01-09T10:50:40.822794Z","dated":"2027-01-09T10:50:40.822794Z","content":{"accepted":[{"ballot":[0,"yes"]},{"ballot":[1,"yes"]}]}}}]`,
+  `1241d77f 1283 [{"attempted":{"id":"a07c161e4a663d44bbc7","letter":{"owner":1,"topic":{"receipt":1}},"address":"cy@typo.example.com","at":"2027-01-09T10:50:40.825498Z"}},{"attempted":{"id":"192ba4be664987cfc901","letter":{"owner":0,"topic":{"ballot":0}},"address":"ann@example.com","at":"2027-01-09T10:50:40.825498Z"}},{"attempted":{"id":"02d51476669687f04bb0","letter":{"owner":1,"topic":{"ballot":0}},"address":"cy@typo.example.com","at":"2027-01-09T10:50:40.825498Z"}}]`,
+  `b726196d 1755 [{"delivery":["a07c161e4a663d44bbc7","accepted","2027-01-09T10:50:40.825709Z"]},{"delivery":["192ba4be664987cfc901","accepted","2027-01-09T10:50:40.825709Z"]},{"delivery":["02d51476669687f04bb0","accepted","2027-01-09T10:50:40.825709Z"]}]`,
+]
