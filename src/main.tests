@@ -1004,3 +1004,73 @@ test "a stranger's reply that's waiting in the inbox is cancelled too" with scen
     expect succeed("status v").contains("budget       0 of 5")
   })
 }
+
+type Host = home | work
+type Saying = ballot(count.Choice) | withdraw | proxy_to_di
+
+// Ed's emails answer his latest ballot. Di votes yes on the roof, from an address that isn't his.
+type Deed =
+  | email(Host, Saying)
+  | paper(Saying)
+  | addresses(keeps_home: Bool, keeps_work: Bool, cancels: Bool)
+
+type Deeds = List<Deed> where it.size <= 6
+
+fn Saying.line(self) -> Text {
+  match self {
+    :ballot(choice) => "roof:{choice.name}"
+    :withdraw => "roof:withdraw"
+    :proxy_to_di => "proxy:di"
+  }
+}
+
+test "the count is as if cancelled replies had never come, and no other is touched" (deeds: Deeds)
+    with scenarios {
+  with_vote(() => {
+    _ = succeed("address v ed ed@home.test ed@work.test")
+    run_once()
+    reply("di@x.test", "roof: yes")
+    var hosts: List<Host> = [:home, :work], standing = List<(Host?, Saying)>()
+    for deed in deeds + [:addresses(false, true, true)] {
+      wait(1s)
+      match deed {
+        :email(host, saying) => {
+          subject = letters_to("", "ballot for Ed Wu").last()?.header("subject") else ""
+          deliver("From: ED@{host.name}.test\nSubject: Re: {subject}\n\n{saying.line()}")
+          if hosts.has(host) { standing.push((host, saying)) }
+        }
+        :paper(saying) => {
+          _ = succeed("record v ed {saying.line()}")
+          standing.push((none, saying))
+        }
+        :addresses(keeps_home, keeps_work, cancels) => {
+          hosts = Host.all.filter(host => if host is :home { keeps_home } else { keeps_work })
+          kept = standing.filter(((from, _)) => from.map(host => hosts.has(host)) else true)
+          removed = standing.size - kept.size
+          words = hosts.map(host => " ed@{host.name}.test").join("")
+          if cancels {
+            expect succeed("address v ed{words} --cancel").ends_with("cancelled: {removed}.\n")
+            standing = kept
+          } else {
+            warning = succeed("address v ed{words}").lines().get(1) else ""
+            expect warning.contains("addresses: {removed}. ") == (removed > 0)
+            expect warning.is_empty() == (removed == 0)
+          }
+
+          run_once()
+        }
+      }
+    }
+
+    sayings = standing.map(((_, saying)) => saying)
+    voice = match sayings.last_where(saying => saying is not :proxy_to_di) {
+      some(:ballot(choice)) => choice.name.upper_ascii()
+      else => if sayings.has(:proxy_to_di) { "YES" } else { "ABSENT" }
+    }
+
+    expect answers_at_closing().count(line => not line.starts_with("not counted"))
+      == standing.size + 1
+    expect succeed("results v").contains("  roof: {voice}\n    Ed Wu (ed)")
+    expect succeed("results v").contains("  roof: YES\n    Di Ross (di)")
+  })
+}
