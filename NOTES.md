@@ -18,9 +18,6 @@
 5. **May two owners share an email address?** Here they may. Each then sees the other's code, and
    could answer for them, which is an exception to rule 7. To rule that out, give one of them
    another address, or none.
-6. **Should correcting an address cancel the votes that came from the old one?** Here it doesn't,
-   since most changes aren't of that kind. So a stranger who got the ballot keeps their vote until
-   the owner, who is sent the receipt, changes it. `address` could take an option to cancel them.
 7. **Should a relay's sending limit count against an owner's addresses?** Here it does, as any
    deferral does. If the limit holds a ballot back for about four days, every address is given up
    on, and the secretary has to enter it again. The other choice is to keep trying until closing.
@@ -41,11 +38,12 @@
 4. Whether I'm reminded never depends on which way anyone votes, even if the relay stalls.
 5. Reminders stay within their limits, and go only where an answer would help a motion that's short.
 6. My latest answer that arrived before closing is the one that counts, even if the program crashed,
-   and nothing changes the count after closing.
+   unless the secretary cancels it. Nothing changes the count after closing.
 7. Only I can answer for me, apart from the secretary entering my paper ballot.
 8. If a line of my reply looks like an answer, either it's counted, or none of my reply is and I'm
    told.
 9. Other prose, and the letter that I quote, never cost me my vote.
+10. A cancelled reply counts for nothing, and cancelling touches no other answer.
 
 ## Other rules
 
@@ -71,6 +69,8 @@
   that's struck out by a tag is skipped, but text that's struck out or hidden by a style is read.
 - A reply needs both the code in its subject and a From address that's on the roll for that owner.
   Mail with no known code is set aside for the secretary. Automatic replies are filed and ignored.
+- Letters, the status and the traces treat a cancelled reply like one that was refused for its
+  address. Putting the address back doesn't bring the reply back.
 - A message that's delivered twice counts once, if it has a Message-ID.
 - The vote is closed three seconds after its closing time, or at the next `run`. Late mail that's
   waiting then is refused with a notice. After that the inbox isn't read.

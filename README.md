@@ -22,12 +22,18 @@ on the motions that are still short. At closing it writes the results, with a tr
 | `open FOLDER --plan FILE --roll FILE` | Starts a vote. The motions, homes and weights are fixed from here on. |
 | `run FOLDER` | Sends and reads mail until closing, then writes FOLDER/results.txt. It can be stopped and started again. With `--once`, as from cron, it does what's due and stops. |
 | `record FOLDER OWNER LINES...` | Enters a paper ballot or proxy, before closing. Add `--signed TIME` if the owner may have emailed since. |
-| `address FOLDER OWNER [EMAILS...]` | Replaces an owner's addresses. They get a new ballot, and their latest receipt and any open query again. The old ballot stops working, but replies that have already arrived still count. |
+| `address FOLDER OWNER [EMAILS...]` | Replaces an owner's addresses. They get a new ballot, and their latest receipt and any open query again. The old ballot stops working, but replies that have already arrived still count, unless you add `--cancel`. |
 | `status FOLDER` | Shows participation and what needs the secretary, but not which way anyone voted. |
 | `results FOLDER` | Prints the results and traces, once `run` has closed the vote. |
 
 The other commands work while `run` is running. The exit code is 1 for a refusal, 2 for a bad
 option, setting or file access, and 3 if `run --once` couldn't use the relay.
+
+**If a ballot went to the wrong person,** correct the address with `address --cancel`. That cancels
+each of the owner's accepted emails from an address that isn't in the new list, including mail
+that's still in the inbox, and addresses that were removed earlier. Whatever they replaced stands
+again. Paper is never cancelled. Cancelling is final, and is refused after closing. Without the
+option, `address` says how many replies it would have cancelled, if any.
 
 **The roll** ([example](example/roll.csv)) has a row for each owner of each home. An owner may have
 several addresses, in the order to try them, or none.
@@ -96,8 +102,9 @@ whatever the relay does with a query, is only tested.
 - What's counted for an owner, on each motion and for their proxy, is their accepted answer with the
   latest date. In a tie it's the one that was taken in later. Without one, they have no ballot or
   proxy.
-- An answer that arrived before the closing time is kept as it is, unless the vote has been closed.
-  No other answer changes a ballot or a proxy, nor does a refused one, and closing is final.
+- An answer that arrived before the closing time is kept as it is, unless the vote has been closed,
+  or until it's cancelled. No other answer changes a ballot or a proxy, nor does a refused one, and
+  closing is final.
 - Mail is filed only after the step that records it has succeeded. `run` closes the vote only after
   a reading of the inbox that began at or after the closing time.
 - Finding all the mail, dating it, spotting a second delivery, reading it before an address is
@@ -119,6 +126,11 @@ whatever the relay does with a query, is only tested.
 answer is in it, nothing else is, and none of their other lines looks like one. Which lines are the
 owner's, how one reads, whom a proxy names, what looks like an answer, and telling the owner of a
 refusal are only tested.
+
+**A cancelled reply counts for nothing (10).** Cancelling refuses exactly the owner's accepted emails
+from addresses that they no longer have, and leaves every other answer as it was. What's counted is
+then the latest of those that are left. After closing it changes nothing. That `address` cancels
+just when it's asked to, and the numbers that it prints, are only tested.
 
 **A corrected address starts afresh.** Nothing that happened at an owner's old addresses holds back
 a ballot, receipt or query from their new ones. That those letters then go out is only tested.

@@ -6,8 +6,10 @@
 import ./agenda
 import ./ballot_box { Word, last_on }
 import ./instructions { Instruction, Subject }
+import ./last_word { last_word }
+import ./post { Mailbox }
 import ./reminders
-import ./vote { Answer, Content, Event, Vote }
+import ./vote { Answer, Content, Event, Vote, after_cancelling }
 
 // Turns every choice into the same one.
 spec fn blinded(instruction: Instruction) -> Instruction {
@@ -39,6 +41,10 @@ spec fn is_alike_answer(a: Answer, b: Answer) -> Bool {
     }
 }
 
+spec fn is_alike_answers(a: [Answer], b: [Answer]) -> Bool {
+  a.size == b.size and every at in 0..a.size { is_alike_answer(a[at], b[at]) }
+}
+
 spec fn is_alike_event(a: Event, b: Event) -> Bool {
   if a is :answered(x) and b is :answered(y) { is_alike_answer(x, y) } else { a == b }
 }
@@ -50,16 +56,7 @@ spec fn is_alike(a: Vote, b: Vote) -> Bool {
     and a.revision == b.revision
     and a.rounds == b.rounds
     and a.is_closed == b.is_closed
-    and a.answers.size == b.answers.size
-    and (every at, answer in a.answers {
-      answer.owner == b.answers[at].owner
-        and (answer.content is :accepted(_)) == (b.answers[at].content is :accepted(_))
-    })
-    and every owner: Size {
-      every subject: Subject {
-        is_alike_word(a.box.word(owner, subject), b.box.word(owner, subject))
-      }
-    }
+    and is_alike_answers(a.answers, b.answers)
 }
 
 // These are the events that may happen in just one of the votes.
@@ -77,8 +74,16 @@ pub proof fn begin_alike(vote: Vote) { claim is_alike(vote, vote) }
 pub fn choices_leave_votes_alike(edit a: Vote, edit b: Vote, in_a: Event, in_b: Event) {
   claim if is_alike(old a, old b) and is_alike_event(in_a, in_b) { is_alike(a, b) }
 
+  spec is_given = is_alike(a, b) and is_alike_event(in_a, in_b)
   a.apply(in_a)
   b.apply(in_b)
+  prove if is_given { identical(a.post, b.post) } by { cases in_a }
+  prove if is_given and in_a is :answered(_) { is_alike_answers(a.answers, b.answers) }
+  if in_a is :cancelled(owner, _) and a.post.mailboxes.get(owner) is some(mailbox) {
+    prove if is_given { is_alike_answers(a.answers, b.answers) } by {
+      cancelling_is_alike((old a).answers, (old b).answers, owner, mailbox)
+    }
+  }
 }
 
 pub fn queries_leave_votes_alike(edit a: Vote, b: Vote, event: Event) {
@@ -94,17 +99,34 @@ pub proof fn alike_votes_remind_alike(a: Vote, b: Vote, now: Moment) {
   claim agenda.due_before_queries(a, now) == agenda.due_before_queries(b, now)
 
   prove every owner, holder in a.box.holders { holder == b.box.holders[owner] } by {
+    last_words_are_alike(a.answers, b.answers, owner, :proxy)
     prove is_alike_word(a.box.word(owner, :proxy), b.box.word(owner, :proxy))
   }
 
   prove every motion, ballots in a.box.ballots {
     every owner, ballot in ballots { (ballot is none) == (b.box.ballots[motion][owner] is none) }
   } by {
+    last_words_are_alike(a.answers, b.answers, owner, :motion(motion))
     prove is_alike_word(a.box.word(owner, :motion(motion)), b.box.word(owner, :motion(motion)))
   }
 
   reminders.choices_are_ignored(a, b, now)
   prove agenda.verdicts(a) == agenda.verdicts(b)
+}
+
+proof fn cancelling_is_alike(a: [Answer], b: [Answer], owner: Size, mailbox: Mailbox) {
+  require is_alike_answers(a, b)
+  claim is_alike_answers(after_cancelling(a, owner, mailbox), after_cancelling(b, owner, mailbox))
+}
+
+proof fn last_words_are_alike(a: [Answer], b: [Answer], owner: Size, subject: Subject) {
+  require is_alike_answers(a, b)
+  claim is_alike_word(last_word(a, owner, subject), last_word(b, owner, subject))
+
+  if a.size > 0 {
+    last_words_are_alike(a[..a.size - 1], b[..b.size - 1], owner, subject)
+    prove is_alike_answer(a[a.size - 1], b[b.size - 1])
+  }
 }
 
 proof fn last_is_alike(subject: Subject, a: [Instruction], b: [Instruction]) {

@@ -13,17 +13,18 @@ import ./results
 import ./roll { Invalid, Roll }
 import ./runner
 import ./sender { RelayDown }
-import ./vote { Answer, Opening, Vote }
+import ./vote { Answer, Event, Opening, Vote }
 
 // Runs a homeowners' written vote.
 data Options { command: Command }
 
 type Command =
-  | open(folder: cli.File, Open)  // start a vote in a new folder
-  | run(folder: cli.File, Run)  // send and read mail until closing
+  | open(folder: cli.File, Open)                                 // start a vote in a new folder
+  | run(folder: cli.File, Run)                                   // send and read mail until closing
   | record(folder: cli.File, owner: Text, lines: Lines, Record)  // enter a paper ballot or proxy
-  | address(folder: cli.File, owner: Text, emails: List<Text>)  // replace an owner's addresses
-  | status(folder: cli.File)  // show who has taken part
+  // replace an owner's addresses
+  | address(folder: cli.File, owner: Text, emails: List<Text>, Address)
+  | status(folder: cli.File)   // show who has taken part
   | results(folder: cli.File)  // show the results, with a trace for every home
 
 data Open {
@@ -39,11 +40,16 @@ data Record {
   signed: Moment?,  // when the owner signed it, if an email of theirs may be newer
 }
 
+data Address {
+  cancel: Bool,  // cancel their replies from any other address
+}
+
 type Lines = List<Text> where it.size > 0
 
 Options is cli.Cli { command as "COMMAND" }
 Open is cli.Cli
 Run is cli.Cli
+Address is cli.Cli
 Record is cli.Cli { signed as "--signed TIME" }
 
 fn open(folder: Path, files: Open) -> Text {
@@ -86,7 +92,7 @@ fn record(folder: Path, name: Str, lines: [Text], signed: Moment?) -> Text {
   "Recorded for {saved.vote.plan.roll.owners[owner].name}.\n"
 }
 
-fn readdress(folder: Path, name: Str, emails: [Text]) -> Text {
+fn readdress(folder: Path, name: Str, emails: [Text], cancels: Bool) -> Text {
   var saved = Journal.open(folder)
   owner = find_owner(saved.vote, name)
   addresses = emails.map(email => roll.parse_address(email))
@@ -97,13 +103,27 @@ fn readdress(folder: Path, name: Str, emails: [Text]) -> Text {
     inbox.take_in(edit saved, folder)
   }
 
+  var outside = 0
   saved.change(state => {
-    if not state.is_open_at(Clock.now()) { fail Invalid { message: "the vote has closed" } }
-    [:readdressed(owner, addresses, sender.new_token())]
+    now = Clock.now()
+    if not state.is_open_at(now) { fail Invalid { message: "the vote has closed" } }
+    outside = state.answers.count(answer => answer.is_from_outside(owner, addresses))
+    var events: List<Event> = [:readdressed(owner, addresses, sender.new_token())]
+    if cancels and outside > 0 { events.push(:cancelled(owner, now)) }
+    events
   })
 
   future = if addresses.is_empty() { "vote on paper" } else { "get a new ballot" }
-  "{saved.vote.plan.roll.owners[owner].name} will {future}. Earlier letters can no longer be answered.\n"
+  var text = "{saved.vote.plan.roll.owners[owner].name} will {future}. Earlier letters can no longer be answered.\n"
+  if cancels {
+    text.add("Replies cancelled: {outside}.\n")
+  } else if outside > 0 {
+    text.add(
+      "Replies from removed addresses: {outside}. Add --cancel if they weren't the owner's.\n"
+    )
+  }
+
+  text
 }
 
 fn show_results(folder: Path) -> Text {
@@ -122,7 +142,7 @@ fn perform(command: Command) -> Text {
     :open(folder, files) => open(folder.path(), files)
     :record(folder, owner, lines, paper) => record(folder.path(), owner, lines, paper.signed)
     :run(folder, how) => runner.run(folder.path(), how.once)
-    :address(folder, owner, emails) => readdress(folder.path(), owner, emails)
+    :address(folder, owner, emails, how) => readdress(folder.path(), owner, emails, how.cancel)
     :results(folder) => show_results(folder.path())
     :status(folder) => report.status(Journal.open(folder.path()).vote)
   }

@@ -6,13 +6,24 @@ import ./instructions { Instruction, Subject }
 import ./last_word { last_word }
 import ./plan { Plan }
 import ./reminder_limits
-import ./post { Attempt, Letter, Outcome, Post }
+import ./roll
+import ./post { Attempt, Letter, Mailbox, Outcome, Post }
 
 pub type Source = paper | email(file: Text, from: Text)
 pub type Content = accepted(List<Instruction>) | refused(reason: Text)
 
 // An answer that's known to come from this owner. `dated` is when they wrote it.
 pub data Answer { owner: Size, source: Source, arrived: Moment, dated: Moment, content: Content }
+
+pub const cancelled_reason = "the secretary cancelled it"
+
+// Returns whether this is an accepted email of the owner's that came from none of these addresses.
+pub fn Answer.is_from_outside(self, owner: Size, addresses: [Text]) -> Bool {
+  @owner == owner
+    and @content is :accepted(_)
+    and @source is :email(_, from)
+    and roll.find_address(addresses, from) is none
+}
 
 // The motions on which a home's owners disagree. With none, it says that they've settled it.
 pub data Dispute { home: Size, motions: List<Size> }
@@ -26,6 +37,7 @@ pub type Event =
   | disputed(Dispute)
   | round(Round)
   | readdressed(owner: Size, addresses: List<Text>, code: Text)
+  | cancelled(owner: Size, at: Moment)  // their replies from addresses that they no longer have
   | attempted(Attempt)
   | delivery(attempt: Text, outcome: Outcome, at: Moment)
   | closed
@@ -114,6 +126,18 @@ pub spec fn Vote.has_right_address(self, event: Event) -> Bool {
   }
 }
 
+// Cancelling refuses the owner's accepted emails from other addresses, and touches no other answer.
+pub spec fn after_cancelling(answers: [Answer], owner: Size, mailbox: Mailbox) -> [Answer] {
+  answers.map(answer => match (answer.source, answer.content) {
+    (:email(_, from), :accepted(_))
+      if answer.owner == owner and not mailbox.has_address(from) => Answer {
+        ..answer,
+        content: :refused(cancelled_reason),
+      }
+    else => answer
+  })
+}
+
 pub fn Vote.post_for(self, letter: Letter) -> read Post {
   from self
 
@@ -129,13 +153,16 @@ pub fn Vote.has_attempt(self, id: Str) -> Bool {
 }
 
 pub fn Vote.apply(edit self, take event: Event) {
-  // Only an answer that arrives in time changes a ballot or a proxy, and closing is final.
+  // Only an answer or a cancellation that comes in time changes a ballot or a proxy, and closing is
+  // final.
   claim identical(@box, old @box)
     or (old event is :answered(answer) and answer.arrived < @plan.closes and not old @is_closed)
+    or (old event is :cancelled(_, at) and at < @plan.closes and not old @is_closed)
   claim @is_closed == (old @is_closed or old event is :closed)
   claim identical(@plan, old @plan)
 
-  // An answer that arrives in time is kept as it is. No answer is ever made up, altered or lost.
+  // An answer that arrives in time is kept as it is. No answer is ever made up or lost, and only
+  // cancelling alters one.
   claim if old event is :answered(answer) {
     @answers.size == old @answers.size + 1
       and (old @answers).is_prefix_of(@answers)
@@ -144,6 +171,9 @@ pub fn Vote.apply(edit self, take event: Event) {
       } else {
         @answers.last()?.content is some(:refused(_))
       }
+  } else if old event is :cancelled(owner, at) and at < @plan.closes and not old @is_closed {
+    @post.mailboxes.get(owner) is some(mailbox)
+      and @answers == after_cancelling(old @answers, owner, mailbox)
   } else {
     @answers == old @answers
   }
@@ -174,7 +204,7 @@ pub fn Vote.apply(edit self, take event: Event) {
     }
 
   claim @rounds == if old event is :round(round) { old @rounds + [round] } else { old @rounds }
-  claim if old event is :disputed(_) { identical(@post, old @post) }
+  claim if old event is :disputed(_) | :cancelled(_, _) { identical(@post, old @post) }
 
   // A reminder counts as sent from when it's tried, and until that very try is known to have
   // failed.
@@ -208,6 +238,7 @@ pub fn Vote.apply(edit self, take event: Event) {
       @post.readdress(owner, addresses, code)
       @query_post.readdress(owner, addresses, code)
     }
+    :cancelled(owner, at) => if @is_open_at(at) { @cancel(owner) }
     :attempted(attempt) if attempt.letter.topic is :query(_) => @query_post.start(attempt)
     :attempted(attempt) => @post.start(attempt)
     :delivery(attempt, outcome, at) => @add_delivery(attempt, outcome, at)
@@ -251,6 +282,42 @@ fn Vote.add_answer(edit self, take answer: Answer) {
 
   if answer.source is :email(file, _) { @filed.add(file) }
   @answers.push(answer)
+}
+
+fn Vote.cancel(edit self, owner: Size) {
+  claim identical(self, Vote { ..old self, answers: @answers, box: @box })
+  claim owner < @post.mailboxes.size
+    and @answers == after_cancelling(old @answers, owner, @post.mailboxes[owner])
+
+  addresses = @post.mailboxes[owner].addresses
+  for edit answer in @answers {
+    if answer.is_from_outside(owner, addresses) { answer.content = :refused(cancelled_reason) }
+  }
+
+  // The box is filled afresh, so that whatever those replies replaced stands again.
+  @box = box_of(@plan, @answers)
+}
+
+fn box_of(plan: Plan, answers: [Answer]) -> BallotBox {
+  claim result.ballots.size == plan.motions.size and result.holders.size == plan.roll.owners.size
+  claim every owner: Size {
+    every subject: Subject {
+      result.word(owner, subject) == last_word(answers, owner, subject)
+    }
+  }
+
+  var box = BallotBox.new(plan.motions.size, plan.roll.owners.size)
+  for at, answer in answers {
+    invariant every owner: Size {
+      every subject: Subject {
+        box.word(owner, subject) == last_word(answers[..at], owner, subject)
+      }
+    }
+
+    if answer.content is :accepted(said) { box.put_all(answer.owner, said, answer.dated) }
+  }
+
+  box
 }
 
 fn Vote.add_delivery(edit self, attempt: Str, take outcome: Outcome, at: Moment) {
