@@ -9,8 +9,13 @@ pub const address = "127.0.0.1:2525"
 
 pub type Ending = accept | defer | refuse | hang_up
 
-// A query is held for that long once it has been written, and then meets its ending.
-pub data Habits { query_hold: Duration = 0s, query_ending: Ending = :accept }
+// A query is held for that long once it has been written, and then meets its ending. `refusal` is
+// the start of a command, and the reply that it gets.
+pub data Habits {
+  query_hold: Duration = 0s,
+  query_ending: Ending = :accept,
+  refusal: (Text, Text)? = none,
+}
 
 pub shared port FrontRelay = Habits { current, change }
 
@@ -46,6 +51,15 @@ fn converse(take connection: net.Conn) {
     client.connection.add(reply)
     request = client.read(line => not reply.starts_with("354") or line == ".")
     habits = FrontRelay.current()
+    if habits.refusal is some((command, words)) and request.starts_with(command) {
+      client.connection.add("{words}\r\n")
+      while client.read(_ => true) != "QUIT\r\n" {
+        client.connection.add("503 5.5.1 out of order\r\n")
+      }
+
+      return
+    }
+
     if request.contains("question about") {
       _ = tasks.sleep(habits.query_hold)
       match habits.query_ending {

@@ -1074,3 +1074,30 @@ test "the count is as if cancelled replies had never come, and no other is touch
     expect succeed("results v").contains("  roof: YES\n    Di Ross (di)")
   })
 }
+
+const unreached = "Owners that email isn't reaching"
+
+test "a relay that refuses our sender is down, and no owner is blamed" with scenarios {
+  with_elm_vote(1h, 2h, _ => {
+    words = each("550 5.4.5 Daily sending quota exceeded", "553 5.7.1 Not yours", "451 4.7.0 Later")
+    FrontRelay.change(Habits { refusal: ("MAIL FROM", words) })
+    expect run_command("run v --once").exit_code == 3
+    expect not succeed("status v").contains(unreached)
+
+    FrontRelay.change(Habits {})
+    run_once()
+    for address in ["ann@x.test", "bo@x.test", "cy@old.test", "di@x.test"] {
+      expect letters_to(address, "ballot").size == 1
+    }
+
+    expect letters_to("", "").size == 4
+  })
+}
+
+test "a relay that refuses a recipient has bounced that address" with scenarios {
+  with_elm_vote(1h, 2h, _ => {
+    FrontRelay.change(Habits { refusal: ("RCPT TO:<cy@old.test>", "550 5.1.1 No such user") })
+    expect run_command("run v --once").exit_code == 0
+    expect letters_to("cy@x.test", "ballot").size == 1 and letters_to("", "").size == 4
+  })
+}
