@@ -1101,3 +1101,55 @@ test "a relay that refuses a recipient has bounced that address" with scenarios 
     expect letters_to("cy@x.test", "ballot").size == 1 and letters_to("", "").size == 4
   })
 }
+
+type Class = Int where 4 <= it <= 5
+type Digit = Int where 0 <= it <= 9
+
+// An SMTP reply, which may have an enhanced status code.
+data Rebuff { class: Class, code: (Digit, Digit), status: (Digit, Digit)? }
+
+fn Rebuff.text(self) -> Text {
+  status = @status.map(((subject, detail)) => " {@class}.{subject}.{detail}") else ""
+  "{@class}{@code.0 % 6}{@code.1}{status} No"
+}
+
+type Kind = ballot | receipt | reminder | question
+
+test "however often our sender is refused, each letter goes out once it's accepted" (
+  rebuffs: [Rebuff; 2],
+  kind: Kind,
+) with scenarios {
+  with_elm_vote(1h, 2000h, _ => {
+    if kind is not :ballot { run_once() }
+    match kind {
+      :ballot => {}
+      :receipt => reply("cy@old.test", "roof: yes")
+      :reminder => wait(1h)
+      :question => {
+        // The queries are put off, so that they alone are due.
+        FrontRelay.change(Habits { query_ending: :defer })
+        for words in ["ann roof:yes", "bo roof:no"] { _ = succeed("record v {words}") }
+        expect run_command("run v --once").exit_code == 0
+        wait(5m)
+      }
+    }
+
+    for turn in 0..8 {
+      FrontRelay.change(Habits { refusal: ("MAIL FROM", rebuffs[turn % 2].text()) })
+      expect run_command("run v --once").exit_code == 3
+    }
+
+    status = succeed("status v")
+    expect not status.contains(unreached) and status.contains("Reminders sent: 0 of 4")
+
+    FrontRelay.change(Habits {})
+    run_once()
+    expect letters_to("cy@x.test", "").is_empty()
+    expect letters_to("", kind.name).size == match kind {
+      :ballot => 4
+      :receipt => 1
+      :reminder => 3
+      :question => 2
+    }
+  })
+}
