@@ -18,9 +18,6 @@
 5. **May two owners share an email address?** Here they may. Each then sees the other's code, and
    could answer for them, which is an exception to rule 7. To rule that out, give one of them
    another address, or none.
-7. **Should a relay's sending limit count against an owner's addresses?** Here it does, as any
-   deferral does. If the limit holds a ballot back for about four days, every address is given up
-   on, and the secretary has to enter it again. The other choice is to keep trying until closing.
 9. **Should a journal that has lost its end stop the vote?** Here it can't be told from a crash's
    unfinished write. The ballots in the lost part stop counting, `status` doesn't say so, and their
    mail isn't read again from filed/. The same goes for restoring an older copy between runs. The
@@ -44,6 +41,7 @@
    told.
 9. Other prose, and the letter that I quote, never cost me my vote.
 10. A cancelled reply counts for nothing, and cancelling touches no other answer.
+11. The relay's refusal of our sender never uses up my addresses or my reminders.
 
 ## Other rules
 
@@ -88,7 +86,8 @@
 - While `run --once` waits on a query it works as `run` does: it reads the inbox, sends what falls
   due, and closes the vote if it's time.
 - A letter that the relay puts off is retried after 5 minutes, and then at doubling intervals. The
-  sixth deferral counts as a bounce. A relay that's down counts against nobody.
+  sixth deferral counts as a bounce. A relay that hangs up or falls silent, from MAIL FROM until the
+  letter has been written, has put it off. A relay that's down counts against nobody.
 - After a crash or a lost confirmation, a ballot, receipt or query may be sent twice. A reminder may
   be lost instead, and still counts against the limits.
 - All of a home's owners are queried whenever the set of motions that they disagree on changes,

@@ -46,6 +46,12 @@ plain weight. `reminders` limits them in all and for each owner, and lists when 
 needs a login, set `SMTP_LOGIN=user:password@HOST`. If you move the program, keep the TLS helper
 that's built beside it.
 
+A relay that refuses or defers at MAIL FROM, as for a spent quota, is taken to be down. That counts
+against no address or limit, the letters stay due, and `run --once` exits with 3. **A later refusal
+may be anyone's fault, so it counts against the owner's address,** as a bounce or a deferral. If
+your relay reports its quota that late, owners can be listed as unreachable, and after about four
+days you'd have to enter their addresses again.
+
 **Incoming mail** for the plan's `from` address has to be delivered to the Maildir FOLDER/inbox, by
 your mail server or a fetcher running as the same user. A reply arrives when its file is written
 there, so keep delivery going up to the deadline. Mail that has been read moves to FOLDER/filed.
@@ -137,7 +143,7 @@ a ballot, receipt or query from their new ones. That those letters then go out i
 
 ## What's only tested
 
-Besides the above: rule 9; reading the roll, the plan and bounces; retries, queries and receipts;
+Besides the above: rules 9 and 11; reading the roll, the plan and bounces; retries, queries and receipts;
 the wording of letters and results; and the journal. A plain model checks the printed results of
 generated votes. Generated replies check that a line which looks like an answer is never passed
 over, and that other prose costs no vote. Simulated crashes, power cuts and network faults check

@@ -14,6 +14,7 @@ import ./reminders
 import ./vote { Event, Vote }
 
 const connections = 8
+const time_limits = mail.Options { command_timeout: 20s }
 
 pub data RelayDown { reason: Text }
 
@@ -109,12 +110,19 @@ fn send_batch(edit saved: Journal, relay: mail.Relay, survey: letters.Survey, at
 }
 
 fn send_one(relay: mail.Relay, message: smtp.Mail) -> (Outcome, RelayDown?) {
-  match mail.try_send_smtp(relay, "", copy message) {
+  sent = mail.send(relay, message, time_limits)
+
+  // A refusal of MAIL FROM can't be the recipient's fault. Silence there can, since a relay may
+  // hold its reply back until it has looked them up.
+  is_sender_refused = sent is :rejected(receipt) | :retry(receipt)
+    and receipt.stage is :sender
+    and receipt.code >= 400
+  match mail.verdict(sent) {
     :done(_) => (:accepted, none)
     :outcome_unknown(_) => (:unknown, none)
-    :give_up(e, _) => (:bounced(printable("{e}")), none)
     :retry(_) | :busy(_) if tasks.is_canceled() => (:not_sent, none)
-    :retry(e) => (:deferred(printable("{e}")), none)
-    :busy(e) => (:not_sent, RelayDown { reason: printable("{e}") })
+    :give_up(e, _) if not is_sender_refused => (:bounced(printable("{e}")), none)
+    :retry(e) if not is_sender_refused => (:deferred(printable("{e}")), none)
+    :give_up(e, _) | :retry(e) | :busy(e) => (:not_sent, RelayDown { reason: printable("{e}") })
   }
 }
