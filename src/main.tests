@@ -1153,3 +1153,32 @@ test "however often our sender is refused, each letter goes out once it's accept
     }
   })
 }
+
+test "a receipt tells of a refusal that it overtook" with scenarios {
+  with_vote(() => {
+    run_once()
+    reply("cy@old.test", "roof: yes")
+    run_once()
+    reply("cy@old.test", "roof - no")
+    reply("cy@old.test", "budget: yes")
+    run_once()
+    expect letters_to("cy@old.test", "").size == 3
+    body = last_letter("cy@old.test").body
+    expect body.contains("budget - you voted yes\n  roof - you voted yes\n")
+    expect body.contains("wasn't counted,\nbecause \"roof - no\"")
+  })
+}
+
+test "a stranger's replies don't use up the letters about an owner's own" with scenarios {
+  with_vote(() => {
+    run_once()
+    for (from, letters) in [("eve@x.test", 3), ("cy@old.test", 6)] {
+      for _ in 0..4 {
+        deliver(reply_from("cy@old.test", "roof - no").replace("From: cy@old.test", "From: {from}"))
+        run_once()
+      }
+
+      expect letters_to("cy@old.test", "NOT counted").size == letters
+    }
+  })
+}
