@@ -1182,3 +1182,76 @@ test "a stranger's replies don't use up the letters about an owner's own" with s
     }
   })
 }
+
+// Who a reply to Ed's ballot is from, and why it's refused, if it is.
+table Origin    | is_eds: Bool | reason: Str {
+  proper        | true         | ""
+  garbled       | true         | `"roof - no" looks like an answer, but isn't written as one`
+  wrong_address | false        | `it came from "eve@x.test", which isn't on the roll for this owner`
+  old_code      | false        | "it replies to a ballot that has been replaced"
+}
+
+type Sequel = nothing | run | run_with_relay_down
+type Repeats = Int where 1 <= it <= 4
+
+// The same kind of reply comes several times, and the same thing follows each.
+type Bursts = List<(Origin, Repeats, Sequel)> where it.size <= 4
+
+test "each refusal is told once, within each side's three letters" (bursts: Bursts) with scenarios {
+  with_vote(() => {
+    run_once()
+    replaced = from_ed("", "roof: no")
+    _ = succeed("address v ed ed@x.test")
+    run_once()
+    proper = reply_from("ed@x.test", "roof: no")
+
+    // `due` has the refusals that the next letter should give, and whose allowance it uses.
+    var untold = List<Text>(), due: (List<Text>, Bool?)? = none
+    var spent = List<Bool>(), sent = 2
+    for (origin, repeats, sequel) in bursts + [(:proper, 1, :run)] {
+      for _ in 0..repeats {
+        email = match origin {
+          :proper => proper
+          :garbled => proper.replace("roof: no", "roof - no")
+          :wrong_address => proper.replace("From: ed@", "From: eve@")
+          :old_code => replaced
+        }
+
+        deliver("Date: {time.format_http(now())}\n{email}")
+        if origin is :proper {
+          spent.clear()
+          due = (copy untold.last_items(3), none)
+        } else {
+          untold.push("{samples.sample_plan().show_time(now())} {origin.reason}.")
+          if spent.count(is_eds => is_eds == origin.is_eds) < 3 {
+            due = (copy untold.last_items(4), origin.is_eds)
+          }
+        }
+
+        if sequel is :run_with_relay_down and due is not none {
+          set_peer("smtp", :down)
+          expect run_command("run v --once").exit_code == 3
+          set_peer("smtp", :ok)
+        }
+
+        if sequel is not :run { continue }
+        run_once()
+        if due.take() is some((refusals, is_eds)) {
+          sent += 1
+          expect refusals_in(last_letter("ed@x.test")).sorted() == refusals
+          if is_eds is some(side) { spent.push(side) }
+          untold.retain(each => refusals.last() is some(told) and each > told)
+        }
+
+        expect letters_to("ed@x.test", "").size == sent
+      }
+    }
+  })
+}
+
+// Returns the time and the reason of each refusal in a letter.
+fn refusals_in(letter: OutgoingCall) -> List<Text> {
+  letter.body.split_text(" email of ").list()[1..].map(rest => {
+    "{rest.cut(' ').0} {(rest.cut_text("\nbecause ").1 else "").cut('\n').0}"
+  })
+}
