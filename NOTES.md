@@ -9,12 +9,6 @@
 3. **What carries a motion that has its quorum?** The spec gives only the threshold for taking part.
    Here it's more yes than no by weight, unless the motion names another `approval`. An abstention
    takes part, and is on neither side.
-4. **Should an owner be told of every refused reply?** Here the letters stop after three refusals in
-   a row, until a reply is accepted, so that an automatic responder can't start a loop. The status
-   still lists the owner. A refusal also gets no letter of its own if a newer answer from that owner
-   is taken in before it's sent. These are the exceptions to "I'm told" in rule 8.
-   A reply that has the owner's code, or an old one, but is refused as someone else's, counts among
-   the three.
 5. **May two owners share an email address?** Here they may. Each then sees the other's code, and
    could answer for them, which is an exception to rule 7. To rule that out, give one of them
    another address, or none.
@@ -38,7 +32,7 @@
    unless the secretary cancels it. Nothing changes the count after closing.
 7. Only I can answer for me, apart from the secretary entering my paper ballot.
 8. If a line of my reply looks like an answer, either it's counted, or none of my reply is and I'm
-   told.
+   told, within the limits on letters about refusals, below.
 9. Other prose, and the letter that I quote, never cost me my vote.
 10. A cancelled reply counts for nothing, and cancelling touches no other answer.
 11. The relay's refusal of our sender never uses up my addresses or my reminders.
@@ -85,6 +79,13 @@
   so a letter that falls due later doesn't wait for them. Up to eight of each kind are open at once.
 - While `run --once` waits on a query it works as `run` does: it reads the inbox, sends what falls
   due, and closes the vote if it's time.
+- So that an automatic responder can't start a loop, an owner gets three letters about refusals, and
+  three more about replies that were refused for their address or an old code, or were cancelled.
+  An accepted answer renews both. It's letters that are counted, each by the latest reply in it, and
+  not those that bounced or were never sent. The status still lists the owner.
+- A receipt or refusal also gives the time and reason of earlier refusals that no letter has given,
+  or of the latest three. That includes those that came after the letters had run out, and replies
+  that were cancelled after their receipt went to the old address.
 - A letter that the relay puts off is retried after 5 minutes, and then at doubling intervals. The
   sixth deferral counts as a bounce. A relay that hangs up or falls silent, from MAIL FROM until the
   letter has been written, has put it off. A relay that's down counts against nobody.

@@ -66,7 +66,8 @@ Links in the inbox are ignored.
 `budget: withdraw` takes a ballot back, and `proxy: none` ends a proxy.
 
 If a line only looks like an answer, such as `roof - no` or `proxy Ann Lee`, nothing in the reply
-counts. Earlier answers stand, the owner's letter quotes the line, and `status` lists them. A line
+counts. Earlier answers stand, the owner's letter quotes the line, and `status` lists them. If a
+newer answer comes before that letter goes, its receipt tells of the refusal too. A line
 looks like an answer if, ignoring case and any bullet, list number or marks in front of it, either:
 - it begins with a motion's id, and later has yes, no, abstain or withdraw, each as a whole word; or
 - it begins with the whole word proxy.

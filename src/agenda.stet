@@ -1,13 +1,15 @@
 // Decides which letters should go out. There's no queue: it's worked out afresh from the vote, so a
 // letter that has lost its point is never sent.
 import ./count
-import ./post { Letter }
+import ./post { Letter, Post }
 import ./reminder_limits
 import ./reminders
-import ./vote { Dispute, Event, Round, Vote }
+import ./vote { Dispute, Event, Reception, Round, Vote, cancelled_reason }
 
 // An automatic responder that doesn't say that it is one would answer our receipts forever.
-const max_refusals_in_a_row = 3
+const max_refusal_letters = 3
+
+const max_overtaken_refusals = 3
 
 // Whether there are queries depends on how people vote. So they're sent by a task of their own,
 // and no other letter ever waits for one.
@@ -71,7 +73,7 @@ pub fn due_before_queries(vote: Vote, now: Moment) -> List<Letter> {
     if letter.topic is :reminder(_) { vote.is_open_at(now) and reminders.wanted(vote).has(letter) }
   }
 
-  var letters = receipts(verdicts(vote))
+  var letters = receipts(verdicts(vote), vote.post)
   if vote.is_open_at(now) {
     letters.append(List.filled_by(vote.plan.roll.owners.size, owner => vote.post.ballot(owner)))
     letters.append(reminders.wanted(vote))
@@ -82,26 +84,51 @@ pub fn due_before_queries(vote: Vote, now: Moment) -> List<Letter> {
 
 // A receipt can bounce and so move an address. That's why receipts go by this alone, and not by
 // what the answers say.
-pub data Verdict { owner: Size, is_accepted: Bool }
+pub data Verdict { owner: Size, reception: Reception }
 
 pub fn verdicts(vote: Vote) -> List<Verdict> {
-  vote.answers.map(each => Verdict { owner: each.owner, is_accepted: each.content is :accepted(_) })
+  vote.answers.map(each => Verdict { owner: each.owner, reception: each.content.reception() })
 }
 
-// A receipt shows all that stands for its owner, so only their latest answer needs one.
-fn receipts(answers: [Verdict]) -> List<Letter> {
+// A receipt shows all that stands for its owner, so only their latest answer needs one. Strangers'
+// replies have an allowance of letters of their own, so that they can't silence the owner's.
+fn receipts(answers: [Verdict], mail: Post) -> List<Letter> {
   claim every letter in result { letter.topic is :receipt(_) }
 
-  var latest = Map<Size, Size>(), refusals = Map<Size, Int>()
+  var latest = Map<Size, Size>(), spent = Map<Verdict, Int>()
   for index, answer in answers {
-    if answer.is_accepted { refusals[answer.owner] = 0 } else { refusals.increment(answer.owner) }
-
-    if refusals.get(answer.owner) is some(run) and run <= max_refusals_in_a_row {
-      latest[answer.owner] = index
+    owner = answer.owner
+    if answer.reception is :accepted {
+      for reception in Reception.all { spent.swap_remove(Verdict { owner, reception }) }
+    } else if spent.get(answer) == max_refusal_letters {
+      continue
+    } else if mail.may_have_arrived(Letter { owner, topic: :receipt(index) }) {
+      spent.increment(answer)
     }
+
+    latest[owner] = index
   }
 
   latest.map((owner, index) => Letter { owner, topic: :receipt(index) })
+}
+
+// Returns the earlier refusals that an answer's receipt has to give, as no letter has yet.
+pub fn overtaken_refusals(vote: Vote, latest: Size) -> List<Size> {
+  owner = vote.answers[latest].owner
+  var untold = List<Size>()
+  for index, answer in vote.answers[..latest] {
+    if answer.owner != owner { continue }
+    if answer.content is :refused(_) { untold.push(index) }
+
+    receipt = vote.post.deliveries.get(Letter { owner, topic: :receipt(index) }) else continue
+    if receipt.outcome is not :accepted { continue }
+
+    // Replies are cancelled as the addresses change, so a letter to the old ones couldn't say so.
+    is_old = receipt.issue != vote.post.mailboxes[owner].issue
+    untold.retain(each => is_old and vote.answers[each].content == :refused(cancelled_reason))
+  }
+
+  untold.last_items(max_overtaken_refusals)
 }
 
 // Every owner of a disputed home is asked, including one who hasn't answered.

@@ -147,3 +147,13 @@ test "a query waits until the other letters have had their try" {
   expect tried.last_items(6).map(each => each.attempt.letter.topic)
     == [:receipt(0), :receipt(1), :receipt(0), :receipt(1), :query(0), :query(0)]
 }
+
+test "the refusals in an older journal are told apart by their words" {
+  (reason, reception) = each(
+    ("it replies to a ballot that has been replaced", Reception.strangers),
+    (`it came from "", which isn't on the roll for this owner`, Reception.strangers),
+    ("the secretary cancelled it", Reception.strangers),
+    (`"it came from me: no" doesn't name a motion`, Reception.refused),
+  )
+  expect vote.Content.refused(reason).reception() == reception
+}

@@ -37,7 +37,7 @@ spec fn is_alike_answer(a: Answer, b: Answer) -> Bool {
     }
     and match (a.content, b.content) {
       (:accepted(x), :accepted(y)) => is_alike_list(x, y)
-      else => a.content is :refused(_) and b.content is :refused(_)
+      else => a.content.reception() == b.content.reception()
     }
 }
 

@@ -5,7 +5,7 @@ import ./instructions { printable }
 import ./letters
 import ./reply_text
 import ./roll { Invalid }
-import ./vote { Answer, Content, Event, Vote }
+import ./vote { Answer, Content, Event, Vote, old_code_reason, wrong_address_prefix }
 
 // Returns none for mail that needs nobody's attention, such as an out-of-office reply. `file` is
 // the name that the mail is filed under.
@@ -84,12 +84,12 @@ fn find_code(vote: Vote, headers: mime.Headers) -> (Text, Size)? {
 // A From line can be forged, and a code can be forwarded by mistake, so an answer needs both.
 fn impostor_reason(vote: Vote, owner: Size, code: Str, from: Text?) -> Text? {
   mailbox = vote.post.mailboxes[owner]
-  if code != mailbox.code { return "it replies to a ballot that has been replaced" }
+  if code != mailbox.code { return old_code_reason }
   if from is some(address) and roll.find_address(mailbox.addresses, address) is not none {
     return none
   }
 
-  "it came from \"{from else ""}\", which isn't on the roll for this owner"
+  "{wrong_address_prefix}\"{from else ""}\", which isn't on the roll for this owner"
 }
 
 // The email has one From line, which has this address and no other.

@@ -1,5 +1,6 @@
 // The wording of the letters to owners.
 import smtp
+import ./agenda
 import ./count { Count }
 import ./plan { Plan }
 import ./post { Attempt }
@@ -23,7 +24,7 @@ pub fn compose(vote: Vote, survey: Survey, attempt: Attempt) -> smtp.Mail {
   owner = attempt.letter.owner
   name = plan.roll.owners[owner].name
   wording = match attempt.letter.topic {
-    :receipt(answer) => receipt(vote, survey.counts, vote.answers[answer])
+    :receipt(answer) => receipt(vote, survey.counts, answer)
     :query(dispute) => query(vote, survey.counts, owner, vote.disputes[dispute])
     :reminder(_) => reminder(plan, survey.prospects[owner], vote.box.holders[owner])
     :ballot(_) => ballot(vote, owner)
@@ -66,20 +67,33 @@ fn ballot(vote: Vote, owner: Size) -> Wording {
   Wording { heading: "ballot", body }
 }
 
-fn receipt(vote: Vote, counts: [Count], answer: Answer) -> Wording {
-  what = if answer.source is :paper { "paper form" } else { "email" }
+fn receipt(vote: Vote, counts: [Count], index: Size) -> Wording {
+  answer = vote.answers[index]
+  what = medium(answer)
   when = vote.plan.show_time(answer.arrived)
-  stands = "\nThis is where you stand:\n{standing(vote, counts, answer.owner)}"
+  earlier = agenda.overtaken_refusals(vote, index)
+    .map(each => earlier_refusal(vote.plan, vote.answers[each]))
+  rest = "{earlier.join("")}\nThis is where you stand:\n{standing(vote, counts, answer.owner)}"
   match answer.content {
     :accepted(_) => Wording {
       heading: "receipt",
-      body: "We recorded your {what} at {when}.\n{stands}",
+      body: "We recorded your {what} at {when}.\n{rest}",
     }
     :refused(reason) => Wording {
       heading: "reply NOT counted",
-      body: "Nothing in your {what} of {when} was counted,\nbecause {reason}.\n{stands}",
+      body: "Nothing in your {what} of {when} was counted,\nbecause {reason}.\n{rest}",
     }
   }
+}
+
+fn earlier_refusal(plan: Plan, answer: Answer) -> Text {
+  :refused(reason) = answer.content else panic("it was refused")
+  when = plan.show_time(answer.arrived)
+  "\nYour earlier {medium(answer)} of {when} wasn't counted,\nbecause {reason}.\n"
+}
+
+fn medium(answer: Answer) -> Str {
+  if answer.source is :paper { "paper form" } else { "email" }
 }
 
 fn query(vote: Vote, counts: [Count], owner: Size, dispute: Dispute) -> Wording {

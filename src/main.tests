@@ -1255,3 +1255,41 @@ fn refusals_in(letter: OutgoingCall) -> List<Text> {
     "{rest.cut(' ').0} {(rest.cut_text("\nbecause ").1 else "").cut('\n').0}"
   })
 }
+
+test "the letter to a corrected address gives each reply that was cancelled, once" with scenarios {
+  with_vote(() => {
+    run_once()
+    for text in ["roof - no", "roof: yes", "budget: yes"] {
+      reply("ed@x.test", text)
+      run_once()
+    }
+
+    _ = succeed("record v ed roof:no")
+    run_once()
+    _ = succeed("address v ed ed@right.test --cancel")
+    run_once()
+    refusals = refusals_in(letters_to("ed@right.test", "receipt")[0])
+    expect refusals.size == 2 and refusals.all(each => each.ends_with("secretary cancelled it."))
+
+    reply("ed@right.test", "budget: no")
+    run_once()
+    expect refusals_in(last_letter("ed@right.test")).is_empty()
+  })
+}
+
+test "cancelled replies use the strangers' letters, and not the owner's" with scenarios {
+  with_vote(() => {
+    run_once()
+    reply("ed@x.test", "roof: yes")
+    _ = succeed("address v ed ed@right.test --cancel")
+    for (address, letters) in [("ed@x.test", 3), ("ed@right.test", 6)] {
+      for _ in 0..4 {
+        run_once()
+        reply(address, "roof - no")
+      }
+
+      run_once()
+      expect letters_to("ed@right.test", "NOT counted").size == letters
+    }
+  })
+}

@@ -15,7 +15,25 @@ pub type Content = accepted(List<Instruction>) | refused(reason: Text)
 // An answer that's known to come from this owner. `dated` is when they wrote it.
 pub data Answer { owner: Size, source: Source, arrived: Moment, dated: Moment, content: Content }
 
+// The journal keeps only the words of a refusal, and these tell its kind, so they can't be
+// reworded.
 pub const cancelled_reason = "the secretary cancelled it"
+pub const old_code_reason = "it replies to a ballot that has been replaced"
+pub const wrong_address_prefix = "it came from "
+
+// A stranger's reply is one that was refused for its address or an old code, or was cancelled.
+pub type Reception = accepted | refused | strangers
+
+pub fn Content.reception(self) -> Reception {
+  :refused(reason) = self else return :accepted
+  if reason == cancelled_reason
+      or reason == old_code_reason
+      or reason.starts_with(wrong_address_prefix) {
+    :strangers
+  } else {
+    :refused
+  }
+}
 
 // Returns whether this is an accepted email of the owner's that came from none of these addresses.
 pub fn Answer.is_from_outside(self, owner: Size, addresses: [Text]) -> Bool {
