@@ -1293,3 +1293,53 @@ test "cancelled replies use the strangers' letters, and not the owner's" with sc
     }
   })
 }
+
+test "a vote that's marked as automatic is set aside, and gets no letter" with scenarios {
+  with_old_vote(() => {
+    write_file(
+      "v/inbox/new/2",
+      """
+        From: cy@typo.example.com
+        Subject: Re: Elm vote: ballot for Cy Park [vote-8b7a9c1ec1e24bdd9e02]
+        Message-ID: <2@example.com>
+
+        proxy: ann
+
+        """,
+    )
+    write_file(
+      "v/inbox/new/3",
+      """
+        From: ann@example.com
+        Subject: Re: Elm vote: ballot for Ann Lee [vote-d02066154e5f40ed05d0]
+        Message-ID: <3@example.com>
+        Auto-Submitted: auto-generated
+
+        roof: yes
+
+        """,
+    )
+    write_file(
+      "v/inbox/new/4",
+      """
+        From: ann@example.com
+        Subject: Re: Elm vote: ballot for Ann Lee [vote-d02066154e5f40ed05d0]
+        Message-ID: <4@example.com>
+        Auto-Submitted: auto-replied
+
+        I am away until Monday.
+
+        """,
+    )
+    expect succeed("address v cy cy@example.com --cancel") == "{new_ballot}Replies cancelled: 2.\n"
+    set_aside =
+      "Mail that was set aside:\n  filed/50823db1d268e79682f3.eml: it's marked as automatic\n"
+    expect succeed("status v") == old_status(
+      "0 of 5       3  short by 3",
+      "{cy_was_refused}6ec9b57588147adfec43.eml\n\n{set_aside}",
+    )
+
+    run_once()
+    expect letters_to("ann@example.com", "").is_empty()
+  })
+}
