@@ -43,6 +43,22 @@ pub fn interpret(vote: Vote, raw: [u8], file: Str, arrived: Moment) -> Event? {
       and answer.content == read_answer(vote, owner, parsed.0)
   }
 
+  // An automatic email is never an answer. But one that would have been accepted doesn't vanish,
+  // and the secretary is troubled with no other.
+  claim if not is_delivery_report(vote, parsed.0) and is_automatic(headers) {
+    if vote.is_open_at(arrived)
+        and parsed.1.is_empty()
+        and find_code(vote, headers) is some((code, owner))
+        and vote.post.mailboxes[owner].code == code
+        and sender_of(headers) is some(from)
+        and vote.post.mailboxes[owner].has_address(from)
+        and read_answer(vote, owner, parsed.0) is :accepted(_) {
+      result is some(:set_aside(name, _)) and name == file
+    } else {
+      result is none
+    }
+  }
+
   (message, problems) = mime.parse(raw, mime.Limits {})
   if is_delivery_report(vote, message) { return read_report(vote, message, raw, file, arrived) }
   if is_automatic(message.headers) { return none }

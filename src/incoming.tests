@@ -440,3 +440,39 @@ test "mail from a server's address is a bounce, unless an owner has that address
   raw = "From: {from}\nSubject: Re: {subject}\nIn-Reply-To: <quorum-letter-a1@elm.test>\n\nroof: no"
   expect answer_in(state, raw).content == :accepted([:ballot(roof, :no)])
 }
+
+table Mark    | header: Str {
+  generated   | "Auto-Submitted: auto-generated"
+  replied     | "AUTO-SUBMITTED: Auto-Replied; owner-email=ann@x.test"
+  precedence  | "Precedence: auto_reply"
+  x_autoreply | "X-Autoreply: yes"
+}
+
+// What's replaced in a good reply, and by what.
+table Flaw      | good: Str  | bad: Str {
+  prose         | "roof: no" | "I am away."
+  garbled       | "roof: no" | "roof - no"
+  wrong_address | "ANN@"     | "bo@"
+  no_code       | "[vote-"   | "["
+  old_code      | "ff]"      | "c0]"
+  damaged       | "From:"    | "Content-Type: multipart/mixed; boundary=b\r\nFrom:"
+}
+
+test "automatic mail is set aside just when it would otherwise have counted" (
+  mark: Mark,
+  flaw: Flaw?,
+  is_late: Bool,
+) {
+  var state = sample_vote(), raw = reply("", "roof: no").replace("c0]", "ff]")
+  state.apply(:readdressed(ann, ["ann@x.test"], "ff"))
+  if flaw is some(each) { raw = raw.replace(each.good, each.bad) }
+
+  arrived = hour(if is_late { 300 } else { 299 })
+  marked = interpret(state, "{mark.header}\r\n{raw}", "f", arrived)
+  state.apply(interpret(state, raw, "f", arrived) else panic("it isn't automatic"))
+  if state.box.ballots[roof][ann] is none {
+    expect marked is none
+  } else {
+    expect marked == :set_aside("f", "it's marked as automatic")
+  }
+}
