@@ -17,7 +17,7 @@
    mail isn't read again from filed/. The same goes for restoring an older copy between runs. The
    other choice is to stop whenever the end is broken, and so after some crashes too.
 10. **Should more of what's skipped be refused, or listed for the secretary?** Here nobody is told
-    of a reply that's marked as automatic, even if it has a vote, or of a link in the inbox. In a
+    of a link in the inbox. In a
     reply that otherwise counts, only the receipt shows that `roof - against`, `Motion roof - no`,
     or an answer below an unmarked quotation was skipped. Refusing more would refuse more prose too,
     as already happens to `Roof leaks` and `Attending: yes`, which are exceptions to rule 9.
@@ -60,7 +60,9 @@
   between its cells. An indented block is the owner's, and any other block quote is quoted. Text
   that's struck out by a tag is skipped, but text that's struck out or hidden by a style is read.
 - A reply needs both the code in its subject and a From address that's on the roll for that owner.
-  Mail with no known code is set aside for the secretary. Automatic replies are filed and ignored.
+  Mail with no known code is set aside for the secretary.
+- A reply that would have been accepted, but is marked as automatic, is set aside too. It doesn't
+  count, and gets no letter. Other automatic mail is filed and ignored, even a late vote.
 - Letters, the status and the traces treat a cancelled reply like one that was refused for its
   address. Putting the address back doesn't bring the reply back.
 - A message that's delivered twice counts once, if it has a Message-ID.

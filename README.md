@@ -75,6 +75,9 @@ looks like an answer if, ignoring case and any bullet, list number or marks in f
 Quoted lines and other prose are skipped, **even "I vote no on the roof"**. The rest of such a reply
 still counts, so owners should check their receipt.
 
+A vote that's marked as automatic doesn't count, and gets no letter. `status` lists it under the
+mail that was set aside, so that you can ask the owner.
+
 [NOTES.md](NOTES.md) has the finer rules, and the questions to check against your bylaws.
 
 ## What's proved
@@ -122,6 +125,8 @@ whatever the relay does with a query, is only tested.
   one of theirs. Once both have been found, an undamaged reply isn't refused, except for what it
   says or for being late. Finding them, and telling a reply from a bounce or an automatic answer,
   are only tested.
+- Mail that's found to be automatic is never an answer. It's set aside exactly when it would
+  otherwise have been accepted.
 - No answer changes another owner's ballot or proxy. No email can pass for paper, or change the
   addresses or the code that an owner has.
 - A letter is only ever tried at one of its owner's own addresses. That codes are long, and appear

@@ -61,14 +61,29 @@ pub fn interpret(vote: Vote, raw: [u8], file: Str, arrived: Moment) -> Event? {
 
   (message, problems) = mime.parse(raw, mime.Limits {})
   if is_delivery_report(vote, message) { return read_report(vote, message, raw, file, arrived) }
-  if is_automatic(message.headers) { return none }
 
+  event = read_reply(vote, message, not problems.is_empty(), file, arrived)
+  if not is_automatic(message.headers) { return event }
+
+  // Some mail programs put the mark on what a person wrote, so the secretary should take a look.
+  would_count =
+    event is :answered(Answer { content: :accepted(_), .. }) and vote.is_open_at(arrived)
+  if would_count { :set_aside(file, "it's marked as automatic") } else { none }
+}
+
+fn read_reply(
+  vote: Vote,
+  message: mime.Part,
+  is_damaged: Bool,
+  file: Str,
+  arrived: Moment,
+) -> Event {
   (code, owner) =
     find_code(vote, message.headers) else return :set_aside(file, "its subject has no owner's code")
   from = sender_of(message.headers)
   content: Content = if impostor_reason(vote, owner, code, from) is some(reason) {
     :refused(reason)
-  } else if not problems.is_empty() {
+  } else if is_damaged {
     :refused("the email was damaged on its way")
   } else {
     read_answer(vote, owner, message)

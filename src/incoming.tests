@@ -61,8 +61,10 @@ test "a date is believed only if it's between the opening and the arrival" {
   expect answer_in(sample_vote(), raw).dated == hour(dated)
 }
 
-test "an automatic reply is ignored, and a truncated one is refused" {
-  expect meaning(sample_vote(), reply("Auto-Submitted: auto-replied\r\n", "roof: no")) is none
+test "an automatic reply is ignored unless it has a vote, and a truncated one is refused" {
+  automatic = reply("Auto-Submitted: auto-replied\r\n", "roof: no")
+  expect meaning(sample_vote(), automatic) == :set_aside("f", "it's marked as automatic")
+  expect meaning(sample_vote(), automatic.replace("roof: no", "I am away.")) is none
   cut_off = reply("Content-Type: multipart/mixed; boundary=b\r\n", "--b\r\n\r\nroof: no")
   expect answer_in(sample_vote(), cut_off).content == :refused("the email was damaged on its way")
 }
