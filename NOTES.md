@@ -1,26 +1,11 @@
 # Notes
 
 ## Open questions for the owner
-1. **Does a home whose co-owners still disagree at closing count toward participation?** Here it
-   does, once, and its weight goes to neither side. The results point out a quorum that rests on
-   such homes.
-2. **Can one co-owner answer for the home?** Here, yes, unless another says something different. A
-   co-owner's vote by proxy has the same standing as another co-owner's own ballot.
-3. **What carries a motion that has its quorum?** The spec gives only the threshold for taking part.
-   Here it's more yes than no by weight, unless the motion names another `approval`. An abstention
-   takes part, and is on neither side.
-5. **May two owners share an email address?** Here they may. Each then sees the other's code, and
-   could answer for them, which is an exception to rule 7. To rule that out, give one of them
-   another address, or none.
-9. **Should a journal that has lost its end stop the vote?** Here it can't be told from a crash's
-   unfinished write. The ballots in the lost part stop counting, `status` doesn't say so, and their
-   mail isn't read again from filed/. The same goes for restoring an older copy between runs. The
-   other choice is to stop whenever the end is broken, and so after some crashes too.
-10. **Should more of what's skipped be refused, or listed for the secretary?** Here nobody is told
-    of a link in the inbox. In a
-    reply that otherwise counts, only the receipt shows that `roof - against`, `Motion roof - no`,
-    or an answer below an unmarked quotation was skipped. Refusing more would refuse more prose too,
-    as already happens to `Roof leaks` and `Attending: yes`, which are exceptions to rule 9.
+1. **Do the allowances of three count letters, or refused replies?** Here they count letters, as the
+   ticket says. So three refusals that share one letter use up one, and the owner hears of the next.
+2. **Is a relay that hangs up or falls silent at MAIL FROM down?** Here it has only put the letter
+   off, which counts against the address. Some relays hold that reply back while they look up the
+   recipient, and then one bad address would stop every letter behind it.
 
 ## Rules that must always hold
 1. My home's weight counts at most once on each motion, however many of us own it.
@@ -30,16 +15,28 @@
 5. Reminders stay within their limits, and go only where an answer would help a motion that's short.
 6. My latest answer that arrived before closing is the one that counts, even if the program crashed,
    unless the secretary cancels it. Nothing changes the count after closing.
-7. Only I can answer for me, apart from the secretary entering my paper ballot.
+7. Only I can answer for me, apart from the secretary entering my paper ballot, and any owner who
+   shares my address.
 8. If a line of my reply looks like an answer, either it's counted, or none of my reply is and I'm
    told, within the limits on letters about refusals, below.
-9. Other prose, and the letter that I quote, never cost me my vote.
+9. Other prose, and the letter that I quote, never cost me my vote, apart from a line that reads as a
+   botched answer, such as `Roof leaks` or `Attending: yes`.
 10. A cancelled reply counts for nothing, and cancelling touches no other answer.
 11. The relay's refusal of our sender never uses up my addresses or my reminders.
 
 ## Other rules
 
+**The count**
+- One co-owner can answer for the home, unless another says something different. A co-owner's vote
+  by proxy has the same standing as another co-owner's own ballot.
+- A home whose co-owners still disagree at closing takes part, once, and its weight goes to neither
+  side. The results point out a quorum that rests on such homes.
+- A motion that has its quorum is carried by more yes than no by weight, unless it names another
+  `approval`. An abstention takes part, and is on neither side.
+- A motion with no yes at all fails. A home may have a weight of 0, and is then never chased.
+
 **Answers**
+- Two owners may share an email address. Each then sees the other's code, and could answer for them.
 - An owner's answer applies to all of their homes. A proxy covers every motion on which they have no
   ballot, and its holder has to be another owner. An address names whoever has it now.
 - Each motion, and the proxy, is changed separately. "Latest" goes by the email's Date, or a paper's
@@ -47,6 +44,8 @@
   tie, the one that's taken in later stands.
 - A reply is also refused if two lines conflict, or for a line such as `bugdet: yes`, `roof: maybe`
   or `roof maybe`. The letter quotes the first line at fault, up to 80 bytes of it.
+- In a reply that otherwise counts, only the receipt shows that `roof - against`, `Motion roof - no`,
+  or an answer below an unmarked quotation was skipped.
 - In judging what looks like an answer, a word is a run of letters and digits, so `roof-no` and
   `no-brainer` both have the word no. A list number is like `2`, `12`, `101.`, `b)`, `1a.`, `iv.` or
   `[x]`, but not the year in "2027 budget". If a motion's id is `2`, then "2. No" begins with it.
@@ -68,7 +67,7 @@
 - A message that's delivered twice counts once, if it has a Message-ID.
 - The vote is closed three seconds after its closing time, or at the next `run`. Late mail that's
   waiting then is refused with a notice. After that the inbox isn't read.
-- A motion with no yes at all fails. A home may have a weight of 0, and is then never chased.
+- Nobody is told of a link in the inbox.
 
 **Letters**
 - A bounce is a standard report of failure, or other mail from a mailer-daemon or a postmaster who
@@ -79,6 +78,7 @@
   skip the addresses that other letters have bounced from.
 - Receipts go out first, then ballots, reminders and queries. Queries have connections of their own,
   so a letter that falls due later doesn't wait for them. Up to eight of each kind are open at once.
+  They do share any limit that the relay sets on connections or on letters.
 - While `run --once` waits on a query it works as `run` does: it reads the inbox, sends what falls
   due, and closes the vote if it's time.
 - So that an automatic responder can't start a loop, an owner gets three letters about refusals, and
@@ -108,3 +108,6 @@
 - A broken last record is taken for a crash's unfinished write. It's ignored, and dropped with a
   warning at the next write. Any earlier damage stops every command, unless it also wipes out the
   start of every later record, when it looks like one long unfinished write.
+- A journal that has lost its end, or is restored from an older copy between runs, doesn't stop the
+  vote. The ballots in the lost part stop counting, `status` doesn't say so, and their mail isn't
+  read again from filed/.

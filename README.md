@@ -57,6 +57,10 @@ your mail server or a fetcher running as the same user. A reply arrives when its
 there, so keep delivery going up to the deadline. Mail that has been read moves to FOLDER/filed.
 Links in the inbox are ignored.
 
+**Take care of FOLDER/journal,** which is the whole record of the vote. **If it's cut short, or
+restored from an older copy, the later ballots are silently lost.** No command warns of it, and their
+mail isn't read again.
+
 **An owner** replies to any letter, from an address on the roll, and gets a receipt:
 
     budget: yes
@@ -78,7 +82,7 @@ still counts, so owners should check their receipt.
 A vote that's marked as automatic doesn't count, and gets no letter. `status` lists it under the
 mail that was set aside, so that you can ask the owner.
 
-[NOTES.md](NOTES.md) has the finer rules, and the questions to check against your bylaws.
+[NOTES.md](NOTES.md) has the finer rules, to check against your bylaws.
 
 ## What's proved
 
