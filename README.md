@@ -20,7 +20,7 @@ on the motions that are still short. At closing it writes the results, with a tr
 | Command | What it does |
 |-|-|
 | `open FOLDER --plan FILE --roll FILE` | Starts a vote. The motions, homes and weights are fixed from here on. |
-| `run FOLDER` | Sends and reads mail until closing, then writes FOLDER/results.txt. It can be stopped and started again. With `--once`, as from cron, it does what's due and stops. |
+| `run FOLDER` | Sends and reads mail until closing, then writes FOLDER/results.txt. It can be stopped and started again. With `--once`, as from cron, it does what's due and stops, and keeps working while it waits on a query. |
 | `record FOLDER OWNER LINES...` | Enters a paper ballot or proxy, before closing. Add `--signed TIME` if the owner may have emailed since. |
 | `address FOLDER OWNER [EMAILS...]` | Replaces an owner's addresses. They get a new ballot, and their latest receipt and any open query again. The old ballot stops working, but replies that have already arrived still count, unless you add `--cancel`. |
 | `status FOLDER` | Shows participation and what needs the secretary, but not which way anyone voted. |
@@ -129,8 +129,8 @@ whatever the relay does with a query, is only tested.
   one of theirs. Once both have been found, an undamaged reply isn't refused, except for what it
   says or for being late. Finding them, and telling a reply from a bounce or an automatic answer,
   are only tested.
-- Mail that's found to be automatic is never an answer. It's set aside exactly when it would
-  otherwise have been accepted.
+- Mail that's found to be automatic, and not a bounce, is never an answer. It's set aside exactly
+  when it would otherwise have been accepted.
 - No answer changes another owner's ballot or proxy. No email can pass for paper, or change the
   addresses or the code that an owner has.
 - A letter is only ever tried at one of its owner's own addresses. That codes are long, and appear

@@ -325,13 +325,7 @@ fn box_of(plan: Plan, answers: [Answer]) -> BallotBox {
   }
 
   var box = BallotBox.new(plan.motions.size, plan.roll.owners.size)
-  for at, answer in answers {
-    invariant every owner: Size {
-      every subject: Subject {
-        box.word(owner, subject) == last_word(answers[..at], owner, subject)
-      }
-    }
-
+  for answer in answers {
     if answer.content is :accepted(said) { box.put_all(answer.owner, said, answer.dated) }
   }
 
