@@ -1,11 +1,10 @@
 # Notes
 
 ## Open questions for the owner
-1. **Do the allowances of three count letters, or refused replies?** Here they count letters, as the
-   ticket says. So three refusals that share one letter use up one, and the owner hears of the next.
-2. **Is a relay that hangs up or falls silent at MAIL FROM down?** Here it has only put the letter
-   off, which counts against the address. Some relays hold that reply back while they look up the
-   recipient, and then one bad address would stop every letter behind it.
+1. **Should `--cancel` count a reply that's only about closed motions?** Here it's counted in
+   `Replies cancelled`, like any other from a removed address, though no count changes.
+2. **Does a corrected address get the notice again?** Here it does, with its new ballot, since the
+   first may have gone to a stranger. So that owner can have two notices of one extension.
 
 ## Rules that must always hold
 1. My home's weight counts at most once on each motion, however many of us own it.
@@ -13,16 +12,21 @@
 3. A circle of proxies casts no vote.
 4. Whether I'm reminded never depends on which way anyone votes, even if the relay stalls.
 5. Reminders stay within their limits, and go only where an answer would help a motion that's short.
-6. My latest answer that arrived before closing is the one that counts, even if the program crashed,
-   unless the secretary cancels it. Nothing changes the count after closing.
+6. On each motion, my latest answer that arrived before it closed is the one that counts, even if
+   the program crashed, unless the secretary cancels it. Nothing changes the count after closing.
 7. Only I can answer for me, apart from the secretary entering my paper ballot, and any owner who
    shares my address.
 8. If a line of my reply looks like an answer, either it's counted, or none of my reply is and I'm
-   told, within the limits on letters about refusals, below.
+   told, within the limits on letters about refusals, below. Only a well-formed line on a closed
+   motion is passed over while the rest counts, and I'm told of that too.
 9. Other prose, and the letter that I quote, never cost me my vote, apart from a line that reads as a
    botched answer, such as `Roof leaks` or `Attending: yes`.
-10. A cancelled reply counts for nothing, and cancelling touches no other answer.
+10. A cancelled reply counts for nothing on the motions that were still open, and cancelling touches
+    no other answer.
 11. The relay's refusal of our sender never uses up my addresses or my reminders.
+12. Once a motion has closed, nothing changes its count or reopens it.
+13. Which motions stay open, and who is notified or reminded, never depend on which way anyone votes.
+14. While a motion is open, neither the status nor the results show which way anyone voted on it.
 
 ## Other rules
 
@@ -65,9 +69,32 @@
 - Letters, the status and the traces treat a cancelled reply like one that was refused for its
   address. Putting the address back doesn't bring the reply back.
 - A message that's delivered twice counts once, if it has a Message-ID.
-- The vote is closed three seconds after its closing time, or at the next `run`. Late mail that's
-  waiting then is refused with a notice. After that the inbox isn't read.
+- The vote is closed three seconds after its last closing time, or at the next `run`. Late mail
+  that's waiting then is refused with a letter. After that the inbox isn't read.
 - Nobody is told of a link in the inbox.
+
+**Extensions**
+- The new time has to be after the current closing time, and each round strictly between the two.
+  A closing time is shown in the offset that it was written in, and any other time in the plan's.
+- Which motions stay open goes by the mail that arrived before the closing time, read or not. It's
+  settled by the first `run`, `record`, `address` or `extend` after that time, which waits until
+  three seconds past it. `status` works out the same, and saves nothing. Nor does a refused command.
+- Mail that only appears after that is too late for the closed motions, whatever its file's time.
+- No letter goes out between the closing time and that decision.
+- A proxy that's given or ended in an extension applies only to the open motions.
+- An answer that has only lines on closed motions is refused, "because it arrived after closing".
+  If it's marked as automatic, it's ignored.
+- A receipt names the closed motions that were passed over in its answer, or in earlier ones whose
+  receipts it overtook. It shows where the owner stands on every motion, and when each closed one
+  closed. Other letters speak only of open motions.
+- A notice shows the owner their own ballots and proxy, and not the turnout. One that hasn't gone
+  out by the end of its extension is dropped.
+- A reply that's cancelled after a motion closed still counts on that motion. Its trace and its
+  letter say so, and the status lists it like any other cancelled reply.
+- A query leaves out the closed motions, and is dropped if it has no other. A motion's closing isn't
+  a change in what a home's owners disagree on.
+- As an extension begins, its reminders are added to the limits. Earlier rounds lapse, with any of
+  their reminders that haven't gone, and its own rounds share all that's left.
 
 **Letters**
 - A bounce is a standard report of failure, or other mail from a mailer-daemon or a postmaster who
@@ -76,23 +103,25 @@
   after 1, 12 and 72 hours, and then it's left to the secretary. A reply makes its address the one
   to use. A query's bounce moves only queries on, or it could change who is reminded. Queries do
   skip the addresses that other letters have bounced from.
-- Receipts go out first, then ballots, reminders and queries. Queries have connections of their own,
-  so a letter that falls due later doesn't wait for them. Up to eight of each kind are open at once.
-  They do share any limit that the relay sets on connections or on letters.
+- Receipts go out first, then ballots, notices, reminders and queries. Queries have connections of
+  their own, so a letter that falls due later doesn't wait for them. Up to eight of each kind are
+  open at once. They do share any limit that the relay sets on connections or on letters.
 - While `run --once` waits on a query it works as `run` does: it reads the inbox, sends what falls
   due, and closes the vote if it's time.
 - So that an automatic responder can't start a loop, an owner gets three letters about refusals, and
   three more about replies that were refused for their address or an old code, or were cancelled.
   An accepted answer renews both. It's letters that are counted, each by the latest reply in it, and
-  not those that bounced or were never sent. The status still lists the owner.
+  not those that bounced or were never sent. So three refusals that share a letter use up one. The
+  status still lists the owner.
 - A receipt or refusal also gives the time and reason of earlier refusals that no letter has given,
   or of the latest three. That includes those that came after the letters had run out, and replies
   that were cancelled after their receipt went to the old address.
 - A letter that the relay puts off is retried after 5 minutes, and then at doubling intervals. The
   sixth deferral counts as a bounce. A relay that hangs up or falls silent, from MAIL FROM until the
-  letter has been written, has put it off. A relay that's down counts against nobody.
-- After a crash or a lost confirmation, a ballot, receipt or query may be sent twice. A reminder may
-  be lost instead, and still counts against the limits.
+  letter has been written, has put it off. That counts against the address, since some relays hold
+  their reply while they look up the recipient. A relay that's down counts against nobody.
+- After a crash or a lost confirmation, a ballot, notice, receipt or query may be sent twice. A
+  reminder may be lost instead, and still counts against the limits.
 - All of a home's owners are queried whenever the set of motions that they disagree on changes,
   unless it's now empty. Nobody is told which way another owner voted.
 
