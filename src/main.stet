@@ -7,7 +7,7 @@ import system
 import ./inbox
 import ./instructions
 import ./journal { Journal }
-import ./plan { Plan }
+import ./plan { Extension, Plan }
 import ./report
 import ./results
 import ./roll { Invalid, Roll }
@@ -24,8 +24,9 @@ type Command =
   | record(folder: cli.File, owner: Text, lines: Lines, Record)  // enter a paper ballot or proxy
   // replace an owner's addresses
   | address(folder: cli.File, owner: Text, emails: List<Text>, Address)
-  | status(folder: cli.File)   // show who has taken part
-  | results(folder: cli.File)  // show the results, with a trace for every home
+  | extend(folder: cli.File, Extend)  // keep voting open on the motions that fall short
+  | status(folder: cli.File)          // show who has taken part
+  | results(folder: cli.File)         // show the results, with a trace for every home
 
 data Open {
   plan: cli.File,  // the motions and the closing time, in JSON
@@ -44,12 +45,17 @@ data Address {
   cancel: Bool,  // cancel their replies from any other address
 }
 
+data Extend {
+  plan: cli.File,  // the new closing time and any more reminders, in JSON
+}
+
 type Lines = List<Text> where it.size > 0
 
 Options is cli.Cli { command as "COMMAND" }
 Open is cli.Cli
 Run is cli.Cli
 Address is cli.Cli
+Extend is cli.Cli
 Record is cli.Cli { signed as "--signed TIME" }
 
 fn open(folder: Path, files: Open) -> Text {
@@ -126,6 +132,21 @@ fn readdress(folder: Path, name: Str, emails: [Text], cancels: Bool) -> Text {
   text
 }
 
+fn extend(folder: Path, file: cli.File) -> Text {
+  var saved = Journal.open(folder)
+  source = io.read(file.path())
+  saved.change(state => {
+    if not state.is_open_at(Clock.now()) { fail Invalid { message: "the vote has closed" } }
+    extension = Extension.parse(source, state.closing, state.reminders) catch e {
+      fail Invalid { message: "{file}: {e.message}" }
+    }
+
+    [:extension_asked(extension)]
+  })
+
+  report.next_extension(saved.vote)
+}
+
 fn show_results(folder: Path) -> Text {
   saved = Journal.open(folder)
   if not saved.vote.is_closed {
@@ -143,6 +164,7 @@ fn perform(command: Command) -> Text {
     :record(folder, owner, lines, paper) => record(folder.path(), owner, lines, paper.signed)
     :run(folder, how) => runner.run(folder.path(), how.once)
     :address(folder, owner, emails, how) => readdress(folder.path(), owner, emails, how.cancel)
+    :extend(folder, how) => extend(folder.path(), how.plan)
     :results(folder) => show_results(folder.path())
     :status(folder) => report.status(Journal.open(folder.path()).vote)
   }

@@ -935,12 +935,7 @@ test "whatever fails, co-owners are queried, and no reminder is repeated" with s
   })
 }
 
-fn with_old_vote(scene: fn()) {
-  with_files(() => {
-    write_file("v/journal", "{samples.old_journal.join("\n")}\n")
-    scene()
-  })
-}
+fn with_old_vote(scene: fn()) { with_journal(samples.old_journal, scene) }
 
 const new_ballot = "Cy Park will get a new ballot. Earlier letters can no longer be answered.\n"
 
@@ -1341,5 +1336,79 @@ test "a vote that's marked as automatic is set aside, and gets no letter" with s
 
     run_once()
     expect letters_to("ann@example.com", "").is_empty()
+  })
+}
+
+fn with_journal(lines: [Text], scene: fn()) {
+  with_files(() => {
+    write_file("v/journal", "{lines.join("\n")}\n")
+    scene()
+  })
+}
+
+// Returns the command that asks for this extension.
+fn extend_by(file: Str) -> Str {
+  write_file("more.json", file)
+  "extend v --plan more.json"
+}
+
+test "a vote that's under way can be extended, and asking again replaces that" with scenarios {
+  with_journal(samples.journal_under_way, () => {
+    for (closes, rest) in [
+      (
+        "2040-03-15T17:00:00-04:00",
+        `, "reminders": {"total": 1, "per_owner": 1, "rounds": ["2040-03-10T09:00:00-05:00"]}`,
+      ),
+      ("2040-03-08T12:00:00-05:00", ""),
+    ] {
+      line = "Motions that are short at 2040-03-01T17:00:00-05:00 stay open until {closes}."
+      expect succeed(extend_by("\{\"closes\": \"{closes}\"{rest}}")) == "{line}\n"
+      expect succeed("status v") == """
+        Elm vote: closes at 2040-03-01T17:00:00-05:00
+        {line}
+
+        Motion  Taking part  Needed
+        budget       3 of 9       3  has its quorum
+        roof         3 of 9       6  short by 3
+
+        Reminders sent: 0 of 3
+
+        """
+    }
+  })
+}
+
+test "a bad extension is refused, and changes nothing" with scenarios {
+  with_journal(samples.journal_under_way, () => {
+    _ = succeed(extend_by(`{"closes": "2040-03-15T17:00:00-04:00"}`))
+    before = read_file("v/journal")
+    later = `"closes": "2040-03-08T12:00:00-05:00"`
+    limits = `"reminders": {"total": 1, "per_owner": 1`
+    for (fields, words) in [
+      (`"closes": "2040-03-01T22:00:00Z"`, "must be after 2040-03-01T17:00:00-05:00"),
+      (`"closes": "2040-03-08"`, "closes must be a time"),
+      (`"closes": "9999-12-31T23:59:59-05:00"`, "closes must be a time"),
+      ("{later}, {limits}, \"rounds\": [\"2040-03-01T17:00:00-05:00\"]}", "each round"),
+      ("{later}, {limits}, \"rounds\": [\"2040-03-08T17:00:00Z\"]}", "each round"),
+      ("{later}, {limits.replace("1", "{Size.largest()}")}, \"rounds\": []}", "more reminders"),
+      (
+        later + `, "motions": [{"id": "roof", "text": "Replace the roof.", "quorum": "25%"}]`,
+        "isn't allowed here",
+      ),
+      ("", "closes"),
+    ] {
+      expect refusal(extend_by("\{{fields}}")).contains(words)
+    }
+
+    expect read_file("v/journal") == before
+  })
+}
+
+test "a vote can't be extended once its closing time has passed" with scenarios {
+  with_journal(samples.journal_past_closing, () => {
+    scenarios.move_clock((time.parse("2027-01-09T12:01:57Z") else panic("that's a time")) - now())
+    before = read_file("v/journal")
+    expect refusal(extend_by(`{"closes": "2040-03-15T17:00:00-04:00"}`)) == "the vote has closed"
+    expect read_file("v/journal") == before
   })
 }

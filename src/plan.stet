@@ -1,4 +1,5 @@
-// What the secretary decides before the vote opens. It can't be changed afterward.
+// What the secretary decides before the vote opens, which can't be changed afterward, and the
+// extensions that they may add to it.
 import json { Json }
 import time
 import ./count { Tally }
@@ -10,6 +11,15 @@ pub data Motion { id: Text, text: Text, quorum: Threshold, approval: Threshold }
 
 // `rounds` are the times at which reminders go out, in order.
 pub data Reminders { total: Size, per_owner: Size, rounds: List<Moment> }
+
+const no_reminders = Reminders { total: 0, per_owner: 0, rounds: [] }
+
+// A closing time, with the offset that it was written in.
+pub data Closing { at: Moment, utc_offset: time.Offset }
+
+// More time, and more reminders, for the motions that are short at the closing time.
+pub data Extension { closing: Closing, reminders: Reminders }
+pub Extension is Json
 
 pub data Plan {
   title: Text,
@@ -45,9 +55,13 @@ pub fn Motion.outcome(self, tally: Tally) -> Outcome {
   }
 }
 
-// Shows a time with the offset that the closing time was written in.
-pub fn Plan.show_time(self, moment: Moment) -> Text {
-  time.Timestamp.of(Moment.from_seconds(moment.seconds())).format_with_offset(@utc_offset)
+// Shows a time with the offset that the plan's closing time was written in.
+pub fn Plan.show_time(self, moment: Moment) -> Text { show_at_offset(moment, @utc_offset) }
+
+pub fn Closing.show(self) -> Text { show_at_offset(@at, @utc_offset) }
+
+fn show_at_offset(moment: Moment, offset: time.Offset) -> Text {
+  time.Timestamp.of(Moment.from_seconds(moment.seconds())).format_with_offset(offset)
 }
 
 data MotionEntry { id: Text, text: Text, quorum: Text, approval: Text? }
@@ -57,18 +71,14 @@ data PlanFile {
   from: Text,
   closes: Text,
   motions: List<MotionEntry>,
-  reminders: Reminders = Reminders { total: 0, per_owner: 0, rounds: [] },
+  reminders: Reminders = no_reminders,
 }
 
 PlanFile is Json
 
 pub fn Plan.parse(source: [u8], take homes: Roll, now: Moment) -> Plan {
   file = json.decode_strict<PlanFile>(source) catch e { fail Invalid { message: "{e}" } }
-  (closing, utc_offset) = time.Timestamp.parse_zoned(file.closes) catch _ {
-    fail Invalid { message: "closes must be a time such as 2027-03-01T17:00:00-05:00" }
-  }
-
-  closes = closing.moment()
+  Closing { at: closes, utc_offset } = parse_closing(file.closes)
   if closes <= now { fail Invalid { message: "the closing time has passed" } }
   if file.reminders.rounds.any(round => round <= now or round >= closes) {
     fail Invalid { message: "each round of reminders must be between now and closing" }
@@ -90,6 +100,40 @@ pub fn Plan.parse(source: [u8], take homes: Roll, now: Moment) -> Plan {
     reminders: Reminders { ..file.reminders, rounds: file.reminders.rounds.sorted() },
     roll: homes,
   }
+}
+
+data ExtensionFile { closes: Text, reminders: Reminders = no_reminders }
+
+ExtensionFile is Json
+
+// `current` and `limits` are those of the vote that's to be extended.
+pub fn Extension.parse(source: [u8], current: Closing, limits: Reminders) -> Extension {
+  claim if succeeds { result.closing.at > current.at }
+
+  file = json.decode_strict<ExtensionFile>(source) catch e { fail Invalid { message: "{e}" } }
+  closing = parse_closing(file.closes)
+  if closing.at <= current.at {
+    fail Invalid { message: "the new closing time must be after {current.show()}" }
+  }
+
+  more = file.reminders
+  if more.rounds.any(round => round <= current.at or round >= closing.at) {
+    fail Invalid { message: "each round of reminders must be between the two closing times" }
+  }
+
+  if max(limits.total + more.total, limits.per_owner + more.per_owner) > Size.largest() {
+    fail Invalid { message: "that's more reminders than can be counted" }
+  }
+
+  Extension { closing, reminders: Reminders { ..more, rounds: more.rounds.sorted() } }
+}
+
+fn parse_closing(text: Str) -> Closing {
+  (written, utc_offset) = time.Timestamp.parse_zoned(text) catch _ {
+    fail Invalid { message: "closes must be a time such as 2027-03-01T17:00:00-05:00" }
+  }
+
+  Closing { at: written.moment(), utc_offset }
 }
 
 fn parse_motion(entry: MotionEntry, total_weight: Int) -> Motion {

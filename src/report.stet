@@ -10,7 +10,7 @@ pub fn status(vote: Vote) -> Text {
   state = if vote.is_closed { "closed" } else { "closes" }
   counts = vote.counts()
   reminders_sent = reminders.times_reminded(plan, vote.post).sum()
-  "{plan.title}: {state} at {plan.show_time(plan.closes)}\n\n"
+  "{plan.title}: {state} at {vote.closing.show()}\n{next_extension(vote)}\n"
     + participation(vote, counts)
     + "\nReminders sent: {reminders_sent} of {plan.reminders.total}\n"
     + section("Homes whose owners disagree", disputes(vote, counts))
@@ -18,6 +18,12 @@ pub fn status(vote: Vote) -> Text {
     + section("Owners that email isn't reaching", unreached(vote))
     + section("Owners whose last reply wasn't counted", refusals(vote))
     + section("Mail that was set aside", set_aside(vote))
+}
+
+// Returns a line on the extension that has been asked for, if there is one.
+pub fn next_extension(vote: Vote) -> Text {
+  extension = vote.next_extension else return ""
+  "Motions that are short at {vote.closing.show()} stay open until {extension.closing.show()}.\n"
 }
 
 pub fn section(heading: Str, lines: [Text]) -> Text {

@@ -4,7 +4,7 @@ import ./ballot_box { BallotBox }
 import ./count { Count }
 import ./instructions { Instruction, Subject }
 import ./last_word { last_word }
-import ./plan { Plan }
+import ./plan { Closing, Extension, Plan, Reminders }
 import ./reminder_limits
 import ./roll
 import ./post { Attempt, Letter, Mailbox, Outcome, Post }
@@ -58,6 +58,7 @@ pub type Event =
   | cancelled(owner: Size, at: Moment)  // their replies from addresses that they no longer have
   | attempted(Attempt)
   | delivery(attempt: Text, outcome: Outcome, at: Moment)
+  | extension_asked(Extension)
   | closed
 
 pub Event is Json { is_saved = true }
@@ -70,10 +71,16 @@ pub Opening is Json { is_saved = true }
 // which are saved by the task that sends queries, and mustn't disturb any other. `filed` names the
 // emails that are in `answers` or `set_aside`.
 //
+// `closing` and `reminders` are the plan's, until an extension begins. `next_extension` is one that
+// has been asked for, and hasn't begun.
+//
 // Whether owners are queried depends on which way they vote. So queries are tracked in
 // `query_post`, where their bounces can't affect a reminder, and every other letter in `post`.
 pub type Vote {
   pub readonly plan: Plan,
+  pub readonly closing: Closing,
+  pub readonly reminders: Reminders,
+  pub readonly next_extension: Extension? = none,
   pub readonly homes_by_owner: List<List<Size>>,
   pub readonly box: BallotBox,
   pub readonly post: Post,
@@ -122,6 +129,8 @@ pub fn Vote.new(take opening: Opening) -> Vote {
   box = BallotBox.new(opening.plan.motions.size, opening.plan.roll.owners.size)
   mail = Post.new(opening.plan.roll.owners, opening.codes)
   Vote {
+    closing: Closing { at: opening.plan.closes, utc_offset: opening.plan.utc_offset },
+    reminders: opening.plan.reminders,
     homes_by_owner: opening.plan.roll.homes_by_owner(),
     box,
     post: mail,
@@ -260,6 +269,7 @@ pub fn Vote.apply(edit self, take event: Event) {
     :attempted(attempt) if attempt.letter.topic is :query(_) => @query_post.start(attempt)
     :attempted(attempt) => @post.start(attempt)
     :delivery(attempt, outcome, at) => @add_delivery(attempt, outcome, at)
+    :extension_asked(extension) => @next_extension = extension
     :closed => @is_closed = true
   }
 }
