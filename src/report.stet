@@ -37,17 +37,20 @@ pub fn name_of(vote: Vote, owner: Size) -> Text {
 fn disputes(vote: Vote, counts: [Count]) -> List<Text> {
   var lines = List<Text>()
   for index, home in vote.plan.roll.homes {
-    ids = count.disputed_motions(counts, index).map(motion => vote.plan.motions[motion].id)
-    if not ids.is_empty() { lines.push("{home.name}, on {ids.join(", ")}") }
+    motions = vote.only_open(count.disputed_motions(counts, index))
+    if not motions.is_empty() { lines.push("{home.name}, on {vote.plan.show_ids(motions)}") }
   }
 
   lines
 }
 
 fn circles(vote: Vote, counts: [Count]) -> List<Text> {
+  open = vote.open_motions()
   var lines = List<Text>()
   for owner in 0..vote.plan.roll.owners.size {
-    if counts.any(each => each.ends[owner] is :circle) { lines.push(name_of(vote, owner)) }
+    if open.any(motion => counts[motion].ends[owner] is :circle) {
+      lines.push(name_of(vote, owner))
+    }
   }
 
   lines
@@ -96,7 +99,9 @@ fn participation(vote: Vote, counts: [Count]) -> Text {
   for index, motion in vote.plan.motions {
     taking_part = counts[index].tally.taking_part()
     needed = motion.quorum.needed(total)
-    verdict = if taking_part < needed {
+    verdict = if vote.closed_motions.get(index) is some(snapshot) {
+      "closed at {snapshot.closing.show()}"
+    } else if taking_part < needed {
       "short by {needed - taking_part}"
     } else {
       "has its quorum"

@@ -1,8 +1,10 @@
 // The results of a vote that has closed, and a trace of how each home came to count as it did.
 import unicode
 import ./count { Count, Standing }
+import ./instructions { Instruction }
 import ./reminders
 import ./report { name_of }
+import ./roll { Owner }
 import ./vote { Answer, Vote }
 
 // A longer chain of proxies is cut short. The rest of it is in the traces of its owners' homes.
@@ -32,6 +34,11 @@ pub fn summary(vote: Vote) -> Text {
     rows.push(row + weights.map(weight => "{weight}"))
 
     notes.add("{motion.id} - {motion.text}\n")
+    if vote.extensions > 0 {
+      closing = vote.closed_motions.get(index)?.closing else vote.closing
+      notes.add("  Voting on it closed at {closing.show()}.\n")
+    }
+
     if tally.taking_part() >= needed {
       cast = tally.yes + tally.no
       notes.add(
@@ -55,7 +62,7 @@ pub fn summary(vote: Vote) -> Text {
     :right,
     :right,
   ]
-  "{plan.title}: closed at {plan.show_time(plan.closes)}, total weight {total}\n\n"
+  "{plan.title}: closed at {vote.closing.show()}, total weight {total}\n\n"
     + "{unicode.format_table(rows, alignments)}\n{notes}"
 }
 
@@ -68,7 +75,7 @@ pub fn with_traces(vote: Vote) -> Text {
     for motion, counted in counts {
       text.add("  {vote.plan.motions[motion].id}: {show_standing(counted.standings[index])}\n")
       for owner in home.owners {
-        text.add("    {name_of(vote, owner)}: {show_voice(vote, counted, owner)}\n")
+        text.add("    {name_of(vote, owner)}: {show_voice(vote, motion, counted, owner)}\n")
       }
     }
 
@@ -86,23 +93,24 @@ fn show_standing(standing: Standing) -> Text {
   }
 }
 
-fn show_voice(vote: Vote, counted: Count, owner: Size) -> Text {
+fn show_voice(vote: Vote, motion: Size, counted: Count, owner: Size) -> Text {
   owners = vote.plan.roll.owners
+  holders = vote.box_for(motion).holders
   voice = counted.voices[owner]?.name else "no vote"
-  match (counted.ends[owner], vote.box.holders[owner]) {
+  match (counted.ends[owner], holders[owner]) {
     (:ballot(_, 0), none) => "{voice}, by own ballot"
     (:ballot(_, 0), some(holder)) =>
       "{voice}, by own ballot, overriding a proxy to {owners[holder].id}"
-    (:ballot(caster, _), _) => "{voice}, by proxy {show_chain(vote, owner, caster)}"
+    (:ballot(caster, _), _) => "{voice}, by proxy {show_chain(owners, holders, owner, caster)}"
     (:silence(_, 0), _) => voice
-    (:silence(holder, _), _) => "{voice}, as proxy {show_chain(vote, owner, holder)} wasn't used"
-    (:circle, _) => "{voice}, as proxy {show_chain(vote, owner, none)} runs in a circle"
+    (:silence(holder, _), _) =>
+      "{voice}, as proxy {show_chain(owners, holders, owner, holder)} wasn't used"
+    (:circle, _) => "{voice}, as proxy {show_chain(owners, holders, owner, none)} runs in a circle"
   }
 }
 
 // Follows the proxies from `owner` to `end`, or with no end, until an owner comes up again.
-fn show_chain(vote: Vote, owner: Size, end: Size?) -> Text {
-  owners = vote.plan.roll.owners
+fn show_chain(owners: [Owner], holders: [Size?], owner: Size, end: Size?) -> Text {
   var text = copy owners[owner].id, visited = List<Size>(), at = owner
   while end != at and not visited.has(at) {
     if visited.size == max_links_shown {
@@ -110,7 +118,7 @@ fn show_chain(vote: Vote, owner: Size, end: Size?) -> Text {
     }
 
     visited.push(at)
-    at = vote.box.holders[at] else panic("a chain goes on until its end")
+    at = holders[at] else panic("a chain goes on until its end")
     text.add(" > {owners[at].id}")
   }
 
@@ -124,8 +132,8 @@ fn histories_by_owner(vote: Vote) -> List<Text> {
     "  {name_of(vote, owner)}: {show_delivery(vote, owner)}, {times[owner].with_noun("reminder", "reminders")}\n"
   })
 
-  for answer in vote.answers {
-    histories[answer.owner].add("    {show_answer(vote, answer)}\n")
+  for index, answer in vote.answers {
+    histories[answer.owner].add("    {show_answer(vote, index)}\n")
   }
 
   histories
@@ -142,12 +150,22 @@ fn show_delivery(vote: Vote, owner: Size) -> Text {
   }
 }
 
-fn show_answer(vote: Vote, answer: Answer) -> Text {
+fn show_answer(vote: Vote, index: Size) -> Text {
   plan = vote.plan
+  answer = vote.answers[index]
   said = match answer.content {
-    :accepted(instructions) => instructions.map(each => each.describe(plan)).join("; ")
+    :accepted(lines) => show_lines(vote, index, lines)
     :refused(reason) => "not counted, because {reason}"
   }
 
   "{said} [dated {plan.show_time(answer.dated)}, arrived {plan.show_time(answer.arrived)}, {report.source_of(answer)}]"
+}
+
+fn show_lines(vote: Vote, index: Size, lines: [Instruction]) -> Text {
+  lines
+    .map(line => {
+      mark = if vote.is_passed_over(index, line) { " (too late)" } else { "" }
+      "{line.describe(vote.plan)}{mark}"
+    })
+    .join("; ")
 }

@@ -1,6 +1,6 @@
 import ./count { Choice }
 import ./instructions { Instruction }
-import ./samples { ann, bo, cy, di, ed, hour, sample_vote }
+import ./samples { ann, bo, cy, di, ed, enter, extend, extension_to, flo, hour, sample_vote }
 
 fn vote_with(answers: [(Size, Str)]) -> Vote {
   var state = sample_vote()
@@ -72,6 +72,44 @@ test "a home that never answered has a trace too" {
       Flo Gray (flo): no ballot emailed, 0 reminders
 
     """)
+}
+
+test "a motion that closed first keeps its count and its trace, and has its own time" {
+  var state = vote_with([(ed, "budget yes"), (cy, "proxy ed")])
+  extend(edit state, extension_to(400))
+  enter(edit state, cy, "proxy flo", hour(300))
+  enter(edit state, flo, "budget no; roof no", hour(399))
+  enter(edit state, ed, "budget withdraw", hour(399))
+  text = with_traces(state)
+  expect text.starts_with("""
+    Spring vote: closed at 2027-03-17T17:00:00+01:00, total weight 20
+
+    Motion  Outcome    Taking part  Needed  Yes  No  Abstain  Disputed  Absent
+    budget  PASSED               8       5    8   0        0         0      12
+    roof    NO QUORUM            9      12    0   9        0         0      11
+
+    budget - Adopt the budget.
+      Voting on it closed at 2027-03-13T12:00:00Z.
+      To pass it needed 5 yes, of the 8 cast yes or no.
+    roof - Replace the roof.
+      Voting on it closed at 2027-03-17T17:00:00+01:00.
+    """)
+  expect text.contains("""
+      budget: YES
+        Cy Park (cy): yes, by proxy cy > ed
+      roof: NO
+        Cy Park (cy): no, by proxy cy > flo
+    """)
+  expect text.contains("    budget: no (too late); roof: no [dated 2027-03-17T15:00:00Z")
+  expect text.contains("    budget: yes [dated 2027-03-01T01:00:00Z")
+  expect text.contains("    not counted, because it arrived after closing [")
+}
+
+test "if no motion is short, the results are as if no extension had been asked for" {
+  plain = vote_with([ed, flo, ann].flat_map(owner => [(owner, "budget no"), (owner, "roof no")]))
+  var asked = copy plain
+  extend(edit asked, extension_to(400))
+  expect with_traces(asked) == with_traces(plain) and not asked.is_open_at(hour(300))
 }
 
 // The rest of this file checks the printed results against a plain model of a whole vote.

@@ -1,8 +1,9 @@
 // A small association that the other tests share. Its total weight is 20.
 import time
-import ./plan { Plan }
+import ./instructions
+import ./plan { Closing, Extension, Plan, Reminders }
 import ./roll { Roll }
-import ./vote { Opening, Vote }
+import ./vote { Answer, Opening, Vote }
 
 pub const roll_file = """
   home,weight,owner,name,email
@@ -55,6 +56,26 @@ pub fn sample_plan() -> Plan {
 // The owners' codes are c0 to c5.
 pub fn sample_vote() -> Vote {
   Vote.new(Opening { plan: sample_plan(), codes: List.filled_by(6, owner => "c{owner}") })
+}
+
+pub fn extension_to(hours: Int) -> Extension {
+  Extension {
+    closing: Closing { at: hour(hours), utc_offset: 60 },
+    reminders: Reminders { total: 0, per_owner: 0, rounds: [] },
+  }
+}
+
+// Asks for the extension, and passes the closing time.
+pub fn extend(edit state: Vote, extension: Extension) {
+  state.apply(:extension_asked(extension))
+  state.apply(:extension_decided)
+}
+
+// Enters a paper, whose lines have "; " between them.
+pub fn enter(edit state: Vote, owner: Size, lines: Str, at: Moment) {
+  said = instructions.parse(state, owner, lines.split_text("; ").map(line => copy line))
+  answer = Answer { owner, source: :paper, arrived: at, dated: at, content: :accepted(said) }
+  state.apply(:answered(answer))
 }
 
 pub fn bounce_of(message_id: Str) -> Text {

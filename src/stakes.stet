@@ -59,13 +59,11 @@ fn add_stakes(edit found: List<Prospect>, plan: Plan, motion: Size, ends: [End])
     }
   }
 
-  homes = plan.roll.homes
-  taking_part = homes.sum(home => if takes_part(home, ends) { home.weight } else { 0 })
-  shortfall = plan.motions[motion].quorum.needed(plan.roll.total_weight()) - taking_part
+  shortfall = short_by(plan, motion, ends)
   if shortfall <= 0 { return }
 
   var weights = Map<Size, Int>()
-  for index, home in homes {
+  for index, home in plan.roll.homes {
     if home.weight == 0 or takes_part(home, ends) { continue }
     for owner in could_answer_for(home, ends) {
       prove is_stake(plan, ends, owner, Stake { motion, home: index })
@@ -75,6 +73,12 @@ fn add_stakes(edit found: List<Prospect>, plan: Plan, motion: Size, ends: [End])
   }
 
   for owner, weight in weights { found[owner].help += min(weight, shortfall) }
+}
+
+// Returns the weight that a motion lacks for its quorum, which is 0 or less once it has it.
+pub fn short_by(plan: Plan, motion: Size, ends: [End]) -> Int {
+  taking_part = plan.roll.homes.sum(home => if takes_part(home, ends) { home.weight } else { 0 })
+  plan.motions[motion].quorum.needed(plan.roll.total_weight()) - taking_part
 }
 
 fn takes_part(home: Home, ends: [End]) -> Bool {

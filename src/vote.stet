@@ -6,7 +6,9 @@ import ./instructions { Instruction, Subject }
 import ./last_word { last_word }
 import ./plan { Closing, Extension, Plan, Reminders }
 import ./reminder_limits
+import ./proxies
 import ./roll
+import ./stakes
 import ./post { Attempt, Letter, Mailbox, Outcome, Post }
 
 pub type Source = paper | email(file: Text, from: Text)
@@ -59,6 +61,7 @@ pub type Event =
   | attempted(Attempt)
   | delivery(attempt: Text, outcome: Outcome, at: Moment)
   | extension_asked(Extension)
+  | extension_decided  // the closing time has passed, and the mail from before it is in
   | closed
 
 pub Event is Json { is_saved = true }
@@ -67,12 +70,20 @@ pub Event is Json { is_saved = true }
 pub data Opening { plan: Plan, codes: List<Text> }
 pub Opening is Json { is_saved = true }
 
+// How things stood when a motion closed and others stayed open. It's counted from this ever after.
+pub type Snapshot {
+  pub readonly closing: Closing,
+  pub readonly answers: List<Answer>,
+  pub readonly box: BallotBox,
+}
+
 // `revision` counts the events that may put a list of letters out of date. It leaves out disputes,
 // which are saved by the task that sends queries, and mustn't disturb any other. `filed` names the
 // emails that are in `answers` or `set_aside`.
 //
 // `closing` and `reminders` are the plan's, until an extension begins. `next_extension` is one that
-// has been asked for, and hasn't begun.
+// has been asked for, and `extensions` counts those that have begun. `box` goes on changing for
+// every motion, so read a motion's ballots through `box_for`.
 //
 // Whether owners are queried depends on which way they vote. So queries are tracked in
 // `query_post`, where their bounces can't affect a reminder, and every other letter in `post`.
@@ -81,6 +92,8 @@ pub type Vote {
   pub readonly closing: Closing,
   pub readonly reminders: Reminders,
   pub readonly next_extension: Extension? = none,
+  pub readonly extensions: Size = 0,
+  pub readonly closed_motions: Map<Size, Frozen<Snapshot>> = Map(),
   pub readonly homes_by_owner: List<List<Size>>,
   pub readonly box: BallotBox,
   pub readonly post: Post,
@@ -98,7 +111,7 @@ pub type Vote {
 
   // Every answer that was accepted arrived before the closing time.
   claim every answer in @answers {
-    answer.content is :refused(_) or answer.arrived < @plan.closes
+    answer.content is :refused(_) or answer.arrived < @closing.at
   }
 
   // What stands for an owner is the latest that they said in an accepted answer, and nothing else.
@@ -139,7 +152,37 @@ pub fn Vote.new(take opening: Opening) -> Vote {
   }
 }
 
-pub fn Vote.is_open_at(self, moment: Moment) -> Bool { not @is_closed and moment < @plan.closes }
+pub fn Vote.is_open_at(self, moment: Moment) -> Bool { not @is_closed and moment < @closing.at }
+
+// Returns the motions that no earlier closing time has closed.
+pub fn Vote.open_motions(self) -> List<Size> {
+  @only_open(List<Size>.filled_by(@plan.motions.size, motion => motion))
+}
+
+pub fn Vote.only_open(self, motions: [Size]) -> List<Size> {
+  motions.filter(motion => not @closed_motions.has(motion))
+}
+
+pub fn Vote.box_for(self, motion: Size) -> read BallotBox {
+  from self
+
+  if @closed_motions.get(motion) is some(snapshot) { snapshot.box } else { @box }
+}
+
+// Returns whether a line of the answer at `index` is on a motion that had already closed.
+pub fn Vote.is_passed_over(self, index: Size, instruction: Instruction) -> Bool {
+  instruction is :ballot(motion, _)
+    and @closed_motions.get(motion) is some(snapshot)
+    and snapshot.answers.size <= index
+}
+
+// Returns whether an answer that's taken in now is too late for all that it says.
+pub fn Vote.is_late(self, answer: Answer) -> Bool {
+  if not @is_open_at(answer.arrived) { return true }
+  answer.content is :accepted(said)
+    and not said.is_empty()
+    and said.all(line => line is :ballot(motion, _) and @closed_motions.has(motion))
+}
 
 // An email counts only if it's from one of its owner's addresses, and their letters, which have
 // their code, go to no other.
@@ -183,8 +226,8 @@ pub fn Vote.apply(edit self, take event: Event) {
   // Only an answer or a cancellation that comes in time changes a ballot or a proxy, and closing is
   // final.
   claim identical(@box, old @box)
-    or (old event is :answered(answer) and answer.arrived < @plan.closes and not old @is_closed)
-    or (old event is :cancelled(_, at) and at < @plan.closes and not old @is_closed)
+    or (old event is :answered(answer) and answer.arrived < @closing.at and not old @is_closed)
+    or (old event is :cancelled(_, at) and at < @closing.at and not old @is_closed)
   claim @is_closed == (old @is_closed or old event is :closed)
   claim identical(@plan, old @plan)
 
@@ -193,12 +236,12 @@ pub fn Vote.apply(edit self, take event: Event) {
   claim if old event is :answered(answer) {
     @answers.size == old @answers.size + 1
       and (old @answers).is_prefix_of(@answers)
-      and if answer.arrived < @plan.closes and not old @is_closed {
+      and if answer.arrived < @closing.at and not old @is_closed {
         @answers.last() == answer
       } else {
         @answers.last()?.content is some(:refused(_))
       }
-  } else if old event is :cancelled(owner, at) and at < @plan.closes and not old @is_closed {
+  } else if old event is :cancelled(owner, at) and at < @closing.at and not old @is_closed {
     @post.mailboxes.get(owner) is some(mailbox)
       and @answers == after_cancelling(old @answers, owner, mailbox)
   } else {
@@ -270,6 +313,7 @@ pub fn Vote.apply(edit self, take event: Event) {
     :attempted(attempt) => @post.start(attempt)
     :delivery(attempt, outcome, at) => @add_delivery(attempt, outcome, at)
     :extension_asked(extension) => @next_extension = extension
+    :extension_decided => @decide_extension()
     :closed => @is_closed = true
   }
 }
@@ -297,8 +341,27 @@ pub fn Vote.apply_all(edit self, take events: List<Event>) {
   }
 }
 
+// Begins the extension if any motion is short, and otherwise drops it.
+fn Vote.decide_extension(edit self) {
+  extension = @next_extension.take() else return
+  open = @open_motions()
+  quorate = open.filter(motion => @has_quorum(motion))
+  if @is_closed or quorate.size == open.size { return }
+
+  snapshot = Frozen.of(Snapshot { closing: @closing, answers: @answers, box: @box })
+  for motion in quorate { @closed_motions[motion] = snapshot }
+  @closing = extension.closing
+  @extensions += 1
+}
+
+// This goes by who has voted, and not how.
+fn Vote.has_quorum(self, motion: Size) -> Bool {
+  ends = proxies.follow(count.has_voted(@box.ballots[motion]), @box.holders)
+  stakes.short_by(@plan, motion, ends) <= 0
+}
+
 fn Vote.add_answer(edit self, take answer: Answer) {
-  if not @is_open_at(answer.arrived) {
+  if @is_late(answer) {
     answer.content = :refused("it arrived after closing")
   } else if answer.content is :accepted(said) {
     @box.put_all(answer.owner, said, answer.dated)
@@ -352,8 +415,12 @@ fn Vote.add_delivery(edit self, attempt: Str, take outcome: Outcome, at: Moment)
 pub fn Vote.counts(self) -> List<Count> {
   claim result.size == @plan.motions.size
   claim every motion, counted in result {
-    counted == count.count(@plan.roll.homes, @box.ballots[motion], @box.holders)
+    box = @box_for(motion)
+    counted == count.count(@plan.roll.homes, box.ballots[motion], box.holders)
   }
 
-  @box.ballots.map(ballots => count.count(@plan.roll.homes, ballots, @box.holders))
+  List.filled_by(@plan.motions.size, motion => {
+    box = @box_for(motion)
+    count.count(@plan.roll.homes, box.ballots[motion], box.holders)
+  })
 }
