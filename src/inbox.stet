@@ -4,6 +4,7 @@ import codec
 import io
 import sha256
 import extra/mime
+import ./deadline
 import ./incoming
 import ./journal { Journal }
 import ./vote { Event, Vote }
@@ -21,18 +22,36 @@ pub fn make_folders(folder: Path) {
 
 // Takes in all that's waiting, oldest first.
 pub fn take_in(edit saved: Journal, folder: Path) {
-  claim before file_away(_, email) { last record(_, emails) returned _ and emails.has(email) }
+  claim before file_away(_, email) { last record(_, _, emails) returned _ and emails.has(email) }
 
   loop {
     var is_complete = true
     for batch in list_waiting(folder).chunks(batch_size) {
       emails = batch.filter_map(waiting => load(waiting))
       if emails.size < batch.size { is_complete = false }
-      record(edit saved, emails)
+      record(edit saved, folder, emails)
       for email in emails { file_away(folder, email) }
     }
 
     if is_complete { return }
+  }
+}
+
+// Returns what the mail from before the closing time says, and leaves it for `take_in` to file.
+pub fn events_before_closing(vote: Vote, folder: Path) -> List<Event> {
+  var seen = Set<Text>(), events = List<Event>()
+  loop {
+    var is_complete = true
+    for waiting in list_waiting(folder) {
+      if waiting.delivered >= vote.closing.at { break }
+      if load(waiting) is some(email) {
+        events.append(events_in(vote, [email], edit seen))
+      } else {
+        is_complete = false
+      }
+    }
+
+    if is_complete { return events }
   }
 }
 
@@ -71,17 +90,20 @@ fn filed_name(waiting: Waiting, raw: [u8]) -> Text {
   "{codec.hex(hash.digest()[..10])}.eml"
 }
 
-fn record(edit saved: Journal, emails: [Email]) { saved.change(vote => events_in(vote, emails)) }
+fn record(edit saved: Journal, folder: Path, emails: [Email]) {
+  var seen = Set<Text>()
+  deadline.change(edit saved, folder, (vote, _) => events_in(vote, emails, edit seen))
+}
 
-// Leaves out mail that has been taken in before.
-fn events_in(vote: Vote, emails: [Email]) -> List<Event> {
+// Leaves out mail that has been taken in before, or whose name is in `seen`.
+fn events_in(vote: Vote, emails: [Email], edit seen: Set<Text>) -> List<Event> {
   claim every event in result {
     event is :answered(_) | :set_aside(_, _) | :delivery(_, _, _) and vote.has_right_address(event)
   }
 
-  var in_batch = Set<Text>(), events = List<Event>()
+  var events = List<Event>()
   for email in emails {
-    if vote.filed.has(email.file) or not in_batch.add(email.file) { continue }
+    if vote.filed.has(email.file) or not seen.add(email.file) { continue }
     events.push(incoming.interpret(vote, email.raw, email.file, email.arrived) else continue)
   }
 

@@ -52,7 +52,8 @@ pub fn interpret(vote: Vote, raw: [u8], file: Str, arrived: Moment) -> Event? {
         and vote.post.mailboxes[owner].code == code
         and sender_of(headers) is some(from)
         and vote.post.mailboxes[owner].has_address(from)
-        and read_answer(vote, owner, parsed.0) is :accepted(_) {
+        and read_answer(vote, owner, parsed.0) is :accepted(said)
+        and not vote.is_all_closed(said) {
       result is some(:set_aside(name, _)) and name == file
     } else {
       result is none
@@ -67,7 +68,7 @@ pub fn interpret(vote: Vote, raw: [u8], file: Str, arrived: Moment) -> Event? {
 
   // Some mail programs put the mark on what a person wrote, so the secretary should take a look.
   would_count =
-    event is :answered(Answer { content: :accepted(_), .. }) and vote.is_open_at(arrived)
+    event is :answered(answer) and answer.content is :accepted(_) and not vote.is_late(answer)
   if would_count { :set_aside(file, "it's marked as automatic") } else { none }
 }
 

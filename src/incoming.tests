@@ -478,3 +478,12 @@ test "automatic mail is set aside just when it would otherwise have counted" (
     expect marked == :set_aside("f", "it's marked as automatic")
   }
 }
+
+test "automatic mail that has only lines on closed motions is ignored" {
+  var state = sample_vote()
+  samples.enter(edit state, samples.ed, "budget yes", hour(1))
+  samples.extend(edit state, samples.extension_to(400))
+  marked = reply("Auto-Submitted: auto-generated\r\n", "budget: no")
+  expect interpret(state, marked, "f", hour(301)) is none
+  expect interpret(state, "{marked}roof: no", "f", hour(301)) is some(:set_aside(_, _))
+}

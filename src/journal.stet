@@ -42,6 +42,8 @@ pub fn Journal.open(folder: Path) -> Journal {
   journal
 }
 
+pub fn Journal.into_vote(take self) -> Vote { @vote }
+
 // Catches up with the other writers, and saves the events that `decide` returns, all or none.
 pub fn Journal.change<E>(edit self, decide: fn(Vote) -> List<Event> fails E) {
   // What's saved is on the disk before anyone acts on it.
@@ -87,7 +89,7 @@ pub fn Journal.change<E>(edit self, decide: fn(Vote) -> List<Event> fails E) {
 
 // Saves events that don't depend on the state of the vote.
 pub fn Journal.record(edit self, events: [Event]) {
-  proved require every event in events { event is :delivery(_, _, _) | :closed }
+  proved require every event in events { event is :delivery(_, _, _) }
 
   @change(_ => copy events)
 }

@@ -86,6 +86,12 @@ fn receipt(vote: Vote, counts: [Count], index: Size) -> Wording {
   }
 }
 
+// Returns a line that names these closed motions, if there are any.
+pub fn not_counted(plan: Plan, motions: [Size]) -> Text {
+  if motions.is_empty() { return "" }
+  "Not counted, as voting has closed on: {plan.show_ids(motions)}.\n"
+}
+
 fn earlier_refusal(plan: Plan, answer: Answer) -> Text {
   :refused(reason) = answer.content else panic("it was refused")
   when = plan.show_time(answer.arrived)

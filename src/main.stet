@@ -4,9 +4,11 @@
 import cli
 import io
 import system
+import ./deadline
 import ./inbox
 import ./instructions
 import ./journal { Journal }
+import ./letters
 import ./plan { Extension, Plan }
 import ./report
 import ./results
@@ -80,6 +82,10 @@ fn find_owner(state: Vote, words: Str) -> Size {
   }
 }
 
+fn check_open(state: Vote, now: Moment) {
+  if not state.is_open_at(now) { fail Invalid { message: "the vote has closed" } }
+}
+
 fn record(folder: Path, name: Str, lines: [Text], signed: Moment?) -> Text {
   var saved = Journal.open(folder)
   owner = find_owner(saved.vote, name)
@@ -87,15 +93,20 @@ fn record(folder: Path, name: Str, lines: [Text], signed: Moment?) -> Text {
     fail Invalid { message: "nothing was recorded, because {e.message}" }
   }
 
-  saved.change(state => {
-    now = Clock.now()
-    if not state.is_open_at(now) { fail Invalid { message: "the vote has closed" } }
+  deadline.change(edit saved, folder, (state, now) => {
+    check_open(state, now)
+    if state.is_all_closed(said) {
+      fail Invalid { message: "the vote has closed on every motion that it names" }
+    }
+
     dated = signed else now
     if dated > now { fail Invalid { message: "--signed is in the future" } }
     [:answered(Answer { owner, source: :paper, arrived: now, dated, content: :accepted(said) })]
   })
 
-  "Recorded for {saved.vote.plan.roll.owners[owner].name}.\n"
+  plan = saved.vote.plan
+  "Recorded for {plan.roll.owners[owner].name}.\n"
+    + letters.not_counted(plan, saved.vote.passed_over(saved.vote.answers.size - 1))
 }
 
 fn readdress(folder: Path, name: Str, emails: [Text], cancels: Bool) -> Text {
@@ -103,16 +114,18 @@ fn readdress(folder: Path, name: Str, emails: [Text], cancels: Bool) -> Text {
   owner = find_owner(saved.vote, name)
   addresses = emails.map(email => roll.parse_address(email))
 
+  deadline.change(edit saved, folder, (state, now) => {
+    check_open(state, now)
+    []
+  })
+
   // A reply that has already arrived goes by the code and the addresses that held when it did.
-  if saved.vote.is_open_at(Clock.now()) {
-    inbox.make_folders(folder)
-    inbox.take_in(edit saved, folder)
-  }
+  inbox.make_folders(folder)
+  inbox.take_in(edit saved, folder)
 
   var outside = 0
-  saved.change(state => {
-    now = Clock.now()
-    if not state.is_open_at(now) { fail Invalid { message: "the vote has closed" } }
+  deadline.change(edit saved, folder, (state, now) => {
+    check_open(state, now)
     outside = state.answers.count(answer => answer.is_from_outside(owner, addresses))
     var events: List<Event> = [:readdressed(owner, addresses, sender.new_token())]
     if cancels and outside > 0 { events.push(:cancelled(owner, now)) }
@@ -135,8 +148,8 @@ fn readdress(folder: Path, name: Str, emails: [Text], cancels: Bool) -> Text {
 fn extend(folder: Path, file: cli.File) -> Text {
   var saved = Journal.open(folder)
   source = io.read(file.path())
-  saved.change(state => {
-    if not state.is_open_at(Clock.now()) { fail Invalid { message: "the vote has closed" } }
+  deadline.change(edit saved, folder, (state, now) => {
+    check_open(state, now)
     extension = Extension.parse(source, state.closing, state.reminders) catch e {
       fail Invalid { message: "{file}: {e.message}" }
     }
@@ -148,13 +161,13 @@ fn extend(folder: Path, file: cli.File) -> Text {
 }
 
 fn show_results(folder: Path) -> Text {
-  saved = Journal.open(folder)
-  if not saved.vote.is_closed {
-    closes = saved.vote.plan.show_time(saved.vote.plan.closes)
+  state = deadline.look(folder)
+  if not state.is_closed {
+    closes = state.closing.show()
     fail Invalid { message: "there are no results until `run` closes the vote, after {closes}" }
   }
 
-  results.with_traces(saved.vote)
+  results.with_traces(state)
 }
 
 // Returns what to print.
@@ -166,7 +179,7 @@ fn perform(command: Command) -> Text {
     :address(folder, owner, emails, how) => readdress(folder.path(), owner, emails, how.cancel)
     :extend(folder, how) => extend(folder.path(), how.plan)
     :results(folder) => show_results(folder.path())
-    :status(folder) => report.status(Journal.open(folder.path()).vote)
+    :status(folder) => report.status(deadline.look(folder.path()))
   }
 }
 

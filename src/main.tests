@@ -1347,7 +1347,7 @@ fn with_journal(lines: [Text], scene: fn()) {
 }
 
 // Returns the command that asks for this extension.
-fn extend_by(file: Str) -> Str {
+fn extend_by(file: Str) -> Text {
   write_file("more.json", file)
   "extend v --plan more.json"
 }
@@ -1410,5 +1410,176 @@ test "a vote can't be extended once its closing time has passed" with scenarios 
     before = read_file("v/journal")
     expect refusal(extend_by(`{"closes": "2040-03-15T17:00:00-04:00"}`)) == "the vote has closed"
     expect read_file("v/journal") == before
+  })
+}
+
+// The closing times that the tests below call A, B and C.
+data Times { a: Moment, b: Moment, c: Moment }
+
+fn shown(moment: Moment) -> Text { samples.sample_plan().show_time(moment) }
+
+// The sample's first three homes. The budget needs 3 of their 9, and the roof 6. The ballots are
+// out, and an extension from A to B has been asked for. Before each, there's a round of reminders
+// if `reminds`.
+fn with_extension(reminds: Bool, scene: fn(Times)) {
+  with_files(() => {
+    times = Times { a: now() + 10m, b: now() + 20m, c: now() + 30m }
+    (first, second) = if reminds {
+      (
+        `, "reminders": {"total": 3, "per_owner": 1, "rounds": ["` + "{times.a - 5m}\"]}",
+        `, "reminders": {"total": 1, "per_owner": 1, "rounds": ["` + "{times.b - 5m}\"]}",
+      )
+    } else {
+      ("", "")
+    }
+
+    write_file("roll.csv", samples.roll_file.lines()[..5].join("\n").replace("cy@old.test ", ""))
+    write_file(
+      "plan.json",
+      """
+        \{
+          "title": "Elm vote",
+          "from": "vote@elm.test",
+          "closes": "{times.a}",
+          "motions": [
+            \{"id": "budget", "text": "Adopt the budget.", "quorum": "25%"},
+            \{"id": "roof", "text": "Replace the roof.", "quorum": "2/3"}
+          ]{first}
+        }
+        """,
+    )
+    _ = succeed(open_command)
+    run_once()
+    _ = succeed(extend_by("\{\"closes\": \"{times.b}\"{second}}"))
+    scene(times)
+  })
+}
+
+fn extend_to(closes: Moment) -> Text { extend_by("\{\"closes\": \"{closes}\"}") }
+
+fn wait_past(moment: Moment) { wait(moment + 5s - now()) }
+
+// Returns a reply to an owner's first ballot.
+fn answer_from(id: Str, text: Str) -> Text {
+  subject = letters_to("{id}@x.test", "ballot")[0].header("subject")
+  "From: {id}@x.test\nSubject: Re: {subject}\n\n{text}\n"
+}
+
+fn answer(id: Str, text: Str) { deliver(answer_from(id, text)) }
+
+// Returns a command's output, with one space between its words.
+fn squeezed(command: Str) -> Text {
+  succeed(command).lines().map(line => "{line.words().list().join(" ")}\n").join("")
+}
+
+fn results_after(closes: Moment) -> Text {
+  wait_past(closes)
+  run_once()
+  expect read_file("v/results.txt") == succeed("results v")
+  squeezed("results v")
+}
+
+test "a proxy that's changed in an extension counts only on the open motions" with scenarios {
+  with_extension(false, times => {
+    answer("cy", "budget: yes")
+    answer("ann", "proxy: cy")
+    wait_past(times.a)
+    if each(true, false) { run_once() }
+    answer("cy", "roof: no")
+    answer("di", "proxy: cy")
+    answer("ann", "proxy: none")
+    text = results_after(times.b)
+    expect text.contains("budget PASSED 5 3 5 0 0 0 4\nroof FAILED 7 6 0 7 0 0 2\n")
+    expect text.contains("budget: YES\nAnn Lee (ann): yes, by proxy ann > cy\n")
+  })
+}
+
+test "an extension doesn't wait for a run" with scenarios {
+  with_extension(false, times => {
+    answer("cy", "budget: yes\nroof: yes")
+    wait_past(times.a)
+    if each(true, false) {
+      answer("di", "budget: no\nroof: no")
+    } else {
+      expect succeed("record v di roof:no budget:no")
+        == "Recorded for Di Ross.\nNot counted, as voting has closed on: budget.\n"
+    }
+
+    text = results_after(times.b)
+    expect text.contains("budget PASSED 3 3 3 0 0 0 6\nroof FAILED 7 6 3 4 0 0 2\n")
+    expect text.count(" [dated ") == 2 and letters_to("", "voting extended").is_empty()
+  })
+}
+
+test "if no motion is short, the vote closes as if no extension had been asked for" with scenarios {
+  with_extension(false, times => {
+    for id in ["cy", "di"] { answer(id, "budget: yes\nroof: yes") }
+    wait_past(times.a)
+    answer("di", "roof: no")
+    before = read_file("v/journal")
+    for command in ["record v ann roof:no", "address v ann", extend_to(times.c)] {
+      expect refusal(command) == "the vote has closed"
+    }
+
+    expect not succeed("status v").contains("stay open") and read_file("v/journal") == before
+
+    text = results_after(now())
+    expect text.starts_with("Elm vote: closed at {shown(times.a)}, ")
+    expect text.contains("budget PASSED 7 3 7 0 0 0 2\nroof PASSED 7 6 7 0 0 0 2\n")
+    expect not text.contains("Voting on it closed at")
+    expect last_letter("di@x.test").body.contains("because it arrived after closing")
+    expect letters_to("", "voting extended").is_empty()
+  })
+}
+
+test "the status shows an extension that no run has begun, and a refusal saves nothing"
+    with scenarios {
+  with_extension(false, times => {
+    answer("cy", "budget: yes\nroof: yes")
+    wait_past(times.a)
+    before = read_file("v/journal")
+    status = squeezed("status v")
+    expect status.starts_with("Elm vote: closes at {shown(times.b)}\n\n")
+    expect status.contains("budget 3 of 9 3 closed at {shown(times.a)}\nroof 3 of 9 6 short by 3\n")
+    expect refusal("results v").ends_with("after {shown(times.b)}")
+    expect refusal(extend_to(times.b)).ends_with("must be after {shown(times.b)}")
+    expect refusal("record v ann budget:no").starts_with("the vote has closed")
+    expect read_file("v/journal") == before
+  })
+}
+
+test "mail that's slow to appear has three seconds, and then can't change a closed motion"
+    with scenarios {
+  with_extension(false, times => {
+    answer("cy", "budget: yes")
+    wait(times.a + 500ms - now())
+    process = start_command(each("run v --once", "record v ann roof:no"))
+    wait(1s)
+    deliver_stamped(answer_from("di", "budget: no"), 0s - 1m)
+    expect process.wait_for_exit(1m) == 0
+    run_once()
+    deliver_stamped(answer_from("di", "budget: withdraw\nroof: no"), 0s - 1m)
+    text = results_after(times.b)
+    expect text.contains("budget FAILED 7 3 3 4 0 0 2\n")
+    expect text.contains("budget: withdraw (too late); roof: no")
+  })
+}
+
+test "a run that's going carries on to the last closing" with scenarios {
+  with_extension(false, times => {
+    process = start_command("run v")
+    answer("cy", "budget: yes")
+    wait(times.a - now())
+    answer("di", "budget: no\nroof: no")
+    wait(times.b - 1s - now())
+    _ = succeed(extend_to(times.c))
+    wait_past(times.b)
+    expect read_file("v/results.txt") is none
+    answer("cy", "roof: yes")
+    wait(times.c - now())
+    expect process.wait_for_exit(10s) == 0
+    expect process.stdout().starts_with("Elm vote: closed at {shown(times.c)}, ")
+    expect squeezed("results v")
+      .contains("budget PASSED 3 3 3 0 0 0 6\nroof FAILED 7 6 3 4 0 0 2\n")
   })
 }

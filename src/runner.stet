@@ -6,6 +6,7 @@ import sockets
 import tasks
 import server/mail
 import ./agenda { Lane }
+import ./deadline
 import ./inbox
 import ./journal { Journal }
 import ./report
@@ -15,9 +16,6 @@ import ./sender { RelayDown }
 
 const poll_interval = 2s
 const longest_pause = 5m
-
-// Mail that arrived just before closing gets this long to appear in the inbox.
-const settling_time = 3s
 
 // Tells tasks to stop at their next pause. To cancel them could lose a reminder that's on its way.
 shared port Shift = Progress { end, has_ended }
@@ -124,26 +122,42 @@ fn try_sending(edit saved: Journal, relay: mail.Relay, lane: Lane) -> RelayDown?
   none
 }
 
-// Takes in the mail, and closes the vote if it's time.
+// Takes in the mail, and extends or closes the vote if it's time.
 fn catch_up(edit saved: Journal, folder: Path) {
-  // The vote is closed only once the closing time has passed, and the inbox has been read since.
-  claim before inbox.take_in(_, _) { is_time_to_close called }
-  claim before Journal.record(_, _) { is_time_to_close returned true and inbox.take_in returned _ }
-  claim is_time_to_close.calls.size <= 1
-
-  if not saved.vote.is_closed {
-    // The time is read first, so that all the mail from before closing is in what's taken in.
-    is_over = is_time_to_close(saved.vote.plan.closes)
-    inbox.take_in(edit saved, folder)
-    if not is_over { return }
-    saved.record([:closed])
+  if saved.vote.is_undecided_at(Clock.now()) { deadline.change(edit saved, folder, (_, _) => []) }
+  while not saved.vote.is_closed {
+    if not read_and_close(edit saved, folder) { return }
   }
 
   io.save("{folder}/results.txt", results.with_traces(saved.vote))
 }
 
+// Returns whether the closing time had passed. The vote is then either closed or extended.
+fn read_and_close(edit saved: Journal, folder: Path) -> Bool {
+  // The vote is closed only once the closing time has passed, and the inbox has been read since.
+  claim before inbox.take_in(_, _) { is_time_to_close called }
+  claim before close(_, _, closes) {
+    is_time_to_close(closes) returned true and inbox.take_in returned _
+  }
+
+  claim is_time_to_close.calls.size <= 1
+
+  // The time is read first, so that all the mail from before closing is in what's taken in.
+  closes = saved.vote.closing.at
+  is_over = is_time_to_close(closes)
+  inbox.take_in(edit saved, folder)
+  if is_over { close(edit saved, folder, closes) }
+  is_over
+}
+
+fn close(edit saved: Journal, folder: Path, closes: Moment) {
+  deadline.change(edit saved, folder, (vote, _) => {
+    if vote.closing.at == closes and vote.next_extension is none { [:closed] } else { [] }
+  })
+}
+
 fn is_time_to_close(closes: Moment) -> Bool {
   claim if result { last Clock.now() returned now and now >= closes }
 
-  Clock.now() >= closes + settling_time
+  Clock.now() >= closes + deadline.settling_time
 }

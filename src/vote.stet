@@ -154,6 +154,11 @@ pub fn Vote.new(take opening: Opening) -> Vote {
 
 pub fn Vote.is_open_at(self, moment: Moment) -> Bool { not @is_closed and moment < @closing.at }
 
+// Returns whether the closing time has passed, with an extension that's yet to begin or be dropped.
+pub fn Vote.is_undecided_at(self, moment: Moment) -> Bool {
+  @next_extension is not none and moment >= @closing.at
+}
+
 // Returns the motions that no earlier closing time has closed.
 pub fn Vote.open_motions(self) -> List<Size> {
   @only_open(List<Size>.filled_by(@plan.motions.size, motion => motion))
@@ -176,11 +181,22 @@ pub fn Vote.is_passed_over(self, index: Size, instruction: Instruction) -> Bool 
     and snapshot.answers.size <= index
 }
 
+// Returns the closed motions that the answer at `index` has lines on, in the plan's order.
+pub fn Vote.passed_over(self, index: Size) -> List<Size> {
+  :accepted(said) = @answers[index].content else return []
+  said
+    .filter(line => @is_passed_over(index, line))
+    .filter_map(line => if line is :ballot(motion, _) { motion } else { none })
+    .sorted()
+}
+
 // Returns whether an answer that's taken in now is too late for all that it says.
 pub fn Vote.is_late(self, answer: Answer) -> Bool {
-  if not @is_open_at(answer.arrived) { return true }
-  answer.content is :accepted(said)
-    and not said.is_empty()
+  not @is_open_at(answer.arrived) or (answer.content is :accepted(said) and @is_all_closed(said))
+}
+
+pub fn Vote.is_all_closed(self, said: [Instruction]) -> Bool {
+  not said.is_empty()
     and said.all(line => line is :ballot(motion, _) and @closed_motions.has(motion))
 }
 

@@ -1,0 +1,54 @@
+// Takes a vote past a closing time at which an extension is waiting. Which motions stay open goes
+// by all the mail from before that time, so whichever command comes first has to read it.
+import io
+import tasks
+import ./inbox
+import ./journal { Journal }
+import ./vote { Event, Vote }
+
+// Mail that arrived just before closing gets this long to appear in the inbox.
+pub const settling_time = 3s
+
+// Like `Journal.change`, but `decide` is given the time, and the vote as it stands at that time. If
+// the extension has to be decided first, that's saved with its events, and not at all if it fails.
+pub fn change<E>(
+  edit saved: Journal,
+  folder: Path,
+  decide: fn(Vote, Moment) -> List<Event> fails E,
+) {
+  saved.change(vote => {
+    now = Clock.now()
+    if not vote.is_undecided_at(now) { return decide(vote, now) }
+
+    events = decision(vote, folder)
+    var decided = copy vote
+    decided.apply_all(events)
+    events + decide(decided, now)
+  })
+}
+
+// Returns the vote as `change` would find it, and saves nothing.
+pub fn look(folder: Path) -> Vote {
+  var saved = Journal.open(folder), events = List<Event>()
+  if saved.vote.is_undecided_at(Clock.now()) {
+    saved.change(vote => {
+      if vote.is_undecided_at(Clock.now()) { events = decision(vote, folder) }
+      []
+    })
+  }
+
+  var current = saved.into_vote()
+  current.apply_all(events)
+  current
+}
+
+// Call this under the journal's lock, so that each email is in either the vote or the inbox.
+fn decision(vote: Vote, folder: Path) -> List<Event> {
+  pause = vote.closing.at + settling_time - Clock.now()
+  if pause > 0s and tasks.sleep(pause) is not :woke { fail io.error(folder, :canceled) }
+
+  inbox.make_folders(folder)
+  var events = inbox.events_before_closing(vote, folder)
+  events.push(:extension_decided)
+  events
+}
