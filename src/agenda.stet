@@ -38,9 +38,9 @@ fn changed_disputes(vote: Vote) -> List<Dispute> {
   counts = vote.counts()
   var disputes = List<Dispute>()
   for home in 0..vote.plan.roll.homes.size {
-    motions = count.disputed_motions(counts, home)
+    motions = vote.only_open(count.disputed_motions(counts, home))
     has_changed = if vote.latest_dispute_by_home.get(home) is some(index) {
-      motions != vote.disputes[index].motions
+      motions != vote.only_open(vote.disputes[index].motions)
     } else {
       not motions.is_empty()
     }
@@ -73,13 +73,23 @@ pub fn due_before_queries(vote: Vote, now: Moment) -> List<Letter> {
     if letter.topic is :reminder(_) { vote.is_open_at(now) and reminders.wanted(vote).has(letter) }
   }
 
+  // Until the extension is decided, a receipt couldn't say whether voting goes on.
+  if vote.is_undecided_at(now) { return [] }
+
   var letters = receipts(verdicts(vote), vote.post)
   if vote.is_open_at(now) {
     letters.append(List.filled_by(vote.plan.roll.owners.size, owner => vote.post.ballot(owner)))
+    letters.append(notices(vote.plan.roll.owners.size, vote.extensions))
     letters.append(reminders.wanted(vote))
   }
 
   letters.filter(letter => vote.post.is_due(letter, now))
+}
+
+// Every owner is told of the latest extension.
+fn notices(owners: Size, extensions: Size) -> List<Letter> {
+  if extensions == 0 { return [] }
+  List.filled_by(owners, owner => Letter { owner, topic: :notice(extensions - 1) })
 }
 
 // A receipt can bounce and so move an address. That's why receipts go by this alone, and not by
@@ -131,13 +141,29 @@ pub fn overtaken_refusals(vote: Vote, latest: Size) -> List<Size> {
   untold.last_items(max_overtaken_refusals)
 }
 
+// Returns the closed motions that an answer's receipt has to name: those that it has lines on, and
+// those of the answers whose receipts it overtook.
+pub fn untold_closed_motions(vote: Vote, latest: Size) -> List<Size> {
+  if vote.closed_motions.is_empty() { return [] }
+  owner = vote.answers[latest].owner
+  var motions = Set.of(vote.passed_over(latest))
+  for index, answer in reverse vote.answers[..latest] {
+    if answer.owner != owner { continue }
+    receipt = vote.post.deliveries.get(Letter { owner, topic: :receipt(index) })
+    if receipt?.outcome is some(:accepted) { break }
+    motions.extend(vote.passed_over(index))
+  }
+
+  motions.keys().sorted()
+}
+
 // Every owner of a disputed home is asked, including one who hasn't answered.
 fn queries(vote: Vote) -> List<Letter> {
   claim every letter in result { letter.topic is :query(_) }
 
   var letters = List<Letter>()
   for home, index in vote.latest_dispute_by_home {
-    if vote.disputes[index].motions.is_empty() { continue }
+    if vote.only_open(vote.disputes[index].motions).is_empty() { continue }
     for owner in vote.plan.roll.homes[home].owners {
       letters.push(Letter { owner, topic: :query(index) })
     }

@@ -75,7 +75,7 @@ fn send_lane(edit state: Vote, lane: Lane, now: Moment, fates: Fates) -> List<Tr
     fate = match letter.topic {
       :reminder(_) => fates.reminder
       :query(_) => fates.query
-      :ballot(_) | :receipt(_) => fates.other
+      :ballot(_) | :receipt(_) | :notice(_) => fates.other
     }
 
     Tried { attempt: Attempt { id: "{letter} {now} {address}", letter, address, at: now }, fate }

@@ -257,7 +257,7 @@ fn quoted_letter(topic: post.Topic, mark: Str) -> Text {
 }
 
 test "the letter that an owner quotes never costs their vote" {
-  topic = each(post.Topic.ballot(0), post.Topic.receipt(0))
+  topic = each(post.Topic.ballot(0), post.Topic.receipt(0), post.Topic.notice(0))
   quoted = quoted_letter(topic, each("", "> ", " >> ", "| ", "|", ": ", "# ", "» ", "Elm> "))
   expect content_of(sample_vote(), "roof: no\n\n{quoted}") == :accepted([:ballot(roof, :no)])
 }

@@ -72,7 +72,8 @@ pub fn parse(
   }
 
   if found.is_empty() {
-    fail Invalid { message: "it has no line such as \"{vote.plan.motions[0].id}: abstain\"" }
+    example = vote.plan.motions[vote.open_motions()[0]]
+    fail Invalid { message: "it has no line such as \"{example.id}: abstain\"" }
   }
 
   found

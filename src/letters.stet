@@ -28,9 +28,10 @@ pub fn compose(vote: Vote, survey: Survey, attempt: Attempt) -> smtp.Mail {
     :query(dispute) => query(vote, survey.counts, owner, vote.disputes[dispute])
     :reminder(_) => reminder(plan, survey.prospects[owner], vote.box.holders[owner])
     :ballot(_) => ballot(vote, owner)
+    :notice(_) => notice(vote, survey.counts, owner)
   }
 
-  ending = if vote.is_open_at(attempt.at) { how_to_answer(plan) } else { "Voting has closed.\n" }
+  ending = if vote.is_open_at(attempt.at) { how_to_answer(vote) } else { "Voting has closed.\n" }
   (_, some(domain)) = plan.sender.cut_last('@') else panic("an address has a domain")
   smtp.Mail {
     sender: mailbox(plan.title, plan.sender),
@@ -59,12 +60,25 @@ fn ballot(vote: Vote, owner: Size) -> Wording {
     body.add("  {home.name} (voting weight {home.weight})\n")
   }
 
-  body.add("\nThe motions are:\n")
-  for motion in plan.motions { body.add("  {motion.id} - {motion.text}\n") }
+  body.add("\nThe motions are:\n{list_motions(plan, vote.open_motions())}")
   body.add(
     "\nAnother owner can name you as their proxy by your id, {plan.roll.owners[owner].id}.\n"
   )
   Wording { heading: "ballot", body }
+}
+
+fn notice(vote: Vote, counts: [Count], owner: Size) -> Wording {
+  open = vote.open_motions()
+  body = """
+    Too few homes took part in these motions by the closing time, so voting
+    on them stays open until {vote.closing.show()}:
+    {list_motions(vote.plan, open)}
+    Any ballot or proxy that you've already given still counts.
+
+    This is where you stand:
+    {standing(vote, counts, owner, open)}
+    """
+  Wording { heading: "voting extended", body }
 }
 
 fn receipt(vote: Vote, counts: [Count], index: Size) -> Wording {
@@ -73,7 +87,11 @@ fn receipt(vote: Vote, counts: [Count], index: Size) -> Wording {
   when = vote.plan.show_time(answer.arrived)
   earlier = agenda.overtaken_refusals(vote, index)
     .map(each => earlier_refusal(vote.plan, vote.answers[each]))
-  rest = "{earlier.join("")}\nThis is where you stand:\n{standing(vote, counts, answer.owner)}"
+  rest = not_counted(vote.plan, agenda.untold_closed_motions(vote, index))
+    + earlier.join("")
+    + "\nThis is where you stand:\n"
+    + standing(vote, counts, answer.owner, vote.plan.all_motions())
+    + closing_times(vote)
   match answer.content {
     :accepted(_) => Wording {
       heading: "receipt",
@@ -92,6 +110,14 @@ pub fn not_counted(plan: Plan, motions: [Size]) -> Text {
   "Not counted, as voting has closed on: {plan.show_ids(motions)}.\n"
 }
 
+fn closing_times(vote: Vote) -> Text {
+  vote.closed_motions
+    .map((motion, snapshot) => {
+      "Voting on {vote.plan.motions[motion].id} closed at {snapshot.closing.show()}.\n"
+    })
+    .join("")
+}
+
 fn earlier_refusal(plan: Plan, answer: Answer) -> Text {
   :refused(reason) = answer.content else panic("it was refused")
   when = plan.show_time(answer.arrived)
@@ -108,13 +134,13 @@ fn query(vote: Vote, counts: [Count], owner: Size, dispute: Dispute) -> Wording 
   body = """
     The owners of {home.name} ({names})
     have voted in different ways, in person or by proxy, on:
-    {list_motions(vote.plan, dispute.motions)}
+    {list_motions(vote.plan, vote.only_open(dispute.motions))}
     A home has one vote. Please agree on it, and have whoever is changing
     their mind reply. If you still disagree at closing, the home counts as
     taking part, but its weight goes to neither side.
 
     This is where you stand:
-    {standing(vote, counts, owner)}
+    {standing(vote, counts, owner, vote.open_motions())}
     """
   Wording { heading: "question about {home.name}", body }
 }
@@ -143,10 +169,10 @@ fn list_motions(plan: Plan, motions: [Size]) -> Text {
 }
 
 // Shows an owner their own ballots, and who votes for them, but never anyone else's choice.
-fn standing(vote: Vote, counts: [Count], owner: Size) -> Text {
+fn standing(vote: Vote, counts: [Count], owner: Size, motions: [Size]) -> Text {
   owners = vote.plan.roll.owners
   var text = ""
-  for index, motion in vote.plan.motions {
+  for index in motions {
     state = match counts[index].ends[owner] {
       :ballot(_, 0) =>
         "you voted {counts[index].voices[owner]?.name else panic("there's a ballot")}"
@@ -156,7 +182,7 @@ fn standing(vote: Vote, counts: [Count], owner: Size) -> Text {
       :circle => "your proxy leads into a circle of proxies, so it casts no vote"
     }
 
-    text.add("  {motion.id} - {state}\n")
+    text.add("  {vote.plan.motions[index].id} - {state}\n")
   }
 
   if vote.box.holders[owner] is some(holder) {
@@ -167,10 +193,13 @@ fn standing(vote: Vote, counts: [Count], owner: Size) -> Text {
 }
 
 // No line here is itself an answer, so copying them unedited casts no vote.
-fn how_to_answer(plan: Plan) -> Text {
+fn how_to_answer(vote: Vote) -> Text {
   var text = "To vote, reply from this address and keep the subject. Write a line\n"
   text.add("for each motion, with one of the three words:\n")
-  for motion in plan.motions { text.add("  {motion.id}: yes, no or abstain\n") }
+  for motion in vote.open_motions() {
+    text.add("  {vote.plan.motions[motion].id}: yes, no or abstain\n")
+  }
+
   text + """
 
     To let another owner vote wherever you haven't, write:
@@ -179,7 +208,7 @@ fn how_to_answer(plan: Plan) -> Text {
     Your latest answer counts, and your own ballot overrides your proxy.
     To take back a ballot write "withdraw" as the word, and to end a proxy
     write "none" as the name. Your reply has to arrive before
-    {plan.show_time(plan.closes)}. Please don't forward this email.
+    {vote.closing.show()}. Please don't forward this email.
 
     """
 }

@@ -58,6 +58,10 @@ pub fn Motion.outcome(self, tally: Tally) -> Outcome {
 // Shows a time with the offset that the plan's closing time was written in.
 pub fn Plan.show_time(self, moment: Moment) -> Text { show_at_offset(moment, @utc_offset) }
 
+pub fn Plan.all_motions(self) -> List<Size> {
+  List<Size>.filled_by(@motions.size, motion => motion)
+}
+
 pub fn Plan.show_ids(self, motions: [Size]) -> Text {
   motions.map(motion => @motions[motion].id).join(", ")
 }

@@ -8,6 +8,7 @@ pub type Topic =
   | receipt(answer: Size)
   | query(dispute: Size)
   | reminder(round: Size)
+  | notice(extension: Size)
 
 pub data Letter { owner: Size, topic: Topic }
 

@@ -160,9 +160,7 @@ pub fn Vote.is_undecided_at(self, moment: Moment) -> Bool {
 }
 
 // Returns the motions that no earlier closing time has closed.
-pub fn Vote.open_motions(self) -> List<Size> {
-  @only_open(List<Size>.filled_by(@plan.motions.size, motion => motion))
-}
+pub fn Vote.open_motions(self) -> List<Size> { @only_open(@plan.all_motions()) }
 
 pub fn Vote.only_open(self, motions: [Size]) -> List<Size> {
   motions.filter(motion => not @closed_motions.has(motion))
