@@ -1739,3 +1739,19 @@ test "no receipt says that voting has closed while the extension is being decide
     expect not letters_to("", "").any(letter => letter.body.contains("Voting has closed."))
   })
 }
+
+test "an extension's round spends its own reminders and those left over" with scenarios {
+  with_extension(true, times => {
+    answer("cy", "budget: yes\nroof: yes")
+    wait_past(times.a - 5m)
+    run_once()
+    expect each_has_had("reminder") == [1, 0, 0, 1]
+    expect succeed("status v").contains("Reminders sent: 2 of 3")
+
+    wait_past(times.b - 5m)
+    run_once()
+    expect each_has_had("reminder") == [1, 1, 0, 2]
+    expect letters_to("", "reminder")[2..].all(letter => asks_only_about_roof(letter, times.b))
+    expect succeed("status v").contains("Reminders sent: 4 of 4")
+  })
+}

@@ -12,6 +12,12 @@ pub data Motion { id: Text, text: Text, quorum: Threshold, approval: Threshold }
 // `rounds` are the times at which reminders go out, in order.
 pub data Reminders { total: Size, per_owner: Size, rounds: List<Moment> }
 
+pub fn Reminders.add(edit self, more: Reminders) {
+  @total += more.total
+  @per_owner += more.per_owner
+  @rounds.extend(more.rounds)
+}
+
 const no_reminders = Reminders { total: 0, per_owner: 0, rounds: [] }
 
 // A closing time, with the offset that it was written in.

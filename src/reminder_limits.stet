@@ -1,7 +1,8 @@
-// Proves that the reminders of a whole vote stay within the plan's limits. Nothing here is run.
+// Proves that the reminders of a whole vote stay within its limits, which are the plan's and those
+// of the extensions that have begun. Nothing here is run.
 //
 // A new vote is on track, the events that may follow keep it so, and the journal saves no others.
-import ./plan { Plan }
+import ./plan { Reminders }
 import ./post { Letter, Post }
 import ./vote { Event, Round, Vote }
 
@@ -11,19 +12,21 @@ pub spec fn has_gone(mail: Post, owner: Size, round: Size) -> Bool {
     and delivery.outcome is :accepted | :unknown
 }
 
-pub spec fn received_by(plan: Plan, mail: Post, owner: Size) -> Int {
-  range_list(0, plan.reminders.rounds.size).count(round => has_gone(mail, owner, round))
+pub spec fn received_by(limits: Reminders, mail: Post, owner: Size) -> Int {
+  range_list(0, limits.rounds.size).count(round => has_gone(mail, owner, round))
 }
 
-pub spec fn received_by_all(plan: Plan, mail: Post) -> Int {
-  range_list(0, plan.roll.owners.size).sum(owner => received_by(plan, mail, owner))
+pub spec fn received_by_all(vote: Vote) -> Int {
+  range_list(0, vote.plan.roll.owners.size)
+    .sum(owner => received_by(vote.reminders, vote.post, owner))
 }
 
-pub spec fn is_affordable(plan: Plan, mail: Post, round: Round) -> Bool {
-  round.number < plan.reminders.rounds.size
-    and round.owners.size <= max(plan.reminders.total - received_by_all(plan, mail), 0)
+pub spec fn is_affordable(vote: Vote, round: Round) -> Bool {
+  round.number < vote.reminders.rounds.size
+    and round.owners.size <= max(vote.reminders.total - received_by_all(vote), 0)
     and every owner in round.owners {
-      owner < plan.roll.owners.size and received_by(plan, mail, owner) < plan.reminders.per_owner
+      owner < vote.plan.roll.owners.size
+        and received_by(vote.reminders, vote.post, owner) < vote.reminders.per_owner
     }
 }
 
@@ -34,7 +37,7 @@ pub spec fn is_picked(vote: Vote, owner: Size, round: Size) -> Bool {
 // A reminder is tried only for the latest round, and only if every earlier try of it has failed.
 pub spec fn is_allowed(vote: Vote, event: Event) -> Bool {
   match event {
-    :round(round) => is_affordable(vote.plan, vote.post, round)
+    :round(round) => is_affordable(vote, round)
     :attempted(attempt) => if attempt.letter.topic is :reminder(round) {
       is_picked(vote, attempt.letter.owner, round)
         and not has_gone(vote.post, attempt.letter.owner, round)
@@ -53,8 +56,8 @@ pub spec fn may_follow(vote: Vote, events: [Event]) -> Bool {
 spec fn is_in_the_way(earlier: Event, later: Event) -> Bool {
   match later {
     :round(_) => earlier is not :disputed(_)
-    :attempted(attempt) =>
-      earlier is :round(_) or (earlier is :attempted(other) and other.letter == attempt.letter)
+    :attempted(attempt) => earlier is :round(_) | :extension_decided
+      or (earlier is :attempted(other) and other.letter == attempt.letter)
     else => false
   }
 }
@@ -64,7 +67,7 @@ spec fn is_committed(vote: Vote, owner: Size, round: Size) -> Bool {
 }
 
 spec fn committed_to(vote: Vote, owner: Size) -> Int {
-  range_list(0, vote.plan.reminders.rounds.size).count(round => is_committed(vote, owner, round))
+  range_list(0, vote.reminders.rounds.size).count(round => is_committed(vote, owner, round))
 }
 
 spec fn committed_to_all(vote: Vote) -> Int {
@@ -73,14 +76,14 @@ spec fn committed_to_all(vote: Vote) -> Int {
 
 // The limits would hold even if all of the latest round's reminders got through.
 pub spec fn is_on_track(vote: Vote) -> Bool {
-  committed_to_all(vote) <= vote.plan.reminders.total
+  committed_to_all(vote) <= vote.reminders.total
     and (every owner in 0..vote.plan.roll.owners.size {
-      committed_to(vote, owner) <= vote.plan.reminders.per_owner
+      committed_to(vote, owner) <= vote.reminders.per_owner
     })
     and every owner: Size {
       every round: Size {
         if is_committed(vote, owner, round) {
-          owner < vote.plan.roll.owners.size and round < vote.plan.reminders.rounds.size
+          owner < vote.plan.roll.owners.size and round < vote.reminders.rounds.size
         }
       }
     }
@@ -88,22 +91,22 @@ pub spec fn is_on_track(vote: Vote) -> Bool {
 
 pub proof fn limits_hold(vote: Vote) {
   require is_on_track(vote)
-  claim received_by_all(vote.plan, vote.post) <= vote.plan.reminders.total
+  claim received_by_all(vote) <= vote.reminders.total
   claim every owner in 0..vote.plan.roll.owners.size {
-    received_by(vote.plan, vote.post, owner) <= vote.plan.reminders.per_owner
+    received_by(vote.reminders, vote.post, owner) <= vote.reminders.per_owner
   }
 
   // Those sums leave no reminder out.
   claim every owner: Size {
     every round: Size {
       if has_gone(vote.post, owner, round) {
-        owner < vote.plan.roll.owners.size and round < vote.plan.reminders.rounds.size
+        owner < vote.plan.roll.owners.size and round < vote.reminders.rounds.size
       }
     }
   }
 
   prove every owner in 0..vote.plan.roll.owners.size {
-    received_by(vote.plan, vote.post, owner) <= committed_to(vote, owner)
+    received_by(vote.reminders, vote.post, owner) <= committed_to(vote, owner)
   }
 }
 
@@ -135,25 +138,24 @@ pub proof fn stays_on_track(before: Vote, after: Vote, event: Event) {
     limits_hold(before)
     prove every owner in 0..owners {
       committed_to(after, owner)
-          <= received_by(before.plan, before.post, owner) + round.owners.count_of(owner)
-        and committed_to(after, owner) <= received_by(before.plan, before.post, owner) + 1
+          <= received_by(before.reminders, before.post, owner) + round.owners.count_of(owner)
+        and committed_to(after, owner) <= received_by(before.reminders, before.post, owner) + 1
     } by {
-      one_round_adds_one(before, after, round, owner, before.plan.reminders.rounds.size)
+      one_round_adds_one(before, after, round, owner, before.reminders.rounds.size)
     }
 
     picks_add_up(round.owners, owners)
     sum_le(
       range_list(0, owners),
       owner => committed_to(after, owner),
-      owner => received_by(before.plan, before.post, owner) + round.owners.count_of(owner),
+      owner => received_by(before.reminders, before.post, owner) + round.owners.count_of(owner),
     )
-    prove range_list(0, owners)
-        .sum(owner => received_by(before.plan, before.post, owner) + round.owners.count_of(owner))
-      == received_by_all(before.plan, before.post)
-        + range_list(0, owners).sum(owner => round.owners.count_of(owner))
+    prove range_list(0, owners).sum(
+      owner => received_by(before.reminders, before.post, owner) + round.owners.count_of(owner)
+    ) == received_by_all(before) + range_list(0, owners).sum(owner => round.owners.count_of(owner))
 
     // So the round adds no more than the owners that it picked, which the plan can afford.
-    prove committed_to_all(after) <= received_by_all(before.plan, before.post) + round.owners.size
+    prove committed_to_all(after) <= received_by_all(before) + round.owners.size
   } else {
     prove every owner in 0..owners { committed_to(after, owner) <= committed_to(before, owner) }
   }

@@ -1,6 +1,5 @@
 // Spends the limited reminders. At each round it picks the owners who can help most, and each is
 // then sent one reminder, unless their answer stops mattering first.
-import ./ballot_box { BallotBox }
 import ./count { Count }
 import ./plan { Plan, Reminders }
 import ./post { Letter, Post }
@@ -9,20 +8,26 @@ import ./stakes { Prospect, Stake, Turnout }
 import ./vote { Round, Vote }
 
 // This is all that the module reads of the ballots.
-fn turnout(box: BallotBox) -> Turnout {
-  Turnout { has_voted: box.ballots.map(ballots => count.has_voted(ballots)), holders: box.holders }
+fn turnout(vote: Vote) -> Turnout {
+  Turnout {
+    has_voted: vote.box.ballots.map(ballots => count.has_voted(ballots)),
+    holders: vote.box.holders,
+    closed: vote.closed_motions.keys(),
+  }
 }
 
 pub fn prospects(vote: Vote) -> List<Prospect> {
   claim every owner, prospect in result {
     every stake in prospect.stakes {
       if vote.counts() returns counts {
-        stake.motion < counts.size and could_help(vote.plan, counts[stake.motion], owner, stake)
+        stake.motion < counts.size
+          and not vote.closed_motions.has(stake.motion)
+          and could_help(vote.plan, counts[stake.motion], owner, stake)
       }
     }
   }
 
-  stakes.prospects(vote.plan, turnout(vote.box))
+  stakes.prospects(vote.plan, turnout(vote))
 }
 
 // By the motion's count as it stands, it has no quorum, and the home has weight and is absent. The
@@ -41,13 +46,13 @@ spec fn could_help(plan: Plan, counted: Count, owner: Size, stake: Stake) -> Boo
 }
 
 // Returns how many reminders each owner may have had. One that bounced doesn't count.
-pub fn times_reminded(plan: Plan, mail: Post) -> List<Size> {
+pub fn times_reminded(plan: Plan, limits: Reminders, mail: Post) -> List<Size> {
   claim result.size == plan.roll.owners.size
-  claim every owner, times in result { times == reminder_limits.received_by(plan, mail, owner) }
+  claim every owner, times in result { times == reminder_limits.received_by(limits, mail, owner) }
 
   List.filled_by(plan.roll.owners.size, owner => {
     var times: Size = 0
-    for round in 0..plan.reminders.rounds.size {
+    for round in 0..limits.rounds.size {
       invariant times
         == range_list(0, round).count(each => reminder_limits.has_gone(mail, owner, each))
 
@@ -60,13 +65,13 @@ pub fn times_reminded(plan: Plan, mail: Post) -> List<Size> {
 
 // Returns the round to begin now, if there is one. Rounds that were missed are skipped.
 pub fn next_round(vote: Vote, now: Moment) -> Round? {
-  claim if result is some(round) { reminder_limits.is_affordable(vote.plan, vote.post, round) }
+  claim if result is some(round) { reminder_limits.is_affordable(vote, round) }
 
-  number = try vote.plan.reminders.rounds.find_last_where(start => start <= now)
+  number = try vote.reminders.rounds.find_last_where(start => start <= now)
   if vote.rounds.last() is some(latest) and latest.number >= number { return none }
 
-  times = times_reminded(vote.plan, vote.post)
-  Round { number, owners: choose(vote.plan.reminders, number, vote.post, times, prospects(vote)) }
+  times = times_reminded(vote.plan, vote.reminders, vote.post)
+  Round { number, owners: choose(vote.reminders, number, vote.post, times, prospects(vote)) }
 }
 
 fn choose(
@@ -142,6 +147,7 @@ pub fn is_unplanned(vote: Vote, letter: Letter) -> Bool {
 // Two votes in which the same people have voted get the same reminders, whatever the ballots say.
 pub proof fn choices_are_ignored(a: Vote, b: Vote, now: Moment) {
   require identical(a.plan, b.plan) and identical(a.post, b.post) and a.rounds == b.rounds
+  require a.reminders == b.reminders and a.closed_motions.keys() == b.closed_motions.keys()
   require a.box.holders == b.box.holders and a.box.ballots.size == b.box.ballots.size
   require every motion, ballots in a.box.ballots {
     ballots.size == b.box.ballots[motion].size and every owner, ballot in ballots {

@@ -82,3 +82,38 @@ test "nobody is reminded of a ballot that has only just gone out" {
   var state = with_ballots_sent(hour(150))
   expect state.remind(hour(150)) == []
 }
+
+fn Vote.extend_with(edit self, total: Size, per_owner: Size, hours: [Int]) {
+  var extension = samples.extension_to(400)
+  extension.reminders = Reminders { total, per_owner, rounds: hours.map(each => hour(each)) }
+  samples.extend(edit self, extension)
+}
+
+test "earlier rounds lapse as an extension begins, whether or not they had begun" {
+  var state = with_ballots_sent()
+  if each(true, false) {
+    state.apply(:round(next_round(state, hour(200)) else panic("it's due")))
+  }
+
+  state.extend_with(5, 5, [])
+  expect wanted(state) == [] and next_round(state, hour(399)) is none
+}
+
+test "an extension's rounds share all that's left" {
+  var state = with_ballots_sent()
+  expect state.remind(hour(100)) == [ed, di]
+  state.extend_with(3, 0, [310, 320])
+  expect state.remind(hour(309)) == []
+  expect state.remind(hour(310)) == [ed, di, cy]
+  expect state.remind(hour(320)) == [cy, ann]
+}
+
+test "nobody is chased about a closed motion, even if its proxies are ended" {
+  var state = with_ballots_sent()
+  state.say(cy, :ballot(budget, :yes))
+  state.say(di, :proxy(cy))
+  state.extend_with(0, 0, [310])
+  state.say(di, :proxy(none))
+  for owner in [flo, ed, ann] { state.say(owner, :ballot(roof, :no)) }
+  expect state.remind(hour(310)) == []
+}

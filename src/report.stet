@@ -9,10 +9,10 @@ pub fn status(vote: Vote) -> Text {
   plan = vote.plan
   state = if vote.is_closed { "closed" } else { "closes" }
   counts = vote.counts()
-  reminders_sent = reminders.times_reminded(plan, vote.post).sum()
+  reminders_sent = reminders.times_reminded(plan, vote.reminders, vote.post).sum()
   "{plan.title}: {state} at {vote.closing.show()}\n{next_extension(vote)}\n"
     + participation(vote, counts)
-    + "\nReminders sent: {reminders_sent} of {plan.reminders.total}\n"
+    + "\nReminders sent: {reminders_sent} of {vote.reminders.total}\n"
     + section("Homes whose owners disagree", disputes(vote, counts))
     + section("Owners whose proxies lead into a circle", circles(vote, counts))
     + section("Owners that email isn't reaching", unreached(vote))

@@ -127,7 +127,7 @@ fn show_chain(owners: [Owner], holders: [Size?], owner: Size, end: Size?) -> Tex
 
 // Says how each owner was reached, and lists all that they sent, including what was replaced.
 fn histories_by_owner(vote: Vote) -> List<Text> {
-  times = reminders.times_reminded(vote.plan, vote.post)
+  times = reminders.times_reminded(vote.plan, vote.reminders, vote.post)
   var histories = List.filled_by(times.size, owner => {
     "  {name_of(vote, owner)}: {show_delivery(vote, owner)}, {times[owner].with_noun("reminder", "reminders")}\n"
   })

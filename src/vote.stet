@@ -48,7 +48,8 @@ pub fn Answer.is_from_outside(self, owner: Size, addresses: [Text]) -> Bool {
 // The motions on which a home's owners disagree. With none, it says that they've settled it.
 pub data Dispute { home: Size, motions: List<Size> }
 
-// The owners who were picked for one of the plan's rounds of reminders.
+// The owners who were picked for a round of reminders. An extension's rounds are numbered
+// on from the plan's.
 pub data Round { number: Size, owners: List<Size> }
 
 pub type Event =
@@ -366,6 +367,11 @@ fn Vote.decide_extension(edit self) {
   for motion in quorate { @closed_motions[motion] = snapshot }
   @closing = extension.closing
   @extensions += 1
+
+  // The earlier rounds lapse, as if the last of them had picked nobody.
+  earlier = @reminders.rounds.size
+  if earlier > 0 { @rounds.push(Round { number: earlier - 1, owners: [] }) }
+  @reminders.add(extension.reminders)
 }
 
 // This goes by who has voted, and not how.
