@@ -85,8 +85,7 @@ fn receipt(vote: Vote, counts: [Count], index: Size) -> Wording {
   answer = vote.answers[index]
   what = medium(answer)
   when = vote.plan.show_time(answer.arrived)
-  earlier = agenda.overtaken_refusals(vote, index)
-    .map(each => earlier_refusal(vote.plan, vote.answers[each]))
+  earlier = agenda.overtaken_refusals(vote, index).map(each => earlier_refusal(vote, each))
   rest = not_counted(vote.plan, agenda.untold_closed_motions(vote, index))
     + earlier.join("")
     + "\nThis is where you stand:\n"
@@ -97,9 +96,14 @@ fn receipt(vote: Vote, counts: [Count], index: Size) -> Wording {
       heading: "receipt",
       body: "We recorded your {what} at {when}.\n{rest}",
     }
-    :refused(reason) => Wording {
-      heading: "reply NOT counted",
-      body: "Nothing in your {what} of {when} was counted,\nbecause {reason}.\n{rest}",
+    :refused(reason) => {
+      opening = if counted_only_on(vote, index) is some(words) {
+        "Your {what} of {when} {words}"
+      } else {
+        "Nothing in your {what} of {when} was counted"
+      }
+
+      Wording { heading: "reply NOT counted", body: "{opening},\nbecause {reason}.\n{rest}" }
     }
   }
 }
@@ -118,10 +122,17 @@ fn closing_times(vote: Vote) -> Text {
     .join("")
 }
 
-fn earlier_refusal(plan: Plan, answer: Answer) -> Text {
+fn earlier_refusal(vote: Vote, index: Size) -> Text {
+  answer = vote.answers[index]
   :refused(reason) = answer.content else panic("it was refused")
-  when = plan.show_time(answer.arrived)
-  "\nYour earlier {medium(answer)} of {when} wasn't counted,\nbecause {reason}.\n"
+  when = vote.plan.show_time(answer.arrived)
+  fate = counted_only_on(vote, index) else "wasn't counted"
+  "\nYour earlier {medium(answer)} of {when} {fate},\nbecause {reason}.\n"
+}
+
+fn counted_only_on(vote: Vote, index: Size) -> Text? {
+  remnant = try vote.remnant_of(index)
+  "was counted only on {vote.plan.show_ids(remnant.motions)}"
 }
 
 fn medium(answer: Answer) -> Str {

@@ -1755,3 +1755,44 @@ test "an extension's round spends its own reminders and those left over" with sc
     expect succeed("status v").contains("Reminders sent: 4 of 4")
   })
 }
+
+test "cancelling in an extension leaves a closed motion's count and trace alone" with scenarios {
+  with_extension(false, times => {
+    answer("cy", "budget: yes\nroof: yes")
+    wait_past(times.a)
+    if each(true, false) { run_once() }
+    expect succeed("address v cy cy@new.test --cancel") == "{new_ballot}Replies cancelled: 1.\n"
+    run_once()
+    expect asks_only_about_roof(letters_to("cy@new.test", "ballot")[0], times.b)
+    letter = letters_to("cy@new.test", "NOT counted")[0].body
+    expect letter.contains(" was counted only on budget,\nbecause the secretary cancelled it.")
+    expect not letter.contains("Nothing")
+
+    text = results_after(times.b)
+    expect text.contains("budget PASSED 3 3 3 0 0 0 6\nroof NO QUORUM 0 6 0 0 0 0 9\n")
+    expect text.contains("budget: YES\nCy Park (cy): yes, by own ballot\nroof: ABSENT\n")
+    expect text.contains(
+      "\nbudget: yes; roof: yes, counted only on budget, because the secretary cancelled it ["
+    )
+  })
+}
+
+test "a cancelled proxy still counts on a closed motion, and each reply's fate is told"
+    with scenarios {
+  with_extension(false, times => {
+    answer("di", "budget: no")
+    for text in ["proxy: di", "roof: yes"] { answer("cy", text) }
+    wait_past(times.a)
+    expect succeed("address v cy cy@new.test --cancel") == "{new_ballot}Replies cancelled: 2.\n"
+    run_once()
+    letter = letters_to("cy@new.test", "NOT counted")[0].body
+    expect letter.contains("Nothing in your email") and letter.contains(" counted only on budget,")
+
+    text = results_after(times.b)
+    expect text.contains("(cy): no, by proxy cy > di\nroof: ABSENT\nCy Park (cy): no vote\n")
+    expect text.contains(
+      "\nproxy: di, counted only on budget, because the secretary cancelled it ["
+    )
+    expect text.contains("\nnot counted, because the secretary cancelled it [")
+  })
+}

@@ -155,7 +155,12 @@ fn show_answer(vote: Vote, index: Size) -> Text {
   answer = vote.answers[index]
   said = match answer.content {
     :accepted(lines) => show_lines(vote, index, lines)
-    :refused(reason) => "not counted, because {reason}"
+    :refused(reason) => if vote.remnant_of(index) is some(remnant) {
+      lines = show_lines(vote, index, remnant.said)
+      "{lines}, counted only on {plan.show_ids(remnant.motions)}, because {reason}"
+    } else {
+      "not counted, because {reason}"
+    }
   }
 
   "{said} [dated {plan.show_time(answer.dated)}, arrived {plan.show_time(answer.arrived)}, {report.source_of(answer)}]"

@@ -189,6 +189,23 @@ pub fn Vote.passed_over(self, index: Size) -> List<Size> {
     .sorted()
 }
 
+// What a cancelled reply said, and the closed motions that it still counts on.
+pub data Remnant { said: List<Instruction>, motions: List<Size> }
+
+// Returns none unless the refused answer at `index` counted on a motion as that closed.
+pub fn Vote.remnant_of(self, index: Size) -> Remnant? {
+  var remnant = Remnant { said: [], motions: [] }
+  for motion in 0..@plan.motions.size {
+    some(:accepted(said)) = @closed_motions.get(motion)?.answers.get(index)?.content else continue
+    if said.any(line => line is :proxy(_) or line.subject() == :motion(motion)) {
+      remnant.said = said
+      remnant.motions.push(motion)
+    }
+  }
+
+  if remnant.motions.is_empty() { none } else { remnant }
+}
+
 // Returns whether an answer that's taken in now is too late for all that it says.
 pub fn Vote.is_late(self, answer: Answer) -> Bool {
   not @is_open_at(answer.arrived) or (answer.content is :accepted(said) and @is_all_closed(said))
