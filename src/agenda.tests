@@ -25,6 +25,11 @@ data Tried { attempt: Attempt, fate: Fate }
 
 // Returns every attempt to send a letter.
 fn play(steps: [Step], total: Size, per_owner: Size, uses_first: Bool) -> List<Tried> {
+  var state = vote_with_limits(total, per_owner)
+  take_steps(edit state, steps, hour(0), uses_first)
+}
+
+fn vote_with_limits(total: Size, per_owner: Size) -> Vote {
   var rules = samples.sample_plan()
   rules.reminders = plan.Reminders {
     total,
@@ -32,8 +37,11 @@ fn play(steps: [Step], total: Size, per_owner: Size, uses_first: Bool) -> List<T
     rounds: [hour(1), hour(3), hour(9), hour(99)],
   }
 
-  var state = Vote.new(Opening { plan: rules, codes: List.filled_by(6, owner => "{owner}") })
-  var now = hour(0), tried = send(edit state, hour(0), Fates {})
+  Vote.new(Opening { plan: rules, codes: List.filled_by(6, owner => "{owner}") })
+}
+
+fn take_steps(edit state: Vote, steps: [Step], start: Moment, uses_first: Bool) -> List<Tried> {
+  var now = start, tried = send(edit state, start, Fates {})
   for step in steps {
     match step {
       :ballot(owner, is_roof, first, second) => {
@@ -84,7 +92,7 @@ fn send_lane(edit state: Vote, lane: Lane, now: Moment, fates: Fates) -> List<Tr
   for each in due {
     if each.attempt.letter.topic is :reminder(_) {
       counts = state.counts()
-      expect now < hour(300)
+      expect now < hour(if state.extensions == 0 { 300 } else { 600 })
         and (counts[0].tally.taking_part() < 5 or counts[1].tally.taking_part() < 12)
     }
 
@@ -156,4 +164,39 @@ test "the refusals in an older journal are told apart by their words" {
     (`"it came from me: no" doesn't name a motion`, Reception.refused),
   )
   expect vote.Content.refused(reason).reception() == reception
+}
+
+// Returns every attempt of a vote that takes `before`, is extended to hour 600 with `more`
+// reminders in all and for each owner, and then takes `after`. Also returns its open motions.
+fn play_extended(
+  before: [Step],
+  after: [Step],
+  limit: Size,
+  more: Size,
+  uses_first: Bool,
+) -> (List<Tried>, List<Size>) {
+  var state = vote_with_limits(limit, limit)
+  var tried = take_steps(edit state, before, hour(0), uses_first)
+  var extension = samples.extension_to(600)
+  extension.reminders = plan.Reminders {
+    total: more,
+    per_owner: more,
+    rounds: [hour(301), hour(309)],
+  }
+
+  samples.extend(edit state, extension)
+  tried.append(take_steps(edit state, after, hour(300), uses_first))
+  (tried, state.open_motions())
+}
+
+test "in an extension too, letters keep their limits and ignore what ballots say" (
+  before: List<Step>,
+  after: List<Step>,
+  limit: Limit,
+  more: Limit,
+) {
+  (tried, open) = play_extended(before, after, limit, more, true)
+  (other, open_in_other) = play_extended(before, after, limit, more, false)
+  expect open == open_in_other and without_queries(tried) == without_queries(other)
+  expect reminded(tried).size <= limit + more
 }
