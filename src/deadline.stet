@@ -44,6 +44,13 @@ pub fn look(folder: Path) -> Vote {
 
 // Call this under the journal's lock, so that each email is in either the vote or the inbox.
 fn decision(vote: Vote, folder: Path) -> List<Event> {
+  claim if succeeds {
+    every event in result {
+      event is :answered(_) | :set_aside(_, _) | :delivery(_, _, _) | :extension_decided
+        and vote.has_right_address(event)
+    }
+  }
+
   pause = vote.closing.at + settling_time - Clock.now()
   if pause > 0s and tasks.sleep(pause) is not :woke { fail io.error(folder, :canceled) }
 

@@ -1,8 +1,10 @@
-// Proves that reminders never depend on which way anyone votes. Nothing here is run.
+// Proves that reminders, notices and which motions stay open never depend on which way anyone
+// votes. Nothing here is run.
 //
 // Take two votes with the same opening, in which the same things happen, except that the ballots
 // have other choices, and so other homes are queried. They begin alike, and each event leaves them
-// alike. Votes that are alike begin the same rounds, and send the same letters, apart from queries.
+// alike. Votes that are alike have the same motions open, begin the same rounds, and send the same
+// letters, apart from queries.
 import ./agenda
 import ./ballot_box { Word, last_on }
 import ./instructions { Instruction, Subject }
@@ -56,6 +58,11 @@ spec fn is_alike(a: Vote, b: Vote) -> Bool {
     and a.revision == b.revision
     and a.rounds == b.rounds
     and a.is_closed == b.is_closed
+    and a.closing == b.closing
+    and a.reminders == b.reminders
+    and a.next_extension == b.next_extension
+    and a.extensions == b.extensions
+    and (every motion: Size { a.closed_motions.has(motion) == b.closed_motions.has(motion) })
     and is_alike_answers(a.answers, b.answers)
 }
 
@@ -75,9 +82,21 @@ pub fn choices_leave_votes_alike(edit a: Vote, edit b: Vote, in_a: Event, in_b: 
   claim if is_alike(old a, old b) and is_alike_event(in_a, in_b) { is_alike(a, b) }
 
   spec is_given = is_alike(a, b) and is_alike_event(in_a, in_b)
+  prove if is_given {
+    every motion: Size { a.is_quorate(motion) == b.is_quorate(motion) }
+  } by {
+    turnout_is_alike(a, b)
+  }
+
   a.apply(in_a)
   b.apply(in_b)
   prove if is_given { identical(a.post, b.post) }
+  prove if is_given { (old a).begins_extension() == (old b).begins_extension() }
+  prove if is_given {
+    every motion: Size { a.closed_motions.has(motion) == b.closed_motions.has(motion) }
+  }
+
+  prove if is_given { a.reminders == b.reminders and a.rounds == b.rounds }
 
   // Both votes have the same addresses, so they cancel the same replies.
   if in_a is :cancelled(owner, _) and a.post.mailboxes.get(owner) is some(mailbox) {
@@ -96,8 +115,30 @@ pub fn queries_leave_votes_alike(edit a: Vote, b: Vote, event: Event) {
 
 pub proof fn alike_votes_remind_alike(a: Vote, b: Vote, now: Moment) {
   require is_alike(a, b)
+  claim a.open_motions() == b.open_motions()
   claim reminders.next_round(a, now) == reminders.next_round(b, now)
   claim agenda.due_before_queries(a, now) == agenda.due_before_queries(b, now)
+
+  turnout_is_alike(a, b)
+  open_motions_are_alike(a, b, a.plan.all_motions())
+  reminders.choices_are_ignored(a, b, now)
+  prove agenda.verdicts(a) == agenda.verdicts(b)
+}
+
+proof fn open_motions_are_alike(a: Vote, b: Vote, motions: [Size]) {
+  require is_alike(a, b)
+  claim motions.filter(motion => not a.closed_motions.has(motion))
+    == motions.filter(motion => not b.closed_motions.has(motion))
+
+  if motions.size > 0 { open_motions_are_alike(a, b, motions[..motions.size - 1]) }
+}
+
+proof fn turnout_is_alike(a: Vote, b: Vote) {
+  require is_alike(a, b)
+  claim a.box.holders == b.box.holders
+  claim every motion, ballots in a.box.ballots {
+    every owner, ballot in ballots { (ballot is none) == (b.box.ballots[motion][owner] is none) }
+  }
 
   prove every owner, holder in a.box.holders { holder == b.box.holders[owner] } by {
     last_words_are_alike(a.answers, b.answers, owner, :proxy)
@@ -110,9 +151,6 @@ pub proof fn alike_votes_remind_alike(a: Vote, b: Vote, now: Moment) {
     last_words_are_alike(a.answers, b.answers, owner, :motion(motion))
     prove is_alike_word(a.box.word(owner, :motion(motion)), b.box.word(owner, :motion(motion)))
   }
-
-  reminders.choices_are_ignored(a, b, now)
-  prove agenda.verdicts(a) == agenda.verdicts(b)
 }
 
 proof fn cancelling_is_alike(a: [Answer], b: [Answer], owner: Size, mailbox: Mailbox) {

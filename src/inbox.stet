@@ -39,6 +39,13 @@ pub fn take_in(edit saved: Journal, folder: Path) {
 
 // Returns what the mail from before the closing time says, and leaves it for `take_in` to file.
 pub fn events_before_closing(vote: Vote, folder: Path) -> List<Event> {
+  claim if succeeds {
+    every event in result {
+      event is :answered(_) | :set_aside(_, _) | :delivery(_, _, _)
+        and vote.has_right_address(event)
+    }
+  }
+
   var seen = Set<Text>(), events = List<Event>()
   loop {
     var is_complete = true

@@ -1,7 +1,7 @@
 // Says which of an owner's answers counts. It has only definitions and proofs, and is never run.
 import ./ballot_box { Word, last_on, word_after }
 import ./instructions { Instruction, Subject }
-import ./vote { Answer, Vote }
+import ./vote { Answer, Event, Vote }
 
 // Returns what an answer says for `owner` on a subject. A refused answer says nothing.
 pub spec fn said_in(answer: Answer, owner: Size, subject: Subject) -> Instruction? {
@@ -33,32 +33,66 @@ pub spec fn is_latest(answers: [Answer], at: Size, owner: Size, subject: Subject
   }
 }
 
-// An owner's latest accepted answer on a motion, or about their proxy, is the one that stands.
-pub proof fn latest_answer_stands(vote: Vote, at: Size, owner: Size, subject: Subject) {
-  require owner < vote.plan.roll.owners.size and is_latest(vote.answers, at, owner, subject)
-  claim match said_in(vote.answers[at], owner, subject) {
+// Returns the answers that a motion goes by, which for a closed one are those that it closed on.
+pub spec fn answers_for(vote: Vote, motion: Size) -> [Answer] {
+  if vote.closed_motions.get(motion) is some(snapshot) { snapshot.answers } else { vote.answers }
+}
+
+// An owner's latest accepted answer on a motion, or about their proxy, is the one that stands in
+// the box that the motion `counted` is counted from.
+pub proof fn latest_answer_stands(
+  vote: Vote,
+  counted: Size,
+  at: Size,
+  owner: Size,
+  subject: Subject,
+) {
+  require owner < vote.plan.roll.owners.size
+  require is_latest(answers_for(vote, counted), at, owner, subject)
+  claim match said_in(answers_for(vote, counted)[at], owner, subject) {
     some(:ballot(motion, choice)) => if motion < vote.plan.motions.size {
-      vote.box.ballots[motion][owner] == choice
+      vote.box_for(counted).ballots[motion][owner] == choice
     }
-    some(:proxy(holder)) => vote.box.holders[owner] == holder
+    some(:proxy(holder)) => vote.box_for(counted).holders[owner] == holder
     none => true
   }
 
-  latest_is_last_word(vote.answers, at, owner, subject)
+  latest_is_last_word(answers_for(vote, counted), at, owner, subject)
 }
 
 // Nobody has a ballot or a proxy that they didn't give in an accepted answer of their own.
-pub proof fn silence_stands(vote: Vote, owner: Size, subject: Subject) {
+pub proof fn silence_stands(vote: Vote, counted: Size, owner: Size, subject: Subject) {
   require owner < vote.plan.roll.owners.size
-  require every answer in vote.answers { said_in(answer, owner, subject) is none }
+  require every answer in answers_for(vote, counted) { said_in(answer, owner, subject) is none }
   claim match subject {
     :motion(motion) => if motion < vote.plan.motions.size {
-      vote.box.ballots[motion][owner] is none
+      vote.box_for(counted).ballots[motion][owner] is none
     }
-    :proxy => vote.box.holders[owner] is none
+    :proxy => vote.box_for(counted).holders[owner] is none
   }
 
-  last_word_was_said(vote.answers, owner, subject)
+  last_word_was_said(answers_for(vote, counted), owner, subject)
+}
+
+// Whatever happens, a motion that has closed stays closed, and keeps its count.
+pub fn closed_count_is_final(edit vote: Vote, event: Event, motion: Size) {
+  claim if (old vote).closed_motions.has(motion) {
+    vote.closed_motions.has(motion)
+      and if (old vote).counts() returns before and vote.counts() returns after {
+        after.get(motion) == before.get(motion)
+      }
+  }
+
+  vote.apply(event)
+}
+
+// An extension keeps open just the motions that would otherwise have failed for want of a quorum.
+pub proof fn short_means_no_quorum(vote: Vote, motion: Size) {
+  require motion < vote.plan.motions.size and not vote.closed_motions.has(motion)
+  claim if vote.counts() returns counts
+      and vote.plan.motions[motion].outcome(counts[motion].tally) returns outcome {
+    vote.is_quorate(motion) == (outcome is not :no_quorum)
+  }
 }
 
 proof fn last_word_was_said(answers: [Answer], owner: Size, subject: Subject) {

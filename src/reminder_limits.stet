@@ -119,8 +119,15 @@ pub proof fn starts_on_track(vote: Vote) {
 
 pub proof fn stays_on_track(before: Vote, after: Vote, event: Event) {
   require is_on_track(before) and is_allowed(before, event) and identical(after.plan, before.plan)
-  require after.rounds
-    == if event is :round(round) { before.rounds + [round] } else { before.rounds }
+  require if event is :round(round) {
+    after.rounds == before.rounds + [round] and after.reminders == before.reminders
+  } else {
+    after.rounds == before.rounds or (after.rounds.last() is some(last) and last.owners.size == 0)
+  }
+
+  require after.reminders.total >= before.reminders.total
+    and after.reminders.per_owner >= before.reminders.per_owner
+    and after.reminders.rounds.size >= before.reminders.rounds.size
   require every owner: Size {
     every round: Size {
       if has_gone(after.post, owner, round) {
@@ -157,7 +164,11 @@ pub proof fn stays_on_track(before: Vote, after: Vote, event: Event) {
     // So the round adds no more than the owners that it picked, which the plan can afford.
     prove committed_to_all(after) <= received_by_all(before) + round.owners.size
   } else {
-    prove every owner in 0..owners { committed_to(after, owner) <= committed_to(before, owner) }
+    prove every owner in 0..owners {
+      committed_to(after, owner) <= committed_to(before, owner)
+    } by {
+      new_rounds_add_nothing(before, after, owner, after.reminders.rounds.size)
+    }
   }
 }
 
@@ -172,6 +183,20 @@ proof fn one_round_adds_one(before: Vote, after: Vote, latest: Round, owner: Siz
       + if latest.number < rounds and latest.owners.has(owner) { 1 } else { 0 }
 
   if rounds > 0 { one_round_adds_one(before, after, latest, owner, rounds - 1) }
+}
+
+proof fn new_rounds_add_nothing(before: Vote, after: Vote, owner: Size, rounds: Size) {
+  require every round: Size {
+    if is_committed(after, owner, round) {
+      is_committed(before, owner, round) and round < before.reminders.rounds.size
+    }
+  }
+
+  claim range_list(0, rounds).count(round => is_committed(after, owner, round))
+    <= range_list(0, min(rounds, before.reminders.rounds.size))
+      .count(round => is_committed(before, owner, round))
+
+  if rounds > 0 { new_rounds_add_nothing(before, after, owner, rounds - 1) }
 }
 
 proof fn picks_add_up(picked: [Size], owners: Size) {

@@ -12,7 +12,7 @@ fn turnout(vote: Vote) -> Turnout {
   Turnout {
     has_voted: vote.box.ballots.map(ballots => count.has_voted(ballots)),
     holders: vote.box.holders,
-    closed: vote.closed_motions.keys(),
+    open: vote.open_motions(),
   }
 }
 
@@ -147,7 +147,7 @@ pub fn is_unplanned(vote: Vote, letter: Letter) -> Bool {
 // Two votes in which the same people have voted get the same reminders, whatever the ballots say.
 pub proof fn choices_are_ignored(a: Vote, b: Vote, now: Moment) {
   require identical(a.plan, b.plan) and identical(a.post, b.post) and a.rounds == b.rounds
-  require a.reminders == b.reminders and a.closed_motions.keys() == b.closed_motions.keys()
+  require a.reminders == b.reminders and a.open_motions() == b.open_motions()
   require a.box.holders == b.box.holders and a.box.ballots.size == b.box.ballots.size
   require every motion, ballots in a.box.ballots {
     ballots.size == b.box.ballots[motion].size and every owner, ballot in ballots {

@@ -5,8 +5,8 @@ import ./proxies { End }
 import ./roll { Home }
 
 // `has_voted` has a list for each motion. Those lists and `holders` have an item for each owner.
-// No answer can matter to the motions in `closed`.
-pub data Turnout { has_voted: List<List<Bool>>, holders: List<Size?>, closed: List<Size> = [] }
+// An answer can matter only to the motions in `open`.
+pub data Turnout { has_voted: List<List<Bool>>, holders: List<Size?>, open: List<Size> }
 
 // A home that would begin to take part in a motion that's short, if a certain owner voted on it.
 pub data Stake { motion: Size, home: Size }
@@ -21,7 +21,8 @@ pub fn prospects(plan: Plan, turnout: Turnout) -> List<Prospect> {
   claim every owner, prospect in result {
     every stake in prospect.stakes {
       stake.motion < turnout.has_voted.size
-        and not turnout.closed.has(stake.motion)
+        and turnout.open.has(stake.motion)
+        and turnout.has_voted[stake.motion].size == turnout.holders.size
         and is_stake(
           plan,
           proxies.follow(turnout.has_voted[stake.motion], turnout.holders),
@@ -32,9 +33,9 @@ pub fn prospects(plan: Plan, turnout: Turnout) -> List<Prospect> {
   }
 
   var found = List.filled(turnout.holders.size, Prospect {})
-  for motion, has_voted in turnout.has_voted {
-    if turnout.closed.has(motion) { continue }
-    add_stakes(edit found, plan, motion, proxies.follow(has_voted, turnout.holders))
+  for motion in turnout.open {
+    ends = proxies.follow(turnout.has_voted[motion], turnout.holders)
+    add_stakes(edit found, plan, motion, ends)
   }
 
   found

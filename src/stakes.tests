@@ -8,6 +8,7 @@ fn turnout_of(budget_voters: [Size], roof_voters: [Size], holders: [(Size, Size)
       List.filled_by(6, owner => roof_voters.has(owner)),
     ],
     holders: List<Size?>.filled_by(6, owner => holders.first_where(pair => pair.0 == owner)?.1),
+    open: [budget, roof],
   }
 }
 
@@ -39,8 +40,8 @@ test "a stake is an answer that would help, and an absent home's owners have one
   homes = sample.roll.homes
   holders = members.map(member => member.holder.map(holder => Size(holder)))
   ballots = [members.map(member => member.on_budget), members.map(member => member.on_roof)]
-  found =
-    prospects(sample, Turnout { has_voted: ballots.map(each => count.has_voted(each)), holders })
+  has_voted = ballots.map(each => count.has_voted(each))
+  found = prospects(sample, Turnout { has_voted, holders, open: [budget, roof] })
 
   for (motion, needed) in [(budget, 5), (roof, 12)] {
     before = count.count(homes, ballots[motion], holders)

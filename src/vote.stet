@@ -77,6 +77,14 @@ pub type Snapshot {
   pub readonly answers: List<Answer>,
   pub readonly box: BallotBox,
 }
+  claim every answer in @answers {
+    answer.content is :refused(_) or answer.arrived < @closing.at
+  }
+  claim every owner: Size {
+    every subject: Subject {
+      @box.word(owner, subject) == last_word(@answers, owner, subject)
+    }
+  }
 
 // `revision` counts the events that may put a list of letters out of date. It leaves out disputes,
 // which are saved by the task that sends queries, and mustn't disturb any other. `filed` names the
@@ -110,6 +118,11 @@ pub type Vote {
 }
   claim @box.ballots.size == @plan.motions.size and @box.holders.size == @plan.roll.owners.size
 
+  claim every _, snapshot in @closed_motions {
+    snapshot.box.ballots.size == @plan.motions.size
+      and snapshot.box.holders.size == @plan.roll.owners.size
+  }
+
   // Every answer that was accepted arrived before the closing time.
   claim every answer in @answers {
     answer.content is :refused(_) or answer.arrived < @closing.at
@@ -132,6 +145,10 @@ pub fn Vote.new(take opening: Opening) -> Vote {
   claim result.answers.size == 0
     and not result.is_closed
     and identical(result.plan, old opening.plan)
+    and result.closing.at == result.plan.closes
+    and result.reminders == result.plan.reminders
+    and result.closed_motions.size == 0
+    and result.next_extension is none
 
   claim every owner, mailbox in result.post.mailboxes {
     mailbox.addresses == result.plan.roll.owners[owner].addresses
@@ -161,7 +178,15 @@ pub fn Vote.is_undecided_at(self, moment: Moment) -> Bool {
 }
 
 // Returns the motions that no earlier closing time has closed.
-pub fn Vote.open_motions(self) -> List<Size> { @only_open(@plan.all_motions()) }
+pub fn Vote.open_motions(self) -> List<Size> {
+  claim every motion: Size {
+    result.has(motion) == (motion < @plan.motions.size and not @closed_motions.has(motion))
+  }
+
+  claim result == @plan.all_motions().filter(motion => not @closed_motions.has(motion))
+
+  @only_open(@plan.all_motions())
+}
 
 pub fn Vote.only_open(self, motions: [Size]) -> List<Size> {
   motions.filter(motion => not @closed_motions.has(motion))
@@ -228,6 +253,12 @@ pub spec fn Vote.has_right_address(self, event: Event) -> Bool {
   }
 }
 
+pub spec fn has_same_addresses(a: Vote, b: Vote) -> Bool {
+  a.post.mailboxes.size == b.post.mailboxes.size and every owner, mailbox in a.post.mailboxes {
+    mailbox.addresses == b.post.mailboxes[owner].addresses
+  }
+}
+
 // Cancelling refuses the owner's accepted emails from other addresses, and touches no other answer.
 pub spec fn after_cancelling(answers: [Answer], owner: Size, mailbox: Mailbox) -> [Answer] {
   answers.map(answer => match (answer.source, answer.content) {
@@ -238,6 +269,55 @@ pub spec fn after_cancelling(answers: [Answer], owner: Size, mailbox: Mailbox) -
       }
     else => answer
   })
+}
+
+// The homes that take part in a motion, whichever way they vote, meet its quorum.
+pub spec fn Vote.is_quorate(self, motion: Size) -> Bool {
+  homes = @plan.roll.homes
+  motion < @plan.motions.size
+    and @plan.motions[motion].quorum.is_met(
+      count.weight_present(
+        homes,
+        proxies.follow(count.has_voted(@box.ballots[motion]), @box.holders),
+      ),
+      homes.sum(home => home.weight),
+    )
+}
+
+pub spec fn Vote.says_only_closed(self, answer: Answer) -> Bool {
+  answer.content is :accepted(said)
+    and said.size > 0
+    and every line in said { line is :ballot(motion, _) and @closed_motions.has(motion) }
+}
+
+pub spec fn Vote.begins_extension(self) -> Bool {
+  @next_extension is not none and not @is_closed and any motion in 0..@plan.motions.size {
+    not @closed_motions.has(motion) and not @is_quorate(motion)
+  }
+}
+
+// The motions that had their quorum have closed, on the answers as they stood, and the others have
+// the new time. The reminders have been added, and no earlier round has anyone left to remind.
+pub spec fn is_extension_of(vote: Vote, was: Vote) -> Bool {
+  extension = was.next_extension else return false
+  earlier = was.reminders.rounds.size
+  vote.closing == extension.closing
+    and vote.extensions == was.extensions + 1
+    and vote.reminders.total == was.reminders.total + extension.reminders.total
+    and vote.reminders.per_owner == was.reminders.per_owner + extension.reminders.per_owner
+    and vote.reminders.rounds == was.reminders.rounds + extension.reminders.rounds
+    and vote.rounds
+      == was.rounds + (if earlier > 0 { [Round { number: earlier - 1, owners: [] }] } else { [] })
+    and every motion: Size {
+      match (was.closed_motions.get(motion), vote.closed_motions.get(motion)) {
+        (some(before), after) => after is some(kept) and identical(kept, before)
+        (none, none) => not was.is_quorate(motion)
+        (none, some(snapshot)) => was.is_quorate(motion)
+          and snapshot.closing == was.closing
+          and snapshot.answers == was.answers
+          and identical(snapshot.box, was.box)
+      }
+    }
 }
 
 pub fn Vote.post_for(self, letter: Letter) -> read Post {
@@ -258,17 +338,35 @@ pub fn Vote.apply(edit self, take event: Event) {
   // Only an answer or a cancellation that comes in time changes a ballot or a proxy, and closing is
   // final.
   claim identical(@box, old @box)
-    or (old event is :answered(answer) and answer.arrived < @closing.at and not old @is_closed)
+    or (old event is :answered(answer) and answer.arrived < old @closing.at and not old @is_closed)
     or (old event is :cancelled(_, at) and at < @closing.at and not old @is_closed)
   claim @is_closed == (old @is_closed or old event is :closed)
   claim identical(@plan, old @plan)
 
-  // An answer that arrives in time is kept as it is. No answer is ever made up or lost, and only
-  // cancelling alters one.
+  // Only an extension that was asked for moves the closing time, adds reminders or closes a motion
+  // early.
+  claim if old event is :extension_decided and (old self).begins_extension() {
+    is_extension_of(self, old self)
+  } else {
+    @closing == old @closing
+      and @extensions == old @extensions
+      and @reminders == old @reminders
+      and identical(@closed_motions, old @closed_motions)
+      and @rounds == if old event is :round(round) { old @rounds + [round] } else { old @rounds }
+  }
+
+  claim @next_extension == match old event {
+    :extension_asked(extension) => some(extension)
+    :extension_decided => none
+    else => old @next_extension
+  }
+
+  // An answer that arrives in time is kept as it is, unless all its lines are on closed motions. No
+  // answer is ever made up or lost, and only cancelling alters one.
   claim if old event is :answered(answer) {
     @answers.size == old @answers.size + 1
       and (old @answers).is_prefix_of(@answers)
-      and if answer.arrived < @closing.at and not old @is_closed {
+      and if answer.arrived < @closing.at and not old @is_closed and not @says_only_closed(answer) {
         @answers.last() == answer
       } else {
         @answers.last()?.content is some(:refused(_))
@@ -305,8 +403,9 @@ pub fn Vote.apply(edit self, take event: Event) {
       }
     }
 
-  claim @rounds == if old event is :round(round) { old @rounds + [round] } else { old @rounds }
-  claim if old event is :disputed(_) | :cancelled(_, _) { identical(@post, old @post) }
+  claim if old event is :disputed(_) | :cancelled(_, _) | :extension_decided {
+    identical(@post, old @post)
+  }
 
   // A reminder counts as sent from when it's tried, and until that very try is known to have
   // failed.
@@ -352,6 +451,10 @@ pub fn Vote.apply(edit self, take event: Event) {
 
 pub fn Vote.apply_all(edit self, take events: List<Event>) {
   claim Vote.apply.calls.size == (old events).size
+  claim if (old events).all(event => event is not :readdressed(_, _, _)) {
+    has_same_addresses(self, old self)
+  }
+
   claim if reminder_limits.is_on_track(old self)
       and reminder_limits.may_follow(old self, old events) {
     reminder_limits.is_on_track(self)
@@ -360,6 +463,10 @@ pub fn Vote.apply_all(edit self, take events: List<Event>) {
   spec all = events
   spec is_fair = reminder_limits.is_on_track(self) and reminder_limits.may_follow(self, events)
   for at, event in take events {
+    invariant if all.all(each => each is not :readdressed(_, _, _)) {
+      has_same_addresses(self, old self)
+    }
+
     invariant if is_fair {
       reminder_limits.is_on_track(self)
         and every later in at..all.size { reminder_limits.is_allowed(self, all[later]) }
@@ -375,13 +482,37 @@ pub fn Vote.apply_all(edit self, take events: List<Event>) {
 
 // Begins the extension if any motion is short, and otherwise drops it.
 fn Vote.decide_extension(edit self) {
-  extension = @next_extension.take() else return
+  claim if (old self).begins_extension() {
+    is_extension_of(self, old self)
+  } else {
+    identical(self, Vote { ..old self, next_extension: none })
+  }
+
+  claim @next_extension is none
+
   open = @open_motions()
   quorate = open.filter(motion => @has_quorum(motion))
-  if @is_closed or quorate.size == open.size { return }
+  extension = @next_extension.take() else return
+  if @is_closed or open.all(motion => quorate.has(motion)) { return }
+  if extension.closing.at <= @closing.at { panic("an extension is checked before it's saved") }
 
   snapshot = Frozen.of(Snapshot { closing: @closing, answers: @answers, box: @box })
-  for motion in quorate { @closed_motions[motion] = snapshot }
+  for at, motion in quorate {
+    invariant every other: Size {
+      if quorate[..at].has(other) {
+        @closed_motions.get(other) is some(kept) and identical(kept, snapshot)
+      } else {
+        identical(@closed_motions.get(other), (old @closed_motions).get(other))
+      }
+    }
+
+    @closed_motions[motion] = snapshot
+  }
+
+  prove every motion: Size {
+    quorate.has(motion) == (not (old @closed_motions).has(motion) and (old self).is_quorate(motion))
+  }
+
   @closing = extension.closing
   @extensions += 1
 
@@ -393,6 +524,8 @@ fn Vote.decide_extension(edit self) {
 
 // This goes by who has voted, and not how.
 fn Vote.has_quorum(self, motion: Size) -> Bool {
+  claim result == @is_quorate(motion)
+
   ends = proxies.follow(count.has_voted(@box.ballots[motion]), @box.holders)
   stakes.short_by(@plan, motion, ends) <= 0
 }
