@@ -79,7 +79,9 @@
 - Which motions stay open goes by the mail that arrived before the closing time, read or not. It's
   settled by the first `run`, `record`, `address` or `extend` after that time, which waits until
   three seconds past it. `status` works out the same, and saves nothing. Nor does a refused command.
-- Mail that only appears after that is too late for the closed motions, whatever its file's time.
+- The mail that's read for that stays in the inbox until the next `run` or `address`, though the
+  status may already name it under filed/.
+- Mail that only appears after the decision is too late for the closed motions, whatever its file's time.
 - No letter goes out between the closing time and that decision.
 - A proxy that's given or ended in an extension applies only to the open motions.
 - An answer that has only lines on closed motions is refused, "because it arrived after closing".
@@ -88,7 +90,8 @@
   receipts it overtook. It shows where the owner stands on every motion, and when each closed one
   closed. Other letters speak only of open motions.
 - A notice shows the owner their own ballots and proxy, and not the turnout. One that hasn't gone
-  out by the end of its extension is dropped.
+  out by the end of its extension is dropped. If one bounces, the status lists its owner only once
+  every address has kept bouncing.
 - A reply that's cancelled after a motion closed still counts on that motion. Its trace and its
   letter say so, and the status lists it like any other cancelled reply.
 - A query leaves out the closed motions, and is dropped if it has no other. A motion's closing isn't

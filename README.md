@@ -2,7 +2,8 @@
 
 Runs a homeowners' written vote by email, to its close. It sends ballots, retries bounced addresses,
 takes in votes and proxies, queries co-owners who disagree, and spends a limited number of reminders
-on the motions that are still short. At closing it writes the results, with a trace for every home.
+on the motions that are still short. Voting on those can be extended. At closing it writes the
+results, with a trace for every home.
 
 ## Try it
 
@@ -23,8 +24,9 @@ on the motions that are still short. At closing it writes the results, with a tr
 | `run FOLDER` | Sends and reads mail until closing, then writes FOLDER/results.txt. It can be stopped and started again. With `--once`, as from cron, it does what's due and stops, and keeps working while it waits on a query. |
 | `record FOLDER OWNER LINES...` | Enters a paper ballot or proxy, before closing. Add `--signed TIME` if the owner may have emailed since. |
 | `address FOLDER OWNER [EMAILS...]` | Replaces an owner's addresses. They get a new ballot, and their latest receipt and any open query again. The old ballot stops working, but replies that have already arrived still count, unless you add `--cancel`. |
+| `extend FOLDER --plan FILE` | Keeps voting open on the motions that are short at the closing time. Ask before that time. |
 | `status FOLDER` | Shows participation and what needs the secretary, but not which way anyone voted. |
-| `results FOLDER` | Prints the results and traces, once `run` has closed the vote. |
+| `results FOLDER` | Prints the results and traces, once `run` has closed the last motion. |
 
 The other commands work while `run` is running. The exit code is 1 for a refusal, 2 for a bad
 option, setting or file access, and 3 if `run --once` couldn't use the relay.
@@ -32,8 +34,20 @@ option, setting or file access, and 3 if `run --once` couldn't use the relay.
 **If a ballot went to the wrong person,** correct the address with `address --cancel`. That cancels
 each of the owner's accepted emails from an address that isn't in the new list, including mail
 that's still in the inbox, and addresses that were removed earlier. Whatever they replaced stands
-again. Paper is never cancelled. Cancelling is final, and is refused after closing. Without the
-option, `address` says how many replies it would have cancelled, if any.
+again. Paper is never cancelled. Cancelling is final, is refused after closing, and leaves closed
+motions as they were. Without the option, `address` says how many replies it would have cancelled,
+if any.
+
+**If a motion may fall short,** give `extend` a file ([example](example/extension.json)) with a later
+`closes` and optionally `reminders`, written as in a plan. Until the extension begins, owners aren't
+told, and another `extend` replaces it. Once it has begun, you can extend again.
+- At the closing time, the motions that have their quorum close for good. The others stay open until
+  the new time, even if they reach it sooner. If none is short, the vote closes as usual.
+- The extension doesn't wait for `run`, but the notice to each owner does.
+- Ballots, proxies and codes carry over. Later answers affect only open motions. A line on a closed
+  motion is passed over, and the receipt says so. An answer with only such lines is refused.
+- Its reminders are added to the vote's limits, and only its own rounds are used.
+- Once you've asked, versions of the program from before `extend` can't read the journal.
 
 **The roll** ([example](example/roll.csv)) has a row for each owner of each home. An owner may have
 several addresses, in the order to try them, or none.
@@ -97,28 +111,38 @@ was saved in it, and say nothing of a call that stops the program with a panic.
 - A motion has its quorum, and passes, exactly when its thresholds are met, with no rounding.
 - Printing those figures is only tested.
 
-**Reminders ignore how people vote (4).** Take two votes in which the same things happen, except
-that the ballots have other choices, and so other owners are queried. Whatever becomes of those
-queries, both votes pick the same owners in every round, and at any moment have the same reminders,
-ballots and receipts due. The proof stops at what's due. That those letters go out on time,
-whatever the relay does with a query, is only tested.
+**Reminders and extensions ignore how people vote (4, 13).** Take two votes in which the same things
+happen, except that the ballots have other choices, and so other owners are queried. Whatever
+becomes of those queries, both votes keep the same motions open, pick the same owners in every
+round, and at any moment have the same reminders, notices, ballots and receipts due. The proof stops
+at what's due. That those letters go out on time, whatever the relay does with a query, is only
+tested.
+
+**A closed motion stays as it was (12).**
+- As an extension begins, exactly the motions that have their quorum close, on the answers that have
+  been taken in. It begins only if it was asked for, and some open motion is short.
+- Nothing that happens afterward reopens such a motion, or changes its count.
+- That this is decided at the right time, with all the earlier mail and none of the later, is only
+  tested. So are its trace, and that no query goes about it.
 
 **Reminders keep their limits (5).**
-- Over a whole vote, no more go out than the plan allows, in all or to one owner. A reminder counts
-  from when it's tried, unless that try is known to have failed. One that may have arrived is never
-  tried again. That each try is saved first, and sent just once, is only tested.
+- Over a whole vote, no more go out than the plan and the extensions that have begun allow, in all
+  or to one owner. A reminder counts from when it's tried, unless that try is known to have failed.
+  One that may have arrived is never tried again. That each try is saved first, and sent just once,
+  is only tested.
 - A reminder is due only before closing, and only to an owner of an absent home that has weight, on
-  a motion that's short of its quorum, or to whoever is at the silent end of such an owner's proxy.
-- That anyone is reminded at all, who comes first, and that sending stops when a new answer makes it
-  needless, are only tested.
+  an open motion that's short of its quorum, or to whoever is at the silent end of such an owner's
+  proxy.
+- That anyone is reminded at all, who comes first, that earlier rounds lapse in an extension, and
+  that sending stops when a new answer makes it needless, are only tested.
 
 **The latest timely answer counts (6).**
 - What's counted for an owner, on each motion and for their proxy, is their accepted answer with the
   latest date. In a tie it's the one that was taken in later. Without one, they have no ballot or
-  proxy.
-- An answer that arrived before the closing time is kept as it is, unless the vote has been closed,
-  or until it's cancelled. No other answer changes a ballot or a proxy, nor does a refused one, and
-  closing is final.
+  proxy. A closed motion goes by the answers as they stood when it closed.
+- An answer that arrived before the closing time is kept as it is until it's cancelled, unless the
+  vote has been closed, or all its lines are on closed motions. No late or refused answer changes a
+  ballot or a proxy, and closing is final.
 - Mail is filed only after the step that records it has succeeded. `run` closes the vote only after
   a reading of the inbox that began at or after the closing time.
 - Finding all the mail, dating it, spotting a second delivery, reading it before an address is
@@ -139,25 +163,28 @@ whatever the relay does with a query, is only tested.
   whoever can write to FOLDER.
 
 **No answer is passed over (8).** If a reply is accepted, each of the owner's lines that reads as an
-answer is in it, nothing else is, and none of their other lines looks like one. Which lines are the
-owner's, how one reads, whom a proxy names, what looks like an answer, and telling the owner of a
-refusal are only tested.
+answer is in it, nothing else is, and none of their other lines looks like one. Its lines on closed
+motions don't count. Which lines are the owner's, how one reads, whom a proxy names, what looks like
+an answer, and telling the owner of a refusal or of a closed motion are only tested.
 
-**A cancelled reply counts for nothing (10).** Cancelling refuses exactly the owner's accepted emails
-from addresses that they no longer have, and leaves every other answer as it was. What's counted is
-then the latest of those that are left. After closing it changes nothing. That `address` cancels
-just when it's asked to, and the numbers that it prints, are only tested.
+**A cancelled reply counts for nothing on open motions (10).** Cancelling refuses exactly the owner's
+accepted emails from addresses that they no longer have, and leaves every other answer as it was.
+What's counted on an open motion is then the latest of those that are left. After closing it changes
+nothing. That `address` cancels just when it's asked to, and the numbers that it prints, are only
+tested.
 
 **A corrected address starts afresh.** Nothing that happened at an owner's old addresses holds back
-a ballot, receipt or query from their new ones. That those letters then go out is only tested.
+a ballot, notice, receipt or query from their new ones. That those letters then go out is only
+tested.
 
 ## What's only tested
 
-Besides the above: rules 9 and 11; reading the roll, the plan and bounces; retries, queries and receipts;
-the wording of letters and results; and the journal. A plain model checks the printed results of
-generated votes. Generated replies check that a line which looks like an answer is never passed
-over, and that other prose costs no vote. Simulated crashes, power cuts and network faults check
-that no reply is lost and no reminder is repeated. The scripts in test/ use real SMTP on the
-loopback address, one of them with 4,000 homes. TLS and logins haven't been tried.
+Besides the above: rules 9, 11 and 14; reading the roll, the plan, an extension and bounces; retries,
+queries, notices and receipts; the wording of letters and results; and the journal. Plain models
+check the printed results of generated votes, with up to two extensions. Generated replies check
+that a line which looks like an answer is never passed over, and that other prose costs no vote.
+Simulated crashes, power cuts and network faults check that no reply is lost and no reminder is
+repeated. The scripts in test/ use real SMTP on the loopback address, two of them with 4,000 homes.
+TLS and logins haven't been tried.
 
 The journal's checksums are checked at run time, whenever it's read.
