@@ -88,6 +88,10 @@ pub fn choices_leave_votes_alike(edit a: Vote, edit b: Vote, in_a: Event, in_b: 
     turnout_is_alike(a, b)
   }
 
+  if in_a is :answered(x) and in_b is :answered(y) {
+    prove if is_given { a.says_only_closed(x) == b.says_only_closed(y) }
+  }
+
   a.apply(in_a)
   b.apply(in_b)
   prove if is_given { identical(a.post, b.post) }
@@ -97,6 +101,8 @@ pub fn choices_leave_votes_alike(edit a: Vote, edit b: Vote, in_a: Event, in_b: 
   }
 
   prove if is_given { a.reminders == b.reminders and a.rounds == b.rounds }
+
+  prove if is_given and in_a is :answered(_) { is_alike_answers(a.answers, b.answers) }
 
   // Both votes have the same addresses, so they cancel the same replies.
   if in_a is :cancelled(owner, _) and a.post.mailboxes.get(owner) is some(mailbox) {
@@ -120,17 +126,8 @@ pub proof fn alike_votes_remind_alike(a: Vote, b: Vote, now: Moment) {
   claim agenda.due_before_queries(a, now) == agenda.due_before_queries(b, now)
 
   turnout_is_alike(a, b)
-  open_motions_are_alike(a, b, a.plan.all_motions())
   reminders.choices_are_ignored(a, b, now)
   prove agenda.verdicts(a) == agenda.verdicts(b)
-}
-
-proof fn open_motions_are_alike(a: Vote, b: Vote, motions: [Size]) {
-  require is_alike(a, b)
-  claim motions.filter(motion => not a.closed_motions.has(motion))
-    == motions.filter(motion => not b.closed_motions.has(motion))
-
-  if motions.size > 0 { open_motions_are_alike(a, b, motions[..motions.size - 1]) }
 }
 
 proof fn turnout_is_alike(a: Vote, b: Vote) {
@@ -142,14 +139,12 @@ proof fn turnout_is_alike(a: Vote, b: Vote) {
 
   prove every owner, holder in a.box.holders { holder == b.box.holders[owner] } by {
     last_words_are_alike(a.answers, b.answers, owner, :proxy)
-    prove is_alike_word(a.box.word(owner, :proxy), b.box.word(owner, :proxy))
   }
 
   prove every motion, ballots in a.box.ballots {
     every owner, ballot in ballots { (ballot is none) == (b.box.ballots[motion][owner] is none) }
   } by {
     last_words_are_alike(a.answers, b.answers, owner, :motion(motion))
-    prove is_alike_word(a.box.word(owner, :motion(motion)), b.box.word(owner, :motion(motion)))
   }
 }
 

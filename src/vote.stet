@@ -463,10 +463,6 @@ pub fn Vote.apply_all(edit self, take events: List<Event>) {
   spec all = events
   spec is_fair = reminder_limits.is_on_track(self) and reminder_limits.may_follow(self, events)
   for at, event in take events {
-    invariant if all.all(each => each is not :readdressed(_, _, _)) {
-      has_same_addresses(self, old self)
-    }
-
     invariant if is_fair {
       reminder_limits.is_on_track(self)
         and every later in at..all.size { reminder_limits.is_allowed(self, all[later]) }
