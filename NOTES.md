@@ -1,10 +1,10 @@
 # Notes
 
 ## Open questions for the owner
-1. **Should `--cancel` count a reply that's only about closed motions?** Here it's counted in
-   `Replies cancelled`, like any other from a removed address, though no count changes.
-2. **Does a corrected address get the notice again?** Here it does, with its new ballot, since the
-   first may have gone to a stranger. So that owner can have two notices of one extension.
+1. **May the results so far show what owners said on a motion that's still to come?** You asked for
+   "the answers that they've sent", but rule 14 forbids showing those choices, so the rule is kept.
+   Every answer is listed, with such a choice as `roof: (sealed)`. A refused line that might give
+   one away is sealed too. The final results show them all.
 
 ## Rules that must always hold
 1. My home's weight counts at most once on each motion, however many of us own it.
@@ -27,6 +27,9 @@
 12. Once a motion has closed, nothing changes its count or reopens it.
 13. Which motions stay open, and who is notified or reminded, never depend on which way anyone votes.
 14. While a motion is open, neither the status nor the results show which way anyone voted on it.
+15. Once `results` has shown a motion's outcome and figures, all later results show the same,
+    including the final ones.
+16. Asking for results never sends a letter, or closes a motion before its time.
 
 ## Other rules
 
@@ -78,7 +81,8 @@
   A closing time is shown in the offset that it was written in, and any other time in the plan's.
 - Which motions stay open goes by the mail that arrived before the closing time, read or not. It's
   settled by the first `run`, `record`, `address` or `extend` after that time, which waits until
-  three seconds past it. `status` works out the same, and saves nothing. Nor does a refused command.
+  three seconds past it. `results` settles it too, but only if that closes a motion while others
+  stay open. Otherwise it works out the same and saves nothing, as `status` and a refused command do.
 - The mail that's read for that stays in the inbox until the next `run` or `address`, though the
   status may already name it under filed/.
 - Mail that only appears after the decision is too late for the closed motions, whatever its file's time.
@@ -92,12 +96,24 @@
 - A notice shows the owner their own ballots and proxy, and not the turnout. One that hasn't gone
   out by the end of its extension is dropped. If one bounces, the status lists its owner only once
   every address has kept bouncing.
+- A corrected address gets the notice again, with its new ballot, so its owner can have two.
 - A reply that's cancelled after a motion closed still counts on that motion. Its trace and its
   letter say so, and the status lists it like any other cancelled reply.
+- `Replies cancelled` counts a reply that's only about closed motions, though no count changes.
 - A query leaves out the closed motions, and is dropped if it has no other. A motion's closing isn't
   a change in what a home's owners disagree on.
 - As an extension begins, its reminders are added to the limits. Earlier rounds lapse, with any of
   their reminders that haven't gone, and its own rounds share all that's left.
+
+**Results so far**
+- The other motions are "still to come" until `run` closes the vote or a later extension leaves them
+  closed, even if their time has passed. Their choices stay sealed for as long.
+- A trace lists the answers that have been taken in. Like the status, it leaves out mail that has
+  come in the extension and is still unread, which can't change a closed motion.
+- A yes, no or abstention on a motion that's still to come is sealed, even in a cancelled reply.
+  Proxies and withdrawals are shown.
+- A refusal that quotes the owner is sealed, unless each quoted line is just a closed motion's id, or
+  proxy, and one word, as in `budget: maybe` or `budget - no`. Other reasons are shown.
 
 **Letters**
 - A bounce is a standard report of failure, or other mail from a mailer-daemon or a postmaster who
