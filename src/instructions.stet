@@ -29,6 +29,9 @@ pub fn Instruction.describe(self, plan: Plan) -> Text {
   }
 }
 
+// This refusal quotes an example, and not the owner. Journals have it, so it can't be reworded.
+pub const no_answer_prefix = "it has no line such as "
+
 // Reads the lines that `owner` wrote, and skips their prose. If any line looks like an instruction
 // and isn't one, none of them counts, since we'd be guessing at what the owner meant. `quoted`
 // has the positions of lines from our own letter, many of which look like instructions.
@@ -73,7 +76,7 @@ pub fn parse(
 
   if found.is_empty() {
     example = vote.plan.motions[vote.open_motions()[0]]
-    fail Invalid { message: "it has no line such as \"{example.id}: abstain\"" }
+    fail Invalid { message: "{no_answer_prefix}\"{example.id}: abstain\"" }
   }
 
   found

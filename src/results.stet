@@ -1,10 +1,12 @@
-// The results of a vote that has closed, and a trace of how each home came to count as it did.
+// The results of the motions that have closed, and a trace of how each home came to count as it
+// did.
 import unicode
 import ./count { Count, Standing }
 import ./instructions { Instruction }
 import ./reminders
 import ./report { name_of }
 import ./roll { Owner }
+import ./sealed
 import ./vote { Answer, Vote }
 
 // A longer chain of proxies is cut short. The rest of it is in the traces of its owners' homes.
@@ -18,6 +20,7 @@ pub fn summary(vote: Vote) -> Text {
   ]
   var notes = ""
   for index, counted in vote.counts() {
+    if not vote.has_result(index) { continue }
     motion = plan.motions[index]
     tally = counted.tally
     needed = motion.quorum.needed(total)
@@ -62,8 +65,18 @@ pub fn summary(vote: Vote) -> Text {
     :right,
     :right,
   ]
-  "{plan.title}: closed at {vote.closing.show()}, total weight {total}\n\n"
-    + "{unicode.format_table(rows, alignments)}\n{notes}"
+  "{heading(vote, total)}\n{unicode.format_table(rows, alignments)}\n{notes}"
+}
+
+fn heading(vote: Vote, total: Int) -> Text {
+  plan = vote.plan
+  closing = vote.closing.show()
+  if vote.is_closed {
+    return "{plan.title}: closed at {closing}, total weight {total}\n"
+  }
+
+  "{plan.title}: results so far, total weight {total}\n"
+    + "Still to come: {plan.show_ids(vote.open_motions())}, closing at {closing}.\n"
 }
 
 pub fn with_traces(vote: Vote) -> Text {
@@ -73,6 +86,7 @@ pub fn with_traces(vote: Vote) -> Text {
   for index, home in vote.plan.roll.homes {
     text.add("\n{home.name} (weight {home.weight})\n")
     for motion, counted in counts {
+      if not vote.has_result(motion) { continue }
       text.add("  {vote.plan.motions[motion].id}: {show_standing(counted.standings[index])}\n")
       for owner in home.owners {
         text.add("    {name_of(vote, owner)}: {show_voice(vote, motion, counted, owner)}\n")
@@ -159,7 +173,7 @@ fn show_answer(vote: Vote, index: Size) -> Text {
       lines = show_lines(vote, index, remnant.said)
       "{lines}, counted only on {plan.show_ids(remnant.motions)}, because {reason}"
     } else {
-      "not counted, because {reason}"
+      "not counted, because {sealed.show_reason(vote, reason)}"
     }
   }
 
@@ -170,7 +184,7 @@ fn show_lines(vote: Vote, index: Size, lines: [Instruction]) -> Text {
   lines
     .map(line => {
       mark = if vote.is_passed_over(index, line) { " (too late)" } else { "" }
-      "{line.describe(vote.plan)}{mark}"
+      "{sealed.show_line(vote, line)}{mark}"
     })
     .join("; ")
 }

@@ -18,8 +18,14 @@ fn vote_with(answers: [(Size, Str)]) -> Vote {
   state
 }
 
+fn closed(take state: Vote) -> Vote {
+  state.apply(:closed)
+  state
+}
+
 test "the summary points out a quorum that rests on a disputed home" {
-  expect summary(vote_with([(ann, "budget yes"), (bo, "budget no"), (cy, "budget yes")])) == """
+  state = closed(vote_with([(ann, "budget yes"), (bo, "budget no"), (cy, "budget yes")]))
+  expect summary(state) == """
     Spring vote: closed at 2027-03-13T12:00:00Z, total weight 20
 
     Motion  Outcome    Taking part  Needed  Yes  No  Abstain  Disputed  Absent
@@ -35,7 +41,7 @@ test "the summary points out a quorum that rests on a disputed home" {
 }
 
 test "a home's trace shows each owner's voice and all that they sent" {
-  text = with_traces(vote_with([
+  text = with_traces(closed(vote_with([
     (ann, "roof yes"),
     (ann, "roof no"),
     (ann, "proxy flo"),
@@ -43,7 +49,7 @@ test "a home's trace shows each owner's voice and all that they sent" {
     (cy, "proxy di"),
     (di, "proxy cy"),
     (di, "roof no"),
-  ]))
+  ])))
   when = "[dated 2027-03-01T01:00:00Z, arrived 2027-03-01T02:00:00Z, on paper]"
   expect text.contains("""
     1 Elm (weight 2)
@@ -63,7 +69,7 @@ test "a home's trace shows each owner's voice and all that they sent" {
 }
 
 test "a home that never answered has a trace too" {
-  expect with_traces(vote_with([(ed, "roof yes")])).ends_with("""
+  expect with_traces(closed(vote_with([(ed, "roof yes")]))).ends_with("""
     5 Elm (weight 6)
       budget: ABSENT
         Flo Gray (flo): no vote
@@ -80,7 +86,7 @@ test "a motion that closed first keeps its count and its trace, and has its own 
   enter(edit state, cy, "proxy flo", hour(300))
   enter(edit state, flo, "budget no; roof no", hour(399))
   enter(edit state, ed, "budget withdraw", hour(399))
-  text = with_traces(state)
+  text = with_traces(closed(state))
   expect text.starts_with("""
     Spring vote: closed at 2027-03-17T17:00:00+01:00, total weight 20
 
@@ -109,7 +115,36 @@ test "if no motion is short, the results are as if no extension had been asked f
   plain = vote_with([ed, flo, ann].flat_map(owner => [(owner, "budget no"), (owner, "roof no")]))
   var asked = copy plain
   extend(edit asked, extension_to(400))
-  expect with_traces(asked) == with_traces(plain) and not asked.is_open_at(hour(300))
+  expect with_traces(closed(asked)) == with_traces(closed(plain))
+  expect not asked.is_open_at(hour(300))
+}
+
+test "the results so far cover the closed motions, and seal each choice on the others" {
+  var state = vote_with([(ed, "budget yes"), (ann, "roof no")])
+  extend(edit state, extension_to(400))
+  enter(edit state, ann, "budget no; roof yes; proxy ed", hour(301))
+  enter(edit state, ann, "roof withdraw", hour(302))
+  expect with_traces(state).starts_with("""
+    Spring vote: results so far, total weight 20
+    Still to come: roof, closing at 2027-03-17T17:00:00+01:00.
+
+    Motion  Outcome  Taking part  Needed  Yes  No  Abstain  Disputed  Absent
+    budget  PASSED             5       5    5   0        0         0      15
+
+    budget - Adopt the budget.
+      Voting on it closed at 2027-03-13T12:00:00Z.
+      To pass it needed 3 yes, of the 5 cast yes or no.
+
+    1 Elm (weight 2)
+      budget: ABSENT
+        Ann Lee (ann): no vote
+        Bo Lee (bo): no vote
+      Ann Lee (ann): no ballot emailed, 0 reminders
+        roof: (sealed) [dated 2027-03-01T01:00:00Z, arrived 2027-03-01T02:00:00Z, on paper]
+        budget: no (too late); roof: (sealed); proxy: ed [dated 2027-03-13T13:00:00Z, arrived 2027-03-13T13:00:00Z, on paper]
+        roof: withdraw [dated 2027-03-13T14:00:00Z, arrived 2027-03-13T14:00:00Z, on paper]
+      Bo Lee (bo): no ballot emailed, 0 reminders
+    """)
 }
 
 // The rest of this file checks the printed results against a plain model of a whole vote.

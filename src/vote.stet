@@ -192,6 +192,9 @@ pub fn Vote.only_open(self, motions: [Size]) -> List<Size> {
   motions.filter(motion => not @closed_motions.has(motion))
 }
 
+// A motion has no result until an extension leaves it closed, or the whole vote is closed.
+pub fn Vote.has_result(self, motion: Size) -> Bool { @is_closed or @closed_motions.has(motion) }
+
 pub fn Vote.box_for(self, motion: Size) -> read BallotBox {
   from self
 
