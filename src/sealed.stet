@@ -12,12 +12,22 @@ pub fn show_line(vote: Vote, line: Instruction) -> Text {
 
 // A refusal may quote the owner, and a line that we couldn't read may be about any motion.
 pub fn show_reason(vote: Vote, reason: Str) -> Text {
-  if vote.is_closed or not quotes_owner(reason) { return reason }
+  if vote.is_closed or quoted_lines(reason).all(line => is_harmless(vote, line)) { return reason }
   "of a line that's sealed until the vote closes"
 }
 
-fn quotes_owner(reason: Str) -> Bool {
-  reason.has('"')
-    and not reason.starts_with(wrong_address_prefix)
-    and not reason.starts_with(no_answer_prefix)
+// Returns the owner's lines that a refusal quotes. They may have quotation marks of their own.
+fn quoted_lines(reason: Str) -> List<Str> {
+  if reason.starts_with(wrong_address_prefix) or reason.starts_with(no_answer_prefix) { return [] }
+  (_, some(rest)) = reason.cut('"') else return []
+  rest.cut_last('"').0.split_text(`" and "`)
+}
+
+// A line such as "budget: maybe" or "budget - no" has no room to speak of another motion.
+fn is_harmless(vote: Vote, line: Str) -> Bool {
+  text = line.lower_ascii().replace(":", " ").replace(" - ", " ")
+  [subject, word] = text.words().list() else return false
+  word.trim_suffix(".").bytes.all(byte => byte.is_letter())
+    and (subject == "proxy"
+      or vote.closed_motions.any((motion, _) => vote.plan.motions[motion].id == subject))
 }

@@ -30,11 +30,23 @@ test "a refusal that may give away a choice is sealed until the vote closes" {
       "budget: no, and the same for the other",
       "proxy: ed, who's against the new shingles",
       "proxy ed roof yes",
+      "budget: roof=no",
+      `budget: no" and "roof: yes`,
+      `budget: no" roof yes "`,
+      "budget-and-roof: no",
     ),
   )
   expect show_reason(state, reason) == "of a line that's sealed until the vote closes"
   state.apply(:closed)
   expect show_reason(state, reason) == reason
+}
+
+test "a refusal that's plainly about a closed motion or a proxy is shown" {
+  state = extended_vote()
+  for text in ["budget: maybe", "Budget - No.", "budget: yes\nbudget no", "proxy: zed"] {
+    reason = refusal_of(state, text)
+    expect show_reason(state, reason) == reason
+  }
 }
 
 test "a refusal that doesn't quote the owner is shown" {
