@@ -27,19 +27,30 @@ pub fn change<E>(
   })
 }
 
-// Returns the vote as `change` would find it, and saves nothing.
-pub fn look(folder: Path) -> Vote {
-  var saved = Journal.open(folder), events = List<Event>()
+// Returns the vote as `change` would find it. A decision that isn't saved can come out another way
+// next time, since the inbox can change. So `fixes_counts` saves it if it closes a motion, and
+// nothing is saved otherwise.
+pub fn look(folder: Path, fixes_counts: Bool = false) -> Vote {
+  var saved = Journal.open(folder), unsaved = List<Event>()
   if saved.vote.is_undecided_at(Clock.now()) {
     saved.change(vote => {
-      if vote.is_undecided_at(Clock.now()) { events = decision(vote, folder) }
+      if not vote.is_undecided_at(Clock.now()) { return [] }
+      events = decision(vote, folder)
+      if fixes_counts and closes_a_motion(vote, events) { return events }
+      unsaved = events
       []
     })
   }
 
   var current = saved.into_vote()
-  current.apply_all(events)
+  current.apply_all(unsaved)
   current
+}
+
+fn closes_a_motion(vote: Vote, events: [Event]) -> Bool {
+  var decided = copy vote
+  decided.apply_all(events)
+  decided.closed_motions.size > vote.closed_motions.size
 }
 
 // Call this under the journal's lock, so that each email is in either the vote or the inbox.

@@ -161,8 +161,8 @@ fn extend(folder: Path, file: cli.File) -> Text {
 }
 
 fn show_results(folder: Path) -> Text {
-  state = deadline.look(folder)
-  if not state.is_closed {
+  state = deadline.look(folder, fixes_counts: true)
+  if not state.is_closed and state.closed_motions.is_empty() {
     closes = state.closing.show()
     fail Invalid { message: "there are no results until `run` closes the vote, after {closes}" }
   }

@@ -1,5 +1,4 @@
-// The results of the motions that have closed, and a trace of how each home came to count as it
-// did.
+// The results of the closed motions, and a trace of how each home came to count as it did.
 import unicode
 import ./count { Count, Standing }
 import ./instructions { Instruction }
