@@ -1800,7 +1800,7 @@ test "a cancelled proxy still counts on a closed motion, and each reply's fate i
 type Voter = ann | bo | cy | di
 type Line = budget(count.Choice?) | roof(count.Choice?) | both(count.Choice) | proxy(Voter?)
 
-type Move = email(Voter, Line) | paper(Voter, Line) | cancel(Voter) | run
+type Move = email(Voter, Line) | paper(Voter, Line) | cancel(Voter) | run | results
 
 // What happens before one closing time, and whether the secretary then asks for another.
 data Period { moves: Moves, is_extended: Bool }
@@ -1857,6 +1857,27 @@ fn model_tally(log: [Said], id: Str) -> List<Int> {
   weights
 }
 
+// `closed` has the tally and the closing time of each motion that the model has closed.
+fn check_results_so_far(closed: Map<Text, (List<Int>, Moment)>, closes: Moment) {
+  if closed.is_empty() {
+    expect refusal("results v").starts_with("there are no results until")
+    return
+  }
+
+  lines = squeezed("results v").lines()
+  for id in ["budget", "roof"] {
+    if closed.get(id) is some((tally, at)) {
+      row = lines.first_where(line => line.starts_with("{id} ")) else ""
+      expect row.ends_with(" {tally.map(weight => "{weight}").join(" ")}")
+      expect lines.has("Voting on it closed at {shown(at)}.")
+    } else {
+      expect lines[1] == "Still to come: {id}, closing at {shown(closes)}."
+      rest = lines[2..].join("\n").replace("{id}: (sealed)", "").replace("{id}: withdraw", "")
+      expect not rest.contains(id)
+    }
+  }
+}
+
 test "each motion is counted as it stood when it closed, whenever the inbox is read" (
   first: Moves,
   later: [Period; 2],
@@ -1889,6 +1910,7 @@ test "each motion is counted as it stood when it closed, whenever the inbox is r
             log.retain(said => said.voter != voter or not said.is_email)
           }
           :run => run_once()
+          :results => check_results_so_far(closed, closes)
         }
       }
 
@@ -2282,5 +2304,52 @@ test "an extension that has closed no motion gives no results" with scenarios {
   with_extended_journal(lines, () => {
     ran = run_command("results v")
     expect ran.exit_code == 1 and ran.stdout == "" and ran.stderr.contains("no results until")
+  })
+}
+
+test "results that are asked for beside other commands agree with the final ones" with scenarios {
+  with_extension(false, times => {
+    answer("cy", "budget: yes")
+    wait(times.a + each(0s, 2995ms, 5s) - now())
+    late = answer_from("di", "budget: no\nroof: no")
+    head_start = 4ms * each(0..6)
+    (first, second, _, _) = tasks.all(
+      () => squeezed("results v"),
+      () => {
+        _ = tasks.sleep(head_start)
+        squeezed("results v")
+      },
+      () => {
+        _ = tasks.sleep(12ms)
+        succeed("run v --once")
+      },
+      () => {
+        _ = tasks.sleep(8ms)
+        deliver_stamped(late, 0s - 1m)
+      },
+    )
+
+    row = results_after(times.b).lines()[3]
+    expect row.starts_with("budget ") and first.lines()[4] == row and second.lines()[4] == row
+  })
+}
+
+test "whatever fails, results that were printed stand" with scenarios {
+  with_extension(false, times => {
+    _ = succeed(extend_to(times.a + 9h))
+    answer("cy", "budget: yes")
+    wait_past(times.a)
+    ran = simulate(() => run_command("results v"))
+    wait(1h)
+    deliver_stamped(answer_from("di", "budget: no"), 0s - 2h)
+    expect letters_to("", "").size == 4
+
+    // A crash may have torn the record of the decision.
+    next = run_command("run v --once")
+    expect next.exit_code == 0
+    expect next.stderr is "" | "dropping an unfinished record from the end of the journal\n"
+    text = results_after(times.a + 9h)
+    if ran.stdout.contains("PASSED") { expect text.contains("budget PASSED 3 3 3 0 0 0 6\n") }
+    expect ran.exit_code != 0 or ran.stdout.contains("PASSED")
   })
 }

@@ -255,3 +255,49 @@ test "the printed results are those of each owner's latest answer that arrived i
     )
   }
 }
+
+// The ways in which a reply may give a choice on the roof, well or badly.
+table Phrasing | before: Str {
+  plain        | "roof: "
+  with_budget  | "budget: no\nroof "
+  with_proxy   | "proxy: flo\nroof: "
+  dashed       | "roof - "
+  wordy        | "roof: I say "
+  misspelled   | "rof: "
+  conflicting  | "roof: withdraw\nroof: "
+  after_budget | "budget: yes, roof: "
+  after_proxy  | "proxy: flo, or else "
+}
+
+// An email, with its choice in each of two votes.
+data Twin { owner: Person, phrasing: Phrasing, choices: [Choice; 2], is_cancelled: Bool }
+
+fn take_in(edit state: Vote, twin: Twin, side: Size, at: Moment) {
+  lines = "{twin.phrasing.before}{twin.choices[side].name}".lines().map(line => copy line)
+  content = vote.Content.accepted(instructions.parse(state, twin.owner, lines)) catch e {
+    vote.Content.refused(e.message)
+  }
+
+  source = vote.Source.email("{state.answers.size}.eml", "old@x.test")
+  state.apply(:answered(Answer { owner: twin.owner, source, arrived: at, dated: at, content }))
+  if twin.is_cancelled { state.apply(:cancelled(twin.owner, at)) }
+}
+
+test "the results so far are the same, whichever way anyone voted on an open motion" (
+  before: List<Twin>,
+  after: List<Twin>,
+) {
+  printed = [Size(0), 1].map(side => {
+    var state = vote_with([(flo, "budget yes")])
+
+    // Only the first three homes answer in time, so the roof is short.
+    for twin in before.filter(twin => twin.owner <= di) { take_in(edit state, twin, side, hour(3)) }
+    extend(edit state, extension_to(400))
+    for twin in after { take_in(edit state, twin, side, hour(301)) }
+    text = with_traces(state)
+    expect text.count(" [dated ") == state.answers.size
+    text
+  })
+
+  expect printed[0] == printed[1] and printed[0].contains("\nStill to come: roof, ")
+}
