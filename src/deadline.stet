@@ -31,26 +31,36 @@ pub fn change<E>(
 // next time, since the inbox can change. So `fixes_counts` saves it if it closes a motion, and
 // nothing is saved otherwise.
 pub fn look(folder: Path, fixes_counts: Bool = false) -> Vote {
-  var saved = Journal.open(folder), unsaved = List<Event>()
+  // Nothing is decided before the closing time, and all that's saved is the decision and its mail.
+  claim before decision(vote, _) { last Clock.now() returned now and now >= vote.closing.at }
+  claim before Journal.line_for(_, events) {
+    fixes_counts and last decision(_, _) returned decided and events == decided
+  }
+
+  // Each motion that it gives as closed has closed in the journal.
+  claim if succeeds and fixes_counts {
+    last Journal.into_vote returned kept and every motion: Size {
+      if result.closed_motions.has(motion) { kept.closed_motions.has(motion) }
+    }
+  }
+
+  var saved = Journal.open(folder), unsaved: Vote? = none
   if saved.vote.is_undecided_at(Clock.now()) {
     saved.change(vote => {
       if not vote.is_undecided_at(Clock.now()) { return [] }
       events = decision(vote, folder)
-      if fixes_counts and closes_a_motion(vote, events) { return events }
-      unsaved = events
+      var decided = copy vote
+      decided.apply_all(events)
+      closes_a_motion =
+        decided.closed_motions.any((motion, _) => not vote.closed_motions.has(motion))
+      if fixes_counts and closes_a_motion { return events }
+      unsaved = decided
       []
     })
   }
 
-  var current = saved.into_vote()
-  current.apply_all(unsaved)
-  current
-}
-
-fn closes_a_motion(vote: Vote, events: [Event]) -> Bool {
-  var decided = copy vote
-  decided.apply_all(events)
-  decided.closed_motions.size > vote.closed_motions.size
+  kept = saved.into_vote()
+  unsaved else kept
 }
 
 // Call this under the journal's lock, so that each email is in either the vote or the inbox.

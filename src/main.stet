@@ -161,6 +161,9 @@ fn extend(folder: Path, file: cli.File) -> Text {
 }
 
 fn show_results(folder: Path) -> Text {
+  claim never uses network
+  claim sender.send_one never called
+
   state = deadline.look(folder, fixes_counts: true)
   if not state.is_closed and state.closed_motions.is_empty() {
     closes = state.closing.show()

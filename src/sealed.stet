@@ -1,4 +1,5 @@
 // Shows what owners said, without giving away a choice on a motion that has no result yet.
+import ./count { Choice }
 import ./instructions { Instruction, no_answer_prefix }
 import ./vote { Vote, wrong_address_prefix }
 
@@ -8,6 +9,11 @@ pub fn show_line(vote: Vote, line: Instruction) -> Text {
   }
 
   line.describe(vote.plan)
+}
+
+pub proof fn choice_is_hidden(vote: Vote, motion: Size, one: Choice, other: Choice) {
+  require not vote.is_closed and not vote.closed_motions.has(motion)
+  claim show_line(vote, :ballot(motion, one)) == show_line(vote, :ballot(motion, other))
 }
 
 // A refusal may quote the owner, and a line that we couldn't read may be about any motion.

@@ -454,6 +454,7 @@ pub fn Vote.apply(edit self, take event: Event) {
 
 pub fn Vote.apply_all(edit self, take events: List<Event>) {
   claim Vote.apply.calls.size == (old events).size
+  claim if (old events).is_empty() { identical(self, old self) }
   claim if (old events).all(event => event is not :readdressed(_, _, _)) {
     has_same_addresses(self, old self)
   }
