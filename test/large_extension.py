@@ -2,6 +2,7 @@
 """Extends a large association's vote, with all of its replies unread at the closing time."""
 import json
 import os
+import shutil
 import sys
 import time
 
@@ -34,6 +35,15 @@ for entry in os.scandir("vote/inbox/new"):
 
 time.sleep(max(opened + 14 - time.time(), 0))
 assert quorum("status", "vote").count("closed at") == 9
+
+# In a copy of the vote, it's `results` that decides the extension.
+shutil.copytree("vote", "copy")
+so_far = quorum("results", "copy")
+assert so_far.count(" PASSED ") == 9 and so_far.count(" Elm (weight 1)") == homes
+assert so_far.count("m9") == so_far.count("m9: (sealed)") + 1 == homes // 2 + 1
+shutil.rmtree("copy/inbox")
+assert quorum("results", "copy") == so_far and not received
+
 printed = quorum("record", "vote", f"o{homes - 1}", "m9: no", "m2: no", "m1: no")
 assert printed.endswith("Not counted, as voting has closed on: m1, m2.\n"), printed
 
