@@ -26,7 +26,7 @@ results, with a trace for every home.
 | `address FOLDER OWNER [EMAILS...]` | Replaces an owner's addresses. They get a new ballot, and their latest receipt and any open query again. The old ballot stops working, but replies that have already arrived still count, unless you add `--cancel`. |
 | `extend FOLDER --plan FILE` | Keeps voting open on the motions that are short at the closing time. Ask before that time. |
 | `status FOLDER` | Shows participation and what needs the secretary, but not which way anyone voted. |
-| `results FOLDER` | Prints the results and traces, once `run` has closed the last motion. |
+| `results FOLDER` | Prints the results and traces, once `run` has closed the last motion. Before that, it prints those of any motions that an extension has left closed. |
 
 The other commands work while `run` is running. The exit code is 1 for a refusal, 2 for a bad
 option, setting or file access, and 3 if `run --once` couldn't use the relay.
@@ -46,6 +46,9 @@ told, and another `extend` replaces it. Once it has begun, you can extend again.
 - The extension doesn't wait for `run`, but the notice to each owner does.
 - Ballots, proxies and codes carry over. Later answers affect only open motions. A line on a closed
   motion is passed over, and the receipt says so. An answer with only such lines is refused.
+- `results` gives the closed motions at once, without waiting for `run`, and their figures won't
+  change. The traces list each owner's answers, but a choice on a motion that's still to come reads
+  `roof: (sealed)`. A refused line that might give one away is sealed too.
 - Its reminders are added to the vote's limits, and only its own rounds are used.
 - Once you've asked, versions of the program from before `extend` can't read the journal.
 
@@ -125,6 +128,14 @@ tested.
 - That this is decided at the right time, with all the earlier mail and none of the later, is only
   tested. So are its trace, and that no query goes about it.
 
+**Results that have been shown stand, and asking for them does no harm (15, 16).**
+- Each motion that `results` finds closed by an extension has closed in the journal, so its count
+  can't change, as above. That it prints just those motions, and the same figures each time, is only
+  tested.
+- `results` sends no letter, and doesn't use the network.
+- It saves nothing but an extension's decision and the mail that it rests on, and decides only once
+  the closing time has passed. That it waits three seconds more for that mail is only tested.
+
 **Reminders keep their limits (5).**
 - Over a whole vote, no more go out than the plan and the extensions that have begun allow, in all
   or to one owner. A reminder counts from when it's tried, unless that try is known to have failed.
@@ -181,7 +192,8 @@ tested.
 
 Besides the above: rules 9, 11 and 14; reading the roll, the plan, an extension and bounces; retries,
 queries, notices and receipts; the wording of letters and results; and the journal. Plain models
-check the printed results of generated votes, with up to two extensions. Generated replies check
+check the printed results of generated votes, with up to two extensions. Generated pairs of votes
+check that the results so far don't depend on any choice on an open motion. Generated replies check
 that a line which looks like an answer is never passed over, and that other prose costs no vote.
 Simulated crashes, power cuts and network faults check that no reply is lost and no reminder is
 repeated. The scripts in test/ use real SMTP on the loopback address, two of them with 4,000 homes.
