@@ -163,6 +163,8 @@ fn extend(folder: Path, file: cli.File) -> Text {
 fn show_results(folder: Path) -> Text {
   claim never uses network
   claim sender.send_one never called
+  claim never uses files except [deadline.look]
+  claim before deadline.look(_, fixes_counts) { fixes_counts }
 
   state = deadline.look(folder, fixes_counts: true)
   if not state.is_closed and state.closed_motions.is_empty() {
