@@ -103,47 +103,49 @@ mail that was set aside, so that you can ask the owner.
 
 ## What's proved
 
-The numbers are those of the rules in NOTES.md. The proofs take it that the journal gives back what
-was saved in it, and say nothing of a call that stops the program with a panic.
+The numbers are those of the rules in NOTES.md. The proofs take it that the journal saves each change
+and gives it back, and say nothing of a call that stops the program with a panic. They cover what's
+counted and which letters are due. What's printed, and the writing and sending of letters, are only
+tested. [REVIEWS.md](REVIEWS.md) lists the known bugs, which are in the parts that are only tested.
 
 **The count (1 to 3),** given the roll and the plan as they were read:
 - On each motion, each home's weight is in exactly one of yes, no, abstain, disputed and absent, and
   it's the one that its owners' votes call for.
 - An owner's own ballot overrides their proxy. Without one they vote as their proxy's holder does,
   through a chain of any length. A circle of proxies casts no vote.
-- A motion has its quorum, and passes, exactly when its thresholds are met, with no rounding.
-- Printing those figures is only tested.
+- A motion has its quorum exactly when that threshold is met, with no rounding. It then passes
+  exactly when its approval is met and it has some weight for yes.
 
-**Reminders and extensions ignore how people vote (4, 13).** Take two votes in which the same things
-happen, except that the ballots have other choices, and so other owners are queried. Whatever
+**Reminders and extensions ignore how people vote (4, 13).** Take two votes in which the same replies
+are accepted at the same times, but with other choices, so that other owners are queried. Whatever
 becomes of those queries, both votes keep the same motions open, pick the same owners in every
-round, and at any moment have the same reminders, notices, ballots and receipts due. The proof stops
-at what's due. That those letters go out on time, whatever the relay does with a query, is only
-tested.
+round, and at any moment have the same reminders, notices, ballots and receipts due. That a stalled
+query doesn't delay those letters is only tested.
 
 **A closed motion stays as it was (12).**
-- As an extension begins, exactly the motions that have their quorum close, on the answers that have
-  been taken in. It begins only if it was asked for, and some open motion is short.
+- An extension begins only if it was asked for, and some open motion is short. Exactly the motions
+  that have their quorum then close, on the answers that have been taken in.
 - Nothing that happens afterward reopens such a motion, or changes its count.
 - That this is decided at the right time, with all the earlier mail and none of the later, is only
-  tested. So are its trace, and that no query goes about it.
+  tested. So is sending no query about a closed motion.
 
-**Results that have been shown stand, and asking for them does no harm (15, 16).**
-- Each motion that `results` finds closed by an extension has closed in the journal, so its count
-  can't change, as above. That it prints just those motions, and the same figures each time, is only
+**Asking for results (15, 16).**
+- If `results` finds that an extension has closed a motion, that closing is in the journal, so the
+  count can't change. That it prints just those motions, and the same figures each time, is only
   tested.
 - `results` sends no letter, and doesn't use the network.
-- It saves nothing but an extension's decision and the mail that it rests on, and decides only once
-  the closing time has passed. That it waits three seconds more for that mail is only tested.
+- It closes no motion before the closing time. All that it adds to the journal is which motions an
+  extension keeps open, and the mail that it read to decide that. That it waits three seconds more
+  for that mail is only tested.
 
 **Reminders keep their limits (5).**
 - Over a whole vote, no more go out than the plan and the extensions that have begun allow, in all
   or to one owner. A reminder counts from when it's tried, unless that try is known to have failed.
   One that may have arrived is never tried again. That each try is saved first, and sent just once,
   is only tested.
-- A reminder is due only before closing, and only to an owner of an absent home that has weight, on
-  an open motion that's short of its quorum, or to whoever is at the silent end of such an owner's
-  proxy.
+- A reminder is due only before closing, and only for a home that has weight and is absent on an
+  open motion that's short. It's due to one of the home's owners, or to someone who holds their
+  proxy and hasn't used it.
 - That anyone is reminded at all, who comes first, that earlier rounds lapse in an extension, and
   that sending stops when a new answer makes it needless, are only tested.
 
@@ -151,11 +153,12 @@ tested.
 - What's counted for an owner, on each motion and for their proxy, is their accepted answer with the
   latest date. In a tie it's the one that was taken in later. Without one, they have no ballot or
   proxy. A closed motion goes by the answers as they stood when it closed.
-- An answer that arrived before the closing time is kept as it is until it's cancelled, unless the
-  vote has been closed, or all its lines are on closed motions. No late or refused answer changes a
-  ballot or a proxy, and closing is final.
-- Mail is filed only after the step that records it has succeeded. `run` closes the vote only after
-  a reading of the inbox that began at or after the closing time.
+- An answer that arrived before the closing time is kept as it is, unless it's cancelled. But it's
+  refused if it's only read after the vote, or every motion that it's about, has closed.
+- No late or refused answer changes a ballot or a proxy, and closing is final.
+- Mail is filed only after the step that records it has succeeded.
+- To close the vote, `run` checks the clock first and reads the inbox after. That it goes by the
+  right closing time, and doesn't close a vote that should be extended, is only tested.
 - Finding all the mail, dating it, spotting a second delivery, reading it before an address is
   changed, and surviving a crash are only tested.
 
@@ -168,25 +171,28 @@ tested.
   when it would otherwise have been accepted.
 - No answer changes another owner's ballot or proxy. No email can pass for paper, or change the
   addresses or the code that an owner has.
-- A letter is only ever tried at one of its owner's own addresses. That codes are long, and appear
-  in nobody else's mail, is only tested.
+- The address that's picked for a letter is always one of its owner's. That the letter goes there,
+  and that codes are long and appear in nobody else's mail, are only tested.
 - The From line is believed. So whoever can read an owner's mail can answer for them, and so can
   whoever can write to FOLDER.
 
-**No answer is passed over (8).** If a reply is accepted, each of the owner's lines that reads as an
-answer is in it, nothing else is, and none of their other lines looks like one. Its lines on closed
-motions don't count. Which lines are the owner's, how one reads, whom a proxy names, what looks like
-an answer, and telling the owner of a refusal or of a closed motion are only tested.
+**No answer is passed over (8).**
+- If a reply is accepted, each of the owner's lines that reads as an answer is recorded, nothing else
+  is, and none of their other lines looks like one. Its lines on closed motions don't count.
+- **Telling the owner's own lines from those that they quote is only tested,** and a mistake there
+  can add a vote or lose one.
+- So are how a line reads, whom a proxy names, what looks like an answer, that a well-written reply
+  is accepted, and that the owner is told of a refusal or of a closed motion.
 
 **A cancelled reply counts for nothing on open motions (10).** Cancelling refuses exactly the owner's
 accepted emails from addresses that they no longer have, and leaves every other answer as it was.
 What's counted on an open motion is then the latest of those that are left. After closing it changes
-nothing. That `address` cancels just when it's asked to, and the numbers that it prints, are only
-tested.
+nothing. That `address` cancels just when it's asked to is only tested.
 
-**A corrected address starts afresh.** Nothing that happened at an owner's old addresses holds back
-a ballot, notice, receipt or query from their new ones. That those letters then go out is only
-tested.
+**A corrected address can be written to at once.** When an owner's addresses are replaced, earlier
+tries and bounces no longer hold back a ballot, notice, receipt or query. That a bounce which comes
+later from an old address does no harm is only tested. The limit of three letters about refusals
+doesn't start afresh.
 
 ## What's only tested
 
