@@ -117,3 +117,91 @@ README.md or NOTES.md names each of these, apart from the last two. I saw them a
   has a straight apostrophe, and `proxy: ed@x.test<mailto:ed@x.test>`. The owner is told.
 - **Proxies by name are slow on a very large roll.** With 16,000 owners, reading 8,000 took 7 s, or
   22 s if the names had accents, against 0.4 s by id. With 4,000 owners it took 0.5 s.
+
+## 2027-01-09, second review, of 8558b84
+
+The code is the same as in the review above, so its bugs are still open, and the numbers go on from
+them. I ran the built program with a relay on the loopback address, and hand-written emails. I tried:
+- STARTTLS with a login: a good one, a wrong one, an untrusted certificate and a relay with no TLS.
+  No password went out in the clear or to an untrusted relay. Port 465 is still untried;
+- relays that limit connections, and 21 refusals of one recipient among 30 good ones;
+- bounces during reminders and queries, and late, repeated and encoded reports of failure;
+- 25 more forms of reply, very long and accented titles and names, and odd thresholds and dates;
+- `nohup`, a journal write that fails halfway, and an inbox that's a link, which is refused;
+- 16,000 owners and 20 motions through reminders, an extension and closing. `results` took under
+  half a second, and the early figures matched the final ones.
+
+I found no panic, and no wrong count of the answers that were recorded. I couldn't move the clock,
+so I didn't see the retries after 1, 12 and 72 hours.
+
+### Bugs, worst first
+
+**8. A relay that allows fewer than eight connections slows the ballots to a trickle.** There are
+200 owners. The relay takes any number of letters, on three connections at a time, and greets a
+fourth with `421 4.7.0 too many connections`.
+- Right: the ballots go out in seconds, since the relay is up and accepts each letter that it's
+  given. With a limit of eight, one `run --once` sends all 200. NOTES.md says that letters share a
+  relay's limit on connections, and not that it stops them.
+- Seen: each `run --once` sends three, and exits with 3. With a limit of seven, it sends seven. `run`
+  sent three each at 0, 4, 12, 28, 60 and 124 seconds. Its pause grows to five minutes, so the 200
+  would take about five hours, and 4,000 over four days. `status` shows nothing amiss.
+
+**9. One refused recipient holds up the other letters, and stops every query.** The first of 36
+owners has the addresses `zo@bad.test zo@x.test`. The relay answers RCPT TO for the first of them
+with `530 5.7.0 Must issue a STARTTLS command first`, and accepts everyone else. Ann and Bo, who
+share a home, are recorded as `roof: yes` and `roof: no`.
+- Right: README.md says that a refusal after MAIL FROM "counts against the owner's address, as a
+  bounce or a deferral". So the other letters go at once, Ann and Bo are queried, `status` lists Zo,
+  and her second address gets its turn.
+- Seen: each `run --once` sends at most seven letters, and exits with 3. After nine runs, no query
+  has gone, zo@x.test hasn't been tried, and `status` doesn't list Zo. A 530 after the letter's text
+  holds up the ballots too. None of the other 20 refusals did.
+
+**10. Every round picks a co-owner who can't be reached, so the home is never reminded.** Ann and Bo
+own the only home, and both get their ballots. Ann's address then starts to give `550 5.1.1`. The
+reminders are `"total": 4, "per_owner": 2`, with rounds at 3, 7 and 11 seconds, and `run` goes on
+until closing at 22.
+- Right: Bo is reminded in the second round. Ann's reminder has bounced, and she isn't due another
+  try until after closing. NOTES.md skips an owner only "if the round already chases all that they
+  could help with", and nothing is chasing this home.
+- Seen: Bo gets no reminder, and the motion closes with NO QUORUM. After the last round `status` has
+  `Reminders sent: 0 of 4`, and doesn't list Ann. By NOTES.md her retries last 85 hours, so I'd
+  expect the same of any round in that time.
+
+**11. Some answers are passed over while the rest of the reply counts.** (a) The reply has only HTML,
+whose style shows each line on its own:
+
+    <div style="white-space:pre-wrap">Hello,
+    budget: yes
+    roof: no</div><div>proxy: ed</div>
+
+(b) The reply is plain, and our quoted letter starts straight after the owner's last word:
+
+    budget: yes
+    roof no== Please write your answer above this line ==
+
+- Right: in (a) all three lines count, since HTML "is read in lines as it's shown" (NOTES.md). In (b)
+  the roof line counts or the reply is refused, since it looks like an answer (rule 8).
+- Seen: (a) is accepted as just `proxy: ed`, so Ed votes for an owner who cast her own ballot. With
+  only the two votes in that block, it's refused for `"budget: yes roof: no"`. (b) is accepted as
+  just `budget: yes`.
+
+**12. A bounce doesn't move on to an address that works.** Ann's addresses are `home@x.test
+work@x.test`, and her ballot reaches the first. With 30 minutes left she sends `roof: yes` from the
+second, which refuses her receipt with `550 5.1.1`. Her co-owner Bo sends `roof: no`.
+- Right: her receipt and query go to home@x.test. NOTES.md says "A bounce moves to the owner's next
+  address at once", and has a wait only "when all have bounced". That address never has.
+- Seen: two runs of `run --once` send Bo his receipt and query, and Ann nothing. `status` doesn't
+  list her as unreached.
+
+### Gaps, for the owner to decide
+
+I saw each of these.
+- **A mistyped `--signed` loses a paper ballot.** Ann emails `budget: yes`. Her later paper is entered
+  as `budget: no` with `--signed 2026-01-09T12:00:00Z`, a year before the vote opened. `record` says
+  "Recorded for Ann Lee.", and the home counts as YES. An email's Date from before the opening isn't
+  believed, but a paper's is, and `record` doesn't say that the paper changed nothing.
+- **Co-owners of many homes get a query for each.** Two who share 40 homes and disagree once get 40
+  letters each.
+- **A bounce that returns our headers in base64 isn't traced.** It's set aside as "a bounce of an
+  unknown letter", and the owner's next address isn't tried.
