@@ -1,10 +1,7 @@
 # Notes
 
 ## Open questions for the owner
-1. **May the results so far show what owners said on a motion that's still to come?** You asked for
-   "the answers that they've sent", but rule 14 forbids showing those choices, so the rule is kept.
-   Every answer is listed, with such a choice as `roof: (sealed)`. A refused line that might give
-   one away is sealed too. The final results show them all.
+None.
 
 ## Rules that must always hold
 1. My home's weight counts at most once on each motion, however many of us own it.
@@ -27,6 +24,8 @@
 12. Once a motion has closed, nothing changes its count or reopens it.
 13. Which motions stay open, and who is notified or reminded, never depend on which way anyone votes.
 14. While a motion is open, neither the status nor the results show which way anyone voted on it.
+    The results so far list each of my answers, but seal my choice on a motion that's still to come,
+    and any refused line that might give it away. The final results show them all.
 15. Once `results` has shown a motion's outcome and figures, all later results show the same,
     including the final ones.
 16. Asking for results never sends a letter, or closes a motion before its time.
