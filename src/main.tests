@@ -6,6 +6,7 @@ import server/scenarios {
 import tasks
 import time
 import ./count
+import ./elm_journals
 import ./extended_journals
 import ./front_relay { FrontRelay, Habits }
 import ./samples
@@ -2075,8 +2076,8 @@ test "the results so far seal refused and cancelled replies, and list what was s
   })
 }
 
-// Opens the journal a minute after it was written.
-fn with_extended_journal(lines: [Text], scene: fn()) {
+// Opens the journal on 9 January 2027, a minute after the latest of them was written.
+fn with_dated_journal(lines: [Text], scene: fn()) {
   with_journal(lines, () => {
     scenarios.move_clock((time.parse("2027-01-09T12:40:00Z") else panic("that's a time")) - now())
     scene()
@@ -2084,7 +2085,7 @@ fn with_extended_journal(lines: [Text], scene: fn()) {
 }
 
 test "the results so far give a closed motion, and leave the status as it was" with scenarios {
-  with_extended_journal(extended_journals.one_closed, () => {
+  with_dated_journal(extended_journals.one_closed, () => {
     expect succeed("results v") == """
       Elm vote: results so far, total weight 9
       Still to come: roof, closing at 2040-03-15T17:00:00-04:00.
@@ -2131,7 +2132,7 @@ test "the results so far give a closed motion, and leave the status as it was" w
 }
 
 test "the results so far give each closed motion its own time" with scenarios {
-  with_extended_journal(extended_journals.extended_twice, () => {
+  with_dated_journal(extended_journals.extended_twice, () => {
     expect succeed("results v") == """
       Elm vote: results so far, total weight 9
       Still to come: roof, closing at 2040-03-15T17:00:00-04:00.
@@ -2181,7 +2182,7 @@ test "the results so far give each closed motion its own time" with scenarios {
 }
 
 test "the results so far don't wait for a run" with scenarios {
-  with_extended_journal(extended_journals.undecided, () => {
+  with_dated_journal(extended_journals.undecided, () => {
     expect succeed("results v") == """
       Elm vote: results so far, total weight 9
       Still to come: roof, pool, closing at 2040-03-15T17:00:00-04:00.
@@ -2217,7 +2218,7 @@ test "the results so far don't wait for a run" with scenarios {
 }
 
 test "a motion is still to come after its time, until a run closes the vote" with scenarios {
-  with_extended_journal(extended_journals.past_last_closing, () => {
+  with_dated_journal(extended_journals.past_last_closing, () => {
     expect succeed("results v") == """
       Elm vote: results so far, total weight 9
       Still to come: roof, closing at 2027-01-09T12:39:04Z.
@@ -2253,7 +2254,7 @@ test "a motion is still to come after its time, until a run closes the vote" wit
 }
 
 test "the final results of an extended vote show every answer" with scenarios {
-  with_extended_journal(extended_journals.closed_by_run, () => {
+  with_dated_journal(extended_journals.closed_by_run, () => {
     expect succeed("results v") == """
       Elm vote: closed at 2027-01-09T12:39:04Z, total weight 9
 
@@ -2301,7 +2302,7 @@ test "the final results of an extended vote show every answer" with scenarios {
 
 test "an extension that has closed no motion gives no results" with scenarios {
   lines = each(extended_journals.none_closed, extended_journals.not_yet_extended)
-  with_extended_journal(lines, () => {
+  with_dated_journal(lines, () => {
     ran = run_command("results v")
     expect ran.exit_code == 1 and ran.stdout == "" and ran.stderr.contains("no results until")
   })
@@ -2351,5 +2352,85 @@ test "whatever fails, results that were printed stand" with scenarios {
     text = results_after(times.a + 9h)
     if ran.stdout.contains("PASSED") { expect text.contains("budget PASSED 3 3 3 0 0 0 6\n") }
     expect ran.exit_code != 0 or ran.stdout.contains("PASSED")
+  })
+}
+
+table Resident | full_name: Str | code: Str {
+  ann          | "Ann Lee"      | "744cb9a9fb3d5583744e"
+  cy           | "Cy Park"      | "31ace4ad1831aae866cd"
+  di           | "Di Ross"      | "f502e82c25bba5a06cf6"
+  ed           | "Ed Wu"        | "a162caffcb6897220f4d"
+  flo          | "Flo Day"      | "bc2a4d3db12d4be19a33"
+}
+
+fn Resident.subject(self) -> Text { "Elm vote: ballot for {@full_name} [vote-{@code}]" }
+
+fn Resident.write(self, body: Str, media_type: Str? = none) {
+  address = "{@name}@example.com"
+  header = media_type.map(each => "Content-Type: {each}\n") else ""
+  deliver("From: {address}\nSubject: Re: {@subject()}\nMessage-ID: <{address}>\n{header}\n{body}\n")
+}
+
+// Takes in the residents' mail, and checks the whole status.
+fn expect_elm_status(roof: Int) {
+  expect succeed("address v gus gus@example.com") == new_ballot.replace("Cy Park", "Gus Hart")
+  expect succeed("status v") == """
+    Elm vote: closes at 2040-03-01T17:00:00-05:00
+
+    Motion  Taking part  Needed
+    budget     31 of 63      32  short by 1
+    roof       {roof} of 63      32  short by {32 - roof}
+
+    Reminders sent: 0 of 0
+
+    """
+}
+
+test "an earlier email that's quoted with no marks doesn't undo a changed vote" with scenarios {
+  with_dated_journal(elm_journals.changed_votes, () => {
+    Resident.ann.write("""
+      budget: yes
+
+      On Tuesday, January 5, 2027, Ann Lee <ann@example.com> wrote:
+
+      roof: yes
+
+      On Monday, Elm vote wrote:
+
+      == Please write your answer above this line ==
+      """)
+    Resident.cy.write("""
+      budget: yes
+
+      De: Cy Park
+      Enviado: martes, 5 de enero de 2027
+      Para: vote@example.com
+      Asunto: Re: {Resident.cy.subject()}
+
+      roof: yes
+      """)
+    Resident.di.write(
+      `<div>budget: yes</div><div class="yahoo_quoted"><div>Le mardi 5 janvier 2027, Di Ross `
+        + "&lt;di@example.com&gt; a &eacute;crit :</div><div>roof: yes</div></div>",
+      "text/html",
+    )
+    Resident.ed.write("""
+      On Monday, January 4, 2027, Elm vote <vote@example.com> wrote:
+
+      > Subject: {Resident.ed.subject()}
+      > == Please write your answer above this line ==
+      > budget: yes, no or abstain
+
+      budget: no
+      roof: no
+      """)
+    Resident.flo.write("""
+      You can reach me at flo@example.com. Here are my votes:
+      budget: yes
+      roof: abstain
+
+      Flo Day <flo@example.com>
+      """)
+    expect_elm_status(roof: 25)
   })
 }
