@@ -289,6 +289,12 @@ table Remark | text: Str {
   aside      | "-- my original message got lost"
   footer     | "-- \nThis message is private"
   subject    | "Subject: my vote"
+  no_colon   | "Ann Lee <ann@x.test>"
+  mid_colon  | "Ann <ann@x.test> says: hello"
+  no_angles  | "Write to ann@x.test. My votes:"
+  no_address | "See <https://x.test/@ann> and <@elm>:"
+  unclosed   | "I <3 you all, says <ann@x.test:"
+  no_code    | "On [vote-2027] and [vote-by-mail]:"
 }
 
 // A way to set out each of the owner's lines.
@@ -322,9 +328,7 @@ test "all that an owner wrote counts, and nothing that they quoted" (
 ) {
   var body = ""
   for at, answer in ["budget: yes", "roof: no", ""] {
-    for line in "{remarks[at]?.text else ""}\n{answer}".lines() {
-      body.add("{layout.before}{line}{layout.after}")
-    }
+    body.add(layout.write("{remarks[at]?.text else ""}\n{answer}"))
   }
 
   earlier = if heading is :none_at_all { "" } else { "{heading.text}\n\nroof: yes\nproxy: bo" }
@@ -338,10 +342,93 @@ test "all that an owner wrote counts, and nothing that they quoted" (
     }
   )
 
-  media_type = if layout.is_html { "text/html" } else { "text/plain" }
-  raw = reply("Content-Type: {media_type}; charset=utf-8\r\n", body)
-  expect answer_in(sample_vote(), raw).content
-    == :accepted([:ballot(samples.budget, :yes), :ballot(roof, :no)])
+  expect layout.read(body) == :accepted([:ballot(samples.budget, :yes), :ballot(roof, :no)])
+}
+
+// Lines that say who wrote an earlier email.
+table Credit | text: Str {
+  english    | "On Saturday, January 9, 2027, Ann Lee <ann@x.test> wrote:"
+  french     | "Le 9 janv. 2027, Ann <ann@x.test> a écrit\u{a0}: "
+  bare       | "<ANN+vote@x.test>:"
+  spaced     | "El sábado, Zoë (< zoë@x.test >) escribió:"
+  linked     | "Am 09.01.2027 schrieb Ann <3 <ann@x.test<mailto:ann@x.test>>:"
+  chinese    | "Ann <ann@x.test> 于2027年1月9日写道："
+}
+
+const coded_subject = "Re: [vote-2027] Elm: ballot for Ann Lee [vote-744cb9a9fb3d5583744e]"
+
+// Headers that repeat the subject of an earlier email.
+table Header | before: Str                                | after: Str {
+  spanish    | "De: Ann\nEnviado: martes\nAsunto: "       | ""
+  starred    | "*From:* Ann\n*Sent:* Monday\n*Subject:* " | "\n*To:* Vote"
+  bare       | ""                                         | ""
+  in_prose   | "Ann wrote in “"                           | "”:\n> Hello"
+}
+
+type Introduction = credit(Credit) | header(Header)
+
+fn Introduction.text(self) -> Text {
+  match self {
+    :credit(credit) => credit.text
+    :header(header) => "{header.before}{coded_subject}{header.after}"
+  }
+}
+
+fn Layout.write(self, text: Str) -> Text {
+  shown = if @is_html { text.replace("<", "&lt;").replace(">", "&gt;") } else { copy text }
+  shown.lines().map(line => "{@before}{line}{@after}").join("")
+}
+
+fn Layout.read(self, body: Str) -> Content {
+  media_type = if @is_html { "text/html" } else { "text/plain" }
+  answer_in(sample_vote(), reply("Content-Type: {media_type}; charset=utf-8\r\n", body)).content
+}
+
+test "a reply means the same, whatever is in an unmarked quotation below it" (
+  own: Attempted?,
+  introduction: Introduction,
+  earlier: List<Attempted>,
+  letter_mark: Margin?,
+  layout: Layout,
+) {
+  above = layout.write("budget: yes\n{own?.line("roof") else ""}\n")
+  lines = earlier.map(each => "{each.line("roof")}\n").join("")
+  letter = quoted_letter(:ballot(0), letter_mark?.text else "")
+  below = layout.write("{introduction.text()}\n\n{lines}proxy: bo\n{letter}")
+  expect layout.read(above + below) == layout.read(above)
+}
+
+// What a mail program puts before each line that it quotes.
+table Margin | text: Str {
+  angle      | "> "
+  deep       | " >>"
+  bar        | "| "
+  colon      | ": "
+  guillemet  | "» "
+  initials   | "Elm> "
+}
+
+test "an answer below a marked quotation counts, however that's introduced" (
+  credit: Credit,
+  inner: Introduction?,
+  margin: Margin,
+  layout: Layout,
+) {
+  header = (inner?.text() else "").lines().map(line => "{margin.text}{line}\n").join("")
+  letter = quoted_letter(:ballot(0), margin.text)
+  opening = layout.write("budget: yes\n{credit.text}\n\n")
+
+  // Only a line feed ends a line that starts with ">".
+  quotation = if layout.is_html { layout.write(header + letter) } else { "\n{header}{letter}" }
+  both = Content.accepted([:ballot(samples.budget, :yes), :ballot(roof, :no)])
+  for quoted in [quotation, layout.write("| Hello\n| {coded_subject}")] {
+    expect layout.read(opening + quoted + layout.write("roof: no")) == both
+  }
+
+  if layout.is_html {
+    block = "<div> <blockquote>{layout.write("{header}roof: yes")}</blockquote></div>"
+    expect layout.read(opening + block + layout.write("roof: no")) == both
+  }
 }
 
 type Person = Size where it < 6
