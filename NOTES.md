@@ -29,6 +29,7 @@ None.
 15. Once `results` has shown a motion's outcome and figures, all later results show the same,
     including the final ones.
 16. Asking for results never sends a letter, or closes a motion before its time.
+17. Nothing in a quotation, as README.md defines one, changes my vote.
 
 ## Other rules
 
@@ -55,9 +56,12 @@ None.
 - In judging what looks like an answer, a word is a run of letters and digits, so `roof-no` and
   `no-brainer` both have the word no. A list number is like `2`, `12`, `101.`, `b)`, `1a.`, `iv.` or
   `[x]`, but not the year in "2027 budget". If a motion's id is `2`, then "2. No" begins with it.
-- A line is quoted if it starts with `>`, or comes after a forwarded header or our letter's unmarked
-  first line. If that first line has another mark, such as `|`, the later lines with that mark aren't
-  refused just for looking like answers.
+- Besides `>` and a block quote, a mark is `|`, or a sign that's put before our letter's first line,
+  such as `»` or `Elm>`. A line with one of these begins no quotation, and isn't one: `| roof: no`
+  refuses the reply. But from our letter's first line on, those with its mark aren't refused just for
+  looking like answers.
+- A code that begins a quotation is any 20 hexadecimal digits in `[vote-…]`, whoever's it is, so
+  `[vote-2027]` isn't one. A colon may be full-width, as in Chinese.
 - A forwarded header is a line such as `--- Original Message ---` or `--- Forwarded message ---`, or
   a From line that's followed by two of Sent, Date, To, Cc and Subject. Any other From line is
   prose.

@@ -96,6 +96,18 @@ looks like an answer if, ignoring case and any bullet, list number or marks in f
 Quoted lines and other prose are skipped, **even "I vote no on the roof"**. The rest of such a reply
 still counts, so owners should check their receipt.
 
+**A quotation** is a line that starts with `>`, or a block quote in HTML. An unmarked one runs to the
+end of the email, in HTML too. It begins at our letter's first line, at a forwarded header such as
+`--- Original Message ---`, or at an unmarked line that either:
+- has an email address in angle brackets and ends in a colon, unless what comes next is marked as
+  quoted, as by `>`, `|` or a block quote; or
+- has a `[vote-…]` code, as a quoted subject does in any language.
+
+**Not every quotation can be spotted.** An earlier email under just `Ann wrote:`, or under an
+introduction that's broken before its colon, is read as the owner's own words, and can bring back an
+old vote. And if an owner writes one of the lines above themselves, it's skipped with all that
+follows. Only the receipt shows either mistake.
+
 A vote that's marked as automatic doesn't count, and gets no letter. `status` lists it under the
 mail that was set aside, so that you can ask the owner.
 
@@ -196,11 +208,12 @@ doesn't start afresh.
 
 ## What's only tested
 
-Besides the above: rules 9, 11 and 14; reading the roll, the plan, an extension and bounces; retries,
+Besides the above: rules 9, 11, 14 and 17; reading the roll, the plan, an extension and bounces; retries,
 queries, notices and receipts; the wording of letters and results; and the journal. Plain models
 check the printed results of generated votes, with up to two extensions. Generated pairs of votes
 check that the results so far don't depend on any choice on an open motion. Generated replies check
-that a line which looks like an answer is never passed over, and that other prose costs no vote.
+that a line which looks like an answer is never passed over, that other prose costs no vote, and
+that a quotation changes none.
 Simulated crashes, power cuts and network faults check that no reply is lost and no reminder is
 repeated. The scripts in test/ use real SMTP on the loopback address, two of them with 4,000 homes.
 TLS and logins haven't been tried.

@@ -157,14 +157,12 @@ fn tokens_after(prefix: Str, text: [u8]) -> List<Text> {
     invariant rest.size <= text.size and rest == text[text.size - rest.size..]
     invariant every token in tokens { text.contains(prefix + token) }
 
-    if after[..after.skip(0, hex_digits)].utf8() is some(token) { tokens.push(token) }
+    if after[..after.skip(0, letters.hex_digits)].utf8() is some(token) { tokens.push(token) }
     rest = after
   }
 
   tokens
 }
-
-const hex_digits = ascii_set("0123456789abcdef")
 
 fn lower_header(headers: mime.Headers, name: Str) -> Text {
   (headers.get_text(name) else "").trim().lower_ascii()

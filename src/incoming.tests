@@ -398,6 +398,12 @@ test "a reply means the same, whatever is in an unmarked quotation below it" (
   expect layout.read(above + below) == layout.read(above)
 }
 
+test "words that have run into our letter aren't taken for a mark" {
+  last = each("Ann", "roof: yes")
+  earlier = "Ann <ann@x.test> wrote:\nroof: yes\n{last}{letters.marker}"
+  expect content_of(sample_vote(), "roof: no\n{earlier}") == :accepted([:ballot(roof, :no)])
+}
+
 // What a mail program puts before each line that it quotes.
 table Margin | text: Str {
   angle      | "> "

@@ -14,6 +14,10 @@ pub const marker = "== Please write your answer above this line =="
 pub const code_prefix = "[vote-"
 pub const attempt_prefix = "quorum-letter-"
 
+// A code or an id is this many bytes, written in hexadecimal.
+pub const token_bytes = 10
+pub const hex_digits = ascii_set("0123456789abcdef")
+
 // What letters say about the vote as a whole, worked out once for many of them.
 pub data Survey { counts: List<Count>, prospects: List<Prospect> }
 

@@ -1,27 +1,37 @@
 // Separates what an owner wrote from the letters that their reply quotes.
 import html
+import smtp
 import unicode
 import extra/mime
 import ./letters
 
 // Returns the lines that the sender wrote, apart from blank ones.
 pub fn own_lines(message: mime.Part) -> List<Text> {
-  var lines = List<Text>()
+  // `gaps` has the positions in `lines` at which quoted lines were left out.
+  var lines = List<Text>(), gaps = Set<Size>()
   for part in message.body_parts("text/plain") {
     text = part.text_lossy()
     plain = if part.headers.content_type() == "text/html" { html_to_lines(text) } else { text }
     for line in plain.lines() {
       // A mail program puts just one mark before a line that has other breaks in it.
-      if is_marked(line) { continue }
-      for piece in unicode.split_where(line, is_line_break) {
+      pieces = if is_marked(line) { [line] } else { unicode.split_where(line, is_line_break) }
+      for piece in pieces {
         trimmed = unicode.trim(piece)
-        if not trimmed.is_empty() and not is_marked(trimmed) { lines.push(trimmed) }
+        if is_marked(trimmed) {
+          gaps.add(lines.size)
+        } else if not trimmed.is_empty() {
+          lines.push(trimmed)
+        }
       }
     }
   }
 
-  for at in 0..lines.size {
-    if starts_unmarked_quote(lines[at], lines[at + 1..]) { return copy lines[..at] }
+  has_mark = find_other_marks(lines)
+  for at, line in lines {
+    is_next_marked = gaps.has(at + 1) or has_mark.has(at + 1)
+    introduces =
+      not has_mark.has(at) and (has_code(line) or (is_credit(line) and not is_next_marked))
+    if introduces or starts_unmarked_quote(line, lines[at + 1..]) { return copy lines[..at] }
   }
 
   lines
@@ -36,13 +46,31 @@ fn is_line_break(c: Char) -> Bool { c is '\r' | '\u{b}' | '\u{2028}' | '\u{2029}
 // Returns the positions of the lines that come after our marker, and have the same mark as it has.
 pub fn find_quoted_letter(lines: [Text]) -> Set<Size> {
   var quoted = Set<Size>()
-  first = lines.find_where(line => line.ends_with(letters.marker)) else return quoted
-  mark = unicode.trim(lines[first].trim_suffix(letters.marker))
+  (first, mark) = find_marker(lines) else return quoted
   for index in first..lines.size {
     if lines[index].starts_with(mark) { quoted.add(index) }
   }
 
   quoted
+}
+
+// Returns the position of our letter's first line, and whatever has been put before it.
+fn find_marker(lines: [Text]) -> (Size, Str)? {
+  first = try lines.find_where(line => line.ends_with(letters.marker))
+  (first, unicode.trim(lines[first].trim_suffix(letters.marker)))
+}
+
+// Returns the positions of the lines that start with "|", or with the mark that our letter has.
+fn find_other_marks(lines: [Text]) -> Set<Size> {
+  // A sentence or a name before our marker has only run into it.
+  mark = find_marker(lines)?.1 else ""
+  is_mark = mark.words().count() == 1 and not mark.chars.all(c => unicode.is_letter(c))
+  var marked = Set<Size>()
+  for index, line in lines {
+    if line.starts_with("|") or (is_mark and line.starts_with(mark)) { marked.add(index) }
+  }
+
+  marked
 }
 
 // Some mail programs put the earlier message below the reply, with no ">" before its lines. All
@@ -62,6 +90,23 @@ fn starts_unmarked_quote(line: Str, following: [Text]) -> Bool {
   line.starts_with(letters.marker)
 }
 
+// This is a line such as "On Monday, Ann Lee <ann@example.com> wrote:", in any language.
+fn is_credit(line: Str) -> Bool {
+  (_, some(rest)) = line.cut('<') else return false
+  (line.ends_with(":") or line.ends_with("：")) and rest.split('<').any(piece => {
+    piece.cut('>') is (inside, some(_))
+      and smtp.Address.parse_international(inside.trim().trim_prefix("mailto:")) is not none
+  })
+}
+
+// Anyone's code will do, but a title such as "[vote-2027]" is too short to be one.
+fn has_code(line: Str) -> Bool {
+  line.split_text(letters.code_prefix).list()[1..].any(rest => {
+    digits = rest.skip(0, letters.hex_digits)
+    digits == 2 * letters.token_bytes and rest.get(digits) == ']'
+  })
+}
+
 // These stand between dashes.
 const quote_titles: List<Text> = [
   "original message",
@@ -76,12 +121,14 @@ fn is_header_field(line: Str) -> Bool {
   name.lower_ascii() is "sent" | "date" | "to" | "cc" | "subject"
 }
 
-// Leaves out block quotes, and text that's struck out or isn't shown.
+// Leaves out text that's struck out or isn't shown. A block quote becomes a line of just ">".
 fn html_to_lines(source: Str) -> Text {
   var text = "", hidden_depth = 0, is_preformatted = false
   for token in html.tokenizer(source) {
     match token {
       :start(tag) => {
+        if tag.name == "blockquote" and hidden_depth == 0 and not is_indent(tag) { text.add("\n>") }
+
         // Inside what's hidden, an indent is counted too, since its end tag is like a quote's.
         if is_hidden(tag.name) and (hidden_depth > 0 or not is_indent(tag)) { hidden_depth += 1 }
         if breaks_line(tag.name) { text.push('\n') }

@@ -25,7 +25,7 @@ pub fn relay_from_settings() -> mail.Relay {
 }
 
 // Returns a value that nobody can guess, for an owner's code or an attempt's id.
-pub fn new_token() -> Text { codec.hex(Random.bytes(10)) }
+pub fn new_token() -> Text { codec.hex(Random.bytes(letters.token_bytes)) }
 
 // Brings the vote up to date, and returns the letters of a lane to try now.
 pub fn find_due(edit saved: Journal, lane: Lane, now: Moment) -> List<Letter> {
