@@ -2434,3 +2434,25 @@ test "an earlier email that's quoted with no marks doesn't undo a changed vote" 
     expect_elm_status(roof: 25)
   })
 }
+
+test "a sentence that's wrapped in flowed mail is prose" with scenarios {
+  with_dated_journal(elm_journals.changed_votes[..1], () => {
+    flowed = "text/plain; format=flowed"
+    Resident.ann.write(
+      "budget: yes\n\nI have not decided the other one, though my neighbour wants me to vote \nroof yes.",
+      flowed,
+    )
+    Resident.cy.write(
+      "budget: yes\n\nI will leave the other motion for now. I have not been told what the new \n"
+        + "roof will cost, and no one has shown us a quote.",
+      flowed,
+    )
+    Resident.di.write("budget: yes \nroof: no")
+    Resident.ed.write("budget: yes\nro \nof: no", "{flowed}; delsp=yes")
+    Resident.flo.write(
+      "> == Please write your answer above this line == \nbudget: yes\nroof: no \n> roof: yes, no or abstain",
+      flowed,
+    )
+    expect_elm_status(roof: 28)
+  })
+}
