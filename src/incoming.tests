@@ -1,3 +1,4 @@
+import codec
 import time
 import unicode
 import ./post { Attempt }
@@ -435,6 +436,65 @@ test "an answer below a marked quotation counts, however that's introduced" (
     block = "<div> <blockquote>{layout.write("{header}roof: yes")}</blockquote></div>"
     expect layout.read(opening + block + layout.write("roof: no")) == both
   }
+}
+
+type Sentence = answer(Attempted) | prose(Front, Prose) | credit(Credit) | empty
+
+// A line as the owner sees it, and the places where their mail program may wrap it.
+data Paragraph { sentence: Sentence, is_quoted: Bool, wraps: List<u8>, is_stuffed: Bool }
+
+fn Paragraph.text(self) -> Text {
+  match @sentence {
+    :answer(attempted) => attempted.line("roof")
+    :prose(front, prose) => "{front.text}{prose.text}"
+    :credit(credit) => credit.text.trim()
+    :empty => ""
+  }
+}
+
+// Writes the paragraph as RFC 3676 says. With `delsp`, it can be wrapped inside a word.
+fn Paragraph.flowed(self, delsp: Bool) -> Text {
+  var lines: List<Text> = [""]
+  for at, c in @text().char_list() {
+    lines[lines.size - 1].push_char(c)
+    if @wraps.any(wrap => wrap % 32 == at) and (delsp or c == ' ') {
+      if delsp { lines[lines.size - 1].push(' ') }
+      lines.push("")
+    }
+  }
+
+  mark = if @is_quoted { ">" } else { "" }
+  lines
+    .map(line => {
+      is_stuffed = @is_stuffed or line.starts_with(" ") or line.starts_with(">")
+      "{mark}{if is_stuffed { " " } else { "" }}{line}\r\n"
+    })
+    .join("")
+}
+
+table Flow | delsp: Bool | parameters: Str {
+  usual    | false       | "format=flowed"
+  spelled  | false       | `Format="Flowed"; DelSp=No`
+  deleting | true        | "delsp=yes; format=flowed"
+  shouted  | true        | `FORMAT=FLOWED; DELSP="YES"`
+}
+
+test "a flowed reply means the same, wherever it's wrapped" (
+  paragraphs: List<Paragraph>,
+  flow: Flow,
+  is_in_part: Bool,
+) {
+  seen = paragraphs.map(each => "{if each.is_quoted { "> " } else { "" }}{each.text()}\n").join("")
+  sent = "budget: yes\r\n" + paragraphs.map(each => each.flowed(flow.delsp)).join("")
+  header = "Content-Type: text/plain; charset=utf-8; {flow.parameters}\r\n"
+  raw = if is_in_part {
+    part = "{header}Content-Transfer-Encoding: base64\r\n\r\n{codec.base64(sent)}"
+    reply("Content-Type: multipart/alternative; boundary=b\r\n", "--b\r\n{part}\r\n--b--")
+  } else {
+    reply(header, sent)
+  }
+
+  expect answer_in(sample_vote(), raw).content == content_of(sample_vote(), "budget: yes\n{seen}")
 }
 
 type Person = Size where it < 6
