@@ -65,6 +65,7 @@ None.
 - A forwarded header is a line such as `--- Original Message ---` or `--- Forwarded message ---`, or
   a From line that's followed by two of Sent, Date, To, Cc and Subject. Any other From line is
   prose.
+- In flowed mail, our letter's first line is never joined to another, or rule 9 wouldn't hold.
 - Mail that has only HTML is read in lines as it's shown. A table's row is one line, with a space
   between its cells. An indented block is the owner's, and any other block quote is quoted. Text
   that's struck out by a tag is skipped, but text that's struck out or hidden by a style is read.

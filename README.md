@@ -96,6 +96,9 @@ looks like an answer if, ignoring case and any bullet, list number or marks in f
 Quoted lines and other prose are skipped, **even "I vote no on the roof"**. The rest of such a reply
 still counts, so owners should check their receipt.
 
+Mail that's marked `format=flowed` is read in the lines that RFC 3676 gives, so a line that ends with
+a space goes on in the next. If that joins two answers, the reply is refused.
+
 **A quotation** is a line that starts with `>`, or a block quote in HTML. An unmarked one runs to the
 end of the email, in HTML too. It begins at our letter's first line, at a forwarded header such as
 `--- Original Message ---`, or at an unmarked line that either:
@@ -213,7 +216,7 @@ queries, notices and receipts; the wording of letters and results; and the journ
 check the printed results of generated votes, with up to two extensions. Generated pairs of votes
 check that the results so far don't depend on any choice on an open motion. Generated replies check
 that a line which looks like an answer is never passed over, that other prose costs no vote, and
-that a quotation changes none.
+that neither a quotation nor the wrapping of flowed mail changes one.
 Simulated crashes, power cuts and network faults check that no reply is lost and no reminder is
 repeated. The scripts in test/ use real SMTP on the loopback address, two of them with 4,000 homes.
 TLS and logins haven't been tried.

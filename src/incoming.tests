@@ -497,6 +497,13 @@ test "a flowed reply means the same, wherever it's wrapped" (
   expect answer_in(sample_vote(), raw).content == content_of(sample_vote(), "budget: yes\n{seen}")
 }
 
+test "a stray space in flowed mail doesn't make our letter cost a vote" {
+  above = each("roof: no ", "roof: no\nElm vote wrote: ")
+  quoted = quoted_letter(:receipt(0), each("", "> ", "| "))
+  raw = reply("Content-Type: text/plain; format=flowed\r\n", "{above}\n{quoted}")
+  expect answer_in(sample_vote(), raw).content == :accepted([:ballot(roof, :no)])
+}
+
 type Person = Size where it < 6
 type Known = ann | bo | cy | di | ed | flo | spare
 

@@ -10,9 +10,7 @@ pub fn own_lines(message: mime.Part) -> List<Text> {
   // `gaps` has the positions in `lines` at which quoted lines were left out.
   var lines = List<Text>(), gaps = Set<Size>()
   for part in message.body_parts("text/plain") {
-    text = part.text_lossy()
-    plain = if part.headers.content_type() == "text/html" { html_to_lines(text) } else { text }
-    for line in plain.lines() {
+    for line in shown_text(part).lines() {
       // A mail program puts just one mark before a line that has other breaks in it.
       pieces = if is_marked(line) { [line] } else { unicode.split_where(line, is_line_break) }
       for piece in pieces {
@@ -35,6 +33,40 @@ pub fn own_lines(message: mime.Part) -> List<Text> {
   }
 
   lines
+}
+
+fn shown_text(part: mime.Part) -> Text {
+  text = part.text_lossy()
+  if part.headers.content_type() == "text/html" { return html_to_lines(text) }
+  if not has_parameter(part, "format", "flowed") { return text }
+  unwrap(text, deletes_space: has_parameter(part, "delsp", "yes"))
+}
+
+fn has_parameter(part: mime.Part, name: Str, value: Str) -> Bool {
+  part.headers.param_lossy("content-type", name) is some(given)
+    and given.equals_no_case_ascii(value)
+}
+
+// In flowed text (RFC 3676), a line that ends with a space goes on in the next, and a space at the
+// start of a line was put there by the sender.
+fn unwrap(flowed: Str, deletes_space: Bool) -> Text {
+  lines = flowed.lines()
+  var text = ""
+  for at, line in lines {
+    words = line.trim_prefix(" ")
+    goes_on =
+      words.ends_with(" ") and can_join(line) and lines.get(at + 1) is some(next) and can_join(next)
+    text.add(if goes_on and deletes_space { words.trim_suffix(" ") } else { words })
+    if not goes_on { text.push('\n') }
+  }
+
+  text
+}
+
+// Quoted lines are skipped, so they needn't be joined to each other. The RFC would join our marker
+// to a line with a stray space, but the letter would then be read as the owner's.
+fn can_join(line: Str) -> Bool {
+  line != "-- " and not line.starts_with(">") and not line.contains(letters.marker)
 }
 
 fn is_marked(line: Str) -> Bool { unicode.trim(line).starts_with(">") }

@@ -37,3 +37,21 @@ test "the plain version is preferred, and decoded" {
     """
   expect lines_of("multipart/alternative; boundary=b", body) == ["roof: yes"]
 }
+
+const flowed = "text/plain; format=flowed"
+
+test "a flowed line goes on in the next, even if both are answers" {
+  expect lines_of(flowed, "budget: yes \nroof: no ") == ["budget: yes roof: no"]
+  expect lines_of(flowed, "a \n b \n > c\n \nd \n\ne") == ["a b > c", "d", "e"]
+  expect lines_of("{flowed}; delsp=yes", "a  \nb \nc") == ["a bc"]
+}
+
+test "a flowed line stops at a signature, and at either end of a quotation" {
+  expect lines_of(flowed, "a \n-- \nb \n> c \nd") == ["a", "--", "b", "d"]
+}
+
+test "other mail's lines aren't joined" {
+  media_type = each("text/plain", "text/plain; format=fixed", "text/plain; delsp=yes")
+  expect lines_of(media_type, "a \nb") == ["a", "b"]
+  expect lines_of("text/html; format=flowed", "<pre>a \nb</pre>") == ["a", "b"]
+}
