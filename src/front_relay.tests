@@ -10,11 +10,12 @@ pub const address = "127.0.0.1:2525"
 pub type Ending = accept | defer | refuse | hang_up
 
 // A query is held for that long once it has been written, and then meets its ending. `refusal` is
-// the start of a command, and the reply that it gets.
+// the start of a command, and the reply that it gets. A connection over the `limit` is turned away.
 pub data Habits {
   query_hold: Duration = 0s,
   query_ending: Ending = :accept,
   refusal: (Text, Text)? = none,
+  limit: Int? = none,
 }
 
 pub shared port FrontRelay = Habits { current, change }
@@ -25,7 +26,28 @@ pub fn Habits.change(edit self, take habits: Habits) { self = habits }
 // The relay behind has to be the first peer that the scene creates.
 pub fn serve() {
   listener = net.listen("127.0.0.1", 2525) catch e { panic("{e}") }
-  tasks.workers(() => listener.next_client(), client => converse(client) catch _ {})
+  with Door = Places {} {
+    tasks.workers(() => listener.next_client(), client => admit(client) catch _ {})
+  }
+}
+
+shared port Door = Places { enter, leave }
+
+type Places { taken: Int = 0 }
+
+fn Places.enter(edit self, limit: Int?) -> Bool {
+  if limit is some(most) and @taken >= most { return false }
+  @taken += 1
+  true
+}
+
+fn Places.leave(edit self) { @taken -= 1 }
+
+fn admit(take connection: net.Conn) {
+  habits = FrontRelay.current()
+  if not Door.enter(habits.limit) { return connection.add("421 4.7.0 too many connections\r\n") }
+  converse(connection) catch _ {}
+  Door.leave()
 }
 
 type Peer { connection: net.Conn, lines: streams.LineReader = streams.LineReader.new(4096) }

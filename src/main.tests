@@ -814,12 +814,16 @@ test "a corrected address is told of a vote and a dispute that went elsewhere" w
 
 with FrontRelay = Habits {}
 
+fn with_front_relay(scene: fn()) {
+  _ = scenarios.mail_relay_address("smtp")
+  settings: [Str] = ["SMTP={front_relay.address}"]
+  scenarios.run(main, autostart: false, settings: settings, beside: front_relay.serve, scene)
+}
+
 // The sample vote, without Ed and Flo, and with `front_relay` as its relay. Both motions need every
 // home, and there's one round, of a reminder each.
 fn with_elm_vote(round: Duration, length: Duration, scene: fn(Moment)) {
-  _ = scenarios.mail_relay_address("smtp")
-  settings: [Str] = ["SMTP={front_relay.address}"]
-  scenarios.run(main, autostart: false, settings: settings, beside: front_relay.serve, () => {
+  with_front_relay(() => {
     opened = now()
     write_file("roll.csv", samples.roll_file.lines()[..5].join("\n"))
     write_file(
@@ -2454,5 +2458,61 @@ test "a sentence that's wrapped in flowed mail is prose" with scenarios {
       flowed,
     )
     expect_elm_status(roof: 28)
+  })
+}
+
+// Each owner has a home and an address of their own. There's one round, after an hour.
+fn with_street(owners: Size, reminders: Int, scene: fn()) {
+  with_front_relay(() => {
+    rows = List<Text>.filled_by(owners, at => "{at} Elm,1,o{at},Owner {at},o{at}@x.test\n")
+    write_file("roll.csv", "home,weight,owner,name,email\n{rows.join("")}")
+    write_file(
+      "plan.json",
+      """
+        \{
+          "title": "Elm vote",
+          "from": "vote@elm.test",
+          "closes": "{now() + 30h}",
+          "motions": [\{"id": "roof", "text": "Replace the roof.", "quorum": "100%"}],
+          "reminders": \{"total": {reminders}, "per_owner": 1, "rounds": ["{now() + 1h}"]}
+        }
+        """,
+    )
+    _ = succeed(open_command)
+    scene()
+  })
+}
+
+// Checks that there are this many letters with the heading, and that no two are to the same owner.
+fn expect_one_each(heading: Str, owners: Int) {
+  letters = letters_to("", heading)
+  expect letters.size == owners and Set.of(letters.map(each => each.header("to"))).size == owners
+}
+
+test "one run sends every ballot and reminder, through a relay that limits connections"
+    with scenarios {
+  with_street(200, 50, () => {
+    FrontRelay.change(Habits { limit: each(3, 1, 7) })
+    run_once()
+    expect_one_each("ballot", 200)
+    expect not succeed("status v").contains(unreached)
+
+    wait(1h)
+    run_once()
+    expect_one_each("reminder", 50)
+    expect succeed("status v").ends_with("Reminders sent: 50 of 50\n")
+  })
+}
+
+test "a relay that turns every connection away is down, and no owner is blamed" with scenarios {
+  with_elm_vote(1h, 2h, _ => {
+    FrontRelay.change(Habits { limit: 0 })
+    for _ in 0..8 { expect start_command("run v --once").wait_for_exit(4s) == 3 }
+    expect not succeed("status v").contains(unreached)
+
+    FrontRelay.change(Habits {})
+    run_once()
+    expect_one_each("ballot", 4)
+    expect letters_to("cy@old.test", "ballot").size == 1
   })
 }
