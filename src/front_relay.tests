@@ -9,13 +9,23 @@ pub const address = "127.0.0.1:2525"
 
 pub type Ending = accept | defer | refuse | hang_up
 
+pub table Excuse | greeting: Str {
+  busy           | "421 4.7.0 too many connections\r\n"
+  no_service     | "554 Too many sessions\r\n"
+  after_hello    | "220 relay\r\n421 4.7.0 too many connections\r\n"
+  hang_up        | ""
+}
+
 // A query is held for that long once it has been written, and then meets its ending. `refusal` is
-// the start of a command, and the reply that it gets. A connection over the `limit` is turned away.
+// the start of a command, and the reply that it gets. A connection over the `limit` is turned away
+// with that `excuse`. One that has closed goes on counting for as long as the `lag`.
 pub data Habits {
   query_hold: Duration = 0s,
   query_ending: Ending = :accept,
   refusal: (Text, Text)? = none,
   limit: Int? = none,
+  excuse: Excuse = :busy,
+  lag: Duration = 0s,
 }
 
 pub shared port FrontRelay = Habits { current, change }
@@ -45,8 +55,9 @@ fn Places.leave(edit self) { @taken -= 1 }
 
 fn admit(take connection: net.Conn) {
   habits = FrontRelay.current()
-  if not Door.enter(habits.limit) { return connection.add("421 4.7.0 too many connections\r\n") }
+  if not Door.enter(habits.limit) { return connection.add(habits.excuse.greeting) }
   converse(connection) catch _ {}
+  _ = tasks.sleep(habits.lag)
   Door.leave()
 }
 

@@ -2461,10 +2461,11 @@ test "a sentence that's wrapped in flowed mail is prose" with scenarios {
   })
 }
 
-// Each owner has a home and an address of their own. There's one round, after an hour.
-fn with_street(owners: Size, reminders: Int, scene: fn()) {
+// Each owner has an address of their own. There's one round, after an hour.
+fn with_street(owners: Size, per_home: Int, reminders: Int, scene: fn()) {
   with_front_relay(() => {
-    rows = List<Text>.filled_by(owners, at => "{at} Elm,1,o{at},Owner {at},o{at}@x.test\n")
+    rows =
+      List<Text>.filled_by(owners, at => "{at / per_home} Elm,1,o{at},Owner {at},o{at}@x.test\n")
     write_file("roll.csv", "home,weight,owner,name,email\n{rows.join("")}")
     write_file(
       "plan.json",
@@ -2491,7 +2492,7 @@ fn expect_one_each(heading: Str, owners: Int) {
 
 test "one run sends every ballot and reminder, through a relay that limits connections"
     with scenarios {
-  with_street(200, 50, () => {
+  with_street(200, 1, 50, () => {
     FrontRelay.change(Habits { limit: each(3, 1, 7) })
     run_once()
     expect_one_each("ballot", 200)
@@ -2514,5 +2515,87 @@ test "a relay that turns every connection away is down, and no owner is blamed" 
     run_once()
     expect_one_each("ballot", 4)
     expect letters_to("cy@old.test", "ballot").size == 1
+  })
+}
+
+type Limit = Int where 1 <= it <= 9
+type Disputes = Int where 0 <= it <= 5
+
+table Lag     | length: Duration {
+  none_at_all | 0s
+  slight      | 30ms
+  long        | 400ms
+}
+
+test "whatever a relay's limit, each letter goes once, and no run takes the relay to be down" (
+  limit: Limit,
+  excuse: front_relay.Excuse,
+  lag: Lag,
+  disputes: Disputes,
+  is_query_slow: Bool,
+  is_cron: Bool,
+) with scenarios {
+  with_street(16, 2, 8, () => {
+    round = now() + 1h
+    query_hold = if is_query_slow { 30s } else { 0s }
+    FrontRelay.change(Habits { limit, excuse, lag: lag.length, query_hold })
+    run_once()
+    expect_one_each("ballot", 16)
+    for owner in 0..2 * disputes {
+      _ = succeed("record v o{owner} roof:{if owner % 2 == 0 { "yes" } else { "no" }}")
+    }
+
+    // The round begins while slow queries have every connection, and mustn't wait for the rest.
+    wait(round - 20s - now())
+    first = start_command(if is_cron { "run v --once" } else { "run v" })
+    wait(18s)
+    expect_one_each("receipt", 2 * disputes)
+    wait(3s)
+    is_still_going = not is_cron or (is_query_slow and disputes > 0)
+    last = if is_still_going { first } else { start_command("run v --once") }
+    wait(if is_query_slow { 28s } else { 10s })
+    expect_one_each("reminder", 8 - disputes)
+
+    expect becomes_true(6m, () => letters_to("", "question").size >= 2 * disputes)
+    wait(10s)
+    expect_one_each("question", 2 * disputes)
+    expect letters_to("", "").size == 16 + 4 * disputes + 8 - disputes
+    expect first.stderr() == "" and last.stderr() == ""
+    if is_cron {
+      expect first.wait_for_exit(1s) == 0 and last.wait_for_exit(1s) == 0
+    }
+
+    status = succeed("status v")
+    expect status.contains("Reminders sent: {8 - disputes} of 8") and not status.contains(unreached)
+  })
+}
+
+test "a run that ends while reminders wait for a connection loses none, and repeats none"
+    with scenarios {
+  with_street(12, 1, 12, () => {
+    run_once()
+    wait(1h)
+    FrontRelay.change(Habits { limit: 2, lag: 1s })
+    process = start_command("run v --once")
+    wait(each(500ms, 1500ms, 2500ms))
+    if each(true, false) {
+      process.signal(:term)
+      expect process.wait_for_exit(5s) == 143
+    } else {
+      FrontRelay.change(Habits { limit: 0 })
+      expect process.wait_for_exit(5s) == 3
+    }
+
+    FrontRelay.change(Habits { limit: 2 })
+    run_once()
+    expect_one_each("reminder", 12)
+  })
+}
+
+test "a relay with no limit gets eight letters at a time" with scenarios {
+  with_street(32, 1, 0, () => {
+    set_peer("smtp", :slow(5s))
+    expect start_command("run v --once").wait_for_exit(24s) == 0
+    expect_one_each("ballot", 32)
   })
 }
