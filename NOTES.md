@@ -1,7 +1,11 @@
 # Notes
 
 ## Open questions for the owner
-None.
+1. **Should queries be slowed down to keep a connection free?** If the relay limits connections, and
+   stalls on queries that have them all, a reminder waits for those to end, for up to about
+   ten minutes. Just before closing that could cost it, against rule 4. With a limit of one it can't
+   be helped. With more, sending queries one at a time would mend it, but a limit only shows once
+   it's been hit, so that would slow every relay, which you ruled out.
 
 ## Rules that must always hold
 1. My home's weight counts at most once on each motion, however many of us own it.
@@ -30,6 +34,7 @@ None.
     including the final ones.
 16. Asking for results never sends a letter, or closes a motion before its time.
 17. Nothing in a quotation, as README.md defines one, changes my vote.
+18. A relay's limit on connections never loses a letter or repeats a reminder.
 
 ## Other rules
 
@@ -128,7 +133,12 @@ None.
   skip the addresses that other letters have bounced from.
 - Receipts go out first, then ballots, notices, reminders and queries. Queries have connections of
   their own, so a letter that falls due later doesn't wait for them. Up to eight of each kind are
-  open at once. They do share any limit that the relay sets on connections or on letters.
+  open at once. They do share any limit that the relay sets on connections or on letters. So once it
+  has turned a connection away, no query starts while other letters are being sent.
+- A connection is turned away if it's refused or dropped before the login, or before MAIL FROM if
+  there's none. That counts against no address or limit, and its letter goes next. The relay is down
+  once it has turned them all away for two seconds with none of ours open, or at once if it can't be
+  reached and hasn't just been taking them.
 - While `run --once` waits on a query it works as `run` does: it reads the inbox, sends what falls
   due, and closes the vote if it's time.
 - So that an automatic responder can't start a loop, an owner gets three letters about refusals, and

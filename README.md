@@ -63,11 +63,13 @@ plain weight. `reminders` limits them in all and for each owner, and lists when 
 needs a login, set `SMTP_LOGIN=user:password@HOST`. If you move the program, keep the TLS helper
 that's built beside it.
 
-A relay that refuses or defers at MAIL FROM, as for a spent quota, is taken to be down. That counts
-against no address or limit, the letters stay due, and `run --once` exits with 3. **A later refusal
-may be anyone's fault, so it counts against the owner's address,** as a bounce or a deferral. If
-your relay reports its quota that late, owners can be listed as unreachable, and after about four
-days you'd have to enter their addresses again.
+If the relay limits connections, fewer are used, and every letter that's due still goes in that run.
+
+A relay that turns every connection away is taken to be down. So is one that refuses or defers at
+MAIL FROM, as for a spent quota. That counts against no address or limit, the letters stay due, and
+`run --once` exits with 3. **A later refusal may be anyone's fault, so it counts against the owner's
+address,** as a bounce or a deferral. If your relay reports its quota that late, owners can be
+listed as unreachable, and after about four days you'd have to enter their addresses again.
 
 **Incoming mail** for the plan's `from` address has to be delivered to the Maildir FOLDER/inbox, by
 your mail server or a fetcher running as the same user. A reply arrives when its file is written
@@ -211,14 +213,15 @@ doesn't start afresh.
 
 ## What's only tested
 
-Besides the above: rules 9, 11, 14 and 17; reading the roll, the plan, an extension and bounces; retries,
+Besides the above: rules 9, 11, 14, 17 and 18; reading the roll, the plan, an extension and bounces; retries,
 queries, notices and receipts; the wording of letters and results; and the journal. Plain models
 check the printed results of generated votes, with up to two extensions. Generated pairs of votes
 check that the results so far don't depend on any choice on an open motion. Generated replies check
 that a line which looks like an answer is never passed over, that other prose costs no vote, and
 that neither a quotation nor the wrapping of flowed mail changes one.
 Simulated crashes, power cuts and network faults check that no reply is lost and no reminder is
-repeated. The scripts in test/ use real SMTP on the loopback address, two of them with 4,000 homes.
+repeated. Generated relays check that a limit on connections holds no letter back for a later run.
+The scripts in test/ use real SMTP on the loopback address, three of them with 4,000 homes.
 TLS and logins haven't been tried.
 
 The journal's checksums are checked at run time, whenever it's read.

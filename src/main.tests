@@ -2599,3 +2599,17 @@ test "a relay with no limit gets eight letters at a time" with scenarios {
     expect_one_each("ballot", 32)
   })
 }
+
+test "whatever fails, a relay's limit costs no ballot and repeats no reminder" with scenarios {
+  with_street(4, 1, 4, () => {
+    FrontRelay.change(Habits { limit: 2 })
+    run_once()
+    wait(1h)
+    _ = succeed("address v o0 o0@new.test")
+    _ = simulate(() => run_command("run v --once"))
+    wait(1h)
+    expect run_command("run v --once").exit_code == 0
+    expect letters_to("o0@new.test", "ballot").size > 0
+    for owner in 1..4 { expect reminded("o{owner}@x.test") <= 1 }
+  })
+}

@@ -13,6 +13,7 @@ import ./report
 import ./results
 import ./roll { Invalid }
 import ./sender { RelayDown }
+import ./traffic { Traffic, Usage }
 
 const poll_interval = 2s
 const longest_pause = 5m
@@ -54,13 +55,15 @@ pub fn run(folder: Path, is_once: Bool) -> Text {
 fn work(edit saved: Journal, folder: Path, relay: mail.Relay, is_once: Bool) {
   // The mail that's waiting comes first, or someone who has answered might be reminded.
   catch_up(edit saved, folder)
-  if is_once { return work_once(edit saved, folder, relay) }
-  with Shift = Progress {} {
-    _ = tasks.all(
-      () => keep_reading(edit saved, folder),
-      () => keep_sending(folder, relay, :queries),
-      () => keep_sending(folder, relay, :others),
-    )
+  with Traffic = Usage.new() {
+    if is_once { return work_once(edit saved, folder, relay) }
+    with Shift = Progress {} {
+      _ = tasks.all(
+        () => keep_reading(edit saved, folder),
+        () => keep_sending(folder, relay, :queries),
+        () => keep_sending(folder, relay, :others),
+      )
+    }
   }
 }
 

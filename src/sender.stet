@@ -11,12 +11,17 @@ import ./letters
 import ./post { Attempt, Letter, Outcome }
 import ./reminder_limits
 import ./reminders
+import ./traffic { Batch, Pace, Traffic }
 import ./vote { Event, Vote }
 
-const connections = 8
 const time_limits = mail.Options { command_timeout: 20s }
 
 pub data RelayDown { reason: Text }
+
+// Why the relay couldn't be used for a letter, and how far we'd got.
+data Trouble { stage: mail.Stage, reason: Text }
+
+fn Trouble.is_turned_away(self) -> Bool { @stage is :connect | :greeting | :hello | :tls }
 
 // TLS is required, unless the relay is on this machine and there's no password to protect.
 pub fn relay_from_settings() -> mail.Relay {
@@ -33,24 +38,38 @@ pub fn find_due(edit saved: Journal, lane: Lane, now: Moment) -> List<Letter> {
   agenda.due_letters(saved.vote, lane, now)
 }
 
-// Goes on until nothing in the lane is due, or the task is canceled.
+// Goes on until nothing in the lane is due, it has to give way, or the task is canceled.
 pub fn send_due(edit saved: Journal, relay: mail.Relay, lane: Lane) {
+  var pace = Pace.new()
   while not tasks.is_canceled() {
     now = Clock.now()
     due = find_due(edit saved, lane, now)
     if due.is_empty() { return }
 
+    _turn = Traffic.begin(lane)
     survey = letters.Survey {
       counts: saved.vote.counts(),
       prospects: reminders.prospects(saved.vote),
     }
 
     basis = basis_of(saved.vote, now)
-    for batch in due.chunks(connections) {
-      attempts = start_attempts(edit saved, batch, basis)
+    var waiting = Deque.of(due)
+    while not waiting.is_empty() {
+      if Traffic.must_give_way(lane) { return }
+      var next = List<Letter>()
+      while next.size < pace.connections and waiting.pop_front() is some(letter) {
+        next.push(letter)
+      }
+
+      attempts = start_attempts(edit saved, next, basis)
       if attempts.is_empty() { break }
-      send_batch(edit saved, relay, survey, attempts)
+
+      batch = send_batch(edit saved, relay, survey, attempts)
       if tasks.is_canceled() { return }
+      for letter in reverse batch.turned_away { waiting.push_front(letter) }
+      pause = pace.follow(lane, batch, Clock.monotonic())
+        else fail RelayDown { reason: batch.excuse }
+      if pause > 0s and tasks.sleep(pause) is not :woke { return }
     }
   }
 }
@@ -91,7 +110,14 @@ fn attempts_for(vote: Vote, batch: [Letter], now: Moment) -> List<Attempt> {
   attempts
 }
 
-fn send_batch(edit saved: Journal, relay: mail.Relay, survey: letters.Survey, attempts: [Attempt]) {
+// A letter whose connection is turned away is saved as not sent, so it counts against nothing.
+fn send_batch(
+  edit saved: Journal,
+  relay: mail.Relay,
+  survey: letters.Survey,
+  attempts: [Attempt],
+) -> Batch {
+  var batch = Batch { started: Clock.monotonic() }
   mails = attempts.map(attempt => letters.compose(saved.vote, survey, attempt))
   replies = tasks.map(mails, message => send_one(relay, message))
 
@@ -104,25 +130,41 @@ fn send_batch(edit saved: Journal, relay: mail.Relay, survey: letters.Survey, at
   }
 
   as_cleanup(() => saved.record(events))
-  for (_, trouble) in replies {
-    if trouble is some(down) { fail down }
+  for index, reply in replies {
+    trouble = reply.1 else {
+      batch.taken += 1
+      continue
+    }
+
+    if not trouble.is_turned_away() { fail RelayDown { reason: trouble.reason } }
+    batch.turned_away.push(attempts[index].letter)
+    batch.excuse = trouble.reason
+    if trouble.stage is not :connect { batch.was_answered = true }
   }
+
+  batch
 }
 
-fn send_one(relay: mail.Relay, message: smtp.Mail) -> (Outcome, RelayDown?) {
+fn send_one(relay: mail.Relay, message: smtp.Mail) -> (Outcome, Trouble?) {
   sent = mail.send(relay, message, time_limits)
+  (stage, code) = match sent {
+    :accepted(receipt)
+      | :partly_accepted(receipt)
+      | :rejected(receipt)
+      | :outcome_unknown(receipt)
+      | :retry(receipt) => (receipt.stage, receipt.code)
+  }
 
   // A refusal of MAIL FROM can't be the recipient's fault. Silence there can, since a relay may
   // hold its reply back until it has looked them up.
-  is_sender_refused = sent is :rejected(receipt) | :retry(receipt)
-    and receipt.stage is :sender
-    and receipt.code >= 400
+  is_sender_refused = stage is :sender and code >= 400
   match mail.verdict(sent) {
     :done(_) => (:accepted, none)
     :outcome_unknown(_) => (:unknown, none)
     :retry(_) | :busy(_) if tasks.is_canceled() => (:not_sent, none)
     :give_up(e, _) if not is_sender_refused => (:bounced(printable("{e}")), none)
     :retry(e) if not is_sender_refused => (:deferred(printable("{e}")), none)
-    :give_up(e, _) | :retry(e) | :busy(e) => (:not_sent, RelayDown { reason: printable("{e}") })
+    :give_up(e, _) | :retry(e) | :busy(e) =>
+      (:not_sent, Trouble { stage, reason: printable("{e}") })
   }
 }

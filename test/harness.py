@@ -19,6 +19,16 @@ class Session(socketserver.StreamRequestHandler):
     """Refuses addresses at gone.test, puts off those at full.test, and accepts the rest."""
 
     def handle(self):
+        places = self.server.places
+        if not places.acquire(blocking=False):
+            self.wfile.write(b"421 4.7.0 too many connections\r\n")
+            return
+        try:
+            self.converse()
+        finally:
+            places.release()
+
+    def converse(self):
         self.wfile.write(b"220 relay\r\n")
         for line in self.rfile:
             reply = b"250 ok"
@@ -42,8 +52,9 @@ class Relay(socketserver.ThreadingTCPServer):
     request_queue_size = 64
 
 
-def start_relay():
+def start_relay(connections=1000):
     relay = Relay(("127.0.0.1", 0), Session)
+    relay.places = threading.Semaphore(connections)
     threading.Thread(target=relay.serve_forever, daemon=True).start()
     os.environ["SMTP"] = f"127.0.0.1:{relay.server_address[1]}"
     os.environ.pop("SMTP_LOGIN", None)

@@ -1,0 +1,88 @@
+// Fits our connections to a relay that takes only so many, and tells it from one that's down.
+import ./agenda { Lane }
+import ./post { Letter }
+
+const most_connections = 8
+
+// A relay may go on counting a connection for a moment after we've closed it.
+const patience = 2s
+
+const shortest_pause = 10ms
+const longest_pause = 1s
+
+// The lanes share the relay's limit, so one may be turned away because of the other.
+pub shared port Traffic = Usage { begin, end, must_give_way, note, may_be_full }
+
+// `sending` has the lanes that have letters in hand.
+pub type Usage {
+  sending: Set<Lane> = Set(),
+  has_limit: Bool = false,
+  last_taken: MonotonicTime? = none,
+}
+
+pub fn Usage.new() -> Usage { Usage {} }
+
+// The lane is sending until this is dropped.
+pub unique type Turn { lane: Lane } cleanup Traffic.end(lane)
+
+fn Usage.begin(edit self, lane: Lane) -> Turn {
+  @sending.add(lane)
+  Turn { lane }
+}
+
+fn Usage.end(edit self, lane: Lane) { @sending.swap_remove(lane) }
+
+// Whether there are queries depends on how people vote, so they mustn't crowd out other letters.
+fn Usage.must_give_way(self, lane: Lane) -> Bool {
+  lane is :queries and @has_limit and @sending.has(:others)
+}
+
+fn Usage.note(edit self, batch: Batch, now: MonotonicTime) {
+  if not batch.turned_away.is_empty() { @has_limit = true }
+  if batch.taken > 0 { @last_taken = now }
+}
+
+// Returns whether our own connections could be why the relay turned a lane away.
+fn Usage.may_be_full(self, lane: Lane, now: MonotonicTime) -> Bool {
+  @sending.any(other => other != lane) or (@last_taken is some(then) and now - then < patience)
+}
+
+// What became of the letters that were tried together. The last two fields are about those that
+// were turned away, which the relay may have answered, or not have been there for.
+pub data Batch {
+  started: MonotonicTime,
+  taken: Size = 0,
+  turned_away: List<Letter> = [],
+  was_answered: Bool = false,
+  excuse: Text = "",
+}
+
+// `connections` is how many a lane may open next.
+pub type Pace { pub readonly connections: Size, shut_out_since: MonotonicTime? = none }
+  // Sending never comes to a halt, or floods the relay.
+  claim 1 <= @connections <= most_connections
+
+pub fn Pace.new() -> Pace { Pace { connections: most_connections } }
+
+// Returns how long to wait before the lane's next batch, or none if the relay is down.
+pub fn Pace.follow(edit self, lane: Lane, batch: Batch, now: MonotonicTime) -> Duration? {
+  claim if batch.taken > 0 { result == 0s }
+  claim if batch.turned_away.is_empty() { @connections >= old @connections }
+
+  Traffic.note(batch, now)
+
+  // The limit may have been a passing one, so a batch that gets through is followed by a larger
+  // one.
+  wanted = if batch.turned_away.is_empty() { @connections + 1 } else { batch.taken }
+  @connections = wanted.clamp(1, most_connections)
+  if batch.taken > 0 {
+    @shut_out_since = none
+    return 0s
+  }
+
+  since = @shut_out_since else batch.started
+  @shut_out_since = since
+  waited = now - since
+  has_hope = (batch.was_answered and waited < patience) or Traffic.may_be_full(lane, now)
+  if has_hope { min(max(waited, shortest_pause), longest_pause) } else { none }
+}
