@@ -12,3 +12,9 @@ pub const changed_votes: List<Text> = [
   `c7e5d315 2474 [{"answered":{"owner":2,"source":{"email":["d677fdcd560c79ad93f5.eml","cy@example.com"]},"arrived":"2027-01-06T15:00:00.000Z","dated":"2027-01-06T15:00:00.000Z","content":{"accepted":[{"ballot":[1,null]}]}}}]`,
   `d155fb02 2697 [{"answered":{"owner":3,"source":{"email":["c4081309a5f560825030.eml","di@example.com"]},"arrived":"2027-01-06T15:00:00.000Z","dated":"2027-01-06T15:00:00.000Z","content":{"accepted":[{"ballot":[1,null]}]}}}]`,
 ]
+
+// Ann emailed a yes on the budget, and a proxy to Cy, on 6 January at 10:00.
+pub const one_email: List<Text> = [
+  `d5dc850e 0 {"plan":{"title":"Elm vote","sender":"vote@example.com","opened":"2027-01-04T14:00:00.500Z","closes":"2040-03-01T22:00:00.000Z","utc_offset":-300,"motions":[{"id":"budget","text":"Adopt the budget.","quorum":{"at_least":{"numerator":1,"denominator":2}},"approval":{"more_than":{"numerator":1,"denominator":2}}},{"id":"roof","text":"Replace the roof.","quorum":{"at_least":{"numerator":1,"denominator":2}},"approval":{"more_than":{"numerator":1,"denominator":2}}}],"reminders":{"total":0,"per_owner":0,"rounds":[]},"roll":{"homes":[{"name":"1 Elm","weight":2,"owners":[0]},{"name":"2 Elm","weight":3,"owners":[1]}],"owners":[{"id":"ann","name":"Ann Lee","addresses":["ann@example.com"]},{"id":"cy","name":"Cy Park","addresses":["cy@example.com"]}]}},"codes":["744cb9a9fb3d5583744e","31ace4ad1831aae866cd"]}`,
+  `41d76aeb 817 [{"answered":{"owner":0,"source":{"email":["6512e1bdfcb477bd6b0f.eml","ann@example.com"]},"arrived":"2027-01-06T15:00:00.000Z","dated":"2027-01-06T15:00:00.000Z","content":{"accepted":[{"ballot":[0,"yes"]},{"proxy":1}]}}}]`,
+]

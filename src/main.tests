@@ -2613,3 +2613,18 @@ test "whatever fails, a relay's limit costs no ballot and repeats no reminder" w
     for owner in 1..4 { expect reminded("o{owner}@x.test") <= 1 }
   })
 }
+
+test "a paper from before the opening is refused, and one that's outranked says so" with scenarios {
+  with_dated_journal(elm_journals.one_email, () => {
+    before = read_file("v/journal")
+    expect refusal(`record v ann "budget: no" --signed 2027-01-04T08:59:59-05:00`)
+      == "--signed is before the vote opened, at 2027-01-04T09:00:00-05:00"
+    expect read_file("v/journal") == before
+
+    lines = `"proxy: none" "roof: no" "budget: no"`
+    expect succeed("record v ann {lines} --signed 2027-01-04T09:00:00-05:00")
+      == "Recorded for Ann Lee.\nA later answer stands on: budget, proxy.\n"
+    expect succeed(`record v ann "budget: no" --signed 2027-01-06T10:00:00-05:00`)
+      == "Recorded for Ann Lee.\n"
+  })
+}
