@@ -2628,3 +2628,74 @@ test "a paper from before the opening is refused, and one that's outranked says 
       == "Recorded for Ann Lee.\n"
   })
 }
+
+table Signing | ago: Duration {
+  just_now    | 0s
+  last_step   | 10s
+  steps_ago   | 25s
+  last_year   | 8760h
+}
+
+// The subjects that one of Ann's answers has lines on.
+type Subjects = List<Bool> where it.size == 3 and it.has(true)
+
+type Entry = email(Subjects) | paper(Subjects, Signing) | cancel | budget_closes
+type Entries = List<Entry> where it.size <= 6
+
+test "each line of a paper stands, or the secretary is told why not" (entries: Entries)
+    with scenarios {
+  with_extension(false, times => {
+    answer("cy", "budget: yes")
+
+    // `log` has the id, the date and the medium of each line that has been taken in.
+    var log = List<(Text, Moment, Bool)>(), address = "ann@x.test", is_budget_closed = false
+    var at = now() + 1m
+    for entry in entries {
+      at += 10s
+      wait(at - now())
+      match entry {
+        :email(subjects) => {
+          reply(address, lines_on(subjects).join("\n"))
+          for line in lines_on(subjects) { log.push((line.cut(':').0, now(), true)) }
+          run_once()
+        }
+        :paper(subjects, signing) => {
+          (lines, signed, before) = (lines_on(subjects), at - signing.ago, read_file("v/journal"))
+          ran = run_command("record v ann {lines.reversed().join(" ")} --signed {signed}")
+          ids = lines.map(line => copy line.cut(':').0)
+          open = ids.filter(id => id != "budget" or not is_budget_closed)
+          if signing is :last_year or open.is_empty() {
+            expect ran.exit_code == 1 and read_file("v/journal") == before
+            continue
+          }
+
+          lost = open.filter(id => log.any(((other, dated, _)) => other == id and dated > signed))
+          var said = "Recorded for Ann Lee.\n"
+          if open != ids { said.add("Not counted, as voting has closed on: budget.\n") }
+          if not lost.is_empty() { said.add("A later answer stands on: {lost.join(", ")}.\n") }
+          expect ran.exit_code == 0 and ran.stdout == said
+          for id in ids { log.push((id, signed, false)) }
+        }
+        :cancel => {
+          address = "ann@h{at.seconds()}.test"
+          _ = succeed("address v ann {address} --cancel")
+          run_once()
+          log.retain(((_, _, is_email)) => not is_email)
+        }
+        :budget_closes => {
+          at = max(at, times.a)
+          is_budget_closed = true
+        }
+      }
+    }
+  })
+}
+
+fn lines_on(subjects: Subjects) -> List<Text> {
+  var lines = List<Text>()
+  for at, line in ["budget:no", "roof:withdraw", "proxy:none"] {
+    if subjects[at] { lines.push(line) }
+  }
+
+  lines
+}
