@@ -54,6 +54,9 @@
 - Each motion, and the proxy, is changed separately. "Latest" goes by the email's Date, or a paper's
   `--signed`. A Date from before the opening or after the arrival is replaced by the arrival. In a
   tie, the one that's taken in later stands.
+- A paper that was recorded with a `--signed` from before the opening keeps that date.
+- `record` names an outranked line even if the later answer says the same, but never one on a closed
+  motion.
 - A reply is also refused if two lines conflict, or for a line such as `bugdet: yes`, `roof: maybe`
   or `roof maybe`. The letter quotes the first line at fault, up to 80 bytes of it.
 - In a reply that otherwise counts, only the receipt shows that `roof - against`, `Motion roof - no`,

@@ -31,6 +31,10 @@ results, with a trace for every home.
 The other commands work while `run` is running. The exit code is 1 for a refusal, 2 for a bad
 option, setting or file access, and 3 if `run --once` couldn't use the relay.
 
+**A paper's `--signed`** is refused if it's in the future, or from before the second in which the vote
+opened. If a later answer outranks some of the paper's lines, `record` ends by naming them, as in
+`A later answer stands on: budget, proxy.` Mail that's still in the inbox isn't looked at for that.
+
 **If a ballot went to the wrong person,** correct the address with `address --cancel`. That cancels
 each of the owner's accepted emails from an address that isn't in the new list, including mail
 that's still in the inbox, and addresses that were removed earlier. Whatever they replaced stands
@@ -172,6 +176,9 @@ query doesn't delay those letters is only tested.
   proxy. A closed motion goes by the answers as they stood when it closed.
 - An answer that arrived before the closing time is kept as it is, unless it's cancelled. But it's
   refused if it's only read after the vote, or every motion that it's about, has closed.
+- Each line of a newly accepted answer, on an open motion or the proxy, either stands or is found to
+  be outranked, and it's found to be only if a later answer stands. That `record` says so, and
+  refuses an early `--signed`, are only tested.
 - No late or refused answer changes a ballot or a proxy, and closing is final.
 - Mail is filed only after the step that records it has succeeded.
 - To close the vote, `run` checks the clock first and reads the inbox after. That it goes by the

@@ -81,6 +81,12 @@ pub fn BallotBox.put_all(edit self, owner: Size, said: [Instruction], dated: Mom
   }
 }
 
+pub fn BallotBox.has_later_word(self, owner: Size, subject: Subject, dated: Moment) -> Bool {
+  claim result == (@word(owner, subject) is some(word) and word.dated > dated)
+
+  @dates.get((owner, subject)) is some(latest) and latest > dated
+}
+
 // Mail can be delayed, so an instruction goes by the date that it was written. Of two with the same
 // date, the one that's put in later stands.
 pub fn BallotBox.put(edit self, owner: Size, instruction: Instruction, dated: Moment) {
@@ -122,7 +128,7 @@ pub fn BallotBox.put(edit self, owner: Size, instruction: Instruction, dated: Mo
     }
   }
 
-  if @dates.get((owner, instruction.subject())) is some(latest) and latest > dated { return }
+  if @has_later_word(owner, instruction.subject(), dated) { return }
   @dates[(owner, instruction.subject())] = dated
   match instruction {
     :ballot(motion, choice) => @ballots[motion][owner] = choice

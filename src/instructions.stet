@@ -14,6 +14,10 @@ pub Instruction is Json
 // What an instruction is about. A later one on the same subject replaces it.
 pub type Subject = motion(Size) | proxy
 
+pub fn Subject.id(self, plan: Plan) -> Text {
+  if self is :motion(motion) { plan.motions[motion].id } else { "proxy" }
+}
+
 pub fn Instruction.subject(self) -> Subject {
   match self {
     :ballot(motion, _) => :motion(motion)

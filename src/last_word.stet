@@ -74,6 +74,17 @@ pub proof fn silence_stands(vote: Vote, counted: Size, owner: Size, subject: Sub
   last_word_was_said(answers_for(vote, counted), owner, subject)
 }
 
+// Once an answer has been accepted, what it says on an open motion or the proxy either stands, or
+// is given as outranked, which `record` tells the secretary.
+pub proof fn no_line_is_lost_unseen(vote: Vote, subject: Subject) {
+  require if subject is :motion(motion) { vote.open_motions().has(motion) }
+  claim if vote.answers.last() is some(answer)
+      and said_in(answer, answer.owner, subject) is some(instruction) {
+    vote.box.word(answer.owner, subject) == Word { instruction, dated: answer.dated }
+      or vote.outranked(answer).has(subject)
+  }
+}
+
 // Whatever happens, a motion that has closed stays closed, and keeps its count.
 pub fn closed_count_is_final(edit vote: Vote, event: Event, motion: Size) {
   claim if (old vote).closed_motions.has(motion) {

@@ -101,12 +101,24 @@ fn record(folder: Path, name: Str, lines: [Text], signed: Moment?) -> Text {
 
     dated = signed else now
     if dated > now { fail Invalid { message: "--signed is in the future" } }
+
+    // The secretary only knows the opening to the second.
+    opened = state.plan.opened
+    if signed is not none and dated.seconds() < opened.seconds() {
+      fail Invalid {
+        message: "--signed is before the vote opened, at {state.plan.show_time(opened)}",
+      }
+    }
+
     [:answered(Answer { owner, source: :paper, arrived: now, dated, content: :accepted(said) })]
   })
 
   plan = saved.vote.plan
+  index = saved.vote.answers.size - 1
+  outranked = saved.vote.outranked(saved.vote.answers[index]).map(subject => subject.id(plan))
   "Recorded for {plan.roll.owners[owner].name}.\n"
-    + letters.not_counted(plan, saved.vote.passed_over(saved.vote.answers.size - 1))
+    + letters.not_counted(plan, saved.vote.passed_over(index))
+    + if outranked.is_empty() { "" } else { "A later answer stands on: {outranked.join(", ")}.\n" }
 }
 
 fn readdress(folder: Path, name: Str, emails: [Text], cancels: Bool) -> Text {

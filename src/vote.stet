@@ -217,6 +217,25 @@ pub fn Vote.passed_over(self, index: Size) -> List<Size> {
     .sorted()
 }
 
+// Returns the open motions, and then the proxy, on which a later answer stands over this one.
+pub fn Vote.outranked(self, answer: Answer) -> List<Subject> {
+  claim every subject: Subject {
+    result.has(subject)
+      == (answer.content is :accepted(said)
+        and said.any(line => line.subject() == subject)
+        and (if subject is :motion(motion) { @open_motions().has(motion) })
+        and last_word(@answers, answer.owner, subject) is some(word)
+        and word.dated > answer.dated)
+  }
+
+  :accepted(said) = answer.content else return []
+  subjects = @open_motions().map(motion => Subject.motion(motion)) + [:proxy]
+  subjects.filter(subject => {
+    said.any(line => line.subject() == subject)
+      and @box.has_later_word(answer.owner, subject, answer.dated)
+  })
+}
+
 // What a cancelled reply said, and the closed motions that it still counts on.
 pub data Remnant { said: List<Instruction>, motions: List<Size> }
 
