@@ -2699,3 +2699,41 @@ fn lines_on(subjects: Subjects) -> List<Text> {
 
   lines
 }
+
+test "a trace keeps an owner's earlier ballots after their address changes" with scenarios {
+  with_dated_journal(elm_journals.readdressed, () => {
+    expect succeed("results v") == """
+      Elm vote: results so far, total weight 10
+      Still to come: roof, closing at 2040-03-15T17:00:00-04:00.
+
+      Motion  Outcome  Taking part  Needed  Yes  No  Abstain  Disputed  Absent
+      budget  PASSED             3       3    3   0        0         0       7
+
+      budget - Adopt the budget.
+        Voting on it closed at 2027-01-06T17:00:00-05:00.
+        To pass it needed 2 yes, of the 3 cast yes or no.
+
+      1 Elm (weight 2)
+        budget: ABSENT
+          Ann Lee (ann): no vote
+        Ann Lee (ann): ballot bounced from ann@typo.example.com, then ballot sent to ann@example.com, 0 reminders
+
+      2 Elm (weight 3)
+        budget: YES
+          Cy Park (cy): yes, by own ballot
+        Cy Park (cy): ballot sent to cy@example.com, 0 reminders
+          budget: yes [dated 2027-01-05T11:00:00-05:00, arrived 2027-01-05T11:00:00-05:00, filed/fcd7eedd44017324be4e.eml]
+
+      3 Elm (weight 4)
+        budget: ABSENT
+          Di Ross (di): no vote
+        Di Ross (di): ballot bounced from di@gone.example.com, then ballot sent to di@example.com (after budget closed), 0 reminders
+
+      4 Elm (weight 1)
+        budget: ABSENT
+          Ed Wu (ed): no vote
+        Ed Wu (ed): no ballot emailed, 0 reminders
+
+      """
+  })
+}
