@@ -1,5 +1,6 @@
 import ./count { Choice }
 import ./instructions { Instruction }
+import ./post { Attempt, Outcome }
 import ./samples { ann, bo, cy, di, ed, enter, extend, extension_to, flo, hour, sample_vote }
 
 fn vote_with(answers: [(Size, Str)]) -> Vote {
@@ -300,4 +301,96 @@ test "the results so far are the same, whichever way anyone voted on an open mot
   })
 
   expect printed[0] == printed[1] and printed[0].contains("\nStill to come: roof, ")
+}
+
+table Fate | words: Str {
+  accepted | "sent to"
+  unknown  | "may have been sent to"
+  not_sent | "couldn't be sent to"
+  deferred | "couldn't be sent to"
+  bounced  | "bounced from"
+}
+
+fn Fate.outcome(self) -> Outcome {
+  match self {
+    :accepted => :accepted
+    :unknown => :unknown
+    :not_sent => :not_sent
+    :deferred => :deferred("later")
+    :bounced => :bounced("no")
+  }
+}
+
+// The things that can happen to the letters of Ann and Bo, and to the vote.
+type Pair = Size where it < 2
+
+type Mishap =
+  | ballot(Pair, Fate)
+  | notice(Pair)
+  | first_ballot_bounces(Pair)
+  | address(Pair, is_paper: Bool)
+  | motion_closes
+
+type Mishaps = List<Mishap> where it.size <= 12
+
+// The latest try of one of an owner's ballots.
+data Try { owner: Size, issue: Int, id: Text, fate: Fate, rest: Text }
+
+test "a trace tells of every ballot that was tried, whatever has happened since" (
+  mishaps: Mishaps,
+) {
+  var plan = samples.sample_plan()
+  plan.motions.push(plan.motions[1])
+  plan.motions[2].id = "pool"
+  var state = Vote.new(vote.Opening { plan, codes: List.filled_by(6, owner => "c{owner}") })
+  var tries = List<Try>(), issues = [0, 0], at = hour(1), closed_ids = ""
+  for number, mishap in mishaps {
+    id = "{number}"
+    match mishap {
+      :ballot(owner, fate) => {
+        // The sixth deferral would be a bounce.
+        letter = state.post.ballot(owner)
+        if fate is :deferred and (state.post.deliveries.get(letter)?.setbacks else 0) >= 4 {
+          continue
+        }
+
+        address = copy (state.post.mailboxes[owner].address() else continue)
+        state.apply(:attempted(Attempt { id, letter, address, at }))
+        state.apply(:delivery(id, fate.outcome(), at + 200h))
+        tries.retain(each => (each.owner, each.issue) != (owner, issues[owner]))
+        rest = if closed_ids == "" { address } else { "{address} (after {closed_ids} closed)" }
+        tries.push(Try { owner, issue: issues[owner], id, fate, rest })
+      }
+      :notice(owner) => {
+        letter = post.Letter { owner, topic: :notice(0) }
+        state.apply(:attempted(Attempt { id, letter, address: "other@x.test", at }))
+      }
+      :first_ballot_bounces(owner) => if edit tries.first_where(each => each.owner == owner)
+          is some(first) {
+        state.apply(:delivery(first.id, :bounced("no"), at))
+        first.fate = :bounced
+      }
+      :address(owner, is_paper) => {
+        addresses: List<Text> = if is_paper { [] } else { ["a{id}@x.test", "b{id}@x.test"] }
+        state.apply(:readdressed(owner, addresses, "d{id}"))
+        issues[owner] += 1
+      }
+      :motion_closes => if state.extensions < 2 {
+        // The roof closes first, though the budget comes first in the plan.
+        motion = if state.extensions == 0 { "roof" } else { "budget" }
+        for owner in [di, ed, flo] { enter(edit state, owner, "{motion} yes", at) }
+        at = state.closing.at
+        extend(edit state, extension_to(400 + 100 * state.extensions))
+        closed_ids = if closed_ids == "" { "roof" } else { "budget, roof" }
+      }
+    }
+  }
+
+  for owner in [ann, bo] {
+    told =
+      tries.filter(each => each.owner == owner).map(each => "ballot {each.fate.words} {each.rest}")
+    reached = if told.is_empty() { "no ballot emailed" } else { told.join(", then ") }
+    line = "\n  {name_of(state, owner)}: {reached}, 0 reminders\n"
+    expect with_traces(state).contains(line) and with_traces(closed(state)).contains(line)
+  }
 }
