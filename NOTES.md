@@ -35,6 +35,7 @@
 16. Asking for results never sends a letter, or closes a motion before its time.
 17. Nothing in a quotation, as README.md defines one, changes my vote.
 18. A relay's limit on connections never loses a letter or repeats a reminder.
+19. Correcting my address never erases an earlier ballot from my trace.
 
 ## Other rules
 

@@ -56,6 +56,10 @@ told, and another `extend` replaces it. Once it has begun, you can extend again.
 - Its reminders are added to the vote's limits, and only its own rounds are used.
 - Once you've asked, versions of the program from before `extend` can't read the journal.
 
+**A trace** lists each of an owner's ballots that was tried: their first, and one for each `address`.
+Each is worded by its latest try, and names any motions that had closed by then, as in `ballot bounced
+from di@old.example, then ballot sent to di@new.example (after budget closed)`.
+
 **The roll** ([example](example/roll.csv)) has a row for each owner of each home. An owner may have
 several addresses, in the order to try them, or none.
 
@@ -217,6 +221,10 @@ nothing. That `address` cancels just when it's asked to is only tested.
 tries and bounces no longer hold back a ballot, notice, receipt or query. That a bounce which comes
 later from an old address does no harm is only tested. The limit of three letters about refusals
 doesn't start afresh.
+
+**Correcting an address erases no ballot (19).** The list that a trace is written from has the latest
+try of each of the owner's ballots, and replacing anyone's addresses takes nothing from it. Its order
+and wording are only tested.
 
 ## What's only tested
 

@@ -104,6 +104,13 @@ pub fn Post.readdress(edit self, owner: Size, take addresses: List<Text>, take c
     }
   }
 
+  // No ballot drops out of anyone's trace.
+  claim every other in 0..@mailboxes.size {
+    if (old self).ballots_tried(other) returns before and @ballots_tried(other) returns after {
+      every delivery in before { after.has(delivery) }
+    }
+  }
+
   was = @mailboxes[owner]
   @owner_by_code[code] = owner
   @mailboxes[owner] = Mailbox {
@@ -134,6 +141,18 @@ pub fn Post.keep_up_with(edit self, owner: Size, ahead: Mailbox) {
 
 pub fn Post.ballot(self, owner: Size) -> Letter {
   Letter { owner, topic: :ballot(@mailboxes[owner].issue) }
+}
+
+// Returns the latest try of each of an owner's ballots that has had one, oldest ballot first.
+pub fn Post.ballots_tried(self, owner: Size) -> List<Delivery> {
+  claim every issue in 0..=@mailboxes[owner].issue {
+    if @deliveries.get(Letter { owner, topic: :ballot(issue) }) is some(delivery) {
+      result.has(delivery)
+    }
+  }
+
+  issues = List<Size>.filled_by(@mailboxes[owner].issue + 1, issue => issue)
+  issues.filter_map(issue => @deliveries.get(Letter { owner, topic: :ballot(issue) }))
 }
 
 // Returns the letter that an attempt was for.

@@ -2,6 +2,7 @@
 import unicode
 import ./count { Count, Standing }
 import ./instructions { Instruction }
+import ./post { Delivery }
 import ./reminders
 import ./report { name_of }
 import ./roll { Owner }
@@ -142,7 +143,7 @@ fn show_chain(owners: [Owner], holders: [Size?], owner: Size, end: Size?) -> Tex
 fn histories_by_owner(vote: Vote) -> List<Text> {
   times = reminders.times_reminded(vote.plan, vote.reminders, vote.post)
   var histories = List.filled_by(times.size, owner => {
-    "  {name_of(vote, owner)}: {show_delivery(vote, owner)}, {times[owner].with_noun("reminder", "reminders")}\n"
+    "  {name_of(vote, owner)}: {show_ballots(vote, owner)}, {times[owner].with_noun("reminder", "reminders")}\n"
   })
 
   for index, answer in vote.answers {
@@ -152,8 +153,22 @@ fn histories_by_owner(vote: Vote) -> List<Text> {
   histories
 }
 
-fn show_delivery(vote: Vote, owner: Size) -> Text {
-  delivery = vote.post.deliveries.get(vote.post.ballot(owner)) else return "no ballot emailed"
+fn show_ballots(vote: Vote, owner: Size) -> Text {
+  tried = vote.post.ballots_tried(owner)
+  if tried.is_empty() { return "no ballot emailed" }
+  tried.map(each => show_delivery(each) + show_missed(vote, each.attempt.at)).join(", then ")
+}
+
+// Names the motions that had closed by the time that a ballot was tried.
+fn show_missed(vote: Vote, tried: Moment) -> Text {
+  missed = vote.plan.all_motions().filter(motion => {
+    vote.closed_motions.get(motion) is some(snapshot) and snapshot.closing.at <= tried
+  })
+
+  if missed.is_empty() { "" } else { " (after {vote.plan.show_ids(missed)} closed)" }
+}
+
+fn show_delivery(delivery: Delivery) -> Text {
   address = delivery.attempt.address
   match delivery.outcome {
     :accepted => "ballot sent to {address}"
