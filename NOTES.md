@@ -6,6 +6,10 @@
    ten minutes. Just before closing that could cost it, against rule 4. With a limit of one it can't
    be helped. With more, sending queries one at a time would mend it, but a limit only shows once
    it's been hit, so that would slow every relay, which you ruled out.
+2. **Should a line such as `roof: no [vote-…]` refuse the reply?** It has a code, so by your rule it
+   begins a quotation, and it's skipped while the answers above it count. It used to refuse the
+   reply, under rule 8. Refusing it again would also refuse a quoted subject such as `Proxy vote:
+   ballot for Ann [vote-…]`.
 
 ## Rules that must always hold
 1. My home's weight counts at most once on each motion, however many of us own it.

@@ -109,9 +109,9 @@ still counts, so owners should check their receipt.
 Mail that's marked `format=flowed` is read in the lines that RFC 3676 gives, so a line that ends with
 a space goes on in the next. If that joins two answers, the reply is refused.
 
-**A quotation** is a line that starts with `>`, or a block quote in HTML. An unmarked one runs to the
-end of the email, in HTML too. It begins at our letter's first line, at a forwarded header such as
-`--- Original Message ---`, or at an unmarked line that either:
+**A quotation** is a line that starts with `>`, or a block quote in HTML that isn't just an indent.
+An unmarked one runs to the end of the email, in HTML too. It begins at our letter's first line, at
+a forwarded header such as `--- Original Message ---`, or at an unmarked line that either:
 - has an email address in angle brackets and ends in a colon, unless what comes next is marked as
   quoted, as by `>`, `|` or a block quote; or
 - has a `[vote-…]` code, as a quoted subject does in any language.
@@ -228,15 +228,15 @@ and wording are only tested.
 
 ## What's only tested
 
-Besides the above: rules 9, 11, 14, 17 and 18; reading the roll, the plan, an extension and bounces; retries,
-queries, notices and receipts; the wording of letters and results; and the journal. Plain models
-check the printed results of generated votes, with up to two extensions. Generated pairs of votes
-check that the results so far don't depend on any choice on an open motion. Generated replies check
-that a line which looks like an answer is never passed over, that other prose costs no vote, and
-that neither a quotation nor the wrapping of flowed mail changes one.
-Simulated crashes, power cuts and network faults check that no reply is lost and no reminder is
-repeated. Generated relays check that a limit on connections holds no letter back for a later run.
-The scripts in test/ use real SMTP on the loopback address, three of them with 4,000 homes.
-TLS and logins haven't been tried.
+Besides the above: rules 9, 11, 14, 17 and 18; reading the roll, the plan, an extension and bounces;
+retries, queries, notices and receipts; the wording of letters and results; and the journal. Plain
+models check the printed results of generated votes, with up to two extensions. Generated pairs of
+votes check that the results so far don't depend on any choice on an open motion. Generated replies
+check that a line which looks like an answer is never passed over, that other prose costs no vote,
+and that neither a quotation nor the wrapping of flowed mail changes one. Simulated crashes, power
+cuts and network faults check that no reply is lost and no reminder is repeated. Generated relays
+check that a limit on connections holds no letter back for a later run. The scripts in test/ use
+real SMTP on the loopback address, three of them with 4,000 homes. STARTTLS and logins have only
+been tried by hand, and port 465 not at all.
 
 The journal's checksums are checked at run time, whenever it's read.

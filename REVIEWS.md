@@ -1,5 +1,7 @@
 # Reviews
 
+Bugs 1, 2, 6 and 8 have since been fixed, as has the gap about a mistyped `--signed`. The rest are open.
+
 ## 2027-01-09, of 59c8f20
 
 I ran the built program with a relay on the loopback address. The emails were written by hand, and

@@ -47,8 +47,8 @@ fn Usage.may_be_full(self, lane: Lane, now: MonotonicTime) -> Bool {
   @sending.any(other => other != lane) or (@last_taken is some(then) and now - then < patience)
 }
 
-// What became of the letters that were tried together. The last two fields are about those that
-// were turned away, which the relay may have answered, or not have been there for.
+// What became of the letters that were tried together. `was_answered` tells a relay that turned
+// some away from one that couldn't be reached, and `excuse` says what went wrong.
 pub data Batch {
   started: MonotonicTime,
   taken: Size = 0,
@@ -71,8 +71,7 @@ pub fn Pace.follow(edit self, lane: Lane, batch: Batch, now: MonotonicTime) -> D
 
   Traffic.note(batch, now)
 
-  // The limit may have been a passing one, so a batch that gets through is followed by a larger
-  // one.
+  // The limit may not last, so a batch that all gets through is followed by a larger one.
   wanted = if batch.turned_away.is_empty() { @connections + 1 } else { batch.taken }
   @connections = wanted.clamp(1, most_connections)
   if batch.taken > 0 {
