@@ -141,8 +141,9 @@
   skip the addresses that other letters have bounced from.
 - Receipts go out first, then ballots, notices, reminders and queries. Queries have connections of
   their own, so a letter that falls due later doesn't wait for them. Up to eight of each kind are
-  open at once. They do share any limit that the relay sets on connections or on letters. So once it
-  has turned a connection away, no query starts while other letters are being sent.
+  open at once. They do share any limit that the relay sets on connections or on letters. So no query
+  starts while other letters are being sent, unless those have taken two seconds and the relay has
+  never turned a connection away.
 - A connection is turned away if it's refused or dropped before the login, or before MAIL FROM if
   there's none. That counts against no address or limit, and its letter goes next. The relay is down
   once it has turned them all away for two seconds with none of ours open, or at once if it can't be

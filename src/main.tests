@@ -2737,3 +2737,29 @@ test "a trace keeps an owner's earlier ballots after their address changes" with
       """
   })
 }
+
+test "a letter that's due already doesn't wait for a slow query to free a connection"
+    with scenarios {
+  with_street(2, 2, 0, () => {
+    run_once()
+    FrontRelay.change(Habits { limit: 1, excuse: each(front_relay.Excuse.all), query_hold: 30s })
+    set_peer("smtp", each(scenarios.PeerResponse.ok, scenarios.PeerResponse.slow(3s)))
+    for words in ["o0 roof:yes", "o1 roof:no"] { _ = succeed("record v {words}") }
+    _ = start_command("run v")
+    wait(10s)
+    expect_one_each("receipt", 2)
+  })
+}
+
+test "with no limit, a letter that stalls doesn't hold up the queries" with scenarios {
+  with_street(2, 2, 0, () => {
+    run_once()
+    for words in ["o0 roof:yes", "o1 roof:no"] { _ = succeed("record v {words}") }
+    set_peer("smtp", :stall)
+    _ = start_command("run v")
+    wait(1s)
+    set_peer("smtp", :ok)
+    wait(5s)
+    expect_one_each("question", 2)
+  })
+}

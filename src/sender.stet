@@ -46,7 +46,7 @@ pub fn send_due(edit saved: Journal, relay: mail.Relay, lane: Lane) {
     due = find_due(edit saved, lane, now)
     if due.is_empty() { return }
 
-    _turn = Traffic.begin(lane)
+    _turn = Traffic.begin(lane, Clock.monotonic())
     survey = letters.Survey {
       counts: saved.vote.counts(),
       prospects: reminders.prospects(saved.vote),
@@ -55,7 +55,7 @@ pub fn send_due(edit saved: Journal, relay: mail.Relay, lane: Lane) {
     basis = basis_of(saved.vote, now)
     var waiting = Deque.of(due)
     while not waiting.is_empty() {
-      if Traffic.must_give_way(lane) { return }
+      if Traffic.must_give_way(lane, Clock.monotonic()) { return }
       var next = List<Letter>()
       while next.size < pace.connections and waiting.pop_front() is some(letter) {
         next.push(letter)
@@ -119,7 +119,13 @@ fn send_batch(
 ) -> Batch {
   var batch = Batch { started: Clock.monotonic() }
   mails = attempts.map(attempt => letters.compose(saved.vote, survey, attempt))
-  replies = tasks.map(mails, message => send_one(relay, message))
+  replies = tasks.map(mails, message => {
+    reply = send_one(relay, message)
+
+    // The other lane has to know at once, since the rest of the batch may stall.
+    if reply.1 is some(trouble) and trouble.is_turned_away() { Traffic.note_limit() }
+    reply
+  })
 
   var events = List<Event>()
   for index, (outcome, _) in replies {

@@ -4,18 +4,18 @@ import ./post { Letter }
 
 const most_connections = 8
 
-// A relay may go on counting a connection for a moment after we've closed it.
+// A relay gets this long to greet a connection, or to notice that one has closed.
 const patience = 2s
 
 const shortest_pause = 10ms
 const longest_pause = 1s
 
 // The lanes share the relay's limit, so one may be turned away because of the other.
-pub shared port Traffic = Usage { begin, end, must_give_way, note, may_be_full }
+pub shared port Traffic = Usage { begin, end, must_give_way, note_limit, note_taken, may_be_full }
 
-// `sending` has the lanes that have letters in hand.
+// `sending` has the lanes that have letters in hand, and since when.
 pub type Usage {
-  sending: Set<Lane> = Set(),
+  sending: Map<Lane, MonotonicTime> = Map(),
   has_limit: Bool = false,
   last_taken: MonotonicTime? = none,
 }
@@ -25,26 +25,28 @@ pub fn Usage.new() -> Usage { Usage {} }
 // The lane is sending until this is dropped.
 pub unique type Turn { lane: Lane } cleanup Traffic.end(lane)
 
-fn Usage.begin(edit self, lane: Lane) -> Turn {
-  @sending.add(lane)
+fn Usage.begin(edit self, lane: Lane, now: MonotonicTime) -> Turn {
+  @sending[lane] = now
   Turn { lane }
 }
 
 fn Usage.end(edit self, lane: Lane) { @sending.swap_remove(lane) }
 
-// Whether there are queries depends on how people vote, so they mustn't crowd out other letters.
-fn Usage.must_give_way(self, lane: Lane) -> Bool {
-  lane is :queries and @has_limit and @sending.has(:others)
+// Whether there are queries depends on how people vote, so they mustn't crowd out other letters. If
+// those have only just set out, the relay may not have shown its limit yet.
+fn Usage.must_give_way(self, lane: Lane, now: MonotonicTime) -> Bool {
+  lane is :queries
+    and @sending.get(:others) is some(since)
+    and (@has_limit or now - since < patience)
 }
 
-fn Usage.note(edit self, batch: Batch, now: MonotonicTime) {
-  if not batch.turned_away.is_empty() { @has_limit = true }
-  if batch.taken > 0 { @last_taken = now }
-}
+fn Usage.note_limit(edit self) { @has_limit = true }
+
+fn Usage.note_taken(edit self, now: MonotonicTime) { @last_taken = now }
 
 // Returns whether our own connections could be why the relay turned a lane away.
 fn Usage.may_be_full(self, lane: Lane, now: MonotonicTime) -> Bool {
-  @sending.any(other => other != lane) or (@last_taken is some(then) and now - then < patience)
+  @sending.any((other, _) => other != lane) or (@last_taken is some(then) and now - then < patience)
 }
 
 // What became of the letters that were tried together. `was_answered` tells a relay that turned
@@ -69,12 +71,11 @@ pub fn Pace.follow(edit self, lane: Lane, batch: Batch, now: MonotonicTime) -> D
   claim if batch.taken > 0 { result == 0s }
   claim if batch.turned_away.is_empty() { @connections >= old @connections }
 
-  Traffic.note(batch, now)
-
   // The limit may not last, so a batch that all gets through is followed by a larger one.
   wanted = if batch.turned_away.is_empty() { @connections + 1 } else { batch.taken }
   @connections = wanted.clamp(1, most_connections)
   if batch.taken > 0 {
+    Traffic.note_taken(now)
     @shut_out_since = none
     return 0s
   }
