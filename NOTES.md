@@ -1,41 +1,35 @@
 # Notes
 
-## Open questions for the owner
-1. **Should queries be slowed down to keep a connection free?** If the relay limits connections, and
-   stalls on queries that have them all, a reminder waits for those to end, for up to about
-   ten minutes. Just before closing that could cost it, against rule 4. With a limit of one it can't
-   be helped. With more, sending queries one at a time would mend it, but a limit only shows once
-   it's been hit, so that would slow every relay, which you ruled out.
-2. **Should a line such as `roof: no [vote-…]` refuse the reply?** It has a code, so by your rule it
-   begins a quotation, and it's skipped while the answers above it count. It used to refuse the
-   reply, under rule 8. Refusing it again would also refuse a quoted subject such as `Proxy vote:
-   ballot for Ann [vote-…]`.
+A "limit" is one of the [known limits](README.md#known-limits), where the program falls short of a rule.
 
 ## Rules that must always hold
 1. My home's weight counts at most once on each motion, however many of us own it.
 2. My own ballot overrides my proxy, whichever came first.
 3. A circle of proxies casts no vote.
-4. Whether I'm reminded never depends on which way anyone votes, even if the relay stalls.
+4. Whether I'm reminded never depends on which way anyone votes, even if the relay stalls
+   (but see limit 11).
 5. Reminders stay within their limits, and go only where an answer would help a motion that's short.
 6. On each motion, my latest answer that arrived before it closed is the one that counts, even if
    the program crashed, unless the secretary cancels it. Nothing changes the count after closing.
+   (But see limits 1 to 4, and 13.)
 7. Only I can answer for me, apart from the secretary entering my paper ballot, and any owner who
    shares my address.
 8. If a line of my reply looks like an answer, either it's counted, or none of my reply is and I'm
    told, within the limits on letters about refusals, below. Only a well-formed line on a closed
-   motion is passed over while the rest counts, and I'm told of that too.
+   motion is passed over while the rest counts, and I'm told of that too (but see limits 1, 2, 5
+   and 6).
 9. Other prose, and the letter that I quote, never cost me my vote, apart from a line that reads as a
-   botched answer, such as `Roof leaks` or `Attending: yes`.
+   botched answer, such as `Roof leaks` or `Attending: yes` (but see limit 4).
 10. A cancelled reply counts for nothing on the motions that were still open, and cancelling touches
     no other answer.
-11. The relay's refusal of our sender never uses up my addresses or my reminders.
+11. The relay's refusal of our sender never uses up my addresses or my reminders (but see limit 9).
 12. Once a motion has closed, nothing changes its count or reopens it.
 13. Which motions stay open, and who is notified or reminded, never depend on which way anyone votes.
 14. While a motion is open, neither the status nor the results show which way anyone voted on it.
     The results so far list each of my answers, but seal my choice on a motion that's still to come,
     and any refused line that might give it away. The final results show them all.
 15. Once `results` has shown a motion's outcome and figures, all later results show the same,
-    including the final ones.
+    including the final ones (but see limit 12).
 16. Asking for results never sends a letter, or closes a motion before its time.
 17. Nothing in a quotation, as README.md defines one, changes my vote.
 18. A relay's limit on connections never loses a letter or repeats a reminder.
@@ -53,7 +47,6 @@
 - A motion with no yes at all fails. A home may have a weight of 0, and is then never chased.
 
 **Answers**
-- Two owners may share an email address. Each then sees the other's code, and could answer for them.
 - An owner's answer applies to all of their homes. A proxy covers every motion on which they have no
   ballot, and its holder has to be another owner. An address names whoever has it now.
 - Each motion, and the proxy, is changed separately. "Latest" goes by the email's Date, or a paper's
@@ -64,8 +57,6 @@
   motion.
 - A reply is also refused if two lines conflict, or for a line such as `bugdet: yes`, `roof: maybe`
   or `roof maybe`. The letter quotes the first line at fault, up to 80 bytes of it.
-- In a reply that otherwise counts, only the receipt shows that `roof - against`, `Motion roof - no`,
-  or an answer below an unmarked quotation was skipped.
 - In judging what looks like an answer, a word is a run of letters and digits, so `roof-no` and
   `no-brainer` both have the word no. A list number is like `2`, `12`, `101.`, `b)`, `1a.`, `iv.` or
   `[x]`, but not the year in "2027 budget". If a motion's id is `2`, then "2. No" begins with it.
@@ -79,9 +70,9 @@
   a From line that's followed by two of Sent, Date, To, Cc and Subject. Any other From line is
   prose.
 - In flowed mail, our letter's first line is never joined to another, or rule 9 wouldn't hold.
-- Mail that has only HTML is read in lines as it's shown. A table's row is one line, with a space
-  between its cells. An indented block is the owner's, and any other block quote is quoted. Text
-  that's struck out by a tag is skipped, but text that's struck out or hidden by a style is read.
+- Mail that has only HTML is read in lines as it's shown (but see limit 1). A table's row is one
+  line, with a space between its cells. Text that's struck out by a tag is skipped, but text that's
+  struck out or hidden by a style is read.
 - A reply needs both the code in its subject and a From address that's on the roll for that owner.
   Mail with no known code is set aside for the secretary.
 - A reply that would have been accepted, but is marked as automatic, is set aside too. It doesn't
@@ -91,7 +82,7 @@
 - A message that's delivered twice counts once, if it has a Message-ID.
 - The vote is closed three seconds after its last closing time, or at the next `run`. Late mail
   that's waiting then is refused with a letter. After that the inbox isn't read.
-- Nobody is told of a link in the inbox.
+- A link in the inbox is ignored.
 
 **Extensions**
 - The new time has to be after the current closing time, and each round strictly between the two.
@@ -115,7 +106,7 @@
   every address has kept bouncing.
 - A corrected address gets the notice again, with its new ballot, so its owner can have two.
 - A reply that's cancelled after a motion closed still counts on that motion. Its trace and its
-  letter say so, and the status lists it like any other cancelled reply.
+  letter say so (but see limit 14), and the status lists it like any other cancelled reply.
 - `Replies cancelled` counts a reply that's only about closed motions, though no count changes.
 - A query leaves out the closed motions, and is dropped if it has no other. A motion's closing isn't
   a change in what a home's owners disagree on.
@@ -136,9 +127,10 @@
 - A bounce is a standard report of failure, or other mail from a mailer-daemon or a postmaster who
   isn't an owner, unless its subject speaks of a delay or a warning.
 - A bounce moves to the owner's next address at once. When all have bounced, they're all tried again
-  after 1, 12 and 72 hours, and then it's left to the secretary. A reply makes its address the one
-  to use. A query's bounce moves only queries on, or it could change who is reminded. Queries do
-  skip the addresses that other letters have bounced from.
+  after 1, 12 and 72 hours, and then it's left to the secretary (but see limit 7). A reply makes its
+  address the one to use (but see limit 6).
+- A query's bounce moves only queries on, or it could change who is reminded. Queries do skip the
+  addresses that other letters have bounced from.
 - Receipts go out first, then ballots, notices, reminders and queries. Queries have connections of
   their own, so a letter that falls due later doesn't wait for them. Up to eight of each kind are
   open at once. They do share any limit that the relay sets on connections or on letters. So no query
@@ -154,7 +146,7 @@
   three more about replies that were refused for their address or an old code, or were cancelled.
   An accepted answer renews both. It's letters that are counted, each by the latest reply in it, and
   not those that bounced or were never sent. So three refusals that share a letter use up one. The
-  status still lists the owner.
+  status still lists the owner. (But see limit 5.)
 - A receipt or refusal also gives the time and reason of earlier refusals that no letter has given,
   or of the latest three. That includes those that came after the letters had run out, and replies
   that were cancelled after their receipt went to the old address.
@@ -172,7 +164,8 @@
   the latest. A reminder that bounced or was never sent isn't counted.
 - They go to the owners of absent homes, and to whoever is at the silent end of those owners'
   proxies. Those who could add the most of the missing weight come first, then those reminded least,
-  then the roll's order. An owner is skipped if the round already chases all that they could help with.
+  then the roll's order. An owner is skipped if the round already chases all that they could help with
+  (but see limit 8).
 - Nobody is reminded in a round unless their ballot went out before its time.
 
 **The journal**
@@ -180,5 +173,4 @@
   warning at the next write. Any earlier damage stops every command, unless it also wipes out the
   start of every later record, when it looks like one long unfinished write.
 - A journal that has lost its end, or is restored from an older copy between runs, doesn't stop the
-  vote. The ballots in the lost part stop counting, `status` doesn't say so, and their mail isn't
-  read again from filed/.
+  vote (see limit 12).

@@ -71,22 +71,19 @@ plain weight. `reminders` limits them in all and for each owner, and lists when 
 needs a login, set `SMTP_LOGIN=user:password@HOST`. If you move the program, keep the TLS helper
 that's built beside it.
 
-If the relay limits connections, fewer are used, and every letter that's due still goes in that run.
+If the relay limits connections, fewer are used, and every letter that's due still goes in that run
+(but see limit 11).
 
 A relay that turns every connection away is taken to be down. So is one that refuses or defers at
 MAIL FROM, as for a spent quota. That counts against no address or limit, the letters stay due, and
-`run --once` exits with 3. **A later refusal may be anyone's fault, so it counts against the owner's
-address,** as a bounce or a deferral. If your relay reports its quota that late, owners can be
-listed as unreachable, and after about four days you'd have to enter their addresses again.
+`run --once` exits with 3. A later refusal may be anyone's fault, so it counts against the owner's
+address, as a bounce or a deferral (but see [limits](#known-limits) 9 and 10).
 
 **Incoming mail** for the plan's `from` address has to be delivered to the Maildir FOLDER/inbox, by
 your mail server or a fetcher running as the same user. A reply arrives when its file is written
 there, so keep delivery going up to the deadline. Mail that has been read moves to FOLDER/filed.
-Links in the inbox are ignored.
 
-**Take care of FOLDER/journal,** which is the whole record of the vote. **If it's cut short, or
-restored from an older copy, the later ballots are silently lost.** No command warns of it, and their
-mail isn't read again.
+**Take care of FOLDER/journal,** which is the whole record of the vote (see limit 12).
 
 **An owner** replies to any letter, from an address on the roll, and gets a receipt:
 
@@ -97,9 +94,10 @@ mail isn't read again.
 `budget: withdraw` takes a ballot back, and `proxy: none` ends a proxy.
 
 If a line only looks like an answer, such as `roof - no` or `proxy Ann Lee`, nothing in the reply
-counts. Earlier answers stand, the owner's letter quotes the line, and `status` lists them. If a
-newer answer comes before that letter goes, its receipt tells of the refusal too. A line
-looks like an answer if, ignoring case and any bullet, list number or marks in front of it, either:
+counts. Earlier answers stand, the owner's letter quotes the line, and `status` lists them (but see
+limits 1, 5 and 6). If a newer answer comes before that letter goes, its receipt tells of the
+refusal too. A line looks like an answer if, ignoring case and any bullet, list number or marks in
+front of it, either:
 - it begins with a motion's id, and later has yes, no, abstain or withdraw, each as a whole word; or
 - it begins with the whole word proxy.
 
@@ -116,22 +114,71 @@ a forwarded header such as `--- Original Message ---`, or at an unmarked line th
   quoted, as by `>`, `|` or a block quote; or
 - has a `[vote-…]` code, as a quoted subject does in any language.
 
-**Not every quotation can be spotted.** An earlier email under just `Ann wrote:`, or under an
-introduction that's broken before its colon, is read as the owner's own words, and can bring back an
-old vote. And if an owner writes one of the lines above themselves, it's skipped with all that
-follows. Only the receipt shows either mistake.
+This doesn't spot every quotation, and can skip an owner's own words (see limits 2 to 4).
 
 A vote that's marked as automatic doesn't count, and gets no letter. `status` lists it under the
 mail that was set aside, so that you can ask the owner.
 
 [NOTES.md](NOTES.md) has the finer rules, to check against your bylaws.
 
+## Known limits
+
+**A reply can be misread,** so ask owners to check their receipts.
+
+1. Some votes are skipped while the rest of the reply counts, such as `roof - against`,
+   `Motion roof - no` and "I vote no on the roof". The same can happen to a vote that runs straight
+   into our quoted letter, or is in HTML whose line breaks come only from a style.
+2. An owner's own words can be taken for a quotation, and skipped with all that follows. That
+   happens to any line with a code, even `roof: no [vote-…]`. It also happens to an answer that's
+   written straight under `… <vote@example.com> wrote:`, above the quoted letter.
+3. An old vote can count by mistake. An earlier email under just `Ann wrote:`, or under an
+   introduction that's broken before its colon, is read as the owner's own words. So is text that's
+   struck out by a style, or that the email also has in a plain version.
+4. A good reply can be refused. The cause may be a harmless line such as `Attending: yes`, or our
+   own letter, if it's quoted with no marks and starts on the same line as `wrote:`. A proxy is
+   refused if a mail program curls the apostrophe in a name, or adds `<mailto:…>` to an address.
+
+**A letter can fail to reach an owner,** so follow up with those that `status` lists.
+
+5. An owner isn't told of a refusal once their three letters about refusals are used up, even if a
+   stranger at a mistyped address used them. Nor are they told if their reply is marked as
+   automatic. If such a reply also has a botched line, or a reply is a link in the inbox, you aren't
+   told either.
+6. A refusal goes to the address that we were already using, which may not be the one that the owner
+   wrote from. If that address has just bounced, the letter can wait until after closing.
+7. A bounce from an owner's last address holds their letters for an hour or more, even if an earlier
+   address works, and `status` may not list them. A bounce that returns our headers in base64 is
+   set aside, and the next address isn't tried.
+8. If a co-owner's address starts to bounce, round after round can pick them, so that their home is
+   never reminded. `status` may not list them.
+
+**The relay can get in the way.**
+
+9. If it refuses our sender, or reports a spent quota, only once it's given a recipient, the owners'
+   addresses are blamed. After about four days you'd have to enter them again.
+10. If it refuses one recipient or letter with the code 530, it's taken to be down. The other letters
+    then trickle out, no query goes, and `status` doesn't name the owner.
+11. If it limits connections, and stalls on queries that have them all, a reminder waits for up to
+    about ten minutes. Just before closing, that can cost the reminder.
+
+**There are a few others.**
+
+12. **If the journal is cut short, or restored from an older copy, the later ballots are silently
+    lost.** Their mail isn't read again, and results that have been shown can change.
+13. Mail that's delivered after an extension has begun misses the closed motions, even if it was
+    sent in time.
+14. A trace and a letter can say that a cancelled reply was "counted only on" a closed motion when a
+    later answer had replaced it. The count itself is right.
+15. Owners who share an address can vote for each other.
+16. Co-owners of many homes get a query for each home.
+17. Proxies by name are slow on a very large roll. With 16,000 owners, 8,000 take 7 to 22 seconds.
+
 ## What's proved
 
 The numbers are those of the rules in NOTES.md. The proofs take it that the journal saves each change
 and gives it back, and say nothing of a call that stops the program with a panic. They cover what's
 counted and which letters are due. What's printed, and the writing and sending of letters, are only
-tested. [REVIEWS.md](REVIEWS.md) lists the known bugs, which are in the parts that are only tested.
+tested.
 
 **The count (1 to 3),** given the roll and the plan as they were read:
 - On each motion, each home's weight is in exactly one of yes, no, abstain, disputed and absent, and
