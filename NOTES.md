@@ -6,34 +6,32 @@ A "limit" is one of the [known limits](README.md#known-limits), where the progra
 1. My home's weight counts at most once on each motion, however many of us own it.
 2. My own ballot overrides my proxy, whichever came first.
 3. A circle of proxies casts no vote.
-4. Whether I'm reminded never depends on which way anyone votes, even if the relay stalls
-   (but see limit 11).
+4. Which motions stay open, and who is notified or reminded, never depend on which way anyone votes,
+   even if the relay stalls (but see limit 11).
 5. Reminders stay within their limits, and go only where an answer would help a motion that's short.
 6. On each motion, my latest answer that arrived before it closed is the one that counts, even if
-   the program crashed, unless the secretary cancels it. Nothing changes the count after closing.
-   (But see limits 1 to 4, and 13.)
+   the program crashed, unless the secretary cancels it (but see limits 1 to 4, and 13).
 7. Only I can answer for me, apart from the secretary entering my paper ballot, and any owner who
    shares my address.
 8. If a line of my reply looks like an answer, either it's counted, or none of my reply is and I'm
    told, within the limits on letters about refusals, below. Only a well-formed line on a closed
    motion is passed over while the rest counts, and I'm told of that too (but see limits 1, 2, 5
    and 6).
-9. Other prose, and the letter that I quote, never cost me my vote, apart from a line that reads as a
-   botched answer, such as `Roof leaks` or `Attending: yes` (but see limit 4).
+9. Nothing in a quotation, as README.md defines one, changes my vote. The letter that I quote and my
+   other prose never cost me my vote, apart from a line that reads as a botched answer, such as
+   `Roof leaks` or `Attending: yes` (but see limit 4).
 10. A cancelled reply counts for nothing on the motions that were still open, and cancelling touches
     no other answer.
 11. The relay's refusal of our sender never uses up my addresses or my reminders (but see limit 9).
-12. Once a motion has closed, nothing changes its count or reopens it.
-13. Which motions stay open, and who is notified or reminded, never depend on which way anyone votes.
-14. While a motion is open, neither the status nor the results show which way anyone voted on it.
+12. Once a motion has closed, nothing changes its count or reopens it. Once `results` has shown its
+    outcome and figures, all later results show the same, including the final ones (but see
+    limit 12).
+13. While a motion is open, neither the status nor the results show which way anyone voted on it.
     The results so far list each of my answers, but seal my choice on a motion that's still to come,
     and any refused line that might give it away. The final results show them all.
-15. Once `results` has shown a motion's outcome and figures, all later results show the same,
-    including the final ones (but see limit 12).
-16. Asking for results never sends a letter, or closes a motion before its time.
-17. Nothing in a quotation, as README.md defines one, changes my vote.
-18. A relay's limit on connections never loses a letter or repeats a reminder.
-19. Correcting my address never erases an earlier ballot from my trace.
+14. Asking for results never sends a letter, or closes a motion before its time.
+15. A relay's limit on connections never loses a letter or repeats a reminder.
+16. Correcting my address never erases an earlier ballot from my trace.
 
 ## Other rules
 
@@ -52,7 +50,6 @@ A "limit" is one of the [known limits](README.md#known-limits), where the progra
 - Each motion, and the proxy, is changed separately. "Latest" goes by the email's Date, or a paper's
   `--signed`. A Date from before the opening or after the arrival is replaced by the arrival. In a
   tie, the one that's taken in later stands.
-- A paper that was recorded with a `--signed` from before the opening keeps that date.
 - `record` names an outranked line even if the later answer says the same, but never one on a closed
   motion.
 - A reply is also refused if two lines conflict, or for a line such as `bugdet: yes`, `roof: maybe`
@@ -73,10 +70,10 @@ A "limit" is one of the [known limits](README.md#known-limits), where the progra
 - Mail that has only HTML is read in lines as it's shown (but see limit 1). A table's row is one
   line, with a space between its cells. Text that's struck out by a tag is skipped, but text that's
   struck out or hidden by a style is read.
-- A reply needs both the code in its subject and a From address that's on the roll for that owner.
-  Mail with no known code is set aside for the secretary.
-- A reply that would have been accepted, but is marked as automatic, is set aside too. It doesn't
-  count, and gets no letter. Other automatic mail is filed and ignored, even a late vote.
+- A reply needs its owner's code in its subject. Mail with no known code is set aside for the
+  secretary.
+- Mail that's marked as automatic is set aside only if it would have been accepted. Otherwise it's
+  filed and ignored, even if it's a vote that's late, or has only lines on closed motions.
 - Letters, the status and the traces treat a cancelled reply like one that was refused for its
   address. Putting the address back doesn't bring the reply back.
 - A message that's delivered twice counts once, if it has a Message-ID.
@@ -95,9 +92,8 @@ A "limit" is one of the [known limits](README.md#known-limits), where the progra
   status may already name it under filed/.
 - Mail that only appears after the decision is too late for the closed motions, whatever its file's time.
 - No letter goes out between the closing time and that decision.
-- A proxy that's given or ended in an extension applies only to the open motions.
-- An answer that has only lines on closed motions is refused, "because it arrived after closing".
-  If it's marked as automatic, it's ignored.
+- The reason for refusing an answer that has only lines on closed motions is "it arrived after
+  closing".
 - A receipt names the closed motions that were passed over in its answer, or in earlier ones whose
   receipts it overtook. It shows where the owner stands on every motion, and when each closed one
   closed. Other letters speak only of open motions.
@@ -110,16 +106,15 @@ A "limit" is one of the [known limits](README.md#known-limits), where the progra
 - `Replies cancelled` counts a reply that's only about closed motions, though no count changes.
 - A query leaves out the closed motions, and is dropped if it has no other. A motion's closing isn't
   a change in what a home's owners disagree on.
-- As an extension begins, its reminders are added to the limits. Earlier rounds lapse, with any of
-  their reminders that haven't gone, and its own rounds share all that's left.
+- As an extension begins, any earlier reminders that haven't gone lapse, and its own rounds share
+  all that's left.
 
 **Results so far**
 - The other motions are "still to come" until `run` closes the vote or a later extension leaves them
   closed, even if their time has passed. Their choices stay sealed for as long.
 - A trace lists the answers that have been taken in. Like the status, it leaves out mail that has
   come in the extension and is still unread, which can't change a closed motion.
-- A yes, no or abstention on a motion that's still to come is sealed, even in a cancelled reply.
-  Proxies and withdrawals are shown.
+- A choice is sealed even in a cancelled reply. Proxies and withdrawals are shown.
 - A refusal that quotes the owner is sealed, unless each quoted line is just a closed motion's id, or
   proxy, and one word, as in `budget: maybe` or `budget - no`. Other reasons are shown.
 
@@ -140,8 +135,8 @@ A "limit" is one of the [known limits](README.md#known-limits), where the progra
   there's none. That counts against no address or limit, and its letter goes next. The relay is down
   once it has turned them all away for two seconds with none of ours open, or at once if it can't be
   reached and hasn't just been taking them.
-- While `run --once` waits on a query it works as `run` does: it reads the inbox, sends what falls
-  due, and closes the vote if it's time.
+- While `run --once` waits on a query, it reads the inbox, sends what falls due, and closes the vote
+  if it's time.
 - So that an automatic responder can't start a loop, an owner gets three letters about refusals, and
   three more about replies that were refused for their address or an old code, or were cancelled.
   An accepted answer renews both. It's letters that are counted, each by the latest reply in it, and
@@ -153,7 +148,7 @@ A "limit" is one of the [known limits](README.md#known-limits), where the progra
 - A letter that the relay puts off is retried after 5 minutes, and then at doubling intervals. The
   sixth deferral counts as a bounce. A relay that hangs up or falls silent, from MAIL FROM until the
   letter has been written, has put it off. That counts against the address, since some relays hold
-  their reply while they look up the recipient. A relay that's down counts against nobody.
+  their reply while they look up the recipient.
 - After a crash or a lost confirmation, a ballot, notice, receipt or query may be sent twice. A
   reminder may be lost instead, and still counts against the limits.
 - All of a home's owners are queried whenever the set of motions that they disagree on changes,
@@ -172,5 +167,3 @@ A "limit" is one of the [known limits](README.md#known-limits), where the progra
 - A broken last record is taken for a crash's unfinished write. It's ignored, and dropped with a
   warning at the next write. Any earlier damage stops every command, unless it also wipes out the
   start of every later record, when it looks like one long unfinished write.
-- A journal that has lost its end, or is restored from an older copy between runs, doesn't stop the
-  vote (see limit 12).

@@ -188,7 +188,7 @@ tested.
 - A motion has its quorum exactly when that threshold is met, with no rounding. It then passes
   exactly when its approval is met and it has some weight for yes.
 
-**Reminders and extensions ignore how people vote (4, 13).** Take two votes in which the same replies
+**Reminders and extensions ignore how people vote (4).** Take two votes in which the same replies
 are accepted at the same times, but with other choices, so that other owners are queried. Whatever
 becomes of those queries, both votes keep the same motions open, pick the same owners in every
 round, and at any moment have the same reminders, notices, ballots and receipts due. That a stalled
@@ -201,7 +201,7 @@ query doesn't delay those letters is only tested.
 - That this is decided at the right time, with all the earlier mail and none of the later, is only
   tested. So is sending no query about a closed motion.
 
-**Asking for results (15, 16).**
+**Asking for results (12, 14).**
 - If `results` finds that an extension has closed a motion, that closing is in the journal, so the
   count can't change. That it prints just those motions, and the same figures each time, is only
   tested.
@@ -269,13 +269,13 @@ tries and bounces no longer hold back a ballot, notice, receipt or query. That a
 later from an old address does no harm is only tested. The limit of three letters about refusals
 doesn't start afresh.
 
-**Correcting an address erases no ballot (19).** The list that a trace is written from has the latest
+**Correcting an address erases no ballot (16).** The list that a trace is written from has the latest
 try of each of the owner's ballots, and replacing anyone's addresses takes nothing from it. Its order
 and wording are only tested.
 
 ## What's only tested
 
-Besides the above: rules 9, 11, 14, 17 and 18; reading the roll, the plan, an extension and bounces;
+Besides the above: rules 9, 11, 13 and 15; reading the roll, the plan, an extension and bounces;
 retries, queries, notices and receipts; the wording of letters and results; and the journal. Plain
 models check the printed results of generated votes, with up to two extensions. Generated pairs of
 votes check that the results so far don't depend on any choice on an open motion. Generated replies
