@@ -6,9 +6,8 @@ import server/scenarios {
 import tasks
 import time
 import ./count
-import ./elm_journals
-import ./extended_journals
 import ./front_relay { FrontRelay, Habits }
+import ./journals
 import ./samples
 
 fn now() -> Moment { Moment.from_ms(scenarios.checkpoint().at) }
@@ -941,7 +940,7 @@ test "whatever fails, co-owners are queried, and no reminder is repeated" with s
   })
 }
 
-fn with_old_vote(scene: fn()) { with_journal(samples.old_journal, scene) }
+fn with_old_vote(scene: fn()) { with_journal(journals.mistyped_address, scene) }
 
 const new_ballot = "Cy Park will get a new ballot. Earlier letters can no longer be answered.\n"
 
@@ -1359,7 +1358,7 @@ fn extend_by(file: Str) -> Text {
 }
 
 test "a vote that's under way can be extended, and asking again replaces that" with scenarios {
-  with_journal(samples.journal_under_way, () => {
+  with_journal(journals.under_way, () => {
     for (closes, rest) in [
       (
         "2040-03-15T17:00:00-04:00",
@@ -1385,7 +1384,7 @@ test "a vote that's under way can be extended, and asking again replaces that" w
 }
 
 test "a bad extension is refused, and changes nothing" with scenarios {
-  with_journal(samples.journal_under_way, () => {
+  with_journal(journals.under_way, () => {
     _ = succeed(extend_by(`{"closes": "2040-03-15T17:00:00-04:00"}`))
     before = read_file("v/journal")
     later = `"closes": "2040-03-08T12:00:00-05:00"`
@@ -1411,7 +1410,7 @@ test "a bad extension is refused, and changes nothing" with scenarios {
 }
 
 test "a vote can't be extended once its closing time has passed" with scenarios {
-  with_journal(samples.journal_past_closing, () => {
+  with_journal(journals.past_closing, () => {
     scenarios.move_clock((time.parse("2027-01-09T12:01:57Z") else panic("that's a time")) - now())
     before = read_file("v/journal")
     expect refusal(extend_by(`{"closes": "2040-03-15T17:00:00-04:00"}`)) == "the vote has closed"
@@ -2089,7 +2088,7 @@ fn with_dated_journal(lines: [Text], scene: fn()) {
 }
 
 test "the results so far give a closed motion, and leave the status as it was" with scenarios {
-  with_dated_journal(extended_journals.one_closed, () => {
+  with_dated_journal(journals.one_closed, () => {
     expect succeed("results v") == """
       Elm vote: results so far, total weight 9
       Still to come: roof, closing at 2040-03-15T17:00:00-04:00.
@@ -2136,7 +2135,7 @@ test "the results so far give a closed motion, and leave the status as it was" w
 }
 
 test "the results so far give each closed motion its own time" with scenarios {
-  with_dated_journal(extended_journals.extended_twice, () => {
+  with_dated_journal(journals.extended_twice, () => {
     expect succeed("results v") == """
       Elm vote: results so far, total weight 9
       Still to come: roof, closing at 2040-03-15T17:00:00-04:00.
@@ -2186,7 +2185,7 @@ test "the results so far give each closed motion its own time" with scenarios {
 }
 
 test "the results so far don't wait for a run" with scenarios {
-  with_dated_journal(extended_journals.undecided, () => {
+  with_dated_journal(journals.undecided, () => {
     expect succeed("results v") == """
       Elm vote: results so far, total weight 9
       Still to come: roof, pool, closing at 2040-03-15T17:00:00-04:00.
@@ -2222,7 +2221,7 @@ test "the results so far don't wait for a run" with scenarios {
 }
 
 test "a motion is still to come after its time, until a run closes the vote" with scenarios {
-  with_dated_journal(extended_journals.past_last_closing, () => {
+  with_dated_journal(journals.past_last_closing, () => {
     expect succeed("results v") == """
       Elm vote: results so far, total weight 9
       Still to come: roof, closing at 2027-01-09T12:39:04Z.
@@ -2258,7 +2257,7 @@ test "a motion is still to come after its time, until a run closes the vote" wit
 }
 
 test "the final results of an extended vote show every answer" with scenarios {
-  with_dated_journal(extended_journals.closed_by_run, () => {
+  with_dated_journal(journals.closed_by_run, () => {
     expect succeed("results v") == """
       Elm vote: closed at 2027-01-09T12:39:04Z, total weight 9
 
@@ -2305,7 +2304,7 @@ test "the final results of an extended vote show every answer" with scenarios {
 }
 
 test "an extension that has closed no motion gives no results" with scenarios {
-  lines = each(extended_journals.none_closed, extended_journals.not_yet_extended)
+  lines = each(journals.none_closed, journals.not_yet_extended)
   with_dated_journal(lines, () => {
     ran = run_command("results v")
     expect ran.exit_code == 1 and ran.stdout == "" and ran.stderr.contains("no results until")
@@ -2391,7 +2390,7 @@ fn expect_elm_status(roof: Int) {
 }
 
 test "an earlier email that's quoted with no marks doesn't undo a changed vote" with scenarios {
-  with_dated_journal(elm_journals.changed_votes, () => {
+  with_dated_journal(journals.changed_votes, () => {
     Resident.ann.write("""
       budget: yes
 
@@ -2440,7 +2439,7 @@ test "an earlier email that's quoted with no marks doesn't undo a changed vote" 
 }
 
 test "a sentence that's wrapped in flowed mail is prose" with scenarios {
-  with_dated_journal(elm_journals.changed_votes[..1], () => {
+  with_dated_journal(journals.changed_votes[..1], () => {
     flowed = "text/plain; format=flowed"
     Resident.ann.write(
       "budget: yes\n\nI have not decided the other one, though my neighbour wants me to vote \nroof yes.",
@@ -2615,7 +2614,7 @@ test "whatever fails, a relay's limit costs no ballot and repeats no reminder" w
 }
 
 test "a paper from before the opening is refused, and one that's outranked says so" with scenarios {
-  with_dated_journal(elm_journals.one_email, () => {
+  with_dated_journal(journals.one_email, () => {
     before = read_file("v/journal")
     expect refusal(`record v ann "budget: no" --signed 2027-01-04T08:59:59-05:00`)
       == "--signed is before the vote opened, at 2027-01-04T09:00:00-05:00"
@@ -2701,7 +2700,7 @@ fn lines_on(subjects: Subjects) -> List<Text> {
 }
 
 test "a trace keeps an owner's earlier ballots after their address changes" with scenarios {
-  with_dated_journal(elm_journals.readdressed, () => {
+  with_dated_journal(journals.readdressed, () => {
     expect succeed("results v") == """
       Elm vote: results so far, total weight 10
       Still to come: roof, closing at 2040-03-15T17:00:00-04:00.
