@@ -1,13 +1,10 @@
 import ./count { Choice }
-import ./instructions { Instruction }
-import ./post { Attempt, Outcome }
-import ./samples { ann, bo, budget, hour, roof }
-import ./vote { Answer, Opening }
+import ./post { Attempt }
+import ./samples { Fate, ann, bo, budget, hour, roof, say }
 import ./plan
 
 type Person = Size where it < 6
 type Limit = Size where it < 8
-type Fate = accepted | unknown | not_sent | deferred | bounced
 
 // What happens to each kind of letter that's tried in a step.
 data Fates { reminder: Fate = :accepted, query: Fate = :accepted, other: Fate = :accepted }
@@ -37,7 +34,7 @@ fn vote_with_limits(total: Size, per_owner: Size) -> Vote {
     rounds: [hour(1), hour(3), hour(9), hour(99)],
   }
 
-  Vote.new(Opening { plan: rules, codes: List.filled_by(6, owner => "{owner}") })
+  samples.vote_from(rules)
 }
 
 fn take_steps(edit state: Vote, steps: [Step], start: Moment, uses_first: Bool) -> List<Tried> {
@@ -46,16 +43,16 @@ fn take_steps(edit state: Vote, steps: [Step], start: Moment, uses_first: Bool) 
     match step {
       :ballot(owner, is_roof, first, second) => {
         choice = if uses_first { first } else { second }
-        say(edit state, owner, :ballot(if is_roof { roof } else { budget }, choice), now)
+        say(edit state, owner, [:ballot(if is_roof { roof } else { budget }, choice)], now)
       }
       :co_owners => {
-        say(edit state, ann, :ballot(budget, :yes), now)
-        say(edit state, bo, :ballot(budget, if uses_first { :yes } else { :no }), now)
+        say(edit state, ann, [:ballot(budget, :yes)], now)
+        say(edit state, bo, [:ballot(budget, if uses_first { :yes } else { :no })], now)
       }
       :withdraw(owner, is_roof) => {
-        say(edit state, owner, :ballot(if is_roof { roof } else { budget }, none), now)
+        say(edit state, owner, [:ballot(if is_roof { roof } else { budget }, none)], now)
       }
-      :proxy(owner, holder) => say(edit state, owner, :proxy(holder.map(each => Size(each))), now)
+      :proxy(owner, holder) => say(edit state, owner, [:proxy(holder.map(each => Size(each)))], now)
       :send(hours_later, fates) => {
         now += 1h * Int(hours_later)
         tried.append(send(edit state, now, fates))
@@ -64,11 +61,6 @@ fn take_steps(edit state: Vote, steps: [Step], start: Moment, uses_first: Bool) 
   }
 
   tried
-}
-
-fn say(edit state: Vote, owner: Size, said: Instruction, now: Moment) {
-  content = vote.Content.accepted([said])
-  state.apply(:answered(Answer { owner, source: :paper, arrived: now, dated: now, content }))
 }
 
 fn send(edit state: Vote, now: Moment, fates: Fates) -> List<Tried> {
@@ -96,16 +88,8 @@ fn send_lane(edit state: Vote, lane: Lane, now: Moment, fates: Fates) -> List<Tr
         and (counts[0].tally.taking_part() < 5 or counts[1].tally.taking_part() < 12)
     }
 
-    outcome: Outcome = match each.fate {
-      :accepted => :accepted
-      :unknown => :unknown
-      :not_sent => :not_sent
-      :deferred => :deferred("")
-      :bounced => :bounced("")
-    }
-
     state.apply(:attempted(each.attempt))
-    state.apply(:delivery(each.attempt.id, outcome, now))
+    state.apply(:delivery(each.attempt.id, each.fate.outcome(), now))
   }
 
   due

@@ -200,7 +200,7 @@ fn text_of(asides: [Aside]) -> Text {
 fn vote_with_id(id: Str) -> Vote {
   var plan = samples.sample_plan()
   plan.motions[roof].id = id
-  Vote.new(vote.Opening { plan, codes: List.filled_by(6, owner => "c{owner}") })
+  samples.vote_from(plan)
 }
 
 fn content_of(vote: Vote, body: Str) -> Content {
@@ -533,7 +533,7 @@ fn with_ballot_sent(title: Str, name: Str = "Ann Lee") -> (Vote, Text) {
   var plan = samples.sample_plan()
   plan.title = title
   plan.roll.owners[ann].name = name
-  var state = Vote.new(vote.Opening { plan, codes: List.filled_by(6, owner => "c{owner}") })
+  var state = samples.vote_from(plan)
   attempt = Attempt { id: "a1", letter: state.post.ballot(ann), address: "ann@x.test", at: hour(0) }
   state.apply(:attempted(attempt))
   survey = letters.Survey { counts: state.counts(), prospects: [] }

@@ -1,9 +1,6 @@
 import ./samples { ann, budget, cy, roof, sample_plan, sample_vote }
-import ./vote { Opening }
 
-fn from_ann(text: Str) -> List<Instruction> {
-  parse(sample_vote(), ann, text.lines().map(line => copy line))
-}
+fn from_ann(text: Str) -> List<Instruction> { samples.parse(sample_vote(), ann, text) }
 
 fn refusal(text: Str) -> Text {
   _ = from_ann(text) catch e { return e.message }
@@ -40,6 +37,5 @@ test "one doubtful line refuses the whole answer" {
 test "a name that two owners share isn't guessed at" {
   var twins = sample_plan()
   twins.roll.owners[samples.bo].name = "Cy Park"
-  state = Vote.new(Opening { plan: twins, codes: List.filled_by(6, owner => "c{owner}") })
-  expect parse(state, ann, ["proxy: Cy Park"]) fails Invalid { .. }
+  expect samples.parse(samples.vote_from(twins), ann, "proxy: Cy Park") fails Invalid { .. }
 }

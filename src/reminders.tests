@@ -1,12 +1,5 @@
-import ./instructions { Instruction }
 import ./post { Attempt, Outcome }
-import ./samples { ann, bo, budget, cy, di, ed, flo, hour, roof, sample_vote }
-import ./vote { Answer }
-
-fn Vote.say(edit self, owner: Size, instruction: Instruction) {
-  content = vote.Content.accepted([instruction])
-  @apply(:answered(Answer { owner, source: :paper, arrived: hour(1), dated: hour(1), content }))
-}
+import ./samples { ann, bo, budget, cy, di, ed, flo, hour, roof, sample_vote, say }
 
 fn Vote.send(edit self, letter: Letter, outcome: Outcome, at: Moment) {
   id = "{letter}"
@@ -34,8 +27,8 @@ test "each round spends its share on the owners who can help most" {
   expect state.remind(hour(99)) == []
   expect state.remind(hour(100)) == [ed, di]
   expect next_round(state, hour(199)) is none
-  state.say(ed, :ballot(roof, :no))
-  state.say(ed, :ballot(budget, :no))
+  say(edit state, ed, [:ballot(roof, :no)], hour(1))
+  say(edit state, ed, [:ballot(budget, :no)], hour(1))
   expect state.remind(hour(200)) == [di, cy]
 }
 
@@ -52,19 +45,19 @@ test "a reminder that bounced is given back" {
 
 test "co-owners take turns" {
   var state = with_ballots_sent()
-  state.say(flo, :ballot(budget, :yes))
-  for owner in [cy, di, ed] { state.say(owner, :proxy(ann)) }
+  say(edit state, flo, [:ballot(budget, :yes)], hour(1))
+  for owner in [cy, di, ed] { say(edit state, owner, [:proxy(ann)], hour(1)) }
   expect state.remind(hour(100)) == [ann]
-  for owner in [cy, di, ed] { state.say(owner, :proxy(none)) }
-  for owner in [cy, di] { state.say(owner, :ballot(roof, :yes)) }
+  for owner in [cy, di, ed] { say(edit state, owner, [:proxy(none)], hour(1)) }
+  for owner in [cy, di] { say(edit state, owner, [:ballot(roof, :yes)], hour(1)) }
   expect state.remind(hour(200)) == [ed, bo]
 }
 
 test "an owner is chased when their proxy's holder can't be, or it's in a circle" {
   var state = with_ballots_sent()
-  state.say(ed, :proxy(flo))
-  state.say(di, :proxy(cy))
-  state.say(cy, :proxy(di))
+  say(edit state, ed, [:proxy(flo)], hour(1))
+  say(edit state, di, [:proxy(cy)], hour(1))
+  say(edit state, cy, [:proxy(di)], hour(1))
   expect state.remind(hour(100)) == [ed, di]
 }
 
@@ -72,7 +65,7 @@ test "a reminder is dropped if the quorums are reached before it's sent" {
   var state = with_ballots_sent()
   state.apply(:round(next_round(state, hour(100)) else panic("it's due")))
   for owner in [flo, cy, ann, di] {
-    for motion in [budget, roof] { state.say(owner, :ballot(motion, :no)) }
+    for motion in [budget, roof] { say(edit state, owner, [:ballot(motion, :no)], hour(1)) }
   }
 
   expect wanted(state) == []
@@ -110,10 +103,10 @@ test "an extension's rounds share all that's left" {
 
 test "nobody is chased about a closed motion, even if its proxies are ended" {
   var state = with_ballots_sent()
-  state.say(cy, :ballot(budget, :yes))
-  state.say(di, :proxy(cy))
+  say(edit state, cy, [:ballot(budget, :yes)], hour(1))
+  say(edit state, di, [:proxy(cy)], hour(1))
   state.extend_with(0, 0, [310])
-  state.say(di, :proxy(none))
-  for owner in [flo, ed, ann] { state.say(owner, :ballot(roof, :no)) }
+  say(edit state, di, [:proxy(none)], hour(1))
+  for owner in [flo, ed, ann] { say(edit state, owner, [:ballot(roof, :no)], hour(1)) }
   expect state.remind(hour(310)) == []
 }

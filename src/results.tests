@@ -1,21 +1,11 @@
 import ./count { Choice }
 import ./instructions { Instruction }
-import ./post { Attempt, Outcome }
-import ./samples { ann, bo, cy, di, ed, enter, extend, extension_to, flo, hour, sample_vote }
+import ./post { Attempt }
+import ./samples { Fate, ann, bo, cy, di, ed, enter, extend, extension_to, flo, hour, sample_vote }
 
 fn vote_with(answers: [(Size, Str)]) -> Vote {
   var state = sample_vote()
-  for (owner, line) in answers {
-    content = vote.Content.accepted(instructions.parse(state, owner, [line]))
-    state.apply(:answered(Answer {
-      owner,
-      source: :paper,
-      arrived: hour(2),
-      dated: hour(1),
-      content,
-    }))
-  }
-
+  for (owner, line) in answers { enter(edit state, owner, line, hour(2), signed: hour(1)) }
   state
 }
 
@@ -274,8 +264,8 @@ table Phrasing | before: Str {
 data Twin { owner: Person, phrasing: Phrasing, choices: [Choice; 2], is_cancelled: Bool }
 
 fn take_in(edit state: Vote, twin: Twin, side: Size, at: Moment) {
-  lines = "{twin.phrasing.before}{twin.choices[side].name}".lines().map(line => copy line)
-  content = vote.Content.accepted(instructions.parse(state, twin.owner, lines)) catch e {
+  text = "{twin.phrasing.before}{twin.choices[side].name}"
+  content = vote.Content.accepted(samples.parse(state, twin.owner, text)) catch e {
     vote.Content.refused(e.message)
   }
 
@@ -303,22 +293,11 @@ test "the results so far are the same, whichever way anyone voted on an open mot
   expect printed[0] == printed[1] and printed[0].contains("\nStill to come: roof, ")
 }
 
-table Fate | words: Str {
-  accepted | "sent to"
-  unknown  | "may have been sent to"
-  not_sent | "couldn't be sent to"
-  deferred | "couldn't be sent to"
-  bounced  | "bounced from"
-}
-
-fn Fate.outcome(self) -> Outcome {
-  match self {
-    :accepted => :accepted
-    :unknown => :unknown
-    :not_sent => :not_sent
-    :deferred => :deferred("later")
-    :bounced => :bounced("no")
-  }
+table trace_words(fate: Fate) -> Str {
+  :accepted              => "sent to"
+  :unknown               => "may have been sent to"
+  :not_sent or :deferred => "couldn't be sent to"
+  :bounced               => "bounced from"
 }
 
 // The things that can happen to the letters of Ann and Bo, and to the vote.
@@ -342,7 +321,7 @@ test "a trace tells of every ballot that was tried, whatever has happened since"
   var plan = samples.sample_plan()
   plan.motions.push(plan.motions[1])
   plan.motions[2].id = "pool"
-  var state = Vote.new(vote.Opening { plan, codes: List.filled_by(6, owner => "c{owner}") })
+  var state = samples.vote_from(plan)
   var tries = List<Try>(), issues = [0, 0], at = hour(1), closed_ids = ""
   for number, mishap in mishaps {
     id = "{number}"
@@ -387,8 +366,9 @@ test "a trace tells of every ballot that was tried, whatever has happened since"
   }
 
   for owner in [ann, bo] {
-    told =
-      tries.filter(each => each.owner == owner).map(each => "ballot {each.fate.words} {each.rest}")
+    told = tries
+      .filter(each => each.owner == owner)
+      .map(each => "ballot {trace_words(each.fate)} {each.rest}")
     reached = if told.is_empty() { "no ballot emailed" } else { told.join(", then ") }
     line = "\n  {name_of(state, owner)}: {reached}, 0 reminders\n"
     expect with_traces(state).contains(line) and with_traces(closed(state)).contains(line)

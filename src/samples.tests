@@ -1,7 +1,8 @@
 // A small association that the other tests share. Its total weight is 20.
 import time
-import ./instructions
+import ./instructions { Instruction }
 import ./plan { Closing, Extension, Plan, Reminders }
+import ./post { Outcome }
 import ./roll { Roll }
 import ./vote { Answer, Opening, Vote }
 
@@ -53,10 +54,12 @@ pub fn sample_plan() -> Plan {
   Plan.parse(plan_file(hour(0), 300h), Roll.parse(roll_file), hour(0))
 }
 
-// The owners' codes are c0 to c5.
-pub fn sample_vote() -> Vote {
-  Vote.new(Opening { plan: sample_plan(), codes: List.filled_by(6, owner => "c{owner}") })
+// The owners' codes are c0, c1 and so on.
+pub fn vote_from(plan: Plan) -> Vote {
+  Vote.new(Opening { plan, codes: List.filled_by(plan.roll.owners.size, owner => "c{owner}") })
 }
+
+pub fn sample_vote() -> Vote { vote_from(sample_plan()) }
 
 pub fn extension_to(hours: Int) -> Extension {
   Extension {
@@ -71,11 +74,34 @@ pub fn extend(edit state: Vote, extension: Extension) {
   state.apply(:extension_decided)
 }
 
-// Enters a paper, whose lines have "; " between them.
-pub fn enter(edit state: Vote, owner: Size, lines: Str, at: Moment) {
-  said = instructions.parse(state, owner, lines.split_text("; ").map(line => copy line))
-  answer = Answer { owner, source: :paper, arrived: at, dated: at, content: :accepted(said) }
+// Enters a paper at that time. It's dated then too, unless it was `signed` earlier.
+pub fn say(edit state: Vote, owner: Size, said: [Instruction], at: Moment, signed: Moment? = none) {
+  dated = signed else at
+  answer = Answer { owner, source: :paper, arrived: at, dated, content: :accepted(said) }
   state.apply(:answered(answer))
+}
+
+// Like `say`, for lines that have "; " between them.
+pub fn enter(edit state: Vote, owner: Size, lines: Str, at: Moment, signed: Moment? = none) {
+  say(edit state, owner, parse(state, owner, lines.replace("; ", "\n")), at, signed)
+}
+
+// Reads lines that the owner wrote, none of which is quoted.
+pub fn parse(state: Vote, owner: Size, text: Str) -> List<Instruction> {
+  instructions.parse(state, owner, text.lines().map(line => copy line))
+}
+
+// What becomes of a letter that's tried.
+pub type Fate = accepted | unknown | not_sent | deferred | bounced
+
+pub fn Fate.outcome(self) -> Outcome {
+  match self {
+    :accepted => :accepted
+    :unknown => :unknown
+    :not_sent => :not_sent
+    :deferred => :deferred("later")
+    :bounced => :bounced("no")
+  }
 }
 
 pub fn bounce_of(message_id: Str) -> Text {

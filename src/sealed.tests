@@ -10,10 +10,7 @@ fn extended_vote() -> Vote {
 
 // Returns why a reply of Ann's is refused.
 fn refusal_of(state: Vote, text: Str) -> Text {
-  _ = instructions.parse(state, ann, text.lines().map(line => copy line)) catch e {
-    return e.message
-  }
-
+  _ = samples.parse(state, ann, text) catch e { return e.message }
   panic("the reply is accepted")
 }
 
