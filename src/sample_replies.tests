@@ -1,9 +1,11 @@
 // Ann's replies in the sample vote, for the tests of how mail is read.
+import extra/mime
 import ./count
 import ./incoming
 import ./instructions
 import ./letters
 import ./post { Attempt }
+import ./reply_text
 import ./samples { ann, hour, roof, sample_vote }
 import ./vote { Answer, Content, Event, Vote }
 
@@ -24,6 +26,12 @@ pub fn content_of(vote: Vote, body: Str) -> Content {
 
 pub fn content_of_html(body: Str) -> Content {
   answer_in(sample_vote(), reply("Content-Type: text/html\r\n", "<p>budget: yes</p>{body}")).content
+}
+
+// Returns the lines of a body that are read for answers.
+pub fn lines_of(media_type: Str, body: Str) -> List<Text> {
+  raw = "Content-Type: {media_type}\n\n{body}"
+  reply_text.own_lines(mime.parse(raw, mime.Limits {}).0)
 }
 
 // Returns our letter to Ann, who has voted yes on the roof, with `mark` before each line.
