@@ -2,9 +2,9 @@
 import zone
 import extra/mime
 import ./instructions { printable }
-import ./letters
 import ./reply_text
 import ./roll { Invalid }
+import ./tokens
 import ./vote { Answer, Content, Event, Vote, old_code_reason, wrong_address_prefix }
 
 // Returns none for mail that needs nobody's attention, such as an out-of-office reply. `file` is
@@ -22,7 +22,7 @@ pub fn interpret(vote: Vote, raw: [u8], file: Str, arrived: Moment) -> Event? {
   // An answer is accepted only with its owner's current code, and from one of their addresses.
   claim if result is some(:answered(answer)) and answer.content is :accepted(_) {
     mailbox = vote.post.mailboxes[answer.owner]
-    subject_of(headers).contains(letters.code_prefix + mailbox.code)
+    subject_of(headers).contains(tokens.code_prefix + mailbox.code)
       and answer.source is :email(_, from)
       and is_from(headers, from)
       and mailbox.has_address(from)
@@ -107,8 +107,8 @@ fn subject_of(headers: mime.Headers) -> Text { headers.get_text("subject") else 
 
 // Returns the code in the subject, and the owner whose code it is or was.
 fn find_code(vote: Vote, headers: mime.Headers) -> (Text, Size)? {
-  tokens = tokens_after(letters.code_prefix, subject_of(headers))
-  code = try tokens.first_where(token => vote.post.owner_by_code.has(token))
+  codes = tokens.codes_in(subject_of(headers))
+  code = try codes.first_where(each => vote.post.owner_by_code.has(each))
   owner = try vote.post.owner_by_code.get(code)
   (code, owner)
 }
@@ -148,22 +148,6 @@ fn date_written(headers: mime.Headers, opened: Moment, arrived: Moment) -> Momen
   if opened <= written <= arrived { written } else { arrived }
 }
 
-// Returns the hexadecimal digits that follow each `prefix`. A title or a name may have one too.
-fn tokens_after(prefix: Str, text: [u8]) -> List<Text> {
-  claim every token in result { text.contains(prefix + token) }
-
-  var tokens = List<Text>(), rest = text
-  while rest.cut_bytes(prefix).1 is some(after) {
-    invariant rest.size <= text.size and rest == text[text.size - rest.size..]
-    invariant every token in tokens { text.contains(prefix + token) }
-
-    if after[..after.skip(0, letters.hex_digits)].utf8() is some(token) { tokens.push(token) }
-    rest = after
-  }
-
-  tokens
-}
-
 fn lower_header(headers: mime.Headers, name: Str) -> Text {
   (headers.get_text(name) else "").trim().lower_ascii()
 }
@@ -193,7 +177,7 @@ fn is_from_server(vote: Vote, headers: mime.Headers) -> Bool {
 
 fn read_report(vote: Vote, message: mime.Part, raw: [u8], file: Str, arrived: Moment) -> Event? {
   reason = try failure_reason(message, vote.plan.title)
-  ids = tokens_after(letters.attempt_prefix, raw)
+  ids = tokens.attempts_in(raw)
   id = ids.first_where(each => vote.has_attempt(each))
     else return :set_aside(file, "it's a bounce of an unknown letter")
 

@@ -2,6 +2,7 @@ import time
 import ./post { Attempt }
 import ./sample_replies { answer_in, content_of, meaning, reply }
 import ./samples { ann, hour, roof, sample_vote }
+import ./letters
 
 test "a reply with an owner's code, from their address, is their answer" {
   answer = answer_in(sample_vote(), reply("", "roof: no"))

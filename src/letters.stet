@@ -5,18 +5,11 @@ import ./count { Count }
 import ./plan { Plan }
 import ./post { Attempt }
 import ./stakes { Prospect }
+import ./tokens
 import ./vote { Answer, Dispute, Vote }
 
 // Every letter starts with this, so that one that's quoted in a reply isn't read as the owner's.
 pub const marker = "== Please write your answer above this line =="
-
-// These come before an owner's code in a subject, and before an attempt's id in the headers.
-pub const code_prefix = "[vote-"
-pub const attempt_prefix = "quorum-letter-"
-
-// A code or an id is this many bytes, written in hexadecimal.
-pub const token_bytes = 10
-pub const hex_digits = ascii_set("0123456789abcdef")
 
 // What letters say about the vote as a whole, worked out once for many of them.
 pub data Survey { counts: List<Count>, prospects: List<Prospect> }
@@ -37,15 +30,17 @@ pub fn compose(vote: Vote, survey: Survey, attempt: Attempt) -> smtp.Mail {
 
   ending = if vote.is_open_at(attempt.at) { how_to_answer(vote) } else { "Voting has closed.\n" }
   (_, some(domain)) = plan.sender.cut_last('@') else panic("an address has a domain")
+  code = tokens.show_code(vote.post.mailboxes[owner].code)
+  id = tokens.show_attempt(attempt.id)
   smtp.Mail {
     sender: mailbox(plan.title, plan.sender),
     to: [mailbox(name, attempt.address)],
-    subject: "{plan.title}: {wording.heading} for {name} {code_prefix}{vote.post.mailboxes[owner].code}]",
+    subject: "{plan.title}: {wording.heading} for {name} {code}",
     text: "{marker}\n\nDear {name},\n\n{wording.body}\n{ending}",
-    message_id: "{attempt_prefix}{attempt.id}@{domain}",
+    message_id: "{id}@{domain}",
     headers: [
       // Some relays replace the Message-ID, so the id is here too.
-      smtp.Header { name: "X-Quorum-Letter", value: "{attempt_prefix}{attempt.id}" },
+      smtp.Header { name: "X-Quorum-Letter", value: id },
       smtp.Header { name: "Auto-Submitted", value: "auto-generated" },
     ],
   }

@@ -15,6 +15,7 @@ import ./results
 import ./roll { Invalid, Roll }
 import ./runner
 import ./sender { RelayDown }
+import ./tokens
 import ./vote { Answer, Event, Opening, Vote }
 
 // Runs a homeowners' written vote.
@@ -69,7 +70,7 @@ fn open(folder: Path, files: Open) -> Text {
     fail Invalid { message: "{files.plan}: {e.message}" }
   }
 
-  journal.create(folder, Opening { plan, codes: homes.owners.map(_ => sender.new_token()) })
+  journal.create(folder, Opening { plan, codes: homes.owners.map(_ => tokens.new()) })
   inbox.make_folders(folder)
   "Opened {plan.title}, for {homes.homes.size.with_noun("home", "homes")}.\n"
 }
@@ -139,7 +140,7 @@ fn readdress(folder: Path, name: Str, emails: [Text], cancels: Bool) -> Text {
   deadline.change(edit saved, folder, (state, now) => {
     check_open(state, now)
     outside = state.answers.count(answer => answer.is_from_outside(owner, addresses))
-    var events: List<Event> = [:readdressed(owner, addresses, sender.new_token())]
+    var events: List<Event> = [:readdressed(owner, addresses, tokens.new())]
     if cancels and outside > 0 { events.push(:cancelled(owner, now)) }
     events
   })

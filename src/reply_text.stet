@@ -4,6 +4,7 @@ import unicode
 import extra/mime
 import ./letters
 import ./mail_text
+import ./tokens
 
 // Returns the lines that the sender wrote, apart from blank ones.
 pub fn own_lines(message: mime.Part) -> List<Text> {
@@ -26,7 +27,7 @@ pub fn own_lines(message: mime.Part) -> List<Text> {
   for at, line in lines {
     is_next_marked = gaps.has(at + 1) or has_mark.has(at + 1)
     introduces =
-      not has_mark.has(at) and (has_code(line) or (is_credit(line) and not is_next_marked))
+      not has_mark.has(at) and (tokens.has_code(line) or (is_credit(line) and not is_next_marked))
     if introduces or starts_unmarked_quote(line, lines[at + 1..]) { return copy lines[..at] }
   }
 
@@ -92,14 +93,6 @@ fn is_credit(line: Str) -> Bool {
   (line.ends_with(":") or line.ends_with("：")) and rest.split('<').any(piece => {
     piece.cut('>') is (inside, some(_))
       and smtp.Address.parse_international(inside.trim().trim_prefix("mailto:")) is not none
-  })
-}
-
-// Anyone's code will do, but a title such as "[vote-2027]" is too short to be one.
-fn has_code(line: Str) -> Bool {
-  line.split_text(letters.code_prefix).list()[1..].any(rest => {
-    digits = rest.skip(0, letters.hex_digits)
-    digits == 2 * letters.token_bytes and rest.get(digits) == ']'
   })
 }
 

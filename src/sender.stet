@@ -1,5 +1,4 @@
 // Sends the letters that are due, several at a time.
-import codec
 import settings
 import smtp
 import tasks
@@ -11,6 +10,7 @@ import ./letters
 import ./post { Attempt, Letter, Outcome }
 import ./reminder_limits
 import ./reminders
+import ./tokens
 import ./traffic { Batch, Pace, Traffic }
 import ./vote { Event, Vote }
 
@@ -28,9 +28,6 @@ pub fn relay_from_settings() -> mail.Relay {
   if settings.has("SMTP_LOGIN") { return mail.relay("SMTP").with_login_from_env("SMTP_LOGIN") }
   mail.relay_plain("SMTP") catch _ { mail.relay("SMTP") }
 }
-
-// Returns a value that nobody can guess, for an owner's code or an attempt's id.
-pub fn new_token() -> Text { codec.hex(Random.bytes(letters.token_bytes)) }
 
 // Brings the vote up to date, and returns the letters of a lane to try now.
 pub fn find_due(edit saved: Journal, lane: Lane, now: Moment) -> List<Letter> {
@@ -104,7 +101,7 @@ fn attempts_for(vote: Vote, batch: [Letter], now: Moment) -> List<Attempt> {
     if not tracked.is_due(letter, now) or reminders.is_unplanned(vote, letter) { continue }
     if attempts.any(attempt => attempt.letter == letter) { continue }
     address = tracked.mailboxes[letter.owner].address() else panic("a due letter has one")
-    attempts.push(Attempt { id: new_token(), letter, address, at: now })
+    attempts.push(Attempt { id: tokens.new(), letter, address, at: now })
   }
 
   attempts
