@@ -2,6 +2,7 @@
 import zone
 import extra/mime
 import ./instructions { printable }
+import ./mail_text
 import ./reply_text
 import ./roll { Invalid }
 import ./tokens
@@ -95,10 +96,8 @@ fn read_reply(
 }
 
 fn read_answer(vote: Vote, owner: Size, message: mime.Part) -> Content {
-  lines = reply_text.own_lines(message)
-  :accepted(
-    instructions.parse(vote, owner, lines, reply_text.find_quoted_letter(lines))
-  ) catch Invalid(e) {
+  body = mail_text.body_of(message)
+  :accepted(instructions.parse(vote, owner, reply_text.lines_to_read(body))) catch Invalid(e) {
     :refused(e.message)
   }
 }

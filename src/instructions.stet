@@ -4,6 +4,7 @@ import unicode
 import ./count { Choice }
 import ./lookalike { looks_like_answer }
 import ./plan { Plan }
+import ./reply_text { Line }
 import ./roll { Invalid }
 import ./vote { Vote }
 
@@ -37,20 +38,15 @@ pub fn Instruction.describe(self, plan: Plan) -> Text {
 pub const no_answer_prefix = "it has no line such as "
 
 // Reads the lines that `owner` wrote, and skips their prose. If any line looks like an instruction
-// and isn't one, none of them counts, since we'd be guessing at what the owner meant. `quoted`
-// has the positions of lines from our own letter, many of which look like instructions.
-pub fn parse(
-  vote: Vote,
-  owner: Size,
-  lines: [Text],
-  quoted: Set<Size> = Set(),
-) -> List<Instruction> {
+// and isn't one, none of them counts, since we'd be guessing at what the owner meant. Many
+// lines of our own letter look like instructions, so that alone isn't held against them.
+pub fn parse(vote: Vote, owner: Size, lines: [Line]) -> List<Instruction> {
   // No line that is an answer, or looks like one, is passed over, and no answer is made up.
   claim if succeeds {
-    every index, line in lines {
-      parse_line(vote, owner, line) returns said and match said {
+    every line in lines {
+      parse_line(vote, owner, line.text) returns said and match said {
         some(instruction) => result.has(instruction)
-        none => quoted.has(index) or not looks_like_answer(vote.plan.motions, line)
+        none => line.quoting.is_our_letter or not looks_like_answer(vote.plan.motions, line.text)
       }
     }
   }
@@ -58,21 +54,22 @@ pub fn parse(
   claim if succeeds {
     every at, instruction in result {
       (any line in lines {
-        parse_line(vote, owner, line) returns some(said) and said == instruction
+        parse_line(vote, owner, line.text) returns some(said) and said == instruction
       }) and every earlier in 0..at { result[earlier].subject() != instruction.subject() }
     }
   }
 
   var found = List<Instruction>()
-  for index, line in lines {
-    instruction = parse_line(vote, owner, line) else {
-      if quoted.has(index) or not looks_like_answer(vote.plan.motions, line) { continue }
-      fail Invalid { message: "{quote(line)} looks like an answer, but isn't written as one" }
+  for line in lines {
+    text = line.text
+    instruction = parse_line(vote, owner, text) else {
+      if line.quoting.is_our_letter or not looks_like_answer(vote.plan.motions, text) { continue }
+      fail Invalid { message: "{quote(text)} looks like an answer, but isn't written as one" }
     }
 
     if found.has(instruction) { continue }
     if found.first_where(other => other.subject() == instruction.subject()) is some(other) {
-      fail Invalid { message: "it says both \"{other.describe(vote.plan)}\" and {quote(line)}" }
+      fail Invalid { message: "it says both \"{other.describe(vote.plan)}\" and {quote(text)}" }
     }
 
     found.push(instruction)
@@ -94,7 +91,7 @@ pub fn parse_paper(vote: Vote, owner: Size, lines: [Text]) -> List<Instruction> 
     }
   }
 
-  parse(vote, owner, lines)
+  parse(vote, owner, lines.map(line => Line { text: line }))
 }
 
 fn parse_line(vote: Vote, owner: Size, line: Str) -> Instruction? {

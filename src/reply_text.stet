@@ -1,90 +1,119 @@
 // Separates what an owner wrote from the letters that their reply quotes.
 import smtp
 import unicode
-import extra/mime
 import ./letters
-import ./mail_text
 import ./tokens
 
-// Returns the lines that the sender wrote, apart from blank ones.
-pub fn own_lines(message: mime.Part) -> List<Text> {
-  // `gaps` has the positions in `lines` at which quoted lines were left out.
-  var lines = List<Text>(), gaps = Set<Size>()
-  for line in mail_text.body_of(message).lines() {
-    // A mail program puts just one mark before a line that has other breaks in it.
-    pieces = if is_marked(line) { [line] } else { unicode.split_where(line, is_line_break) }
-    for piece in pieces {
-      trimmed = unicode.trim(piece)
-      if is_marked(trimmed) {
-        gaps.add(lines.size)
-      } else if not trimmed.is_empty() {
-        lines.push(trimmed)
-      }
-    }
-  }
+// What the start of a line says about whether it's quoted.
+pub table Quoting | has_mark: Bool | is_our_letter: Bool {
+  unquoted        | false          | false
+  angle           | true           | false  // ">"
+  other_mark      | true           | false  // "|", or the mark that our letter has
+  marked_letter   | true           | true   // our letter's mark, from its first line on
+  run_on_letter   | false          | true   // the same, for words that have run into that line
+}
 
-  has_mark = find_other_marks(lines)
-  for at, line in lines {
-    is_next_marked = gaps.has(at + 1) or has_mark.has(at + 1)
-    introduces =
-      not has_mark.has(at) and (tokens.has_code(line) or (is_credit(line) and not is_next_marked))
-    if introduces or starts_unmarked_quote(line, lines[at + 1..]) { return copy lines[..at] }
+pub data Line { text: Str, quoting: Quoting = :unquoted }
+
+// Returns the lines to read for answers, which leaves out blank ones and sure quotations. A mark
+// other than ">" may be the owner's own, as in a table, so those lines stay, and say how they're
+// marked.
+pub fn lines_to_read(body: Str) -> List<Line> {
+  var lines = split_lines(body)
+  note_other_marks(edit lines)
+  if find_unmarked_quotation(lines) is some(start) { lines.truncate(start) }
+  lines.retain(line => line.quoting is not :angle)
+  lines
+}
+
+fn split_lines(body: Str) -> List<Line> {
+  var lines = List<Line>()
+  for line in body.lines() {
+    // A mail program puts just one mark before a line that has other breaks in it.
+    pieces = if has_angle(line) { [line] } else { unicode.split_where(line, is_line_break) }
+    for piece in pieces {
+      text = unicode.trim(piece)
+      if text.is_empty() { continue }
+      lines.push(Line { text, quoting: if has_angle(text) { :angle } else { :unquoted } })
+    }
   }
 
   lines
 }
 
-fn is_marked(line: Str) -> Bool { unicode.trim(line).starts_with(">") }
+fn has_angle(line: Str) -> Bool { unicode.trim(line).starts_with(">") }
 
 // Text that's pasted from a word processor may have these in place of a line feed.
 fn is_line_break(c: Char) -> Bool { c is '\r' | '\u{b}' | '\u{2028}' | '\u{2029}' }
 
-// Some mail programs quote with a mark other than ">", such as "|", which `own_lines` leaves in.
-// Returns the positions of the lines that come after our marker, and have the same mark as it has.
-pub fn find_quoted_letter(lines: [Text]) -> Set<Size> {
-  var quoted = Set<Size>()
-  (first, mark) = find_marker(lines) else return quoted
-  for index in first..lines.size {
-    if lines[index].starts_with(mark) { quoted.add(index) }
+// Some mail programs quote with a mark other than ">", which shows before our letter's first line.
+fn note_other_marks(edit lines: List<Line>) {
+  letter = find_our_letter(lines)
+  for at, edit line in lines {
+    if line.quoting is :angle { continue }
+    has_bar = line.text.starts_with("|")
+    if has_bar { line.quoting = :other_mark }
+    if letter is some(ours) and line.text.starts_with(ours.prefix) {
+      has_mark = has_bar or ours.is_prefix_a_mark
+      if at >= ours.start {
+        line.quoting = if has_mark { :marked_letter } else { :run_on_letter }
+      } else if has_mark {
+        line.quoting = :other_mark
+      }
+    }
   }
-
-  quoted
 }
 
-// Returns the position of our letter's first line, and whatever has been put before it.
-fn find_marker(lines: [Text]) -> (Size, Str)? {
-  first = try lines.find_where(line => line.ends_with(letters.marker))
-  (first, unicode.trim(lines[first].trim_suffix(letters.marker)))
-}
+// `start` is the position of our letter's first line, and `prefix` is what has been put before it.
+data OurLetter { start: Size, prefix: Text, is_prefix_a_mark: Bool }
 
-// Returns the positions of the lines that start with "|", or with the mark that our letter has.
-fn find_other_marks(lines: [Text]) -> Set<Size> {
+fn find_our_letter(lines: [Line]) -> OurLetter? {
+  start =
+    try lines.find_where(line => line.quoting is not :angle and line.text.ends_with(letters.marker))
+  prefix = unicode.trim(lines[start].text.trim_suffix(letters.marker))
+
   // A sentence or a name before our marker has only run into it.
-  mark = find_marker(lines)?.1 else ""
-  is_mark = mark.words().count() == 1 and not mark.chars.all(c => unicode.is_letter(c))
-  var marked = Set<Size>()
-  for index, line in lines {
-    if line.starts_with("|") or (is_mark and line.starts_with(mark)) { marked.add(index) }
-  }
-
-  marked
+  is_prefix_a_mark = prefix.words().count() == 1 and not prefix.chars.all(c => unicode.is_letter(c))
+  OurLetter { start, prefix, is_prefix_a_mark }
 }
 
-// Some mail programs put the earlier message below the reply, with no ">" before its lines. All
-// that follows is skipped, so this mustn't be anything that an owner is likely to write.
-fn starts_unmarked_quote(line: Str, following: [Text]) -> Bool {
-  lower = line.lower_ascii()
-  if lower.starts_with("from:") {
-    // Two more fields have to come next, though the From line may have been wrapped.
-    are_fields = following.first_items(3).map(each => is_header_field(each))
-    return are_fields is [true, true, ..] | [false, true, true]
+// Some mail programs put the earlier message below the reply, with no mark before its lines. All
+// that follows is skipped, so this mustn't find anything that an owner is likely to write.
+fn find_unmarked_quotation(lines: [Line]) -> Size? {
+  for at, line in lines {
+    following = lines[at + 1..]
+    if introduces_quotation(line, following) or begins_message(line.text, following) { return at }
   }
 
+  none
+}
+
+fn introduces_quotation(line: Line, following: [Line]) -> Bool {
+  if line.quoting.has_mark { return false }
+  is_next_marked = following.first() is some(next) and next.quoting.has_mark
+  tokens.has_code(line.text) or (is_credit(line.text) and not is_next_marked)
+}
+
+// This is a forwarded header, or our letter's first line.
+fn begins_message(line: Str, following: [Line]) -> Bool {
+  lower = line.lower_ascii()
+  if lower.starts_with("from:") { return has_more_fields(following) }
   if lower.starts_with("--") {
     return quote_titles.has(lower.trim_chars("-").cut_text("--").0.trim())
   }
 
   line.starts_with(letters.marker)
+}
+
+// Two more fields have to come after a From line, though that may have been wrapped.
+fn has_more_fields(following: [Line]) -> Bool {
+  var are_fields = List<Bool>()
+  for line in following {
+    if line.quoting is not :angle { are_fields.push(is_header_field(line.text)) }
+    if are_fields.size == 3 { break }
+  }
+
+  are_fields is [true, true, ..] | [false, true, true]
 }
 
 // This is a line such as "On Monday, Ann Lee <ann@example.com> wrote:", in any language.

@@ -10,6 +10,14 @@ test "an answer may be above, below or between quoted lines" {
   expect lines_of("text/plain", "a\n> {letters.marker}\nb\n >> roof: no\nc") == ["a", "b", "c"]
 }
 
+test "a line with another mark is kept, and says whether it's from our letter" {
+  marked = lines_to_read("a\n| b\n» c\n» {letters.marker}\n> d\n» e\n| f")
+  expect marked.map(line => line.quoting)
+    == [:unquoted, :other_mark, :other_mark, :marked_letter, :marked_letter, :other_mark]
+  run_on = lines_to_read("Ann\nAnn {letters.marker}\nb")
+  expect run_on.map(line => line.quoting) == [:unquoted, :run_on_letter, :unquoted]
+}
+
 test "a quote with no marks runs to the end" {
   start = each("-----Original Message-----", "From: Ann\nSent: Monday\nTo: Vote", letters.marker)
   expect lines_of("text/plain", "roof: yes\n{start}\nroof: no") == ["roof: yes"]

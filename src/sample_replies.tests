@@ -4,6 +4,7 @@ import ./count
 import ./incoming
 import ./instructions
 import ./letters
+import ./mail_text
 import ./post { Attempt }
 import ./reply_text
 import ./samples { ann, hour, roof, sample_vote }
@@ -31,7 +32,8 @@ pub fn content_of_html(body: Str) -> Content {
 // Returns the lines of a body that are read for answers.
 pub fn lines_of(media_type: Str, body: Str) -> List<Text> {
   raw = "Content-Type: {media_type}\n\n{body}"
-  reply_text.own_lines(mime.parse(raw, mime.Limits {}).0)
+  shown = mail_text.body_of(mime.parse(raw, mime.Limits {}).0)
+  reply_text.lines_to_read(shown).map(line => copy line.text)
 }
 
 // Returns our letter to Ann, who has voted yes on the roof, with `mark` before each line.

@@ -3,6 +3,7 @@ import time
 import ./instructions { Instruction }
 import ./plan { Closing, Extension, Plan, Reminders }
 import ./post { Outcome }
+import ./reply_text { Line }
 import ./roll { Roll }
 import ./vote { Answer, Opening, Vote }
 
@@ -88,7 +89,7 @@ pub fn enter(edit state: Vote, owner: Size, lines: Str, at: Moment, signed: Mome
 
 // Reads lines that the owner wrote, none of which is quoted.
 pub fn parse(state: Vote, owner: Size, text: Str) -> List<Instruction> {
-  instructions.parse(state, owner, text.lines().map(line => copy line))
+  instructions.parse(state, owner, text.lines().map(line => Line { text: line }))
 }
 
 // What becomes of a letter that's tried.
