@@ -4,7 +4,7 @@ import ./count
 import ./post { Letter, Post }
 import ./reminder_limits
 import ./reminders
-import ./vote { Dispute, Event, Reception, Round, Vote, cancelled_reason }
+import ./vote { Dispute, Event, Reception, Round, Vote }
 
 // An automatic responder that doesn't say that it is one would answer our receipts forever.
 const max_refusal_letters = 3
@@ -135,7 +135,7 @@ pub fn overtaken_refusals(vote: Vote, latest: Size) -> List<Size> {
 
     // Replies are cancelled as the addresses change, so a letter to the old ones couldn't say so.
     is_old = receipt.issue != vote.post.mailboxes[owner].issue
-    untold.retain(each => is_old and vote.answers[each].content == :refused(cancelled_reason))
+    untold.retain(each => is_old and vote.answers[each].is_cancelled())
   }
 
   untold.last_items(max_overtaken_refusals)

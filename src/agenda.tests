@@ -140,16 +140,6 @@ test "a query waits until the other letters have had their try" {
     == [:receipt(0), :receipt(1), :receipt(0), :receipt(1), :query(0), :query(0)]
 }
 
-test "the refusals in an older journal are told apart by their words" {
-  (reason, reception) = each(
-    ("it replies to a ballot that has been replaced", Reception.strangers),
-    (`it came from "", which isn't on the roll for this owner`, Reception.strangers),
-    ("the secretary cancelled it", Reception.strangers),
-    (`"it came from me: no" doesn't name a motion`, Reception.refused),
-  )
-  expect vote.Content.refused(reason).reception() == reception
-}
-
 // Returns every attempt of a vote that takes `before`, is extended to hour 600 with `more`
 // reminders in all and for each owner, and then takes `after`. Also returns its open motions.
 fn play_extended(

@@ -3,10 +3,11 @@ import zone
 import extra/mime
 import ./instructions { printable }
 import ./mail_text
+import ./refusal
 import ./reply_text
 import ./roll { Invalid }
 import ./tokens
-import ./vote { Answer, Content, Event, Vote, old_code_reason, wrong_address_prefix }
+import ./vote { Answer, Content, Event, Vote }
 
 // Returns none for mail that needs nobody's attention, such as an out-of-office reply. `file` is
 // the name that the mail is filed under.
@@ -86,7 +87,7 @@ fn read_reply(
   content: Content = if impostor_reason(vote, owner, code, from) is some(reason) {
     :refused(reason)
   } else if is_damaged {
-    :refused("the email was damaged on its way")
+    :refused(refusal.damaged)
   } else {
     read_answer(vote, owner, message)
   }
@@ -115,12 +116,12 @@ fn find_code(vote: Vote, headers: mime.Headers) -> (Text, Size)? {
 // A From line can be forged, and a code can be forwarded by mistake, so an answer needs both.
 fn impostor_reason(vote: Vote, owner: Size, code: Str, from: Text?) -> Text? {
   mailbox = vote.post.mailboxes[owner]
-  if code != mailbox.code { return old_code_reason }
+  if code != mailbox.code { return refusal.old_code }
   if from is some(address) and roll.find_address(mailbox.addresses, address) is not none {
     return none
   }
 
-  "{wrong_address_prefix}\"{from else ""}\", which isn't on the roll for this owner"
+  refusal.wrong_address(from else "")
 }
 
 // The email has one From line, which has this address and no other.

@@ -1,9 +1,9 @@
 // What an owner can say, in a reply or on paper: lines such as "roof: yes" and "proxy: ann".
 import json { Json }
-import unicode
 import ./count { Choice }
 import ./lookalike { looks_like_answer }
 import ./plan { Plan }
+import ./refusal
 import ./reply_text { Line }
 import ./roll { Invalid }
 import ./vote { Vote }
@@ -34,9 +34,6 @@ pub fn Instruction.describe(self, plan: Plan) -> Text {
   }
 }
 
-// This refusal quotes an example, and not the owner. Journals have it, so it can't be reworded.
-pub const no_answer_prefix = "it has no line such as "
-
 // Reads the lines that `owner` wrote, and skips their prose. If any line looks like an instruction
 // and isn't one, none of them counts, since we'd be guessing at what the owner meant. Many
 // lines of our own letter look like instructions, so that alone isn't held against them.
@@ -64,12 +61,12 @@ pub fn parse(vote: Vote, owner: Size, lines: [Line]) -> List<Instruction> {
     text = line.text
     instruction = parse_line(vote, owner, text) else {
       if line.quoting.is_our_letter or not looks_like_answer(vote.plan.motions, text) { continue }
-      fail Invalid { message: "{quote(text)} looks like an answer, but isn't written as one" }
+      fail bad_line(text, :lookalike)
     }
 
     if found.has(instruction) { continue }
     if found.first_where(other => other.subject() == instruction.subject()) is some(other) {
-      fail Invalid { message: "it says both \"{other.describe(vote.plan)}\" and {quote(text)}" }
+      fail Invalid { message: refusal.conflict(other.describe(vote.plan), text) }
     }
 
     found.push(instruction)
@@ -77,7 +74,7 @@ pub fn parse(vote: Vote, owner: Size, lines: [Line]) -> List<Instruction> {
 
   if found.is_empty() {
     example = vote.plan.motions[vote.open_motions()[0]]
-    fail Invalid { message: "{no_answer_prefix}\"{example.id}: abstain\"" }
+    fail Invalid { message: refusal.no_answer(example.id) }
   }
 
   found
@@ -86,9 +83,7 @@ pub fn parse(vote: Vote, owner: Size, lines: [Line]) -> List<Instruction> {
 // Like `parse`, for what the secretary types, which has no prose to skip.
 pub fn parse_paper(vote: Vote, owner: Size, lines: [Text]) -> List<Instruction> {
   for line in lines {
-    if parse_line(vote, owner, line) is none {
-      fail Invalid { message: "{quote(line)} isn't a ballot or a proxy" }
-    }
+    if parse_line(vote, owner, line) is none { fail bad_line(line, :prose) }
   }
 
   parse(vote, owner, lines.map(line => Line { text: line }))
@@ -114,17 +109,11 @@ fn parse_pair(vote: Vote, owner: Size, key: Str, value: Str, line: Str) -> Instr
   choice = Choice.from_name(word)
   is_answer = choice is not none or word == "withdraw"
   motion = vote.plan.motions.find_where(each => each.id == key) else {
-    if is_answer {
-      fail Invalid { message: "{quote(line)} doesn't name a motion" }
-    }
-
+    if is_answer { fail bad_line(line, :no_motion) }
     return none
   }
 
-  if not is_answer {
-    fail Invalid { message: "{quote(line)} isn't just yes, no, abstain or withdraw" }
-  }
-
+  if not is_answer { fail bad_line(line, :no_choice) }
   :ballot(motion, choice)
 }
 
@@ -135,17 +124,18 @@ fn parse_holder(vote: Vote, owner: Size, value: Str, line: Str) -> Size? {
   var holders = vote.find_owners(value)
   if holders.is_empty() { holders = vote.find_owners(without_period(value)) }
   match holders {
-    [] => fail Invalid { message: "{quote(line)} doesn't name an owner" }
-    [holder] if holder == owner => fail Invalid { message: "a proxy has to name another owner" }
+    [] => fail bad_line(line, :no_owner)
+    [holder] if holder == owner => fail Invalid { message: refusal.own_proxy }
     [holder] => holder
-    else => fail Invalid { message: "{quote(line)} could be more than one owner" }
+    else => fail bad_line(line, :many_owners)
   }
 }
 
-fn without_period(text: Str) -> Str { text.trim_suffix(".").trim_suffix("!") }
+fn bad_line(line: Str, fault: refusal.Fault) -> Invalid {
+  Invalid { message: refusal.bad_line(line, fault) }
+}
 
-// The line is repeated in letters and reports, so it's kept short and printable.
-fn quote(line: Str) -> Text { "\"{printable(unicode.trim(line).first_bytes(80))}\"" }
+fn without_period(text: Str) -> Str { text.trim_suffix(".").trim_suffix("!") }
 
 pub fn printable(text: Str) -> Text {
   var shown = ""

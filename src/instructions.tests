@@ -2,7 +2,7 @@ import ./samples { ann, budget, cy, roof, sample_plan, sample_vote }
 
 fn from_ann(text: Str) -> List<Instruction> { samples.parse(sample_vote(), ann, text) }
 
-fn refusal(text: Str) -> Text {
+fn refusal_of(text: Str) -> Text {
   _ = from_ann(text) catch e { return e.message }
   "accepted"
 }
@@ -23,15 +23,15 @@ test "saying the same thing twice is harmless" {
 }
 
 test "one doubtful line refuses the whole answer" {
-  expect refusal("roof: no\nbudget: yes if cheaper")
+  expect refusal_of("roof: no\nbudget: yes if cheaper")
     == `"budget: yes if cheaper" isn't just yes, no, abstain or withdraw`
-  expect refusal("roof: no\nbugdet: yes") == `"bugdet: yes" doesn't name a motion`
-  expect refusal("roof: no\nroof: yes") == `it says both "roof: no" and "roof: yes"`
-  expect refusal("proxy: Zed\u{1b}") == `"proxy: Zed " doesn't name an owner`
-  expect refusal("proxy: ann") == "a proxy has to name another owner"
-  expect refusal("roof: no\n“proxy=Cy Park.")
+  expect refusal_of("roof: no\nbugdet: yes") == `"bugdet: yes" doesn't name a motion`
+  expect refusal_of("roof: no\nroof: yes") == `it says both "roof: no" and "roof: yes"`
+  expect refusal_of("proxy: Zed\u{1b}") == `"proxy: Zed " doesn't name an owner`
+  expect refusal_of("proxy: ann") == "a proxy has to name another owner"
+  expect refusal_of("roof: no\n“proxy=Cy Park.")
     == `"“proxy=Cy Park." looks like an answer, but isn't written as one`
-  expect refusal("I vote yes") == `it has no line such as "budget: abstain"`
+  expect refusal_of("I vote yes") == `it has no line such as "budget: abstain"`
 }
 
 test "a name that two owners share isn't guessed at" {

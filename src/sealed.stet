@@ -1,7 +1,8 @@
 // Shows what owners said, without giving away a choice on a motion that has no result yet.
 import ./count { Choice }
-import ./instructions { Instruction, no_answer_prefix }
-import ./vote { Vote, wrong_address_prefix }
+import ./instructions { Instruction }
+import ./refusal
+import ./vote { Vote }
 
 pub fn show_line(vote: Vote, line: Instruction) -> Text {
   if line is :ballot(motion, some(_)) and not vote.has_result(motion) {
@@ -18,15 +19,11 @@ pub proof fn choice_is_hidden(vote: Vote, motion: Size, one: Choice, other: Choi
 
 // A refusal may quote the owner, and a line that we couldn't read may be about any motion.
 pub fn show_reason(vote: Vote, reason: Str) -> Text {
-  if vote.is_closed or quoted_lines(reason).all(line => is_harmless(vote, line)) { return reason }
-  "of a line that's sealed until the vote closes"
-}
+  if vote.is_closed or refusal.quoted_lines(reason).all(line => is_harmless(vote, line)) {
+    return reason
+  }
 
-// Returns the owner's lines that a refusal quotes. They may have quotation marks of their own.
-fn quoted_lines(reason: Str) -> List<Str> {
-  if reason.starts_with(wrong_address_prefix) or reason.starts_with(no_answer_prefix) { return [] }
-  (_, some(rest)) = reason.cut('"') else return []
-  rest.cut_last('"').0.split_text(`" and "`)
+  "of a line that's sealed until the vote closes"
 }
 
 // A line such as "budget: maybe" or "budget - no" has no room to speak of another motion.

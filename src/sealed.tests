@@ -52,8 +52,8 @@ test "a refusal that doesn't quote the owner is shown" {
     refusal_of(state, "Thanks!"),
     refusal_of(state, "proxy: ann"),
     `it came from "eve@x.test", which isn't on the roll for this owner`,
-    vote.cancelled_reason,
-    vote.old_code_reason,
+    refusal.cancelled,
+    refusal.old_code,
   ] {
     expect show_reason(state, reason) == reason
   }

@@ -7,34 +7,32 @@ import ./last_word { last_word }
 import ./plan { Closing, Extension, Plan, Reminders }
 import ./reminder_limits
 import ./proxies
+import ./refusal
 import ./roll
 import ./stakes
 import ./post { Attempt, Letter, Mailbox, Outcome, Post }
 
 pub type Source = paper | email(file: Text, from: Text)
+
+// A refusal's `reason` has to come from the module refusal, which also reads it back.
 pub type Content = accepted(List<Instruction>) | refused(reason: Text)
 
 // An answer that's known to come from this owner. `dated` is when they wrote it.
 pub data Answer { owner: Size, source: Source, arrived: Moment, dated: Moment, content: Content }
-
-// The journal keeps only the words of a refusal, and these tell its kind, so they can't be
-// reworded.
-pub const cancelled_reason = "the secretary cancelled it"
-pub const old_code_reason = "it replies to a ballot that has been replaced"
-pub const wrong_address_prefix = "it came from "
 
 // A stranger's reply is one that was refused for its address or an old code, or was cancelled.
 pub type Reception = accepted | refused | strangers
 
 pub fn Content.reception(self) -> Reception {
   :refused(reason) = self else return :accepted
-  if reason == cancelled_reason
-      or reason == old_code_reason
-      or reason.starts_with(wrong_address_prefix) {
-    :strangers
-  } else {
-    :refused
+  match refusal.kind_of(reason) {
+    :cancelled | :old_code | :wrong_address => :strangers
+    :no_answer | :other => :refused
   }
+}
+
+pub fn Answer.is_cancelled(self) -> Bool {
+  @content is :refused(reason) and refusal.kind_of(reason) is :cancelled
 }
 
 // Returns whether this is an accepted email of the owner's that came from none of these addresses.
@@ -287,7 +285,7 @@ pub spec fn after_cancelling(answers: [Answer], owner: Size, mailbox: Mailbox) -
     (:email(_, from), :accepted(_))
       if answer.owner == owner and not mailbox.has_address(from) => Answer {
         ..answer,
-        content: :refused(cancelled_reason),
+        content: :refused(refusal.cancelled),
       }
     else => answer
   })
@@ -551,7 +549,7 @@ fn Vote.has_quorum(self, motion: Size) -> Bool {
 
 fn Vote.add_answer(edit self, take answer: Answer) {
   if @is_late(answer) {
-    answer.content = :refused("it arrived after closing")
+    answer.content = :refused(refusal.late)
   } else if answer.content is :accepted(said) {
     @box.put_all(answer.owner, said, answer.dated)
     if answer.source is :email(_, from) {
@@ -571,7 +569,7 @@ fn Vote.cancel(edit self, owner: Size) {
 
   addresses = @post.mailboxes[owner].addresses
   for edit answer in @answers {
-    if answer.is_from_outside(owner, addresses) { answer.content = :refused(cancelled_reason) }
+    if answer.is_from_outside(owner, addresses) { answer.content = :refused(refusal.cancelled) }
   }
 
   // The box is filled afresh, so that whatever those replies replaced stands again.
