@@ -23,6 +23,9 @@ data Trouble { stage: mail.Stage, reason: Text }
 
 fn Trouble.is_turned_away(self) -> Bool { @stage is :connect | :greeting | :hello | :tls }
 
+// What to save about a letter's attempt, and any trouble that was the relay's and not the letter's.
+data Report { outcome: Outcome, trouble: Trouble? = none }
+
 // TLS is required, unless the relay is on this machine and there's no password to protect.
 pub fn relay_from_settings() -> mail.Relay {
   if settings.has("SMTP_LOGIN") { return mail.relay("SMTP").with_login_from_env("SMTP_LOGIN") }
@@ -44,37 +47,67 @@ pub fn send_due(edit saved: Journal, relay: mail.Relay, lane: Lane) {
     if due.is_empty() { return }
 
     _turn = Traffic.begin(lane, Clock.monotonic())
-    survey = letters.Survey {
-      counts: saved.vote.counts(),
-      prospects: reminders.prospects(saved.vote),
-    }
-
-    basis = basis_of(saved.vote, now)
-    var waiting = Deque.of(due)
-    while not waiting.is_empty() {
-      if Traffic.must_give_way(lane, Clock.monotonic()) { return }
-      var next = List<Letter>()
-      while next.size < pace.connections and waiting.pop_front() is some(letter) {
-        next.push(letter)
-      }
-
-      attempts = start_attempts(edit saved, next, basis)
-      if attempts.is_empty() { break }
-
-      batch = send_batch(edit saved, relay, survey, attempts)
-      if tasks.is_canceled() { return }
-      for letter in reverse batch.turned_away { waiting.push_front(letter) }
-      pause = pace.follow(lane, batch, Clock.monotonic())
-        else fail RelayDown { reason: batch.excuse }
-      if pause > 0s and tasks.sleep(pause) is not :woke { return }
-    }
+    mailing = Mailing.new(saved.vote, lane, due, now)
+    if not send_mailing(edit saved, relay, mailing, edit pace) { return }
   }
 }
 
 // A list of letters is out of date once this changes.
-fn basis_of(vote: Vote, now: Moment) -> (Size, Bool) { (vote.revision, vote.is_open_at(now)) }
+data Basis { revision: Size, is_open: Bool }
 
-fn start_attempts(edit saved: Journal, batch: [Letter], basis: (Size, Bool)) -> List<Attempt> {
+fn basis_of(vote: Vote, now: Moment) -> Basis {
+  Basis { revision: vote.revision, is_open: vote.is_open_at(now) }
+}
+
+// The letters that were found to be due together. `waiting` has those that are still to go.
+type Mailing { lane: Lane, waiting: Deque<Letter>, survey: letters.Survey, basis: Basis }
+
+fn Mailing.new(vote: Vote, lane: Lane, due: [Letter], now: Moment) -> Mailing {
+  survey = letters.Survey { counts: vote.counts(), prospects: reminders.prospects(vote) }
+  Mailing { lane, waiting: Deque.of(due), survey, basis: basis_of(vote, now) }
+}
+
+fn Mailing.take_next(edit self, most: Size) -> List<Letter> {
+  var next = List<Letter>()
+  while next.size < most and @waiting.pop_front() is some(letter) { next.push(letter) }
+  next
+}
+
+fn Mailing.put_back(edit self, unsent: [Letter]) {
+  for letter in reverse unsent { @waiting.push_front(letter) }
+}
+
+// Sends a batch at a time. Returns whether the lane should then look for more that's due, as it
+// should if the mailing is finished or out of date.
+fn send_mailing(
+  edit saved: Journal,
+  relay: mail.Relay,
+  take mailing: Mailing,
+  edit pace: Pace,
+) -> Bool {
+  while not mailing.waiting.is_empty() {
+    if Traffic.must_give_way(mailing.lane, Clock.monotonic()) { return false }
+    next = mailing.take_next(pace.connections)
+    attempts = start_attempts(edit saved, next, mailing.basis)
+    if attempts.is_empty() { return true }
+
+    batch = send_batch(edit saved, relay, mailing.survey, attempts)
+    if tasks.is_canceled() { return false }
+    mailing.put_back(batch.turned_away)
+    if not pause_after(batch, mailing.lane, edit pace) { return false }
+  }
+
+  true
+}
+
+// Returns whether to go on after the pause, and fails if the relay is down.
+fn pause_after(batch: Batch, lane: Lane, edit pace: Pace) -> Bool {
+  pause = pace.follow(lane, batch, Clock.monotonic()) else fail RelayDown { reason: batch.excuse }
+  pause <= 0s or tasks.sleep(pause) is :woke
+}
+
+// Saves an attempt at each letter that's still due, or at none if the list is out of date.
+fn start_attempts(edit saved: Journal, batch: [Letter], basis: Basis) -> List<Attempt> {
   var attempts = List<Attempt>()
   saved.change(vote => {
     now = Clock.now()
@@ -116,25 +149,17 @@ fn send_batch(
 ) -> Batch {
   var batch = Batch { started: Clock.monotonic() }
   mails = attempts.map(attempt => letters.compose(saved.vote, survey, attempt))
-  replies = tasks.map(mails, message => {
-    reply = send_one(relay, message)
+  reports = tasks.map(mails, message => {
+    report = send_one(relay, message)
 
     // The other lane has to know at once, since the rest of the batch may stall.
-    if reply.1 is some(trouble) and trouble.is_turned_away() { Traffic.note_limit() }
-    reply
+    if report.trouble is some(trouble) and trouble.is_turned_away() { Traffic.note_limit() }
+    report
   })
 
-  var events = List<Event>()
-  for index, (outcome, _) in replies {
-    events.push(:delivery(attempts[index].id, outcome, Clock.now()))
-    if outcome is :bounced(reason) | :deferred(reason) {
-      Log.line("a letter to {attempts[index].address} didn't go through: {reason}")
-    }
-  }
-
-  as_cleanup(() => saved.record(events))
-  for index, reply in replies {
-    trouble = reply.1 else {
+  save_outcomes(edit saved, attempts, reports)
+  for index, report in reports {
+    trouble = report.trouble else {
       batch.taken += 1
       continue
     }
@@ -148,7 +173,19 @@ fn send_batch(
   batch
 }
 
-fn send_one(relay: mail.Relay, message: smtp.Mail) -> (Outcome, Trouble?) {
+fn save_outcomes(edit saved: Journal, attempts: [Attempt], reports: [Report]) {
+  var events = List<Event>()
+  for index, report in reports {
+    events.push(:delivery(attempts[index].id, report.outcome, Clock.now()))
+    if report.outcome is :bounced(reason) | :deferred(reason) {
+      Log.line("a letter to {attempts[index].address} didn't go through: {reason}")
+    }
+  }
+
+  as_cleanup(() => saved.record(events))
+}
+
+fn send_one(relay: mail.Relay, message: smtp.Mail) -> Report {
   sent = mail.send(relay, message, time_limits)
   (stage, code) = match sent {
     :accepted(receipt)
@@ -162,12 +199,14 @@ fn send_one(relay: mail.Relay, message: smtp.Mail) -> (Outcome, Trouble?) {
   // hold its reply back until it has looked them up.
   is_sender_refused = stage is :sender and code >= 400
   match mail.verdict(sent) {
-    :done(_) => (:accepted, none)
-    :outcome_unknown(_) => (:unknown, none)
-    :retry(_) | :busy(_) if tasks.is_canceled() => (:not_sent, none)
-    :give_up(e, _) if not is_sender_refused => (:bounced(printable("{e}")), none)
-    :retry(e) if not is_sender_refused => (:deferred(printable("{e}")), none)
-    :give_up(e, _) | :retry(e) | :busy(e) =>
-      (:not_sent, Trouble { stage, reason: printable("{e}") })
+    :done(_) => Report { outcome: :accepted }
+    :outcome_unknown(_) => Report { outcome: :unknown }
+    :retry(_) | :busy(_) if tasks.is_canceled() => Report { outcome: :not_sent }
+    :give_up(e, _) if not is_sender_refused => Report { outcome: :bounced(printable("{e}")) }
+    :retry(e) if not is_sender_refused => Report { outcome: :deferred(printable("{e}")) }
+    :give_up(e, _) | :retry(e) | :busy(e) => Report {
+      outcome: :not_sent,
+      trouble: Trouble { stage, reason: printable("{e}") },
+    }
   }
 }

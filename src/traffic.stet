@@ -4,8 +4,14 @@ import ./post { Letter }
 
 const most_connections = 8
 
-// A relay gets this long to greet a connection, or to notice that one has closed.
-const patience = 2s
+// A relay that has a limit gets this long to show it, by turning one of a lane's connections away.
+const time_to_show_limit = 2s
+
+// A relay may go on counting one of our connections for this long after it has closed.
+const time_to_free_connection = 2s
+
+// A relay that answers, but turns every connection away for this long, is down.
+const longest_shut_out = 2s
 
 const shortest_pause = 10ms
 const longest_pause = 1s
@@ -37,7 +43,7 @@ fn Usage.end(edit self, lane: Lane) { @sending.swap_remove(lane) }
 fn Usage.must_give_way(self, lane: Lane, now: MonotonicTime) -> Bool {
   lane is :queries
     and @sending.get(:others) is some(since)
-    and (@has_limit or now - since < patience)
+    and (@has_limit or now - since < time_to_show_limit)
 }
 
 fn Usage.note_limit(edit self) { @has_limit = true }
@@ -46,7 +52,8 @@ fn Usage.note_taken(edit self, now: MonotonicTime) { @last_taken = now }
 
 // Returns whether our own connections could be why the relay turned a lane away.
 fn Usage.may_be_full(self, lane: Lane, now: MonotonicTime) -> Bool {
-  @sending.any((other, _) => other != lane) or (@last_taken is some(then) and now - then < patience)
+  @sending.any((other, _) => other != lane)
+    or (@last_taken is some(then) and now - then < time_to_free_connection)
 }
 
 // What became of the letters that were tried together. `was_answered` tells a relay that turned
@@ -83,6 +90,6 @@ pub fn Pace.follow(edit self, lane: Lane, batch: Batch, now: MonotonicTime) -> D
   since = @shut_out_since else batch.started
   @shut_out_since = since
   waited = now - since
-  has_hope = (batch.was_answered and waited < patience) or Traffic.may_be_full(lane, now)
+  has_hope = (batch.was_answered and waited < longest_shut_out) or Traffic.may_be_full(lane, now)
   if has_hope { min(max(waited, shortest_pause), longest_pause) } else { none }
 }
