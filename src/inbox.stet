@@ -24,17 +24,10 @@ pub fn make_folders(folder: Path) {
 pub fn take_in(edit saved: Journal, folder: Path) {
   claim before file_away(_, email) { last record(_, _, emails) returned _ and emails.has(email) }
 
-  loop {
-    var is_complete = true
-    for batch in list_waiting(folder).chunks(batch_size) {
-      emails = batch.filter_map(waiting => load(waiting))
-      if emails.size < batch.size { is_complete = false }
-      record(edit saved, folder, emails)
-      for email in emails { file_away(folder, email) }
-    }
-
-    if is_complete { return }
-  }
+  read_waiting(folder, batch_size, none, emails => {
+    record(edit saved, folder, emails)
+    for email in emails { file_away(folder, email) }
+  })
 }
 
 // Returns what the mail from before the closing time says, and leaves it for `take_in` to file.
@@ -47,18 +40,30 @@ pub fn events_before_closing(vote: Vote, folder: Path) -> List<Event> {
   }
 
   var seen = Set<Text>(), events = List<Event>()
+  read_waiting(folder, 1, vote.closing.at, emails => {
+    events.append(events_in(vote, emails, edit seen))
+  })
+
+  events
+}
+
+// Passes on the mail that's waiting, oldest first, and only if it was delivered before any
+// `cutoff`.
+//
+// A file can move between being listed and being read, as when a mail reader shows it. It may still
+// be a vote that came in time, so the inbox is listed again until no file goes missing. `handle`
+// can therefore be given an email twice.
+fn read_waiting<E>(folder: Path, per_batch: Size, cutoff: Moment?, handle: fn([Email]) fails E) {
   loop {
-    var is_complete = true
-    for waiting in list_waiting(folder) {
-      if waiting.delivered >= vote.closing.at { break }
-      if load(waiting) is some(email) {
-        events.append(events_in(vote, [email], edit seen))
-      } else {
-        is_complete = false
-      }
+    var listed = list_waiting(folder), is_complete = true
+    if cutoff is some(end) { listed.retain(waiting => waiting.delivered < end) }
+    for batch in listed.chunks(per_batch) {
+      emails = batch.filter_map(waiting => load(waiting))
+      if emails.size < batch.size { is_complete = false }
+      handle(emails)
     }
 
-    if is_complete { return events }
+    if is_complete { return }
   }
 }
 
