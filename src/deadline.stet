@@ -3,7 +3,7 @@
 import io
 import tasks
 import ./inbox
-import ./journal { Journal }
+import ./journal { Change, Journal }
 import ./vote { Event, Vote }
 
 // Mail that arrived just before closing gets this long to appear in the inbox.
@@ -21,10 +21,13 @@ pub fn change<E>(
     if not vote.is_undecided_at(now) { return decide(vote, now) }
 
     events = decision(vote, folder)
-    var decided = copy vote
-    decided.apply_all(events)
-    events + decide(decided, now)
+    events + decide(vote_after(vote, events), now)
   })
+}
+
+// Saves the decision if it's due, with no other change.
+pub fn settle(edit saved: Journal, folder: Path) {
+  if saved.vote.is_undecided_at(Clock.now()) { change(edit saved, folder, (_, _) => []) }
 }
 
 // Returns the vote as `change` would find it. A decision that isn't saved can come out another way
@@ -44,25 +47,30 @@ pub fn look(folder: Path, fixes_counts: Bool = false) -> Vote {
     }
   }
 
-  var saved = Journal.open(folder), unsaved: Vote? = none
-  if saved.vote.is_undecided_at(Clock.now()) {
-    saved.change(vote => {
-      if not vote.is_undecided_at(Clock.now()) { return [] }
-      events = decision(vote, folder)
-      var decided = copy vote
-      decided.apply_all(events)
-      closes_a_motion =
-        decided.closed_motions.any((motion, _) => not vote.closed_motions.has(motion))
-      if fixes_counts and closes_a_motion { return events }
-      unsaved = decided
-      []
-    })
-  }
+  var saved = Journal.open(folder)
+  if not saved.vote.is_undecided_at(Clock.now()) { return saved.into_vote() }
 
+  preview = saved.change_and_return(vote => save_or_preview(vote, folder, fixes_counts))
   kept = saved.into_vote()
-  unsaved else kept
+  preview else kept
 }
 
+// Gives either the decision to save, or the vote that it would lead to.
+fn save_or_preview(vote: Vote, folder: Path, fixes_counts: Bool) -> Change<Vote?> {
+  // Another command may have decided while we waited for the lock.
+  if not vote.is_undecided_at(Clock.now()) { return Change { events: [], value: none } }
+
+  events = decision(vote, folder)
+  decided = vote_after(vote, events)
+  closes_a_motion = decided.closed_motions.any((motion, _) => not vote.closed_motions.has(motion))
+  if fixes_counts and closes_a_motion {
+    Change { events, value: none }
+  } else {
+    Change { events: [], value: decided }
+  }
+}
+
+// Returns the events that take in the mail from before closing, and begin or drop the extension.
 // Call this under the journal's lock, so that each email is in either the vote or the inbox.
 fn decision(vote: Vote, folder: Path) -> List<Event> {
   claim if succeeds {
@@ -79,4 +87,10 @@ fn decision(vote: Vote, folder: Path) -> List<Event> {
   var events = inbox.events_before_closing(vote, folder)
   events.push(:extension_decided)
   events
+}
+
+fn vote_after(vote: Vote, events: [Event]) -> Vote {
+  var after = copy vote
+  after.apply_all(events)
+  after
 }

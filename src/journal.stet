@@ -46,6 +46,17 @@ pub fn Journal.into_vote(take self) -> Vote { @vote }
 
 // Catches up with the other writers, and saves the events that `decide` returns, all or none.
 pub fn Journal.change<E>(edit self, decide: fn(Vote) -> List<Event> fails E) {
+  @change_and_return(vote => Change { events: decide(vote), value: () })
+}
+
+// The events to save, and a value for whoever asked for the change.
+pub data Change<T> { events: List<Event>, value: T }
+
+// Like `change`, for a caller that needs something that `decide` found while it had the lock.
+pub fn Journal.change_and_return<T: Owned, E>(
+  edit self,
+  decide: fn(Vote) -> Change<T> fails E,
+) -> T {
   // What's saved is on the disk before anyone acts on it.
   claim after io.Appender.add(_, _) returned _ {
     if succeeds { io.Appender.sync returned _ }
@@ -70,7 +81,7 @@ pub fn Journal.change<E>(edit self, decide: fn(Vote) -> List<Event> fails E) {
   // power cut mustn't be able to tear both that line and ours.
   if log.change is not :same { log.sync() }
 
-  events = decide(@vote)
+  Change { events, value } = decide(@vote)
   line = if events.is_empty() { "" } else { @line_for(events) }
   if not events.is_empty() {
     if log.size > @end {
@@ -85,6 +96,7 @@ pub fn Journal.change<E>(edit self, decide: fn(Vote) -> List<Event> fails E) {
   @pass(line)
   @vote.apply_all(events)
   @bookmark = log.into_bookmark()
+  value
 }
 
 // Saves events that don't depend on the state of the vote.

@@ -87,6 +87,15 @@ fn check_open(state: Vote, now: Moment) {
   if not state.is_open_at(now) { fail Invalid { message: "the vote has closed" } }
 }
 
+// Refuses a command before it takes in any mail, so that a refusal changes nothing. It goes through
+// `deadline.change`, since only an extension's decision can say whether the vote is still open.
+fn check_open_now(edit saved: Journal, folder: Path) {
+  deadline.change(edit saved, folder, (state, now) => {
+    check_open(state, now)
+    []
+  })
+}
+
 fn record(folder: Path, name: Str, lines: [Text], signed: Moment?) -> Text {
   var saved = Journal.open(folder)
   owner = find_owner(saved.vote, name)
@@ -126,11 +135,7 @@ fn readdress(folder: Path, name: Str, emails: [Text], cancels: Bool) -> Text {
   var saved = Journal.open(folder)
   owner = find_owner(saved.vote, name)
   addresses = emails.map(email => roll.parse_address(email))
-
-  deadline.change(edit saved, folder, (state, now) => {
-    check_open(state, now)
-    []
-  })
+  check_open_now(edit saved, folder)
 
   // A reply that has already arrived goes by the code and the addresses that held when it did.
   inbox.make_folders(folder)

@@ -127,7 +127,9 @@ fn try_sending(edit saved: Journal, relay: mail.Relay, lane: Lane) -> RelayDown?
 
 // Takes in the mail, and extends or closes the vote if it's time.
 fn catch_up(edit saved: Journal, folder: Path) {
-  if saved.vote.is_undecided_at(Clock.now()) { deadline.change(edit saved, folder, (_, _) => []) }
+  // No letter goes out until the extension is decided, and with no mail to save, nothing below
+  // would decide it before the settling time is over.
+  deadline.settle(edit saved, folder)
   while not saved.vote.is_closed {
     if not read_and_close(edit saved, folder) { return }
   }

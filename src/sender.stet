@@ -5,7 +5,7 @@ import tasks
 import server/mail
 import ./agenda { Lane }
 import ./instructions { printable }
-import ./journal { Journal }
+import ./journal { Change, Journal }
 import ./letters
 import ./post { Attempt, Letter, Outcome }
 import ./reminder_limits
@@ -108,15 +108,11 @@ fn pause_after(batch: Batch, lane: Lane, edit pace: Pace) -> Bool {
 
 // Saves an attempt at each letter that's still due, or at none if the list is out of date.
 fn start_attempts(edit saved: Journal, batch: [Letter], basis: Basis) -> List<Attempt> {
-  var attempts = List<Attempt>()
-  saved.change(vote => {
+  saved.change_and_return(vote => {
     now = Clock.now()
-    if basis_of(vote, now) != basis { return [] }
-    attempts = attempts_for(vote, batch, now)
-    attempts.map(attempt => Event.attempted(attempt))
+    attempts = if basis_of(vote, now) == basis { attempts_for(vote, batch, now) } else { [] }
+    Change { events: attempts.map(attempt => Event.attempted(attempt)), value: attempts }
   })
-
-  attempts
 }
 
 // The batch was listed earlier, so each letter is checked against the vote as it is now.
