@@ -164,11 +164,17 @@ fn last_letter(address: Str) -> OutgoingCall {
   copy (letters_to(address, "").last() else panic("no letter went to {address}"))
 }
 
+// Returns a reply to a letter with that subject. Each of `headers` ends with a line feed.
+fn email_from(address: Str, subject: Str, text: Str, headers: Str) -> Text {
+  "From: {address}\nSubject: Re: {subject}\n{headers}\n{text}\n"
+}
+
 // Returns a reply to the last letter that went to `address`, which quotes it.
 fn reply_from(address: Str, text: Str) -> Text {
   letter = last_letter(address)
   quoted = letter.body.lines().map(line => "> {line}\n").join("")
-  "From: {address}\nSubject: Re: {letter.header("subject")}\nMessage-ID: <{now().ms()}.{address}>\n\n{text}\n\n{quoted}"
+  id = "Message-ID: <{now().ms()}.{address}>\n"
+  email_from(address, letter.header("subject"), "{text}\n\n{quoted}", id)
 }
 
 fn deliver(email: Str) {
@@ -211,12 +217,6 @@ test "a second delivery of an old reply doesn't undo a change" with scenarios {
   })
 }
 
-// Returns a reply from Ed, with these headers besides From and Subject.
-fn from_ed(headers: Str, text: Str) -> Text {
-  subject = letters_to("ed@x.test", "ballot")[0].header("subject")
-  "From: ed@x.test\nSubject: Re: {subject}\n{headers}\n{text}\n"
-}
-
 // Closes the vote, and returns the answers in its traces.
 fn answers_at_closing() -> List<Text> {
   wait(31h)
@@ -233,9 +233,9 @@ test "of two replies with one date, the later delivery stands, wherever it's kep
     wait(1m)
     date = "Date: {time.format_http(now())}\n"
     (first, second) = each(("new/z", "new/a"), ("cur/z", "new/a"), ("new/z", "cur/a:2,S"))
-    write_file("v/inbox/{first}", from_ed(date, "roof: withdraw"))
+    write_file("v/inbox/{first}", answer_from("ed", "roof: withdraw", date))
     wait(1s)
-    write_file("v/inbox/{second}", from_ed(date, "roof: no"))
+    write_file("v/inbox/{second}", answer_from("ed", "roof: no", date))
     expect answers_at_closing() == ["roof: withdraw", "roof: no"] and turnout() == ["0", "5"]
   })
 }
@@ -244,9 +244,9 @@ test "a reply that was held up doesn't undo one that was written later" with sce
   with_vote(() => {
     run_once()
     wait(5h)
-    held_up = from_ed("Date: {time.format_http(now())}\n", "roof: withdraw\nbudget: no")
+    held_up = answer_from("ed", "roof: withdraw\nbudget: no", "Date: {time.format_http(now())}\n")
     wait(1m)
-    deliver(from_ed("Date: {time.format_http(now())}\n", "roof: no"))
+    deliver(answer_from("ed", "roof: no", "Date: {time.format_http(now())}\n"))
     deliver(held_up)
     run_once()
     expect turnout() == ["5", "5"]
@@ -256,10 +256,10 @@ test "a reply that was held up doesn't undo one that was written later" with sce
 test "a change of mind is never taken for a second delivery" with scenarios {
   with_vote(() => {
     run_once()
-    for text in ["roof: yes", "roof: no", "roof: yes"] { deliver(from_ed("", text)) }
+    for text in ["roof: yes", "roof: no", "roof: yes"] { answer("ed", text) }
 
     // These share a Message-ID, and only the last is a repeat.
-    first = from_ed("Message-ID: <1@x.test>\n", "budget: yes")
+    first = answer_from("ed", "budget: yes", "Message-ID: <1@x.test>\n")
     second = first.replace("budget: yes", "budget: no")
     for email in [first.replace("From: ed@", "From: eve@"), first, second, first] { deliver(email) }
     expect answers_at_closing() == [
@@ -276,8 +276,8 @@ test "a change of mind is never taken for a second delivery" with scenarios {
 test "all the mail that's waiting is taken in before the vote is closed" with scenarios {
   with_vote(() => {
     run_once()
-    for _ in 0..64 { deliver(from_ed("", "roof: withdraw")) }
-    deliver(from_ed("", "roof: yes"))
+    for _ in 0..64 { answer("ed", "roof: withdraw") }
+    answer("ed", "roof: yes")
     expect answers_at_closing().size == 65 and turnout() == ["0", "5"]
   })
 }
@@ -297,7 +297,7 @@ test "a reply counts even if it's slow to appear, or its file's time is ahead" w
     (since_closing, offset) = each((1s, 0s - 2s), (0s - 1h, 100h))
     wait(closes + since_closing - now())
     run_once()
-    deliver_stamped(from_ed("", "roof: yes"), offset)
+    deliver_stamped(answer_from("ed", "roof: yes"), offset)
     run_once()
     expect answers_at_closing() == ["roof: yes"]
   })
@@ -752,7 +752,7 @@ test "a reply that's waiting still counts when its owner's addresses change" wit
 test "a change of address and a run can read the inbox at once" with scenarios {
   with_vote(() => {
     run_once()
-    for text in ["roof: yes", "roof: no"] { deliver(from_ed("", text)) }
+    for text in ["roof: yes", "roof: no"] { answer("ed", text) }
     head_start = 2ms * each(0..20)
     _ = tasks.all(
       () => succeed("run v --once"),
@@ -778,7 +778,7 @@ test "what counts doesn't depend on when the inbox is read" (steps: Happenings) 
       wait(1s)
       match step {
         :email(choice) => {
-          deliver(from_ed("", "roof: {choice.name}"))
+          answer("ed", "roof: {choice.name}")
           if not is_replaced { standing = choice.name.upper_ascii() }
         }
         :paper(choice) => {
@@ -819,28 +819,52 @@ fn with_front_relay(scene: fn()) {
   scenarios.run(main, autostart: false, settings: settings, beside: front_relay.serve, scene)
 }
 
-// The sample vote, without Ed and Flo, and with `front_relay` as its relay. Both motions need every
-// home, and there's one round, of a reminder each.
+table Motion | text: Str {
+  budget     | "Adopt the budget."
+  roof       | "Replace the roof."
+}
+
+// A single round of reminders, of which an owner gets at most one.
+data OneRound { at: Moment, total: Int }
+
+// Returns the fields that a plan and an extension share.
+fn schedule(closes: Moment, round: OneRound?) -> Text {
+  closing = "\"closes\": \"{closes}\""
+  OneRound { at, total } = round else return closing
+  "{closing}, \"reminders\": \{\"total\": {total}, \"per_owner\": 1, \"rounds\": [\"{at}\"]}"
+}
+
+// Opens a vote in the folder v, on each of these motions with its quorum.
+fn open_elm_vote(roll: Str, quorums: [(Motion, Str)], closes: Moment, round: OneRound?) {
+  motions = quorums.map(((motion, quorum)) => {
+    "\{\"id\": \"{motion.name}\", \"text\": \"{motion.text}\", \"quorum\": \"{quorum}\"}"
+  })
+
+  write_file("roll.csv", roll)
+  write_file(
+    "plan.json",
+    """
+      \{
+        "title": "Elm vote",
+        "from": "vote@elm.test",
+        "motions": [{motions.join(", ")}],
+        {schedule(closes, round)}
+      }
+      """,
+  )
+  _ = succeed(open_command)
+}
+
+// The sample's roll, without Ed and Flo.
+fn three_homes() -> Text { samples.roll_file.lines()[..5].join("\n") }
+
+// The sample's first three homes, with `front_relay` as their relay. Both motions need every home,
+// and there's one round, of a reminder each.
 fn with_elm_vote(round: Duration, length: Duration, scene: fn(Moment)) {
   with_front_relay(() => {
     opened = now()
-    write_file("roll.csv", samples.roll_file.lines()[..5].join("\n"))
-    write_file(
-      "plan.json",
-      """
-        \{
-          "title": "Elm vote",
-          "from": "vote@elm.test",
-          "closes": "{opened + length}",
-          "motions": [
-            \{"id": "budget", "text": "Adopt the budget.", "quorum": "100%"},
-            \{"id": "roof", "text": "Replace the roof.", "quorum": "100%"}
-          ],
-          "reminders": \{"total": 4, "per_owner": 1, "rounds": ["{opened + round}"]}
-        }
-        """,
-    )
-    _ = succeed(open_command)
+    reminders = OneRound { at: opened + round, total: 4 }
+    open_elm_vote(three_homes(), [(:budget, "100%"), (:roof, "100%")], opened + length, reminders)
     scene(opened)
   })
 }
@@ -1200,7 +1224,7 @@ type Bursts = List<(Origin, Repeats, Sequel)> where it.size <= 4
 test "each refusal is told once, within each side's three letters" (bursts: Bursts) with scenarios {
   with_vote(() => {
     run_once()
-    replaced = from_ed("", "roof: no")
+    replaced = answer_from("ed", "roof: no")
     _ = succeed("address v ed ed@x.test")
     run_once()
     proper = reply_from("ed@x.test", "roof: no")
@@ -1430,44 +1454,29 @@ fn with_extension(reminds: Bool, scene: fn(Times)) {
   with_files(() => {
     times = Times { a: now() + 10m, b: now() + 20m, c: now() + 30m }
     (first, second) = if reminds {
-      (
-        `, "reminders": {"total": 3, "per_owner": 1, "rounds": ["` + "{times.a - 5m}\"]}",
-        `, "reminders": {"total": 1, "per_owner": 1, "rounds": ["` + "{times.b - 5m}\"]}",
-      )
+      (some(OneRound { at: times.a - 5m, total: 3 }), some(OneRound { at: times.b - 5m, total: 1 }))
     } else {
-      ("", "")
+      (none, none)
     }
 
-    write_file("roll.csv", samples.roll_file.lines()[..5].join("\n").replace("cy@old.test ", ""))
-    write_file(
-      "plan.json",
-      """
-        \{
-          "title": "Elm vote",
-          "from": "vote@elm.test",
-          "closes": "{times.a}",
-          "motions": [
-            \{"id": "budget", "text": "Adopt the budget.", "quorum": "25%"},
-            \{"id": "roof", "text": "Replace the roof.", "quorum": "2/3"}
-          ]{first}
-        }
-        """,
-    )
-    _ = succeed(open_command)
+    roll = three_homes().replace("cy@old.test ", "")
+    open_elm_vote(roll, [(:budget, "25%"), (:roof, "2/3")], times.a, first)
     run_once()
-    _ = succeed(extend_by("\{\"closes\": \"{times.b}\"{second}}"))
+    _ = succeed(extend_to(times.b, second))
     scene(times)
   })
 }
 
-fn extend_to(closes: Moment) -> Text { extend_by("\{\"closes\": \"{closes}\"}") }
+fn extend_to(closes: Moment, round: OneRound? = none) -> Text {
+  extend_by("\{{schedule(closes, round)}}")
+}
 
 fn wait_past(moment: Moment) { wait(moment + 5s - now()) }
 
-// Returns a reply to an owner's first ballot.
-fn answer_from(id: Str, text: Str) -> Text {
-  subject = letters_to("{id}@x.test", "ballot")[0].header("subject")
-  "From: {id}@x.test\nSubject: Re: {subject}\n\n{text}\n"
+// Returns a reply to an owner's first ballot, which quotes nothing.
+fn answer_from(id: Str, text: Str, headers: Str = "") -> Text {
+  address = "{id}@x.test"
+  email_from(address, letters_to(address, "ballot")[0].header("subject"), text, headers)
 }
 
 fn answer(id: Str, text: Str) { deliver(answer_from(id, text)) }
@@ -2371,7 +2380,7 @@ fn Resident.subject(self) -> Text { "Elm vote: ballot for {@full_name} [vote-{@c
 fn Resident.write(self, body: Str, media_type: Str? = none) {
   address = "{@name}@example.com"
   header = media_type.map(each => "Content-Type: {each}\n") else ""
-  deliver("From: {address}\nSubject: Re: {@subject()}\nMessage-ID: <{address}>\n{header}\n{body}\n")
+  deliver(email_from(address, @subject(), body, "Message-ID: <{address}>\n{header}"))
 }
 
 // Takes in the residents' mail, and checks the whole status.
@@ -2465,20 +2474,12 @@ fn with_street(owners: Size, per_home: Int, reminders: Int, scene: fn()) {
   with_front_relay(() => {
     rows =
       List<Text>.filled_by(owners, at => "{at / per_home} Elm,1,o{at},Owner {at},o{at}@x.test\n")
-    write_file("roll.csv", "home,weight,owner,name,email\n{rows.join("")}")
-    write_file(
-      "plan.json",
-      """
-        \{
-          "title": "Elm vote",
-          "from": "vote@elm.test",
-          "closes": "{now() + 30h}",
-          "motions": [\{"id": "roof", "text": "Replace the roof.", "quorum": "100%"}],
-          "reminders": \{"total": {reminders}, "per_owner": 1, "rounds": ["{now() + 1h}"]}
-        }
-        """,
-    )
-    _ = succeed(open_command)
+    roll = "home,weight,owner,name,email\n{rows.join("")}"
+    open_elm_vote(roll, [(:roof, "100%")], now() + 30h, OneRound {
+      at: now() + 1h,
+      total: reminders,
+    })
+
     scene()
   })
 }
