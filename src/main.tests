@@ -1,32 +1,31 @@
-// These tests run the real main on a simulated machine.
-import server/scenarios {
-  Checkpoint, CommandResult, OutgoingCall, becomes_true, start_command, set_peer,
-  check_all_or_nothing, check_concurrent, read_file, run_command, wait, write_file,
-}
+// These tests run the real main on a simulated machine. What they share is in scenes/helpers/.
 import tasks
 import time
+import server/scenarios {
+  OutgoingCall, becomes_true, check_all_or_nothing, check_concurrent, read_file, run_command,
+  set_peer, start_command, wait, write_file,
+}
 import ./count
 import ./front_relay { FrontRelay, Habits }
 import ./journals
 import ./samples
-
-fn now() -> Moment { Moment.from_ms(scenarios.checkpoint().at) }
-
-fn succeed(command: Str) -> Text {
-  ran = run_command(command)
-  expect (ran.exit_code, ran.stderr) == (0, "")
-  ran.stdout
+import ./scenes/helpers/commands {
+  answers_at_closing, extend_by, extend_to, new_ballot, now, refusal, results_after, run_once,
+  shown, squeezed, succeed, turnout, unreached, wait_past,
+}
+import ./scenes/helpers/emails {
+  answer, answer_from, asks_only_about_roof, bounce, code_of, deliver, deliver_stamped,
+  each_has_had, email_from, last_letter, letters_to, reminded, reply, reply_from,
+}
+import ./scenes/helpers/votes {
+  cy_was_refused, mistyped_status, open_command, with_dated_journal, with_elm_vote, with_extension,
+  with_journal, with_mistyped_address, with_street, with_vote,
 }
 
-fn refusal(command: Str) -> Text {
-  ran = run_command(command)
-  expect ran.exit_code == 1
-  ran.stderr.trim().trim_prefix("quorum: ")
-}
+with FrontRelay = Habits {}
 
-const open_command = "open v --plan plan.json --roll roll.csv"
-
-fn with_files(scene: fn()) {
+// The sample's roll and plan are there to be opened, and the relay takes every letter.
+pub fn with_files(scene: fn()) {
   settings: [Str] = ["SMTP={scenarios.mail_relay_address("smtp")}"]
   scenarios.run(
     main,
@@ -38,22 +37,6 @@ fn with_files(scene: fn()) {
       scene()
     },
   )
-}
-
-// The sample vote is open in the folder v. It reminds after 10 and 20 hours, and closes after 30.
-fn with_vote(scene: fn()) {
-  with_files(() => {
-    expect succeed(open_command) == "Opened Spring vote, for 5 homes.\n"
-    scene()
-  })
-}
-
-// Returns the weight that's taking part in each motion.
-fn turnout() -> List<Text> {
-  succeed("status v").lines().filter_map(line => match line.words().list() {
-    [_, weight, "of", "20", ..] => copy weight
-    else => none
-  })
 }
 
 test "paper ballots and proxies show in the status" with scenarios {
@@ -121,12 +104,6 @@ test "two people can enter ballots at once" with scenarios {
   })
 }
 
-// Returns the letters to an address whose subject has these words.
-fn letters_to(address: Str, heading: Str) -> List<OutgoingCall> {
-  Checkpoint {}.outgoing_calls("MAIL {address}")
-    .filter(mail => mail.header("subject").contains(heading))
-}
-
 test "each owner with an address gets one ballot" with scenarios {
   with_vote(() => {
     _ = succeed("run v --once")
@@ -160,36 +137,6 @@ test "a corrected address gets a ballot" with scenarios {
   })
 }
 
-fn last_letter(address: Str) -> OutgoingCall {
-  copy (letters_to(address, "").last() else panic("no letter went to {address}"))
-}
-
-// Returns a reply to a letter with that subject. Each of `headers` ends with a line feed.
-fn email_from(address: Str, subject: Str, text: Str, headers: Str) -> Text {
-  "From: {address}\nSubject: Re: {subject}\n{headers}\n{text}\n"
-}
-
-// Returns a reply to the last letter that went to `address`, which quotes it.
-fn reply_from(address: Str, text: Str) -> Text {
-  letter = last_letter(address)
-  quoted = letter.body.lines().map(line => "> {line}\n").join("")
-  id = "Message-ID: <{now().ms()}.{address}>\n"
-  email_from(address, letter.header("subject"), "{text}\n\n{quoted}", id)
-}
-
-fn deliver(email: Str) {
-  wait(1s)
-  write_file("v/inbox/new/{now().ms()}", email)
-}
-
-fn reply(address: Str, text: Str) { deliver(reply_from(address, text)) }
-
-fn bounce(address: Str) {
-  deliver(samples.bounce_of(last_letter(address).header("message-id")))
-}
-
-fn run_once() { _ = succeed("run v --once") }
-
 test "replies are counted, and each owner is told where they stand" with scenarios {
   with_vote(() => {
     run_once()
@@ -215,16 +162,6 @@ test "a second delivery of an old reply doesn't undo a change" with scenarios {
     run_once()
     expect turnout() == ["0", "0"]
   })
-}
-
-// Closes the vote, and returns the answers in its traces.
-fn answers_at_closing() -> List<Text> {
-  wait(31h)
-  run_once()
-  succeed("results v")
-    .lines()
-    .filter(line => line.contains(" [dated "))
-    .map(line => copy line.cut_text(" [dated ").0.trim())
 }
 
 test "of two replies with one date, the later delivery stands, wherever it's kept" with scenarios {
@@ -282,13 +219,6 @@ test "all the mail that's waiting is taken in before the vote is closed" with sc
   })
 }
 
-// Delivers an email whose file was written that much later than now, or earlier.
-fn deliver_stamped(email: Str, offset: Duration) {
-  scenarios.move_clock(offset)
-  write_file("v/inbox/new/stamped", email)
-  scenarios.move_clock(0s - offset)
-}
-
 test "a reply counts even if it's slow to appear, or its file's time is ahead" with scenarios {
   with_files(() => {
     closes = now() + 30h
@@ -335,10 +265,6 @@ test "a reply to a ballot that went to the wrong address stops working" with sce
     run_once()
     expect turnout() == ["0", "0"]
   })
-}
-
-fn code_of(address: Str) -> Text {
-  (last_letter(address).header("subject").cut_text("[vote-").1 else "").trim_suffix("]")
 }
 
 test "each owner's code is long, is sent to nobody else, and works for nobody else" with scenarios {
@@ -459,8 +385,6 @@ test "the status lists what needs the secretary" with scenarios {
     expect status.contains(".eml: its subject has no owner's code")
   })
 }
-
-fn reminded(address: Str) -> Int { letters_to(address, "reminder").size }
 
 test "reminders name only the motions that are short, whichever way people voted" with scenarios {
   with_vote(() => {
@@ -811,62 +735,11 @@ test "a corrected address is told of a vote and a dispute that went elsewhere" w
   })
 }
 
-with FrontRelay = Habits {}
-
-fn with_front_relay(scene: fn()) {
+// The relay misbehaves as `FrontRelay` is told to, so the scene's file has to provide that port.
+pub fn with_front_relay(scene: fn()) {
   _ = scenarios.mail_relay_address("smtp")
   settings: [Str] = ["SMTP={front_relay.address}"]
   scenarios.run(main, autostart: false, settings: settings, beside: front_relay.serve, scene)
-}
-
-table Motion | text: Str {
-  budget     | "Adopt the budget."
-  roof       | "Replace the roof."
-}
-
-// A single round of reminders, of which an owner gets at most one.
-data OneRound { at: Moment, total: Int }
-
-// Returns the fields that a plan and an extension share.
-fn schedule(closes: Moment, round: OneRound?) -> Text {
-  closing = "\"closes\": \"{closes}\""
-  OneRound { at, total } = round else return closing
-  "{closing}, \"reminders\": \{\"total\": {total}, \"per_owner\": 1, \"rounds\": [\"{at}\"]}"
-}
-
-// Opens a vote in the folder v, on each of these motions with its quorum.
-fn open_elm_vote(roll: Str, quorums: [(Motion, Str)], closes: Moment, round: OneRound?) {
-  motions = quorums.map(((motion, quorum)) => {
-    "\{\"id\": \"{motion.name}\", \"text\": \"{motion.text}\", \"quorum\": \"{quorum}\"}"
-  })
-
-  write_file("roll.csv", roll)
-  write_file(
-    "plan.json",
-    """
-      \{
-        "title": "Elm vote",
-        "from": "vote@elm.test",
-        "motions": [{motions.join(", ")}],
-        {schedule(closes, round)}
-      }
-      """,
-  )
-  _ = succeed(open_command)
-}
-
-// The sample's roll, without Ed and Flo.
-fn three_homes() -> Text { samples.roll_file.lines()[..5].join("\n") }
-
-// The sample's first three homes, with `front_relay` as their relay. Both motions need every home,
-// and there's one round, of a reminder each.
-fn with_elm_vote(round: Duration, length: Duration, scene: fn(Moment)) {
-  with_front_relay(() => {
-    opened = now()
-    reminders = OneRound { at: opened + round, total: 4 }
-    open_elm_vote(three_homes(), [(:budget, "100%"), (:roof, "100%")], opened + length, reminders)
-    scene(opened)
-  })
 }
 
 test "a query that stalls until closing costs nobody their reminder" with scenarios {
@@ -964,34 +837,14 @@ test "whatever fails, co-owners are queried, and no reminder is repeated" with s
   })
 }
 
-fn with_old_vote(scene: fn()) { with_journal(journals.mistyped_address, scene) }
-
-const new_ballot = "Cy Park will get a new ballot. Earlier letters can no longer be answered.\n"
-
-// The old vote's status, with the rest of the budget's row, and what follows the reminders.
-fn old_status(budget: Str, rest: Str) -> Text {
-  """
-    Elm vote: closes at 2040-03-01T17:00:00-05:00
-
-    Motion  Taking part  Needed
-    budget       {budget}
-    roof         3 of 5       3  has its quorum
-
-    Reminders sent: 0 of 0
-    {rest}
-    """
-}
-
-const cy_was_refused = "\nOwners whose last reply wasn't counted:\n  Cy Park (cy): filed/"
-
 test "the secretary is warned of a stranger's vote, and can cancel it" with scenarios {
-  with_old_vote(() => {
+  with_mistyped_address(() => {
     expect succeed("address v cy cy@example.com")
       == "{new_ballot}Replies from removed addresses: 1. Add --cancel if they weren't the owner's.\n"
-    expect succeed("status v") == old_status("3 of 5       3  has its quorum", "")
+    expect succeed("status v") == mistyped_status("3 of 5       3  has its quorum", "")
     expect succeed("address v cy cy@example.com --cancel") == "{new_ballot}Replies cancelled: 1.\n"
     expect succeed("status v")
-      == old_status("0 of 5       3  short by 3", "{cy_was_refused}a95462fde0d8f6f617ef.eml\n")
+      == mistyped_status("0 of 5       3  short by 3", "{cy_was_refused}a95462fde0d8f6f617ef.eml\n")
     expect succeed("address v cy cy@example.com --cancel") == "{new_ballot}Replies cancelled: 0.\n"
 
     run_once()
@@ -1012,14 +865,14 @@ test "the secretary is warned of a stranger's vote, and can cancel it" with scen
 }
 
 test "a reply from an address that's kept isn't cancelled, whatever its case" with scenarios {
-  with_old_vote(() => {
+  with_mistyped_address(() => {
     expect succeed("address v cy cy@example.com CY@typo.example.com --cancel")
       == "{new_ballot}Replies cancelled: 0.\n"
   })
 }
 
 test "a stranger's reply that's waiting in the inbox is cancelled too" with scenarios {
-  with_old_vote(() => {
+  with_mistyped_address(() => {
     write_file(
       "v/inbox/new/2",
       "From: cy@typo.example.com\nSubject: Re: Elm vote: ballot for Cy Park [vote-8b7a9c1ec1e24bdd9e02]\nMessage-ID: <2@example.com>\n\nproxy: ann\n",
@@ -1098,8 +951,6 @@ test "the count is as if cancelled replies had never come, and no other is touch
     expect succeed("results v").contains("  roof: YES\n    Di Ross (di)")
   })
 }
-
-const unreached = "Owners that email isn't reaching"
 
 test "a relay that refuses our sender is down, and no owner is blamed" with scenarios {
   with_elm_vote(1h, 2h, _ => {
@@ -1319,7 +1170,7 @@ test "cancelled replies use the strangers' letters, and not the owner's" with sc
 }
 
 test "a vote that's marked as automatic is set aside, and gets no letter" with scenarios {
-  with_old_vote(() => {
+  with_mistyped_address(() => {
     write_file(
       "v/inbox/new/2",
       """
@@ -1358,7 +1209,7 @@ test "a vote that's marked as automatic is set aside, and gets no letter" with s
     expect succeed("address v cy cy@example.com --cancel") == "{new_ballot}Replies cancelled: 2.\n"
     set_aside =
       "Mail that was set aside:\n  filed/50823db1d268e79682f3.eml: it's marked as automatic\n"
-    expect succeed("status v") == old_status(
+    expect succeed("status v") == mistyped_status(
       "0 of 5       3  short by 3",
       "{cy_was_refused}6ec9b57588147adfec43.eml\n\n{set_aside}",
     )
@@ -1366,19 +1217,6 @@ test "a vote that's marked as automatic is set aside, and gets no letter" with s
     run_once()
     expect letters_to("ann@example.com", "").is_empty()
   })
-}
-
-fn with_journal(lines: [Text], scene: fn()) {
-  with_files(() => {
-    write_file("v/journal", "{lines.join("\n")}\n")
-    scene()
-  })
-}
-
-// Returns the command that asks for this extension.
-fn extend_by(file: Str) -> Text {
-  write_file("more.json", file)
-  "extend v --plan more.json"
 }
 
 test "a vote that's under way can be extended, and asking again replaces that" with scenarios {
@@ -1440,57 +1278,6 @@ test "a vote can't be extended once its closing time has passed" with scenarios 
     expect refusal(extend_by(`{"closes": "2040-03-15T17:00:00-04:00"}`)) == "the vote has closed"
     expect read_file("v/journal") == before
   })
-}
-
-// The closing times that the tests below call A, B and C.
-data Times { a: Moment, b: Moment, c: Moment }
-
-fn shown(moment: Moment) -> Text { samples.sample_plan().show_time(moment) }
-
-// The sample's first three homes. The budget needs 3 of their 9, and the roof 6. The ballots are
-// out, and an extension from A to B has been asked for. Before each, there's a round of reminders
-// if `reminds`.
-fn with_extension(reminds: Bool, scene: fn(Times)) {
-  with_files(() => {
-    times = Times { a: now() + 10m, b: now() + 20m, c: now() + 30m }
-    (first, second) = if reminds {
-      (some(OneRound { at: times.a - 5m, total: 3 }), some(OneRound { at: times.b - 5m, total: 1 }))
-    } else {
-      (none, none)
-    }
-
-    roll = three_homes().replace("cy@old.test ", "")
-    open_elm_vote(roll, [(:budget, "25%"), (:roof, "2/3")], times.a, first)
-    run_once()
-    _ = succeed(extend_to(times.b, second))
-    scene(times)
-  })
-}
-
-fn extend_to(closes: Moment, round: OneRound? = none) -> Text {
-  extend_by("\{{schedule(closes, round)}}")
-}
-
-fn wait_past(moment: Moment) { wait(moment + 5s - now()) }
-
-// Returns a reply to an owner's first ballot, which quotes nothing.
-fn answer_from(id: Str, text: Str, headers: Str = "") -> Text {
-  address = "{id}@x.test"
-  email_from(address, letters_to(address, "ballot")[0].header("subject"), text, headers)
-}
-
-fn answer(id: Str, text: Str) { deliver(answer_from(id, text)) }
-
-// Returns a command's output, with one space between its words.
-fn squeezed(command: Str) -> Text {
-  succeed(command).lines().map(line => "{line.words().list().join(" ")}\n").join("")
-}
-
-fn results_after(closes: Moment) -> Text {
-  wait_past(closes)
-  run_once()
-  expect read_file("v/results.txt") == succeed("results v")
-  squeezed("results v")
 }
 
 test "a proxy that's changed in an extension counts only on the open motions" with scenarios {
@@ -1595,19 +1382,6 @@ test "a run that's going carries on to the last closing" with scenarios {
     expect squeezed("results v")
       .contains("budget PASSED 3 3 3 0 0 0 6\nroof FAILED 7 6 3 4 0 0 2\n")
   })
-}
-
-const elm_owners: List<Text> = ["ann", "bo", "cy", "di"]
-
-// Returns how many of these letters each owner has had.
-fn each_has_had(heading: Str) -> List<Int> {
-  elm_owners.map(id => letters_to("{id}@x.test", heading).size)
-}
-
-fn asks_only_about_roof(letter: OutgoingCall, closes: Moment) -> Bool {
-  letter.body.contains("three words:\n  roof: yes, no or abstain\n\n")
-    and letter.body.contains("arrive before\n{shown(closes)}.")
-    and not letter.body.contains("budget")
 }
 
 test "the roof stays open when it falls short, and the budget closes" with scenarios {
@@ -2088,14 +1862,6 @@ test "the results so far seal refused and cancelled replies, and list what was s
   })
 }
 
-// Opens the journal on 9 January 2027, a minute after the latest of them was written.
-fn with_dated_journal(lines: [Text], scene: fn()) {
-  with_journal(lines, () => {
-    scenarios.move_clock((time.parse("2027-01-09T12:40:00Z") else panic("that's a time")) - now())
-    scene()
-  })
-}
-
 test "the results so far give a closed motion, and leave the status as it was" with scenarios {
   with_dated_journal(journals.one_closed, () => {
     expect succeed("results v") == """
@@ -2466,21 +2232,6 @@ test "a sentence that's wrapped in flowed mail is prose" with scenarios {
       flowed,
     )
     expect_elm_status(roof: 28)
-  })
-}
-
-// Each owner has an address of their own. There's one round, after an hour.
-fn with_street(owners: Size, per_home: Int, reminders: Int, scene: fn()) {
-  with_front_relay(() => {
-    rows =
-      List<Text>.filled_by(owners, at => "{at / per_home} Elm,1,o{at},Owner {at},o{at}@x.test\n")
-    roll = "home,weight,owner,name,email\n{rows.join("")}"
-    open_elm_vote(roll, [(:roof, "100%")], now() + 30h, OneRound {
-      at: now() + 1h,
-      total: reminders,
-    })
-
-    scene()
   })
 }
 
