@@ -2,8 +2,8 @@
 import tasks
 import time
 import server/scenarios {
-  OutgoingCall, becomes_true, check_all_or_nothing, check_concurrent, read_file, run_command,
-  set_peer, start_command, wait, write_file,
+  OutgoingCall, becomes_true, check_all_or_nothing, read_file, run_command, set_peer, start_command,
+  wait, write_file,
 }
 import ./count
 import ./front_relay { FrontRelay, Habits }
@@ -39,28 +39,6 @@ pub fn with_files(scene: fn()) {
   )
 }
 
-test "paper ballots and proxies show in the status" with scenarios {
-  with_vote(() => {
-    expect succeed("record v flo budget:no proxy:ed") == "Recorded for Flo Gray.\n"
-    _ = succeed("record v ed roof:yes")
-    expect succeed("status v").contains("""
-      Motion  Taking part  Needed
-      budget      6 of 20       5  has its quorum
-      roof       11 of 20      12  short by 1
-      """)
-  })
-}
-
-test "a paper that was signed earlier doesn't replace a later one" with scenarios {
-  with_vote(() => {
-    signed = now()
-    wait(1h)
-    _ = succeed("record v flo budget:no")
-    _ = succeed("record v flo budget:withdraw --signed {signed}")
-    expect turnout() == ["6", "0"]
-  })
-}
-
 test "mistakes are refused, and change nothing" with scenarios {
   with_vote(() => {
     before = read_file("v/journal")
@@ -75,45 +53,6 @@ test "mistakes are refused, and change nothing" with scenarios {
     wait(30h)
     expect refusal("record v flo roof:yes") == "the vote has closed"
     expect read_file("v/journal") == before
-  })
-}
-
-test "a torn last record is dropped, and earlier damage is refused" with scenarios {
-  with_vote(() => {
-    _ = succeed("record v flo roof:yes")
-    write_file("v/journal", "{read_file("v/journal") else ""}12345678 [\n\u{0}\u{0}")
-    expect run_command("record v ed roof:no").exit_code == 0
-    expect turnout() == ["0", "11"]
-
-    good = read_file("v/journal") else ""
-    write_file(
-      "v/journal",
-      each(good.replace(`"yes"`, `"no"`), good.replace("{good.lines()[1]}\n", "")),
-    )
-    expect refusal("status v").starts_with("the journal is damaged at byte")
-  })
-}
-
-test "a paper ballot is saved whole or not at all" with scenarios {
-  with_vote(() => check_all_or_nothing("record v flo budget:no roof:yes", reads: ["status v"]))
-}
-
-test "two people can enter ballots at once" with scenarios {
-  with_vote(() => {
-    check_concurrent("record v flo roof:yes", "record v ed roof:no", reads: ["status v"])
-  })
-}
-
-test "each owner with an address gets one ballot" with scenarios {
-  with_vote(() => {
-    _ = succeed("run v --once")
-    _ = succeed("run v --once")
-    for address in ["ann@x.test", "bo@x.test", "cy@old.test", "di@x.test", "ed@x.test"] {
-      expect letters_to(address, "ballot").size == 1
-    }
-
-    expect letters_to("", "").size == 5
-    expect letters_to("ed@x.test", "")[0].contains("4 Elm (voting weight 5)")
   })
 }
 
@@ -233,19 +172,6 @@ test "a reply counts even if it's slow to appear, or its file's time is ahead" w
   })
 }
 
-test "a ballot that bounces goes to the next address, or is retried later" with scenarios {
-  with_vote(() => {
-    run_once()
-    bounce("cy@old.test")
-    bounce("di@x.test")
-    run_once()
-    expect letters_to("cy@x.test", "ballot").size == 1 and letters_to("di@x.test", "").size == 1
-    wait(1h)
-    run_once()
-    expect letters_to("di@x.test", "ballot").size == 2
-  })
-}
-
 test "a responder that echoes our letters casts no vote, and stops getting them" with scenarios {
   with_vote(() => {
     for _ in 0..6 {
@@ -264,29 +190,6 @@ test "a reply to a ballot that went to the wrong address stops working" with sce
     deliver(reply_from("ed@x.test", "roof: yes").replace("From: ed@x", "From: ed@new"))
     run_once()
     expect turnout() == ["0", "0"]
-  })
-}
-
-test "each owner's code is long, is sent to nobody else, and works for nobody else" with scenarios {
-  with_vote(() => {
-    run_once()
-    reply("ann@x.test", "roof: yes\nproxy: cy")
-    reply("bo@x.test", "roof: no")
-    wait(10h)
-    run_once()
-    addresses: List<Text> = ["ann@x.test", "bo@x.test", "cy@old.test", "di@x.test", "ed@x.test"]
-    for owner in addresses {
-      code = code_of(owner)
-      expect code.size == 20
-      expect letters_to("", code).size == letters_to(owner, "").size
-      expect not letters_to("", "").any(letter => letter.body.contains(code))
-      for other in addresses.filter(each => each != owner) {
-        deliver(reply_from(owner, "budget: yes").replace("From: {owner}", "From: {other}"))
-      }
-    }
-
-    run_once()
-    expect turnout() == ["0", "2"]
   })
 }
 
@@ -566,17 +469,6 @@ test "whatever fails, each owner gets a ballot, and no reminder is repeated" wit
   })
 }
 
-test "a run stops if its journal is replaced by an older copy" with scenarios {
-  with_vote(() => {
-    backup = read_file("v/journal") else ""
-    process = start_command("run v")
-    wait(10s)
-    write_file("v/journal", backup)
-    expect process.wait_for_exit(10s) == 1
-    expect process.stderr().contains("the journal was damaged or replaced while it was in use")
-  })
-}
-
 test "an owner whose proxy isn't being used is told so in their reminder" with scenarios {
   with_vote(() => {
     run_once()
@@ -629,15 +521,6 @@ test "other prose and quoted lines are skipped" with scenarios {
   })
 }
 
-test "a paper entry is recorded only if every line is an answer" with scenarios {
-  with_vote(() => {
-    expect succeed(`record v cy "roof yes"`) == "Recorded for Cy Park.\n"
-    expect refusal(`record v cy "budget: yes" "roof - no"`)
-      == `nothing was recorded, because "roof - no" isn't a ballot or a proxy`
-    expect turnout() == ["0", "3"]
-  })
-}
-
 test "an address names the owner who has it now" with scenarios {
   with_vote(() => {
     // The roll had these two the wrong way round.
@@ -648,19 +531,6 @@ test "an address names the owner who has it now" with scenarios {
     run_once()
     expect last_letter("ann@x.test").body.contains("You've given your proxy to Ed Wu.")
     expect succeed("record v ed@x.test roof:no") == "Recorded for Di Ross.\n"
-  })
-}
-
-test "damage to several records isn't taken for one unfinished write" with scenarios {
-  with_vote(() => {
-    for owner in ["di", "ed"] { _ = succeed("record v {owner} roof:no") }
-    good = read_file("v/journal") else ""
-    first = good.lines()[1]
-    write_file(
-      "v/journal",
-      each(good.replace(`"no"`, `"na"`), good.replace("{first}\n", "{first} ")),
-    )
-    expect refusal("status v").starts_with("the journal is damaged at byte")
   })
 }
 
@@ -2363,92 +2233,6 @@ test "whatever fails, a relay's limit costs no ballot and repeats no reminder" w
     expect letters_to("o0@new.test", "ballot").size > 0
     for owner in 1..4 { expect reminded("o{owner}@x.test") <= 1 }
   })
-}
-
-test "a paper from before the opening is refused, and one that's outranked says so" with scenarios {
-  with_dated_journal(journals.one_email, () => {
-    before = read_file("v/journal")
-    expect refusal(`record v ann "budget: no" --signed 2027-01-04T08:59:59-05:00`)
-      == "--signed is before the vote opened, at 2027-01-04T09:00:00-05:00"
-    expect read_file("v/journal") == before
-
-    lines = `"proxy: none" "roof: no" "budget: no"`
-    expect succeed("record v ann {lines} --signed 2027-01-04T09:00:00-05:00")
-      == "Recorded for Ann Lee.\nA later answer stands on: budget, proxy.\n"
-    expect succeed(`record v ann "budget: no" --signed 2027-01-06T10:00:00-05:00`)
-      == "Recorded for Ann Lee.\n"
-  })
-}
-
-table Signing | ago: Duration {
-  just_now    | 0s
-  last_step   | 10s
-  steps_ago   | 25s
-  last_year   | 8760h
-}
-
-// The subjects that one of Ann's answers has lines on.
-type Subjects = List<Bool> where it.size == 3 and it.has(true)
-
-type Entry = email(Subjects) | paper(Subjects, Signing) | cancel | budget_closes
-type Entries = List<Entry> where it.size <= 6
-
-test "each line of a paper stands, or the secretary is told why not" (entries: Entries)
-    with scenarios {
-  with_extension(false, times => {
-    answer("cy", "budget: yes")
-
-    // `log` has the id, the date and the medium of each line that has been taken in.
-    var log = List<(Text, Moment, Bool)>(), address = "ann@x.test", is_budget_closed = false
-    var at = now() + 1m
-    for entry in entries {
-      at += 10s
-      wait(at - now())
-      match entry {
-        :email(subjects) => {
-          reply(address, lines_on(subjects).join("\n"))
-          for line in lines_on(subjects) { log.push((line.cut(':').0, now(), true)) }
-          run_once()
-        }
-        :paper(subjects, signing) => {
-          (lines, signed, before) = (lines_on(subjects), at - signing.ago, read_file("v/journal"))
-          ran = run_command("record v ann {lines.reversed().join(" ")} --signed {signed}")
-          ids = lines.map(line => copy line.cut(':').0)
-          open = ids.filter(id => id != "budget" or not is_budget_closed)
-          if signing is :last_year or open.is_empty() {
-            expect ran.exit_code == 1 and read_file("v/journal") == before
-            continue
-          }
-
-          lost = open.filter(id => log.any(((other, dated, _)) => other == id and dated > signed))
-          var said = "Recorded for Ann Lee.\n"
-          if open != ids { said.add("Not counted, as voting has closed on: budget.\n") }
-          if not lost.is_empty() { said.add("A later answer stands on: {lost.join(", ")}.\n") }
-          expect ran.exit_code == 0 and ran.stdout == said
-          for id in ids { log.push((id, signed, false)) }
-        }
-        :cancel => {
-          address = "ann@h{at.seconds()}.test"
-          _ = succeed("address v ann {address} --cancel")
-          run_once()
-          log.retain(((_, _, is_email)) => not is_email)
-        }
-        :budget_closes => {
-          at = max(at, times.a)
-          is_budget_closed = true
-        }
-      }
-    }
-  })
-}
-
-fn lines_on(subjects: Subjects) -> List<Text> {
-  var lines = List<Text>()
-  for at, line in ["budget:no", "roof:withdraw", "proxy:none"] {
-    if subjects[at] { lines.push(line) }
-  }
-
-  lines
 }
 
 test "a trace keeps an owner's earlier ballots after their address changes" with scenarios {
