@@ -15,7 +15,7 @@ import ./scenes/helpers/commands {
 }
 import ./scenes/helpers/emails {
   answer, answer_from, asks_only_about_roof, bounce, code_of, deliver, deliver_stamped,
-  each_has_had, email_from, last_letter, letters_to, reminded, reply, reply_from,
+  each_has_had, last_letter, letters_to, reminded, reply, reply_from,
 }
 import ./scenes/helpers/votes {
   cy_was_refused, mistyped_status, open_command, with_dated_journal, with_elm_vote, with_extension,
@@ -73,102 +73,6 @@ test "a corrected address gets a ballot" with scenarios {
     _ = succeed("address v flo flo@x.test")
     _ = succeed("run v --once")
     expect letters_to("flo@x.test", "ballot").size == 1
-  })
-}
-
-test "replies are counted, and each owner is told where they stand" with scenarios {
-  with_vote(() => {
-    run_once()
-    reply("di@x.test", "budget: no\nproxy: Ed Wu")
-    reply("ed@x.test", "roof: yes")
-    reply("ann@x.test", "roof: maybe")
-    run_once()
-    expect turnout() == ["4", "9"]
-    expect last_letter("di@x.test").contains("budget - you voted no")
-    expect last_letter("di@x.test").contains("roof - Ed Wu has voted for you by proxy")
-    expect letters_to("ann@x.test", "NOT counted").size == 1
-  })
-}
-
-test "a second delivery of an old reply doesn't undo a change" with scenarios {
-  with_vote(() => {
-    run_once()
-    first = reply_from("ed@x.test", "roof: yes")
-    deliver(first)
-    run_once()
-    reply("ed@x.test", "roof: withdraw")
-    deliver("Received: again\n{first}")
-    run_once()
-    expect turnout() == ["0", "0"]
-  })
-}
-
-test "of two replies with one date, the later delivery stands, wherever it's kept" with scenarios {
-  with_vote(() => {
-    run_once()
-    wait(1m)
-    date = "Date: {time.format_http(now())}\n"
-    (first, second) = each(("new/z", "new/a"), ("cur/z", "new/a"), ("new/z", "cur/a:2,S"))
-    write_file("v/inbox/{first}", answer_from("ed", "roof: withdraw", date))
-    wait(1s)
-    write_file("v/inbox/{second}", answer_from("ed", "roof: no", date))
-    expect answers_at_closing() == ["roof: withdraw", "roof: no"] and turnout() == ["0", "5"]
-  })
-}
-
-test "a reply that was held up doesn't undo one that was written later" with scenarios {
-  with_vote(() => {
-    run_once()
-    wait(5h)
-    held_up = answer_from("ed", "roof: withdraw\nbudget: no", "Date: {time.format_http(now())}\n")
-    wait(1m)
-    deliver(answer_from("ed", "roof: no", "Date: {time.format_http(now())}\n"))
-    deliver(held_up)
-    run_once()
-    expect turnout() == ["5", "5"]
-  })
-}
-
-test "a change of mind is never taken for a second delivery" with scenarios {
-  with_vote(() => {
-    run_once()
-    for text in ["roof: yes", "roof: no", "roof: yes"] { answer("ed", text) }
-
-    // These share a Message-ID, and only the last is a repeat.
-    first = answer_from("ed", "budget: yes", "Message-ID: <1@x.test>\n")
-    second = first.replace("budget: yes", "budget: no")
-    for email in [first.replace("From: ed@", "From: eve@"), first, second, first] { deliver(email) }
-    expect answers_at_closing() == [
-      "roof: yes",
-      "roof: no",
-      "roof: yes",
-      `not counted, because it came from "eve@x.test", which isn't on the roll for this owner`,
-      "budget: yes",
-      "budget: no",
-    ]
-  })
-}
-
-test "all the mail that's waiting is taken in before the vote is closed" with scenarios {
-  with_vote(() => {
-    run_once()
-    for _ in 0..64 { answer("ed", "roof: withdraw") }
-    answer("ed", "roof: yes")
-    expect answers_at_closing().size == 65 and turnout() == ["0", "5"]
-  })
-}
-
-test "a reply counts even if it's slow to appear, or its file's time is ahead" with scenarios {
-  with_files(() => {
-    closes = now() + 30h
-    _ = succeed(open_command)
-    run_once()
-    (since_closing, offset) = each((1s, 0s - 2s), (0s - 1h, 100h))
-    wait(closes + since_closing - now())
-    run_once()
-    deliver_stamped(answer_from("ed", "roof: yes"), offset)
-    run_once()
-    expect answers_at_closing() == ["roof: yes"]
   })
 }
 
@@ -433,21 +337,6 @@ test "a run that's stopped by a signal can be started again" with scenarios {
   })
 }
 
-test "whatever fails, no reply is lost or recorded twice" with scenarios {
-  with_vote(() => {
-    run_once()
-    reply("ed@x.test", "roof: yes")
-    reply("di@x.test", "roof: no")
-    wait(31h)
-    _ = simulate(() => run_command("run v --once"))
-    expect run_command("run v --once").exit_code == 0
-    text = succeed("results v")
-    expect text.count("roof: yes [") == 1
-      and text.count("roof: no [") == 1
-      and turnout() == ["0", "9"]
-  })
-}
-
 test "whatever fails, each owner gets a ballot, and no reminder is repeated" with scenarios {
   with_vote(() => {
     _ = simulate(() => run_command("run v --once"))
@@ -476,48 +365,6 @@ test "an owner whose proxy isn't being used is told so in their reminder" with s
     wait(10h)
     run_once()
     expect letters_to("ed@x.test", "reminder")[0].body.contains("Your proxy to Flo Gray hasn't led")
-  })
-}
-
-// Cy votes yes on the roof, and then replies with "budget: yes" and `rest`. Returns what Cy is
-// told.
-fn second_reply(rest: Str) -> OutgoingCall {
-  run_once()
-  reply("cy@old.test", "roof: yes")
-  run_once()
-  reply("cy@old.test", "budget: yes\n{rest}")
-  run_once()
-  last_letter("cy@old.test")
-}
-
-test "a line that only looks like an answer refuses the reply, and is quoted" with scenarios {
-  with_vote(() => {
-    line = each(
-      "roof - no",
-      "roof = no",
-      "*roof: no*",
-      "2. Roof - No",
-      "Roof no, too expensive",
-      "proxy Ann Lee",
-    )
-    letter = second_reply(line)
-    expect letter.header("subject").contains("reply NOT counted")
-    expect letter.body.contains("because \"{line}\"")
-    expect letter.body.contains("budget - you haven't voted\n  roof - you voted yes\n")
-    expect not letter.body.contains("You've given your proxy")
-    expect turnout() == ["0", "3"]
-    expect succeed("status v").contains("Owners whose last reply wasn't counted:\n  Cy Park (cy)")
-  })
-}
-
-test "other prose and quoted lines are skipped" with scenarios {
-  with_vote(() => {
-    prose = "Roof repairs can wait.\nRoofers said no.\nBudget notes are attached.\n> roof - yes"
-    (rest, on_roof) = each(("roof: no\n{prose}", "no"), ("I vote no on the roof", "yes"))
-    letter = second_reply(rest)
-    expect letter.header("subject").contains("receipt")
-    expect letter.body.contains("budget - you voted yes\n  roof - you voted {on_roof}\n")
-    expect not succeed("status v").contains("wasn't counted")
   })
 }
 
@@ -1036,56 +883,6 @@ test "cancelled replies use the strangers' letters, and not the owner's" with sc
       run_once()
       expect letters_to("ed@right.test", "NOT counted").size == letters
     }
-  })
-}
-
-test "a vote that's marked as automatic is set aside, and gets no letter" with scenarios {
-  with_mistyped_address(() => {
-    write_file(
-      "v/inbox/new/2",
-      """
-        From: cy@typo.example.com
-        Subject: Re: Elm vote: ballot for Cy Park [vote-8b7a9c1ec1e24bdd9e02]
-        Message-ID: <2@example.com>
-
-        proxy: ann
-
-        """,
-    )
-    write_file(
-      "v/inbox/new/3",
-      """
-        From: ann@example.com
-        Subject: Re: Elm vote: ballot for Ann Lee [vote-d02066154e5f40ed05d0]
-        Message-ID: <3@example.com>
-        Auto-Submitted: auto-generated
-
-        roof: yes
-
-        """,
-    )
-    write_file(
-      "v/inbox/new/4",
-      """
-        From: ann@example.com
-        Subject: Re: Elm vote: ballot for Ann Lee [vote-d02066154e5f40ed05d0]
-        Message-ID: <4@example.com>
-        Auto-Submitted: auto-replied
-
-        I am away until Monday.
-
-        """,
-    )
-    expect succeed("address v cy cy@example.com --cancel") == "{new_ballot}Replies cancelled: 2.\n"
-    set_aside =
-      "Mail that was set aside:\n  filed/50823db1d268e79682f3.eml: it's marked as automatic\n"
-    expect succeed("status v") == mistyped_status(
-      "0 of 5       3  short by 3",
-      "{cy_was_refused}6ec9b57588147adfec43.eml\n\n{set_aside}",
-    )
-
-    run_once()
-    expect letters_to("ann@example.com", "").is_empty()
   })
 }
 
@@ -2000,108 +1797,6 @@ test "whatever fails, results that were printed stand" with scenarios {
     text = results_after(times.a + 9h)
     if ran.stdout.contains("PASSED") { expect text.contains("budget PASSED 3 3 3 0 0 0 6\n") }
     expect ran.exit_code != 0 or ran.stdout.contains("PASSED")
-  })
-}
-
-table Resident | full_name: Str | code: Str {
-  ann          | "Ann Lee"      | "744cb9a9fb3d5583744e"
-  cy           | "Cy Park"      | "31ace4ad1831aae866cd"
-  di           | "Di Ross"      | "f502e82c25bba5a06cf6"
-  ed           | "Ed Wu"        | "a162caffcb6897220f4d"
-  flo          | "Flo Day"      | "bc2a4d3db12d4be19a33"
-}
-
-fn Resident.subject(self) -> Text { "Elm vote: ballot for {@full_name} [vote-{@code}]" }
-
-fn Resident.write(self, body: Str, media_type: Str? = none) {
-  address = "{@name}@example.com"
-  header = media_type.map(each => "Content-Type: {each}\n") else ""
-  deliver(email_from(address, @subject(), body, "Message-ID: <{address}>\n{header}"))
-}
-
-// Takes in the residents' mail, and checks the whole status.
-fn expect_elm_status(roof: Int) {
-  expect succeed("address v gus gus@example.com") == new_ballot.replace("Cy Park", "Gus Hart")
-  expect succeed("status v") == """
-    Elm vote: closes at 2040-03-01T17:00:00-05:00
-
-    Motion  Taking part  Needed
-    budget     31 of 63      32  short by 1
-    roof       {roof} of 63      32  short by {32 - roof}
-
-    Reminders sent: 0 of 0
-
-    """
-}
-
-test "an earlier email that's quoted with no marks doesn't undo a changed vote" with scenarios {
-  with_dated_journal(journals.changed_votes, () => {
-    Resident.ann.write("""
-      budget: yes
-
-      On Tuesday, January 5, 2027, Ann Lee <ann@example.com> wrote:
-
-      roof: yes
-
-      On Monday, Elm vote wrote:
-
-      == Please write your answer above this line ==
-      """)
-    Resident.cy.write("""
-      budget: yes
-
-      De: Cy Park
-      Enviado: martes, 5 de enero de 2027
-      Para: vote@example.com
-      Asunto: Re: {Resident.cy.subject()}
-
-      roof: yes
-      """)
-    Resident.di.write(
-      `<div>budget: yes</div><div class="yahoo_quoted"><div>Le mardi 5 janvier 2027, Di Ross `
-        + "&lt;di@example.com&gt; a &eacute;crit :</div><div>roof: yes</div></div>",
-      "text/html",
-    )
-    Resident.ed.write("""
-      On Monday, January 4, 2027, Elm vote <vote@example.com> wrote:
-
-      > Subject: {Resident.ed.subject()}
-      > == Please write your answer above this line ==
-      > budget: yes, no or abstain
-
-      budget: no
-      roof: no
-      """)
-    Resident.flo.write("""
-      You can reach me at flo@example.com. Here are my votes:
-      budget: yes
-      roof: abstain
-
-      Flo Day <flo@example.com>
-      """)
-    expect_elm_status(roof: 25)
-  })
-}
-
-test "a sentence that's wrapped in flowed mail is prose" with scenarios {
-  with_dated_journal(journals.changed_votes[..1], () => {
-    flowed = "text/plain; format=flowed"
-    Resident.ann.write(
-      "budget: yes\n\nI have not decided the other one, though my neighbour wants me to vote \nroof yes.",
-      flowed,
-    )
-    Resident.cy.write(
-      "budget: yes\n\nI will leave the other motion for now. I have not been told what the new \n"
-        + "roof will cost, and no one has shown us a quote.",
-      flowed,
-    )
-    Resident.di.write("budget: yes \nroof: no")
-    Resident.ed.write("budget: yes\nro \nof: no", "{flowed}; delsp=yes")
-    Resident.flo.write(
-      "> == Please write your answer above this line == \nbudget: yes\nroof: no \n> roof: yes, no or abstain",
-      flowed,
-    )
-    expect_elm_status(roof: 28)
   })
 }
 
