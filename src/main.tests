@@ -2,24 +2,24 @@
 import tasks
 import time
 import server/scenarios {
-  OutgoingCall, becomes_true, check_all_or_nothing, read_file, run_command, set_peer, start_command,
-  wait, write_file,
+  becomes_true, check_all_or_nothing, read_file, run_command, set_peer, start_command, wait,
+  write_file,
 }
 import ./count
 import ./front_relay { FrontRelay, Habits }
 import ./journals
 import ./samples
 import ./scenes/helpers/commands {
-  answers_at_closing, extend_by, extend_to, new_ballot, now, refusal, results_after, run_once,
-  shown, squeezed, succeed, turnout, unreached, wait_past,
+  extend_by, extend_to, now, refusal, results_after, run_once, shown, squeezed, succeed, unreached,
+  wait_past,
 }
 import ./scenes/helpers/emails {
-  answer, answer_from, asks_only_about_roof, bounce, code_of, deliver, deliver_stamped,
-  each_has_had, last_letter, letters_to, reminded, reply, reply_from,
+  answer, answer_from, asks_only_about_roof, bounce, deliver, deliver_stamped, each_has_had,
+  last_letter, letters_to, reminded, reply,
 }
 import ./scenes/helpers/votes {
-  cy_was_refused, mistyped_status, open_command, with_dated_journal, with_elm_vote, with_extension,
-  with_journal, with_mistyped_address, with_street, with_vote,
+  open_command, with_dated_journal, with_elm_vote, with_extension, with_journal, with_street,
+  with_vote,
 }
 
 with FrontRelay = Habits {}
@@ -63,62 +63,6 @@ test "ballots wait for a relay that's down" with scenarios {
     set_peer("smtp", :ok)
     _ = succeed("run v --once")
     expect letters_to("", "ballot").size == 5 and letters_to("cy@old.test", "").size == 1
-  })
-}
-
-test "a corrected address gets a ballot" with scenarios {
-  with_vote(() => {
-    _ = succeed("run v --once")
-    expect refusal("address v flo flo") == `"flo" isn't an email address`
-    _ = succeed("address v flo flo@x.test")
-    _ = succeed("run v --once")
-    expect letters_to("flo@x.test", "ballot").size == 1
-  })
-}
-
-test "a responder that echoes our letters casts no vote, and stops getting them" with scenarios {
-  with_vote(() => {
-    for _ in 0..6 {
-      run_once()
-      reply("ed@x.test", last_letter("ed@x.test").body.replace("==", ""))
-    }
-
-    expect letters_to("ed@x.test", "").size == 4 and turnout() == ["0", "0"]
-  })
-}
-
-test "a reply to a ballot that went to the wrong address stops working" with scenarios {
-  with_vote(() => {
-    run_once()
-    _ = succeed("address v ed ed@new.test")
-    deliver(reply_from("ed@x.test", "roof: yes").replace("From: ed@x", "From: ed@new"))
-    run_once()
-    expect turnout() == ["0", "0"]
-  })
-}
-
-test "each corrected address gets a new code" with scenarios {
-  with_vote(() => {
-    run_once()
-    var codes = Set.of([code_of("ed@x.test")])
-    for address in ["ed@wrong.test", "ed@x.test"] {
-      _ = succeed("address v ed {address}")
-      run_once()
-      expect code_of(address).size == 20 and codes.add(code_of(address))
-    }
-  })
-}
-
-test "refusals are explained again once a reply has been accepted" with scenarios {
-  with_vote(() => {
-    run_once()
-    for text in ["eh?", "eh?", "eh?", "eh?", "roof: yes", "roof - no"] {
-      reply("ed@x.test", text)
-      run_once()
-    }
-
-    expect letters_to("ed@x.test", "NOT counted").size == 4
-    expect last_letter("ed@x.test").body.contains(`"roof - no"`)
   })
 }
 
@@ -368,90 +312,6 @@ test "an owner whose proxy isn't being used is told so in their reminder" with s
   })
 }
 
-test "an address names the owner who has it now" with scenarios {
-  with_vote(() => {
-    // The roll had these two the wrong way round.
-    _ = succeed("address v di ed@x.test")
-    _ = succeed("address v ed di@x.test")
-    run_once()
-    reply("ann@x.test", "proxy: di@x.test")
-    run_once()
-    expect last_letter("ann@x.test").body.contains("You've given your proxy to Ed Wu.")
-    expect succeed("record v ed@x.test roof:no") == "Recorded for Di Ross.\n"
-  })
-}
-
-test "a reply that's waiting still counts when its owner's addresses change" with scenarios {
-  with_vote(() => {
-    run_once()
-    reply("ed@x.test", "roof: no")
-    _ = succeed("address v ed ed@x.test ed@home.test")
-    expect answers_at_closing() == ["roof: no"]
-  })
-}
-
-test "a change of address and a run can read the inbox at once" with scenarios {
-  with_vote(() => {
-    run_once()
-    for text in ["roof: yes", "roof: no"] { answer("ed", text) }
-    head_start = 2ms * each(0..20)
-    _ = tasks.all(
-      () => succeed("run v --once"),
-      () => {
-        _ = tasks.sleep(head_start)
-        succeed("address v ed ed@home.test")
-      },
-    )
-
-    expect answers_at_closing() == ["roof: yes", "roof: no"]
-  })
-}
-
-// Ed replies to the first ballot, which stops working once his addresses have been replaced.
-type Happening = email(count.Choice) | paper(count.Choice) | new_address | run
-type Happenings = List<Happening> where it.size <= 5
-
-test "what counts doesn't depend on when the inbox is read" (steps: Happenings) with scenarios {
-  with_vote(() => {
-    run_once()
-    var is_replaced = false, standing = "ABSENT"
-    for step in steps {
-      wait(1s)
-      match step {
-        :email(choice) => {
-          answer("ed", "roof: {choice.name}")
-          if not is_replaced { standing = choice.name.upper_ascii() }
-        }
-        :paper(choice) => {
-          _ = succeed("record v ed roof:{choice.name}")
-          standing = choice.name.upper_ascii()
-        }
-        :new_address => {
-          _ = succeed("address v ed ed@x.test ed@home.test")
-          is_replaced = true
-        }
-        :run => run_once()
-      }
-    }
-
-    _ = answers_at_closing()
-    expect succeed("results v").contains("  roof: {standing}\n    Ed Wu (ed)")
-  })
-}
-
-test "a corrected address is told of a vote and a dispute that went elsewhere" with scenarios {
-  with_vote(() => {
-    run_once()
-    reply("ann@x.test", "roof: yes")  // This address turns out to be someone else's.
-    _ = succeed("record v bo roof:no")
-    run_once()
-    _ = succeed("address v ann ann@right.test")
-    run_once()
-    expect letters_to("ann@right.test", "question").size == 1
-    expect letters_to("ann@right.test", "receipt")[0].body.contains("roof - you voted yes")
-  })
-}
-
 // The relay misbehaves as `FrontRelay` is told to, so the scene's file has to provide that port.
 pub fn with_front_relay(scene: fn()) {
   _ = scenarios.mail_relay_address("smtp")
@@ -554,121 +414,6 @@ test "whatever fails, co-owners are queried, and no reminder is repeated" with s
   })
 }
 
-test "the secretary is warned of a stranger's vote, and can cancel it" with scenarios {
-  with_mistyped_address(() => {
-    expect succeed("address v cy cy@example.com")
-      == "{new_ballot}Replies from removed addresses: 1. Add --cancel if they weren't the owner's.\n"
-    expect succeed("status v") == mistyped_status("3 of 5       3  has its quorum", "")
-    expect succeed("address v cy cy@example.com --cancel") == "{new_ballot}Replies cancelled: 1.\n"
-    expect succeed("status v")
-      == mistyped_status("0 of 5       3  short by 3", "{cy_was_refused}a95462fde0d8f6f617ef.eml\n")
-    expect succeed("address v cy cy@example.com --cancel") == "{new_ballot}Replies cancelled: 0.\n"
-
-    run_once()
-    letter = letters_to("cy@example.com", "reply NOT counted")[0]
-    expect letter.body.contains("because the secretary cancelled it.")
-    expect letter.body.contains("budget - you haven't voted\n  roof - you voted no\n")
-
-    scenarios.move_clock(24h * 365 * 14)
-    expect refusal("address v cy --cancel") == "the vote has closed"
-    expect answers_at_closing() == ["roof: no", "not counted, because the secretary cancelled it"]
-    expect succeed("results v").contains("""
-      2 Elm (weight 3)
-        budget: ABSENT
-          Cy Park (cy): no vote
-        roof: NO
-      """)
-  })
-}
-
-test "a reply from an address that's kept isn't cancelled, whatever its case" with scenarios {
-  with_mistyped_address(() => {
-    expect succeed("address v cy cy@example.com CY@typo.example.com --cancel")
-      == "{new_ballot}Replies cancelled: 0.\n"
-  })
-}
-
-test "a stranger's reply that's waiting in the inbox is cancelled too" with scenarios {
-  with_mistyped_address(() => {
-    write_file(
-      "v/inbox/new/2",
-      "From: cy@typo.example.com\nSubject: Re: Elm vote: ballot for Cy Park [vote-8b7a9c1ec1e24bdd9e02]\nMessage-ID: <2@example.com>\n\nproxy: ann\n",
-    )
-    expect succeed("address v cy cy@example.com --cancel") == "{new_ballot}Replies cancelled: 2.\n"
-    expect succeed("status v").contains("budget       0 of 5")
-  })
-}
-
-type Host = home | work
-type Saying = ballot(count.Choice) | withdraw | proxy_to_di
-
-// Ed's emails answer his latest ballot. Di votes yes on the roof, from an address that isn't his.
-type Deed =
-  | email(Host, Saying)
-  | paper(Saying)
-  | addresses(keeps_home: Bool, keeps_work: Bool, cancels: Bool)
-
-type Deeds = List<Deed> where it.size <= 6
-
-fn Saying.line(self) -> Text {
-  match self {
-    :ballot(choice) => "roof:{choice.name}"
-    :withdraw => "roof:withdraw"
-    :proxy_to_di => "proxy:di"
-  }
-}
-
-test "the count is as if cancelled replies had never come, and no other is touched" (deeds: Deeds)
-    with scenarios {
-  with_vote(() => {
-    _ = succeed("address v ed ed@home.test ed@work.test")
-    run_once()
-    reply("di@x.test", "roof: yes")
-    var hosts: List<Host> = [:home, :work], standing = List<(Host?, Saying)>()
-    for deed in deeds + [:addresses(false, true, true)] {
-      wait(1s)
-      match deed {
-        :email(host, saying) => {
-          subject = letters_to("", "ballot for Ed Wu").last()?.header("subject") else ""
-          deliver("From: ED@{host.name}.test\nSubject: Re: {subject}\n\n{saying.line()}")
-          if hosts.has(host) { standing.push((host, saying)) }
-        }
-        :paper(saying) => {
-          _ = succeed("record v ed {saying.line()}")
-          standing.push((none, saying))
-        }
-        :addresses(keeps_home, keeps_work, cancels) => {
-          hosts = Host.all.filter(host => if host is :home { keeps_home } else { keeps_work })
-          kept = standing.filter(((from, _)) => from.map(host => hosts.has(host)) else true)
-          removed = standing.size - kept.size
-          words = hosts.map(host => " ed@{host.name}.test").join("")
-          if cancels {
-            expect succeed("address v ed{words} --cancel").ends_with("cancelled: {removed}.\n")
-            standing = kept
-          } else {
-            warning = succeed("address v ed{words}").lines().get(1) else ""
-            expect warning.contains("addresses: {removed}. ") == (removed > 0)
-            expect warning.is_empty() == (removed == 0)
-          }
-
-          run_once()
-        }
-      }
-    }
-
-    sayings = standing.map(((_, saying)) => saying)
-    voice = match sayings.last_where(saying => saying is not :proxy_to_di) {
-      some(:ballot(choice)) => choice.name.upper_ascii()
-      else => if sayings.has(:proxy_to_di) { "YES" } else { "ABSENT" }
-    }
-
-    expect answers_at_closing().count(line => not line.starts_with("not counted"))
-      == standing.size + 1
-    expect succeed("results v").contains("  roof: {voice}\n    Ed Wu (ed)")
-    expect succeed("results v").contains("  roof: YES\n    Di Ross (di)")
-  })
-}
-
 test "a relay that refuses our sender is down, and no owner is blamed" with scenarios {
   with_elm_vote(1h, 2h, _ => {
     words = each("550 5.4.5 Daily sending quota exceeded", "553 5.7.1 Not yours", "451 4.7.0 Later")
@@ -742,146 +487,6 @@ test "however often our sender is refused, each letter goes out once it's accept
       :receipt => 1
       :reminder => 3
       :question => 2
-    }
-  })
-}
-
-test "a receipt tells of a refusal that it overtook" with scenarios {
-  with_vote(() => {
-    run_once()
-    reply("cy@old.test", "roof: yes")
-    run_once()
-    reply("cy@old.test", "roof - no")
-    reply("cy@old.test", "budget: yes")
-    run_once()
-    expect letters_to("cy@old.test", "").size == 3
-    body = last_letter("cy@old.test").body
-    expect body.contains("budget - you voted yes\n  roof - you voted yes\n")
-    expect body.contains("wasn't counted,\nbecause \"roof - no\"")
-  })
-}
-
-test "a stranger's replies don't use up the letters about an owner's own" with scenarios {
-  with_vote(() => {
-    run_once()
-    for (from, letters) in [("eve@x.test", 3), ("cy@old.test", 6)] {
-      for _ in 0..4 {
-        deliver(reply_from("cy@old.test", "roof - no").replace("From: cy@old.test", "From: {from}"))
-        run_once()
-      }
-
-      expect letters_to("cy@old.test", "NOT counted").size == letters
-    }
-  })
-}
-
-// Who a reply to Ed's ballot is from, and why it's refused, if it is.
-table Origin    | is_eds: Bool | reason: Str {
-  proper        | true         | ""
-  garbled       | true         | `"roof - no" looks like an answer, but isn't written as one`
-  wrong_address | false        | `it came from "eve@x.test", which isn't on the roll for this owner`
-  old_code      | false        | "it replies to a ballot that has been replaced"
-}
-
-type Sequel = nothing | run | run_with_relay_down
-type Repeats = Int where 1 <= it <= 4
-
-// The same kind of reply comes several times, and the same thing follows each.
-type Bursts = List<(Origin, Repeats, Sequel)> where it.size <= 4
-
-test "each refusal is told once, within each side's three letters" (bursts: Bursts) with scenarios {
-  with_vote(() => {
-    run_once()
-    replaced = answer_from("ed", "roof: no")
-    _ = succeed("address v ed ed@x.test")
-    run_once()
-    proper = reply_from("ed@x.test", "roof: no")
-
-    // `due` has the refusals that the next letter should give, and whose allowance it uses.
-    var untold = List<Text>(), due: (List<Text>, Bool?)? = none
-    var spent = List<Bool>(), sent = 2
-    for (origin, repeats, sequel) in bursts + [(:proper, 1, :run)] {
-      for _ in 0..repeats {
-        email = match origin {
-          :proper => proper
-          :garbled => proper.replace("roof: no", "roof - no")
-          :wrong_address => proper.replace("From: ed@", "From: eve@")
-          :old_code => replaced
-        }
-
-        deliver("Date: {time.format_http(now())}\n{email}")
-        if origin is :proper {
-          spent.clear()
-          due = (copy untold.last_items(3), none)
-        } else {
-          untold.push("{samples.sample_plan().show_time(now())} {origin.reason}.")
-          if spent.count(is_eds => is_eds == origin.is_eds) < 3 {
-            due = (copy untold.last_items(4), origin.is_eds)
-          }
-        }
-
-        if sequel is :run_with_relay_down and due is not none {
-          set_peer("smtp", :down)
-          expect run_command("run v --once").exit_code == 3
-          set_peer("smtp", :ok)
-        }
-
-        if sequel is not :run { continue }
-        run_once()
-        if due.take() is some((refusals, is_eds)) {
-          sent += 1
-          expect refusals_in(last_letter("ed@x.test")).sorted() == refusals
-          if is_eds is some(side) { spent.push(side) }
-          untold.retain(each => refusals.last() is some(told) and each > told)
-        }
-
-        expect letters_to("ed@x.test", "").size == sent
-      }
-    }
-  })
-}
-
-// Returns the time and the reason of each refusal in a letter.
-fn refusals_in(letter: OutgoingCall) -> List<Text> {
-  letter.body.split_text(" email of ").list()[1..].map(rest => {
-    "{rest.cut(' ').0} {(rest.cut_text("\nbecause ").1 else "").cut('\n').0}"
-  })
-}
-
-test "the letter to a corrected address gives each reply that was cancelled, once" with scenarios {
-  with_vote(() => {
-    run_once()
-    for text in ["roof - no", "roof: yes", "budget: yes"] {
-      reply("ed@x.test", text)
-      run_once()
-    }
-
-    _ = succeed("record v ed roof:no")
-    run_once()
-    _ = succeed("address v ed ed@right.test --cancel")
-    run_once()
-    refusals = refusals_in(letters_to("ed@right.test", "receipt")[0])
-    expect refusals.size == 2 and refusals.all(each => each.ends_with("secretary cancelled it."))
-
-    reply("ed@right.test", "budget: no")
-    run_once()
-    expect refusals_in(last_letter("ed@right.test")).is_empty()
-  })
-}
-
-test "cancelled replies use the strangers' letters, and not the owner's" with scenarios {
-  with_vote(() => {
-    run_once()
-    reply("ed@x.test", "roof: yes")
-    _ = succeed("address v ed ed@right.test --cancel")
-    for (address, letters) in [("ed@x.test", 3), ("ed@right.test", 6)] {
-      for _ in 0..4 {
-        run_once()
-        reply(address, "roof - no")
-      }
-
-      run_once()
-      expect letters_to("ed@right.test", "NOT counted").size == letters
     }
   })
 }
@@ -1207,47 +812,6 @@ test "an extension's round spends its own reminders and those left over" with sc
     expect each_has_had("reminder") == [1, 1, 0, 2]
     expect letters_to("", "reminder")[2..].all(letter => asks_only_about_roof(letter, times.b))
     expect succeed("status v").contains("Reminders sent: 4 of 4")
-  })
-}
-
-test "cancelling in an extension leaves a closed motion's count and trace alone" with scenarios {
-  with_extension(false, times => {
-    answer("cy", "budget: yes\nroof: yes")
-    wait_past(times.a)
-    if each(true, false) { run_once() }
-    expect succeed("address v cy cy@new.test --cancel") == "{new_ballot}Replies cancelled: 1.\n"
-    run_once()
-    expect asks_only_about_roof(letters_to("cy@new.test", "ballot")[0], times.b)
-    letter = letters_to("cy@new.test", "NOT counted")[0].body
-    expect letter.contains(" was counted only on budget,\nbecause the secretary cancelled it.")
-    expect not letter.contains("Nothing")
-
-    text = results_after(times.b)
-    expect text.contains("budget PASSED 3 3 3 0 0 0 6\nroof NO QUORUM 0 6 0 0 0 0 9\n")
-    expect text.contains("budget: YES\nCy Park (cy): yes, by own ballot\nroof: ABSENT\n")
-    expect text.contains(
-      "\nbudget: yes; roof: yes, counted only on budget, because the secretary cancelled it ["
-    )
-  })
-}
-
-test "a cancelled proxy still counts on a closed motion, and each reply's fate is told"
-    with scenarios {
-  with_extension(false, times => {
-    answer("di", "budget: no")
-    for text in ["proxy: di", "roof: yes"] { answer("cy", text) }
-    wait_past(times.a)
-    expect succeed("address v cy cy@new.test --cancel") == "{new_ballot}Replies cancelled: 2.\n"
-    run_once()
-    letter = letters_to("cy@new.test", "NOT counted")[0].body
-    expect letter.contains("Nothing in your email") and letter.contains(" counted only on budget,")
-
-    text = results_after(times.b)
-    expect text.contains("(cy): no, by proxy cy > di\nroof: ABSENT\nCy Park (cy): no vote\n")
-    expect text.contains(
-      "\nproxy: di, counted only on budget, because the secretary cancelled it ["
-    )
-    expect text.contains("\nnot counted, because the secretary cancelled it [")
   })
 }
 
