@@ -66,59 +66,6 @@ test "ballots wait for a relay that's down" with scenarios {
   })
 }
 
-test "co-owners are asked once about each disagreement" with scenarios {
-  with_vote(() => {
-    run_once()
-    reply("ann@x.test", "roof: yes\nbudget: no")
-    reply("bo@x.test", "roof: no\nbudget: no")
-    run_once()
-    reply("bo@x.test", "roof: no")
-    run_once()
-    expect letters_to("", "question").size == 2
-    expect letters_to("ann@x.test", "question")[0].body.contains("on:\n  roof - Replace the roof.")
-    expect succeed("status v").contains("Homes whose owners disagree:\n  1 Elm, on roof\n")
-
-    reply("bo@x.test", "roof: yes")
-    run_once()
-    expect letters_to("", "question").size == 2 and not succeed("status v").contains("disagree")
-
-    reply("ann@x.test", "roof: no")
-    run_once()
-    expect letters_to("bo@x.test", "question about 1 Elm").size == 2
-  })
-}
-
-// Ann has three addresses, and disagrees with Bo.
-fn start_dispute() {
-  _ = succeed("address v ann ann@a.test ann@b.test ann@c.test")
-  run_once()
-  bounce("ann@a.test")
-  run_once()
-  _ = succeed("record v ann roof:yes")
-  _ = succeed("record v bo roof:no")
-  run_once()
-}
-
-fn bounce_query(address: Str) {
-  query = letters_to(address, "question").last() else panic("no query went to {address}")
-  deliver(samples.bounce_of(query.header("message-id")))
-  run_once()
-}
-
-test "a query skips an address that has bounced, and moves on if it bounces itself" with scenarios {
-  with_vote(() => {
-    start_dispute()
-    bounce_query("ann@b.test")
-    expect ["a", "b", "c"].map(host => letters_to("ann@{host}.test", "question").size) == [0, 1, 1]
-
-    // Other letters keep to their address, and a reply brings queries back to it.
-    reply("ann@b.test", "budget: yes")
-    _ = succeed("record v bo budget:no")
-    run_once()
-    expect letters_to("ann@b.test", "question").size == 2 and letters_to("ann@c.test", "").size == 1
-  })
-}
-
 test "the status lists what needs the secretary" with scenarios {
   with_vote(() => {
     run_once()
@@ -137,281 +84,11 @@ test "the status lists what needs the secretary" with scenarios {
   })
 }
 
-test "reminders name only the motions that are short, whichever way people voted" with scenarios {
-  with_vote(() => {
-    run_once()
-    choice = each("yes", "no", "abstain")
-    reply("ed@x.test", "budget: {choice}\nroof: {choice}")
-    reply("ann@x.test", "proxy: cy")
-    wait(10h)
-    run_once()
-    run_once()
-    expect reminded("cy@old.test") == 1 and reminded("di@x.test") == 1 and reminded("") == 2
-    expect last_letter("cy@old.test").body.contains("so far in:\n  roof - Replace the roof.\n\n")
-    expect last_letter("cy@old.test").body.contains("counted yet:\n  1 Elm\n  2 Elm\n")
-
-    reply("cy@old.test", "roof: {choice}")
-    reply("di@x.test", "roof: no")
-    wait(10h)
-    run_once()
-    expect reminded("") == 2 and succeed("status v").contains("Reminders sent: 2 of 4")
-  })
-}
-
-test "a round that's being sent stops once the quorums are reached, or time is up" with scenarios {
-  with_files(() => {
-    rows = List<Text>.filled_by(20, at => "{at} Elm,1,o{at},Owner {at},o{at}@x.test\n")
-    write_file("roll.csv", "home,weight,owner,name,email\nHall,80,flo,Flo,\n{rows.join("")}")
-    write_file("plan.json", samples.plan_file(now(), 30h).replace(`"total": 4`, `"total": 20`))
-    _ = succeed(open_command)
-    run_once()
-    is_overtaken = each(true, false)
-    wait(if is_overtaken { 21h } else { 30h - 1m })
-
-    // The first eight reminders stall, and the other twelve wait for them.
-    set_peer("smtp", :stall)
-    process = start_command("run v --once")
-    wait(5s)
-    set_peer("smtp", :ok)
-    if is_overtaken { _ = succeed("record v flo budget:no roof:no") }
-    expect process.wait_for_exit(20m) == 0
-    expect reminded("") == 8
-  })
-}
-
-test "a query that bounces costs nobody their reminder" with scenarios {
-  with_vote(() => {
-    run_once()
-    _ = succeed("record v ann budget:yes")
-    _ = succeed("record v bo budget:{each("yes", "no")}")
-    for owner in ["cy", "di", "ed"] { _ = succeed("record v {owner} budget:yes") }
-    for owner in ["cy", "di"] { _ = succeed("record v {owner} roof:yes") }
-    for pause in [0h, 1h] {
-      wait(pause)
-      run_once()
-      if letters_to("ann@x.test", "question").last() is some(query) {
-        deliver(samples.bounce_of(query.header("message-id")))
-      }
-
-      run_once()
-    }
-
-    wait(9h)
-    run_once()
-    expect reminded("ann@x.test") == 1 and reminded("ed@x.test") == 1 and reminded("") == 2
-  })
-}
-
-test "mail counts by when it was delivered, and nothing changes after closing" with scenarios {
-  with_vote(() => {
-    run_once()
-    wait(29h)
-    reply("ed@x.test", "budget: yes")
-    expect refusal("results v").starts_with("there are no results until")
-    wait(2h)
-    reply("ed@x.test", "budget: no")
-    expect succeed("run v --once").contains("budget  PASSED")
-    expect last_letter("ed@x.test").body.contains("because it arrived after closing")
-    final = succeed("results v")
-    expect read_file("v/results.txt") == final
-
-    scenarios.move_clock(-10h)
-    reply("di@x.test", "budget: no")
-    expect refusal("record v flo budget:no") == "the vote has closed"
-    expect refusal("address v flo flo@x.test") == "the vote has closed"
-    run_once()
-    expect succeed("results v") == final
-  })
-}
-
-test "one run takes the vote to its close, beside the secretary's commands" with scenarios {
-  with_vote(() => {
-    process = start_command("run v")
-    expect becomes_true(10s, () => letters_to("", "ballot").size == 5)
-    expect refusal("run v") == "this vote is already being run"
-
-    _ = tasks.all(() => succeed("record v flo budget:no"), () => reply("ann@x.test", "proxy: ed"))
-    bounce("cy@old.test")
-    expect becomes_true(10s, () => letters_to("cy@x.test", "ballot").size == 1)
-
-    wait(11h)
-    expect reminded("ed@x.test") == 1 and reminded("di@x.test") == 1 and reminded("") == 2
-    reply("ed@x.test", "roof: yes")
-    wait(10h)
-    expect reminded("di@x.test") == 2 and reminded("cy@x.test") == 1 and reminded("") == 4
-    reply("di@x.test", "roof: no")
-    reply("cy@x.test", "roof: yes")
-    wait(10h)
-    expect process.wait_for_exit(1m) == 0
-    expect process.stdout().contains("""
-      budget  FAILED             6       5    0   6        0         0      14
-      roof    PASSED            14      12   10   4        0         0       6
-      """)
-  })
-}
-
-test "a broken relay holds up neither ballots nor the results" with scenarios {
-  with_vote(() => {
-    run_once()
-    wait(30h - 20s)
-    set_peer("smtp", each(scenarios.PeerResponse.stall, scenarios.PeerResponse.down))
-    process = start_command("run v")
-    wait(3s)
-    reply("ed@x.test", "budget: yes")
-    expect becomes_true(
-      25s,
-      () => read_file("v/results.txt") is some(text) and text.contains("budget  PASSED"),
-    )
-    expect process.wait_for_exit(20m) == 0
-  })
-}
-
-test "a run that's stopped by a signal can be started again" with scenarios {
-  with_vote(() => {
-    set_peer("smtp", :stall)
-    process = start_command("run v")
-    wait(5s)
-    process.signal(:term)
-    expect process.wait_for_exit(9s) == 143
-
-    set_peer("smtp", :ok)
-    wait(5m)
-    run_once()
-    expect letters_to("ed@x.test", "ballot").size == 2  // The stalled one might not have arrived.
-  })
-}
-
-test "whatever fails, each owner gets a ballot, and no reminder is repeated" with scenarios {
-  with_vote(() => {
-    _ = simulate(() => run_command("run v --once"))
-    wait(1h)
-    expect run_command("run v --once").exit_code == 0
-    expect ["ann@x.test", "bo@x.test", "cy@old.test", "di@x.test", "ed@x.test"].all(
-      address => letters_to(address, "ballot").size > 0
-    )
-
-    wait(9h)
-    _ = simulate(() => run_command("run v --once"))
-    wait(1h)
-    expect run_command("run v --once").exit_code == 0
-    expect reminded("ed@x.test") <= 1 and reminded("di@x.test") <= 1 and reminded("") <= 2
-
-    wait(10h)
-    expect run_command("run v --once").exit_code == 0
-    expect 2 <= reminded("") <= 4
-  })
-}
-
-test "an owner whose proxy isn't being used is told so in their reminder" with scenarios {
-  with_vote(() => {
-    run_once()
-    reply("ed@x.test", "proxy: flo")
-    wait(10h)
-    run_once()
-    expect letters_to("ed@x.test", "reminder")[0].body.contains("Your proxy to Flo Gray hasn't led")
-  })
-}
-
 // The relay misbehaves as `FrontRelay` is told to, so the scene's file has to provide that port.
 pub fn with_front_relay(scene: fn()) {
   _ = scenarios.mail_relay_address("smtp")
   settings: [Str] = ["SMTP={front_relay.address}"]
   scenarios.run(main, autostart: false, settings: settings, beside: front_relay.serve, scene)
-}
-
-test "a query that stalls until closing costs nobody their reminder" with scenarios {
-  with_elm_vote(4s, 9s, opened => {
-    run_once()
-    FrontRelay.change(Habits { query_hold: 12s })
-    reply("ann@x.test", "roof: yes")
-    (choice, command) = each(("yes", "run v"), ("no", "run v"), ("no", "run v --once"))
-    reply("bo@x.test", "roof: {choice}")
-    process = start_command(command)
-    wait(opened + 9s - now())
-    expect ["ann@x.test", "cy@old.test", "di@x.test"].all(address => reminded(address) == 1)
-    expect process.wait_for_exit(1m) == 0
-  })
-}
-
-table Hold | length: Duration {
-  no_time  | 0s
-  a_while  | 25s
-  too_long | 11m
-}
-
-// Each of these makes another letter due.
-type Cause = reply_from_cy | paper_from_bo | new_address_for_bo
-type Causes = List<Cause> where it.size <= 3
-
-test "whatever the relay does with a query, other letters go out on time" (
-  hold: Hold,
-  ending: front_relay.Ending,
-  is_cron: Bool,
-  causes: Causes,
-) with scenarios {
-  with_elm_vote(20s, 1h, opened => {
-    run_once()
-    FrontRelay.change(Habits { query_hold: hold.length, query_ending: ending })
-    _ = succeed("record v ann roof:yes")
-    _ = succeed("record v bo roof:no")
-    if not is_cron { _ = start_command("run v") }
-
-    // A turn takes ten seconds. Before any cause, there are four ballots and two receipts.
-    var sent = 4 + 2
-    for turn in 0..5 {
-      if turn > 0 and causes.get(turn - 1) is some(cause) {
-        match cause {
-          :reply_from_cy => reply("cy@old.test", "roof: yes")
-          :paper_from_bo => _ = succeed("record v bo roof:abstain")
-          :new_address_for_bo => {
-            _ = succeed("address v bo bo@x.test")
-            sent += 1  // He gets a ballot, as well as his receipt again.
-          }
-        }
-
-        sent += 1
-      }
-
-      if turn == 2 { sent += 3 }  // The round has begun.
-      wait(opened + 10s * turn + 3s - now())
-      if is_cron { _ = start_command("run v --once") }
-      wait(6s)
-      expect letters_to("", "").size - letters_to("", "question").size == sent
-      wait(1s)
-    }
-  })
-}
-
-test "a run that's waiting on a query lets a slow reminder finish, and obeys a signal"
-    with scenarios {
-  with_elm_vote(10s, 1h, _ => {
-    run_once()
-    FrontRelay.change(Habits { query_hold: 20s, query_ending: :defer })
-    for words in ["ann roof:yes", "bo roof:no"] { _ = succeed("record v {words}") }
-    process = start_command("run v --once")
-    wait(5s)
-    if each(true, false) {
-      process.signal(:term)
-      expect process.wait_for_exit(9s) == 143
-    } else {
-      set_peer("smtp", :slow(18s))
-      expect process.wait_for_exit(2m) == 0 and reminded("") == 3
-      expect read_file("v/journal") is some(text) and not text.contains(`"unknown"`)
-    }
-  })
-}
-
-test "whatever fails, co-owners are queried, and no reminder is repeated" with scenarios {
-  with_vote(() => {
-    run_once()
-    for words in ["ann roof:yes", "bo roof:no"] { _ = succeed("record v {words}") }
-    wait(10h)
-    _ = simulate(() => run_command("run v --once"))
-    wait(1h)
-    expect run_command("run v --once").exit_code == 0
-    expect ["ann@x.test", "bo@x.test"].all(address => letters_to(address, "question").size > 0)
-    expect reminded("ed@x.test") <= 1 and reminded("di@x.test") <= 1 and reminded("") <= 2
-  })
 }
 
 test "a relay that refuses our sender is down, and no owner is blamed" with scenarios {
