@@ -136,3 +136,64 @@ pub const readdressed: List<Text> = [
   `fdc969f0 2810 [{"attempted":{"id":"ceb4d5b95631e7be8541","letter":{"owner":2,"topic":{"ballot":1}},"address":"di@example.com","at":"2027-01-07T15:00:00.000Z"}}]`,
   `c330c441 2971 [{"delivery":["ceb4d5b95631e7be8541","accepted","2027-01-07T15:00:00.000Z"]}]`,
 ]
+
+// From before the wording of refusals had a module of its own.
+
+// Only Hal's ballot has gone out, and nobody has answered. The homes' weights are powers of two.
+pub const one_ballot_out: List<Text> = [
+  `2cf51131 0 {"plan":{"title":"Elm vote","sender":"vote@example.com","opened":"2027-01-04T14:00:00.000Z","closes":"2040-03-01T22:00:00.000Z","utc_offset":0,"motions":[{"id":"budget","text":"Adopt the budget.","quorum":{"at_least":{"numerator":1,"denominator":2}},"approval":{"more_than":{"numerator":1,"denominator":2}}},{"id":"roof","text":"Replace the roof.","quorum":{"at_least":{"numerator":1,"denominator":2}},"approval":{"more_than":{"numerator":1,"denominator":2}}}],"reminders":{"total":0,"per_owner":0,"rounds":[]},"roll":{"homes":[{"name":"1 Elm","weight":1,"owners":[0,1]},{"name":"2 Elm","weight":2,"owners":[2]},{"name":"3 Elm","weight":4,"owners":[3]},{"name":"4 Elm","weight":8,"owners":[4]},{"name":"5 Elm","weight":16,"owners":[5]},{"name":"6 Elm","weight":32,"owners":[6]},{"name":"7 Elm","weight":64,"owners":[7]}],"owners":[{"id":"ann","name":"Ann Lee","addresses":["ann@example.com"]},{"id":"bo","name":"Bo Lee","addresses":["bo@example.com"]},{"id":"cy","name":"Cy Park","addresses":["cy@example.com"]},{"id":"di","name":"Di Ross","addresses":["di@example.com"]},{"id":"ed","name":"Ed Wu","addresses":["ed@example.com"]},{"id":"flo","name":"Flo Day","addresses":["flo@example.com"]},{"id":"gus","name":"Gus Hart","addresses":["gus@example.com"]},{"id":"hal","name":"Hal Moss","addresses":["hal@example.com"]}]}},"codes":["49915e0d7d4b402e3017","3d099d0f13df9d0bb442","3d30f595070e858a9573","225ed6562f6887b1074b","9c1623f0d38e28e9594f","31a036196f9075d6a59f","70f368c31301d0dd0dc1","232554cace01d13701a8"]}`,
+  `a3b9de13 1527 [{"attempted":{"id":"c7ce66d0fb14e3c2d4d9","letter":{"owner":7,"topic":{"ballot":0}},"address":"hal@example.com","at":"2027-01-04T15:00:00.000Z"}}]`,
+  `b691fdd1 1689 [{"delivery":["c7ce66d0fb14e3c2d4d9","accepted","2027-01-04T15:00:00.000Z"]}]`,
+]
+
+// Replies of Ann's and Di's were refused in various ways. Cy's was cancelled once the budget had
+// closed, and the roof is still open.
+pub const refusals_so_far: List<Text> = [
+  `0625f274 0 {"plan":{"title":"Elm vote","sender":"vote@example.com","opened":"2027-01-04T14:00:00.000Z","closes":"2027-01-06T22:00:00.000Z","utc_offset":0,"motions":[{"id":"budget","text":"Adopt the budget.","quorum":{"at_least":{"numerator":1,"denominator":4}},"approval":{"more_than":{"numerator":1,"denominator":2}}},{"id":"roof","text":"Replace the roof.","quorum":{"at_least":{"numerator":2,"denominator":3}},"approval":{"more_than":{"numerator":1,"denominator":2}}}],"reminders":{"total":0,"per_owner":0,"rounds":[]},"roll":{"homes":[{"name":"1 Elm","weight":2,"owners":[0]},{"name":"2 Elm","weight":3,"owners":[1]},{"name":"3 Elm","weight":4,"owners":[2]}],"owners":[{"id":"ann","name":"Ann Lee","addresses":["ann@example.com"]},{"id":"cy","name":"Cy Park","addresses":["cy@example.com"]},{"id":"di","name":"Di Ross","addresses":["di@example.com"]}]}},"codes":["49915e0d7d4b402e3017","3d30f595070e858a9573","225ed6562f6887b1074b"]}`,
+  `faf1f38f 938 [{"answered":{"owner":0,"source":{"email":["4a44dc15364204a80fe8.eml","ann@example.com"]},"arrived":"2027-01-05T10:00:00.000Z","dated":"2027-01-05T10:00:00.000Z","content":{"refused":"\"budget: maybe\" isn't just yes, no, abstain or withdraw"}}}]`,
+  `7304973b 1198 [{"answered":{"owner":0,"source":{"email":["4fc82b26aecb47d2868c.eml","ann@example.com"]},"arrived":"2027-01-05T11:00:00.000Z","dated":"2027-01-05T11:00:00.000Z","content":{"refused":"it says both \"roof: no\" and \"roof: yes\""}}}]`,
+  `59aac9cb 1445 [{"answered":{"owner":0,"source":{"email":["6b51d431df5d7f141cbe.eml","ann@example.com"]},"arrived":"2027-01-05T12:00:00.000Z","dated":"2027-01-05T12:00:00.000Z","content":{"refused":"it says both \"budget: no\" and \"budget: yes\""}}}]`,
+  `ed521504 1696 [{"answered":{"owner":1,"source":{"email":["3fdba35f04dc8c462986.eml","cy@example.com"]},"arrived":"2027-01-05T13:00:00.000Z","dated":"2027-01-05T13:00:00.000Z","content":{"accepted":[{"ballot":[0,"yes"]},{"ballot":[1,"yes"]}]}}}]`,
+  `95f36830 1941 [{"answered":{"owner":2,"source":{"email":["8527a891e224136950ff.eml","eve@example.com"]},"arrived":"2027-01-05T14:00:00.000Z","dated":"2027-01-05T14:00:00.000Z","content":{"refused":"it came from \"eve@example.com\", which isn't on the roll for this owner"}}}]`,
+  `69cd201e 2217 [{"answered":{"owner":2,"source":{"email":["e629fa6598d732768f7c.eml","di@example.com"]},"arrived":"2027-01-05T15:00:00.000Z","dated":"2027-01-05T15:00:00.000Z","content":{"refused":"it has no line such as \"budget: abstain\""}}}]`,
+  `c0b3ffe1 2462 [{"answered":{"owner":2,"source":{"email":["b17ef6d19c7a5b1ee83b.eml","di@example.com"]},"arrived":"2027-01-05T16:00:00.000Z","dated":"2027-01-05T16:00:00.000Z","content":{"refused":"\"roof - no\" looks like an answer, but isn't written as one"}}}]`,
+  `c5e1dc5c 2725 [{"extension_asked":{"closing":{"at":"2040-03-01T22:00:00.000Z","utc_offset":0},"reminders":{"total":0,"per_owner":0,"rounds":[]}}}]`,
+  `52ebdf37 2872 ["extension_decided"]`,
+  `e7f2df2d 2908 [{"readdressed":[1,["cy@new.example.com"],"11507a0e2f5e69d5dfa4"]},{"cancelled":[1,"2027-01-07T10:00:00.000Z"]}]`,
+]
+
+// The same, but the extension was shorter, and a run has closed the vote.
+pub const refusals_at_close: List<Text> = [
+  `0625f274 0 {"plan":{"title":"Elm vote","sender":"vote@example.com","opened":"2027-01-04T14:00:00.000Z","closes":"2027-01-06T22:00:00.000Z","utc_offset":0,"motions":[{"id":"budget","text":"Adopt the budget.","quorum":{"at_least":{"numerator":1,"denominator":4}},"approval":{"more_than":{"numerator":1,"denominator":2}}},{"id":"roof","text":"Replace the roof.","quorum":{"at_least":{"numerator":2,"denominator":3}},"approval":{"more_than":{"numerator":1,"denominator":2}}}],"reminders":{"total":0,"per_owner":0,"rounds":[]},"roll":{"homes":[{"name":"1 Elm","weight":2,"owners":[0]},{"name":"2 Elm","weight":3,"owners":[1]},{"name":"3 Elm","weight":4,"owners":[2]}],"owners":[{"id":"ann","name":"Ann Lee","addresses":["ann@example.com"]},{"id":"cy","name":"Cy Park","addresses":["cy@example.com"]},{"id":"di","name":"Di Ross","addresses":["di@example.com"]}]}},"codes":["49915e0d7d4b402e3017","3d30f595070e858a9573","225ed6562f6887b1074b"]}`,
+  `faf1f38f 938 [{"answered":{"owner":0,"source":{"email":["4a44dc15364204a80fe8.eml","ann@example.com"]},"arrived":"2027-01-05T10:00:00.000Z","dated":"2027-01-05T10:00:00.000Z","content":{"refused":"\"budget: maybe\" isn't just yes, no, abstain or withdraw"}}}]`,
+  `7304973b 1198 [{"answered":{"owner":0,"source":{"email":["4fc82b26aecb47d2868c.eml","ann@example.com"]},"arrived":"2027-01-05T11:00:00.000Z","dated":"2027-01-05T11:00:00.000Z","content":{"refused":"it says both \"roof: no\" and \"roof: yes\""}}}]`,
+  `59aac9cb 1445 [{"answered":{"owner":0,"source":{"email":["6b51d431df5d7f141cbe.eml","ann@example.com"]},"arrived":"2027-01-05T12:00:00.000Z","dated":"2027-01-05T12:00:00.000Z","content":{"refused":"it says both \"budget: no\" and \"budget: yes\""}}}]`,
+  `ed521504 1696 [{"answered":{"owner":1,"source":{"email":["3fdba35f04dc8c462986.eml","cy@example.com"]},"arrived":"2027-01-05T13:00:00.000Z","dated":"2027-01-05T13:00:00.000Z","content":{"accepted":[{"ballot":[0,"yes"]},{"ballot":[1,"yes"]}]}}}]`,
+  `95f36830 1941 [{"answered":{"owner":2,"source":{"email":["8527a891e224136950ff.eml","eve@example.com"]},"arrived":"2027-01-05T14:00:00.000Z","dated":"2027-01-05T14:00:00.000Z","content":{"refused":"it came from \"eve@example.com\", which isn't on the roll for this owner"}}}]`,
+  `69cd201e 2217 [{"answered":{"owner":2,"source":{"email":["e629fa6598d732768f7c.eml","di@example.com"]},"arrived":"2027-01-05T15:00:00.000Z","dated":"2027-01-05T15:00:00.000Z","content":{"refused":"it has no line such as \"budget: abstain\""}}}]`,
+  `c0b3ffe1 2462 [{"answered":{"owner":2,"source":{"email":["b17ef6d19c7a5b1ee83b.eml","di@example.com"]},"arrived":"2027-01-05T16:00:00.000Z","dated":"2027-01-05T16:00:00.000Z","content":{"refused":"\"roof - no\" looks like an answer, but isn't written as one"}}}]`,
+  `71a5a644 2725 [{"extension_asked":{"closing":{"at":"2027-01-08T22:00:00.000Z","utc_offset":0},"reminders":{"total":0,"per_owner":0,"rounds":[]}}}]`,
+  `52ebdf37 2872 ["extension_decided"]`,
+  `e7f2df2d 2908 [{"readdressed":[1,["cy@new.example.com"],"11507a0e2f5e69d5dfa4"]},{"cancelled":[1,"2027-01-07T10:00:00.000Z"]}]`,
+  `5865bdbe 3035 ["closed"]`,
+]
+
+// A closed vote on paper, with a dispute, a chain of proxies, an overridden one and a circle.
+pub const proxies_and_dispute: List<Text> = [
+  `33bcf8d5 0 {"plan":{"title":"Elm vote","sender":"vote@example.com","opened":"2027-01-04T14:00:00.000Z","closes":"2027-01-06T22:00:00.000Z","utc_offset":0,"motions":[{"id":"roof","text":"Replace the roof.","quorum":{"more_than":{"numerator":3,"denominator":4}},"approval":{"at_least":{"numerator":2,"denominator":3}}}],"reminders":{"total":0,"per_owner":0,"rounds":[]},"roll":{"homes":[{"name":"1 Elm","weight":2,"owners":[0,1]},{"name":"2 Elm","weight":3,"owners":[2]},{"name":"3 Elm","weight":4,"owners":[3]},{"name":"4 Elm","weight":1,"owners":[4]},{"name":"5 Elm","weight":4,"owners":[5]},{"name":"6 Elm","weight":1,"owners":[6]},{"name":"7 Elm","weight":1,"owners":[7]}],"owners":[{"id":"ann","name":"Ann Lee","addresses":["ann@example.com"]},{"id":"bo","name":"Bo Lee","addresses":["bo@example.com"]},{"id":"cy","name":"Cy Park","addresses":["cy@example.com"]},{"id":"di","name":"Di Ross","addresses":["di@example.com"]},{"id":"ed","name":"Ed Wu","addresses":["ed@example.com"]},{"id":"flo","name":"Flo Day","addresses":["flo@example.com"]},{"id":"gus","name":"Gus Hart","addresses":["gus@example.com"]},{"id":"hal","name":"Hal Moss","addresses":["hal@example.com"]}]}},"codes":["49915e0d7d4b402e3017","3d099d0f13df9d0bb442","3d30f595070e858a9573","225ed6562f6887b1074b","9c1623f0d38e28e9594f","31a036196f9075d6a59f","70f368c31301d0dd0dc1","232554cace01d13701a8"]}`,
+  `9136a679 1370 [{"answered":{"owner":0,"source":"paper","arrived":"2027-01-05T10:00:00.000Z","dated":"2027-01-05T10:00:00.000Z","content":{"accepted":[{"ballot":[0,"yes"]}]}}}]`,
+  `1a951af4 1546 [{"answered":{"owner":1,"source":"paper","arrived":"2027-01-05T11:00:00.000Z","dated":"2027-01-05T11:00:00.000Z","content":{"accepted":[{"ballot":[0,"no"]}]}}}]`,
+  `9b3b459e 1721 [{"answered":{"owner":2,"source":"paper","arrived":"2027-01-05T12:00:00.000Z","dated":"2027-01-05T12:00:00.000Z","content":{"accepted":[{"proxy":3}]}}}]`,
+  `93e4f0a9 1888 [{"answered":{"owner":3,"source":"paper","arrived":"2027-01-05T13:00:00.000Z","dated":"2027-01-05T13:00:00.000Z","content":{"accepted":[{"proxy":4}]}}}]`,
+  `e582b4be 2055 [{"answered":{"owner":4,"source":"paper","arrived":"2027-01-05T14:00:00.000Z","dated":"2027-01-05T14:00:00.000Z","content":{"accepted":[{"ballot":[0,"yes"]}]}}}]`,
+  `a232c769 2231 [{"answered":{"owner":4,"source":"paper","arrived":"2027-01-05T15:00:00.000Z","dated":"2027-01-05T15:00:00.000Z","content":{"accepted":[{"proxy":5}]}}}]`,
+  `847f2812 2398 [{"answered":{"owner":5,"source":"paper","arrived":"2027-01-05T16:00:00.000Z","dated":"2027-01-05T16:00:00.000Z","content":{"accepted":[{"ballot":[0,"no"]}]}}}]`,
+  `4d2b325e 2573 [{"answered":{"owner":6,"source":"paper","arrived":"2027-01-05T17:00:00.000Z","dated":"2027-01-05T17:00:00.000Z","content":{"accepted":[{"proxy":7}]}}}]`,
+  `5d2ec4ca 2740 [{"answered":{"owner":7,"source":"paper","arrived":"2027-01-05T18:00:00.000Z","dated":"2027-01-05T18:00:00.000Z","content":{"accepted":[{"proxy":6}]}}}]`,
+  `1e396b47 2907 ["closed"]`,
+]
+
+// Two owners are called Pat Day.
+pub const shared_name: List<Text> = [
+  `db83f04d 0 {"plan":{"title":"Elm vote","sender":"vote@example.com","opened":"2027-01-04T14:00:00.000Z","closes":"2040-03-01T22:00:00.000Z","utc_offset":0,"motions":[{"id":"roof","text":"Replace the roof.","quorum":{"at_least":{"numerator":1,"denominator":2}},"approval":{"more_than":{"numerator":1,"denominator":2}}}],"reminders":{"total":0,"per_owner":0,"rounds":[]},"roll":{"homes":[{"name":"1 Elm","weight":1,"owners":[0]},{"name":"2 Elm","weight":1,"owners":[1]},{"name":"3 Elm","weight":1,"owners":[2]}],"owners":[{"id":"ann","name":"Ann Lee","addresses":["ann@example.com"]},{"id":"pat","name":"Pat Day","addresses":["pat@example.com"]},{"id":"pat2","name":"Pat Day","addresses":["pat2@example.com"]}]}},"codes":["49915e0d7d4b402e3017","68d753f055b1a15b3949","36b4e33ce2cfc6cf366a"]}`,
+]

@@ -22,6 +22,29 @@ pub fn with_files(scene: fn()) {
   )
 }
 
+// The relay misbehaves as `FrontRelay` is told to, so the scene's file has to provide that port.
+pub fn with_front_relay(scene: fn()) {
+  _ = scenarios.mail_relay_address("smtp")
+  settings: [Str] = ["SMTP={front_relay.address}"]
+  scenarios.run(main, autostart: false, settings: settings, beside: front_relay.serve, scene)
+}
+
+test "a roll that gives a home two weights is refused, however it's spelled" with scenarios {
+  with_files(() => {
+    write_file(
+      "roll.csv",
+      """
+        home,weight,owner,name,email
+        12 Elm,2,ann,Ann Lee,ann@example.com
+        12  elm,3,bo,Bo Lee,bo@example.com
+
+        """,
+    )
+    expect refusal(open_command).ends_with("line 3: 12  elm has another weight on an earlier line")
+    expect read_file("v/journal") is none
+  })
+}
+
 test "mistakes are refused, and change nothing" with scenarios {
   with_vote(() => {
     before = read_file("v/journal")
@@ -55,11 +78,4 @@ test "the status lists what needs the secretary" with scenarios {
     expect status.contains("wasn't counted:\n  Ed Wu (ed): filed/")
     expect status.contains(".eml: its subject has no owner's code")
   })
-}
-
-// The relay misbehaves as `FrontRelay` is told to, so the scene's file has to provide that port.
-pub fn with_front_relay(scene: fn()) {
-  _ = scenarios.mail_relay_address("smtp")
-  settings: [Str] = ["SMTP={front_relay.address}"]
-  scenarios.run(main, autostart: false, settings: settings, beside: front_relay.serve, scene)
 }

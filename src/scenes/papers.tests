@@ -26,6 +26,15 @@ test "a paper entry is recorded only if every line is an answer" with scenarios 
   })
 }
 
+test "a paper isn't recorded if its proxy could be more than one owner" with scenarios {
+  with_dated_journal(journals.shared_name, () => {
+    before = read_file("v/journal")
+    expect refusal(`record v "ann lee" "roof: yes" "proxy: Pat Day"`)
+      == `nothing was recorded, because "proxy: Pat Day" could be more than one owner`
+    expect read_file("v/journal") == before
+  })
+}
+
 test "a paper that was signed earlier doesn't replace a later one" with scenarios {
   with_vote(() => {
     signed = now()

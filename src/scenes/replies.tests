@@ -214,3 +214,137 @@ test "a vote that's marked as automatic is set aside, and gets no letter" with s
     expect letters_to("ann@example.com", "").is_empty()
   })
 }
+
+test "one inbox can have every kind of quotation, a bounce and mail with no code" with scenarios {
+  with_dated_journal(journals.one_ballot_out, () => {
+    deliver("""
+      From: ann@example.com
+      Subject: Re: Elm vote: ballot for Ann Lee [vote-49915e0d7d4b402e3017]
+      Message-ID: <ann@example.com>
+
+      budget: yes
+      roof: yes
+
+      On Monday, Elm vote <vote@example.com> wrote:
+      | == Please write your answer above this line ==
+      |   budget: yes, no or abstain
+      |   roof: yes, no or abstain
+      |   proxy: their full name, id or email address
+
+      """)
+    deliver("""
+      From: bo@example.com
+      Subject: Re: Elm vote: ballot for Bo Lee [vote-3d099d0f13df9d0bb442]
+      Message-ID: <bo@example.com>
+
+      roof: no
+
+      -----Original Message-----
+      budget: no
+
+      """)
+    deliver("""
+      From: cy@example.com
+      Subject: Re: Elm vote: ballot for Cy Park [vote-3d30f595070e858a9573]
+      Message-ID: <cy@example.com>
+
+      budget: yes
+      | roof: no
+
+      """)
+    deliver("""
+      From: di@example.com
+      Subject: Re: Elm vote: ballot for Di Ross [vote-225ed6562f6887b1074b]
+      Message-ID: <di@example.com>
+
+      proxy: Ed Wu
+
+      == Please write your answer above this line ==
+        budget: yes, no or abstain
+        roof: yes, no or abstain
+        proxy: their full name, id or email address
+
+      """)
+    deliver("""
+      From: ed@example.com
+      Subject: Re: Elm vote: ballot for Ed Wu [vote-9c1623f0d38e28e9594f]
+      Message-ID: <ed@example.com>
+      Content-Type: text/html
+
+      <blockquote style="border:none">proxy: di</blockquote><blockquote type="cite">budget: yes</blockquote>
+
+      """)
+    deliver("""
+      From: flo@example.com
+      Subject: Re: Elm vote: ballot for Flo Day [vote-31a036196f9075d6a59f]
+      Message-ID: <flo@example.com>
+
+      On Monday, Elm vote <vote@example.com> wrote:
+      Elm> == Please write your answer above this line ==
+      Elm> Subject: Elm vote: ballot for Flo Day [vote-31a036196f9075d6a59f]
+      Elm>   budget: yes, no or abstain
+      Elm>   roof: yes, no or abstain
+      Elm>   proxy: their full name, id or email address
+
+      roof: abstain
+
+      """)
+    deliver("""
+      From: MAILER-DAEMON@example.com
+      Subject: Undeliverable
+      Message-ID: <bounce@example.com>
+      Content-Type: multipart/report; report-type=delivery-status; boundary=b
+
+      --b
+      Content-Type: message/delivery-status
+
+      Reporting-MTA: dns; example.com
+
+      Action: failed
+      Diagnostic-Code: smtp; 550 no such user
+      --b
+      Content-Type: text/rfc822-headers
+
+      Message-ID: <quorum-letter-c7ce66d0fb14e3c2d4d9@example.com>
+      --b--
+
+      """)
+    deliver("""
+      From: gus@example.com
+      Subject: My vote
+      Message-ID: <uncoded@example.com>
+
+      roof: yes
+
+      """)
+    expect succeed("address v gus")
+      == "Gus Hart will vote on paper. Earlier letters can no longer be answered.\n"
+    expect succeed("status v") == """
+      Elm vote: closes at 2040-03-01T22:00:00Z
+
+      Motion  Taking part  Needed
+      budget     1 of 127      64  short by 63
+      roof      17 of 127      64  short by 47
+
+      Reminders sent: 0 of 0
+
+      Homes whose owners disagree:
+        1 Elm, on roof
+
+      Owners whose proxies lead into a circle:
+        Di Ross (di)
+        Ed Wu (ed)
+
+      Owners that email isn't reaching:
+        Gus Hart (gus): has no address, and needs paper
+        Hal Moss (hal): the last try was to hal@example.com: smtp; 550 no such user
+
+      Owners whose last reply wasn't counted:
+        Cy Park (cy): filed/6d8808441ccf22aa9f76.eml
+
+      Mail that was set aside:
+        filed/b5d57cc3387a80e416c5.eml: its subject has no owner's code
+
+      """
+  })
+}

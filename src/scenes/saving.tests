@@ -1,7 +1,8 @@
 // A journal that's torn, damaged or replaced.
-import server/scenarios { read_file, run_command, start_command, wait, write_file }
+import server/scenarios { CommandResult, read_file, run_command, start_command, wait, write_file }
+import /src/journals
 import ./helpers/commands { refusal, succeed, turnout }
-import ./helpers/votes { with_vote }
+import ./helpers/votes { with_dated_journal, with_vote }
 
 test "a torn last record is dropped, and earlier damage is refused" with scenarios {
   with_vote(() => {
@@ -40,5 +41,14 @@ test "a run stops if its journal is replaced by an older copy" with scenarios {
     write_file("v/journal", backup)
     expect process.wait_for_exit(10s) == 1
     expect process.stderr().contains("the journal was damaged or replaced while it was in use")
+  })
+}
+
+test "a closed vote gives no results if one of its ballots is damaged" with scenarios {
+  var lines = copy journals.proxies_and_dispute
+  lines[2] = lines[2].replace(`"no"`, `"on"`)
+  with_dated_journal(lines, () => {
+    expect run_command("results v")
+      == CommandResult { exit_code: 1, stderr: "quorum: the journal is damaged at byte 1546\n" }
   })
 }
