@@ -26,19 +26,30 @@ pub fn lines_to_read(body: Str) -> List<Line> {
   lines
 }
 
+// Most of a reply may be quoted, so only the first of a run of lines with ">" is kept.
 fn split_lines(body: Str) -> List<Line> {
   var lines = List<Line>()
   for line in body.lines() {
     // A mail program puts just one mark before a line that has other breaks in it.
-    pieces = if has_angle(line) { [line] } else { unicode.split_where(line, is_line_break) }
-    for piece in pieces {
-      text = unicode.trim(piece)
-      if text.is_empty() { continue }
-      lines.push(Line { text, quoting: if has_angle(text) { :angle } else { :unquoted } })
+    if has_angle(line) {
+      add_line(edit lines, line)
+    } else {
+      for piece in unicode.split_where(line, is_line_break) { add_line(edit lines, piece) }
     }
   }
 
   lines
+}
+
+fn add_line(edit lines: List<Line>, line: Str) {
+  from line
+
+  text = unicode.trim(line)
+  if text.starts_with(">") {
+    if lines.last()?.quoting is not some(:angle) { lines.push(Line { text, quoting: :angle }) }
+  } else if not text.is_empty() {
+    lines.push(Line { text })
+  }
 }
 
 fn has_angle(line: Str) -> Bool { unicode.trim(line).starts_with(">") }
