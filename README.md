@@ -1,22 +1,75 @@
 # quorum
 
-Runs a homeowners' written vote by email, to its close. It sends ballots, retries bounced addresses,
-takes in votes and proxies, queries co-owners who disagree, and spends a limited number of reminders
-on the motions that are still short. Voting on those can be extended. At closing it writes the
-results, with a trace for every home.
+This program runs a homeowners' written vote by email, for the association's secretary. It sends the
+ballots, retries addresses that bounce, and takes in votes and proxies. It queries co-owners who
+disagree, and spends a limited number of reminders on the motions that are short of their quorum.
+Voting on those can be extended. At closing it writes the results, with a trace that shows how each
+home was counted.
 
 ## Try it
 
-    stet build
-    tmp/main open tmp/vote --plan example/plan.json --roll example/roll.csv
-    SMTP=log tmp/main run tmp/vote --once
-    tmp/main record tmp/vote flo 'budget: no' 'proxy: ed'
-    tmp/main record tmp/vote ed 'roof: yes'
-    tmp/main status tmp/vote
+This example takes a vote from opening to results, for the five homes in
+[example/roll.csv](example/roll.csv). Run `stet build`, and then paste it all at once, since the vote
+closes after 15 seconds. It needs GNU `date`, as on Linux.
 
-`SMTP=log` prints the letters and marks them as sent, so use it only on a trial folder.
+```sh
+cat > tmp/plan.json <<END
+{"title": "Elm vote", "from": "vote@example.com",
+ "closes": "$(date -u -d '15 seconds' +%FT%TZ)",
+ "motions": [{"id": "roof", "text": "Replace the roof.", "quorum": "3/5"}]}
+END
+tmp/main open tmp/vote --plan tmp/plan.json --roll example/roll.csv
+
+# Send the ballots, and have Ed reply to his.
+SMTP=log tmp/main run tmp/vote --once 2> tmp/letters.txt
+subject=$(grep -o 'ballot for Ed Wu .*]' tmp/letters.txt)
+printf 'From: ed@example.com\nSubject: %s\n\nroof: yes\n' "$subject" > tmp/vote/inbox/new/1
+
+# Enter two papers, run the vote to its close, and show the last home's trace.
+tmp/main record tmp/vote flo 'proxy: ed'
+tmp/main record tmp/vote di 'roof: no'
+SMTP=log tmp/main run tmp/vote 2>> tmp/letters.txt
+tmp/main results tmp/vote | tail -n 6
+```
+
+It prints this, with your own times:
+
+```text
+Opened Elm vote, for 5 homes.
+Elm vote: closes at 2027-01-09T14:52:11Z
+
+Motion  Taking part  Needed
+roof        0 of 20      12  short by 12
+
+Reminders sent: 0 of 0
+
+Owners that email isn't reaching:
+  Flo Gray (flo): has no address, and needs paper
+Recorded for Flo Gray.
+Recorded for Di Ross.
+Elm vote: closed at 2027-01-09T14:52:11Z, total weight 20
+
+Motion  Outcome  Taking part  Needed  Yes  No  Abstain  Disputed  Absent
+roof    PASSED            15      12   11   4        0         0       5
+
+roof - Replace the roof.
+  To pass it needed 8 yes, of the 15 cast yes or no.
+
+5 Elm (weight 6)
+  roof: YES
+    Flo Gray (flo): yes, by proxy flo > ed
+  Flo Gray (flo): no ballot emailed, 0 reminders
+    proxy: ed [dated 2027-01-09T14:51:56Z, arrived 2027-01-09T14:51:56Z, on paper]
+```
+
+`SMTP=log` prints the letters and marks them as sent, so use it only on a trial folder. To try again,
+remove tmp/vote.
 
 ## Running a vote
+
+Write a roll and a plan, and `open` the vote in a new folder. Connect it to your mail, as described
+below, and leave `run` going until the vote closes. Meanwhile, `record` any paper ballots, and look
+at `status` for owners who need your help.
 
 | Command | What it does |
 |-|-|
