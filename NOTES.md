@@ -1,6 +1,7 @@
 # Notes
 
-A "limit" is one of the [known limits](README.md#known-limits), where the program falls short of a rule.
+A numbered limit is one of README.md's [known limits](README.md#known-limits), where the program falls
+short of a rule.
 
 ## Rules that must always hold
 1. My home's weight counts at most once on each motion, however many of us own it.
@@ -70,8 +71,8 @@ A "limit" is one of the [known limits](README.md#known-limits), where the progra
 - Mail that has only HTML is read in lines as it's shown (but see limit 1). A table's row is one
   line, with a space between its cells. Text that's struck out by a tag is skipped, but text that's
   struck out or hidden by a style is read.
-- A reply needs its owner's code in its subject. Mail with no known code is set aside for the
-  secretary.
+- A reply needs its owner's code in its subject, and nobody else is sent that code. Mail with no
+  known code is set aside for the secretary.
 - Mail that's marked as automatic is set aside only if it would have been accepted. Otherwise it's
   filed and ignored, even if it's a vote that's late, or has only lines on closed motions.
 - Letters, the status and the traces treat a cancelled reply like one that was refused for its
@@ -90,7 +91,6 @@ A "limit" is one of the [known limits](README.md#known-limits), where the progra
   stay open. Otherwise it works out the same and saves nothing, as `status` and a refused command do.
 - The mail that's read for that stays in the inbox until the next `run` or `address`, though the
   status may already name it under filed/.
-- Mail that only appears after the decision is too late for the closed motions, whatever its file's time.
 - No letter goes out between the closing time and that decision.
 - The reason for refusing an answer that has only lines on closed motions is "it arrived after
   closing".
@@ -124,13 +124,15 @@ A "limit" is one of the [known limits](README.md#known-limits), where the progra
 - A bounce moves to the owner's next address at once. When all have bounced, they're all tried again
   after 1, 12 and 72 hours, and then it's left to the secretary (but see limit 7). A reply makes its
   address the one to use (but see limit 6).
+- Once an owner's addresses are replaced, earlier tries and bounces hold back none of their letters,
+  though a reminder is never repeated.
 - A query's bounce moves only queries on, or it could change who is reminded. Queries do skip the
   addresses that other letters have bounced from.
 - Receipts go out first, then ballots, notices, reminders and queries. Queries have connections of
   their own, so a letter that falls due later doesn't wait for them. Up to eight of each kind are
-  open at once. They do share any limit that the relay sets on connections or on letters. So no query
-  starts while other letters are being sent, unless those have taken two seconds and the relay has
-  never turned a connection away.
+  open at once. They do share any limit that the relay sets on connections or on letters (see
+  limit 11). So no query starts while other letters are being sent, unless those have taken two
+  seconds and the relay has never turned a connection away.
 - A connection is turned away if it's refused or dropped before the login, or before MAIL FROM if
   there's none. That counts against no address or limit, and its letter goes next. The relay is down
   once it has turned them all away for two seconds with none of ours open, or at once if it can't be
@@ -141,7 +143,7 @@ A "limit" is one of the [known limits](README.md#known-limits), where the progra
   three more about replies that were refused for their address or an old code, or were cancelled.
   An accepted answer renews both. It's letters that are counted, each by the latest reply in it, and
   not those that bounced or were never sent. So three refusals that share a letter use up one. The
-  status still lists the owner. (But see limit 5.)
+  status still lists the owner. A corrected address doesn't renew them (see limit 5).
 - A receipt or refusal also gives the time and reason of earlier refusals that no letter has given,
   or of the latest three. That includes those that came after the letters had run out, and replies
   that were cancelled after their receipt went to the old address.
@@ -159,8 +161,8 @@ A "limit" is one of the [known limits](README.md#known-limits), where the progra
   the latest. A reminder that bounced or was never sent isn't counted.
 - They go to the owners of absent homes, and to whoever is at the silent end of those owners'
   proxies. Those who could add the most of the missing weight come first, then those reminded least,
-  then the roll's order. An owner is skipped if the round already chases all that they could help with
-  (but see limit 8).
+  then the roll's order. An owner is skipped if the round already chases all that they could help
+  with (but see limit 8). A reminder that's no longer needed isn't sent.
 - Nobody is reminded in a round unless their ballot went out before its time.
 
 **The journal**

@@ -84,34 +84,7 @@ at `status` for owners who need your help.
 The other commands work while `run` is running. The exit code is 1 for a refusal, 2 for a bad
 option, setting or file access, and 3 if `run --once` couldn't use the relay.
 
-**A paper's `--signed`** is refused if it's in the future, or from before the second in which the vote
-opened. If a later answer outranks some of the paper's lines, `record` ends by naming them, as in
-`A later answer stands on: budget, proxy.` Mail that's still in the inbox isn't looked at for that.
-
-**If a ballot went to the wrong person,** correct the address with `address --cancel`. That cancels
-each of the owner's accepted emails from an address that isn't in the new list, including mail
-that's still in the inbox, and addresses that were removed earlier. Whatever they replaced stands
-again. Paper is never cancelled. Cancelling is final, is refused after closing, and leaves closed
-motions as they were. Without the option, `address` says how many replies it would have cancelled,
-if any.
-
-**If a motion may fall short,** give `extend` a file ([example](example/extension.json)) with a later
-`closes` and optionally `reminders`, written as in a plan. Until the extension begins, owners aren't
-told, and another `extend` replaces it. Once it has begun, you can extend again.
-- At the closing time, the motions that have their quorum close for good. The others stay open until
-  the new time, even if they reach it sooner. If none is short, the vote closes as usual.
-- The extension doesn't wait for `run`, but the notice to each owner does.
-- Ballots, proxies and codes carry over. Later answers affect only open motions. A line on a closed
-  motion is passed over, and the receipt says so. An answer with only such lines is refused.
-- `results` gives the closed motions at once, without waiting for `run`, and their figures won't
-  change. The traces list each owner's answers, but a choice on a motion that's still to come reads
-  `roof: (sealed)`. A refused line that might give one away is sealed too.
-- Its reminders are added to the vote's limits, and only its own rounds are used.
-- Once you've asked, versions of the program from before `extend` can't read the journal.
-
-**A trace** lists each of an owner's ballots that was tried: their first, and one for each `address`.
-Each is worded by its latest try, and names any motions that had closed by then, as in `ballot bounced
-from di@old.example, then ballot sent to di@new.example (after budget closed)`.
+### The roll and the plan
 
 **The roll** ([example](example/roll.csv)) has a row for each owner of each home. An owner may have
 several addresses, in the order to try them, or none.
@@ -119,6 +92,8 @@ several addresses, in the order to try them, or none.
 **The plan** ([example](example/plan.json)) gives each motion a `quorum`, out of all the weight, and
 optionally an `approval`, out of the weight cast yes or no. Write `50%`, `2/3`, `more than 50%` or a
 plain weight. `reminders` limits them in all and for each owner, and lists when they go out.
+
+### Mail
 
 **Outgoing mail** goes to the relay at `SMTP=HOST:PORT`, with TLS unless it's on this machine. If it
 needs a login, set `SMTP_LOGIN=user:password@HOST`. If you move the program, keep the TLS helper
@@ -136,9 +111,9 @@ address, as a bounce or a deferral (but see [limits](#known-limits) 9 and 10).
 your mail server or a fetcher running as the same user. A reply arrives when its file is written
 there, so keep delivery going up to the deadline. Mail that has been read moves to FOLDER/filed.
 
-**Take care of FOLDER/journal,** which is the whole record of the vote (see limit 12).
+### How owners answer
 
-**An owner** replies to any letter, from an address on the roll, and gets a receipt:
+An owner replies to any letter, from an address on the roll, and gets a receipt:
 
     budget: yes
     roof: abstain
@@ -171,6 +146,41 @@ This doesn't spot every quotation, and can skip an owner's own words (see limits
 
 A vote that's marked as automatic doesn't count, and gets no letter. `status` lists it under the
 mail that was set aside, so that you can ask the owner.
+
+### The secretary's changes
+
+**A paper's `--signed`** is refused if it's in the future, or from before the second in which the vote
+opened. If a later answer outranks some of the paper's lines, `record` ends by naming them, as in
+`A later answer stands on: budget, proxy.` Mail that's still in the inbox isn't looked at for that.
+
+**If a ballot went to the wrong person,** correct the address with `address --cancel`. That cancels
+each of the owner's accepted emails from an address that isn't in the new list, including mail
+that's still in the inbox, and addresses that were removed earlier. Whatever they replaced stands
+again. Paper is never cancelled. Cancelling is final, is refused after closing, and leaves closed
+motions as they were. Without the option, `address` says how many replies it would have cancelled,
+if any.
+
+**If a motion may fall short,** give `extend` a file ([example](example/extension.json)) with a later
+`closes` and optionally `reminders`, written as in a plan. Until the extension begins, owners aren't
+told, and another `extend` replaces it. Once it has begun, you can extend again.
+- At the closing time, the motions that have their quorum close for good. The others stay open until
+  the new time, even if they reach it sooner. If none is short, the vote closes as usual.
+- The extension doesn't wait for `run`, but the notice to each owner does.
+- Ballots, proxies and codes carry over. Later answers affect only open motions. A line on a closed
+  motion is passed over, and the receipt says so. An answer with only such lines is refused.
+- `results` gives the closed motions at once, without waiting for `run`, and their figures won't
+  change (but see limit 12). The traces list each owner's answers, but a choice on a motion that's
+  still to come reads `roof: (sealed)`. A refused line that might give one away is sealed too.
+- Its reminders are added to the vote's limits, and only its own rounds are used.
+- Once you've asked, versions of the program from before `extend` can't read the journal.
+
+### The results
+
+**A trace** lists each of an owner's ballots that was tried: their first, and one for each `address`.
+Each is worded by its latest try, and names any motions that had closed by then, as in `ballot bounced
+from di@old.example, then ballot sent to di@new.example (after budget closed)`.
+
+**Take care of FOLDER/journal,** which is the whole record of the vote (see limit 12).
 
 [NOTES.md](NOTES.md) has the finer rules, to check against your bylaws.
 
@@ -218,125 +228,54 @@ mail that was set aside, so that you can ask the owner.
 
 12. **If the journal is cut short, or restored from an older copy, the later ballots are silently
     lost.** Their mail isn't read again, and results that have been shown can change.
-13. Mail that's delivered after an extension has begun misses the closed motions, even if it was
-    sent in time.
+13. Mail that only reaches the inbox once an extension has been decided misses the closed motions,
+    even if it was sent in time and its file is dated then.
 14. A trace and a letter can say that a cancelled reply was "counted only on" a closed motion when a
     later answer had replaced it. The count itself is right.
-15. Owners who share an address can vote for each other.
+15. Whoever can read an owner's mail can answer for them, since the From line is believed. So owners
+    who share an address can vote for each other. Whoever can write to FOLDER can answer for anyone.
 16. Co-owners of many homes get a query for each home.
 17. Proxies by name are slow on a very large roll. With 16,000 owners, 8,000 take 7 to 22 seconds.
 
 ## What's proved
 
-The numbers are those of the rules in NOTES.md. The proofs take it that the journal saves each change
-and gives it back, and say nothing of a call that stops the program with a panic. They cover what's
-counted and which letters are due. What's printed, and the writing and sending of letters, are only
-tested.
+The compiler proves the statements below for every vote. They're about what's counted and which
+letters are due, given the roll, the plan and the mail as they were read. They assume that the
+journal gives back what was saved, and say nothing of a command that a bug stops partway. The numbers
+are those of the rules in [NOTES.md](NOTES.md).
 
-**The count (1 to 3),** given the roll and the plan as they were read:
-- On each motion, each home's weight is in exactly one of yes, no, abstain, disputed and absent, and
-  it's the one that its owners' votes call for.
-- An owner's own ballot overrides their proxy. Without one they vote as their proxy's holder does,
-  through a chain of any length. A circle of proxies casts no vote.
-- A motion has its quorum exactly when that threshold is met, with no rounding. It then passes
-  exactly when its approval is met and it has some weight for yes.
-
-**Reminders and extensions ignore how people vote (4).** Take two votes in which the same replies
-are accepted at the same times, but with other choices, so that other owners are queried. Whatever
-becomes of those queries, both votes keep the same motions open, pick the same owners in every
-round, and at any moment have the same reminders, notices, ballots and receipts due. That a stalled
-query doesn't delay those letters is only tested.
-
-**A closed motion stays as it was (12).**
-- An extension begins only if it was asked for, and some open motion is short. Exactly the motions
-  that have their quorum then close, on the answers that have been taken in.
-- Nothing that happens afterward reopens such a motion, or changes its count.
-- That this is decided at the right time, with all the earlier mail and none of the later, is only
-  tested. So is sending no query about a closed motion.
-
-**Asking for results (12, 14).**
-- If `results` finds that an extension has closed a motion, that closing is in the journal, so the
-  count can't change. That it prints just those motions, and the same figures each time, is only
-  tested.
-- `results` sends no letter, and doesn't use the network.
-- It closes no motion before the closing time. All that it adds to the journal is which motions an
-  extension keeps open, and the mail that it read to decide that. That it waits three seconds more
-  for that mail is only tested.
-
-**Reminders keep their limits (5).**
-- Over a whole vote, no more go out than the plan and the extensions that have begun allow, in all
-  or to one owner. A reminder counts from when it's tried, unless that try is known to have failed.
-  One that may have arrived is never tried again. That each try is saved first, and sent just once,
-  is only tested.
-- A reminder is due only before closing, and only for a home that has weight and is absent on an
-  open motion that's short. It's due to one of the home's owners, or to someone who holds their
-  proxy and hasn't used it.
-- That anyone is reminded at all, who comes first, that earlier rounds lapse in an extension, and
-  that sending stops when a new answer makes it needless, are only tested.
-
-**The latest timely answer counts (6).**
-- What's counted for an owner, on each motion and for their proxy, is their accepted answer with the
-  latest date. In a tie it's the one that was taken in later. Without one, they have no ballot or
-  proxy. A closed motion goes by the answers as they stood when it closed.
-- An answer that arrived before the closing time is kept as it is, unless it's cancelled. But it's
-  refused if it's only read after the vote, or every motion that it's about, has closed.
-- Each line of a newly accepted answer, on an open motion or the proxy, either stands or is found to
-  be outranked, and it's found to be only if a later answer stands. That `record` says so, and
-  refuses an early `--signed`, are only tested.
-- No late or refused answer changes a ballot or a proxy, and closing is final.
-- Mail is filed only after the step that records it has succeeded.
-- To close the vote, `run` checks the clock first and reads the inbox after. That it goes by the
-  right closing time, and doesn't close a vote that should be extended, is only tested.
-- Finding all the mail, dating it, spotting a second delivery, reading it before an address is
-  changed, and surviving a crash are only tested.
-
-**Only an owner answers for themselves (7).**
-- An email is accepted only if its subject has the owner's current code, and its one From address is
-  one of theirs. Once both have been found, an undamaged reply isn't refused, except for what it
-  says or for being late. Finding them, and telling a reply from a bounce or an automatic answer,
-  are only tested.
-- Mail that's found to be automatic, and not a bounce, is never an answer. It's set aside exactly
-  when it would otherwise have been accepted.
-- No answer changes another owner's ballot or proxy. No email can pass for paper, or change the
-  addresses or the code that an owner has.
-- The address that's picked for a letter is always one of its owner's. That the letter goes there,
-  and that codes are long and appear in nobody else's mail, are only tested.
-- The From line is believed. So whoever can read an owner's mail can answer for them, and so can
-  whoever can write to FOLDER.
-
-**No answer is passed over (8).**
-- If a reply is accepted, each of the owner's lines that reads as an answer is recorded, nothing else
-  is, and none of their other lines looks like one. Its lines on closed motions don't count.
-- **Telling the owner's own lines from those that they quote is only tested,** and a mistake there
-  can add a vote or lose one.
-- So are how a line reads, whom a proxy names, what looks like an answer, that a well-written reply
-  is accepted, and that the owner is told of a refusal or of a closed motion.
-
-**A cancelled reply counts for nothing on open motions (10).** Cancelling refuses exactly the owner's
-accepted emails from addresses that they no longer have, and leaves every other answer as it was.
-What's counted on an open motion is then the latest of those that are left. After closing it changes
-nothing. That `address` cancels just when it's asked to is only tested.
-
-**A corrected address can be written to at once.** When an owner's addresses are replaced, earlier
-tries and bounces no longer hold back a ballot, notice, receipt or query. That a bounce which comes
-later from an old address does no harm is only tested. The limit of three letters about refusals
-doesn't start afresh.
-
-**Correcting an address erases no ballot (16).** The list that a trace is written from has the latest
-try of each of the owner's ballots, and replacing anyone's addresses takes nothing from it. Its order
-and wording are only tested.
+- **The count is right (1 to 3).** Each home's weight counts once on each motion, as its owners'
+  votes call for. An owner's own ballot overrides their proxy, a chain of proxies is followed to its
+  end, and a circle casts no vote. Quorums and approvals are applied with no rounding.
+- **Choices make no difference to who is chased (4).** Which motions stay open, and which reminders
+  and notices are due, never depend on which way anyone voted in the replies that were accepted.
+- **Reminders keep their limits (5),** not counting tries that are known to have failed. One is due
+  only before closing, to someone whose answer could add an absent home to a motion that's short.
+- **The latest answer counts (6, 10),** of those that were accepted before the motion closed. No late
+  or refused answer changes a ballot or a proxy. Cancelling refuses just the owner's accepted emails
+  from removed addresses.
+- **An email is accepted only with its owner's current code, and from one of their addresses (7).**
+  No answer changes another owner's ballot or proxy.
+- **No answer is passed over in a reply that's accepted (8).** Outside the quotations that were found,
+  each line that reads as an answer is recorded, and nothing else is. No other line there looks like
+  an answer, unless it's taken for part of our own letter.
+- **A closed motion stays as it was (12, 14).** An extension closes just the motions that have their
+  quorum, and nothing later reopens them or changes their count. `results` sends no letter, and
+  closes no motion before its time.
+- **Correcting an address drops no ballot (16)** from the list that a trace is written from.
 
 ## What's only tested
 
-Besides the above: rules 9, 11, 13 and 15; reading the roll, the plan, an extension and bounces;
-retries, queries, notices and receipts; the wording of letters and results; and the journal. Plain
-models check the printed results of generated votes, with up to two extensions. Generated pairs of
-votes check that the results so far don't depend on any choice on an open motion. Generated replies
-check that a line which looks like an answer is never passed over, that other prose costs no vote,
-and that neither a quotation nor the wrapping of flowed mail changes one. Simulated crashes, power
-cuts and network faults check that no reply is lost and no reminder is repeated. Generated relays
-check that a limit on connections holds no letter back for a later run. The scripts in test/ use
-real SMTP on the loopback address, three of them with 4,000 homes. STARTTLS and logins have only
-been tried by hand, and port 465 not at all.
+- **Reading** is only tested. That covers the roll and the plan, finding and dating mail, and telling
+  a reply from a bounce or an automatic answer. It also covers what a line means, and telling an
+  owner's words from a quotation (9), where a mistake can add a vote or lose one.
+- **Sending** is only tested. That covers the letters' wording and addresses, retries, receipts and
+  queries, who is reminded first or at all, and coping with a relay that stalls, refuses us or limits
+  connections (4, 11, 15).
+- **What's printed** is only tested, including the results, the traces and the sealing (13).
+- **Timing and saving** are only tested. That covers closing or extending at the right moment with
+  all the earlier mail, surviving a crash or a power cut, and running commands at the same time.
 
-The journal's checksums are checked at run time, whenever it's read.
+The tests compare generated votes with plain models, and simulate crashes and network faults. Scripts
+use real SMTP on this machine, with up to 4,000 homes. STARTTLS and logins have only been tried by
+hand, and port 465 not at all. The journal's checksums are checked whenever it's read.
